@@ -1,0 +1,71 @@
+// A chromosome's sites as text, with a 0 or a 1 for each, and packed 64 to a word. Site s is bit
+// s % 64 of word s / 64, and the bits past the last site are 0.
+must only panic explicitly
+
+// Eight '0' characters, and the one bit of each in which a '1' differs.
+const zeros: u64 = 0x3030_3030_3030_3030
+const low_bits: u64 = 0x0101_0101_0101_0101
+
+pub data NotABit { site: Int }
+
+// Replaces `words` with the sites in `digits`.
+pub fn pack(digits: [u8], edit words: List<u64>) {
+  words.clear()
+  whole = digits.size / 64
+  for index in 0..whole {
+    start = 64 * index
+    words.push(pack_word(digits[start..start + 64]) else fail first_mistake(digits))
+  }
+
+  rest = digits[64 * whole..]
+  if not rest.is_empty() {
+    var padded = [u8('0'); 64]
+    padded[..rest.size].copy_from(rest)
+    words.push(pack_word(padded) else fail first_mistake(digits))
+  }
+}
+
+// Appends the first `site_count` sites to `digits`.
+pub fn unpack(words: [u64], site_count: Size, edit digits: List<u8>) {
+  require site_count <= 64 * words.size
+
+  end = digits.size + site_count
+  for word in words {
+    var text = [u8(0); 64]
+    for i in 0..8 {
+      text.store_le64(8 * i, unpack_eight(u8.wrap(word >> (8 * i))))
+    }
+
+    digits.extend(text)
+  }
+
+  digits.truncate(end)
+}
+
+// Returns none if a byte is neither 0 nor 1.
+inline fn pack_word(digits: [u8]) -> u64? {
+  require digits.size == 64
+
+  var word: u64 = 0, seen: u64 = 0
+  for i in 0..8 {
+    values = digits.load_le64(8 * i) ^ zeros
+    seen |= values
+    word |= u64(pack_eight(values)) <<% (8 * i)
+  }
+
+  if seen & ~low_bits == 0 { word } else { none }
+}
+
+// Gathers eight bytes that are each 0 or 1. The product moves bit 0 of byte i to bit 56 + i.
+inline fn pack_eight(values: u64) -> u8 { u8((values *% 0x0102_0408_1020_4080) >> 56) }
+
+// Gives each byte a copy of the sites, keeps bit i of byte i, and carries that to the byte's top.
+inline fn unpack_eight(sites: u8) -> u64 {
+  chosen = (u64(sites) *% low_bits) & 0x8040_2010_0804_0201
+  (((chosen +% 0x7f7f_7f7f_7f7f_7f7f) >> 7) & low_bits) | zeros
+}
+
+fn first_mistake(digits: [u8]) -> NotABit {
+  site = digits.find_where(digit => digit is not '0' | '1') else panic("every byte is a bit")
+  NotABit { site }
+}
