@@ -1,0 +1,31 @@
+// Helpers that make chromosomes for the tests.
+import random
+import ./bits
+import ./panel { Panel }
+
+pub fn panel_of(chromosomes: [Text]) -> Panel {
+  var result = Panel.new(chromosomes.first()?.size else 0), words = List<u64>()
+  for chromosome in chromosomes {
+    bits.pack(chromosome, edit words)
+    result.add(words)
+  }
+
+  result
+}
+
+// Each site is a 1 with a chance of one in `rarity`. The rarer they are, the more is shared.
+pub fn sparse_chromosomes(
+  edit rng: random.Rng,
+  count: Size,
+  sites: Size,
+  rarity: Int,
+) -> List<Text> {
+  List.filled_by(count, _ => {
+    var chromosome = ""
+    for _ in 0..sites {
+      chromosome.push(if rng.below(rarity) == 0 { '1' } else { '0' })
+    }
+
+    chromosome
+  })
+}
