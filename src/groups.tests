@@ -1,0 +1,52 @@
+import random
+import ./examples { panel_of, sparse_chromosomes }
+
+fn Groups.partners(self, sample: Int) -> List<Int> {
+  var found = List<Int>(), partner = @next[sample]
+  while partner != no_sample {
+    found.push(partner)
+    partner = @next[partner]
+  }
+
+  found
+}
+
+test "a group is crowded only once it's over the limit" {
+  panel = panel_of(["01", "11", "01", "11", "01"])
+  var groups = Groups.new(5)
+  groups.fill(panel, 0, 2, 3)
+  expect List.filled_by(5, sample => groups.partners(sample)) == [[2, 4], [3], [4], [], []]
+  groups.fill(panel, 0, 2, 2)
+  expect List.filled_by(5, sample => groups.partners(sample)) == [[], [3], [], [], []]
+}
+
+test "words that collide in the last slot wrap around, and stay apart" {
+  var groups = Groups.new(6)
+  last = groups.slots.size - 1
+  colliding = List.filled_by(999, i => u64(i)).filter(word => home_slot(word, last + 1) == last)
+  var panel = Panel.new(64)
+  for sample in 0..6 { panel.add([colliding[sample % 3]]) }
+  groups.fill(panel, 0, 64, 2)
+  expect List.filled_by(6, sample => groups.partners(sample)) == [[3], [4], [5], [], [], []]
+}
+
+test "a sample's partners are the later ones with its word, unless it's crowded" (
+  others: u8,
+  width: Width,
+  max_group: u8,
+  seed: Int,
+) {
+  count = Int(others) + 1
+  var rng = random.new(seed), groups = Groups.new(count)
+  chromosomes = sparse_chromosomes(edit rng, count, 2 * width, width + 1)
+  panel = panel_of(chromosomes)
+  for start in [0, Int(width)] {
+    groups.fill(panel, start, width, max_group)
+    words = chromosomes.map(chromosome => chromosome[start..start + width])
+    for sample, word in words {
+      same = List.filled_by(count, i => i).filter(other => words[other] == word)
+      expected = same.filter(other => other > sample and same.size <= max_group)
+      expect groups.partners(sample) == expected
+    }
+  }
+}
