@@ -1,0 +1,130 @@
+// The second table, of the pairs whose runs of matching windows are still alive.
+//
+// It's one flat list, sorted by pair. Every run is visited in every window, and a window's seeds
+// come in the same order, so deleting and inserting are passes from left to right, with no lookups.
+import ./groups { Groups, no_sample }
+import ./panel { Pair, Panel, Site, Width }
+
+pub data Rules {
+  width: Width,
+  min_length: Size,      // in sites
+  max_mismatches: Size,  // windows, in the whole segment
+  max_group: Size,       // a word that more samples share can't start a run
+}
+
+// The pair shares the sites from `start` up to `end`, apart from some in `mismatches` windows.
+pub data Segment { pair: Pair, start: Site, end: Site, mismatches: Size }
+
+// `start` is exact from the outset. `mismatches` includes any since the last matching window.
+type Run { pair: Pair, start: u32, mismatches: u32 }
+
+// A pair can have several runs, oldest first, with a mismatch between the starts of any two. If it
+// had just one, a chance match could use up the allowance that a real segment just after it needs.
+pub type RunTable { runs: List<Run>, spare: List<Run> }
+
+pub fn RunTable.new() -> RunTable { RunTable { runs: [], spare: [] } }
+
+pub fn RunTable.size(self) -> Size { @runs.size }
+
+// Takes the runs through the window at `start`, where the samples have these words. Deletes those
+// that lapse, and adds any that were long enough to `found`.
+pub fn RunTable.extend(
+  edit self,
+  panel: Panel,
+  rules: Rules,
+  start: Site,
+  words: [u64],
+  edit found: List<Segment>,
+) {
+  end = start + rules.width
+  var at = 0, kept = 0
+  while at < @runs.size {
+    var run = @runs[at]
+    at += 1
+    run.mismatches += u32(words[run.pair.first] != words[run.pair.second])
+    has_lapsed = run.mismatches > rules.max_mismatches
+
+    // Whether a run lapses is hard to predict, so it's stored either way, and then overwritten.
+    @runs[kept] = run
+    kept += Int(not has_lapsed)
+
+    if has_lapsed & (end - run.start >= rules.min_length) {
+      if run.segment(panel, rules, end) is some(segment) {
+        found.push(segment)
+
+        // The pair's younger runs lie inside that segment.
+        while at < @runs.size and @runs[at].pair == run.pair { at += 1 }
+      }
+    }
+  }
+
+  @runs.truncate(kept)
+}
+
+// Starts a run for each pair that's grouped in the window at `start`, unless it has one that will
+// do. The runs must have been extended through that window.
+pub fn RunTable.seed(edit self, panel: Panel, rules: Rules, start: Site, groups: Groups) {
+  end = start + rules.width
+  @spare.clear()
+  var at = 0
+  for first in 0..groups.next.size {
+    var second = groups.next[first]
+    while second != no_sample {
+      pair = Pair { first: u32(first), second }
+      while at < @runs.size and order(@runs[at].pair) <= order(pair) {
+        @spare.push(@runs[at])
+        at += 1
+      }
+
+      if not (@spare.last() is some(youngest) and youngest.covers(pair, rules, end)) {
+        @spare.push(Run { pair, start: u32(panel.agreement_start(pair, start)), mismatches: 0 })
+      }
+
+      second = groups.next[second]
+    }
+  }
+
+  @spare.extend(@runs[at..])
+  swap(edit @runs, edit @spare)
+}
+
+// Ends every run, after the last window, which ends at `end`.
+pub fn RunTable.finish(
+  edit self,
+  panel: Panel,
+  rules: Rules,
+  end: Site,
+  edit found: List<Segment>,
+) {
+  for at, run in @runs {
+    // A pair's runs all end together, so its oldest is its longest.
+    if at > 0 and @runs[at - 1].pair == run.pair { continue }
+    if run.segment(panel, rules, end) is some(segment) { found.push(segment) }
+  }
+
+  @runs.clear()
+}
+
+// Says whether this run makes a new one pointless for a pair that matches in the window up to
+// `end`. Either the two would be the same, or this one is sure to be reported.
+inline fn Run.covers(self, pair: Pair, rules: Rules, end: Site) -> Bool {
+  @pair == pair and (@mismatches == 0 or end - @start >= rules.min_length)
+}
+
+// Returns what a run that has been extended up to `reached` amounts to, if that's long enough. It
+// stops at the first difference after its last matching window.
+fn Run.segment(self, panel: Panel, rules: Rules, reached: Site) -> Segment? {
+  var window_end = reached, mismatches = Int(@mismatches)
+  loop {
+    end = panel.agreement_end(@pair, window_end - rules.width)
+    if end >= window_end {
+      if end - @start < rules.min_length { return none }
+      return Segment { pair: @pair, start: @start, end, mismatches }
+    }
+
+    window_end -= rules.width
+    mismatches -= 1
+  }
+}
+
+inline fn order(pair: Pair) -> u64 { (u64(pair.first) << 32) | u64(pair.second) }
