@@ -1,4 +1,6 @@
-import ./examples { panel_of }
+import random
+import ./examples { panel_of, sparse_chromosomes }
+import ./model
 
 fn segments_of(chromosomes: [Text], rules: Rules) -> List<Segment> {
   var found = List<Segment>()
@@ -66,4 +68,77 @@ test "a crowded window doesn't start the next segment after a lapse" {
 test "there's nothing to find without a pair" {
   expect search([], 1, 0) == ""
   expect search(["0000"], 1, 0) == ""
+}
+
+fn in_order(segments: [Segment]) -> List<Segment> {
+  segments.sorted_by(segment => (segment.pair.first, segment.pair.second, segment.start))
+}
+
+// Checks the rules in NOTES.md one by one, and then the whole answer against the plain version's.
+fn check(chromosomes: [Text], rules: Rules) {
+  found = in_order(segments_of(chromosomes, rules))
+  for comparison in model.compare_all(chromosomes, rules) {
+    own = found.filter(segment => segment.pair == comparison.pair)
+    for at, segment in own {
+      check_segment(comparison, segment)
+      expect at == 0 or own[at - 1].end < segment.start
+    }
+
+    for seed in 0..comparison.matches.size {
+      if comparison.stretch_from(seed) is some(stretch) {
+        expect own.any(segment => segment.start < stretch.end and stretch.start < segment.end)
+      }
+    }
+  }
+
+  expect found == model.plain_segments(chromosomes, rules)
+}
+
+fn check_segment(comparison: model.Comparison, segment: Segment) {
+  (agrees, rules) = (comparison.agrees, comparison.rules)
+  expect segment.end - segment.start >= rules.min_length
+  expect agrees[segment.start] and agrees[segment.end - 1]
+  expect agrees.get(segment.start - 1) != true and agrees.get(segment.end) != true
+
+  var mismatching = Set<Int>()
+  for site in segment.start..segment.end {
+    if not agrees[site] { mismatching.add(site / rules.width) }
+  }
+
+  expect mismatching.size == segment.mismatches and mismatching.size <= rules.max_mismatches
+  expect comparison.is_seed[segment.start.ceil_div(rules.width)..segment.end / rules.width].has(
+    true
+  )
+}
+
+// The chromosomes and rules are scaled to the width, so that lapses, crowds and near misses are all
+// common.
+test "it keeps the rules, and agrees with the plain version" (seed: Int) {
+  var rng = random.new(seed)
+  width = if rng.chance(0.7) { rng.between(1, 8) } else { rng.between(9, 64) }
+  (count, sites) = (rng.between(2, 8), rng.below(30 * width))
+  chromosomes = sparse_chromosomes(edit rng, count, sites, rng.between(2, 8 * width))
+  rules = Rules {
+    width,
+    min_length: rng.between(1, 12 * width),
+    max_mismatches: rng.below(5),
+    max_group: rng.between(2, count + 1),
+  }
+
+  check(chromosomes, rules)
+}
+
+// With windows of one site, each is a seed, a crowded match or a mismatch for the first pair.
+test "every pattern of seven windows" {
+  for pattern in 0..3.pow(7) {
+    var chromosomes: List<Text> = ["", "", ""]
+    for window in 0..7 {
+      sites = ["001", "000", "010"][pattern / 3.pow(window) % 3]
+      for sample, edit chromosome in chromosomes { chromosome.add(sites[sample..sample + 1]) }
+    }
+
+    for (min_length, max_mismatches) in [(2, 0), (4, 1), (5, 2)] {
+      check(chromosomes, Rules { width: 1, min_length, max_mismatches, max_group: 2 })
+    }
+  }
 }

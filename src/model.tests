@@ -1,0 +1,70 @@
+// The plain version, which compares every pair a site at a time. It shares no code with the search.
+import ./panel { Pair }
+import ./runs { Rules, Segment }
+
+// What one pair has in common.
+pub data Comparison {
+  pair: Pair,
+  rules: Rules,
+  agrees: List<Bool>,   // for each site
+  matches: List<Bool>,  // for each whole window
+  is_seed: List<Bool>,  // for each whole window: it matches, and isn't crowded
+}
+
+pub fn compare_all(chromosomes: [Text], rules: Rules) -> List<Comparison> {
+  var comparisons = List<Comparison>()
+  for first, a in chromosomes {
+    for second, b in chromosomes {
+      if second <= first { continue }
+      var matches = List<Bool>(), is_seed = List<Bool>()
+      for window in 0..a.size / rules.width {
+        (from, to) = (window * rules.width, (window + 1) * rules.width)
+        is_match = a[from..to] == b[from..to]
+        matches.push(is_match)
+        is_seed.push(
+          is_match and chromosomes.count(c => c[from..to] == a[from..to]) <= rules.max_group
+        )
+      }
+
+      pair = Pair { first: u32(first), second: u32(second) }
+      agrees = List.filled_by(a.size, site => a[site] == b[site])
+      comparisons.push(Comparison { pair, rules, agrees, matches, is_seed })
+    }
+  }
+
+  comparisons
+}
+
+// Returns the longest stretch that this window can start, if it qualifies.
+pub fn Comparison.stretch_from(self, seed: Int) -> Segment? {
+  if not @is_seed[seed] { return none }
+  var last = seed, mismatches = 0, passed = 0
+  for window in seed..@matches.size {
+    if not @matches[window] {
+      passed += 1
+    } else if passed <= @rules.max_mismatches {
+      (last, mismatches) = (window, passed)
+    }
+  }
+
+  var start = seed * @rules.width, end = (last + 1) * @rules.width
+  while start > 0 and @agrees[start - 1] { start -= 1 }
+  while end < @agrees.size and @agrees[end] { end += 1 }
+  if end - start < @rules.min_length { return none }
+  Segment { pair: @pair, start, end, mismatches }
+}
+
+pub fn plain_segments(chromosomes: [Text], rules: Rules) -> List<Segment> {
+  var segments = List<Segment>()
+  for comparison in compare_all(chromosomes, rules) {
+    var taken = 0
+    for seed in 0..comparison.matches.size {
+      if seed * rules.width >= taken and comparison.stretch_from(seed) is some(segment) {
+        segments.push(segment)
+        taken = segment.end
+      }
+    }
+  }
+
+  segments
+}
