@@ -1,0 +1,25 @@
+fn parse(text: [u8]) -> Samples {
+  var samples = Samples.new()
+  for line in text.lines() { samples.add_line(line) }
+  samples
+}
+
+test "a chromosome with no name gets its number, and comments don't count" {
+  samples = parse("# made up\nann 0110\n\n  1000 \nzoë\t 0011")
+  var words = [u64(0); 3]
+  samples.panel.read_window(0, 4, edit words)
+  expect samples.names == ["ann", "2", "zoë"]
+  expect samples.panel.site_count == 4 and words == [0b0110, 0b0001, 0b1100]
+}
+
+test "a bad line is refused, with its number" {
+  expect parse("#\na 01x") fails BadLine { number: 2, problem: :not_a_bit(2) }
+  expect parse("a 01 01") fails BadLine { number: 1, problem: :not_a_bit(2) }
+  expect parse("ann") fails BadLine { number: 1, problem: :not_a_bit(0) }
+  expect parse("01\n011") fails BadLine { number: 2, problem: :wrong_length(3, 2) }
+  expect parse("01\n0") fails BadLine { number: 2, problem: :wrong_length(1, 2) }
+  expect parse("a 0\na 1") fails BadLine { number: 2, problem: :repeated_name }
+  expect parse("2 0\n1") fails BadLine { number: 2, problem: :repeated_name }
+  expect parse([0xff, ' ', '0']) fails BadLine { number: 1, problem: :bad_name }
+  expect parse([0x1b, ' ', '0']) fails BadLine { number: 1, problem: :bad_name }
+}
