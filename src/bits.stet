@@ -1,5 +1,5 @@
 // A chromosome's sites as text, with a 0 or a 1 for each, and packed 64 to a word. Site s is bit
-// s % 64 of word s / 64, and the bits past the last site are 0.
+// s % 64 of word s / 64.
 must only panic explicitly
 
 // Eight '0' characters, and the one bit of each in which a '1' differs.
@@ -40,6 +40,27 @@ pub fn unpack(words: [u64], site_count: Size, edit digits: List<u8>) {
   }
 
   digits.truncate(end)
+}
+
+// Copies the sites from `start` up to `end`, and leaves the others alone.
+pub fn copy_sites(from: [u64], edit to: [u64], start: Size, end: Size) {
+  require start < end <= 64 * to.size, from.size == to.size
+
+  (first, last) = (start / 64, (end - 1) / 64)
+  for index in first..=last {
+    var mask = u64.max_value()
+    if index == first { mask <<%= start % 64 }
+    if index == last { mask &= u64.max_value() >> (63 - (end - 1) % 64) }
+    to[index] = (to[index] & ~mask) | (from[index] & mask)
+  }
+}
+
+// Gives `to` the opposite of what `from` has at one site.
+pub fn make_differ(from: [u64], edit to: [u64], site: Size) {
+  require site < 64 * to.size, from.size == to.size
+
+  mask = u64(1) << (site % 64)
+  to[site / 64] = (to[site / 64] & ~mask) | (~from[site / 64] & mask)
 }
 
 // Returns none if a byte is neither 0 nor 1.

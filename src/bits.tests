@@ -38,3 +38,10 @@ test "every other byte is refused, wherever it is" {
     }
   }
 }
+
+test "copying changes just the sites in its range" (a: u8, b: u8) {
+  (start, end) = (Int(min(a, b)), Int(max(a, b)) + 1)
+  var to = packed("0".repeat(256))
+  copy_sites(packed("1".repeat(256)), edit to, start, end)
+  expect to == packed("0".repeat(start) + "1".repeat(end - start) + "0".repeat(256 - end))
+}
