@@ -30,7 +30,7 @@ pub fn Groups.new(sample_count: SampleCount) -> Groups {
 }
 
 // Groups the samples by the window at `start`. A group of more than `max_group` is crowded.
-pub fn Groups.fill(edit self, panel: Panel, start: Site, width: Width, max_group: Size) {
+pub fn Groups.fill(edit self, panel: Panel, start: Site, width: Width, max_group: Int) {
   panel.read_window(start, width, edit @words)
   @slots.fill(no_sample)
   var largest: u32 = 0
@@ -48,7 +48,7 @@ pub fn Groups.fill(edit self, panel: Panel, start: Site, width: Width, max_group
 }
 
 // Only a group's lowest sample has its whole size, so each one passes that on to the next.
-fn Groups.unlink_crowded(edit self, max_group: Size) {
+fn Groups.unlink_crowded(edit self, max_group: Int) {
   for sample in 0..@next.size {
     if @sizes[sample] > max_group and @next[sample] != no_sample {
       @sizes[@next[sample]] = @sizes[sample]

@@ -1,7 +1,9 @@
 // The command line, and all input and output.
 import cli
 import io
-import ./panel { Width }
+import ./bits
+import ./panel { SampleCount, Width, max_sites }
+import ./population { Population, Recipe }
 import ./runs { Rules, Segment }
 import ./samples { BadLine, Samples }
 import ./search
@@ -9,17 +11,31 @@ import ./search
 // Finds long stretches that made-up chromosomes share.
 type Command =
   | find(file: cli.FileOrDash?, Find)  // list the shared segments in FILE or standard input
+  | generate(Generate)                 // print made-up chromosomes
 
 data Find {
-  window: Width = 64,          // sites in each window, from 1 to 64
+  window: Width = 64,          // sites in each window
   min_length: Length = 2000,   // sites in the shortest segment to report
   mismatches: Size = 1,        // mismatching windows that a segment may have in all
   max_group: GroupSize = 100,  // a window that more samples share can't start a match
   stats: Bool,                 // print counts on standard error
 }
 
-type Length = Size where it >= 1, "must be at least 1"
-type GroupSize = Size where it >= 2, "must be at least 2"
+data Generate {
+  samples: SampleCount = 100,   // how many chromosomes
+  sites: Span = 10_000,         // sites in each
+  founders: Size = 0,           // make each a mosaic of N founders, or with 0, of independent sites
+  stretch: Span = 300,          // mean sites from one founder in a row
+  planted: Size = 0,            // pairs to plant a shared segment in
+  planted_length: Span = 3000,  // sites in each planted segment
+  errors: Size = 0,             // sites that differ inside each planted segment
+  seed: Int = 1,                // the same seed and options give the same chromosomes
+  truth: cli.File?,             // where to list the planted segments
+}
+
+type Span = Int where 1 <= it <= max_sites
+type Length = Int where it >= 1
+type GroupSize = Int where it >= 2
 
 Command is cli.Cli
 
@@ -30,12 +46,20 @@ Find is cli.Cli {
   max_group as "-g --max-group N"
 }
 
+Generate is cli.Cli {
+  samples as "-n --samples N",
+  stretch as "--stretch SITES",
+  planted_length as "--planted-length SITES"
+}
+
 const segment_header = "first\tsecond\tstart\tend\tlength\tmismatches\n"
+const truth_header = "first\tsecond\tstart\tend\tlength\terrors\n"
 
 fn main() -> u8 {
   command = cli.read<Command>("segments") catch e { return cli.report(e) }
   match command {
     :find(file, options) => find(file?.path(), options)
+    :generate(options) => generate(options.truth?.path(), options)
   }
 }
 
@@ -65,7 +89,7 @@ fn find(input: Path?, options: Find) -> u8 {
       segment_count += 1
     })
   }) catch e {
-    return io.report(3, "segments: the output is incomplete: {e}")
+    return report_lost_output(e)
   }
 
   if options.stats {
@@ -80,4 +104,56 @@ fn write_row(edit row: Text, first: Str, second: Str, segment: Segment) {
   length = segment.end - segment.start
   row.clear()
   row.add("{first}\t{second}\t{segment.start}\t{segment.end}\t{length}\t{segment.mismatches}\n")
+}
+
+fn generate(truth: Path?, options: Generate) -> u8 {
+  recipe = Recipe {
+    samples: options.samples,
+    sites: options.sites,
+    founders: options.founders,
+    stretch: options.stretch,
+    planted: options.planted,
+    planted_length: options.planted_length,
+    errors: options.errors,
+    seed: options.seed,
+  }
+
+  made = Population.new(recipe) catch problem {
+    return cli.report(cli.invalid("segments", problem.message))
+  }
+
+  if truth is some(path) {
+    io.save_or_print(path, add => add(truth_table(made))) catch e { return report_lost_output(e) }
+  }
+
+  var line = List<u8>()
+  io.with_stdout(add => {
+    for sample in 0..recipe.samples {
+      line.clear()
+      line.extend("{generated_name(sample)} ")
+      bits.unpack(made.chromosome(sample), recipe.sites, edit line)
+      line.push('\n')
+      add(line)
+    }
+  }) catch e {
+    return report_lost_output(e)
+  }
+
+  0
+}
+
+fn truth_table(made: Population) -> Text {
+  var text: Text = truth_header
+  for plant in made.plants.values().sorted_by(plant => plant.donor) {
+    text.add("{generated_name(plant.donor)}\t{generated_name(plant.recipient)}\t")
+    text.add("{plant.start}\t{plant.end}\t{plant.end - plant.start}\t{plant.errors.size}\n")
+  }
+
+  text
+}
+
+fn generated_name(sample: Size) -> Text { "s{sample + 1}" }
+
+fn report_lost_output(error: io.Error) -> u8 {
+  io.report(3, "segments: the output is incomplete: {error}")
 }

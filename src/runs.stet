@@ -7,9 +7,9 @@ import ./panel { Pair, Panel, Site, Width }
 
 pub data Rules {
   width: Width,
-  min_length: Size,      // in sites
+  min_length: Int,       // in sites
   max_mismatches: Size,  // windows, in the whole segment
-  max_group: Size,       // a word that more samples share can't start a run
+  max_group: Int,        // a word that more samples share can't start a run
 }
 
 // The pair shares the sites from `start` up to `end`, apart from some in `mismatches` windows.
