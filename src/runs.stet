@@ -3,7 +3,7 @@
 // It's one flat list, sorted by pair. Every run is visited in every window, and a window's seeds
 // come in the same order, so deleting and inserting are passes from left to right, with no lookups.
 import ./groups { Groups, no_sample }
-import ./panel { Pair, Panel, Site, Width }
+import ./panel { Pair, Panel, SampleCount, Site, Width }
 
 pub data Rules {
   width: Width,
@@ -20,9 +20,17 @@ type Run { pair: Pair, start: u32, mismatches: u32 }
 
 // A pair can have several runs, oldest first, with a mismatch between the starts of any two. If it
 // had just one, a chance match could use up the allowance that a real segment just after it needs.
-pub type RunTable { runs: List<Run>, spare: List<Run> }
+pub type RunTable {
+  // It has the pairs whose first sample is from `low` up to `high`.
+  low: SampleCount,
+  high: SampleCount,
+  runs: List<Run>,
+  spare: List<Run>,  // scratch space for inserting
+}
 
-pub fn RunTable.new() -> RunTable { RunTable { runs: [], spare: [] } }
+pub fn RunTable.new(low: SampleCount, high: SampleCount) -> RunTable {
+  RunTable { low, high, runs: [], spare: [] }
+}
 
 pub fn RunTable.size(self) -> Size { @runs.size }
 
@@ -67,7 +75,7 @@ pub fn RunTable.seed(edit self, panel: Panel, rules: Rules, start: Site, groups:
   end = start + rules.width
   @spare.clear()
   var at = 0
-  for first in 0..groups.next.size {
+  for first in @low..@high {
     var second = groups.next[first]
     while second != no_sample {
       pair = Pair { first: u32(first), second }

@@ -142,3 +142,11 @@ test "every pattern of seven windows" {
     }
   }
 }
+
+test "pairs are found once, within shards and across them" {
+  var rng = random.new(1)
+  chromosomes = sparse_chromosomes(edit rng, 2 * shard_samples + 3, 100, 7)
+  rules = Rules { width: 5, min_length: 25, max_mismatches: 1, max_group: 12 }
+  found = in_order(segments_of(chromosomes, rules))
+  expect found.size > 100 and found == model.plain_segments(chromosomes, rules)
+}
