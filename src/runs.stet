@@ -5,6 +5,8 @@
 import ./groups { Groups, no_sample }
 import ./panel { Pair, Panel, SampleCount, Site, Width }
 
+const min_room_to_trim = 1024
+
 pub data Rules {
   width: Width,
   min_length: Int,       // in sites
@@ -26,6 +28,7 @@ pub type RunTable {
   high: SampleCount,
   runs: List<Run>,
   spare: List<Run>,  // scratch space for inserting
+  room: Size = 0,    // the most runs that the lists have held since they were last trimmed
 }
 
 pub fn RunTable.new(low: SampleCount, high: SampleCount) -> RunTable {
@@ -94,6 +97,17 @@ pub fn RunTable.seed(edit self, panel: Panel, rules: Rules, start: Site, groups:
 
   @spare.extend(@runs[at..])
   swap(edit @runs, edit @spare)
+  @trim()
+}
+
+// Gives memory back once a burst of runs has lapsed.
+fn RunTable.trim(edit self) {
+  @room = max(@room, @runs.size)
+  if @room > max(4 * @runs.size, min_room_to_trim) {
+    @runs.shrink_to_fit()
+    @spare = []
+    @room = @runs.size
+  }
 }
 
 // Ends every run, after the last window, which ends at `end`.

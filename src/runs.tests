@@ -1,0 +1,34 @@
+import ./examples { panel_of }
+
+// Returns the table's size and room after each window.
+fn history(chromosomes: [Text], rules: Rules) -> List<(Size, Size)> {
+  panel = panel_of(chromosomes)
+  var groups = Groups.new(panel.sample_count), table = RunTable.new(0, panel.sample_count)
+  var found = List<Segment>(), sizes = List<(Size, Size)>()
+  for start in 0..panel.site_count by rules.width {
+    groups.fill(panel, start, rules.width, rules.max_group)
+    table.extend(panel, rules, start, groups.words, edit found)
+    table.seed(panel, rules, start, groups)
+    sizes.push((table.size(), table.room))
+  }
+
+  sizes
+}
+
+test "lapsed runs are deleted, and their memory is given back" {
+  // All 100 share the first window, and no two share a later one.
+  chromosomes = List.filled_by(100, i => "0000000" + i.to_radix(2, 7).repeat(2))
+  rules = Rules { width: 7, min_length: 99, max_mismatches: 1, max_group: 100 }
+  expect history(chromosomes, rules) == [(4950, 4950), (4950, 4950), (0, 0)]
+}
+
+test "a pair has at most one run more than the mismatches allowed" {
+  rules = Rules { width: 1, min_length: 99, max_mismatches: 2, max_group: 2 }
+  expect history(["0000000000", "0010101011"], rules).map(it => it.0)
+    == [1, 1, 1, 2, 2, 3, 2, 3, 2, 1]
+}
+
+test "a pair gets no more runs once one is sure to be reported" {
+  rules = Rules { width: 1, min_length: 3, max_mismatches: 99, max_group: 2 }
+  expect history(["0000000000", "0101010101"], rules).all(it => it.0 == 1)
+}
