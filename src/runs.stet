@@ -17,6 +17,28 @@ pub data Rules {
 // The pair shares the sites from `start` up to `end`, apart from some in `mismatches` windows.
 pub data Segment { pair: Pair, start: Site, end: Site, mismatches: Size }
 
+// Each segment is long enough, and the pair differs just outside it, unless the chromosome ends
+// there.
+pub spec fn are_sound(segments: [Segment], panel: Panel, rules: Rules) -> Bool {
+  every segment in segments { segment.is_sound(panel, rules) }
+}
+
+pub spec fn Segment.is_sound(self, panel: Panel, rules: Rules) -> Bool {
+  @end - @start >= rules.min_length
+    and is_exact_start(panel, @pair, @start)
+    and is_exact_end(panel, @pair, @end)
+}
+
+spec fn is_exact_start(panel: Panel, pair: Pair, start: Int) -> Bool {
+  start == 0 or not panel.agrees(pair, start - 1)
+}
+
+spec fn is_exact_end(panel: Panel, pair: Pair, end: Int) -> Bool {
+  end <= panel.site_count
+    and panel.agrees(pair, end - 1)
+    and (end == panel.site_count or not panel.agrees(pair, end))
+}
+
 // `start` is exact from the outset. `mismatches` includes any since the last matching window.
 type Run { pair: Pair, start: u32, mismatches: u32 }
 
@@ -32,7 +54,13 @@ pub type RunTable {
 }
 
 pub fn RunTable.new(low: SampleCount, high: SampleCount) -> RunTable {
+  claim every panel: Panel { result.has_exact_starts(panel) }
+
   RunTable { low, high, runs: [], spare: [] }
+}
+
+pub spec fn RunTable.has_exact_starts(self, panel: Panel) -> Bool {
+  every run in @runs { is_exact_start(panel, run.pair, run.start) }
 }
 
 pub fn RunTable.size(self) -> Size { @runs.size }
@@ -47,6 +75,9 @@ pub fn RunTable.extend(
   words: [u64],
   edit found: List<Segment>,
 ) {
+  proved require @has_exact_starts(panel), are_sound(found, panel, rules)
+  claim @has_exact_starts(panel) and are_sound(found, panel, rules)
+
   end = start + rules.width
   var at = 0, kept = 0
   while at < @runs.size {
@@ -75,6 +106,9 @@ pub fn RunTable.extend(
 // Starts a run for each pair that's grouped in the window at `start`, unless it has one that will
 // do. The runs must have been extended through that window.
 pub fn RunTable.seed(edit self, panel: Panel, rules: Rules, start: Site, groups: Groups) {
+  proved require @has_exact_starts(panel)
+  claim @has_exact_starts(panel)
+
   end = start + rules.width
   @spare.clear()
   var at = 0
@@ -118,6 +152,9 @@ pub fn RunTable.finish(
   end: Site,
   edit found: List<Segment>,
 ) {
+  proved require @has_exact_starts(panel), are_sound(found, panel, rules)
+  claim @has_exact_starts(panel) and are_sound(found, panel, rules)
+
   for at, run in @runs {
     // A pair's runs all end together, so its oldest is its longest.
     if at > 0 and @runs[at - 1].pair == run.pair { continue }
@@ -136,6 +173,9 @@ inline fn Run.covers(self, pair: Pair, rules: Rules, end: Site) -> Bool {
 // Returns what a run that has been extended up to `reached` amounts to, if that's long enough. It
 // stops at the first difference after its last matching window.
 fn Run.segment(self, panel: Panel, rules: Rules, reached: Site) -> Segment? {
+  proved require is_exact_start(panel, @pair, @start)
+  claim if result is some(segment) { segment.is_sound(panel, rules) }
+
   var window_end = reached, mismatches = Int(@mismatches)
   loop {
     end = panel.agreement_end(@pair, window_end - rules.width)
