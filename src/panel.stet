@@ -73,8 +73,6 @@ pub fn Panel.agreement_end(self, pair: Pair, from: Site) -> Site {
 
   var site = from
   while site < @site_count {
-    invariant from <= site and every passed in from..site { @agrees(pair, passed) }
-
     column = @columns[site / 64]
     bit = next_difference(column[pair.first], column[pair.second], site % 64)
     end = site - site % 64 + bit

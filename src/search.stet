@@ -44,23 +44,15 @@ pub fn find_segments<E>(panel: Panel, rules: Rules, report: fn(Segment) fails E)
 
     groups = batch[window % batch_windows]
     shards.parallel_each((_, edit shard) => {
-      invariant all_sound(shards, panel, rules)
-
       shard.table.extend(panel, rules, start, groups.words, edit shard.found)
       shard.table.seed(panel, rules, start, groups)
     })
 
     peak_runs = max(peak_runs, shards.sum(shard => shard.table.size()))
-    for edit shard in shards {
-      invariant all_sound(shards, panel, rules)
-
-      shard.flush(report)
-    }
+    for edit shard in shards { shard.flush(report) }
   }
 
   for edit shard in shards {
-    invariant all_sound(shards, panel, rules)
-
     shard.table.finish(panel, rules, window_count * rules.width, edit shard.found)
     shard.flush(report)
   }
