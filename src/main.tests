@@ -44,6 +44,10 @@ test "bad input prints no segments" with scenarios {
   with_tool(() => {
     expect run_command("find -w 1 -l 1", input: "01\n01\n0x\n")
       == CommandResult { exit_code: 1, stderr: "segments: line 3: site 1 is neither 0 nor 1\n" }
+    expect run_command("find", input: "01\n011\n").stderr
+      == "segments: line 2: the length is 3, but the first one's is 2\n"
+    expect run_command("find", input: "a 0\na 1\n").stderr
+      == "segments: line 2: an earlier chromosome has the same name\n"
     expect run_command("find x")
       == CommandResult { exit_code: 2, stderr: "segments: \"x\": no such file or folder\n" }
   })

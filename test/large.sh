@@ -23,7 +23,7 @@ rows found | paste expected - | awk '
   $1 != $7 || $2 != $8 || $9 < $3 || $10 > $4 || $11 <= $5 - 5 * 64 || $12 > 3 { print; bad = 1 }
   END { exit bad }'
 
-# The order of the rows doesn't depend on the threads.
+# The rows come in the same order on every run, whatever the threads do.
 "$PROGRAM" find in --mismatches 3 | cmp found -
 
 # When everyone is the same, every window is crowded, and none of the 5 billion pairs is tracked.
