@@ -68,3 +68,49 @@ pub fn plain_segments(chromosomes: [Text], rules: Rules) -> List<Segment> {
 
   segments
 }
+
+// What the search must answer: the segments in the order of the output, and the most runs that are
+// alive after any window.
+pub data Answer { segments: List<Segment>, peak_runs: Int }
+
+type PlainRun { seed: Int, start: Int, mismatches: Int }
+
+// Takes every run of every pair through the windows, one at a time.
+pub fn plain_answer(chromosomes: [Text], rules: Rules) -> Answer {
+  window_count = (chromosomes.first()?.size else 0) / rules.width
+  var lapsed = List.filled(window_count + 1, List<Segment>()), alive = List.filled(window_count, 0)
+  for comparison in compare_all(chromosomes, rules) {
+    var runs = List<PlainRun>()
+    for window in 0..=window_count {
+      for edit run in runs {
+        run.mismatches += Int(comparison.matches.get(window) == false)
+      }
+
+      while runs.first() is some(oldest)
+          and (window == window_count or oldest.mismatches > rules.max_mismatches) {
+        if comparison.stretch_from(runs.remove(0).seed) is some(segment) {
+          lapsed[window].push(segment)
+          runs.clear()
+        }
+      }
+
+      if window == window_count { break }
+      if comparison.is_seed[window] and not is_covered(runs, window, rules) {
+        var start = window * rules.width
+        while start > 0 and comparison.agrees[start - 1] { start -= 1 }
+        runs.push(PlainRun { seed: window, start, mismatches: 0 })
+      }
+
+      alive[window] += runs.size
+    }
+  }
+
+  Answer { segments: lapsed.flatten(), peak_runs: alive.max() else 0 }
+}
+
+// No run starts if it would be the same as the youngest, or if that one is sure to be reported.
+fn is_covered(runs: [PlainRun], window: Int, rules: Rules) -> Bool {
+  runs.last() is some(youngest)
+    and (youngest.mismatches == 0
+      or (window + 1) * rules.width - youngest.start >= rules.min_length)
+}

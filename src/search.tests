@@ -92,6 +92,14 @@ fn check(chromosomes: [Text], rules: Rules) {
   }
 
   expect found == model.plain_segments(chromosomes, rules)
+  check_answer(chromosomes, rules)
+}
+
+// Checks the order of the segments too, and the count that --stats prints.
+fn check_answer(chromosomes: [Text], rules: Rules) {
+  var segments = List<Segment>()
+  peak_runs = find_segments(panel_of(chromosomes), rules, segment => segments.push(segment))
+  expect model.Answer { segments, peak_runs } == model.plain_answer(chromosomes, rules)
 }
 
 fn check_segment(comparison: model.Comparison, segment: Segment) {
