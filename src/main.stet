@@ -1,5 +1,6 @@
 // The command line, and all input and output.
 import cli
+import cores
 import io
 import ./bits
 import ./panel { SampleCount, Width, max_sites }
@@ -64,6 +65,7 @@ fn main() -> u8 {
 }
 
 fn find(input: Path?, options: Find) -> u8 {
+  cores.use_huge_pages()
   var samples = Samples.new()
   io.reader_or_stdin(input).each_line(line => samples.add_line(line)) catch e {
     return match e {
@@ -82,18 +84,21 @@ fn find(input: Path?, options: Find) -> u8 {
   var row = "", segment_count = 0, peak_runs = 0
   io.with_stdout(add => {
     add(segment_header)
-    peak_runs = search.find_segments(samples.panel, rules, segment => {
-      (first, second) = (samples.names[segment.pair.first], samples.names[segment.pair.second])
-      write_row(edit row, first, second, segment)
-      add(row)
-      segment_count += 1
+    peak_runs = search.find_segments(samples.panel, rules, segments => {
+      for segment in segments {
+        (first, second) = (samples.names[segment.pair.first], samples.names[segment.pair.second])
+        write_row(edit row, first, second, segment)
+        add(row)
+      }
+
+      segment_count += segments.size
     })
   }) catch e {
     return report_lost_output(e)
   }
 
   if options.stats {
-    sizes = "samples={samples.panel.sample_count} sites={samples.panel.site_count}"
+    sizes = "samples={samples.panel.sample_count()} sites={samples.panel.site_count}"
     io.print_error("{sizes} segments={segment_count} peak_runs={peak_runs}")
   }
 

@@ -14,21 +14,20 @@ pub type Width = Int where 1 <= it <= 64
 
 pub data Pair { first: u32, second: u32 }
 
-// columns[c][sample] holds sites 64 * c to 64 * c + 63, packed as in bits.stet. The search visits
-// every sample at one place before it moves on, so those are kept together.
-pub type Panel {
-  pub readonly site_count: Site,
-  pub readonly sample_count: SampleCount,
-  columns: List<List<u64>>,
-}
-  claim @columns.size == @site_count.ceil_div(64)
-  claim every column in @columns { column.size == @sample_count }
+// How many rows ahead to prefetch, when reading the same place in each.
+pub const rows_ahead = 24
+
+// rows[sample] is that chromosome, packed as in bits.stet. Text comes a row at a time, and a pair's
+// run is followed along two rows, so neither has to transpose anything.
+pub type Panel { pub readonly site_count: Site, pub readonly rows: List<List<u64>> }
+  claim @rows.size <= max_samples
+  claim every row in @rows { row.size == @site_count.ceil_div(64) }
 
 // A site's value, a bit at a time. The claims below say that the shifts and masks agree with it.
 pub spec fn Panel.is_set(self, sample: Int, site: Int) -> Bool {
-  0 <= sample < @sample_count
+  0 <= sample < @rows.size
     and 0 <= site < @site_count
-    and has_bit(@columns[site / 64][sample], site % 64)
+    and has_bit(@rows[sample][site / 64], site % 64)
 }
 
 pub spec fn Panel.agrees(self, pair: Pair, site: Int) -> Bool {
@@ -37,44 +36,81 @@ pub spec fn Panel.agrees(self, pair: Pair, site: Int) -> Bool {
 
 spec fn has_bit(word: u64, bit: Int) -> Bool { 0 <= bit < 64 and (word >> bit) & 1 == 1 }
 
-pub fn Panel.new(site_count: Site) -> Panel {
-  Panel { site_count, sample_count: 0, columns: List.filled(site_count.ceil_div(64), List<u64>()) }
-}
+pub fn Panel.new(site_count: Site) -> Panel { Panel { site_count, rows: [] } }
+
+pub fn Panel.sample_count(self) -> SampleCount { @rows.size }
 
 // Adds a packed chromosome, as the next sample.
-pub fn Panel.add(edit self, words: [u64]) {
-  require words.size == @site_count.ceil_div(64), @sample_count < max_samples
+pub fn Panel.add(edit self, take words: List<u64>) {
+  require words.size == @site_count.ceil_div(64), @rows.size < max_samples
 
-  for index, word in words { @columns[index].push(word) }
-  @sample_count += 1
+  @rows.push(words)
 }
 
 // Sets words[sample] to that sample's sites from `start` to `start + width`.
-pub simd fn Panel.read_window(self, start: Site, width: Width, edit words: [u64]) {
-  require start + width <= @site_count, words.size == @sample_count
+pub fn Panel.read_window(self, start: Site, width: Width, edit words: [u64]) {
+  require start + width <= @site_count, words.size == @rows.size
 
-  shift = start % 64
-  mask = u64.max_value() >> (64 - width)
-
-  // If the window is all in one column, these are the same, and the mask drops what `high` adds.
-  low = @columns[start / 64][..words.size]
-  high = @columns[(start + width - 1) / 64][..words.size]
-  for sample in 0..words.size {
-    words[sample] = ((low[sample] >> shift) | (high[sample] <<% 1 <<% (63 - shift))) & mask
+  for sample, row in @rows {
+    if @rows.get(sample + rows_ahead) is some(later) { later.prefetch((start + width - 1) / 64) }
+    words[sample] = window_of(row, start, width)
   }
 }
 
+// The word of each row that has the site before `from`, and the word before that. Most agreements
+// begin there, and rows are too far apart in memory to visit for each of a window's many pairs.
+pub type Lookback { pub readonly from: Site, words: List<[u64; 2]> }
+
+pub fn Lookback.new() -> Lookback { Lookback { from: 0, words: [] } }
+
+pub fn Lookback.move_to(edit self, panel: Panel, from: Site) {
+  require from <= panel.site_count
+
+  @from = from
+  if from == 0 { return }
+  near = (from - 1) / 64
+  far = max(near - 1, 0)
+  @words.grow_to(panel.rows.size, [0; 2])
+  for sample, row in panel.rows {
+    if panel.rows.get(sample + rows_ahead) is some(later) { later.prefetch(far) }
+    @words[sample] = [row[near], row[far]]
+  }
+}
+
+// Returns what Panel.agreement_start does.
+pub inline fn Lookback.agreement_start(self, panel: Panel, pair: Pair) -> Site {
+  var site = @from
+  for i in 0..2 {
+    if site == 0 { return 0 }
+    last = site - 1
+    bit = previous_difference(@words[pair.first][i], @words[pair.second][i], last % 64)
+    site = last - last % 64 + bit + 1
+    if bit >= 0 { return site }
+  }
+
+  panel.agreement_start(pair, site)
+}
+
+pub inline fn window_of(row: [u64], start: Site, width: Width) -> u64 {
+  require start + width <= 64 * row.size
+
+  // If the window is all in one word, these are the same, and the mask drops what `high` adds.
+  (low, high) = (row[start / 64], row[(start + width - 1) / 64])
+  shift = start % 64
+  ((low >> shift) | (high <<% 1 <<% (63 - shift))) & (u64.max_value() >> (64 - width))
+}
+
 // Returns the first site at or after `from` where the pair differs, or else the chromosome's end.
-pub fn Panel.agreement_end(self, pair: Pair, from: Site) -> Site {
+pub inline fn Panel.agreement_end(self, pair: Pair, from: Site) -> Site {
   require from <= @site_count, @has(pair)
   claim from <= result <= @site_count
   claim every site in from..result { @agrees(pair, site) }
   claim result == @site_count or not @agrees(pair, result)
 
+  (a, b) = (@rows[pair.first][..], @rows[pair.second][..])
   var site = from
   while site < @site_count {
-    column = @columns[site / 64]
-    bit = next_difference(column[pair.first], column[pair.second], site % 64)
+    bit = next_difference(a[site / 64], b[site / 64], site % 64)
     end = site - site % 64 + bit
     if end >= @site_count { return @site_count }
     if bit < 64 { return end }
@@ -91,13 +127,13 @@ pub inline fn Panel.agreement_start(self, pair: Pair, from: Site) -> Site {
   claim every site in result..from { @agrees(pair, site) }
   claim result == 0 or not @agrees(pair, result - 1)
 
+  (a, b) = (@rows[pair.first][..], @rows[pair.second][..])
   var site = from
   while site > 0 {
     invariant site <= from and every passed in site..from { @agrees(pair, passed) }
 
     last = site - 1
-    column = @columns[last / 64]
-    bit = previous_difference(column[pair.first], column[pair.second], last % 64)
+    bit = previous_difference(a[last / 64], b[last / 64], last % 64)
     site = last - last % 64 + bit + 1
     if bit >= 0 { return site }
   }
@@ -105,9 +141,7 @@ pub inline fn Panel.agreement_start(self, pair: Pair, from: Site) -> Site {
   0
 }
 
-pub fn Panel.has(self, pair: Pair) -> Bool {
-  pair.first < @sample_count and pair.second < @sample_count
-}
+pub fn Panel.has(self, pair: Pair) -> Bool { pair.first < @rows.size and pair.second < @rows.size }
 
 // Returns the lowest bit at or above `from` in which the words differ, or else 64.
 inline fn next_difference(a: u64, b: u64, from: Int) -> Int {

@@ -18,11 +18,14 @@ test "agreement reaches the nearest difference on each side" (sites: u8, rarity:
   var rng = random.new(seed)
   chromosomes = sparse_chromosomes(edit rng, 2, sites, Int(rarity) + 2)
   panel = panel_of(chromosomes)
+  var lookback = Lookback.new()
   for from in 0..=Int(sites) {
+    lookback.move_to(panel, from)
     var start = from, end = from
     while start > 0 and chromosomes[0][start - 1] == chromosomes[1][start - 1] { start -= 1 }
     while end < sites and chromosomes[0][end] == chromosomes[1][end] { end += 1 }
     expect panel.agreement_start(Pair { first: 0, second: 1 }, from) == start
+    expect lookback.agreement_start(panel, Pair { first: 0, second: 1 }) == start
     expect panel.agreement_end(Pair { first: 0, second: 1 }, from) == end
   }
 }

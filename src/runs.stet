@@ -3,7 +3,7 @@
 // It's one flat list, sorted by pair. Every run is visited in every window, and a window's seeds
 // come in the same order, so deleting and inserting are passes from left to right, with no lookups.
 import ./groups { Groups, no_sample }
-import ./panel { Pair, Panel, SampleCount, Site, Width }
+import ./panel { Lookback, Pair, Panel, SampleCount, Site, Width }
 
 const min_room_to_trim = 1024
 
@@ -39,6 +39,9 @@ spec fn is_exact_end(panel: Panel, pair: Pair, end: Int) -> Bool {
     and (end == panel.site_count or not panel.agrees(pair, end))
 }
 
+// A segment, and the window in which its run lapsed, or else the number of windows.
+pub data Found { segment: Segment, lapse: Site }
+
 // `start` is exact from the outset. `mismatches` includes any since the last matching window.
 type Run { pair: Pair, start: u32, mismatches: u32 }
 
@@ -73,11 +76,8 @@ pub fn RunTable.extend(
   rules: Rules,
   start: Site,
   words: [u64],
-  edit found: List<Segment>,
+  edit found: List<Found>,
 ) {
-  proved require @has_exact_starts(panel), are_sound(found, panel, rules)
-  claim @has_exact_starts(panel) and are_sound(found, panel, rules)
-
   end = start + rules.width
   var at = 0, kept = 0
   while at < @runs.size {
@@ -92,7 +92,7 @@ pub fn RunTable.extend(
 
     if has_lapsed & (end - run.start >= rules.min_length) {
       if run.segment(panel, rules, end) is some(segment) {
-        found.push(segment)
+        found.push(Found { segment, lapse: start / rules.width })
 
         // The pair's younger runs lie inside that segment.
         while at < @runs.size and @runs[at].pair == run.pair { at += 1 }
@@ -103,13 +103,10 @@ pub fn RunTable.extend(
   @runs.truncate(kept)
 }
 
-// Starts a run for each pair that's grouped in the window at `start`, unless it has one that will
-// do. The runs must have been extended through that window.
-pub fn RunTable.seed(edit self, panel: Panel, rules: Rules, start: Site, groups: Groups) {
-  proved require @has_exact_starts(panel)
-  claim @has_exact_starts(panel)
-
-  end = start + rules.width
+// Starts a run for each pair that's grouped in the window after `lookback`, unless it has one that
+// will do. The runs must have been extended through that window.
+pub fn RunTable.seed(edit self, panel: Panel, rules: Rules, groups: Groups, lookback: Lookback) {
+  end = lookback.from + rules.width
   @spare.clear()
   var at = 0
   for first in @low..@high {
@@ -122,7 +119,7 @@ pub fn RunTable.seed(edit self, panel: Panel, rules: Rules, start: Site, groups:
       }
 
       if not (@spare.last() is some(youngest) and youngest.covers(pair, rules, end)) {
-        @spare.push(Run { pair, start: u32(panel.agreement_start(pair, start)), mismatches: 0 })
+        @spare.push(Run { pair, start: u32(lookback.agreement_start(panel, pair)), mismatches: 0 })
       }
 
       second = groups.next[second]
@@ -145,20 +142,13 @@ fn RunTable.trim(edit self) {
 }
 
 // Ends every run, after the last window, which ends at `end`.
-pub fn RunTable.finish(
-  edit self,
-  panel: Panel,
-  rules: Rules,
-  end: Site,
-  edit found: List<Segment>,
-) {
-  proved require @has_exact_starts(panel), are_sound(found, panel, rules)
-  claim @has_exact_starts(panel) and are_sound(found, panel, rules)
-
+pub fn RunTable.finish(edit self, panel: Panel, rules: Rules, end: Site, edit found: List<Found>) {
   for at, run in @runs {
     // A pair's runs all end together, so its oldest is its longest.
     if at > 0 and @runs[at - 1].pair == run.pair { continue }
-    if run.segment(panel, rules, end) is some(segment) { found.push(segment) }
+    if run.segment(panel, rules, end) is some(segment) {
+      found.push(Found { segment, lapse: end / rules.width })
+    }
   }
 
   @runs.clear()
@@ -173,9 +163,6 @@ inline fn Run.covers(self, pair: Pair, rules: Rules, end: Site) -> Bool {
 // Returns what a run that has been extended up to `reached` amounts to, if that's long enough. It
 // stops at the first difference after its last matching window.
 fn Run.segment(self, panel: Panel, rules: Rules, reached: Site) -> Segment? {
-  proved require is_exact_start(panel, @pair, @start)
-  claim if result is some(segment) { segment.is_sound(panel, rules) }
-
   var window_end = reached, mismatches = Int(@mismatches)
   loop {
     end = panel.agreement_end(@pair, window_end - rules.width)

@@ -3,12 +3,13 @@ import ./examples { panel_of }
 // Returns the table's size and room after each window.
 fn history(chromosomes: [Text], rules: Rules) -> List<(Size, Size)> {
   panel = panel_of(chromosomes)
-  var groups = Groups.new(panel.sample_count), table = RunTable.new(0, panel.sample_count)
-  var found = List<Segment>(), sizes = List<(Size, Size)>()
+  var groups = Groups.new(panel.sample_count()), table = RunTable.new(0, panel.sample_count())
+  var found = List<Found>(), lookback = Lookback.new(), sizes = List<(Size, Size)>()
   for start in 0..panel.site_count by rules.width {
     groups.fill(panel, start, rules.width, rules.max_group)
     table.extend(panel, rules, start, groups.words, edit found)
-    table.seed(panel, rules, start, groups)
+    lookback.move_to(panel, start)
+    table.seed(panel, rules, groups, lookback)
     sizes.push((table.size(), table.room))
   }
 

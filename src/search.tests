@@ -4,7 +4,7 @@ import ./model
 
 fn segments_of(chromosomes: [Text], rules: Rules) -> List<Segment> {
   var found = List<Segment>()
-  _ = find_segments(panel_of(chromosomes), rules, segment => found.push(segment))
+  _ = find_segments(panel_of(chromosomes), rules, more => found.extend(more))
   found
 }
 
@@ -98,7 +98,7 @@ fn check(chromosomes: [Text], rules: Rules) {
 // Checks the order of the segments too, and the count that --stats prints.
 fn check_answer(chromosomes: [Text], rules: Rules) {
   var segments = List<Segment>()
-  peak_runs = find_segments(panel_of(chromosomes), rules, segment => segments.push(segment))
+  peak_runs = find_segments(panel_of(chromosomes), rules, more => segments.extend(more))
   expect model.Answer { segments, peak_runs } == model.plain_answer(chromosomes, rules)
 }
 
