@@ -1,66 +1,91 @@
 // The first table, which groups the samples that have the same word in one window.
 import ./panel { Panel, SampleCount, Site, Width }
 
-// It's above every sample's number.
-pub const no_sample: u32 = 0xffff_ffff
+// It's above every group's number.
+const no_group: u32 = 0xffff_ffff
+
+type Group { word: u64, size: u32, end: u32 = 0 }
+
+// A part of `members`.
+type Partners { from: u32, to: u32 }
 
 pub type Groups {
   // Each sample's word.
   pub readonly words: List<u64>,
 
-  // The next higher sample with the same word. It's no_sample for the last of a group, and for all
-  // of a crowded group. So following it from a sample gives those that it may start a match with.
-  pub readonly next: List<u32>,
+  // The samples, a group at a time, and in order within each.
+  members: List<u32>,
 
-  // How many samples have the same word, counting this one and those above it.
-  sizes: List<u32>,
+  // For each sample, the later ones in its group, or none if that's crowded.
+  partners: List<Partners>,
 
-  // A hash table with linear probing, of the lowest sample so far with each word. Its size is a
-  // power of two, and most of it is empty.
+  groups: List<Group>,
+  group_of: List<u32>,
+
+  // A hash table of group numbers, with linear probing. Its size is a power of two, and most of it
+  // is empty.
   slots: List<u32>,
 }
 
 pub fn Groups.new(sample_count: SampleCount) -> Groups {
   Groups {
     words: List.filled(sample_count, u64(0)),
-    next: List.filled(sample_count, no_sample),
-    sizes: List.filled(sample_count, u32(0)),
-    slots: List.filled(4 << sample_count.bit_width(), no_sample),
+    members: List.filled(sample_count, u32(0)),
+    partners: List.filled(sample_count, Partners { from: 0, to: 0 }),
+    groups: [],
+    group_of: List.filled(sample_count, u32(0)),
+    slots: List.filled(4 << sample_count.bit_width(), no_group),
   }
+}
+
+// Returns the samples that this one may start a match with.
+pub inline fn Groups.partners_of(self, sample: Size) -> [u32] {
+  partners = @partners[sample]
+  @members[partners.from..partners.to]
 }
 
 // Groups the samples by the window at `start`. A group of more than `max_group` is crowded.
 pub fn Groups.fill(edit self, panel: Panel, start: Site, width: Width, max_group: Int) {
   panel.read_window(start, width, edit @words)
-  @slots.fill(no_sample)
-  var largest: u32 = 0
+  @count()
+
+  var end: u32 = 0
+  for edit group in @groups {
+    end += group.size
+    group.end = end
+  }
+
+  // Each group is filled from its end, so `placed` counts a sample's partners.
+  var placed = List.filled(@groups.size, u32(0))
   for sample in reverse 0..@words.size {
-    slot = find_slot(@slots, @words, @words[sample])
-    above = @slots[slot]
-    size = if above == no_sample { 1 } else { @sizes[above] + 1 }
-    @slots[slot] = u32(sample)
-    @next[sample] = above
-    @sizes[sample] = size
-    largest = max(largest, size)
+    index = @group_of[sample]
+    group = @groups[index]
+    from = group.end - placed[index]
+    placed[index] += 1
+    @members[from - 1] = u32(sample)
+    @partners[sample] = Partners { from, to: if group.size > max_group { from } else { group.end } }
   }
-
-  if largest > max_group { @unlink_crowded(max_group) }
 }
 
-// Only a group's lowest sample has its whole size, so each one passes that on to the next.
-fn Groups.unlink_crowded(edit self, max_group: Int) {
-  for sample in 0..@next.size {
-    if @sizes[sample] > max_group and @next[sample] != no_sample {
-      @sizes[@next[sample]] = @sizes[sample]
-      @next[sample] = no_sample
+fn Groups.count(edit self) {
+  @slots.fill(no_group)
+  @groups.clear()
+  for sample, word in @words {
+    slot = find_slot(@slots, @groups, word)
+    if @slots[slot] == no_group {
+      @slots[slot] = u32(@groups.size)
+      @groups.push(Group { word, size: 0 })
     }
+
+    @group_of[sample] = @slots[slot]
+    @groups[@slots[slot]].size += 1
   }
 }
 
-// Returns the slot of a sample that has this word, or else the empty one where it belongs.
-inline fn find_slot(slots: [u32], words: [u64], word: u64) -> Int {
+// Returns the slot of the group that has this word, or else the empty one where it belongs.
+inline fn find_slot(slots: [u32], groups: [Group], word: u64) -> Int {
   var slot = home_slot(word, slots.size)
-  while slots[slot] != no_sample and words[slots[slot]] != word {
+  while slots[slot] != no_group and groups[slots[slot]].word != word {
     slot = (slot + 1) & (slots.size - 1)
   }
 

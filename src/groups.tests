@@ -1,23 +1,15 @@
 import random
 import ./examples { panel_of, sparse_chromosomes }
 
-fn Groups.partners(self, sample: Int) -> List<Int> {
-  var found = List<Int>(), partner = @next[sample]
-  while partner != no_sample {
-    found.push(partner)
-    partner = @next[partner]
-  }
-
-  found
-}
+fn Groups.later(self, sample: Int) -> List<Int> { @partners_of(sample).map(it => Int(it)) }
 
 test "a group is crowded only once it's over the limit" {
   panel = panel_of(["01", "11", "01", "11", "01"])
   var groups = Groups.new(5)
   groups.fill(panel, 0, 2, 3)
-  expect List.filled_by(5, sample => groups.partners(sample)) == [[2, 4], [3], [4], [], []]
+  expect List.filled_by(5, sample => groups.later(sample)) == [[2, 4], [3], [4], [], []]
   groups.fill(panel, 0, 2, 2)
-  expect List.filled_by(5, sample => groups.partners(sample)) == [[], [3], [], [], []]
+  expect List.filled_by(5, sample => groups.later(sample)) == [[], [3], [], [], []]
 }
 
 test "words that collide in the last slot wrap around, and stay apart" {
@@ -27,7 +19,7 @@ test "words that collide in the last slot wrap around, and stay apart" {
   var panel = Panel.new(64)
   for sample in 0..6 { panel.add([colliding[sample % 3]]) }
   groups.fill(panel, 0, 64, 2)
-  expect List.filled_by(6, sample => groups.partners(sample)) == [[3], [4], [5], [], [], []]
+  expect List.filled_by(6, sample => groups.later(sample)) == [[3], [4], [5], [], [], []]
 }
 
 test "a sample's partners are the later ones with its word, unless it's crowded" (
@@ -46,7 +38,7 @@ test "a sample's partners are the later ones with its word, unless it's crowded"
     for sample, word in words {
       same = List.filled_by(count, i => i).filter(other => words[other] == word)
       expected = same.filter(other => other > sample and same.size <= max_group)
-      expect groups.partners(sample) == expected
+      expect groups.later(sample) == expected
     }
   }
 }

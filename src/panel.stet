@@ -57,9 +57,9 @@ pub fn Panel.read_window(self, start: Site, width: Width, edit words: [u64]) {
   }
 }
 
-// The word of each row that has the site before `from`, and the word before that. Most agreements
-// begin there, and rows are too far apart in memory to visit for each of a window's many pairs.
-pub type Lookback { pub readonly from: Site, words: List<[u64; 2]> }
+// Each sample's 64 sites before `from`, or as many as there are. Most agreements begin there, and
+// rows are too far apart in memory to visit for each of a window's many pairs.
+pub type Lookback { pub readonly from: Site, words: List<u64> }
 
 pub fn Lookback.new() -> Lookback { Lookback { from: 0, words: [] } }
 
@@ -67,28 +67,19 @@ pub fn Lookback.move_to(edit self, panel: Panel, from: Site) {
   require from <= panel.site_count
 
   @from = from
-  if from == 0 { return }
-  near = (from - 1) / 64
-  far = max(near - 1, 0)
-  @words.grow_to(panel.rows.size, [0; 2])
-  for sample, row in panel.rows {
-    if panel.rows.get(sample + rows_ahead) is some(later) { later.prefetch(far) }
-    @words[sample] = [row[near], row[far]]
+  @words.grow_to(panel.rows.size, 0)
+  if from > 0 {
+    panel.read_window(max(from - 64, 0), min(from, 64), edit @words)
   }
 }
 
 // Returns what Panel.agreement_start does.
 pub inline fn Lookback.agreement_start(self, panel: Panel, pair: Pair) -> Site {
-  var site = @from
-  for i in 0..2 {
-    if site == 0 { return 0 }
-    last = site - 1
-    bit = previous_difference(@words[pair.first][i], @words[pair.second][i], last % 64)
-    site = last - last % 64 + bit + 1
-    if bit >= 0 { return site }
-  }
-
-  panel.agreement_start(pair, site)
+  if @from == 0 { return 0 }
+  first = max(@from - 64, 0)
+  differences = @words[pair.first] ^ @words[pair.second]
+  if differences == 0 { return panel.agreement_start(pair, first) }
+  first + differences.bit_width()
 }
 
 pub inline fn window_of(row: [u64], start: Site, width: Width) -> u64 {

@@ -2,7 +2,7 @@
 //
 // It's one flat list, sorted by pair. Every run is visited in every window, and a window's seeds
 // come in the same order, so deleting and inserting are passes from left to right, with no lookups.
-import ./groups { Groups, no_sample }
+import ./groups { Groups }
 import ./panel { Lookback, Pair, Panel, SampleCount, Site, Width }
 
 const min_room_to_trim = 1024
@@ -110,8 +110,7 @@ pub fn RunTable.seed(edit self, panel: Panel, rules: Rules, groups: Groups, look
   @spare.clear()
   var at = 0
   for first in @low..@high {
-    var second = groups.next[first]
-    while second != no_sample {
+    for second in groups.partners_of(first) {
       pair = Pair { first: u32(first), second }
       while at < @runs.size and order(@runs[at].pair) <= order(pair) {
         @spare.push(@runs[at])
@@ -121,8 +120,6 @@ pub fn RunTable.seed(edit self, panel: Panel, rules: Rules, groups: Groups, look
       if not (@spare.last() is some(youngest) and youngest.covers(pair, rules, end)) {
         @spare.push(Run { pair, start: u32(lookback.agreement_start(panel, pair)), mismatches: 0 })
       }
-
-      second = groups.next[second]
     }
   }
 
