@@ -2,27 +2,34 @@
 // s % 64 of word s / 64.
 must only panic explicitly
 
+import masks
+import cpu/simd512
+
 // Eight '0' characters, and the one bit of each in which a '1' differs.
 const zeros: u64 = 0x3030_3030_3030_3030
 const low_bits: u64 = 0x0101_0101_0101_0101
 
 pub data NotABit { site: Int }
 
-// Replaces `words` with the sites in `digits`.
-pub fn pack(digits: [u8], edit words: List<u64>) {
-  words.clear()
+// Returns the sites in `digits`.
+pub simd fn pack(digits: [u8]) -> List<u64> {
+  simd512.enable()
+  var words = List<u64>(), seen = [u8(0); 64]
+  words.reserve_exact(digits.size.ceil_div(64))
   whole = digits.size / 64
   for index in 0..whole {
-    start = 64 * index
-    words.push(pack_word(digits[start..start + 64]) else fail first_mistake(digits))
+    words.push(pack_word(digits[64 * index..64 * index + 64], edit seen))
   }
 
   rest = digits[64 * whole..]
   if not rest.is_empty() {
     var padded = [u8('0'); 64]
     padded[..rest.size].copy_from(rest)
-    words.push(pack_word(padded) else fail first_mistake(digits))
+    words.push(pack_word(padded, edit seen))
   }
+
+  if masks.bitmask_x64(k => seen[k] > 1) != 0 { fail first_mistake(digits) }
+  words
 }
 
 // Appends the first `site_count` sites to `digits`.
@@ -63,22 +70,13 @@ pub fn make_differ(from: [u64], edit to: [u64], site: Size) {
   to[site / 64] = (to[site / 64] & ~mask) | (~from[site / 64] & mask)
 }
 
-// Returns none if a byte is neither 0 nor 1.
-inline fn pack_word(digits: [u8]) -> u64? {
+// Adds to `seen` the bits in which each byte differs from '0'.
+inline fn pack_word(digits: [u8], edit seen: [u8; 64]) -> u64 {
   require digits.size == 64
 
-  var word: u64 = 0, seen: u64 = 0
-  for i in 0..8 {
-    values = digits.load_le64(8 * i) ^ zeros
-    seen |= values
-    word |= u64(pack_eight(values)) <<% (8 * i)
-  }
-
-  if seen & ~low_bits == 0 { word } else { none }
+  for k in 0..64 { seen[k] |= digits[k] ^ '0' }
+  masks.bitmask_x64(k => digits[k] == '1')
 }
-
-// Gathers eight bytes that are each 0 or 1. The product moves bit 0 of byte i to bit 56 + i.
-inline fn pack_eight(values: u64) -> u8 { u8((values *% 0x0102_0408_1020_4080) >> 56) }
 
 // Gives each byte a copy of the sites, keeps bit i of byte i, and carries that to the byte's top.
 inline fn unpack_eight(sites: u8) -> u64 {

@@ -4,12 +4,8 @@ import ./bits
 import ./panel { Panel }
 
 pub fn panel_of(chromosomes: [Text]) -> Panel {
-  var result = Panel.new(chromosomes.first()?.size else 0), words = List<u64>()
-  for chromosome in chromosomes {
-    bits.pack(chromosome, edit words)
-    result.add(words)
-  }
-
+  var result = Panel.new(chromosomes.first()?.size else 0)
+  for chromosome in chromosomes { result.add(bits.pack(chromosome)) }
   result
 }
 

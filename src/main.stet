@@ -3,10 +3,11 @@ import cli
 import cores
 import io
 import ./bits
+import ./input
 import ./panel { SampleCount, Width, max_sites }
 import ./population { Population, Recipe }
 import ./runs { Rules, Segment }
-import ./samples { BadLine, Samples }
+import ./samples { BadLine }
 import ./search
 
 // Finds long stretches that made-up chromosomes share.
@@ -64,10 +65,9 @@ fn main() -> u8 {
   }
 }
 
-fn find(input: Path?, options: Find) -> u8 {
+fn find(path: Path?, options: Find) -> u8 {
   cores.use_huge_pages()
-  var samples = Samples.new()
-  io.reader_or_stdin(input).each_line(line => samples.add_line(line)) catch e {
+  samples = input.read_samples(path) catch e {
     return match e {
       BadLine(bad) => io.report(1, "segments: {bad}")
       io.Error(reason) => io.report(2, "segments: {reason}")
