@@ -11,11 +11,12 @@ const low_bits: u64 = 0x0101_0101_0101_0101
 
 pub data NotABit { site: Int }
 
-// Returns the sites in `digits`.
-pub simd fn pack(digits: [u8]) -> List<u64> {
+// Appends the sites in `digits` to `words`, or else leaves it as it was.
+pub simd fn pack(digits: [u8], edit words: List<u64>) {
   simd512.enable()
-  var words = List<u64>(), seen = [u8(0); 64]
-  words.reserve_exact(digits.size.ceil_div(64))
+  old_size = words.size
+  var seen = [u8(0); 64]
+  words.reserve(digits.size.ceil_div(64))
   whole = digits.size / 64
   for index in 0..whole {
     words.push(pack_word(digits[64 * index..64 * index + 64], edit seen))
@@ -28,8 +29,10 @@ pub simd fn pack(digits: [u8]) -> List<u64> {
     words.push(pack_word(padded, edit seen))
   }
 
-  if masks.bitmask_x64(k => seen[k] > 1) != 0 { fail first_mistake(digits) }
-  words
+  if masks.bitmask_x64(k => seen[k] > 1) != 0 {
+    words.truncate(old_size)
+    fail first_mistake(digits)
+  }
 }
 
 // Appends the first `site_count` sites to `digits`.

@@ -3,9 +3,15 @@ import random
 import ./bits
 import ./panel { Panel }
 
+// The chromosomes are on shelves of three.
 pub fn panel_of(chromosomes: [Text]) -> Panel {
   var result = Panel.new(chromosomes.first()?.size else 0)
-  for chromosome in chromosomes { result.add(bits.pack(chromosome)) }
+  for shelf in chromosomes.chunks(3) {
+    var words = List<u64>()
+    for chromosome in shelf { bits.pack(chromosome, edit words) }
+    result.add(words, shelf.size)
+  }
+
   result
 }
 

@@ -17,7 +17,7 @@ test "words that collide in the last slot wrap around, and stay apart" {
   last = groups.slots.size - 1
   colliding = List.filled_by(999, i => u64(i)).filter(word => home_slot(word, last + 1) == last)
   var panel = Panel.new(64)
-  for sample in 0..6 { panel.add([colliding[sample % 3]]) }
+  for sample in 0..6 { panel.add([colliding[sample % 3]], 1) }
   groups.fill(panel, 0, 64, 2)
   expect List.filled_by(6, sample => groups.later(sample)) == [[3], [4], [5], [], [], []]
 }

@@ -80,8 +80,10 @@ fn parse_piece(
 
     var used: Size = 0
     while at + used < to {
+      was_empty = piece.is_empty()
       line_size = piece.add_first_line(text[used..], at + wanted == size) else break
       used += line_size
+      if was_empty { piece.reserve(max(to - at - used, 0).ceil_div(line_size)) }
       if piece.has_bad_line() { return Parsed { piece } }
     }
 

@@ -13,7 +13,7 @@ fn read_in_pieces(text: [u8], sizes: Sizes) -> Outcome {
   samples = read_samples("in", sizes) catch BadLine(bad) { return :bad(bad) }
   :read(List.filled_by(samples.names.size, sample => {
     var digits = List<u8>()
-    bits.unpack(samples.panel.rows[sample], samples.panel.site_count, edit digits)
+    bits.unpack(samples.panel.row(sample), samples.panel.site_count, edit digits)
     (samples.names[sample], digits)
   }))
 }

@@ -14,20 +14,30 @@ pub type Width = Int where 1 <= it <= 64
 
 pub data Pair { first: u32, second: u32 }
 
-// How many rows ahead to prefetch, when reading the same place in each.
-pub const rows_ahead = 24
+// Rows that come a few at a time share a shelf, up to this size.
+const shared_shelf_words = 1 << 17
 
-// rows[sample] is that chromosome, packed as in bits.stet. Text comes a row at a time, and a pair's
-// run is followed along two rows, so neither has to transpose anything.
-pub type Panel { pub readonly site_count: Site, pub readonly rows: List<List<u64>> }
-  claim @rows.size <= max_samples
-  claim every row in @rows { row.size == @site_count.ceil_div(64) }
+// How many rows ahead to prefetch, when reading the same place in each.
+const rows_ahead = 24
+
+// Each chromosome is a row of words, packed as in bits.stet. Text comes a row at a time, and a
+// pair's run is followed along two rows, so neither has to transpose anything.
+//
+// The rows lie end to end on shelves. A core that reads text can fill a shelf by itself, and no
+// memory is lost in rounding up each row's size.
+pub type Panel {
+  pub readonly site_count: Site,
+  shelves: List<List<u64>>,
+  places: List<Place>,  // by sample
+}
+
+type Place { shelf: u32, at: u32 }
 
 // A site's value, a bit at a time. The claims below say that the shifts and masks agree with it.
 pub spec fn Panel.is_set(self, sample: Int, site: Int) -> Bool {
-  0 <= sample < @rows.size
+  0 <= sample < @places.size
     and 0 <= site < @site_count
-    and has_bit(@rows[sample][site / 64], site % 64)
+    and has_bit(@row(sample)[site / 64], site % 64)
 }
 
 pub spec fn Panel.agrees(self, pair: Pair, site: Int) -> Bool {
@@ -36,24 +46,48 @@ pub spec fn Panel.agrees(self, pair: Pair, site: Int) -> Bool {
 
 spec fn has_bit(word: u64, bit: Int) -> Bool { 0 <= bit < 64 and (word >> bit) & 1 == 1 }
 
-pub fn Panel.new(site_count: Site) -> Panel { Panel { site_count, rows: [] } }
+pub fn Panel.new(site_count: Site) -> Panel { Panel { site_count, shelves: [], places: [] } }
 
-pub fn Panel.sample_count(self) -> SampleCount { @rows.size }
+pub fn Panel.sample_count(self) -> SampleCount { @places.size }
 
-// Adds a packed chromosome, as the next sample.
-pub fn Panel.add(edit self, take words: List<u64>) {
-  require words.size == @site_count.ceil_div(64), @rows.size < max_samples
+pub fn Panel.row_size(self) -> Size { @site_count.ceil_div(64) }
 
-  @rows.push(words)
+// Adds the `count` packed chromosomes in `words`, as the next samples.
+pub fn Panel.add(edit self, take words: List<u64>, count: Size) {
+  require words.size == count * @row_size(), @places.size + count <= max_samples
+
+  if count == 0 { return }
+  var at: Size = 0
+  if edit @shelves.last() is some(shelf) and shelf.size + words.size <= shared_shelf_words {
+    at = shelf.size
+    shelf.reserve_exact(shared_shelf_words - at)
+    shelf.append(words)
+  } else {
+    @shelves.push(words)
+  }
+
+  for index in 0..count {
+    @places.push(Place { shelf: u32(@shelves.size - 1), at: u32(at + index * @row_size()) })
+  }
+}
+
+pub inline fn Panel.row(self, sample: Size) -> [u64] {
+  place = @places[sample]
+  @shelves[place.shelf][place.at..place.at + @row_size()]
+}
+
+// Hints that this word of the sample's row will be read soon. Either may be out of range.
+pub inline fn Panel.prefetch(self, sample: Size, word: Int) {
+  if @places.get(sample) is some(place) { @shelves[place.shelf].prefetch(place.at + word) }
 }
 
 // Sets words[sample] to that sample's sites from `start` to `start + width`.
 pub fn Panel.read_window(self, start: Site, width: Width, edit words: [u64]) {
-  require start + width <= @site_count, words.size == @rows.size
+  require start + width <= @site_count, words.size == @places.size
 
-  for sample, row in @rows {
-    if @rows.get(sample + rows_ahead) is some(later) { later.prefetch((start + width - 1) / 64) }
-    words[sample] = window_of(row, start, width)
+  for sample in 0..words.size {
+    @prefetch(sample + rows_ahead, (start + width - 1) / 64)
+    words[sample] = window_of(@row(sample), start, width)
   }
 }
 
@@ -67,7 +101,7 @@ pub fn Lookback.move_to(edit self, panel: Panel, from: Site) {
   require from <= panel.site_count
 
   @from = from
-  @words.grow_to(panel.rows.size, 0)
+  @words.grow_to(panel.sample_count(), 0)
   if from > 0 {
     panel.read_window(max(from - 64, 0), min(from, 64), edit @words)
   }
@@ -94,11 +128,11 @@ pub inline fn window_of(row: [u64], start: Site, width: Width) -> u64 {
 // Returns the first site at or after `from` where the pair differs, or else the chromosome's end.
 pub inline fn Panel.agreement_end(self, pair: Pair, from: Site) -> Site {
   require from <= @site_count, @has(pair)
-  claim from <= result <= @site_count
-  claim every site in from..result { @agrees(pair, site) }
-  claim result == @site_count or not @agrees(pair, result)
+  tested claim from <= result <= @site_count
+  tested claim every site in from..result { @agrees(pair, site) }
+  tested claim result == @site_count or not @agrees(pair, result)
 
-  (a, b) = (@rows[pair.first][..], @rows[pair.second][..])
+  (a, b) = (@row(pair.first), @row(pair.second))
   var site = from
   while site < @site_count {
     bit = next_difference(a[site / 64], b[site / 64], site % 64)
@@ -114,11 +148,11 @@ pub inline fn Panel.agreement_end(self, pair: Pair, from: Site) -> Site {
 // Returns the site just after the pair's last difference before `from`, or 0 if there's none.
 pub inline fn Panel.agreement_start(self, pair: Pair, from: Site) -> Site {
   require from <= @site_count, @has(pair)
-  claim result <= from
-  claim every site in result..from { @agrees(pair, site) }
-  claim result == 0 or not @agrees(pair, result - 1)
+  tested claim result <= from
+  tested claim every site in result..from { @agrees(pair, site) }
+  tested claim result == 0 or not @agrees(pair, result - 1)
 
-  (a, b) = (@rows[pair.first][..], @rows[pair.second][..])
+  (a, b) = (@row(pair.first), @row(pair.second))
   var site = from
   while site > 0 {
     invariant site <= from and every passed in site..from { @agrees(pair, passed) }
@@ -132,17 +166,19 @@ pub inline fn Panel.agreement_start(self, pair: Pair, from: Site) -> Site {
   0
 }
 
-pub fn Panel.has(self, pair: Pair) -> Bool { pair.first < @rows.size and pair.second < @rows.size }
+pub fn Panel.has(self, pair: Pair) -> Bool {
+  pair.first < @places.size and pair.second < @places.size
+}
 
 // Returns the lowest bit at or above `from` in which the words differ, or else 64.
 inline fn next_difference(a: u64, b: u64, from: Int) -> Int {
   require 0 <= from < 64
-  claim from <= result <= 64
-  claim every bit in 0..64 {
+  tested claim from <= result <= 64
+  tested claim every bit in 0..64 {
     if from <= bit < result { has_bit(a, bit) == has_bit(b, bit) }
   } by bits
 
-  claim result == 64 or has_bit(a, result) != has_bit(b, result) by bits
+  tested claim result == 64 or has_bit(a, result) != has_bit(b, result) by bits
 
   ((a ^ b) & (u64.max_value() <<% from)).trailing_zeros()
 }
@@ -150,12 +186,12 @@ inline fn next_difference(a: u64, b: u64, from: Int) -> Int {
 // Returns the highest bit at or below `from` in which the words differ, or else -1.
 inline fn previous_difference(a: u64, b: u64, from: Int) -> Int {
   require 0 <= from < 64
-  claim -1 <= result <= from
-  claim every bit in 0..64 {
+  tested claim -1 <= result <= from
+  tested claim every bit in 0..64 {
     if result < bit <= from { has_bit(a, bit) == has_bit(b, bit) }
   } by bits
 
-  claim result == -1 or has_bit(a, result) != has_bit(b, result) by bits
+  tested claim result == -1 or has_bit(a, result) != has_bit(b, result) by bits
 
   63 - ((a ^ b) & (u64.max_value() >> (63 - from))).leading_zeros()
 }

@@ -33,12 +33,13 @@ BadLine is Shown {
   }
 }
 
-// What one line says, before it's checked against the others.
-pub type Chromosome { name: Text?, site_count: Size, words: List<u64>, problem: Problem? }
+// What one line says, before it's checked against the others. `line` counts within its piece.
+type Chromosome { line: Int, name: Text?, site_count: Size, problem: Problem? }
 
 // The chromosomes in some lines that follow one another, which can be parsed apart from the rest.
 pub type Piece {
-  chromosomes: List<(Int, Chromosome)> = [],  // each with the number of its line in the piece
+  chromosomes: List<Chromosome> = [],
+  words: List<u64> = [],  // their sites, a row after another
   line_count: Int = 0,
 }
 
@@ -54,21 +55,25 @@ pub fn Samples.new() -> Samples {
 }
 
 pub fn Samples.add_line(edit self, line: [u8]) {
-  @line_count += 1
-  if parse_line(line) is some(chromosome) { @add(@line_count, chromosome) }
+  var piece = Piece.new()
+  piece.add_line(line)
+  @add_piece(piece)
 }
 
 pub fn Samples.add_piece(edit self, take piece: Piece) {
-  Piece { chromosomes, line_count } = take piece
-  for (number, chromosome) in take chromosomes { @add(@line_count + number, chromosome) }
+  Piece { chromosomes, words, line_count } = take piece
+  count = chromosomes.size
+  for chromosome in take chromosomes {
+    number = @line_count + chromosome.line
+    @admit(chromosome) catch problem { fail BadLine { number, problem } }
+  }
+
+  @panel.add(words, count)
   @line_count += line_count
 }
 
-fn Samples.add(edit self, number: Int, take chromosome: Chromosome) {
-  @add_chromosome(chromosome) catch problem { fail BadLine { number, problem } }
-}
-
-fn Samples.add_chromosome(edit self, take chromosome: Chromosome) {
+// Checks a chromosome against the earlier ones, and notes its name.
+fn Samples.admit(edit self, take chromosome: Chromosome) {
   if chromosome.problem == :bad_name { fail Problem.bad_name }
   name = (take chromosome.name) else "{@names.size + 1}"
   if @taken_names.has(name) { fail Problem.repeated_name }
@@ -78,37 +83,74 @@ fn Samples.add_chromosome(edit self, take chromosome: Chromosome) {
   if @names.is_empty() { @panel = Panel.new(site_count) }
   if site_count != @panel.site_count { fail Problem.wrong_length(site_count, @panel.site_count) }
 
-  @panel.add(take chromosome.words)
   @taken_names.add(name)
   @names.push(name)
 }
 
 pub fn Piece.new() -> Piece { Piece {} }
 
+pub fn Piece.add_line(edit self, line: [u8]) {
+  @line_count += 1
+  content = line.trim()
+  if content.is_empty() or content[0] == '#' { return }
+  var chromosome = Chromosome { line: @line_count, name: none, site_count: 0, problem: none }
+  chromosome.parse(content, edit @words) catch problem { chromosome.problem = problem }
+  @chromosomes.push(chromosome)
+}
+
+fn Chromosome.parse(edit self, content: [u8], edit words: List<u64>) {
+  var digits = content
+  if content.cut_in(blanks) is (name, some(rest)) {
+    @name = parse_name(name)
+    digits = rest.trim_start()
+  }
+
+  if digits.size > max_sites { fail Problem.too_many_sites }
+  bits.pack(digits, edit words) catch mistake { fail Problem.not_a_bit(mistake.site) }
+  @site_count = digits.size
+}
+
 // Adds the line that `text` begins with, and returns its size with its LF. Returns none if the line
 // goes on past `text`.
 pub fn Piece.add_first_line(edit self, text: [u8], is_end_of_input: Bool) -> Size? {
-  // If a line that's as long as the last turns out to be all bits, it needn't be searched for an
-  // LF.
-  if @chromosomes.last() is some((_, previous))
-      and likely_end(text, previous.site_count) is some(end)
-      and parse_line(text[..end]) is some(chromosome)
-      and chromosome.problem is none
-      and chromosome.site_count == previous.site_count {
-    @line_count += 1
-    @chromosomes.push((@line_count, chromosome))
-    return end + 1
-  }
-
+  if @add_like_last(text) is some(size) { return size }
   end = text.find_or_end('\n')
   if end == text.size and not is_end_of_input { return none }
-  @line_count += 1
-  if parse_line(text[..end]) is some(chromosome) { @chromosomes.push((@line_count, chromosome)) }
+  @add_line(text[..end])
   min(end + 1, text.size)
 }
 
+// Tries the line as one with as many sites as the last. If they're all bits, there's no LF among
+// them, which saves a search.
+fn Piece.add_like_last(edit self, text: [u8]) -> Size? {
+  site_count = try @chromosomes.last()?.site_count
+  end = try likely_end(text, site_count)
+  (count, word_count) = (@chromosomes.size, @words.size)
+  @add_line(text[..end])
+  if @chromosomes.get(count) is some(added)
+      and added.problem is none
+      and added.site_count == site_count {
+    return end + 1
+  }
+
+  @line_count -= 1
+  @chromosomes.truncate(count)
+  @words.truncate(word_count)
+  none
+}
+
+// Makes room for this many more chromosomes like the last.
+pub fn Piece.reserve(edit self, count: Size) {
+  @words.reserve_exact(count * (@chromosomes.last()?.site_count else 0).ceil_div(64))
+}
+
+pub fn Piece.is_empty(self) -> Bool { @chromosomes.is_empty() }
+
 // Nothing after a bad line matters.
-pub fn Piece.has_bad_line(self) -> Bool { @chromosomes.last()?.1.problem is not none }
+pub fn Piece.has_bad_line(self) -> Bool {
+  @chromosomes.last() is some(last)
+    and (last.problem is not none or last.site_count != @chromosomes[0].site_count)
+}
 
 // Returns where there's an LF, if `text` could begin with a line of this many sites. There's no
 // other before the sites.
@@ -117,26 +159,6 @@ fn likely_end(text: [u8], site_count: Size) -> Size? {
   var end = site_count + if gap is some(at) and text[at] != '\n' { at + 1 } else { 0 }
   if text.get(end) == '\r' { end += 1 }
   if text.get(end) == '\n' { end } else { none }
-}
-
-// Returns none for a blank line or a comment.
-fn parse_line(line: [u8]) -> Chromosome? {
-  content = line.trim()
-  if content.is_empty() or content[0] == '#' { return none }
-  var name: Text? = none, digits = content
-  words = {
-    if content.cut_in(blanks) is (given, some(rest)) {
-      name = parse_name(given)
-      digits = rest.trim_start()
-    }
-
-    if digits.size > max_sites { fail Problem.too_many_sites }
-    bits.pack(digits) catch mistake { fail Problem.not_a_bit(mistake.site) }
-  } catch problem {
-    return Chromosome { name, site_count: 0, words: [], problem }
-  }
-
-  Chromosome { name, site_count: digits.size, words, problem: none }
 }
 
 // Names are printed as they are, so one mustn't be able to break a row of the output.
