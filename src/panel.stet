@@ -81,6 +81,11 @@ pub inline fn Panel.prefetch(self, sample: Size, word: Int) {
   if @places.get(sample) is some(place) { @shelves[place.shelf].prefetch(place.at + word) }
 }
 
+pub inline fn Panel.prefetch_pair(self, pair: Pair, site: Int) {
+  @prefetch(pair.first, site / 64)
+  @prefetch(pair.second, site / 64)
+}
+
 // Sets words[sample] to that sample's sites from `start` to `start + width`.
 pub fn Panel.read_window(self, start: Site, width: Width, edit words: [u64]) {
   require start + width <= @site_count, words.size == @places.size
@@ -127,22 +132,27 @@ pub inline fn window_of(row: [u64], start: Site, width: Width) -> u64 {
 
 // Returns the first site at or after `from` where the pair differs, or else the chromosome's end.
 pub inline fn Panel.agreement_end(self, pair: Pair, from: Site) -> Site {
-  require from <= @site_count, @has(pair)
-  tested claim from <= result <= @site_count
+  @agreement_end_before(pair, from, @site_count)
+}
+
+// Returns the first site from `from` up to `limit` where the pair differs, or else `limit`.
+pub inline fn Panel.agreement_end_before(self, pair: Pair, from: Site, limit: Site) -> Site {
+  require from <= limit <= @site_count, @has(pair)
+  tested claim from <= result <= limit
   tested claim every site in from..result { @agrees(pair, site) }
-  tested claim result == @site_count or not @agrees(pair, result)
+  tested claim result == limit or not @agrees(pair, result)
 
   (a, b) = (@row(pair.first), @row(pair.second))
   var site = from
-  while site < @site_count {
+  while site < limit {
     bit = next_difference(a[site / 64], b[site / 64], site % 64)
     end = site - site % 64 + bit
-    if end >= @site_count { return @site_count }
+    if end >= limit { return limit }
     if bit < 64 { return end }
     site = end
   }
 
-  @site_count
+  limit
 }
 
 // Returns the site just after the pair's last difference before `from`, or 0 if there's none.

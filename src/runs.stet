@@ -7,6 +7,9 @@ import ./panel { Lookback, Pair, Panel, SampleCount, Site, Width }
 
 const min_room_to_trim = 1024
 
+// How many runs ahead to prefetch a pair's rows.
+const runs_ahead = 8
+
 pub data Rules {
   width: Width,
   min_length: Int,       // in sites
@@ -41,6 +44,10 @@ spec fn is_exact_end(panel: Panel, pair: Pair, end: Int) -> Bool {
 
 // A segment, and the window in which its run lapsed, or else the number of windows.
 pub data Found { segment: Segment, lapse: Site }
+
+// A match that's worth a run. It begins exactly at the site `start`, and it has every window up to
+// the one numbered `until`.
+pub data Lead { pair: Pair, start: u32, until: u32 }
 
 // `start` is exact from the outset. `mismatches` includes any since the last matching window.
 type Run { pair: Pair, start: u32, mismatches: u32 }
@@ -128,6 +135,55 @@ pub fn RunTable.seed(edit self, panel: Panel, rules: Rules, groups: Groups, look
   @trim()
 }
 
+// Takes the runs through all the windows from `from` up to `until`, as `extend` and `seed` would,
+// but starts runs only for these leads. They're in order of pair, and then of start.
+pub fn RunTable.advance(
+  edit self,
+  panel: Panel,
+  rules: Rules,
+  from: Site,
+  until: Site,
+  leads: [Lead],
+  edit found: List<Found>,
+) {
+  @spare.clear()
+  var next_run = 0, next_lead = 0
+
+  // The last pair, and the earliest start that's neither a repeat nor inside a segment of its own.
+  var pair = Pair { first: 0, second: 0 }, open_from = 0
+  while next_run < @runs.size or next_lead < leads.size {
+    var run = Run { pair, start: 0, mismatches: 0 }, window = from
+    if next_lead == leads.size
+        or (next_run < @runs.size and order(@runs[next_run].pair) <= order(leads[next_lead].pair)) {
+      run = @runs[next_run]
+      next_run += 1
+      if @runs.get(next_run + runs_ahead) is some(later) {
+        panel.prefetch_pair(later.pair, from * rules.width)
+      }
+    } else {
+      lead = leads[next_lead]
+      (run, window) = (Run { pair: lead.pair, start: lead.start, mismatches: 0 }, lead.until)
+      next_lead += 1
+      if leads.get(next_lead + runs_ahead) is some(later) {
+        panel.prefetch_pair(later.pair, later.until * rules.width)
+      }
+    }
+
+    if run.pair == pair and run.start < open_from { continue }
+    (pair, open_from) = (run.pair, run.start + 1)
+    lapse = run.follow(panel, rules, window, until)
+    if lapse == until {
+      @spare.push(run)
+    } else if run.segment(panel, rules, (lapse + 1) * rules.width) is some(segment) {
+      found.push(Found { segment, lapse })
+      open_from = segment.end
+    }
+  }
+
+  swap(edit @runs, edit @spare)
+  @trim()
+}
+
 // Gives memory back once a burst of runs has lapsed.
 fn RunTable.trim(edit self) {
   @room = max(@room, @runs.size)
@@ -149,6 +205,22 @@ pub fn RunTable.finish(edit self, panel: Panel, rules: Rules, end: Site, edit fo
   }
 
   @runs.clear()
+}
+
+// Counts the run's mismatches from the window `from`. Returns the window in which it lapses, or
+// else `until`.
+inline fn Run.follow(edit self, panel: Panel, rules: Rules, from: Site, until: Site) -> Site {
+  var window = from
+  while window < until {
+    window =
+      panel.agreement_end_before(@pair, window * rules.width, until * rules.width) / rules.width
+    if window == until { break }
+    @mismatches += 1
+    if @mismatches > rules.max_mismatches { return window }
+    window += 1
+  }
+
+  until
 }
 
 // Says whether this run makes a new one pointless for a pair that matches in the window up to
@@ -173,4 +245,4 @@ fn Run.segment(self, panel: Panel, rules: Rules, reached: Site) -> Segment? {
   }
 }
 
-inline fn order(pair: Pair) -> u64 { (u64(pair.first) << 32) | u64(pair.second) }
+pub inline fn order(pair: Pair) -> u64 { (u64(pair.first) << 32) | u64(pair.second) }

@@ -1,4 +1,5 @@
-import ./examples { panel_of }
+import random
+import ./examples { panel_of, sparse_chromosomes }
 
 // Returns the table's size and room after each window.
 fn history(chromosomes: [Text], rules: Rules) -> List<(Size, Size)> {
@@ -14,6 +15,39 @@ fn history(chromosomes: [Text], rules: Rules) -> List<(Size, Size)> {
   }
 
   sizes
+}
+
+test "advancing by leads ends where going a window at a time does" (seed: Int) {
+  var rng = random.new(seed)
+  panel = panel_of(sparse_chromosomes(edit rng, 2, 120, rng.between(2, 20)))
+  (pair, width, stride) = (Pair { first: 0, second: 1 }, rng.between(1, 5), rng.between(1, 30))
+  rules = Rules {
+    width,
+    min_length: rng.between(1, 30),
+    max_mismatches: rng.below(4),
+    max_group: 2,
+  }
+
+  var groups = Groups.new(2), lookback = Lookback.new()
+  var slow = RunTable.new(0, 2), expected = List<Found>()
+  var fast = RunTable.new(0, 2), found = List<Found>()
+  for from in 0..120 / width by stride {
+    until = min(from + stride, 120 / width)
+    var leads = List<Lead>()
+    for window in from..until {
+      groups.fill(panel, window * width, width, 2)
+      lookback.move_to(panel, window * width)
+      slow.extend(panel, rules, window * width, groups.words, edit expected)
+      slow.seed(panel, rules, groups, lookback)
+      if not groups.partners_of(0).is_empty() {
+        start = panel.agreement_start(pair, window * width)
+        leads.push(Lead { pair, start: u32(start), until: u32(window + 1) })
+      }
+    }
+
+    fast.advance(panel, rules, from, until, leads, edit found)
+    expect found == expected and fast.runs.first() == slow.runs.first()
+  }
 }
 
 test "lapsed runs are deleted, and their memory is given back" {
