@@ -2,6 +2,7 @@
 import random
 import ./bits
 import ./panel { Panel }
+import ./runs { Rules }
 
 // The chromosomes are on shelves of three.
 pub fn panel_of(chromosomes: [Text]) -> Panel {
@@ -30,4 +31,44 @@ pub fn sparse_chromosomes(
 
     chromosome
   })
+}
+
+// Unrelated chromosomes, with stretches copied among them. Those are near the minimum length and
+// the allowance of mismatches, and some are copied in part to enough others to make a crowd.
+pub fn related_chromosomes(
+  edit rng: random.Rng,
+  count: Size,
+  sites: Size,
+  rules: Rules,
+) -> List<Text> {
+  var rows = sparse_chromosomes(edit rng, count, sites, 2).map(row => copy row.bytes)
+  for _ in 0..rng.between(1, 3 * count) {
+    (donor, recipient) = (rng.below(count), rng.below(count))
+    length = min([rules.min_length, rng.between(1, 3 * rules.min_length)][rng.below(2)], sites)
+    start = rng.between(0, sites - length)
+    source = copy rows[donor]
+    rows[recipient][start..start + length].copy_from(source[start..start + length])
+    for site in [start - 1, start + length] {
+      if 0 <= site < sites { rows[recipient][site] = source[site] ^ 1 }
+    }
+
+    for _ in 0..rng.between(0, rules.max_mismatches + 1) {
+      // Two errors in one window can be in different words.
+      site = start + rng.below(length)
+      for near in [site, min(site + rng.below(rules.width), sites - 1)] {
+        rows[recipient][near] = source[near] ^ 1
+      }
+    }
+
+    if rng.chance(0.3) {
+      end = start + rng.between(1, length)
+      piece = rng.between(rules.width, 4 * rules.width + 200)
+      for from in start..end by piece {
+        to = min(from + piece, end)
+        for _ in 0..3 { rows[rng.below(count)][from..to].copy_from(source[from..to]) }
+      }
+    }
+  }
+
+  rows.map(row => row.utf8_lossy())
 }

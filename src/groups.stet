@@ -1,5 +1,5 @@
 // The first table, which groups the samples that have the same word in one window.
-import ./panel { Panel, SampleCount, Site, Width }
+import ./panel { Panel, Site, Width }
 
 // It's above every group's number.
 const no_group: u32 = 0xffff_ffff
@@ -27,15 +27,8 @@ pub type Groups {
   slots: List<u32>,
 }
 
-pub fn Groups.new(sample_count: SampleCount) -> Groups {
-  Groups {
-    words: List.filled(sample_count, u64(0)),
-    members: List.filled(sample_count, u32(0)),
-    partners: List.filled(sample_count, Partners { from: 0, to: 0 }),
-    groups: [],
-    group_of: List.filled(sample_count, u32(0)),
-    slots: List.filled(4 << sample_count.bit_width(), no_group),
-  }
+pub fn Groups.new() -> Groups {
+  Groups { words: [], members: [], partners: [], groups: [], group_of: [], slots: [] }
 }
 
 // Returns the samples that this one may start a match with.
@@ -46,9 +39,46 @@ pub inline fn Groups.partners_of(self, sample: Size) -> [u32] {
 
 // Groups the samples by the window at `start`. A group of more than `max_group` is crowded.
 pub fn Groups.fill(edit self, panel: Panel, start: Site, width: Width, max_group: Int) {
+  @words.grow_to(panel.sample_count(), 0)
   panel.read_window(start, width, edit @words)
   @count()
+  @list_members(max_group)
+}
 
+// Groups these words, as if each were a sample's.
+pub fn Groups.of(take words: List<u64>, max_group: Int) -> Groups {
+  var result = Groups { ..Groups.new(), words }
+  result.count()
+  result.list_members(max_group)
+  result
+}
+
+pub fn Groups.largest_size(self) -> Int { @groups.max_by(group => group.size)?.size else 0 }
+
+// Calls `visit` with the samples of each group that has a pair.
+pub inline fn Groups.each_shared(self, visit: fn([u32])) {
+  for group in @groups {
+    if group.size > 1 { visit(@members[group.end - group.size..group.end]) }
+  }
+}
+
+// Returns the words that more than `max_group` samples have.
+pub fn crowded_words(words: [u64], max_group: Int) -> Set<u64> {
+  // A word has at most as many samples as its bucket, which settles most without a lookup.
+  var buckets = List.filled(1 << words.size.bit_width(), u32(0))
+  for word in words { buckets[home_slot(word, buckets.size)] += 1 }
+  var suspects = Groups {
+    ..Groups.new(),
+    words: words.filter(word => buckets[home_slot(word, buckets.size)] > max_group),
+  }
+
+  suspects.count()
+  Set.of(suspects.groups.filter(group => group.size > max_group).map(group => group.word))
+}
+
+fn Groups.list_members(edit self, max_group: Int) {
+  @members.grow_to(@words.size, 0)
+  @partners.grow_to(@words.size, Partners { from: 0, to: 0 })
   var end: u32 = 0
   for edit group in @groups {
     end += group.size
@@ -68,7 +98,9 @@ pub fn Groups.fill(edit self, panel: Panel, start: Site, width: Width, max_group
 }
 
 fn Groups.count(edit self) {
-  @slots.fill(no_group)
+  @slots.clear()
+  @slots.grow_to(4 << @words.size.bit_width(), no_group)
+  @group_of.grow_to(@words.size, 0)
   @groups.clear()
   for sample, word in @words {
     slot = find_slot(@slots, @groups, word)

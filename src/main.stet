@@ -81,10 +81,10 @@ fn find(path: Path?, options: Find) -> u8 {
     max_group: options.max_group,
   }
 
-  var row = "", segment_count = 0, peak_runs = 0
+  var row = "", segment_count = 0, peak_runs: Size? = none
   io.with_stdout(add => {
     add(segment_header)
-    peak_runs = search.find_segments(samples.panel, rules, segments => {
+    peak_runs = search.find_segments(samples.panel, rules, options.stats, segments => {
       for segment in segments {
         (first, second) = (samples.names[segment.pair.first], samples.names[segment.pair.second])
         write_row(edit row, first, second, segment)
@@ -97,9 +97,9 @@ fn find(path: Path?, options: Find) -> u8 {
     return report_lost_output(e)
   }
 
-  if options.stats {
+  if peak_runs is some(peak) {
     sizes = "samples={samples.panel.sample_count()} sites={samples.panel.site_count}"
-    io.print_error("{sizes} segments={segment_count} peak_runs={peak_runs}")
+    io.print_error("{sizes} segments={segment_count} peak_runs={peak}")
   }
 
   0

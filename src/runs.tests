@@ -4,7 +4,7 @@ import ./examples { panel_of, sparse_chromosomes }
 // Returns the table's size and room after each window.
 fn history(chromosomes: [Text], rules: Rules) -> List<(Size, Size)> {
   panel = panel_of(chromosomes)
-  var groups = Groups.new(panel.sample_count()), table = RunTable.new(0, panel.sample_count())
+  var groups = Groups.new(), table = RunTable.new(0, panel.sample_count())
   var found = List<Found>(), lookback = Lookback.new(), sizes = List<(Size, Size)>()
   for start in 0..panel.site_count by rules.width {
     groups.fill(panel, start, rules.width, rules.max_group)
@@ -28,7 +28,7 @@ test "advancing by leads ends where going a window at a time does" (seed: Int) {
     max_group: 2,
   }
 
-  var groups = Groups.new(2), lookback = Lookback.new()
+  var groups = Groups.new(), lookback = Lookback.new()
   var slow = RunTable.new(0, 2), expected = List<Found>()
   var fast = RunTable.new(0, 2), found = List<Found>()
   for from in 0..120 / width by stride {

@@ -2,9 +2,11 @@
 //
 // A batch's windows are grouped side by side. Then the pairs are shared out by their first sample.
 // A thread only edits its own item, so the result is the same on every run.
+import ./crowds
 import ./groups { Groups }
 import ./panel { Lookback, Panel, SampleCount, Site }
-import ./runs { Found, Rules, RunTable, Segment, are_sound }
+import ./runs { Found, Lead, Rules, RunTable, Segment, are_sound, order }
+import ./sieve { Sieve }
 
 const batch_windows = 4
 
@@ -22,26 +24,52 @@ type Shard {
   sizes: [Size; batch_windows] = [0; batch_windows],  // the table's, after each window of a batch
 }
 
-// Passes the segments to `report` as soon as they have ended, so that they needn't be kept. Returns
-// the most runs that were alive at once.
-pub fn find_segments<E>(panel: Panel, rules: Rules, report: fn([Segment]) fails E) -> Size {
+// Passes the segments to `report` as soon as they have ended, so that they needn't be kept.
+//
+// With `count_runs`, every match gets a run, and it returns the most that were alive at once.
+// Otherwise it leaves out those that it can see will be too short, which is far quicker.
+pub fn find_segments<E>(
+  panel: Panel,
+  rules: Rules,
+  count_runs: Bool,
+  report: fn([Segment]) fails E,
+  batch_blocks: Size? = none,
+) -> Size? {
   tested claim before pass_on(segments, _) { are_sound(segments, panel, rules) }
 
   samples = panel.sample_count()
-  if samples < 2 { return 0 }
-  var batch = List.filled_by(batch_windows, _ => Window {
-    groups: Groups.new(samples),
-    lookback: Lookback.new(),
+  if samples < 2 {
+    return if count_runs { 0 } else { none }
+  }
+
+  var batch = List.filled_by(batch_windows, _ => {
+    Window { groups: Groups.new(), lookback: Lookback.new() }
   })
 
   var shards = new_shards(samples), peak_runs: Size = 0
+  sieve = if count_runs { none } else { Sieve.for_rules(rules) }
 
   // Sites after the last whole window are too few to be evidence, and only affect endpoints.
   window_count = panel.site_count / rules.width
-  for from in 0..window_count by batch_windows {
-    size = min(batch_windows, window_count - from)
-    peak_runs = max(peak_runs, seed_windows(edit shards, edit batch[..size], panel, rules, from))
-    pass_on(take_found(edit shards), report)
+  stage = sieve?.windows_in(batch_blocks else usual_batch_blocks(panel, rules)) else window_count
+  var from = 0, is_fresh = false
+  while from < window_count {
+    until = min(from + stage, window_count)
+    if sieve is some(given)
+        and sift(edit shards, given, panel, rules, from, until, is_fresh) is some(goes_on) {
+      is_fresh = goes_on
+      pass_on(take_found(edit shards), report)
+    } else {
+      is_fresh = true
+      for window in from..until by batch_windows {
+        size = min(batch_windows, until - window)
+        peak_runs =
+          max(peak_runs, seed_windows(edit shards, edit batch[..size], panel, rules, window))
+        pass_on(take_found(edit shards), report)
+      }
+    }
+
+    from = until
   }
 
   shards.parallel_each((_, edit shard) => {
@@ -49,7 +77,38 @@ pub fn find_segments<E>(panel: Panel, rules: Rules, report: fn([Segment]) fails 
   })
 
   pass_on(take_found(edit shards), report)
-  peak_runs
+  if count_runs { peak_runs } else { none }
+}
+
+fn usual_batch_blocks(panel: Panel, rules: Rules) -> Size {
+  max(16 * max(min(rules.max_mismatches, 1 << 26) / 2, 1), (1 << 16) / max(panel.sample_count(), 1))
+}
+
+fn sift(
+  edit shards: [Shard],
+  sieve: Sieve,
+  panel: Panel,
+  rules: Rules,
+  from: Site,
+  until: Site,
+  is_fresh: Bool,
+) -> Bool? {
+  var lists = try sieve.find_leads(panel, from, until, is_fresh)
+  goes_on = try crowds.drop_crowded(edit lists, panel, rules, from, until)
+  lists.parallel_each((_, edit leads) => leads.sort_by_int(lead => lead.pair.first))
+  shards.parallel_each((index, edit shard) => {
+    var own = List<Lead>()
+    for leads in lists {
+      low = leads.partition_point(lead => lead.pair.first < index * shard_samples)
+      high = leads.partition_point(lead => lead.pair.first < (index + 1) * shard_samples)
+      own.extend(leads[low..high])
+    }
+
+    own.sort_by(lead => (order(lead.pair), lead.start))
+    shard.table.advance(panel, rules, from, until, own, edit shard.found)
+  })
+
+  goes_on
 }
 
 // Takes the tables through one window for each of `batch`, and returns the most runs in any.

@@ -1,10 +1,10 @@
 import random
-import ./examples { panel_of, sparse_chromosomes }
+import ./examples { panel_of, related_chromosomes, sparse_chromosomes }
 import ./model
 
 fn segments_of(chromosomes: [Text], rules: Rules) -> List<Segment> {
   var found = List<Segment>()
-  _ = find_segments(panel_of(chromosomes), rules, more => found.extend(more))
+  _ = find_segments(panel_of(chromosomes), rules, false, more => found.extend(more))
   found
 }
 
@@ -98,7 +98,8 @@ fn check(chromosomes: [Text], rules: Rules) {
 // Checks the order of the segments too, and the count that --stats prints.
 fn check_answer(chromosomes: [Text], rules: Rules) {
   var segments = List<Segment>()
-  peak_runs = find_segments(panel_of(chromosomes), rules, more => segments.extend(more))
+  peak_runs =
+    find_segments(panel_of(chromosomes), rules, true, more => segments.extend(more)) else -1
   expect model.Answer { segments, peak_runs } == model.plain_answer(chromosomes, rules)
 }
 
@@ -157,4 +158,42 @@ test "pairs are found once, within shards and across them" {
   rules = Rules { width: 5, min_length: 25, max_mismatches: 1, max_group: 12 }
   found = in_order(segments_of(chromosomes, rules))
   expect found.size > 100 and found == model.plain_segments(chromosomes, rules)
+}
+
+fn any_sifted_rules(edit rng: random.Rng) -> Rules {
+  max_mismatches = rng.below(4)
+  Rules {
+    width: if rng.chance(0.5) { 1 << rng.between(1, 6) } else { rng.between(1, 64) },
+    min_length: 64 * rng.between(2 * max_mismatches + 3, 3 * max_mismatches + 8) - rng.below(3),
+    max_mismatches,
+    max_group: rng.between(2, 5),
+  }
+}
+
+fn sifted_segments(panel: Panel, rules: Rules, batch_blocks: Size) -> List<Segment> {
+  var found = List<Segment>()
+  expect Sieve.for_rules(rules) is not none
+  expect find_segments(panel, rules, false, more => found.extend(more), batch_blocks) is none
+  found
+}
+
+test "with segments long enough to sift, it agrees with the plain version" (seed: Int) {
+  var rng = random.new(seed)
+  rules = any_sifted_rules(edit rng)
+  sites = rng.between(rules.min_length / 2, 3 * rules.min_length)
+  chromosomes = related_chromosomes(edit rng, rng.between(2, 5), sites, rules)
+  expected = model.plain_answer(chromosomes, rules).segments
+  expect sifted_segments(panel_of(chromosomes), rules, rng.between(1, 9)) == expected
+}
+
+test "sifting finds what a run for every match does, across batches and shards" (seed: Int) {
+  var rng = random.new(seed), expected = List<Segment>()
+  rules = any_sifted_rules(edit rng)
+  count = if rng.chance(0.03) { shard_samples + 9 } else { rng.between(2, 12) }
+  sites = rng.between(rules.min_length, 4 * rules.min_length)
+  panel = panel_of(related_chromosomes(edit rng, count, sites, rules))
+  _ = find_segments(panel, rules, true, more => expected.extend(more))
+  for batch_blocks in [1, 3, 16] {
+    expect sifted_segments(panel, rules, batch_blocks) == expected
+  }
 }

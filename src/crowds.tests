@@ -1,0 +1,31 @@
+import ./examples { panel_of }
+import ./panel { Pair }
+
+// The first two are the same throughout, and the third joins them in windows 1, 2 and 4.
+const family: List<Text> = ["00000", "00000", "10010"]
+const rules = Rules { width: 1, min_length: 1, max_mismatches: 0, max_group: 2 }
+
+fn lead(start: u32, until: u32) -> Lead {
+  Lead { pair: Pair { first: 0, second: 1 }, start, until }
+}
+
+// Returns the leads that are kept, and whether a dropped one goes on.
+fn sifted(leads: [Lead], from: Site) -> (List<Lead>, Bool?) {
+  var lists: List<List<Lead>> = [copy leads]
+  goes_on = drop_crowded(edit lists, panel_of(family), rules, from, 5)
+  (lists[0], goes_on)
+}
+
+test "a lead is kept if any of its windows isn't crowded" {
+  expect sifted([lead(0, 3), lead(1, 3), lead(1, 5), lead(3, 4)], 0)
+    == ([lead(0, 3), lead(1, 5), lead(3, 4)], false)
+}
+
+test "only the windows of the batch count, and a crowded lead at its end may start later" {
+  expect sifted([lead(0, 3)], 1) == ([], false)
+  expect sifted([lead(0, 5)], 4) == ([], true)
+}
+
+test "it gives up if the crowded leads have more windows than the samples do" {
+  expect sifted(List.filled(16, lead(1, 3)), 0).1 is none
+}

@@ -1,0 +1,239 @@
+// Looks ahead for the few matches that could become segments, so that the rest needn't have runs.
+//
+// Rows are marked out in blocks of a few words. A block is small enough that any segment has one
+// more than its allowance of mismatches, so the pair has the same words throughout one of them. The
+// samples are grouped by each block's hash, and only the pairs in those groups are looked at.
+import masks
+import parallel
+import cpu/simd512
+import ./groups { Groups }
+import ./panel { Pair, Panel, Site }
+import ./runs { Lead, Rules }
+
+// Longer blocks would hardly weed out more pairs.
+const max_period = 16
+
+// A sketch has a byte for each of this many words around a block.
+const sketch_words = 64
+type Sketch = [u8; sketch_words]
+
+// The samples whose blocks one thread hashes.
+const band_samples = 256
+
+const hash_factor: u64 = 0x9e37_79b9_7f4a_7c15
+
+// Block b has `size` words, from word b * period.
+pub type Sieve {
+  rules: Rules,
+  period: Int where 1 <= it <= max_period,
+  size: Int where 1 <= it <= max_period,
+
+  // A segment through a block has `min_same` words that are the same, within `reach` of the block.
+  reach: Size,
+  min_same: Int,
+}
+
+// Returns none if segments can be too short to have enough blocks.
+pub fn Sieve.for_rules(rules: Rules) -> Sieve? {
+  // If a window can lie in two words, a gap keeps it from spoiling two blocks.
+  gap = Int(64 % rules.width != 0 and rules.max_mismatches > 0)
+
+  // At worst, a segment begins just after a block does.
+  period = min(((rules.min_length - 63) / 64 + 1 + gap) / (rules.max_mismatches + 2), max_period)
+  size = period - gap
+  if size < 1 or rules.min_length < 127 { return none }
+
+  whole_words = (rules.min_length - 63) / 64
+  reach = min(whole_words - size, (sketch_words - size) / 2)
+  min_same = size + reach - (1 + gap) * rules.max_mismatches
+  Sieve { rules, period, size, reach, min_same }
+}
+
+// The number of windows that have about this many blocks.
+pub fn Sieve.windows_in(self, blocks: Size) -> Size { blocks * 64 * @period / @rules.width }
+
+// Returns lists of leads, which include each match that can begin a segment and whose first window
+// is from `from` up to `until`. With `is_fresh`, so do those that began earlier and have the window
+// `from`. Returns none if a block is crowded, since it could have far too many pairs.
+pub fn Sieve.find_leads(
+  self,
+  panel: Panel,
+  from: Site,
+  until: Site,
+  is_fresh: Bool,
+) -> List<List<Lead>>? {
+  (width, stride) = (@rules.width, 64 * @period)
+  first = if is_fresh {
+    max(from * width / stride - 1, 0)
+  } else {
+    max((from - 1) * width + 1, 0).ceil_div(stride)
+  }
+
+  last = ((until - 1) * width).ceil_div(stride) + @rules.max_mismatches
+  block_count = (panel.site_count / 64 - @size + @period) / @period
+  count = max(min(last + 1, block_count) - first, 0)
+  if count == 0 { return [] }
+
+  hashes = @hash_blocks(panel, first, count)
+  lists = parallel.filled_by(count, i => {
+    search = Search { from, until, is_fresh, block: first + i, is_first: is_fresh and i == 0 }
+    (samples, shared) = repeated_hashes(hashes, i, count, panel.sample_count())
+    groups = Groups.of(shared, @rules.max_group)
+    if groups.largest_size() > @rules.max_group { fail CrowdedBlock {} }
+    @leads_in(panel, search, @likely_pairs(panel, search.block, samples, groups))
+  }) catch _ {
+    return none
+  }
+
+  lists
+}
+
+type CrowdedBlock {}
+
+type Search { from: Site, until: Site, is_fresh: Bool, block: Size, is_first: Bool }
+
+// Returns the hashes a band of samples at a time, and within a band a block at a time.
+fn Sieve.hash_blocks(self, panel: Panel, first: Size, count: Size) -> List<u32> {
+  samples = panel.sample_count()
+  var hashes = List.filled(samples * count, u32(0))
+  (from, to) = (first * @period, (first + count - 1) * @period + @size)
+  hashes.parallel_chunks(band_samples * count, (at, edit band) => {
+    (low, band_size) = (at / count, band.size / count)
+    for i in 0..band_size {
+      for word in from..min(to, from + 256) by 8 { panel.prefetch(low + i + 2, word) }
+      row = panel.row(low + i)[from..to]
+      for block in 0..count {
+        var hash: u64 = 0
+        for word in row[block * @period..block * @period + @size] {
+          hash = (hash.rotate_left(29) ^ word) *% hash_factor
+        }
+
+        band[block * band_size + i] = u32(((hash ^ (hash >> 32)) *% hash_factor) >> 32)
+      }
+    }
+  })
+
+  hashes
+}
+
+// Returns the samples that may share one block's hash with another, and their hashes. Most are
+// alone, which two sets of bits show more quickly than a table of groups could.
+fn repeated_hashes(
+  hashes: [u32],
+  block: Size,
+  count: Size,
+  samples: Size,
+) -> (List<u32>, List<u64>) {
+  var marks = List.filled(1 << max(samples.bit_width() - 2, 0), [u64(0); 2])
+  mask = marks.size - 1
+  for band in hashes.chunks(band_samples * count) {
+    for hash in band.chunk(block, band.size / count) {
+      edit mark = marks[Int(hash >> 6) & mask]
+      bit = u64(1) << Int(hash & 63)
+      mark[1] |= mark[0] & bit
+      mark[0] |= bit
+    }
+  }
+
+  var kept = List.filled(samples, u32(0)), shared = List.filled(samples, u64(0))
+  var sample = 0, size = 0
+  for band in hashes.chunks(band_samples * count) {
+    for hash in band.chunk(block, band.size / count) {
+      (kept[size], shared[size]) = (u32(sample), hash)
+      size += Int((marks[Int(hash >> 6) & mask][1] >> Int(hash & 63)) & 1)
+      sample += 1
+    }
+  }
+
+  kept.truncate(size)
+  shared.truncate(size)
+  (kept, shared)
+}
+
+// Returns the grouped pairs that have enough in common around the block.
+simd fn Sieve.likely_pairs(
+  self,
+  panel: Panel,
+  block: Size,
+  samples: [u32],
+  groups: Groups,
+) -> List<Pair> {
+  simd512.enable()
+  from = max(block * @period - @reach, 0)
+  to = min(block * @period + @size + @reach, panel.row_size())
+  used = u64.max_value() >> (sketch_words - (to - from))
+
+  var members = List<u32>(), ends = List<Size>()
+  groups.each_shared(group => {
+    for index in group { members.push(samples[index]) }
+    ends.push(members.size)
+  })
+
+  var pairs = List<Pair>(), sketches = List<Sketch>(), begin = 0
+  for end in ends {
+    sketches.clear()
+    for at in begin..end {
+      if members.get(at + 6) is some(later) {
+        for word in from..to + 7 by 8 { panel.prefetch(later, word) }
+      }
+
+      sketch = sketch_of(panel.row(members[at]), from, to)
+      for i, earlier in sketches {
+        same = masks.bitmask_x64(k => earlier[k] == sketch[k]) & used
+        if same.count_ones() >= @min_same {
+          pairs.push(Pair { first: members[begin + i], second: members[at] })
+        }
+      }
+
+      sketches.push(sketch)
+    }
+
+    begin = end
+  }
+
+  pairs
+}
+
+inline fn sketch_of(row: [u64], from: Size, to: Size) -> Sketch {
+  var sketch = [u8(0); sketch_words]
+  if from + sketch_words <= row.size {
+    words = row[from..from + sketch_words]
+    for k in 0..sketch_words { sketch[k] = u8((words[k] *% hash_factor) >> 56) }
+  } else {
+    for k, word in row[from..to] { sketch[k] = u8((word *% hash_factor) >> 56) }
+  }
+
+  sketch
+}
+
+// Returns the pairs' matches for which this is the first block that a segment could have whole.
+fn Sieve.leads_in(self, panel: Panel, search: Search, pairs: [Pair]) -> List<Lead> {
+  (width, stride) = (@rules.width, 64 * @period)
+  site = search.block * stride
+  limit = search.until * width
+  var leads = List<Lead>()
+  for pair in pairs {
+    if site >= stride and not search.is_first {
+      if panel.agreement_end_before(pair, site - stride, site) == site { continue }
+    }
+
+    var start = panel.agreement_start(pair, site)
+    var end = if site < limit { panel.agreement_end_before(pair, site, limit) } else { site }
+    var passed = 0
+    loop {
+      (first, until) = (start.ceil_div(width), min(end / width, search.until))
+      if max(first, search.from) < until and (first >= search.from or search.is_fresh) {
+        leads.push(Lead { pair, start: u32(start), until: u32(until) })
+      }
+
+      // Steps back over the window that has the difference.
+      passed += 1
+      if start == 0 or passed > @rules.max_mismatches { break }
+      end = (start - 1) / width * width
+      if end <= max(search.from * width, site - (@rules.max_mismatches + 1) * stride) { break }
+      start = panel.agreement_start(pair, end)
+    }
+  }
+
+  leads
+}
