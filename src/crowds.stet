@@ -57,7 +57,7 @@ pub fn drop_crowded(
       var any = false
       part[0].retain(lead => {
         may_start = crowds.may_start(panel, lead)
-        any = any or (not may_start and lead.until == until)
+        any = any or (not may_start and lead.first_mismatch == until)
         may_start
       })
 
@@ -69,7 +69,7 @@ pub fn drop_crowded(
 }
 
 inline fn Crowds.windows_of(self, lead: Lead) -> (Int, Int) {
-  (max(Int(lead.start).ceil_div(@rules.width), @from), Int(lead.until))
+  (max(Int(lead.start).ceil_div(@rules.width), @from), Int(lead.first_mismatch))
 }
 
 // Returns the fewest windows that include one of each lead's.
@@ -78,7 +78,7 @@ fn Crowds.choose_windows(self, lists: [List<Lead>]) -> List<Int> {
   var latest = List.filled(@until - @from, -1)
   for leads in lists {
     for lead in leads {
-      edit start = latest[lead.until - 1 - @from]
+      edit start = latest[lead.first_mismatch - 1 - @from]
       start = max(start, lead.start)
     }
   }

@@ -5,20 +5,23 @@ import ./panel { Pair }
 const family: List<Text> = ["00000", "00000", "10010"]
 const rules = Rules { width: 1, min_length: 1, max_mismatches: 0, max_group: 2 }
 
-fn lead(start: u32, until: u32) -> Lead {
-  Lead { pair: Pair { first: 0, second: 1 }, start, until }
+// Returns a lead of the first two, as it would be if they matched only in these windows.
+fn lead(start: Site, end: Site) -> Lead {
+  other = ("1".repeat(start) + "0".repeat(end - start)).pad_end(5, '1')
+  Lead(panel_of(["00000", other]), rules, Pair { first: 0, second: 1 }, start, end, 5)
+    else panic("every match is long enough")
 }
 
 // Returns the leads that are kept, and whether a dropped one goes on.
-fn sifted(leads: [Lead], from: Site) -> (List<Lead>, Bool?) {
+fn sifted(leads: [Lead], from: Site) -> (List<(Int, Int)>, Bool?) {
   var lists: List<List<Lead>> = [copy leads]
   goes_on = drop_crowded(edit lists, panel_of(family), rules, from, 5)
-  (lists[0], goes_on)
+  (lists[0].map(it => (Int(it.start), Int(it.first_mismatch))), goes_on)
 }
 
 test "a lead is kept if any of its windows isn't crowded" {
   expect sifted([lead(0, 3), lead(1, 3), lead(1, 5), lead(3, 4)], 0)
-    == ([lead(0, 3), lead(1, 5), lead(3, 4)], false)
+    == ([(0, 3), (1, 5), (3, 4)], false)
 }
 
 test "only the windows of the batch count, and a crowded lead at its end may start later" {

@@ -8,7 +8,7 @@ import ./panel { Lookback, Pair, Panel, SampleCount, Site, Width }
 const min_room_to_trim = 1024
 
 // How many runs ahead to prefetch a pair's rows.
-const runs_ahead = 8
+const runs_ahead = 4
 
 pub data Rules {
   width: Width,
@@ -45,9 +45,55 @@ spec fn is_exact_end(panel: Panel, pair: Pair, end: Int) -> Bool {
 // A segment, and the window in which its run lapsed, or else the number of windows.
 pub data Found { segment: Segment, lapse: Site }
 
-// A match that's worth a run. It begins exactly at the site `start`, and it has every window up to
-// the one numbered `until`.
-pub data Lead { pair: Pair, start: u32, until: u32 }
+// A new run that has been extended through a batch of windows while its rows were in the cache.
+pub type Lead {
+  pub readonly pair: Pair,
+  pub readonly start: u32,
+  pub readonly first_mismatch: u32,  // a window, or else the batch's end
+
+  // The window where it lapses, and its segment's end and mismatches. If `lapse` is the batch's
+  // end, the run is still alive, and has this many mismatches so far.
+  lapse: u32,
+  end: u32,
+  mismatches: u32,
+}
+
+// Extends a match up to the window `until`. It begins exactly at the site `start`, and has every
+// site up to `matched`, including a whole window. Returns none if it lapses before it's long
+// enough.
+pub inline fn Lead.new(
+  panel: Panel,
+  rules: Rules,
+  pair: Pair,
+  start: Site,
+  matched: Site,
+  until: Site,
+) -> Lead? {
+  (width, limit) = (rules.width, until * rules.width)
+  var end = panel.agreement_end_before(pair, min(matched, limit), limit)
+  first_mismatch = end / width
+
+  // `window` is the next that mismatches, and `passed` counts those before it.
+  var window = first_mismatch, passed = 0, mismatches = 0
+  while window < until and passed < rules.max_mismatches {
+    window += 1
+    passed += 1
+    reached = panel.agreement_end_before(pair, window * width, limit)
+    if reached >= (window + 1) * width {
+      (end, mismatches, window) = (reached, passed, reached / width)
+    }
+  }
+
+  if window < until and end - start < rules.min_length { return none }
+  Lead {
+    pair,
+    start: u32(start),
+    first_mismatch: u32(first_mismatch),
+    lapse: u32(window),
+    end: u32(end),
+    mismatches: u32(if window < until { mismatches } else { passed }),
+  }
+}
 
 // `start` is exact from the outset. `mismatches` includes any since the last matching window.
 type Run { pair: Pair, start: u32, mismatches: u32 }
@@ -152,31 +198,36 @@ pub fn RunTable.advance(
   // The last pair, and the earliest start that's neither a repeat nor inside a segment of its own.
   var pair = Pair { first: 0, second: 0 }, open_from = 0
   while next_run < @runs.size or next_lead < leads.size {
-    var run = Run { pair, start: 0, mismatches: 0 }, window = from
     if next_lead == leads.size
         or (next_run < @runs.size and order(@runs[next_run].pair) <= order(leads[next_lead].pair)) {
-      run = @runs[next_run]
+      var run = @runs[next_run]
       next_run += 1
       if @runs.get(next_run + runs_ahead) is some(later) {
         panel.prefetch_pair(later.pair, from * rules.width)
       }
-    } else {
-      lead = leads[next_lead]
-      (run, window) = (Run { pair: lead.pair, start: lead.start, mismatches: 0 }, lead.until)
-      next_lead += 1
-      if leads.get(next_lead + runs_ahead) is some(later) {
-        panel.prefetch_pair(later.pair, later.until * rules.width)
-      }
-    }
 
-    if run.pair == pair and run.start < open_from { continue }
-    (pair, open_from) = (run.pair, run.start + 1)
-    lapse = run.follow(panel, rules, window, until)
-    if lapse == until {
-      @spare.push(run)
-    } else if run.segment(panel, rules, (lapse + 1) * rules.width) is some(segment) {
-      found.push(Found { segment, lapse })
-      open_from = segment.end
+      if run.pair == pair and run.start < open_from { continue }
+      (pair, open_from) = (run.pair, run.start + 1)
+      lapse = run.follow(panel, rules, from, until)
+      if lapse == until {
+        @spare.push(run)
+      } else if run.segment(panel, rules, (lapse + 1) * rules.width) is some(segment) {
+        found.push(Found { segment, lapse })
+        open_from = segment.end
+      }
+    } else {
+      Lead { start, lapse, end, mismatches, .. } = leads[next_lead]
+      is_same_pair = leads[next_lead].pair == pair
+      pair = leads[next_lead].pair
+      next_lead += 1
+      if is_same_pair and start < open_from { continue }
+      if lapse == until {
+        @spare.push(Run { pair, start, mismatches })
+        open_from = start + 1
+      } else {
+        found.push(Found { segment: Segment { pair, start, end, mismatches }, lapse })
+        open_from = end
+      }
     }
   }
 
@@ -245,4 +296,4 @@ fn Run.segment(self, panel: Panel, rules: Rules, reached: Site) -> Segment? {
   }
 }
 
-pub inline fn order(pair: Pair) -> u64 { (u64(pair.first) << 32) | u64(pair.second) }
+inline fn order(pair: Pair) -> u64 { (u64(pair.first) << 32) | u64(pair.second) }

@@ -41,7 +41,9 @@ test "advancing by leads ends where going a window at a time does" (seed: Int) {
       slow.seed(panel, rules, groups, lookback)
       if not groups.partners_of(0).is_empty() {
         start = panel.agreement_start(pair, window * width)
-        leads.push(Lead { pair, start: u32(start), until: u32(window + 1) })
+        if Lead(panel, rules, pair, start, (window + 1) * width, until) is some(lead) {
+          leads.push(lead)
+        }
       }
     }
 

@@ -2,10 +2,12 @@
 //
 // A batch's windows are grouped side by side. Then the pairs are shared out by their first sample.
 // A thread only edits its own item, so the result is the same on every run.
+import parallel
+import ./buckets
 import ./crowds
 import ./groups { Groups }
 import ./panel { Lookback, Panel, SampleCount, Site }
-import ./runs { Found, Lead, Rules, RunTable, Segment, are_sound, order }
+import ./runs { Found, Rules, RunTable, Segment, are_sound }
 import ./sieve { Sieve }
 
 const batch_windows = 4
@@ -95,17 +97,24 @@ fn sift(
 ) -> Bool? {
   var lists = try sieve.find_leads(panel, from, until, is_fresh)
   goes_on = try crowds.drop_crowded(edit lists, panel, rules, from, until)
-  lists.parallel_each((_, edit leads) => leads.sort_by_int(lead => lead.pair.first))
+  shard_count = shards.size
+  by_shard = parallel.map(lists, leads => {
+    buckets.sort_into([leads[..]], shard_count, lead => lead.pair.first / shard_samples)
+  })
+
   shards.parallel_each((index, edit shard) => {
-    var own = List<Lead>()
-    for leads in lists {
-      low = leads.partition_point(lead => lead.pair.first < index * shard_samples)
-      high = leads.partition_point(lead => lead.pair.first < (index + 1) * shard_samples)
-      own.extend(leads[low..high])
+    var own = buckets.sort_into(by_shard.map(it => it.with_key(index)), shard_samples, lead => {
+      lead.pair.first % shard_samples
+    })
+
+    for first in 0..shard_samples {
+      own.with_key(first).sort_with(
+        (a, b) => (u64(a.pair.second) << 32 | u64(a.start))
+          < (u64(b.pair.second) << 32 | u64(b.start))
+      )
     }
 
-    own.sort_by(lead => (order(lead.pair), lead.start))
-    shard.table.advance(panel, rules, from, until, own, edit shard.found)
+    shard.table.advance(panel, rules, from, until, own.items, edit shard.found)
   })
 
   goes_on

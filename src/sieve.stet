@@ -17,6 +17,8 @@ const max_period = 16
 const sketch_words = 64
 type Sketch = [u8; sketch_words]
 
+const rows_ahead = 6
+
 // The samples whose blocks one thread hashes.
 const band_samples = 256
 
@@ -80,7 +82,7 @@ pub fn Sieve.find_leads(
     (samples, shared) = repeated_hashes(hashes, i, count, panel.sample_count())
     groups = Groups.of(shared, @rules.max_group)
     if groups.largest_size() > @rules.max_group { fail CrowdedBlock {} }
-    @leads_in(panel, search, @likely_pairs(panel, search.block, samples, groups))
+    @leads_in(panel, search, samples, groups)
   }) catch _ {
     return none
   }
@@ -100,7 +102,7 @@ fn Sieve.hash_blocks(self, panel: Panel, first: Size, count: Size) -> List<u32> 
   hashes.parallel_chunks(band_samples * count, (at, edit band) => {
     (low, band_size) = (at / count, band.size / count)
     for i in 0..band_size {
-      for word in from..min(to, from + 256) by 8 { panel.prefetch(low + i + 2, word) }
+      panel.prefetch_words(low + i + 2, from, min(to - from, 256))
       row = panel.row(low + i)[from..to]
       for block in 0..count {
         var hash: u64 = 0
@@ -150,18 +152,27 @@ fn repeated_hashes(
   (kept, shared)
 }
 
-// Returns the grouped pairs that have enough in common around the block.
-simd fn Sieve.likely_pairs(
+// Returns the leads of the grouped pairs. Each group's rows are fetched once, and then stay in the
+// cache for all of its pairs.
+simd fn Sieve.leads_in(
   self,
   panel: Panel,
-  block: Size,
+  search: Search,
   samples: [u32],
   groups: Groups,
-) -> List<Pair> {
+) -> List<Lead> {
   simd512.enable()
-  from = max(block * @period - @reach, 0)
-  to = min(block * @period + @size + @reach, panel.row_size())
-  used = u64.max_value() >> (sketch_words - (to - from))
+  word = search.block * @period
+  from = max(word - max(@reach, @period), 0)
+  in_reach = bit_range(max(word - @reach, 0) - from, word + @size + @reach - from)
+    & bit_range(0, min(panel.row_size() - from, sketch_words))
+
+  // A pair that's the same from the last block to this one got its leads there.
+  since_last = if search.block == 0 or search.is_first {
+    none
+  } else {
+    bit_range(word - @period - from, word - from)
+  }
 
   var members = List<u32>(), ends = List<Size>()
   groups.each_shared(group => {
@@ -169,71 +180,105 @@ simd fn Sieve.likely_pairs(
     ends.push(members.size)
   })
 
-  var pairs = List<Pair>(), sketches = List<Sketch>(), begin = 0
+  largest = groups.largest_size()
+  var sketches = List.filled(largest, [u8(0); sketch_words]), alike = List.filled(largest, u32(0))
+  var leads = List<Lead>(), begin = 0
   for end in ends {
-    sketches.clear()
-    for at in begin..end {
-      if members.get(at + 6) is some(later) {
-        for word in from..to + 7 by 8 { panel.prefetch(later, word) }
+    group = members[begin..end]
+    for at, second in group {
+      if members.get(begin + at + rows_ahead) is some(later) {
+        panel.prefetch_words(later, from, sketch_words + 1)
       }
 
-      sketch = sketch_of(panel.row(members[at]), from, to)
-      for i, earlier in sketches {
-        same = masks.bitmask_x64(k => earlier[k] == sketch[k]) & used
-        if same.count_ones() >= @min_same {
-          pairs.push(Pair { first: members[begin + i], second: members[at] })
-        }
+      row = panel.row(second)[from..]
+      sketch = sketch_of(row)
+      sketches[at] = sketch
+      var count = 0
+      for i, earlier in sketches[..at] {
+        same = masks.bitmask_x64(k => earlier[k] == sketch[k]) & in_reach
+        alike[count] = group[i]
+        count += Int(same.count_ones() >= @min_same)
       }
 
-      sketches.push(sketch)
+      for first in alike[..count] {
+        same = same_words(panel.row(first)[from..], row)
+        if since_last is some(mask) and same & mask == mask { continue }
+
+        // These are the words around the block in which the pair is known to agree.
+        offset = word - from
+        left = word - (~(same <<% (63 - offset) <<% 1)).leading_zeros()
+        right = word + (~(same >> offset)).trailing_zeros()
+        @add_leads(
+          panel,
+          search,
+          Pair { first, second },
+          64 * left,
+          min(64 * right, panel.site_count),
+          edit leads,
+        )
+      }
     }
 
     begin = end
   }
 
-  pairs
+  leads
 }
 
-inline fn sketch_of(row: [u64], from: Size, to: Size) -> Sketch {
+fn bit_range(from: Size, to: Size) -> u64 {
+  (u64.max_value() >> (64 - to)) & (u64.max_value() <<% from)
+}
+
+inline fn sketch_of(words: [u64]) -> Sketch {
   var sketch = [u8(0); sketch_words]
-  if from + sketch_words <= row.size {
-    words = row[from..from + sketch_words]
+  if words.size >= sketch_words {
     for k in 0..sketch_words { sketch[k] = u8((words[k] *% hash_factor) >> 56) }
   } else {
-    for k, word in row[from..to] { sketch[k] = u8((word *% hash_factor) >> 56) }
+    for k, word in words { sketch[k] = u8((word *% hash_factor) >> 56) }
   }
 
   sketch
 }
 
-// Returns the pairs' matches for which this is the first block that a segment could have whole.
-fn Sieve.leads_in(self, panel: Panel, search: Search, pairs: [Pair]) -> List<Lead> {
+// Returns a bit for each of the first 64 words, which is set if they're the same.
+inline fn same_words(a: [u64], b: [u64]) -> u64 {
+  require a.size == b.size
+
+  if a.size >= 64 { return masks.bitmask_x64(k => a[k] == b[k]) }
+  var same: u64 = 0
+  for k, word in a { same |= u64(word == b[k]) <<% k }
+  same
+}
+
+// Adds the matches that a segment could take to this block, where the pair agrees from `left` up to
+// `right`.
+inline fn Sieve.add_leads(
+  self,
+  panel: Panel,
+  search: Search,
+  pair: Pair,
+  left: Site,
+  right: Site,
+  edit leads: List<Lead>,
+) {
   (width, stride) = (@rules.width, 64 * @period)
-  site = search.block * stride
-  limit = search.until * width
-  var leads = List<Lead>()
-  for pair in pairs {
-    if site >= stride and not search.is_first {
-      if panel.agreement_end_before(pair, site - stride, site) == site { continue }
-    }
-
-    var start = panel.agreement_start(pair, site)
-    var end = if site < limit { panel.agreement_end_before(pair, site, limit) } else { site }
-    var passed = 0
-    loop {
-      (first, until) = (start.ceil_div(width), min(end / width, search.until))
-      if max(first, search.from) < until and (first >= search.from or search.is_fresh) {
-        leads.push(Lead { pair, start: u32(start), until: u32(until) })
+  earliest = max(search.from * width, (search.block - @rules.max_mismatches - 1) * stride)
+  var start = panel.agreement_start(pair, left), matched = right, passed = 0
+  loop {
+    first = start.ceil_div(width)
+    if first < search.until and (first >= search.from or search.is_fresh) {
+      seed_end = (max(first, search.from) + 1) * width
+      if matched >= seed_end or panel.agreement_end_before(pair, matched, seed_end) == seed_end {
+        if Lead(panel, @rules, pair, start, matched, search.until) is some(lead) {
+          leads.push(lead)
+        }
       }
-
-      // Steps back over the window that has the difference.
-      passed += 1
-      if start == 0 or passed > @rules.max_mismatches { break }
-      end = (start - 1) / width * width
-      if end <= max(search.from * width, site - (@rules.max_mismatches + 1) * stride) { break }
-      start = panel.agreement_start(pair, end)
     }
-  }
 
-  leads
+    // Steps back over the window that has the difference.
+    passed += 1
+    if passed > @rules.max_mismatches or (first - 1) * width <= earliest { break }
+    matched = (first - 1) * width
+    start = panel.agreement_start(pair, matched)
+  }
 }

@@ -53,8 +53,7 @@ test "a match that's far too short has no lead" {
 test "a match that began earlier has a lead only if that's asked for" {
   pair = ["0".repeat(6400), "0".repeat(6400)]
   expect leads_of(pair, usual, 50, false) == []
-  expect leads_of(pair, usual, 50, true)
-    == [Lead { pair: Pair { first: 0, second: 1 }, start: 0, until: 100 }]
+  expect leads_of(pair, usual, 50, true)?.map(it => (it.start, it.first_mismatch)) == [(0, 100)]
 }
 
 test "it gives up on a crowded block" {
