@@ -1,12 +1,13 @@
-// The command line, and all input and output.
+// The command line.
 import cli
 import cores
 import io
 import ./bits
 import ./input
+import ./listing { Listing }
 import ./panel { SampleCount, Width, max_sites }
 import ./population { Population, Recipe }
-import ./runs { Rules, Segment }
+import ./runs { Rules }
 import ./samples { BadLine }
 import ./search
 
@@ -81,34 +82,26 @@ fn find(path: Path?, options: Find) -> u8 {
     max_group: options.max_group,
   }
 
-  var row = "", segment_count = 0, peak_runs: Size? = none
+  var listing = Listing.new(), peak_runs: Size? = none
   io.with_stdout(add => {
     add(segment_header)
-    peak_runs = search.find_segments(samples.panel, rules, options.stats, segments => {
-      for segment in segments {
-        (first, second) = (samples.names[segment.pair.first], samples.names[segment.pair.second])
-        write_row(edit row, first, second, segment)
-        add(row)
-      }
 
-      segment_count += segments.size
-    })
+    // If the listing stops the search, with_stdout goes on to say why the output was lost.
+    peak_runs = search.find_segments(samples.panel, rules, options.stats, segments => {
+      listing.print(samples.names, segments)
+    }) catch _ {
+      none
+    }
   }) catch e {
     return report_lost_output(e)
   }
 
   if peak_runs is some(peak) {
     sizes = "samples={samples.panel.sample_count()} sites={samples.panel.site_count}"
-    io.print_error("{sizes} segments={segment_count} peak_runs={peak}")
+    io.print_error("{sizes} segments={listing.row_count} peak_runs={peak}")
   }
 
   0
-}
-
-fn write_row(edit row: Text, first: Str, second: Str, segment: Segment) {
-  length = segment.end - segment.start
-  row.clear()
-  row.add("{first}\t{second}\t{segment.start}\t{segment.end}\t{length}\t{segment.mismatches}\n")
 }
 
 fn generate(truth: Path?, options: Generate) -> u8 {

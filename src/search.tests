@@ -70,13 +70,13 @@ test "there's nothing to find without a pair" {
   expect search(["0000"], 1, 0) == ""
 }
 
-fn in_order(segments: [Segment]) -> List<Segment> {
+fn by_pair(segments: [Segment]) -> List<Segment> {
   segments.sorted_by(segment => (segment.pair.first, segment.pair.second, segment.start))
 }
 
 // Checks the rules in NOTES.md one by one, and then the whole answer against the plain version's.
 fn check(chromosomes: [Text], rules: Rules) {
-  found = in_order(segments_of(chromosomes, rules))
+  found = by_pair(segments_of(chromosomes, rules))
   for comparison in model.compare_all(chromosomes, rules) {
     own = found.filter(segment => segment.pair == comparison.pair)
     for at, segment in own {
@@ -156,7 +156,7 @@ test "pairs are found once, within shards and across them" {
   var rng = random.new(1)
   chromosomes = sparse_chromosomes(edit rng, 2 * shard_samples + 3, 100, 7)
   rules = Rules { width: 5, min_length: 25, max_mismatches: 1, max_group: 12 }
-  found = in_order(segments_of(chromosomes, rules))
+  found = by_pair(segments_of(chromosomes, rules))
   expect found.size > 100 and found == model.plain_segments(chromosomes, rules)
 }
 

@@ -35,8 +35,11 @@ pub type Sieve {
   min_same: Int,
 }
 
-// Returns none if segments can be too short to have enough blocks.
+// Returns none if segments can be too short to have enough blocks, or too unlike.
 pub fn Sieve.for_rules(rules: Rules) -> Sieve? {
+  // With more, a sketch couldn't rule out any pair.
+  if rules.max_mismatches >= sketch_words { return none }
+
   // If a window can lie in two words, a gap keeps it from spoiling two blocks.
   gap = Int(64 % rules.width != 0 and rules.max_mismatches > 0)
 
@@ -51,8 +54,13 @@ pub fn Sieve.for_rules(rules: Rules) -> Sieve? {
   Sieve { rules, period, size, reach, min_same }
 }
 
-// The number of windows that have about this many blocks.
-pub fn Sieve.windows_in(self, blocks: Size) -> Size { blocks * 64 * @period / @rules.width }
+// Returns the number of windows to sift at once, which have about this many blocks. By default
+// that's enough to keep the cores busy, and to dwarf the blocks after a batch that have to be
+// hashed too.
+pub fn Sieve.batch_windows(self, panel: Panel, blocks: Size?) -> Size {
+  usual = ((1 << 16) / max(panel.sample_count(), 1)).clamp(16, 1024)
+  (blocks else max(usual, 8 * @rules.max_mismatches)) * 64 * @period / @rules.width
+}
 
 // Returns lists of leads, which include each match that can begin a segment and whose first window
 // is from `from` up to `until`. With `is_fresh`, so do those that began earlier and have the window
