@@ -1,80 +1,108 @@
 // Keeps the leads that may start a run, which takes a window that isn't crowded.
 //
-// Any one of a lead's windows will do. So a few windows that between them fall in every lead are
-// grouped first, and others only for the leads that were crowded there.
+// Any one of a lead's windows will do. So the words are tallied in just a few windows, which
+// between them fall in every lead. Only the leads that this leaves in doubt have their windows
+// grouped.
+import bitset { BitSet }
+import masks
 import parallel
-import ./groups { crowded_words }
-import ./panel { Panel, Site, window_of }
+import ./groups { Groups, hash_factor }
+import ./panel { Panel, Site, Width }
 import ./runs { Lead, Rules }
 
-// What's known of the windows from `from` up to `until`.
-type Crowds {
-  rules: Rules,
-  from: Site,
-  until: Site,
-  words: Map<Int, Set<u64>> = Map(),  // each grouped window's crowded words
-}
+// Two groups that share a slot can pass for a crowd, but they'll hardly do so with both hashes.
+const hash_factors: [u64; 2] = [hash_factor, 0xd6e8_feb8_6659_fd93]
+
+// A thread tallies some windows together, as they're near each other in a row. With more than this,
+// their counts wouldn't stay in its cache.
+const max_windows_together = 8
+
+// It finds the slots of this many samples before it counts any, so that neither waits for the
+// other.
+const samples_together = 512
+
+const rows_ahead = 16
+
+// The windows from `from` up to `until`.
+type Batch { rules: Rules, from: Site, until: Site }
+
+// Where a window lies in a row, and how to hash it. Its sites needn't be shifted into order for
+// that.
+type Spot { window: Site, low: u32, high: u32, low_mask: u64, high_mask: u64 }
+
+type Hash { factor: u64, bits: Int where 6 <= it <= 32 }
+
+// The slots that enough of a window's words fall in to make a crowd, if there are any.
+type Tally { spot: Spot, busy_slots: BitSet? }
 
 // Deletes the leads that have only crowded windows from `from` up to `until`. Returns whether any
 // of those goes on past there, or none if it would be quicker to seed from every window.
 pub fn drop_crowded(
-  edit lists: [List<Lead>],
+  edit lists: List<List<Lead>>,
   panel: Panel,
   rules: Rules,
   from: Site,
   until: Site,
 ) -> Bool? {
   if rules.max_group >= panel.sample_count() { return false }
-  var crowds = Crowds { rules, from, until }
-  chosen = crowds.choose_windows(lists)
-  crowds.group(panel, chosen)
-  if crowds.words.all((_, words) => words.is_empty()) { return false }
-
-  doubtful = parallel
-    .map(lists, leads => leads.filter(lead => {
-      (first, _) = crowds.windows_of(lead)
-      at = chosen.partition_point(window => window < first)
-      crowds.is_crowded(panel, lead, chosen[at])
-    }))
-    .flatten()
-
-  var is_needed = List.filled(until - from, false), work = 0
-  for lead in doubtful {
-    (first, end) = crowds.windows_of(lead)
-    work += end - first
-    if work > 2 * panel.sample_count() * (until - from) { return none }
-    is_needed[first - from..end - from].fill(true)
+  batch = Batch { rules, from, until }
+  var doubtful = lists.take()
+  for factor in hash_factors {
+    hash = Hash { factor, bits: max(panel.sample_count().bit_width(), 6) }
+    unclear = batch.take_unclear(panel, hash, edit doubtful)
+    lists.append(replace(edit doubtful, unclear))
+    if doubtful.all(leads => leads.is_empty()) { return false }
   }
 
-  crowds.group(panel, List
-    .filled_by(until - from, i => from + i)
-    .filter(window => { is_needed[window - from] and not crowds.words.has(window) }))
+  crowded = try batch.group_windows(panel, doubtful)
+  var goes_on = false
+  for edit leads in doubtful {
+    leads.retain(lead => {
+      (first, end) = batch.windows_of(lead)
+      is_crowded = crowded[first - from..end - from].all(samples => samples.has(lead.pair.first))
+      if is_crowded and end == until { goes_on = true }
+      not is_crowded
+    })
+  }
 
-  goes_on = parallel.map_parts(
-    edit lists,
-    List.filled_by(lists.size + 1, i => i),
-    (_, edit part) => {
-      var any = false
-      part[0].retain(lead => {
-        may_start = crowds.may_start(panel, lead)
-        any = any or (not may_start and lead.first_mismatch == until)
-        may_start
-      })
-
-      any
-    },
-  )
-
-  goes_on.has(true)
+  lists.append(doubtful)
+  goes_on
 }
 
-inline fn Crowds.windows_of(self, lead: Lead) -> (Int, Int) {
+inline fn Batch.windows_of(self, lead: Lead) -> (Int, Int) {
   (max(Int(lead.start).ceil_div(@rules.width), @from), Int(lead.first_mismatch))
 }
 
+// Takes out and returns the leads for which a tally can't show a window that isn't crowded.
+fn Batch.take_unclear(
+  self,
+  panel: Panel,
+  hash: Hash,
+  edit lists: [List<Lead>],
+) -> List<List<Lead>> {
+  spots = @choose_windows(lists).map(window => Spot(window, @rules.width))
+  parts = spots.chunks(spots.size.ceil_div(8).clamp(1, max_windows_together)).list()
+  tallies = parallel.map(parts, part => tally(panel, hash, part, @rules.max_group)).flatten()
+  if tallies.all(it => it.busy_slots is none) { return [] }
+
+  var unclear = List.filled(lists.size, List<Lead>())
+  parallel.each_index(unclear.size, i => {
+    edit aside = unclear[i]
+    lists[i].retain(lead => {
+      is_clear = @is_clear(panel, hash, tallies, lead)
+      if not is_clear { aside.push(lead) }
+      is_clear
+    })
+  })
+
+  unclear
+}
+
 // Returns the fewest windows that include one of each lead's.
-fn Crowds.choose_windows(self, lists: [List<Lead>]) -> List<Int> {
-  // For each window, the latest start of a lead that ends with it.
+fn Batch.choose_windows(self, lists: [List<Lead>]) -> List<Site> {
+  if lists.all(leads => leads.is_empty()) { return [] }
+
+  // For each window, the latest start of a lead whose match ends with it.
   var latest = List.filled(@until - @from, -1)
   for leads in lists {
     for lead in leads {
@@ -83,39 +111,108 @@ fn Crowds.choose_windows(self, lists: [List<Lead>]) -> List<Int> {
     }
   }
 
-  var chosen = List<Int>()
+  var chosen = List<Site>(), last_site = -1
   for i, start in latest {
-    if start >= 0 and (chosen.is_empty() or chosen[chosen.size - 1] * @rules.width < start) {
+    if start > last_site {
       chosen.push(@from + i)
+      last_site = (@from + i) * @rules.width
     }
   }
 
   chosen
 }
 
-fn Crowds.group(edit self, panel: Panel, windows: [Int]) {
-  rules = @rules
-  found = parallel.map(windows, window => {
-    var words = List.filled(panel.sample_count(), u64(0))
-    panel.read_window(window * rules.width, rules.width, edit words)
-    crowded_words(words, rules.max_group)
+fn Spot.new(window: Site, width: Width) -> Spot {
+  (start, end) = (window * width, (window + 1) * width)
+  mask = (u64.max_value() >> (64 - width)).rotate_left(start % 64)
+  low_mask = mask & (u64.max_value() <<% (start % 64))
+  Spot {
+    window,
+    low: u32(start / 64),
+    high: u32((end - 1) / 64),
+    low_mask,
+    high_mask: mask & ~low_mask,
+  }
+}
+
+inline fn Hash.slot(self, row: [u64], spot: Spot) -> u32 {
+  word = (row[spot.low] & spot.low_mask) | (row[spot.high] & spot.high_mask)
+  u32((word *% @factor) >> (64 - @bits))
+}
+
+// A word has at most as many samples as its slot, so there's no need to tell words apart.
+fn tally(panel: Panel, hash: Hash, spots: [Spot], max_group: Int) -> List<Tally> {
+  (samples, slot_count) = (panel.sample_count(), 1 << hash.bits)
+  var counts = List.filled(spots.size * slot_count, u8(0))
+  var slots = [[u32(0); samples_together]; max_windows_together]
+  for from in 0..samples by samples_together {
+    size = min(samples_together, samples - from)
+    for k in 0..size {
+      (row, later) = (panel.row(from + k), panel.row(min(from + k + rows_ahead, samples - 1)))
+      for i, spot in spots {
+        later.prefetch(spot.low)
+        slots[i][k] = hash.slot(row, spot)
+      }
+    }
+
+    // A count that reaches the top stays there, and is taken for a crowd.
+    for i in 0..spots.size {
+      edit own = counts.chunk(i, slot_count)
+      for slot in slots[i][..size] { own[slot] += u8(own[slot] < 255) }
+    }
+  }
+
+  List.filled_by(spots.size, i => {
+    Tally {
+      spot: spots[i],
+      busy_slots: slots_over(counts.chunk(i, slot_count), u8(min(max_group, 254))),
+    }
   })
-
-  for i, words in found { @words[windows[i]] = words }
 }
 
-// A window that hasn't been grouped counts as crowded.
-fn Crowds.is_crowded(self, panel: Panel, lead: Lead, window: Int) -> Bool {
-  words = @words.get(window) else return true
-  not words.is_empty()
-    and words.has(window_of(panel.row(lead.pair.first), window * @rules.width, @rules.width))
+simd fn slots_over(counts: [u8], limit: u8) -> BitSet? {
+  var most: u8 = 0
+  for count in counts { most = max(most, count) }
+  if most <= limit { return none }
+  var words = List<u64>()
+  for at in 0..counts.size by 64 { words.push(masks.bitmask_x64(k => counts[at + k] > limit)) }
+  BitSet.of_words(words)
 }
 
-fn Crowds.may_start(self, panel: Panel, lead: Lead) -> Bool {
+fn Batch.is_clear(self, panel: Panel, hash: Hash, tallies: [Tally], lead: Lead) -> Bool {
   (first, end) = @windows_of(lead)
-  for window in first..end {
-    if not @is_crowded(panel, lead, window) { return true }
+  for it in tallies[tallies.partition_point(it => it.spot.window < first)..] {
+    if it.spot.window >= end { break }
+    busy_slots = it.busy_slots else return true
+    if not busy_slots.has(hash.slot(panel.row(lead.pair.first), it.spot)) { return true }
   }
 
   false
+}
+
+// Returns for each of the leads' windows the samples that are crowded in it. Returns none if they
+// have so many that checking each would take longer than seeding from every window.
+fn Batch.group_windows(self, panel: Panel, lists: [List<Lead>]) -> List<BitSet>? {
+  var is_needed = List.filled(@until - @from, false), work = 0
+  for leads in lists {
+    for lead in leads {
+      (first, end) = @windows_of(lead)
+      work += end - first
+      if work > 2 * panel.sample_count() * (@until - @from) { return none }
+      is_needed[first - @from..end - @from].fill(true)
+    }
+  }
+
+  parallel.filled_by(is_needed.size, i => {
+    var crowded = BitSet.new()
+    if is_needed[i] {
+      var groups = Groups.new()
+      groups.fill(panel, (@from + i) * @rules.width, @rules.width, @rules.max_group)
+      for sample in 0..panel.sample_count() {
+        if groups.size_of(sample) > @rules.max_group { crowded.add(sample) }
+      }
+    }
+
+    crowded
+  })
 }

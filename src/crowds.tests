@@ -16,7 +16,7 @@ fn lead(start: Site, end: Site) -> Lead {
 fn sifted(leads: [Lead], from: Site) -> (List<(Int, Int)>, Bool?) {
   var lists: List<List<Lead>> = [copy leads]
   goes_on = drop_crowded(edit lists, panel_of(family), rules, from, 5)
-  (lists[0].map(it => (Int(it.start), Int(it.first_mismatch))), goes_on)
+  (lists.flatten().map(it => (Int(it.start), Int(it.first_mismatch))).sorted(), goes_on)
 }
 
 test "a lead is kept if any of its windows isn't crowded" {
@@ -31,4 +31,13 @@ test "only the windows of the batch count, and a crowded lead at its end may sta
 
 test "it gives up if the crowded leads have more windows than the samples do" {
   expect sifted(List.filled(16, lead(1, 3)), 0).1 is none
+}
+
+test "a group too large for a tally's counts is still judged exactly" {
+  panel = panel_of(List.filled(300, "00000") + ["11111"])
+  for (max_group, kept) in [(299, 0), (300, 1)] {
+    var lists: List<List<Lead>> = [[lead(0, 3)]]
+    expect drop_crowded(edit lists, panel, Rules { ..rules, max_group }, 0, 5) == false
+    expect lists.flatten().size == kept
+  }
 }

@@ -1,6 +1,9 @@
 // The first table, which groups the samples that have the same word in one window.
 import ./panel { Panel, Site, Width }
 
+// It's 2^64 over the golden ratio. Every bit of a word affects the top of their product.
+pub const hash_factor: u64 = 0x9e37_79b9_7f4a_7c15
+
 // It's above every group's number.
 const no_group: u32 = 0xffff_ffff
 
@@ -53,6 +56,9 @@ pub fn Groups.of(take words: List<u64>, max_group: Int) -> Groups {
   result
 }
 
+// The number of samples that have the same word as this one, counting it too.
+pub fn Groups.size_of(self, sample: Size) -> Int { @groups[@group_of[sample]].size }
+
 pub fn Groups.largest_size(self) -> Int { @groups.max_by(group => group.size)?.size else 0 }
 
 // Calls `visit` with the samples of each group that has a pair.
@@ -60,20 +66,6 @@ pub inline fn Groups.each_shared(self, visit: fn([u32])) {
   for group in @groups {
     if group.size > 1 { visit(@members[group.end - group.size..group.end]) }
   }
-}
-
-// Returns the words that more than `max_group` samples have.
-pub fn crowded_words(words: [u64], max_group: Int) -> Set<u64> {
-  // A word has at most as many samples as its bucket, which settles most without a lookup.
-  var buckets = List.filled(1 << words.size.bit_width(), u32(0))
-  for word in words { buckets[home_slot(word, buckets.size)] += 1 }
-  var suspects = Groups {
-    ..Groups.new(),
-    words: words.filter(word => buckets[home_slot(word, buckets.size)] > max_group),
-  }
-
-  suspects.count()
-  Set.of(suspects.groups.filter(group => group.size > max_group).map(group => group.word))
 }
 
 fn Groups.list_members(edit self, max_group: Int) {
@@ -124,9 +116,7 @@ inline fn find_slot(slots: [u32], groups: [Group], word: u64) -> Int {
   slot
 }
 
-// The factor is 2^64 over the golden ratio. Folding the product's halves together lets every site
-// affect the low bits.
+// Folding the product's halves together lets every site affect the low bits.
 inline fn home_slot(word: u64, slot_count: Size) -> Int {
-  factor = u64(0x9e37_79b9_7f4a_7c15)
-  Int(((word *% factor) ^ word.mul_high(factor)) & u64(slot_count - 1))
+  Int(((word *% hash_factor) ^ word.mul_high(hash_factor)) & u64(slot_count - 1))
 }

@@ -34,13 +34,12 @@ test "a sample's partners are the later ones with its word, unless it's crowded"
   panel = panel_of(chromosomes)
   for start in [0, Int(width)] {
     groups.fill(panel, start, width, max_group)
-    crowded = crowded_words(groups.words, max_group)
     words = chromosomes.map(chromosome => chromosome[start..start + width])
     for sample, word in words {
       same = List.filled_by(count, i => i).filter(other => words[other] == word)
       expected = same.filter(other => other > sample and same.size <= max_group)
       expect groups.later(sample) == expected
-      expect crowded.has(groups.words[sample]) == (same.size > max_group)
+      expect groups.size_of(sample) == same.size
     }
   }
 }

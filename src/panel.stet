@@ -127,7 +127,7 @@ pub inline fn Lookback.agreement_start(self, panel: Panel, pair: Pair) -> Site {
   first + differences.bit_width()
 }
 
-pub inline fn window_of(row: [u64], start: Site, width: Width) -> u64 {
+inline fn window_of(row: [u64], start: Site, width: Width) -> u64 {
   require start + width <= 64 * row.size
 
   // If the window is all in one word, these are the same, and the mask drops what `high` adds.

@@ -6,7 +6,7 @@
 import masks
 import parallel
 import cpu/simd512
-import ./groups { Groups }
+import ./groups { Groups, hash_factor }
 import ./panel { Pair, Panel, Site }
 import ./runs { Lead, Rules }
 
@@ -20,9 +20,7 @@ type Sketch = [u8; sketch_words]
 const rows_ahead = 6
 
 // The samples whose blocks one thread hashes.
-const band_samples = 256
-
-const hash_factor: u64 = 0x9e37_79b9_7f4a_7c15
+const band_samples = 1024
 
 // Block b has `size` words, from word b * period.
 pub type Sieve {
@@ -110,9 +108,11 @@ fn Sieve.hash_blocks(self, panel: Panel, first: Size, count: Size) -> List<u32> 
   hashes.parallel_chunks(band_samples * count, (at, edit band) => {
     (low, band_size) = (at / count, band.size / count)
     for i in 0..band_size {
-      panel.prefetch_words(low + i + 2, from, min(to - from, 256))
+      later = panel.row(min(low + i + 4, samples - 1))[from..to]
       row = panel.row(low + i)[from..to]
       for block in 0..count {
+        later.prefetch(block * @period)
+        later.prefetch(block * @period + @size - 1)
         var hash: u64 = 0
         for word in row[block * @period..block * @period + @size] {
           hash = (hash.rotate_left(29) ^ word) *% hash_factor
@@ -145,9 +145,11 @@ fn repeated_hashes(
     }
   }
 
-  var kept = List.filled(samples, u32(0)), shared = List.filled(samples, u64(0))
-  var sample = 0, size = 0
+  var kept = List<u32>(), shared = List<u64>(), sample = 0, size = 0
   for band in hashes.chunks(band_samples * count) {
+    // Whether a hash is kept is hard to predict, so it's stored either way, and then overwritten.
+    kept.grow_to(size + band_samples, 0)
+    shared.grow_to(size + band_samples, 0)
     for hash in band.chunk(block, band.size / count) {
       (kept[size], shared[size]) = (u32(sample), hash)
       size += Int((marks[Int(hash >> 6) & mask][1] >> Int(hash & 63)) & 1)
@@ -194,8 +196,14 @@ simd fn Sieve.leads_in(
   for end in ends {
     group = members[begin..end]
     for at, second in group {
+      if (begin + at) % 16 == 0 {
+        for later in members[min(begin + at + 16, members.size)..].first_items(16) {
+          panel.prefetch(later, from)
+        }
+      }
+
       if members.get(begin + at + rows_ahead) is some(later) {
-        panel.prefetch_words(later, from, sketch_words + 1)
+        panel.prefetch_words(later, from + 8, sketch_words - 7)
       }
 
       row = panel.row(second)[from..]
