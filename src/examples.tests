@@ -1,6 +1,7 @@
 // Helpers that make chromosomes for the tests.
 import random
 import ./bits
+import ./names { Names }
 import ./panel { Panel }
 import ./runs { Rules }
 
@@ -71,4 +72,12 @@ pub fn related_chromosomes(
   }
 
   rows.map(row => row.utf8_lossy())
+}
+
+pub fn name_list(names: Names) -> List<Text> {
+  List.filled_by(names.count(), sample => {
+    var text = copy "before ".bytes
+    names.write(sample, edit text)
+    text[7..].utf8_lossy()
+  })
 }

@@ -1,6 +1,7 @@
 import random
 import system { FakeDisk }
 import ./bits
+import ./examples { name_list }
 import ./samples { BadLine, Problem }
 
 with Fs, Disk, FileInfo, FileControl = FakeDisk.new()
@@ -11,10 +12,10 @@ type Outcome = read(List<(Text, List<u8>)>) | bad(BadLine)
 fn read_in_pieces(text: [u8], sizes: Sizes) -> Outcome {
   Fs.files["in"] = copy text
   samples = read_samples("in", sizes) catch BadLine(bad) { return :bad(bad) }
-  :read(List.filled_by(samples.names.size, sample => {
+  :read(List.filled_by(samples.names.count(), sample => {
     var digits = List<u8>()
     bits.unpack(samples.panel.row(sample), samples.panel.site_count, edit digits)
-    (samples.names[sample], digits)
+    (name_list(samples.names)[sample], digits)
   }))
 }
 

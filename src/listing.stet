@@ -1,5 +1,6 @@
 // Prints the segments, a row for each.
-import ./runs { Segment }
+import ./names { Names }
+import ./runs { Found, Segment }
 
 // These rows stay in a core's cache until they're written.
 const rows_per_write = 4096
@@ -11,10 +12,10 @@ pub type Listing { pub readonly row_count: Int, text: List<u8> }
 pub fn Listing.new() -> Listing { Listing { row_count: 0, text: [] } }
 
 // It doesn't wait as a task would, so it can run beside the search.
-pub fn Listing.print(edit self, names: [Text], segments: [Segment]) {
-  for batch in segments.chunks(rows_per_write) {
+pub fn Listing.print(edit self, names: Names, found: [Found]) {
+  for batch in found.chunks(rows_per_write) {
     @text.clear()
-    for segment in batch { write_row(edit @text, names, segment) }
+    for it in batch { write_row(edit @text, names, it.segment()) }
     Stdout.write(@text)
     @row_count += batch.size
     if @row_count % rows_per_write < batch.size
@@ -25,10 +26,10 @@ pub fn Listing.print(edit self, names: [Text], segments: [Segment]) {
   }
 }
 
-inline fn write_row(edit text: List<u8>, names: [Text], segment: Segment) {
-  text.extend(names[segment.pair.first])
+inline fn write_row(edit text: List<u8>, names: Names, segment: Segment) {
+  names.write(segment.pair.first, edit text)
   text.push('\t')
-  text.extend(names[segment.pair.second])
+  names.write(segment.pair.second, edit text)
   for number in [segment.start, segment.end, segment.end - segment.start, segment.mismatches] {
     text.push('\t')
     text.extend_number(number, 10)

@@ -22,8 +22,8 @@ pub data Segment { pair: Pair, start: Site, end: Site, mismatches: Size }
 
 // Each segment is long enough, and the pair differs just outside it, unless the chromosome ends
 // there.
-pub spec fn are_sound(segments: [Segment], panel: Panel, rules: Rules) -> Bool {
-  every segment in segments { segment.is_sound(panel, rules) }
+pub spec fn are_sound(found: [Found], panel: Panel, rules: Rules) -> Bool {
+  every it in found { it.segment().is_sound(panel, rules) }
 }
 
 pub spec fn Segment.is_sound(self, panel: Panel, rules: Rules) -> Bool {
@@ -42,8 +42,17 @@ spec fn is_exact_end(panel: Panel, pair: Pair, end: Int) -> Bool {
     and (end == panel.site_count or not panel.agrees(pair, end))
 }
 
-// A segment, and the window in which its run lapsed, or else the number of windows.
-pub data Found { segment: Segment, lapse: Site }
+// A segment in little space, and the window in which its run lapsed, or else the number of windows.
+pub type Found { pair: Pair, start: u32, end: u32, mismatches: u32, pub readonly lapse: u32 }
+
+fn Found.new(segment: Segment, lapse: Site) -> Found {
+  Segment { pair, start, end, mismatches } = segment
+  Found { pair, start: u32(start), end: u32(end), mismatches: u32(mismatches), lapse: u32(lapse) }
+}
+
+pub fn Found.segment(self) -> Segment {
+  Segment { pair: @pair, start: @start, end: @end, mismatches: @mismatches }
+}
 
 // A new run that has been extended through a batch of windows while its rows were in the cache.
 pub type Lead {
@@ -145,7 +154,7 @@ pub fn RunTable.extend(
 
     if has_lapsed & (end - run.start >= rules.min_length) {
       if run.segment(panel, rules, end) is some(segment) {
-        found.push(Found { segment, lapse: start / rules.width })
+        found.push(Found(segment, start / rules.width))
 
         // The pair's younger runs lie inside that segment.
         while at < @runs.size and @runs[at].pair == run.pair { at += 1 }
@@ -212,7 +221,7 @@ pub fn RunTable.advance(
       if lapse == until {
         @spare.push(run)
       } else if run.segment(panel, rules, (lapse + 1) * rules.width) is some(segment) {
-        found.push(Found { segment, lapse })
+        found.push(Found(segment, lapse))
         open_from = segment.end
       }
     } else {
@@ -225,7 +234,7 @@ pub fn RunTable.advance(
         @spare.push(Run { pair, start, mismatches })
         open_from = start + 1
       } else {
-        found.push(Found { segment: Segment { pair, start, end, mismatches }, lapse })
+        found.push(Found { pair, start, end, mismatches, lapse })
         open_from = end
       }
     }
@@ -251,7 +260,7 @@ pub fn RunTable.finish(edit self, panel: Panel, rules: Rules, end: Site, edit fo
     // A pair's runs all end together, so its oldest is its longest.
     if at > 0 and @runs[at - 1].pair == run.pair { continue }
     if run.segment(panel, rules, end) is some(segment) {
-      found.push(Found { segment, lapse: end / rules.width })
+      found.push(Found(segment, end / rules.width))
     }
   }
 

@@ -1,5 +1,6 @@
 // Reads chromosomes from text. Each line is `NAME BITS`, or just `BITS`.
 import ./bits
+import ./names { Names }
 import ./panel { Panel, max_samples, max_sites }
 
 const blanks = ascii_set(" \t")
@@ -45,13 +46,13 @@ pub type Piece {
 
 pub type Samples {
   pub readonly panel: Panel,
-  pub readonly names: List<Text>,  // by sample number
+  pub readonly names: Names,
   taken_names: Set<Text>,
   line_count: Int,
 }
 
 pub fn Samples.new() -> Samples {
-  Samples { panel: Panel.new(0), names: [], taken_names: Set(), line_count: 0 }
+  Samples { panel: Panel.new(0), names: Names.new(), taken_names: Set(), line_count: 0 }
 }
 
 pub fn Samples.add_line(edit self, line: [u8]) {
@@ -75,16 +76,16 @@ pub fn Samples.add_piece(edit self, take piece: Piece) {
 // Checks a chromosome against the earlier ones, and notes its name.
 fn Samples.admit(edit self, take chromosome: Chromosome) {
   if chromosome.problem == :bad_name { fail Problem.bad_name }
-  name = (take chromosome.name) else "{@names.size + 1}"
+  name = (take chromosome.name) else "{@names.count() + 1}"
   if @taken_names.has(name) { fail Problem.repeated_name }
-  if @names.size == max_samples { fail Problem.too_many_samples }
+  if @names.count() == max_samples { fail Problem.too_many_samples }
   if chromosome.problem is some(problem) { fail problem }
   site_count = chromosome.site_count
-  if @names.is_empty() { @panel = Panel.new(site_count) }
+  if @names.count() == 0 { @panel = Panel.new(site_count) }
   if site_count != @panel.site_count { fail Problem.wrong_length(site_count, @panel.site_count) }
 
+  @names.add(name)
   @taken_names.add(name)
-  @names.push(name)
 }
 
 pub fn Piece.new() -> Piece { Piece {} }

@@ -1,3 +1,5 @@
+import ./examples { name_list }
+
 fn parse(text: [u8]) -> Samples {
   var samples = Samples.new()
   for line in text.lines() { samples.add_line(line) }
@@ -8,7 +10,7 @@ test "a chromosome with no name gets its number, and comments don't count" {
   samples = parse("# made up\nann 0110\n\n  1000 \nzoë\t 0011")
   var words = [u64(0); 3]
   samples.panel.read_window(0, 4, edit words)
-  expect samples.names == ["ann", "2", "zoë"]
+  expect name_list(samples.names) == ["ann", "2", "zoë"]
   expect samples.panel.site_count == 4 and words == [0b0110, 0b0001, 0b1100]
 }
 

@@ -8,7 +8,7 @@ import ./buckets
 import ./crowds
 import ./groups { Groups }
 import ./panel { Lookback, Panel, Site }
-import ./runs { Found, Lead, Rules, RunTable, Segment, are_sound }
+import ./runs { Found, Lead, Rules, RunTable, are_sound }
 import ./sieve { Sieve }
 
 // The windows that are grouped side by side, when each one is.
@@ -55,7 +55,7 @@ pub fn find_segments<E>(
   panel: Panel,
   rules: Rules,
   count_runs: Bool,
-  report: nonblocking fn([Segment]) fails E,
+  report: nonblocking fn([Found]) fails E,
   batch_blocks: Size? = none,
 ) -> Size? {
   tested claim before pass_on(segments, _) { are_sound(segments, panel, rules) }
@@ -178,11 +178,17 @@ fn Search.take_found(edit self) -> List<List<Found>> {
 }
 
 // Returns the segments in the order that their runs lapsed, and then by pair.
-fn in_order(lists: [List<Found>]) -> List<Segment> {
-  var found = lists.flatten()
-  found.sort_by_int(it => it.lapse)
-  found.map(it => it.segment)
+fn in_order(take lists: List<List<Found>>) -> List<Found> {
+  if lists.is_empty() { return [] }
+  var first = Int.max_value(), last = 0
+  for list in lists {
+    for it in list { (first, last) = (min(first, it.lapse), max(last, it.lapse)) }
+  }
+
+  var sorted =
+    buckets.sort_into(lists.map(list => list[..]), last - first + 1, it => it.lapse - first)
+  take sorted.items
 }
 
 // Always call `report` through this, since the claim on find_segments only sees these calls.
-fn pass_on<E>(segments: [Segment], report: nonblocking fn([Segment]) fails E) { report(segments) }
+fn pass_on<E>(segments: [Found], report: nonblocking fn([Found]) fails E) { report(segments) }

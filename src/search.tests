@@ -1,10 +1,16 @@
 import random
 import ./examples { panel_of, related_chromosomes, sparse_chromosomes }
 import ./model
+import ./runs { Segment }
 
 fn segments_of(chromosomes: [Text], rules: Rules) -> List<Segment> {
   var found = List<Segment>()
-  _ = find_segments(panel_of(chromosomes), rules, false, more => found.extend(more))
+  _ = find_segments(
+    panel_of(chromosomes),
+    rules,
+    false,
+    more => found.extend(more.map(it => it.segment())),
+  )
   found
 }
 
@@ -98,8 +104,12 @@ fn check(chromosomes: [Text], rules: Rules) {
 // Checks the order of the segments too, and the count that --stats prints.
 fn check_answer(chromosomes: [Text], rules: Rules) {
   var segments = List<Segment>()
-  peak_runs =
-    find_segments(panel_of(chromosomes), rules, true, more => segments.extend(more)) else -1
+  peak_runs = find_segments(
+    panel_of(chromosomes),
+    rules,
+    true,
+    more => segments.extend(more.map(it => it.segment())),
+  ) else -1
   expect model.Answer { segments, peak_runs } == model.plain_answer(chromosomes, rules)
 }
 
@@ -173,7 +183,13 @@ fn any_sifted_rules(edit rng: random.Rng) -> Rules {
 fn sifted_segments(panel: Panel, rules: Rules, batch_blocks: Size) -> List<Segment> {
   var found = List<Segment>()
   expect Sieve.for_rules(rules) is not none
-  expect find_segments(panel, rules, false, more => found.extend(more), batch_blocks) is none
+  expect find_segments(
+    panel,
+    rules,
+    false,
+    more => found.extend(more.map(it => it.segment())),
+    batch_blocks,
+  ) is none
   found
 }
 
@@ -192,7 +208,7 @@ test "sifting finds what a run for every match does, across batches and shards" 
   count = if rng.chance(0.03) { shard_samples + 9 } else { rng.between(2, 12) }
   sites = rng.between(rules.min_length, 4 * rules.min_length)
   panel = panel_of(related_chromosomes(edit rng, count, sites, rules))
-  _ = find_segments(panel, rules, true, more => expected.extend(more))
+  _ = find_segments(panel, rules, true, more => expected.extend(more.map(it => it.segment())))
   for batch_blocks in [1, 3, 16] {
     expect sifted_segments(panel, rules, batch_blocks) == expected
   }
