@@ -3,8 +3,12 @@ import cores
 import io
 import ./samples { Piece, Samples }
 
-// A piece has the lines that begin in it. A buffer should stay in a core's cache while it's parsed.
-pub data Sizes { piece: Size = 8 << 20, buffer: Size = 256 << 10 }
+// A piece has the lines that begin in it, and its shelf is large enough to waste little memory. A
+// buffer should stay in a core's cache while it's parsed.
+pub data Sizes { piece: Size = 32 << 20, buffer: Size = 256 << 10 }
+
+// Huge pages make it quicker to visit many rows, but a smaller input would only take more memory.
+const huge_input = 64 << 20
 
 const byte_order_mark: [u8] = [0xef, 0xbb, 0xbf]
 
@@ -30,13 +34,19 @@ pub fn read_samples(path: Path?, sizes: Sizes = Sizes {}) -> Samples {
 }
 
 fn read_stream(take reader: io.Reader) -> Samples {
-  var samples = Samples.new()
-  reader.each_line(line => samples.add_line(line))
+  var samples = Samples.new(), size = 0
+  reader.each_line(line => {
+    if size < huge_input <= size + line.size { cores.use_huge_pages() }
+    size += line.size
+    samples.add_line(line)
+  })
+
   samples
 }
 
 // Like a Reader, it stops at `size` even if the file has grown since.
 fn read_pieces(file: io.File, size: Size, sizes: Sizes) -> Samples {
+  if size >= huge_input { cores.use_huge_pages() }
   begin = if file.read_exact(0, 3) is some(bytes) and bytes == byte_order_mark { 3 } else { 0 }
   starts = List.filled_by((size - begin).ceil_div(sizes.piece), i => begin + i * sizes.piece)
   cores.fold(

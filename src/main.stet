@@ -1,6 +1,5 @@
 // The command line.
 import cli
-import cores
 import io
 import ./bits
 import ./input
@@ -67,7 +66,6 @@ fn main() -> u8 {
 }
 
 fn find(path: Path?, options: Find) -> u8 {
-  cores.use_huge_pages()
   samples = input.read_samples(path) catch e {
     return match e {
       BadLine(bad) => io.report(1, "segments: {bad}")

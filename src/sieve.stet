@@ -17,10 +17,10 @@ const max_period = 16
 const sketch_words = 64
 type Sketch = [u8; sketch_words]
 
-const rows_ahead = 6
+const rows_ahead = 12
 
 // The samples whose blocks one thread hashes.
-const band_samples = 1024
+const band_samples = 528
 
 // Block b has `size` words, from word b * period.
 pub type Sieve {
@@ -110,9 +110,13 @@ fn Sieve.hash_blocks(self, panel: Panel, first: Size, count: Size) -> List<u32> 
     for i in 0..band_size {
       later = panel.row(min(low + i + 4, samples - 1))[from..to]
       row = panel.row(low + i)[from..to]
+      var fetched = 0
       for block in 0..count {
-        later.prefetch(block * @period)
-        later.prefetch(block * @period + @size - 1)
+        while fetched < (block + 1) * @period + 7 {
+          later.prefetch(fetched)
+          fetched += 8
+        }
+
         var hash: u64 = 0
         for word in row[block * @period..block * @period + @size] {
           hash = (hash.rotate_left(29) ^ word) *% hash_factor
@@ -197,7 +201,7 @@ simd fn Sieve.leads_in(
     group = members[begin..end]
     for at, second in group {
       if (begin + at) % 16 == 0 {
-        for later in members[min(begin + at + 16, members.size)..].first_items(16) {
+        for later in members[min(begin + at + 32, members.size)..].first_items(16) {
           panel.prefetch(later, from)
         }
       }
