@@ -16,6 +16,9 @@ pub type Groups {
   // Each sample's word.
   pub readonly words: List<u64>,
 
+  // Whether any group has a pair and isn't crowded. If none does, the next two aren't filled in.
+  pub readonly has_pairs: Bool,
+
   // The samples, a group at a time, and in order within each.
   members: List<u32>,
 
@@ -31,11 +34,20 @@ pub type Groups {
 }
 
 pub fn Groups.new() -> Groups {
-  Groups { words: [], members: [], partners: [], groups: [], group_of: [], slots: [] }
+  Groups {
+    words: [],
+    has_pairs: false,
+    members: [],
+    partners: [],
+    groups: [],
+    group_of: [],
+    slots: [],
+  }
 }
 
 // Returns the samples that this one may start a match with.
 pub inline fn Groups.partners_of(self, sample: Size) -> [u32] {
+  if not @has_pairs { return [] }
   partners = @partners[sample]
   @members[partners.from..partners.to]
 }
@@ -61,7 +73,7 @@ pub fn Groups.size_of(self, sample: Size) -> Int { @groups[@group_of[sample]].si
 
 pub fn Groups.largest_size(self) -> Int { @groups.max_by(group => group.size)?.size else 0 }
 
-// Calls `visit` with the samples of each group that has a pair.
+// Calls `visit` with the samples of each group that has a pair. None may be crowded.
 pub inline fn Groups.each_shared(self, visit: fn([u32])) {
   for group in @groups {
     if group.size > 1 { visit(@members[group.end - group.size..group.end]) }
@@ -69,6 +81,8 @@ pub inline fn Groups.each_shared(self, visit: fn([u32])) {
 }
 
 fn Groups.list_members(edit self, max_group: Int) {
+  @has_pairs = @groups.any(group => 1 < group.size <= max_group)
+  if not @has_pairs { return }
   @members.grow_to(@words.size, 0)
   @partners.grow_to(@words.size, Partners { from: 0, to: 0 })
   var end: u32 = 0

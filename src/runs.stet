@@ -163,6 +163,7 @@ pub fn RunTable.extend(
   }
 
   @runs.truncate(kept)
+  @trim()
 }
 
 // Starts a run for each pair that's grouped in the window after `lookback`, unless it has one that

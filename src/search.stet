@@ -142,14 +142,23 @@ fn Search.seed_all(edit self, panel: Panel, until: Site) {
     for i, edit window in part {
       start = (from + first + i) * rules.width
       window.groups.fill(panel, start, rules.width, rules.max_group)
-      window.lookback.move_to(panel, start)
+      if window.groups.has_pairs { window.lookback.move_to(panel, start) }
     }
   })
 
   @shards.parallel_each((_, edit shard) => {
     for i, window in batch {
-      shard.table.extend(panel, rules, window.lookback.from, window.groups.words, edit shard.found)
-      shard.table.seed(panel, rules, window.groups, window.lookback)
+      shard.table.extend(
+        panel,
+        rules,
+        (from + i) * rules.width,
+        window.groups.words,
+        edit shard.found,
+      )
+      if window.groups.has_pairs {
+        shard.table.seed(panel, rules, window.groups, window.lookback)
+      }
+
       shard.sizes[i] = shard.table.size()
     }
   })
