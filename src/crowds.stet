@@ -21,10 +21,11 @@ const max_windows_together = 8
 // other.
 const samples_together = 512
 
+// How many rows ahead to prefetch.
 const rows_ahead = 16
 
-// The windows from `from` up to `until`.
-type Batch { rules: Rules, from: Site, until: Site }
+// Those from `from` up to `until`.
+type Windows { rules: Rules, from: Site, until: Site }
 
 // Where a window lies in a row, and how to hash it. Its sites needn't be shifted into order for
 // that.
@@ -45,20 +46,20 @@ pub fn drop_crowded(
   until: Site,
 ) -> Bool? {
   if rules.max_group >= panel.sample_count() { return false }
-  batch = Batch { rules, from, until }
+  windows = Windows { rules, from, until }
   var doubtful = lists.take()
   for factor in hash_factors {
     hash = Hash { factor, bits: max(panel.sample_count().bit_width(), 6) }
-    unclear = batch.take_unclear(panel, hash, edit doubtful)
+    unclear = windows.take_unclear(panel, hash, edit doubtful)
     lists.append(replace(edit doubtful, unclear))
     if doubtful.all(leads => leads.is_empty()) { return false }
   }
 
-  crowded = try batch.group_windows(panel, doubtful)
+  crowded = try windows.group_windows(panel, doubtful)
   var goes_on = false
   for edit leads in doubtful {
     leads.retain(lead => {
-      (first, end) = batch.windows_of(lead)
+      (first, end) = windows.windows_of(lead)
       is_crowded = crowded[first - from..end - from].all(samples => samples.has(lead.pair.first))
       if is_crowded and end == until { goes_on = true }
       not is_crowded
@@ -69,12 +70,12 @@ pub fn drop_crowded(
   goes_on
 }
 
-inline fn Batch.windows_of(self, lead: Lead) -> (Int, Int) {
+inline fn Windows.windows_of(self, lead: Lead) -> (Int, Int) {
   (max(Int(lead.start).ceil_div(@rules.width), @from), Int(lead.first_mismatch))
 }
 
 // Takes out and returns the leads for which a tally can't show a window that isn't crowded.
-fn Batch.take_unclear(
+fn Windows.take_unclear(
   self,
   panel: Panel,
   hash: Hash,
@@ -99,7 +100,7 @@ fn Batch.take_unclear(
 }
 
 // Returns the fewest windows that include one of each lead's.
-fn Batch.choose_windows(self, lists: [List<Lead>]) -> List<Site> {
+fn Windows.choose_windows(self, lists: [List<Lead>]) -> List<Site> {
   if lists.all(leads => leads.is_empty()) { return [] }
 
   // For each window, the latest start of a lead whose match ends with it.
@@ -179,7 +180,7 @@ simd fn slots_over(counts: [u8], limit: u8) -> BitSet? {
   BitSet.of_words(words)
 }
 
-fn Batch.is_clear(self, panel: Panel, hash: Hash, tallies: [Tally], lead: Lead) -> Bool {
+fn Windows.is_clear(self, panel: Panel, hash: Hash, tallies: [Tally], lead: Lead) -> Bool {
   (first, end) = @windows_of(lead)
   for it in tallies[tallies.partition_point(it => it.spot.window < first)..] {
     if it.spot.window >= end { break }
@@ -192,7 +193,7 @@ fn Batch.is_clear(self, panel: Panel, hash: Hash, tallies: [Tally], lead: Lead) 
 
 // Returns for each of the leads' windows the samples that are crowded in it. Returns none if they
 // have so many that checking each would take longer than seeding from every window.
-fn Batch.group_windows(self, panel: Panel, lists: [List<Lead>]) -> List<BitSet>? {
+fn Windows.group_windows(self, panel: Panel, lists: [List<Lead>]) -> List<BitSet>? {
   var is_needed = List.filled(@until - @from, false), work = 0
   for leads in lists {
     for lead in leads {

@@ -81,15 +81,11 @@ pub inline fn Panel.prefetch(self, sample: Size, word: Int) {
   if @places.get(sample) is some(place) { @shelves[place.shelf].prefetch(place.at + word) }
 }
 
+// The same, for a cache line of every eight words.
 pub inline fn Panel.prefetch_words(self, sample: Size, from: Size, count: Size) {
   place = @places.get(sample) else return
   shelf = @shelves[place.shelf][..]
   for line in 0..count.ceil_div(8) { shelf.prefetch(place.at + from + 8 * line) }
-}
-
-pub inline fn Panel.prefetch_pair(self, pair: Pair, site: Site) {
-  @prefetch_words(pair.first, site / 64, 32)
-  @prefetch_words(pair.second, site / 64, 32)
 }
 
 // Sets words[sample] to that sample's sites from `start` to `start + width`.

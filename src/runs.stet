@@ -1,14 +1,16 @@
 // The second table, of the pairs whose runs of matching windows are still alive.
 //
-// It's one flat list, sorted by pair. Every run is visited in every window, and a window's seeds
-// come in the same order, so deleting and inserting are passes from left to right, with no lookups.
+// It's one flat list, sorted by pair. Every run is visited at each step, and the new ones come in
+// the same order, so deleting and inserting are passes from left to right, with no lookups. A step
+// is one window, with `extend` and `seed`, or a batch of them that has been sifted, with `advance`.
 import ./groups { Groups }
 import ./panel { Lookback, Pair, Panel, SampleCount, Site, Width }
 
 const min_room_to_trim = 1024
 
-// How many runs ahead to prefetch a pair's rows.
+// How many runs ahead to prefetch a pair's rows, and how much of them.
 const runs_ahead = 4
+const words_ahead = 32
 
 pub data Rules {
   width: Width,
@@ -16,6 +18,12 @@ pub data Rules {
   max_mismatches: Size,  // windows, in the whole segment
   max_group: Int,        // a word that more samples share can't start a run
 }
+
+// The fewest whole words of a row that a segment can have.
+pub fn Rules.whole_words(self) -> Int { max(@min_length - 63, 0) / 64 }
+
+// Says whether a window can lie in two words.
+pub fn Rules.can_straddle(self) -> Bool { 64 % @width != 0 }
 
 // The pair shares the sites from `start` up to `end`, apart from some in `mismatches` windows.
 pub data Segment { pair: Pair, start: Site, end: Site, mismatches: Size }
@@ -213,7 +221,8 @@ pub fn RunTable.advance(
       var run = @runs[next_run]
       next_run += 1
       if @runs.get(next_run + runs_ahead) is some(later) {
-        panel.prefetch_pair(later.pair, from * rules.width)
+        panel.prefetch_words(later.pair.first, from * rules.width / 64, words_ahead)
+        panel.prefetch_words(later.pair.second, from * rules.width / 64, words_ahead)
       }
 
       if run.pair == pair and run.start < open_from { continue }

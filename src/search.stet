@@ -9,7 +9,7 @@ import ./crowds
 import ./groups { Groups }
 import ./panel { Lookback, Panel, Site }
 import ./runs { Found, Lead, Rules, RunTable, are_sound }
-import ./sieve { Sieve }
+import ./sieve { Batch, Sieve }
 
 // The windows that are grouped side by side, when each one is.
 const batch_windows = 4
@@ -106,7 +106,7 @@ fn Search.step(edit self, panel: Panel, window_count: Site) {
 // where it is, if crowds get in the way.
 fn Search.sift(edit self, panel: Panel, sieve: Sieve, until: Site) -> Bool {
   (rules, from, shard_count) = (@rules, @from, @shards.size)
-  var lists = sieve.find_leads(panel, from, until, @is_fresh) else return false
+  var lists = sieve.find_leads(panel, Batch { from, until, is_fresh: @is_fresh }) else return false
   @is_fresh = crowds.drop_crowded(edit lists, panel, rules, from, until) else return false
   by_shard = parallel.map(lists, leads => {
     buckets.sort_into([leads[..]], shard_count, lead => lead.pair.first / shard_samples)

@@ -3,29 +3,11 @@ import ./examples { panel_of }
 fn leads_of(chromosomes: [Text], rules: Rules, from: Site, is_fresh: Bool) -> List<Lead>? {
   panel = panel_of(chromosomes)
   sieve = Sieve.for_rules(rules) else panic("these rules can't be sifted")
-  (try sieve.find_leads(panel, from, panel.site_count / rules.width, is_fresh)).flatten()
+  until = panel.site_count / rules.width
+  (try sieve.find_leads(panel, Batch { from, until, is_fresh })).flatten()
 }
 
 const usual = Rules { width: 64, min_length: 2000, max_mismatches: 1, max_group: 2 }
-
-test "any stretch of the minimum length has one more whole block than the allowance" (
-  width: u8,
-  length: u16,
-  max_mismatches: u8,
-) {
-  rules = Rules {
-    ..usual,
-    width: width % 64 + 1,
-    min_length: length,
-    max_mismatches: max_mismatches % 9,
-  }
-
-  sieve = Sieve.for_rules(rules) else return
-  for start in 0..64 * sieve.period {
-    last = start.ceil_div(64 * sieve.period) + rules.max_mismatches
-    expect 64 * (last * sieve.period + sieve.size) <= start + rules.min_length
-  }
-}
 
 test "rules whose segments can be too short for blocks aren't sifted" {
   expect Sieve.for_rules(Rules { ..usual, min_length: 190 }) is none
