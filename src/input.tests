@@ -96,3 +96,8 @@ test "a file that has become shorter is an error, and not a shorter input" {
   Fs.files["in"] = copy "01\n10\n".bytes
   expect read_pieces(io.open("in"), 9, Sizes {}) fails io.Error { reason: :busy, .. }
 }
+
+test "a blank line after a blank at a line's end is still counted" {
+  expect read_in_pieces("01\n11\n00\n10 \n \n1x\n", Sizes { piece: 99, buffer: each(1..18) })
+    == :bad(BadLine { number: 6, problem: :not_a_bit(1) })
+}

@@ -154,10 +154,11 @@ pub fn Piece.has_bad_line(self) -> Bool {
 }
 
 // Returns where there's an LF, if `text` could begin with a line of this many sites. There's no
-// other before the sites.
+// other before the sites, or after them.
 fn likely_end(text: [u8], site_count: Size) -> Size? {
   gap = text.first_items(longest_likely_name).find_in(separators)
   var end = site_count + if gap is some(at) and text[at] != '\n' { at + 1 } else { 0 }
+  if (try text.get(end - 1)) is not '0' | '1' { return none }
   if text.get(end) == '\r' { end += 1 }
   if text.get(end) == '\n' { end } else { none }
 }

@@ -172,9 +172,10 @@ test "pairs are found once, within shards and across them" {
 
 fn any_sifted_rules(edit rng: random.Rng) -> Rules {
   max_mismatches = rng.below(4)
+  shortest = 64 * (2 * max_mismatches + 3) - 1
   Rules {
     width: if rng.chance(0.5) { 1 << rng.between(1, 6) } else { rng.between(1, 64) },
-    min_length: 64 * rng.between(2 * max_mismatches + 3, 3 * max_mismatches + 8) - rng.below(3),
+    min_length: shortest + max(64 * rng.below(max_mismatches + 6) + rng.between(-1, 1), 0),
     max_mismatches,
     max_group: rng.between(2, 5),
   }
