@@ -4,7 +4,15 @@
 pub type Buckets<T> { pub items: List<T>, ends: List<Size> }
 
 // Sorts the items of all the lists, and keeps the order of those with the same key.
-pub inline fn sort_into<T: Plain>(lists: [[T]], key_count: Size, key: fn(T) -> Int) -> Buckets<T> {
+pub inline fn sort_into<T: Plain + Equal>(
+  lists: [[T]],
+  key_count: Size,
+  key: fn(T) -> Int,
+) -> Buckets<T> {
+  claim every item in result.items {
+    any items in lists { items.has(item) }
+  }
+
   var ends = List.filled(key_count, Size(0)), total: Size = 0
   for items in lists {
     for item in items { ends[key(item)] += 1 }

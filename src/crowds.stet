@@ -8,7 +8,7 @@ import masks
 import parallel
 import ./groups { Groups, hash_factor }
 import ./panel { Panel, Site, Width }
-import ./runs { Lead, Rules }
+import ./runs { Lead, Rules, all_sound_leads }
 
 // Two groups that share a slot can pass for a crowd, but they'll hardly do so with both hashes.
 const hash_factors: [u64; 2] = [hash_factor, 0xd6e8_feb8_6659_fd93]
@@ -45,6 +45,9 @@ pub fn drop_crowded(
   from: Site,
   until: Site,
 ) -> Bool? {
+  proved require all_sound_leads(lists, panel, rules, until)
+  claim all_sound_leads(lists, panel, rules, until)
+
   if rules.max_group >= panel.sample_count() { return false }
   windows = Windows { rules, from, until }
   var doubtful = lists.take()
@@ -81,19 +84,19 @@ fn Windows.take_unclear(
   hash: Hash,
   edit lists: [List<Lead>],
 ) -> List<List<Lead>> {
+  proved require all_sound_leads(lists, panel, @rules, @until)
+  claim all_sound_leads(lists, panel, @rules, @until)
+    and all_sound_leads(result, panel, @rules, @until)
+
   spots = @choose_windows(lists).map(window => Spot(window, @rules.width))
   parts = spots.chunks(spots.size.ceil_div(8).clamp(1, max_windows_together)).list()
   tallies = parallel.map(parts, part => tally(panel, hash, part, @rules.max_group)).flatten()
   if tallies.all(it => it.busy_slots is none) { return [] }
 
-  var unclear = List.filled(lists.size, List<Lead>())
-  parallel.each_index(unclear.size, i => {
-    edit aside = unclear[i]
-    lists[i].retain(lead => {
-      is_clear = @is_clear(panel, hash, tallies, lead)
-      if not is_clear { aside.push(lead) }
-      is_clear
-    })
+  unclear =
+    parallel.map(lists, leads => leads.filter(it => not @is_clear(panel, hash, tallies, it)))
+  lists.parallel_each((i, edit leads) => {
+    if not unclear[i].is_empty() { leads.retain(it => @is_clear(panel, hash, tallies, it)) }
   })
 
   unclear

@@ -30,6 +30,11 @@ pub type Panel {
   shelves: List<List<u64>>,
   places: List<Place>,  // by sample
 }
+  claim @shelves.size <= @places.size <= max_samples
+  claim every place in @places {
+    place.shelf < @shelves.size
+      and place.at + @site_count.ceil_div(64) <= @shelves[place.shelf].size
+  }
 
 type Place { shelf: u32, at: u32 }
 
@@ -55,8 +60,10 @@ pub fn Panel.row_size(self) -> Size { @site_count.ceil_div(64) }
 // Adds the `count` packed chromosomes in `words`, as the next samples.
 pub fn Panel.add(edit self, take words: List<u64>, count: Size) {
   require words.size == count * @row_size(), @places.size + count <= max_samples
+  require words.size <= 0xffff_ffff
 
   if count == 0 { return }
+  row_size = @row_size()
   var at: Size = 0
   if edit @shelves.last() is some(shelf) and shelf.size + words.size <= shared_shelf_words {
     at = shelf.size
@@ -67,17 +74,19 @@ pub fn Panel.add(edit self, take words: List<u64>, count: Size) {
   }
 
   for index in 0..count {
-    @places.push(Place { shelf: u32(@shelves.size - 1), at: u32(at + index * @row_size()) })
+    @places.push(Place { shelf: u32(@shelves.size - 1), at: u32(at + index * row_size) })
   }
 }
 
 pub inline fn Panel.row(self, sample: Size) -> [u64] {
+  require sample < @places.size
+
   place = @places[sample]
   @shelves[place.shelf][place.at..place.at + @row_size()]
 }
 
 // Hints that this word of the sample's row will be read soon. Either may be out of range.
-pub inline fn Panel.prefetch(self, sample: Size, word: Int) {
+pub inline fn Panel.prefetch(self, sample: Int, word: Size) {
   if @places.get(sample) is some(place) { @shelves[place.shelf].prefetch(place.at + word) }
 }
 
@@ -91,6 +100,7 @@ pub inline fn Panel.prefetch_words(self, sample: Size, from: Size, count: Size) 
 // Sets words[sample] to that sample's sites from `start` to `start + width`.
 pub fn Panel.read_window(self, start: Site, width: Width, edit words: [u64]) {
   require start + width <= @site_count, words.size == @places.size
+  claim every sample in 0..words.size { words[sample] == window_of(@row(sample), start, width) }
 
   for sample in 0..words.size {
     @prefetch(sample + rows_ahead, (start + width - 1) / 64)
@@ -104,10 +114,20 @@ pub type Lookback { pub readonly from: Site, words: List<u64> }
 
 pub fn Lookback.new() -> Lookback { Lookback { from: 0, words: [] } }
 
+pub spec fn Lookback.is_of(self, panel: Panel) -> Bool {
+  @from <= panel.site_count
+    and @words.size == panel.sample_count()
+    and (@from == 0 or every sample in 0..@words.size {
+      @words[sample] == window_of(panel.row(sample), max(@from - 64, 0), min(@from, 64))
+    })
+}
+
 pub fn Lookback.move_to(edit self, panel: Panel, from: Site) {
   require from <= panel.site_count
+  claim @is_of(panel) and @from == from
 
   @from = from
+  @words.truncate(panel.sample_count())
   @words.grow_to(panel.sample_count(), 0)
   if from > 0 {
     panel.read_window(max(from - 64, 0), min(from, 64), edit @words)
@@ -116,33 +136,71 @@ pub fn Lookback.move_to(edit self, panel: Panel, from: Site) {
 
 // Returns what Panel.agreement_start does.
 pub inline fn Lookback.agreement_start(self, panel: Panel, pair: Pair) -> Site {
+  require panel.has(pair)
+  proved require @is_of(panel)
+  claim result == 0 or not panel.agrees(pair, result - 1)
+
   if @from == 0 { return 0 }
   first = max(@from - 64, 0)
   differences = @words[pair.first] ^ @words[pair.second]
   if differences == 0 { return panel.agreement_start(pair, first) }
-  first + differences.bit_width()
+  bit = differences.bit_width() - 1
+  prove has_bit(@words[pair.first], bit) != has_bit(@words[pair.second], bit) by {
+    top_difference(@words[pair.first], @words[pair.second])
+  }
+
+  proof window_has_bit(panel.row(pair.first), first, min(@from, 64), bit)
+  proof window_has_bit(panel.row(pair.second), first, min(@from, 64), bit)
+  first + bit + 1
 }
 
 inline fn window_of(row: [u64], start: Site, width: Width) -> u64 {
   require start + width <= 64 * row.size
 
   // If the window is all in one word, these are the same, and the mask drops what `high` adds.
-  (low, high) = (row[start / 64], row[(start + width - 1) / 64])
-  shift = start % 64
+  join(row[start / 64], row[(start + width - 1) / 64], start % 64, width)
+}
+
+// Returns `width` bits from the bit `shift` of `low`, going on into `high`.
+inline fn join(low: u64, high: u64, shift: Int, width: Width) -> u64 {
+  require 0 <= shift < 64
+  claim every bit in 0..64 {
+    has_bit(result, bit)
+      == (bit < width
+        and if shift + bit < 64 {
+          has_bit(low, shift + bit)
+        } else {
+          has_bit(high, shift + bit - 64)
+        })
+  } by bits
+
   ((low >> shift) | (high <<% 1 <<% (63 - shift))) & (u64.max_value() >> (64 - width))
+}
+
+proof fn top_difference(a: u64, b: u64) {
+  require a ^ b != 0
+  claim has_bit(a, (a ^ b).bit_width() - 1) != has_bit(b, (a ^ b).bit_width() - 1) by bits
+}
+
+proof fn window_has_bit(row: [u64], start: Site, width: Width, bit: Int) {
+  require start + width <= 64 * row.size, row.size <= 1 << 26, 0 <= bit < 64
+  claim has_bit(window_of(row, start, width), bit)
+    == (bit < width and has_bit(row[(start + bit) / 64], (start + bit) % 64))
 }
 
 // Returns the first site at or after `from` where the pair differs, or else the chromosome's end.
 pub inline fn Panel.agreement_end(self, pair: Pair, from: Site) -> Site {
+  require from <= @site_count, @has(pair)
+
   @agreement_end_before(pair, from, @site_count)
 }
 
 // Returns the first site from `from` up to `limit` where the pair differs, or else `limit`.
 pub inline fn Panel.agreement_end_before(self, pair: Pair, from: Site, limit: Site) -> Site {
   require from <= limit <= @site_count, @has(pair)
-  tested claim from <= result <= limit
-  tested claim every site in from..result { @agrees(pair, site) }
-  tested claim result == limit or not @agrees(pair, result)
+  claim from <= result <= limit
+  claim every site in from..result { @agrees(pair, site) }
+  claim result == limit or not @agrees(pair, result)
 
   (a, b) = (@row(pair.first), @row(pair.second))
   var site = from
@@ -160,9 +218,9 @@ pub inline fn Panel.agreement_end_before(self, pair: Pair, from: Site, limit: Si
 // Returns the site just after the pair's last difference before `from`, or 0 if there's none.
 pub inline fn Panel.agreement_start(self, pair: Pair, from: Site) -> Site {
   require from <= @site_count, @has(pair)
-  tested claim result <= from
-  tested claim every site in result..from { @agrees(pair, site) }
-  tested claim result == 0 or not @agrees(pair, result - 1)
+  claim result <= from
+  claim every site in result..from { @agrees(pair, site) }
+  claim result == 0 or not @agrees(pair, result - 1)
 
   (a, b) = (@row(pair.first), @row(pair.second))
   var site = from
@@ -185,12 +243,12 @@ pub fn Panel.has(self, pair: Pair) -> Bool {
 // Returns the lowest bit at or above `from` in which the words differ, or else 64.
 inline fn next_difference(a: u64, b: u64, from: Int) -> Int {
   require 0 <= from < 64
-  tested claim from <= result <= 64
-  tested claim every bit in 0..64 {
+  claim from <= result <= 64
+  claim every bit in 0..64 {
     if from <= bit < result { has_bit(a, bit) == has_bit(b, bit) }
   } by bits
 
-  tested claim result == 64 or has_bit(a, result) != has_bit(b, result) by bits
+  claim result == 64 or has_bit(a, result) != has_bit(b, result) by bits
 
   ((a ^ b) & (u64.max_value() <<% from)).trailing_zeros()
 }
@@ -198,12 +256,12 @@ inline fn next_difference(a: u64, b: u64, from: Int) -> Int {
 // Returns the highest bit at or below `from` in which the words differ, or else -1.
 inline fn previous_difference(a: u64, b: u64, from: Int) -> Int {
   require 0 <= from < 64
-  tested claim -1 <= result <= from
-  tested claim every bit in 0..64 {
+  claim -1 <= result <= from
+  claim every bit in 0..64 {
     if result < bit <= from { has_bit(a, bit) == has_bit(b, bit) }
   } by bits
 
-  tested claim result == -1 or has_bit(a, result) != has_bit(b, result) by bits
+  claim result == -1 or has_bit(a, result) != has_bit(b, result) by bits
 
   63 - ((a ^ b) & (u64.max_value() >> (63 - from))).leading_zeros()
 }

@@ -40,7 +40,7 @@ pub spec fn Segment.is_sound(self, panel: Panel, rules: Rules) -> Bool {
     and is_exact_end(panel, @pair, @end)
 }
 
-spec fn is_exact_start(panel: Panel, pair: Pair, start: Int) -> Bool {
+pub spec fn is_exact_start(panel: Panel, pair: Pair, start: Int) -> Bool {
   start == 0 or not panel.agrees(pair, start - 1)
 }
 
@@ -52,6 +52,8 @@ spec fn is_exact_end(panel: Panel, pair: Pair, end: Int) -> Bool {
 
 // A segment in little space, and the window in which its run lapsed, or else the number of windows.
 pub type Found { pair: Pair, start: u32, end: u32, mismatches: u32, pub readonly lapse: u32 }
+
+pub Found is Equal
 
 fn Found.new(segment: Segment, lapse: Site) -> Found {
   Segment { pair, start, end, mismatches } = segment
@@ -75,6 +77,23 @@ pub type Lead {
   mismatches: u32,
 }
 
+pub Lead is Equal
+
+// Each starts exactly, and if it lapses before the window `until`, it has a sound segment.
+pub spec fn are_sound_leads(leads: [Lead], panel: Panel, rules: Rules, until: Site) -> Bool {
+  every lead in leads { lead.is_sound(panel, rules, until) }
+}
+
+pub spec fn Lead.is_sound(self, panel: Panel, rules: Rules, until: Site) -> Bool {
+  is_exact_start(panel, @pair, @start)
+    and (@lapse == until
+      or (@end - @start >= rules.min_length and is_exact_end(panel, @pair, @end)))
+}
+
+pub spec fn all_sound_leads(lists: [List<Lead>], panel: Panel, rules: Rules, until: Site) -> Bool {
+  every leads in lists { are_sound_leads(leads, panel, rules, until) }
+}
+
 // Extends a match up to the window `until`. It begins exactly at the site `start`, and has every
 // site up to `matched`, including a whole window. Returns none if it lapses before it's long
 // enough.
@@ -86,8 +105,12 @@ pub inline fn Lead.new(
   matched: Site,
   until: Site,
 ) -> Lead? {
+  proved require is_exact_start(panel, pair, start)
+  claim if result is some(lead) { lead.is_sound(panel, rules, until) }
+
   (width, limit) = (rules.width, until * rules.width)
-  var end = panel.agreement_end_before(pair, min(matched, limit), limit)
+  var end = panel.agreement_end_before(pair, min(matched, limit) - 1, limit)
+  if end < min(matched, limit) { panic("the pair agrees up to `matched`") }
   first_mismatch = end / width
 
   // `window` is the next that mismatches, and `passed` counts those before it.
@@ -148,6 +171,9 @@ pub fn RunTable.extend(
   words: [u64],
   edit found: List<Found>,
 ) {
+  proved require @has_exact_starts(panel), are_sound(found, panel, rules)
+  claim @has_exact_starts(panel) and are_sound(found, panel, rules)
+
   end = start + rules.width
   var at = 0, kept = 0
   while at < @runs.size {
@@ -177,6 +203,9 @@ pub fn RunTable.extend(
 // Starts a run for each pair that's grouped in the window after `lookback`, unless it has one that
 // will do. The runs must have been extended through that window.
 pub fn RunTable.seed(edit self, panel: Panel, rules: Rules, groups: Groups, lookback: Lookback) {
+  proved require @has_exact_starts(panel), lookback.is_of(panel)
+  claim @has_exact_starts(panel)
+
   end = lookback.from + rules.width
   @spare.clear()
   var at = 0
@@ -210,6 +239,10 @@ pub fn RunTable.advance(
   leads: [Lead],
   edit found: List<Found>,
 ) {
+  proved require are_sound_leads(leads, panel, rules, until)
+  proved require @has_exact_starts(panel), are_sound(found, panel, rules)
+  claim @has_exact_starts(panel) and are_sound(found, panel, rules)
+
   @spare.clear()
   var next_run = 0, next_lead = 0
 
@@ -266,6 +299,9 @@ fn RunTable.trim(edit self) {
 
 // Ends every run, after the last window, which ends at `end`.
 pub fn RunTable.finish(edit self, panel: Panel, rules: Rules, end: Site, edit found: List<Found>) {
+  proved require @has_exact_starts(panel), are_sound(found, panel, rules)
+  claim @has_exact_starts(panel) and are_sound(found, panel, rules)
+
   for at, run in @runs {
     // A pair's runs all end together, so its oldest is its longest.
     if at > 0 and @runs[at - 1].pair == run.pair { continue }
@@ -302,6 +338,9 @@ inline fn Run.covers(self, pair: Pair, rules: Rules, end: Site) -> Bool {
 // Returns what a run that has been extended up to `reached` amounts to, if that's long enough. It
 // stops at the first difference after its last matching window.
 fn Run.segment(self, panel: Panel, rules: Rules, reached: Site) -> Segment? {
+  proved require is_exact_start(panel, @pair, @start)
+  claim if result is some(segment) { segment.is_sound(panel, rules) }
+
   var window_end = reached, mismatches = Int(@mismatches)
   loop {
     end = panel.agreement_end(@pair, window_end - rules.width)

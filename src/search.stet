@@ -8,7 +8,7 @@ import ./buckets
 import ./crowds
 import ./groups { Groups }
 import ./panel { Lookback, Panel, Site }
-import ./runs { Found, Lead, Rules, RunTable, are_sound }
+import ./runs { Found, Lead, Rules, RunTable, are_sound, are_sound_leads }
 import ./sieve { Batch, Sieve }
 
 // The windows that are grouped side by side, when each one is.
@@ -47,6 +47,12 @@ type Search {
   is_fresh: Bool = false,
 }
 
+spec fn Search.is_sound(self, panel: Panel) -> Bool {
+  (if @sieve is some(sieve) { sieve.rules == @rules }) and every shard in @shards {
+    shard.table.has_exact_starts(panel) and are_sound(shard.found, panel, @rules)
+  }
+}
+
 // Passes the segments to `report` soon after they have ended, so that they needn't be kept.
 //
 // With `count_runs`, every match gets a run, and it returns the most that were alive at once.
@@ -58,8 +64,6 @@ pub fn find_segments<E>(
   report: nonblocking fn([Found]) fails E,
   batch_blocks: Size? = none,
 ) -> Size? {
-  tested claim before pass_on(segments, _) { are_sound(segments, panel, rules) }
-
   sieve = if count_runs { none } else { Sieve.for_rules(rules) }
   var search = Search {
     rules,
@@ -71,13 +75,15 @@ pub fn find_segments<E>(
   // Sites after the last whole window are too few to be evidence, and only affect endpoints.
   window_count = if panel.sample_count() < 2 { 0 } else { panel.site_count / rules.width }
   while search.from < window_count {
-    found = search.take_found()
+    invariant search.is_sound(panel) and search.rules == rules
+
+    found = search.take_found(panel)
     if found.sum(list => list.size) < min_segments_per_thread {
-      pass_on(in_order(found), report)
+      pass_on(in_order(found), panel, rules, report)
       search.step(panel, window_count)
     } else {
       _ = parallel.both_complete(
-        () => pass_on(in_order(found), report),
+        () => pass_on(in_order(found), panel, rules, report),
         () => search.step(panel, window_count),
       )
     }
@@ -87,12 +93,15 @@ pub fn find_segments<E>(
     shard.table.finish(panel, rules, window_count * rules.width, edit shard.found)
   })
 
-  pass_on(in_order(search.take_found()), report)
+  pass_on(in_order(search.take_found(panel)), panel, rules, report)
   if count_runs { search.peak_runs } else { none }
 }
 
 // Takes the tables through the next batch of windows.
 fn Search.step(edit self, panel: Panel, window_count: Site) {
+  proved require @is_sound(panel)
+  claim @is_sound(panel) and @rules == old @rules
+
   if @sieve is some(sieve) and @from >= @sift_from {
     until = min(@from + @sifted_windows, window_count)
     if @sift(panel, sieve, until) { return }
@@ -105,6 +114,9 @@ fn Search.step(edit self, panel: Panel, window_count: Site) {
 // Goes on to the window `until` with runs for just the sieve's leads. Returns false, and stays
 // where it is, if crowds get in the way.
 fn Search.sift(edit self, panel: Panel, sieve: Sieve, until: Site) -> Bool {
+  proved require @is_sound(panel), sieve.rules == @rules
+  claim @is_sound(panel) and @rules == old @rules
+
   (rules, from, shard_count) = (@rules, @from, @shards.size)
   var lists = sieve.find_leads(panel, Batch { from, until, is_fresh: @is_fresh }) else return false
   @is_fresh = crowds.drop_crowded(edit lists, panel, rules, from, until) else return false
@@ -123,6 +135,10 @@ fn Search.sift(edit self, panel: Panel, sieve: Sieve, until: Site) -> Bool {
 
 // Returns one shard's leads in order of pair, and then of start.
 fn sorted_leads(lists: [[Lead]]) -> List<Lead> {
+  claim every lead in result {
+    any leads in lists { leads.has(lead) }
+  }
+
   if lists.all(leads => leads.is_empty()) { return [] }
   var sorted = buckets.sort_into(lists, shard_samples, lead => lead.pair.first % shard_samples)
   for first in 0..shard_samples {
@@ -136,16 +152,20 @@ inline fn second_then_start(lead: Lead) -> u64 { (u64(lead.pair.second) << 32) |
 
 // Goes on to the window `until`, a window at a time, with a run for every match.
 fn Search.seed_all(edit self, panel: Panel, until: Site) {
+  proved require @is_sound(panel)
+  claim @is_sound(panel) and @rules == old @rules
+
   (rules, from) = (@rules, @from)
   edit batch = @batch[..until - from]
   batch.parallel_chunks(min_words_per_thread.ceil_div(panel.sample_count()), (first, edit part) => {
     for i, edit window in part {
-      start = (from + first + i) * rules.width
-      window.groups.fill(panel, start, rules.width, rules.max_group)
-      if window.groups.has_pairs { window.lookback.move_to(panel, start) }
+      invariant every done in part[..i] { done.is_ready(panel) }
+
+      window.fill(panel, rules, (from + first + i) * rules.width)
     }
   })
 
+  prove every window in batch { window.is_ready(panel) }
   @shards.parallel_each((_, edit shard) => {
     for i, window in batch {
       shard.table.extend(
@@ -170,6 +190,17 @@ fn Search.seed_all(edit self, panel: Panel, until: Site) {
   (@from, @is_fresh) = (until, true)
 }
 
+fn Window.fill(edit self, panel: Panel, rules: Rules, start: Site) {
+  claim @is_ready(panel)
+
+  @groups.fill(panel, start, rules.width, rules.max_group)
+  if @groups.has_pairs { @lookback.move_to(panel, start) }
+}
+
+spec fn Window.is_ready(self, panel: Panel) -> Bool {
+  not @groups.has_pairs or @lookback.is_of(panel)
+}
+
 fn new_shards(samples: Size) -> List<Shard> {
   List.filled_by(samples.ceil_div(shard_samples), index => {
     low = index * shard_samples
@@ -177,7 +208,11 @@ fn new_shards(samples: Size) -> List<Shard> {
   })
 }
 
-fn Search.take_found(edit self) -> List<List<Found>> {
+fn Search.take_found(edit self, panel: Panel) -> List<List<Found>> {
+  proved require @is_sound(panel)
+  claim @is_sound(panel) and @rules == old @rules
+  claim every list in result { are_sound(list, panel, @rules) }
+
   var lists = List<List<Found>>()
   for edit shard in @shards {
     if not shard.found.is_empty() { lists.push(shard.found.take()) }
@@ -188,6 +223,10 @@ fn Search.take_found(edit self) -> List<List<Found>> {
 
 // Returns the segments in the order that their runs lapsed, and then by pair.
 fn in_order(take lists: List<List<Found>>) -> List<Found> {
+  claim every it in result {
+    any list in old lists { list.has(it) }
+  }
+
   if lists.is_empty() { return [] }
   var first = Int.max_value(), last = 0
   for list in lists {
@@ -199,5 +238,9 @@ fn in_order(take lists: List<List<Found>>) -> List<Found> {
   take sorted.items
 }
 
-// Always call `report` through this, since the claim on find_segments only sees these calls.
-fn pass_on<E>(segments: [Found], report: nonblocking fn([Found]) fails E) { report(segments) }
+// Always call `report` through this, since it's what has the segments proved sound.
+fn pass_on<E>(found: [Found], panel: Panel, rules: Rules, report: nonblocking fn([Found]) fails E) {
+  proved require are_sound(found, panel, rules)
+
+  report(found)
+}

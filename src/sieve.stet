@@ -9,7 +9,7 @@ import cpu/simd512
 import ./blocks { Blocks, Sharers }
 import ./groups { hash_factor }
 import ./panel { Pair, Panel, Site }
-import ./runs { Lead, Rules }
+import ./runs { Lead, Rules, all_sound_leads, are_sound_leads }
 
 const sketch_words = 64
 type Sketch = [u8; sketch_words]
@@ -20,7 +20,7 @@ const rows_ahead = 12
 const pages_together = 16
 
 pub type Sieve {
-  rules: Rules,
+  pub readonly rules: Rules,
   blocks: Blocks,
 
   // A segment through a block has `min_same` words that are the same, within `reach` of the block.
@@ -36,6 +36,8 @@ type CrowdedBlock {}
 
 // Returns none if these rules allow segments that are too short or too unlike to be sifted out.
 pub fn Sieve.for_rules(rules: Rules) -> Sieve? {
+  claim if result is some(sieve) { sieve.rules == rules }
+
   // With so many, a sketch couldn't rule out any pair.
   if rules.max_mismatches >= sketch_words { return none }
   blocks = try Blocks.for_rules(rules)
@@ -56,6 +58,8 @@ pub fn Sieve.batch_windows(self, panel: Panel, blocks: Size?) -> Size {
 // in the batch. If it's fresh, they have those that go on into it too. Returns none if a block is
 // crowded, since that could have far too many pairs.
 pub fn Sieve.find_leads(self, panel: Panel, batch: Batch) -> List<List<Lead>>? {
+  claim if result is some(lists) { all_sound_leads(lists, panel, @rules, batch.until) }
+
   (width, stride) = (@rules.width, @blocks.stride())
 
   // A match that goes on into a fresh batch has all of `first`, or else begins after its start.
@@ -89,6 +93,8 @@ simd fn Sieve.leads_in(
   is_first: Bool,
   sharers: Sharers,
 ) -> List<Lead> {
+  claim are_sound_leads(result, panel, @rules, batch.until)
+
   simd512.enable()
 
   // Masks have a bit for each word of a sketch, which begins at the word `from`.
@@ -144,6 +150,9 @@ inline fn Sieve.add_leads(
   right: Site,
   edit leads: List<Lead>,
 ) {
+  proved require are_sound_leads(leads, panel, @rules, batch.until)
+  claim are_sound_leads(leads, panel, @rules, batch.until)
+
   // A match that's over by this site is an earlier batch's or an earlier block's to find.
   width = @rules.width
   too_early = max(batch.from * width, (block - @rules.max_mismatches - 1) * @blocks.stride())
@@ -154,7 +163,7 @@ inline fn Sieve.add_leads(
       // It needs a whole window in the batch.
       end = (max(first, batch.from) + 1) * width
       if (matched >= end or panel.agreement_end_before(pair, matched, end) == end)
-          and Lead(panel, @rules, pair, start, matched, batch.until) is some(lead) {
+          and Lead(panel, @rules, pair, start, max(matched, end), batch.until) is some(lead) {
         leads.push(lead)
       }
     }
