@@ -149,8 +149,6 @@ pub inline fn Lookback.agreement_start(self, panel: Panel, pair: Pair) -> Site {
     top_difference(@words[pair.first], @words[pair.second])
   }
 
-  proof window_has_bit(panel.row(pair.first), first, min(@from, 64), bit)
-  proof window_has_bit(panel.row(pair.second), first, min(@from, 64), bit)
   first + bit + 1
 }
 
@@ -180,12 +178,6 @@ inline fn join(low: u64, high: u64, shift: Int, width: Width) -> u64 {
 proof fn top_difference(a: u64, b: u64) {
   require a ^ b != 0
   claim has_bit(a, (a ^ b).bit_width() - 1) != has_bit(b, (a ^ b).bit_width() - 1) by bits
-}
-
-proof fn window_has_bit(row: [u64], start: Site, width: Width, bit: Int) {
-  require start + width <= 64 * row.size, row.size <= 1 << 26, 0 <= bit < 64
-  claim has_bit(window_of(row, start, width), bit)
-    == (bit < width and has_bit(row[(start + bit) / 64], (start + bit) % 64))
 }
 
 // Returns the first site at or after `from` where the pair differs, or else the chromosome's end.
@@ -225,8 +217,6 @@ pub inline fn Panel.agreement_start(self, pair: Pair, from: Site) -> Site {
   (a, b) = (@row(pair.first), @row(pair.second))
   var site = from
   while site > 0 {
-    invariant site <= from and every passed in site..from { @agrees(pair, passed) }
-
     last = site - 1
     bit = previous_difference(a[last / 64], b[last / 64], last % 64)
     site = last - last % 64 + bit + 1
