@@ -29,3 +29,14 @@ test "samples that share a block are grouped, across bands, unless that makes a 
   expect hashes.sharers(1, 2)
     == Sharers { samples: [0, band_samples, 1, band_samples + 1], ends: [2, 4], largest: 2 }
 }
+
+test "a mismatching window can't spoil two blocks" {
+  for width in 1..=64 {
+    rules = Rules { width, min_length: 500, max_mismatches: 1, max_group: 2 }
+    blocks = Blocks.for_rules(rules) else panic("these rules have blocks")
+    for block in 1..=64 {
+      last_site = (block - 1) * blocks.stride() + 64 * blocks.size - 1
+      expect last_site / width < block * blocks.stride() / width
+    }
+  }
+}

@@ -35,3 +35,27 @@ grep -qx 'samples=100000 sites=1000 segments=0 peak_runs=0' stats || fail "a cro
   "$PROGRAM" find > found
 rows truth > expected
 rows found | diff expected -
+
+# A file of several pieces, with many relatives. Sifting finds just what a run for every match does,
+# which is how --stats searches, whether or not crowds get in its way.
+"$PROGRAM" generate -n 4000 --sites 20000 --founders 100 --stretch 1500 > in
+for options in "" "-w 32 -m 3" "-w 50 -m 2 -l 1500" "-g 45" "-g 20"; do
+  "$PROGRAM" find --stats $options < in > expected 2> stats
+  [ "$(wc -l < expected)" -gt 100 ] || fail "too few segments to compare: $(cat stats)"
+  "$PROGRAM" find in $options | cmp expected -
+done
+
+# A pipe, which is read in order, gives the same.
+cat in | "$PROGRAM" find -g 20 | cmp expected -
+
+# Output that's lost while the search goes on is an error.
+code=0
+"$PROGRAM" find in > /dev/full 2> err || code=$?
+[ "$code" = 3 ] || fail "a full disk gave exit code $code: $(cat err)"
+
+# A bad line in the last piece has its number, and nothing is printed.
+echo 's1 0' >> in
+code=0
+"$PROGRAM" find in > found 2> err || code=$?
+[ "$code" = 1 ] && [ ! -s found ] || fail "a bad line gave exit code $code"
+grep -qx 'segments: line 4001: an earlier chromosome has the same name' err || fail "$(cat err)"
