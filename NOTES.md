@@ -4,6 +4,7 @@
 - **Is the allowance of mismatching windows a total, or a limit on each gap?** It's taken as a total for the whole segment. So a long stretch with more errors than that is reported in pieces, and a piece that's too short is left out.
 - **May a segment's left end lie in a crowded window?** "Never start one" is taken to mean that a crowded window can't be the reason for a match. Once another window has started one, its left end goes back over every site that agrees, crowded or not, since it wouldn't be exact otherwise. It never goes back over a difference.
 - **When two overlapping stretches of a pair both qualify, which is reported?** The one that starts first, as far as it goes. The search for that pair then resumes after its end. So a chance match just before a real segment can spend the allowance, and if the two reach the minimum length together, the real one is cut at its next error.
+- **Does the method require grouping every window, and a run for every match?** It's taken not to, where that can't change a row. The search hashes blocks of several windows, and enters in the table of active pairs only the matches that could become segments. Where it can't do that, it groups every window. So does `--stats`, so that `peak_runs` counts a run for every match.
 
 ## Rules that must always hold
 1. No reported segment is shorter than the minimum length.
@@ -12,7 +13,7 @@
 4. Endpoints are exact: the pair agrees at a segment's first and last sites, and differs at the sites just outside, unless the chromosome ends there.
 5. A window that too many samples share can extend a match, but never starts one.
 6. No relative is missed: every stretch that starts at an uncrowded matching window, is long enough and keeps within the allowance overlaps a reported segment.
-7. Beyond the chromosomes themselves, memory follows the pairs that are active now, and not all pairs, or all that have ever matched.
+7. Beyond the chromosomes themselves, memory follows the pairs that are active in the batch of windows being searched, and not all pairs, or all that have ever matched.
 
 ## Other rules
 - Windows lie end to end from site 0. Sites after the last whole window can lengthen a segment, but can't start one or carry it over a mismatch.
