@@ -49,7 +49,7 @@ That speed comes from sifting out the short matches. Without it, these take from
 - with 64 or more mismatches, or a minimum length under about 64 × (mismatches + 2) sites, or twice that if the window doesn't divide 64
 - where more than `--max-group` samples are the same for a whole block, which is 640 sites by default
 
-The chromosomes are held in memory at a bit a site, plus about 150 bytes a sample. Each live run takes 32 bytes, half of it scratch space, and a pair has at most one run more than the mismatches allowed. Sifting also holds the segments that begin or end in a batch of windows, which is about 10,000 sites by default, and more if there are few samples. Segments are printed after each batch.
+The chromosomes are held in memory at a bit a site, plus about 150 bytes a sample, and a line of text on each core while they're read. Each live run takes 32 bytes, half of it scratch space, and a pair has at most one run more than the mismatches allowed. Sifting also holds the segments that begin or end in a batch of windows, which is about 10,000 sites by default, and more if there are few samples. Segments are printed after each batch.
 
 | File in src/ | What it has |
 |-|-|
@@ -66,7 +66,7 @@ The chromosomes are held in memory at a bit a site, plus about 150 bytes a sampl
 ## What's proved
 Of every segment that the search reports, whether or not it sifts:
 - It has at least the minimum length. The search tests that for each one, and drops those that are shorter.
-- The pair differs at the site just before it and the site just after it, unless the chromosome ends there, and agrees at its last site.
+- The pair differs at the site just before it and the site just after it, unless the chromosome ends there, and agrees at its last site. For a match that the sieve proposes, that last part rests on a check that's made on every call.
 
 Both are about the packed chromosomes and the search's results. Reading the text and options, and printing the rows, are only tested.
 
