@@ -1,6 +1,8 @@
 import random
+import ./blocks { Blocks }
 import ./examples { panel_of, related_chromosomes, sparse_chromosomes }
 import ./model
+import ./panel { Pair }
 import ./runs { Segment }
 
 fn segments_of(chromosomes: [Text], rules: Rules) -> List<Segment> {
@@ -211,6 +213,79 @@ test "sifting finds what a run for every match does, across batches and shards" 
   panel = panel_of(related_chromosomes(edit rng, count, sites, rules))
   _ = find_segments(panel, rules, true, more => expected.extend(more.map(it => it.segment())))
   for batch_blocks in [1, 3, 16] {
+    expect sifted_segments(panel, rules, batch_blocks) == expected
+  }
+}
+
+// Rules from the whole range that's sifted: any allowance up to 63, and from the shortest blocks to
+// well past the longest.
+fn any_wide_rules(edit rng: random.Rng) -> Rules {
+  loop {
+    max_mismatches = [rng.below(8), rng.below(64), 63][rng.below(3)]
+    period = [rng.between(1, 4), rng.between(1, 20)][rng.below(2)]
+    words = period * (max_mismatches + 2) + [-2, -1, 0, rng.below(80)][rng.below(4)]
+    rules = Rules {
+      width: if rng.chance(0.5) { 1 << rng.between(3, 6) } else { rng.between(1, 64) },
+      min_length: max(64 * words + rng.between(62, 64), 1),
+      max_mismatches,
+      max_group: rng.between(2, 4),
+    }
+
+    if Sieve.for_rules(rules) is not none { return rules }
+  }
+}
+
+// Returns windows that spend the whole allowance where the sieve can least afford it. They spoil
+// the segment's blocks from one end, or all but one of them, or every word beside the one that's
+// spared.
+fn worst_windows(edit rng: random.Rng, rules: Rules, start: Int) -> List<Int> {
+  blocks = Blocks.for_rules(rules) else panic("these rules have blocks")
+  (stride, allowance) = (blocks.stride(), rules.max_mismatches)
+  spared = [0, allowance, rng.between(0, allowance)][rng.below(3)]
+  (first, step) = (start.ceil_div(stride), if rules.can_straddle() { 128 } else { 64 })
+  is_beside = rng.chance(0.3)
+  List.filled_by(allowance, i => {
+    site = if is_beside {
+      first * stride + 64 * blocks.size + 64 + step * i
+    } else {
+      (first + i + Int(i >= spared)) * stride + 64 * rng.below(blocks.size + 1) - rng.below(2)
+    }
+
+    site / rules.width
+  })
+}
+
+// The pair differs everywhere but in one segment of just the minimum length.
+test "at any allowance and length, sifting finds the segments that are hardest to see" (seed: Int) {
+  var rng = random.new(seed)
+  rules = any_wide_rules(edit rng)
+  (width, stride) = (rules.width, Blocks.for_rules(rules)?.stride() else panic("it has blocks"))
+  start = max(stride * rng.below(rules.max_mismatches + 4) + [1, 0, -1, 63][rng.below(4)], 0)
+  end = start + rules.min_length
+  other = "1".repeat(start) + "0".repeat(rules.min_length) + "1".repeat(rng.below(2) * 100)
+  var sites = copy other.bytes, spoiled = Set<Int>()
+  for window in worst_windows(edit rng, rules, start) {
+    if start.ceil_div(width) < window < end / width - 1 {
+      (sites[window * width], sites[(window + 1) * width - 1]) = ('1', '1')
+      spoiled.add(window)
+    }
+  }
+
+  panel = panel_of(["0".repeat(sites.size), sites.utf8_lossy()])
+  planted = Segment { pair: Pair { first: 0, second: 1 }, start, end, mismatches: spoiled.size }
+  for batch_blocks in [1, start / stride + 1, 1000] {
+    expect sifted_segments(panel, rules, batch_blocks) == [planted]
+  }
+}
+
+test "at any allowance and length, sifting finds what a run for every match does" (seed: Int) {
+  set_time_limit(120s)
+  var rng = random.new(seed), expected = List<Segment>()
+  rules = any_wide_rules(edit rng)
+  sites = rng.between(rules.min_length, min(3 * rules.min_length, rules.min_length + 20_000))
+  panel = panel_of(related_chromosomes(edit rng, rng.between(2, 5), sites, rules))
+  _ = find_segments(panel, rules, true, more => expected.extend(more.map(it => it.segment())))
+  for batch_blocks in [rng.between(1, 9), rng.between(10, 200)] {
     expect sifted_segments(panel, rules, batch_blocks) == expected
   }
 }
