@@ -13,7 +13,7 @@
 4. Endpoints are exact: the pair agrees at a segment's first and last sites, and differs at the sites just outside, unless the chromosome ends there.
 5. A window that too many samples share can extend a match, but never starts one.
 6. No relative is missed: every stretch that starts at an uncrowded matching window, is long enough and keeps within the allowance overlaps a reported segment.
-7. Beyond the chromosomes themselves, memory follows the pairs that are active in the batch of windows being searched, and not all pairs, or all that have ever matched.
+7. Beyond the chromosomes themselves, memory follows the pairs that are active now, and not all pairs, or all that have ever matched. Sifting looks ahead only as far as fits in room for a few dozen matches a sample, and two for each live run.
 
 ## Other rules
 - Windows lie end to end from site 0. Sites after the last whole window can lengthen a segment, but can't start one or carry it over a mismatch.

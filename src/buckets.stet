@@ -36,3 +36,5 @@ pub inline fn sort_into<T: Plain + Equal>(
 pub fn Buckets.with_key<T>(self, key: Size) -> edit [T] {
   @items[(if key == 0 { 0 } else { @ends[key - 1] })..@ends[key]]
 }
+
+pub fn Buckets.empty<T>() -> Buckets<T> { Buckets { items: [], ends: [] } }

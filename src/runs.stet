@@ -135,6 +135,15 @@ pub inline fn Lead.new(
   }
 }
 
+// Says whether a lead that's alive at the window `until` is sure to lapse before it's long enough.
+pub inline fn Lead.falls_short(self, panel: Panel, rules: Rules, until: Site) -> Bool {
+  if @lapse < until { return false }
+  if rules.min_length > panel.site_count - @start { return true }
+  needed = (@start + rules.min_length) / rules.width
+  var run = Run { pair: @pair, start: @start, mismatches: @mismatches }
+  run.follow(panel, rules, until, needed) < needed
+}
+
 // `start` is exact from the outset. `mismatches` includes any since the last matching window.
 type Run { pair: Pair, start: u32, mismatches: u32 }
 
@@ -283,7 +292,8 @@ pub fn RunTable.advance(
     }
   }
 
-  swap(edit @runs, edit @spare)
+  // The old list isn't kept as scratch space, since the next batch's leads need the memory.
+  @runs = @spare.take()
   @trim()
 }
 

@@ -7,9 +7,10 @@ import parallel
 import ./buckets
 import ./crowds
 import ./groups { Groups }
+import ./pace { Pace }
 import ./panel { Lookback, Panel, Site }
 import ./runs { Found, Lead, Rules, RunTable, are_sound, are_sound_leads }
-import ./sieve { Batch, Sieve }
+import ./sieve { Batch, Obstacle, Sieve }
 
 // The windows that are grouped side by side, when each one is.
 const batch_windows = 4
@@ -23,6 +24,14 @@ const min_words_per_thread = 4096
 // Nor is reporting fewer segments than this.
 const min_segments_per_thread = 4096
 
+// A batch has room for a lead for each live run, and for `spare_leads` more. By default those are
+// this many for each sample, as if there were at least `min_samples_for_room`.
+const spare_leads_per_sample = 24
+const min_samples_for_room = 2048
+
+// These change the time and memory that sifting takes, and never its answers.
+pub data Limits { batch_blocks: Size? = none, spare_leads: Size? = none }
+
 type Window { groups: Groups = Groups.new(), lookback: Lookback = Lookback.new() }
 
 type Shard {
@@ -34,7 +43,8 @@ type Shard {
 type Search {
   rules: Rules,
   sieve: Sieve?,
-  sifted_windows: Size,  // in one batch
+  pace: Pace,
+  spare_leads: Size,
   shards: List<Shard>,
   batch: List<Window> = List.filled(batch_windows, Window {}),
   peak_runs: Size = 0,
@@ -62,13 +72,15 @@ pub fn find_segments<E>(
   rules: Rules,
   count_runs: Bool,
   report: nonblocking fn([Found]) fails E,
-  batch_blocks: Size? = none,
+  limits: Limits = Limits {},
 ) -> Size? {
   sieve = if count_runs { none } else { Sieve.for_rules(rules) }
   var search = Search {
     rules,
     sieve,
-    sifted_windows: sieve?.batch_windows(panel, batch_blocks) else 0,
+    pace: sieve?.pace(panel, limits.batch_blocks) else Pace(0, 0),
+    spare_leads: limits.spare_leads
+      else (spare_leads_per_sample * max(panel.sample_count(), min_samples_for_room)),
     shards: new_shards(panel.sample_count()),
   }
 
@@ -102,26 +114,41 @@ fn Search.step(edit self, panel: Panel, window_count: Site) {
   proved require @is_sound(panel)
   claim @is_sound(panel) and @rules == old @rules
 
-  if @sieve is some(sieve) and @from >= @sift_from {
-    until = min(@from + @sifted_windows, window_count)
-    if @sift(panel, sieve, until) { return }
-    @sift_from = until
+  while @sieve is some(sieve) and @from >= @sift_from {
+    until = min(@from + @pace.windows, window_count)
+    obstacle = @sift(panel, sieve, until) else return
+    if not (obstacle is :too_many_leads and @pace.slow_down()) { @sift_from = until }
   }
 
   @seed_all(panel, min(@from + batch_windows, window_count))
 }
 
-// Goes on to the window `until` with runs for just the sieve's leads. Returns false, and stays
-// where it is, if crowds get in the way.
-fn Search.sift(edit self, panel: Panel, sieve: Sieve, until: Site) -> Bool {
+// Goes on to the window `until` with runs for just the sieve's leads. If something gets in the way,
+// it returns that, and stays where it is.
+fn Search.sift(edit self, panel: Panel, sieve: Sieve, until: Site) -> Obstacle? {
   proved require @is_sound(panel), sieve.rules == @rules
   claim @is_sound(panel) and @rules == old @rules
 
   (rules, from, shard_count) = (@rules, @from, @shards.size)
-  var lists = sieve.find_leads(panel, Batch { from, until, is_fresh: @is_fresh }) else return false
-  @is_fresh = crowds.drop_crowded(edit lists, panel, rules, from, until) else return false
-  by_shard = parallel.map(lists, leads => {
-    buckets.sort_into([leads[..]], shard_count, lead => lead.pair.first / shard_samples)
+  room = @spare_leads + @shards.sum(shard => shard.table.size())
+  var lists = sieve.find_leads(panel, Batch {
+    from,
+    until,
+    is_fresh: @is_fresh,
+    room,
+  }) catch obstacle {
+    return obstacle
+  }
+
+  @pace.speed_up(lists.sum(leads => leads.size), room)
+  @is_fresh = crowds.drop_crowded(edit lists, panel, rules, from, until) else return :crowds
+
+  // Each list is freed as soon as it has been sorted.
+  var by_shard = List.filled(lists.size, buckets.Buckets.empty<Lead>())
+  parallel.each_index(lists.size, i => {
+    leads = lists[i].take()
+    by_shard[i] =
+      buckets.sort_into([leads[..]], shard_count, lead => lead.pair.first / shard_samples)
   })
 
   @shards.parallel_each((index, edit shard) => {
@@ -130,7 +157,7 @@ fn Search.sift(edit self, panel: Panel, sieve: Sieve, until: Site) -> Bool {
   })
 
   @from = until
-  true
+  none
 }
 
 // Returns one shard's leads in order of pair, and then of start.

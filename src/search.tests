@@ -183,7 +183,12 @@ fn any_sifted_rules(edit rng: random.Rng) -> Rules {
   }
 }
 
-fn sifted_segments(panel: Panel, rules: Rules, batch_blocks: Size) -> List<Segment> {
+fn sifted_segments(
+  panel: Panel,
+  rules: Rules,
+  batch_blocks: Size,
+  spare_leads: Size? = none,
+) -> List<Segment> {
   var found = List<Segment>()
   expect Sieve.for_rules(rules) is not none
   expect find_segments(
@@ -191,7 +196,7 @@ fn sifted_segments(panel: Panel, rules: Rules, batch_blocks: Size) -> List<Segme
     rules,
     false,
     more => found.extend(more.map(it => it.segment())),
-    batch_blocks,
+    Limits { batch_blocks, spare_leads },
   ) is none
   found
 }
@@ -215,6 +220,9 @@ test "sifting finds what a run for every match does, across batches and shards" 
   for batch_blocks in [1, 3, 16] {
     expect sifted_segments(panel, rules, batch_blocks) == expected
   }
+
+  // With little room, batches shrink and grow, and some aren't sifted at all.
+  expect sifted_segments(panel, rules, 16, rng.below(8 * count)) == expected
 }
 
 // Rules from the whole range that's sifted: any allowance up to 63, and from the shortest blocks to
@@ -287,5 +295,20 @@ test "at any allowance and length, sifting finds what a run for every match does
   _ = find_segments(panel, rules, true, more => expected.extend(more.map(it => it.segment())))
   for batch_blocks in [rng.between(1, 9), rng.between(10, 200)] {
     expect sifted_segments(panel, rules, batch_blocks) == expected
+  }
+
+  expect sifted_segments(panel, rules, 200, rng.below(300)) == expected
+}
+
+test "the segments that are held at once follow the active pairs, and not the batch" {
+  // Each of the 28 pairs has a segment in every 5 words, and the last of those is a sample's own.
+  chromosomes =
+    List.filled_by(8, i => ("0".repeat(256) + "1".repeat(i).pad_end(64, '0')).repeat(60))
+  rules = Rules { width: 64, min_length: 250, max_mismatches: 0, max_group: 8 }
+  for (spare_leads, most_held) in [(10_000, 1680), (100, 2 * (100 + 28) + 28), (0, 3 * 28)] {
+    var sizes = List<Size>()
+    limits = Limits { batch_blocks: 1000, spare_leads }
+    _ = find_segments(panel_of(chromosomes), rules, false, more => sizes.push(more.size), limits)
+    expect sizes.sum() == 28 * 60 and sizes.all(size => size <= most_held)
   }
 }

@@ -8,6 +8,7 @@ import parallel
 import cpu/simd512
 import ./blocks { Blocks, Sharers }
 import ./groups { hash_factor }
+import ./pace { Pace }
 import ./panel { Pair, Panel, Site }
 import ./runs { Lead, Rules, all_sound_leads, are_sound_leads }
 
@@ -29,10 +30,12 @@ pub type Sieve {
 }
 
 // The windows from `from` up to `until`. If it's fresh, the matches that began before it may be
-// without the runs that they need.
-pub data Batch { from: Site, until: Site, is_fresh: Bool }
+// without the runs that they need. Its blocks share room for `room` leads, and the first has as
+// much again to itself, since it has the matches that are already under way.
+pub data Batch { from: Site, until: Site, is_fresh: Bool, room: Size }
 
-type CrowdedBlock {}
+// Why a batch can't be sifted. A crowded block could have far too many pairs.
+pub type Obstacle = crowds | too_many_leads
 
 // Returns none if these rules allow segments that are too short or too unlike to be sifted out.
 pub fn Sieve.for_rules(rules: Rules) -> Sieve? {
@@ -43,22 +46,29 @@ pub fn Sieve.for_rules(rules: Rules) -> Sieve? {
   blocks = try Blocks.for_rules(rules)
   reach = min(rules.whole_words() - blocks.size, (sketch_words - blocks.size) / 2)
   spoiled_words = rules.max_mismatches * (1 + Int(rules.can_straddle()))
-  Sieve { rules, blocks, reach, min_same: blocks.size + reach - spoiled_words }
+  min_same = blocks.size + reach - spoiled_words
+
+  // If a sketch can't rule out a pair that shares a block, and that's hardly longer than a window,
+  // it's quicker to give every match a run.
+  if min_same <= blocks.size and 64 * blocks.size <= 2 * rules.width { return none }
+  Sieve { rules, blocks, reach, min_same }
 }
 
-// Returns the number of windows to sift at once, which have about this many blocks. By default
-// that's enough to keep the cores busy, and to dwarf the blocks after a batch that have to be
-// hashed too.
-pub fn Sieve.batch_windows(self, panel: Panel, blocks: Size?) -> Size {
+// Returns how to size the batches. Unless `blocks` says otherwise, the largest have enough to keep
+// the cores busy, and to dwarf the blocks after a batch that have to be hashed too. The smallest
+// have as many as those.
+pub fn Sieve.pace(self, panel: Panel, blocks: Size?) -> Pace {
   usual = ((1 << 16) / max(panel.sample_count(), 1)).clamp(16, 1024)
-  (blocks else max(usual, 8 * @rules.max_mismatches)) * @blocks.stride() / @rules.width
+  most = blocks else max(usual, 8 * @rules.max_mismatches)
+  least = min(@rules.max_mismatches + 1, most)
+  Pace(least * @blocks.stride() / @rules.width, most * @blocks.stride() / @rules.width)
 }
 
 // Returns lists of leads, which have each match that can begin a segment and whose first window is
-// in the batch. If it's fresh, they have those that go on into it too. Returns none if a block is
-// crowded, since that could have far too many pairs.
-pub fn Sieve.find_leads(self, panel: Panel, batch: Batch) -> List<List<Lead>>? {
-  claim if result is some(lists) { all_sound_leads(lists, panel, @rules, batch.until) }
+// in the batch. If it's fresh, they have those that go on into it too.
+pub fn Sieve.find_leads(self, panel: Panel, batch: Batch) -> List<List<Lead>> {
+  claim if succeeds { all_sound_leads(result, panel, @rules, batch.until) }
+  claim if succeeds { result.sum(leads => leads.size) <= 2 * batch.room }
 
   (width, stride) = (@rules.width, @blocks.stride())
 
@@ -75,12 +85,11 @@ pub fn Sieve.find_leads(self, panel: Panel, batch: Batch) -> List<List<Lead>>? {
 
   hashes = @blocks.hash(panel, first, count)
   parallel.filled_by(count, i => {
-    sharers = hashes.sharers(i, @rules.max_group) else fail CrowdedBlock {}
+    sharers = hashes.sharers(i, @rules.max_group) else fail Obstacle.crowds
     is_first = first + i == 0 or (batch.is_fresh and i == 0)
-    @leads_in(panel, batch, first + i, is_first, sharers)
-  }) catch _ {
-    return none
-  }
+    room = if i == 0 { batch.room } else { batch.room / count }
+    @leads_in(panel, batch, first + i, is_first, sharers, room)
+  })
 }
 
 // Returns the leads of the pairs that share this block. Each group's rows are fetched once, and
@@ -92,8 +101,11 @@ simd fn Sieve.leads_in(
   block: Size,
   is_first: Bool,
   sharers: Sharers,
+  room: Size,
 ) -> List<Lead> {
-  claim are_sound_leads(result, panel, @rules, batch.until)
+  claim if succeeds {
+    are_sound_leads(result, panel, @rules, batch.until) and result.size <= room
+  }
 
   simd512.enable()
 
@@ -129,6 +141,7 @@ simd fn Sieve.leads_in(
         left = 64 * (word - (~(same <<% (63 - offset) <<% 1)).leading_zeros())
         right = min(64 * (word + (~(same >> offset)).trailing_zeros()), panel.site_count)
         @add_leads(panel, batch, block, Pair { first, second }, left, right, edit leads)
+        if leads.size > room { fail Obstacle.too_many_leads }
       }
     }
 
@@ -163,7 +176,8 @@ inline fn Sieve.add_leads(
       // It needs a whole window in the batch.
       end = (max(first, batch.from) + 1) * width
       if (matched >= end or panel.agreement_end_before(pair, matched, end) == end)
-          and Lead(panel, @rules, pair, start, max(matched, end), batch.until) is some(lead) {
+          and Lead(panel, @rules, pair, start, max(matched, end), batch.until) is some(lead)
+          and not lead.falls_short(panel, @rules, batch.until) {
         leads.push(lead)
       }
     }
