@@ -14,6 +14,9 @@ pub type Width = Int where 1 <= it <= 64
 
 pub data Pair { first: u32, second: u32 }
 
+// Pairs are sorted by this.
+pub spec fn Pair.rank(self) -> Int { @first * (1 << 32) + @second }
+
 // Rows that come a few at a time share a shelf, up to this size.
 const shared_shelf_words = 1 << 17
 

@@ -94,6 +94,16 @@ pub spec fn all_sound_leads(lists: [List<Lead>], panel: Panel, rules: Rules, unt
   every leads in lists { are_sound_leads(leads, panel, rules, until) }
 }
 
+// They're in order of pair, and then of start.
+pub spec fn are_in_order(leads: [Lead]) -> Bool {
+  every later in 0..leads.size {
+    every at in 0..later {
+      leads[at].pair.rank() < leads[later].pair.rank()
+        or (leads[at].pair == leads[later].pair and leads[at].start <= leads[later].start)
+    }
+  }
+}
+
 // Extends a match up to the window `until`. It begins exactly at the site `start`, and has every
 // site up to `matched`, including a whole window. Returns none if it lapses before it's long
 // enough.
@@ -364,4 +374,8 @@ fn Run.segment(self, panel: Panel, rules: Rules, reached: Site) -> Segment? {
   }
 }
 
-inline fn order(pair: Pair) -> u64 { (u64(pair.first) << 32) | u64(pair.second) }
+inline fn order(pair: Pair) -> u64 {
+  claim result == pair.rank()
+
+  (u64(pair.first) << 32) | u64(pair.second)
+}

@@ -4,12 +4,12 @@
 // every window, and every match gets one. Either way the pairs are shared out by their first
 // sample. A thread only edits its own item, so the result is the same on every run.
 import parallel
-import ./buckets
+import ./buckets { Buckets, begin_of, is_bucketed, joined }
 import ./crowds
 import ./groups { Groups }
 import ./pace { Pace }
 import ./panel { Lookback, Panel, Site }
-import ./runs { Found, Lead, Rules, RunTable, are_sound, are_sound_leads }
+import ./runs { Found, Lead, Rules, RunTable, are_in_order, are_sound, are_sound_leads }
 import ./sieve { Batch, Obstacle, Sieve }
 
 // The windows that are grouped side by side, when each one is.
@@ -142,17 +142,9 @@ fn Search.sift(edit self, panel: Panel, sieve: Sieve, until: Site) -> Obstacle? 
 
   @pace.speed_up(lists.sum(leads => leads.size), room)
   @is_fresh = crowds.drop_crowded(edit lists, panel, rules, from, until) else return :crowds
-
-  // Each list is freed as soon as it has been sorted.
-  var by_shard = List.filled(lists.size, buckets.Buckets.empty<Lead>())
-  parallel.each_index(lists.size, i => {
-    leads = lists[i].take()
-    by_shard[i] =
-      buckets.sort_into([leads[..]], shard_count, lead => lead.pair.first / shard_samples)
-  })
-
+  by_shard = share_out(lists, shard_count)
   @shards.parallel_each((index, edit shard) => {
-    leads = sorted_leads(by_shard.map(it => it.with_key(index)))
+    leads = leads_for(by_shard, index)
     shard.table.advance(panel, rules, from, until, leads, edit shard.found)
   })
 
@@ -160,22 +152,82 @@ fn Search.sift(edit self, panel: Panel, sieve: Sieve, until: Site) -> Obstacle? 
   none
 }
 
-// Returns one shard's leads in order of pair, and then of start.
-fn sorted_leads(lists: [[Lead]]) -> List<Lead> {
-  claim every lead in result {
-    any leads in lists { leads.has(lead) }
+inline fn shard_of(lead: Lead) -> Int { lead.pair.first / shard_samples }
+
+spec fn is_shared_out(sorted: Buckets<Lead>, shard_count: Int) -> Bool {
+  sorted.ends.size == shard_count and is_bucketed(sorted.items, sorted.ends, lead => shard_of(lead))
+}
+
+// Sorts each list by shard, and frees it as soon as that's done.
+fn share_out(take lists: List<List<Lead>>, shard_count: Size) -> List<Buckets<Lead>> {
+  claim result.size == (old lists).size
+  claim every i, sorted in result {
+    is_permutation(sorted.items, (old lists)[i]) and is_shared_out(sorted, shard_count)
   }
 
+  var by_shard = List.filled(lists.size, Buckets.empty<Lead>())
+  parallel.each_index(lists.size, i => {
+    invariant lists.size == (old lists).size and by_shard.size == lists.size
+    invariant every left in i..lists.size { lists[left] == (old lists)[left] }
+    invariant every done in 0..i {
+      is_permutation(by_shard[done].items, (old lists)[done])
+        and is_shared_out(by_shard[done], shard_count)
+    }
+
+    by_shard[i] = sorted_by_shard(lists[i].take(), shard_count)
+  })
+
+  by_shard
+}
+
+fn sorted_by_shard(leads: [Lead], shard_count: Size) -> Buckets<Lead> {
+  claim is_permutation(result.items, leads) and is_shared_out(result, shard_count)
+
+  buckets.sort_into([leads], shard_count, lead => shard_of(lead))
+}
+
+// Returns one shard's leads in order of pair, and then of start.
+fn leads_for(by_shard: [Buckets<Lead>], index: Size) -> List<Lead> {
+  proved require every sorted in by_shard {
+    index < sorted.ends.size and is_shared_out(sorted, sorted.ends.size)
+  }
+
+  claim every lead in result {
+    shard_of(lead) == index and any sorted in by_shard { sorted.items.has(lead) }
+  }
+
+  claim are_in_order(result)
+
+  sorted_leads(by_shard.map(it => it.with_key(index)), index)
+}
+
+fn sorted_leads(lists: [[Lead]], index: Size) -> List<Lead> {
+  proved require every leads in lists {
+    every lead in leads { shard_of(lead) == index }
+  }
+
+  claim is_permutation(result, joined(lists)) and are_in_order(result)
+
   if lists.all(leads => leads.is_empty()) { return [] }
-  var sorted = buckets.sort_into(lists, shard_samples, lead => lead.pair.first % shard_samples)
+  low = index * shard_samples
+  var sorted = buckets.sort_into(lists, shard_samples, lead => lead.pair.first - low)
   for first in 0..shard_samples {
+    invariant sorted.ends.size == shard_samples
+      and is_bucketed(sorted.items, sorted.ends, lead => lead.pair.first - low)
+    invariant is_permutation(sorted.items, joined(lists))
+    invariant are_in_order(sorted.items[..begin_of(sorted.ends, first)])
+
     sorted.with_key(first).sort_with((a, b) => second_then_start(a) < second_then_start(b))
   }
 
   take sorted.items
 }
 
-inline fn second_then_start(lead: Lead) -> u64 { (u64(lead.pair.second) << 32) | u64(lead.start) }
+inline fn second_then_start(lead: Lead) -> u64 {
+  claim result == lead.pair.second * (1 << 32) + lead.start
+
+  (u64(lead.pair.second) << 32) | u64(lead.start)
+}
 
 // Goes on to the window `until`, a window at a time, with a run for every match.
 fn Search.seed_all(edit self, panel: Panel, until: Site) {
@@ -250,9 +302,8 @@ fn Search.take_found(edit self, panel: Panel) -> List<List<Found>> {
 
 // Returns the segments in the order that their runs lapsed, and then by pair.
 fn in_order(take lists: List<List<Found>>) -> List<Found> {
-  claim every it in result {
-    any list in old lists { list.has(it) }
-  }
+  claim is_permutation(result, (old lists).flat_map(list => list))
+  claim every at in 1..result.size { result[at - 1].lapse <= result[at].lapse }
 
   if lists.is_empty() { return [] }
   var first = Int.max_value(), last = 0

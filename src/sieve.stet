@@ -6,7 +6,7 @@
 import masks
 import parallel
 import cpu/simd512
-import ./blocks { Blocks, Sharers }
+import ./blocks { Blocks, Hashes, Sharers }
 import ./groups { hash_factor }
 import ./pace { Pace }
 import ./panel { Pair, Panel, Site }
@@ -84,12 +84,47 @@ pub fn Sieve.find_leads(self, panel: Panel, batch: Batch) -> List<List<Lead>> {
   if count <= 0 { return [] }
 
   hashes = @blocks.hash(panel, first, count)
-  parallel.filled_by(count, i => {
-    sharers = hashes.sharers(i, @rules.max_group) else fail Obstacle.crowds
-    is_first = first + i == 0 or (batch.is_fresh and i == 0)
-    room = if i == 0 { batch.room } else { batch.room / count }
-    @leads_in(panel, batch, first + i, is_first, sharers, room)
-  })
+  lists = parallel.filled_by(count, i => @block_leads(panel, batch, hashes, first, i, count))
+  prove every i, leads in lists {
+    are_sound_leads(leads, panel, @rules, batch.until) and leads.size <= batch.share(i, count)
+  }
+
+  proof within_room(lists, batch.room)
+  lists
+}
+
+// The room for the leads of one of the batch's `count` blocks.
+fn Batch.share(self, index: Size, count: Size) -> Size {
+  if index == 0 { @room } else { @room / count }
+}
+
+// Returns the leads of one of the `count` blocks that were hashed, from the one numbered `first`.
+fn Sieve.block_leads(
+  self,
+  panel: Panel,
+  batch: Batch,
+  hashes: Hashes,
+  first: Size,
+  index: Size,
+  count: Size,
+) -> List<Lead> {
+  claim if succeeds {
+    are_sound_leads(result, panel, @rules, batch.until) and result.size <= batch.share(index, count)
+  }
+
+  sharers = hashes.sharers(index, @rules.max_group) else fail Obstacle.crowds
+  is_first = first + index == 0 or (batch.is_fresh and index == 0)
+  @leads_in(panel, batch, first + index, is_first, sharers, batch.share(index, count))
+}
+
+proof fn within_room(lists: [List<Lead>], room: Int) {
+  require lists.size > 0, room >= 0, lists[0].size <= room
+  require every i in 1..lists.size { lists[i].size <= room / lists.size }
+  claim lists.sum(leads => leads.size) <= 2 * room
+
+  prove lists[1..].sum(leads => leads.size) <= (lists.size - 1) * (room / lists.size)
+  prove (lists.size - 1) * (room / lists.size) <= room
+  prove identical(lists, [lists[0]] + lists[1..])
 }
 
 // Returns the leads of the pairs that share this block. Each group's rows are fetched once, and
