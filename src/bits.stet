@@ -11,14 +11,32 @@ const low_bits: u64 = 0x0101_0101_0101_0101
 
 pub data NotABit { site: Int }
 
+pub spec fn has_bit(word: u64, bit: Int) -> Bool { 0 <= bit < 64 and (word >> bit) & 1 == 1 }
+
 // Appends the sites in `digits` to `words`, or else leaves it as it was.
 pub simd fn pack(digits: [u8], edit words: List<u64>) {
+  claim if fails { words == old words }
+  claim if succeeds {
+    words.size == (old words).size + digits.size.ceil_div(64) and (old words).is_prefix_of(words)
+  }
+
+  claim if succeeds {
+    every site, digit in digits {
+      has_bit(words[(old words).size + site / 64], site % 64) == (digit == '1')
+    }
+  }
+
   simd512.enable()
   old_size = words.size
   var seen = [u8(0); 64]
   words.reserve(digits.size.ceil_div(64))
   whole = digits.size / 64
   for index in 0..whole {
+    invariant words.size == old_size + index and (old words).is_prefix_of(words)
+    invariant every site in 0..64 * index {
+      has_bit(words[old_size + site / 64], site % 64) == (digits[site] == '1')
+    }
+
     words.push(pack_word(digits[64 * index..64 * index + 64], edit seen))
   }
 
@@ -76,6 +94,7 @@ pub fn make_differ(from: [u64], edit to: [u64], site: Size) {
 // Adds to `seen` the bits in which each byte differs from '0'.
 inline fn pack_word(digits: [u8], edit seen: [u8; 64]) -> u64 {
   require digits.size == 64
+  claim every bit in 0..64 { has_bit(result, bit) == (digits[bit] == '1') }
 
   for k in 0..64 { seen[k] |= digits[k] ^ '0' }
   masks.bitmask_x64(k => digits[k] == '1')

@@ -2,6 +2,8 @@
 // number.
 must only panic explicitly
 
+import ./bits { has_bit }
+
 // Sample numbers and sites are stored in 32 bits.
 pub const max_samples = 0xffff_ffff
 pub const max_sites = 0xffff_ffff
@@ -52,9 +54,11 @@ pub spec fn Panel.agrees(self, pair: Pair, site: Int) -> Bool {
   @is_set(pair.first, site) == @is_set(pair.second, site)
 }
 
-spec fn has_bit(word: u64, bit: Int) -> Bool { 0 <= bit < 64 and (word >> bit) & 1 == 1 }
+pub fn Panel.new(site_count: Site) -> Panel {
+  claim result.site_count == site_count and result.sample_count() == 0
 
-pub fn Panel.new(site_count: Site) -> Panel { Panel { site_count, shelves: [], places: [] } }
+  Panel { site_count, shelves: [], places: [] }
+}
 
 pub fn Panel.sample_count(self) -> SampleCount { @places.size }
 
@@ -64,6 +68,11 @@ pub fn Panel.row_size(self) -> Size { @site_count.ceil_div(64) }
 pub fn Panel.add(edit self, take words: List<u64>, count: Size) {
   require words.size == count * @row_size(), @places.size + count <= max_samples
   require words.size <= 0xffff_ffff
+  claim @site_count == old @site_count and @sample_count() == old @sample_count() + count
+  claim every sample in 0..old @sample_count() { @row(sample) == (old self).row(sample) }
+  claim every index in 0..count {
+    @row(old @sample_count() + index) == (old words)[index * @row_size()..(index + 1) * @row_size()]
+  }
 
   if count == 0 { return }
   row_size = @row_size()

@@ -29,3 +29,16 @@ test "agreement reaches the nearest difference on each side" (sites: u8, rarity:
     expect panel.agreement_end(Pair { first: 0, second: 1 }, from) == end
   }
 }
+
+test "it keeps its rows, as shelves fill up and when one piece is larger than a shelf" {
+  var panel = Panel.new(64 * 1000 - 1), expected = List<u64>()
+  for count in [1, 130, 0, 1, 140, 2, 129, 1] {
+    words = List.filled_by(1000 * count, i => u64(expected.size + i))
+    expected.extend(words)
+    panel.add(words, count)
+  }
+
+  expect panel.shelves.size == 5
+  expect List.filled_by(panel.sample_count(), sample => copy panel.row(sample)).flatten()
+    == expected
+}
