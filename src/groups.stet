@@ -1,5 +1,7 @@
 // The first table, which groups the samples that have the same word in one window.
-import ./panel { Panel, Site, Width }
+part proofs/groups
+
+import ./panel { Panel, Site, Width, max_samples, sharers_by_word }
 
 // It's 2^64 over the golden ratio. Every bit of a word affects the top of their product.
 pub const hash_factor: u64 = 0x9e37_79b9_7f4a_7c15
@@ -45,6 +47,30 @@ pub fn Groups.new() -> Groups {
   }
 }
 
+// These are the groups of the sites from `from` up to `to`. A sample's partners are later ones
+// that have its sites there, in order, and it has none if more than `max_group` samples do.
+pub spec fn Groups.is_of(self, panel: Panel, from: Int, to: Int, max_group: Int) -> Bool {
+  panel.has_words(@words, from, to)
+    and is_grouped(@words, @group_of, @groups)
+    and (not @has_pairs
+      or are_listed(@group_of[..@words.size], @groups, @members, @partners, 0, max_group))
+}
+
+pub spec fn are_partners(
+  panel: Panel,
+  from: Int,
+  to: Int,
+  max_group: Int,
+  sample: Int,
+  partners: [u32],
+) -> Bool {
+  (partners.size == 0 or panel.sharers(sample, from, to) <= max_group)
+    and (every other in partners {
+      sample < other < panel.sample_count() and panel.are_same(sample, other, from, to)
+    })
+    and every at in 1..partners.size { partners[at - 1] < partners[at] }
+}
+
 // Returns the samples that this one may start a match with.
 pub inline fn Groups.partners_of(self, sample: Size) -> [u32] {
   if not @has_pairs { return [] }
@@ -54,10 +80,27 @@ pub inline fn Groups.partners_of(self, sample: Size) -> [u32] {
 
 // Groups the samples by the window at `start`. A group of more than `max_group` is crowded.
 pub fn Groups.fill(edit self, panel: Panel, start: Site, width: Width, max_group: Int) {
+  claim @is_of(panel, start, start + width, max_group)
+
   @words.grow_to(panel.sample_count(), 0)
   panel.read_window(start, width, edit @words)
   @count()
   @list_members(max_group)
+}
+
+pub proof fn what_groups_say(
+  groups: Groups,
+  panel: Panel,
+  from: Int,
+  to: Int,
+  max_group: Int,
+  sample: Size,
+) {
+  require groups.is_of(panel, from, to, max_group), sample < panel.sample_count()
+  claim groups.size_of(sample) == panel.sharers(sample, from, to)
+  claim are_partners(panel, from, to, max_group, sample, groups.partners_of(sample))
+
+  sharers_by_word(panel, groups.words, from, to, sample)
 }
 
 // Groups these words, as if each were a sample's.
@@ -81,56 +124,141 @@ pub inline fn Groups.each_shared(self, visit: fn([u32])) {
 }
 
 fn Groups.list_members(edit self, max_group: Int) {
+  proved require is_grouped(@words, @group_of, @groups)
+  claim @words == old @words and is_grouped(@words, @group_of, @groups)
+  claim not @has_pairs
+    or are_listed(@group_of[..@words.size], @groups, @members, @partners, 0, max_group)
+
   @has_pairs = @groups.any(group => 1 < group.size <= max_group)
   if not @has_pairs { return }
   @members.grow_to(@words.size, 0)
   @partners.grow_to(@words.size, Partners { from: 0, to: 0 })
+  lay_out(edit @groups)
+  proof sizes_by_number(@words, @group_of, @groups)
+  place(@group_of[..@words.size], @groups, max_group, edit @members, edit @partners)
+}
+
+// Gives each group its own part of the members.
+inline fn lay_out(edit groups: [Group]) {
+  claim every at, group in groups {
+    group.word == (old groups)[at].word and group.size == (old groups)[at].size
+  }
+
+  claim are_laid_out(groups)
+
   var end: u32 = 0
-  for edit group in @groups {
+  for at, edit group in groups {
+    invariant every other, it in groups {
+      it.word == (old groups)[other].word and it.size == (old groups)[other].size
+    }
+
+    invariant are_laid_out(groups[..at]) and every done in 0..at { groups[done].end <= end }
+
     end += group.size
     group.end = end
   }
+}
+
+inline fn place(
+  group_of: [u32],
+  groups: [Group],
+  max_group: Int,
+  edit members: [u32],
+  edit partners: [Partners],
+) {
+  proved require are_laid_out(groups), group_of.size <= partners.size
+  proved require every index, group in groups { group.size == group_of.count(it => it == index) }
+  claim are_listed(group_of, groups, members, partners, 0, max_group)
 
   // Each group is filled from its end, so `placed` counts a sample's partners.
-  var placed = List.filled(@groups.size, u32(0))
-  for sample in reverse 0..@words.size {
-    index = @group_of[sample]
-    group = @groups[index]
+  var placed = List.filled(groups.size, u32(0))
+  for sample in reverse 0..group_of.size {
+    invariant placed.size == groups.size
+    invariant every index, count in placed { count == group_of[sample..].count(it => it == index) }
+    invariant every index, count in placed {
+      is_filled(group_of, members, index, groups[index].end - count, groups[index].end, sample)
+    }
+
+    invariant every done in sample..group_of.size {
+      group_of[done] < groups.size
+        and partners[done].from >= groups[group_of[done]].end - placed[group_of[done]]
+    }
+
+    invariant are_listed(group_of, groups, members, partners, sample, max_group)
+
+    index = group_of[sample]
+    group = groups[index]
+    prove every other, count in placed { count + Int(other == index) <= groups[other].size } by {
+      fewer_later(group_of, sample, other)
+    }
+
     from = group.end - placed[index]
+    prove every other, count in placed {
+      other == index or from - 1 >= groups[other].end or from - 1 < groups[other].end - count
+    }
+
     placed[index] += 1
-    @members[from - 1] = u32(sample)
-    @partners[sample] = Partners { from, to: if group.size > max_group { from } else { group.end } }
+    members[from - 1] = u32(sample)
+    partners[sample] = Partners { from, to: if group.size > max_group { from } else { group.end } }
   }
 }
 
 fn Groups.count(edit self) {
+  require @words.size <= max_samples
+  claim @words == old @words and is_grouped(@words, @group_of, @groups)
+
   @slots.clear()
   @slots.grow_to(4 << @words.size.bit_width(), no_group)
   @group_of.grow_to(@words.size, 0)
   @groups.clear()
   for sample, word in @words {
-    slot = find_slot(@slots, @groups, word)
-    if @slots[slot] == no_group {
-      @slots[slot] = u32(@groups.size)
-      @groups.push(Group { word, size: 0 })
-    }
+    invariant @groups.size <= sample and @group_of.size >= @words.size
+    invariant is_table(@slots, @groups)
+    invariant is_grouped(@words[..sample], @group_of, @groups)
 
-    @group_of[sample] = @slots[slot]
-    @groups[@slots[slot]].size += 1
+    index = find_or_add(edit @slots, edit @groups, word)
+    @group_of[sample] = index
+    @groups[index].size += 1
   }
 }
 
-// Returns the slot of the group that has this word, or else the empty one where it belongs.
-inline fn find_slot(slots: [u32], groups: [Group], word: u64) -> Int {
+// Returns the number of the group that has this word, after adding an empty one if there was none.
+inline fn find_or_add(edit slots: [u32], edit groups: List<Group>, word: u64) -> u32 {
+  proved require is_table(slots, groups), groups.size < no_group
+  claim is_table(slots, groups) and result < groups.size and groups[result].word == word
+  claim groups == old groups
+    or (groups == old groups + [Group { word, size: 0 }]
+      and result == (old groups).size
+      and every group in old groups { group.word != word })
+
+  spec home = home_slot(word, slots.size)
   var slot = home_slot(word, slots.size)
   while slots[slot] != no_group and groups[slots[slot]].word != word {
-    slot = (slot + 1) & (slots.size - 1)
+    invariant 0 <= slot < slots.size
+    invariant every passed in 0..slots.size {
+      if is_on_the_way(home, passed, slot) {
+        slots[passed] != no_group and groups[slots[passed]].word != word
+      }
+    }
+
+    slot = if slot + 1 == slots.size { 0 } else { slot + 1 }
   }
 
-  slot
+  if slots[slot] == no_group {
+    prove every index in slots { index == no_group or groups[index].word != word }
+    prove every group in groups { group.word != word }
+    spec before = slots
+    slots[slot] = u32(groups.size)
+    prove every index in 0..groups.size { is_in(slots, index) } by { prove is_in(before, index) }
+    groups.push(Group { word, size: 0 })
+  }
+
+  slots[slot]
 }
 
 // Folding the product's halves together lets every site affect the low bits.
 inline fn home_slot(word: u64, slot_count: Size) -> Int {
+  claim 0 <= result < slot_count
+
   Int(((word *% hash_factor) ^ word.mul_high(hash_factor)) & u64(slot_count - 1))
 }

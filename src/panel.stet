@@ -2,6 +2,8 @@
 // number.
 must only panic explicitly
 
+part proofs/panel
+
 import ./bits { has_bit }
 
 // Sample numbers and sites are stored in 32 bits.
@@ -45,6 +47,8 @@ type Place { shelf: u32, at: u32 }
 
 // A site's value, a bit at a time. The claims below say that the shifts and masks agree with it.
 pub spec fn Panel.is_set(self, sample: Int, site: Int) -> Bool {
+  opaque
+
   0 <= sample < @places.size
     and 0 <= site < @site_count
     and has_bit(@row(sample)[site / 64], site % 64)
@@ -52,6 +56,23 @@ pub spec fn Panel.is_set(self, sample: Int, site: Int) -> Bool {
 
 pub spec fn Panel.agrees(self, pair: Pair, site: Int) -> Bool {
   @is_set(pair.first, site) == @is_set(pair.second, site)
+}
+
+// The two samples agree at every site from `from` up to `to`.
+pub spec fn Panel.are_same(self, a: Int, b: Int, from: Int, to: Int) -> Bool {
+  every site in from..to { @is_set(a, site) == @is_set(b, site) }
+}
+
+// The number of samples that have this one's sites from `from` up to `to`, counting it too.
+pub spec fn Panel.sharers(self, sample: Int, from: Int, to: Int) -> Int {
+  range_list(0, @places.size).count(other => @are_same(sample, other, from, to))
+}
+
+// Two samples have the same word just if they have the same sites from `from` up to `to`.
+pub spec fn Panel.has_words(self, words: [u64], from: Int, to: Int) -> Bool {
+  words.size == @places.size and every a in 0..words.size {
+    every b in 0..words.size { (words[a] == words[b]) == @are_same(a, b, from, to) }
+  }
 }
 
 pub fn Panel.new(site_count: Site) -> Panel {
@@ -113,6 +134,7 @@ pub inline fn Panel.prefetch_words(self, sample: Size, from: Size, count: Size) 
 pub fn Panel.read_window(self, start: Site, width: Width, edit words: [u64]) {
   require start + width <= @site_count, words.size == @places.size
   claim every sample in 0..words.size { words[sample] == window_of(@row(sample), start, width) }
+  claim @has_words(words, start, start + width) by { same_windows(self, words, start, width) }
 
   for sample in 0..words.size {
     @prefetch(sample + rows_ahead, (start + width - 1) / 64)
@@ -185,11 +207,6 @@ inline fn join(low: u64, high: u64, shift: Int, width: Width) -> u64 {
   } by bits
 
   ((low >> shift) | (high <<% 1 <<% (63 - shift))) & (u64.max_value() >> (64 - width))
-}
-
-proof fn top_difference(a: u64, b: u64) {
-  require a ^ b != 0
-  claim has_bit(a, (a ^ b).bit_width() - 1) != has_bit(b, (a ^ b).bit_width() - 1) by bits
 }
 
 // Returns the first site at or after `from` where the pair differs, or else the chromosome's end.

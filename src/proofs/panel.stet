@@ -1,0 +1,66 @@
+// Why comparing words is the same as comparing their sites.
+part of panel
+
+proof fn top_difference(a: u64, b: u64) {
+  require a ^ b != 0
+  claim has_bit(a, (a ^ b).bit_width() - 1) != has_bit(b, (a ^ b).bit_width() - 1) by bits
+}
+
+// The word's bits are the sample's sites from `start`, and then zeros.
+spec fn is_window(panel: Panel, sample: Int, start: Int, width: Int, word: u64) -> Bool {
+  every bit in 0..64 {
+    has_bit(word, bit) == (bit < width and panel.is_set(sample, start + bit))
+  }
+}
+
+proof fn window_bits(panel: Panel, sample: Size, start: Site, width: Width) {
+  require sample < panel.sample_count(), start + width <= panel.site_count
+  claim is_window(panel, sample, start, width, window_of(panel.row(sample), start, width))
+}
+
+proof fn same_window(panel: Panel, a: Int, b: Int, start: Int, width: Width, x: u64, y: u64) {
+  require is_window(panel, a, start, width, x), is_window(panel, b, start, width, y)
+  claim (x == y) == panel.are_same(a, b, start, start + width)
+
+  if x == y {
+    prove every site in start..start + width {
+      panel.is_set(a, site) == has_bit(x, site - start)
+        and panel.is_set(b, site) == has_bit(x, site - start)
+    }
+  } else {
+    top_difference(x, y)
+    bit = (x ^ y).bit_width() - 1
+    prove 0 <= bit < width and panel.is_set(a, start + bit) != panel.is_set(b, start + bit)
+  }
+}
+
+proof fn same_windows(panel: Panel, words: [u64], start: Site, width: Width) {
+  require words.size == panel.sample_count(), start + width <= panel.site_count
+  require every sample in 0..words.size {
+    words[sample] == window_of(panel.row(sample), start, width)
+  }
+
+  claim panel.has_words(words, start, start + width)
+
+  prove every sample, word in words { is_window(panel, sample, start, width, word) } by {
+    window_bits(panel, sample, start, width)
+  }
+
+  prove every a in 0..words.size {
+    every b in 0..words.size {
+      (words[a] == words[b]) == panel.are_same(a, b, start, start + width)
+    }
+  } by {
+    same_window(panel, a, b, start, width, words[a], words[b])
+  }
+}
+
+pub proof fn sharers_by_word(panel: Panel, words: [u64], from: Int, to: Int, sample: Int) {
+  require panel.has_words(words, from, to), 0 <= sample < words.size
+  claim panel.sharers(sample, from, to) == words.count_of(words[sample])
+
+  prove every n in 0..=words.size {
+    range_list(0, n).count(other => panel.are_same(sample, other, from, to))
+      == words[..n].count_of(words[sample])
+  }
+}
