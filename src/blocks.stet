@@ -4,7 +4,7 @@
 // pair has the same words throughout one of them, and is grouped there.
 import ./groups { Groups, hash_factor }
 import ./panel { Panel }
-import ./runs { Rules }
+import ./rules { Rules }
 
 // Longer blocks would hardly weed out more pairs.
 const max_period = 16

@@ -8,7 +8,8 @@ import masks
 import parallel
 import ./groups { Groups, hash_factor }
 import ./panel { Panel, Site, Width }
-import ./runs { Lead, Rules, all_sound_leads }
+import ./rules { Rules }
+import ./runs { Lead, all_sound_leads }
 
 // Two groups that share a slot can pass for a crowd, but they'll hardly do so with both hashes.
 const hash_factors: [u64; 2] = [hash_factor, 0xd6e8_feb8_6659_fd93]

@@ -3,7 +3,7 @@ import random
 import ./bits
 import ./names { Names }
 import ./panel { Panel }
-import ./runs { Rules }
+import ./rules { Rules }
 
 // The chromosomes are on shelves of three.
 pub fn panel_of(chromosomes: [Text]) -> Panel {

@@ -1,6 +1,7 @@
 // Prints the segments, a row for each.
 import ./names { Names }
-import ./runs { Found, Segment }
+import ./rules { Segment }
+import ./runs { Found }
 
 // These rows stay in a core's cache until they're written.
 const rows_per_write = 4096

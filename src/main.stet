@@ -6,7 +6,7 @@ import ./input
 import ./listing { Listing }
 import ./panel { SampleCount, Width, max_sites }
 import ./population { Population, Recipe }
-import ./runs { Rules }
+import ./rules { Rules }
 import ./samples { BadLine }
 import ./search
 

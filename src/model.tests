@@ -1,6 +1,6 @@
 // The plain version, which compares every pair a site at a time. It shares no code with the search.
 import ./panel { Pair }
-import ./runs { Rules, Segment }
+import ./rules { Rules, Segment }
 
 // What one pair has in common.
 pub data Comparison {

@@ -63,6 +63,10 @@ pub spec fn Panel.are_same(self, a: Int, b: Int, from: Int, to: Int) -> Bool {
   every site in from..to { @is_set(a, site) == @is_set(b, site) }
 }
 
+pub spec fn Panel.agrees_from(self, pair: Pair, from: Int, to: Int) -> Bool {
+  @are_same(pair.first, pair.second, from, to)
+}
+
 // The number of samples that have this one's sites from `from` up to `to`, counting it too.
 pub spec fn Panel.sharers(self, sample: Int, from: Int, to: Int) -> Int {
   range_list(0, @places.size).count(other => @are_same(sample, other, from, to))
@@ -73,6 +77,10 @@ pub spec fn Panel.has_words(self, words: [u64], from: Int, to: Int) -> Bool {
   words.size == @places.size and every a in 0..words.size {
     every b in 0..words.size { (words[a] == words[b]) == @are_same(a, b, from, to) }
   }
+}
+
+pub spec fn Panel.has_same_word(self, pair: Pair, word: Int) -> Bool {
+  @has(pair) and 0 <= word < @row_size() and @row(pair.first)[word] == @row(pair.second)[word]
 }
 
 pub fn Panel.new(site_count: Site) -> Panel {
@@ -172,18 +180,15 @@ pub fn Lookback.move_to(edit self, panel: Panel, from: Site) {
 pub inline fn Lookback.agreement_start(self, panel: Panel, pair: Pair) -> Site {
   require panel.has(pair)
   proved require @is_of(panel)
+  claim result <= @from and panel.agrees_from(pair, result, @from)
   claim result == 0 or not panel.agrees(pair, result - 1)
 
   if @from == 0 { return 0 }
   first = max(@from - 64, 0)
   differences = @words[pair.first] ^ @words[pair.second]
+  proof last_difference(panel, pair, first, @from - first, @words[pair.first], @words[pair.second])
   if differences == 0 { return panel.agreement_start(pair, first) }
-  bit = differences.bit_width() - 1
-  prove has_bit(@words[pair.first], bit) != has_bit(@words[pair.second], bit) by {
-    top_difference(@words[pair.first], @words[pair.second])
-  }
-
-  first + bit + 1
+  first + differences.bit_width()
 }
 
 inline fn window_of(row: [u64], start: Site, width: Width) -> u64 {
@@ -220,7 +225,7 @@ pub inline fn Panel.agreement_end(self, pair: Pair, from: Site) -> Site {
 pub inline fn Panel.agreement_end_before(self, pair: Pair, from: Site, limit: Site) -> Site {
   require from <= limit <= @site_count, @has(pair)
   claim from <= result <= limit
-  claim every site in from..result { @agrees(pair, site) }
+  claim @agrees_from(pair, from, result)
   claim result == limit or not @agrees(pair, result)
 
   (a, b) = (@row(pair.first), @row(pair.second))
@@ -240,7 +245,7 @@ pub inline fn Panel.agreement_end_before(self, pair: Pair, from: Site, limit: Si
 pub inline fn Panel.agreement_start(self, pair: Pair, from: Site) -> Site {
   require from <= @site_count, @has(pair)
   claim result <= from
-  claim every site in result..from { @agrees(pair, site) }
+  claim @agrees_from(pair, result, from)
   claim result == 0 or not @agrees(pair, result - 1)
 
   (a, b) = (@row(pair.first), @row(pair.second))

@@ -3,8 +3,11 @@
 // It's one flat list, sorted by pair. Every run is visited at each step, and the new ones come in
 // the same order, so deleting and inserting are passes from left to right, with no lookups. A step
 // is one window, with `extend` and `seed`, or a batch of them that has been sifted, with `advance`.
-import ./groups { Groups }
+part proofs/runs
+
+import ./groups { Groups, what_groups_say }
 import ./panel { Lookback, Pair, Panel, SampleCount, Site, Width }
+import ./rules { Rules, Segment, is_exact_end, is_exact_start, is_pair }
 
 const min_room_to_trim = 1024
 
@@ -12,42 +15,18 @@ const min_room_to_trim = 1024
 const runs_ahead = 4
 const words_ahead = 32
 
-pub data Rules {
-  width: Width,
-  min_length: Int,       // in sites
-  max_mismatches: Size,  // windows, in the whole segment
-  max_group: Int,        // a word that more samples share can't start a run
-}
-
-// The fewest whole words of a row that a segment can have.
-pub fn Rules.whole_words(self) -> Int { max(@min_length - 63, 0) / 64 }
-
-// Says whether a window can lie in two words.
-pub fn Rules.can_straddle(self) -> Bool { 64 % @width != 0 }
-
-// The pair shares the sites from `start` up to `end`, apart from some in `mismatches` windows.
-pub data Segment { pair: Pair, start: Site, end: Site, mismatches: Size }
-
-// Each segment is long enough, and the pair differs just outside it, unless the chromosome ends
-// there.
 pub spec fn are_sound(found: [Found], panel: Panel, rules: Rules) -> Bool {
   every it in found { it.segment().is_sound(panel, rules) }
 }
 
-pub spec fn Segment.is_sound(self, panel: Panel, rules: Rules) -> Bool {
-  @end - @start >= rules.min_length
-    and is_exact_start(panel, @pair, @start)
-    and is_exact_end(panel, @pair, @end)
-}
-
-pub spec fn is_exact_start(panel: Panel, pair: Pair, start: Int) -> Bool {
-  start == 0 or not panel.agrees(pair, start - 1)
-}
-
-spec fn is_exact_end(panel: Panel, pair: Pair, end: Int) -> Bool {
-  end <= panel.site_count
-    and panel.agrees(pair, end - 1)
-    and (end == panel.site_count or not panel.agrees(pair, end))
+// The pair's match begins exactly at `start`, and has a whole window before the one numbered
+// `until`.
+pub spec fn is_match(panel: Panel, width: Width, pair: Pair, start: Int, until: Int) -> Bool {
+  is_pair(panel, pair)
+    and is_exact_start(panel, pair, start)
+    and 0 <= start
+    and start.ceil_div(width) < until
+    and panel.agrees_from(pair, start, (start.ceil_div(width) + 1) * width)
 }
 
 // A segment in little space, and the window in which its run lapsed, or else the number of windows.
@@ -79,15 +58,28 @@ pub type Lead {
 
 pub Lead is Equal
 
-// Each starts exactly, and if it lapses before the window `until`, it has a sound segment.
 pub spec fn are_sound_leads(leads: [Lead], panel: Panel, rules: Rules, until: Site) -> Bool {
   every lead in leads { lead.is_sound(panel, rules, until) }
 }
 
+// It's a sound run if it's alive at the window `until`, and otherwise it has a sound segment.
 pub spec fn Lead.is_sound(self, panel: Panel, rules: Rules, until: Site) -> Bool {
-  is_exact_start(panel, @pair, @start)
-    and (@lapse == until
-      or (@end - @start >= rules.min_length and is_exact_end(panel, @pair, @end)))
+  opaque
+
+  is_match(panel, rules.width, @pair, @start, @first_mismatch)
+    and @first_mismatch <= @lapse <= until
+    and panel.agrees_from(@pair, @start, @first_mismatch * rules.width)
+    and if @lapse == until {
+      @run().is_sound(panel, rules, until)
+    } else {
+      @found().segment().is_sound(panel, rules)
+    }
+}
+
+inline fn Lead.run(self) -> Run { Run { pair: @pair, start: @start, mismatches: @mismatches } }
+
+inline fn Lead.found(self) -> Found {
+  Found { pair: @pair, start: @start, end: @end, mismatches: @mismatches, lapse: @lapse }
 }
 
 pub spec fn all_sound_leads(lists: [List<Lead>], panel: Panel, rules: Rules, until: Site) -> Bool {
@@ -115,27 +107,39 @@ pub inline fn Lead.new(
   matched: Site,
   until: Site,
 ) -> Lead? {
-  proved require is_exact_start(panel, pair, start)
+  proved require is_match(panel, rules.width, pair, start, until),
+    panel.agrees_from(pair, start, matched)
+  proved require (start.ceil_div(rules.width) + 1) * rules.width <= matched
   claim if result is some(lead) { lead.is_sound(panel, rules, until) }
 
   (width, limit) = (rules.width, until * rules.width)
-  var end = panel.agreement_end_before(pair, min(matched, limit) - 1, limit)
-  if end < min(matched, limit) { panic("the pair agrees up to `matched`") }
+  var end = panel.agreement_end_before(pair, min(matched, limit), limit)
   first_mismatch = end / width
+  prove panel.agrees_from(pair, start, end) and start.ceil_div(width) < first_mismatch <= until
+  proof none_missed(panel, width, pair, start, first_mismatch)
 
   // `window` is the next that mismatches, and `passed` counts those before it.
   var window = first_mismatch, passed = 0, mismatches = 0
   while window < until and passed < rules.max_mismatches {
+    invariant first_mismatch <= end / width <= window <= until
+      and mismatches <= passed <= rules.max_mismatches
+    invariant passed == misses(panel, width, pair, start, window)
+    invariant window == until or not is_same_window(panel, width, pair, window)
+    invariant is_last_match(panel, width, pair, start, end, mismatches)
+    invariant window == until or not panel.agrees(pair, end)
+
+    proof one_missed(panel, width, pair, start, window)
     window += 1
     passed += 1
     reached = panel.agreement_end_before(pair, window * width, limit)
+    proof agreed_up_to(panel, width, pair, start, window, reached, until)
     if reached >= (window + 1) * width {
       (end, mismatches, window) = (reached, passed, reached / width)
     }
   }
 
   if window < until and end - start < rules.min_length { return none }
-  Lead {
+  lead = Lead {
     pair,
     start: u32(start),
     first_mismatch: u32(first_mismatch),
@@ -143,19 +147,39 @@ pub inline fn Lead.new(
     end: u32(end),
     mismatches: u32(if window < until { mismatches } else { passed }),
   }
+
+  prove window == until or lead.found().segment().is_sound(panel, rules) by {
+    if window < until { sound_segment(panel, rules, lead.found().segment()) }
+  }
+
+  lead
 }
 
 // Says whether a lead that's alive at the window `until` is sure to lapse before it's long enough.
 pub inline fn Lead.falls_short(self, panel: Panel, rules: Rules, until: Site) -> Bool {
+  proved require @is_sound(panel, rules, until)
+
   if @lapse < until { return false }
   if rules.min_length > panel.site_count - @start { return true }
   needed = (@start + rules.min_length) / rules.width
-  var run = Run { pair: @pair, start: @start, mismatches: @mismatches }
+  var run = @run()
   run.follow(panel, rules, until, needed) < needed
 }
 
 // `start` is exact from the outset. `mismatches` includes any since the last matching window.
 type Run { pair: Pair, start: u32, mismatches: u32 }
+
+// It has been extended up to the window `next`, whether or not it has lapsed.
+spec fn Run.is_counted(self, panel: Panel, width: Width, next: Int) -> Bool {
+  is_match(panel, width, @pair, @start, next)
+    and @mismatches == misses(panel, width, @pair, @start, next)
+}
+
+spec fn Run.is_sound(self, panel: Panel, rules: Rules, next: Int) -> Bool {
+  opaque
+
+  @is_counted(panel, rules.width, next) and @mismatches <= rules.max_mismatches
+}
 
 // A pair can have several runs, oldest first, with a mismatch between the starts of any two. If it
 // had just one, a chance match could use up the allowance that a real segment just after it needs.
@@ -169,36 +193,42 @@ pub type RunTable {
 }
 
 pub fn RunTable.new(low: SampleCount, high: SampleCount) -> RunTable {
-  claim every panel: Panel { result.has_exact_starts(panel) }
+  claim result.size() == 0
 
   RunTable { low, high, runs: [], spare: [] }
 }
 
-pub spec fn RunTable.has_exact_starts(self, panel: Panel) -> Bool {
-  every run in @runs { is_exact_start(panel, run.pair, run.start) }
+// Its runs are sound, and have been extended up to the window `next`.
+pub spec fn RunTable.is_sound(self, panel: Panel, rules: Rules, next: Int) -> Bool {
+  every run in @runs { run.is_sound(panel, rules, next) }
 }
 
 pub fn RunTable.size(self) -> Size { @runs.size }
 
-// Takes the runs through the window at `start`, where the samples have these words. Deletes those
-// that lapse, and adds any that were long enough to `found`.
+// Takes the runs through a window, where the samples have these words. Deletes those that lapse,
+// and adds any that were long enough to `found`.
 pub fn RunTable.extend(
   edit self,
   panel: Panel,
   rules: Rules,
-  start: Site,
+  window: Site,
   words: [u64],
   edit found: List<Found>,
 ) {
-  proved require @has_exact_starts(panel), are_sound(found, panel, rules)
-  claim @has_exact_starts(panel) and are_sound(found, panel, rules)
+  proved require @is_sound(panel, rules, window), are_sound(found, panel, rules)
+  proved require panel.has_words(words, window * rules.width, (window + 1) * rules.width)
+  claim @is_sound(panel, rules, window + 1) and are_sound(found, panel, rules)
 
-  end = start + rules.width
+  end = (window + 1) * rules.width
   var at = 0, kept = 0
   while at < @runs.size {
+    invariant 0 <= kept <= at <= @runs.size and are_sound(found, panel, rules)
+    invariant every done in 0..kept { @runs[done].is_sound(panel, rules, window + 1) }
+    invariant every left in at..@runs.size { @runs[left].is_sound(panel, rules, window) }
+
     var run = @runs[at]
     at += 1
-    run.mismatches += u32(words[run.pair.first] != words[run.pair.second])
+    run.extend(panel, rules, window, words)
     has_lapsed = run.mismatches > rules.max_mismatches
 
     // Whether a run lapses is hard to predict, so it's stored either way, and then overwritten.
@@ -206,8 +236,8 @@ pub fn RunTable.extend(
     kept += Int(not has_lapsed)
 
     if has_lapsed & (end - run.start >= rules.min_length) {
-      if run.segment(panel, rules, end) is some(segment) {
-        found.push(Found(segment, start / rules.width))
+      if run.segment(panel, rules, window + 1) is some(segment) {
+        found.push(Found(segment, window))
 
         // The pair's younger runs lie inside that segment.
         while at < @runs.size and @runs[at].pair == run.pair { at += 1 }
@@ -219,17 +249,37 @@ pub fn RunTable.extend(
   @trim()
 }
 
-// Starts a run for each pair that's grouped in the window after `lookback`, unless it has one that
-// will do. The runs must have been extended through that window.
-pub fn RunTable.seed(edit self, panel: Panel, rules: Rules, groups: Groups, lookback: Lookback) {
-  proved require @has_exact_starts(panel), lookback.is_of(panel)
-  claim @has_exact_starts(panel)
+// Starts a run for each pair that's grouped in this window, unless it has one that will do. The
+// runs must have been extended through it.
+pub fn RunTable.seed(
+  edit self,
+  panel: Panel,
+  rules: Rules,
+  window: Site,
+  groups: Groups,
+  lookback: Lookback,
+) {
+  require @high <= panel.sample_count()
+  proved require @is_sound(panel, rules, window + 1)
+  proved require groups.is_of(
+    panel,
+    window * rules.width,
+    (window + 1) * rules.width,
+    rules.max_group,
+  )
+  proved require lookback.is_of(panel), lookback.from == window * rules.width
+  claim @is_sound(panel, rules, window + 1)
 
-  end = lookback.from + rules.width
+  end = (window + 1) * rules.width
   @spare.clear()
   var at = 0
   for first in @low..@high {
+    invariant every run in @spare { run.is_sound(panel, rules, window + 1) }
+
+    proof what_groups_say(groups, panel, window * rules.width, end, rules.max_group, first)
     for second in groups.partners_of(first) {
+      invariant every run in @spare { run.is_sound(panel, rules, window + 1) }
+
       pair = Pair { first: u32(first), second }
       while at < @runs.size and order(@runs[at].pair) <= order(pair) {
         @spare.push(@runs[at])
@@ -237,7 +287,7 @@ pub fn RunTable.seed(edit self, panel: Panel, rules: Rules, groups: Groups, look
       }
 
       if not (@spare.last() is some(youngest) and youngest.covers(pair, rules, end)) {
-        @spare.push(Run { pair, start: u32(lookback.agreement_start(panel, pair)), mismatches: 0 })
+        @spare.push(Run(panel, rules, pair, window, lookback))
       }
     }
   }
@@ -258,9 +308,9 @@ pub fn RunTable.advance(
   leads: [Lead],
   edit found: List<Found>,
 ) {
-  proved require are_sound_leads(leads, panel, rules, until)
-  proved require @has_exact_starts(panel), are_sound(found, panel, rules)
-  claim @has_exact_starts(panel) and are_sound(found, panel, rules)
+  proved require are_sound_leads(leads, panel, rules, until), from <= until
+  proved require @is_sound(panel, rules, from), are_sound(found, panel, rules)
+  claim @is_sound(panel, rules, until) and are_sound(found, panel, rules)
 
   @spare.clear()
   var next_run = 0, next_lead = 0
@@ -268,6 +318,9 @@ pub fn RunTable.advance(
   // The last pair, and the earliest start that's neither a repeat nor inside a segment of its own.
   var pair = Pair { first: 0, second: 0 }, open_from = 0
   while next_run < @runs.size or next_lead < leads.size {
+    invariant are_sound(found, panel, rules)
+      and every run in @spare { run.is_sound(panel, rules, until) }
+
     if next_lead == leads.size
         or (next_run < @runs.size and order(@runs[next_run].pair) <= order(leads[next_lead].pair)) {
       var run = @runs[next_run]
@@ -282,22 +335,21 @@ pub fn RunTable.advance(
       lapse = run.follow(panel, rules, from, until)
       if lapse == until {
         @spare.push(run)
-      } else if run.segment(panel, rules, (lapse + 1) * rules.width) is some(segment) {
+      } else if run.segment(panel, rules, lapse + 1) is some(segment) {
         found.push(Found(segment, lapse))
         open_from = segment.end
       }
     } else {
-      Lead { start, lapse, end, mismatches, .. } = leads[next_lead]
-      is_same_pair = leads[next_lead].pair == pair
-      pair = leads[next_lead].pair
+      lead = leads[next_lead]
       next_lead += 1
-      if is_same_pair and start < open_from { continue }
-      if lapse == until {
-        @spare.push(Run { pair, start, mismatches })
-        open_from = start + 1
+      if lead.pair == pair and lead.start < open_from { continue }
+      pair = lead.pair
+      if lead.lapse == until {
+        @spare.push(lead.run())
+        open_from = lead.start + 1
       } else {
-        found.push(Found { pair, start, end, mismatches, lapse })
-        open_from = end
+        found.push(lead.found())
+        open_from = lead.end
       }
     }
   }
@@ -317,30 +369,87 @@ fn RunTable.trim(edit self) {
   }
 }
 
-// Ends every run, after the last window, which ends at `end`.
-pub fn RunTable.finish(edit self, panel: Panel, rules: Rules, end: Site, edit found: List<Found>) {
-  proved require @has_exact_starts(panel), are_sound(found, panel, rules)
-  claim @has_exact_starts(panel) and are_sound(found, panel, rules)
+// Ends every run, after the last of the chromosome's windows.
+pub fn RunTable.finish(
+  edit self,
+  panel: Panel,
+  rules: Rules,
+  window_count: Site,
+  edit found: List<Found>,
+) {
+  proved require @is_sound(panel, rules, window_count), are_sound(found, panel, rules)
+  proved require window_count == panel.site_count / rules.width
+  claim @size() == 0 and are_sound(found, panel, rules)
 
   for at, run in @runs {
     // A pair's runs all end together, so its oldest is its longest.
     if at > 0 and @runs[at - 1].pair == run.pair { continue }
-    if run.segment(panel, rules, end) is some(segment) {
-      found.push(Found(segment, end / rules.width))
+    if run.segment(panel, rules, window_count) is some(segment) {
+      found.push(Found(segment, window_count))
     }
   }
 
   @runs.clear()
 }
 
+// Starts a run for a pair that matches in this window, which is the one after `lookback`.
+inline fn Run.new(panel: Panel, rules: Rules, pair: Pair, window: Site, lookback: Lookback) -> Run {
+  proved require is_pair(panel, pair), is_same_window(panel, rules.width, pair, window)
+  proved require lookback.is_of(panel), lookback.from == window * rules.width
+  claim result.pair == pair and result.is_sound(panel, rules, window + 1)
+
+  start = lookback.agreement_start(panel, pair)
+  prove panel.agrees_from(pair, start, (window + 1) * rules.width)
+    and start.ceil_div(rules.width) <= window
+  proof none_missed(panel, rules.width, pair, start, window + 1)
+  Run { pair, start: u32(start), mismatches: 0 }
+}
+
+// Takes the run through a window, where the samples have these words.
+inline fn Run.extend(edit self, panel: Panel, rules: Rules, window: Site, words: [u64]) {
+  proved require @is_sound(panel, rules, window)
+  proved require panel.has_words(words, window * rules.width, (window + 1) * rules.width)
+  claim @pair == old @pair and @start == old @start
+  claim @is_sound(panel, rules, window + 1) or @has_lapsed(panel, rules, window)
+
+  proof one_missed(panel, rules.width, @pair, @start, window)
+  @mismatches += u32(words[@pair.first] != words[@pair.second])
+}
+
+// This window is the one that took it over the allowance.
+spec fn Run.has_lapsed(self, panel: Panel, rules: Rules, window: Int) -> Bool {
+  @is_counted(panel, rules.width, window + 1)
+    and @mismatches == rules.max_mismatches + 1
+    and not is_same_window(panel, rules.width, @pair, window)
+}
+
 // Counts the run's mismatches from the window `from`. Returns the window in which it lapses, or
 // else `until`.
 inline fn Run.follow(edit self, panel: Panel, rules: Rules, from: Site, until: Site) -> Site {
+  proved require @is_sound(panel, rules, from)
+  claim @pair == old @pair and @start == old @start
+  claim if from <= until {
+    from <= result <= until
+      and if result == until {
+        @is_sound(panel, rules, until)
+      } else {
+        @has_lapsed(panel, rules, result)
+      }
+  }
+
   var window = from
   while window < until {
-    window =
-      panel.agreement_end_before(@pair, window * rules.width, until * rules.width) / rules.width
+    invariant @pair == old @pair
+      and @start == old @start
+      and from <= window
+      and (window <= until or window == from)
+    invariant @is_counted(panel, rules.width, window) and @mismatches <= rules.max_mismatches
+
+    reached = panel.agreement_end_before(@pair, window * rules.width, until * rules.width)
+    proof agreed_up_to(panel, rules.width, @pair, @start, window, reached, until)
+    window = reached / rules.width
     if window == until { break }
+    proof one_missed(panel, rules.width, @pair, @start, window)
     @mismatches += 1
     if @mismatches > rules.max_mismatches { return window }
     window += 1
@@ -355,21 +464,35 @@ inline fn Run.covers(self, pair: Pair, rules: Rules, end: Site) -> Bool {
   @pair == pair and (@mismatches == 0 or end - @start >= rules.min_length)
 }
 
-// Returns what a run that has been extended up to `reached` amounts to, if that's long enough. It
-// stops at the first difference after its last matching window.
-fn Run.segment(self, panel: Panel, rules: Rules, reached: Site) -> Segment? {
-  proved require is_exact_start(panel, @pair, @start)
+// Returns what a run that has been extended up to the window `next` amounts to, if that's long
+// enough. It stops at the first difference after its last matching window.
+fn Run.segment(self, panel: Panel, rules: Rules, next: Site) -> Segment? {
+  proved require @has_lapsed(panel, rules, next - 1)
+    or (@is_sound(panel, rules, next) and next == panel.site_count / rules.width)
   claim if result is some(segment) { segment.is_sound(panel, rules) }
 
-  var window_end = reached, mismatches = Int(@mismatches)
+  width = rules.width
+  var window = next, mismatches = Int(@mismatches)
   loop {
-    end = panel.agreement_end(@pair, window_end - rules.width)
-    if end >= window_end {
+    invariant Int(@start).ceil_div(width) < window <= next
+    invariant mismatches == misses(panel, width, @pair, @start, window)
+      and mismatches <= @mismatches
+    invariant window == next
+      or (not is_same_window(panel, width, @pair, window) and mismatches <= rules.max_mismatches)
+
+    window -= 1
+    end = panel.agreement_end(@pair, window * width)
+    proof one_missed(panel, width, @pair, @start, window)
+    if end >= (window + 1) * width {
       if end - @start < rules.min_length { return none }
-      return Segment { pair: @pair, start: @start, end, mismatches }
+      segment = Segment { pair: @pair, start: @start, end, mismatches }
+      prove end < (window + 2) * width
+      prove end / width == window + 1
+      proof sound_segment(panel, rules, segment)
+      return segment
     }
 
-    window_end -= rules.width
+    prove not is_same_window(panel, width, @pair, window)
     mismatches -= 1
   }
 }

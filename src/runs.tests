@@ -8,9 +8,9 @@ fn history(chromosomes: [Text], rules: Rules) -> List<(Size, Size)> {
   var found = List<Found>(), lookback = Lookback.new(), sizes = List<(Size, Size)>()
   for start in 0..panel.site_count by rules.width {
     groups.fill(panel, start, rules.width, rules.max_group)
-    table.extend(panel, rules, start, groups.words, edit found)
+    table.extend(panel, rules, start / rules.width, groups.words, edit found)
     lookback.move_to(panel, start)
-    table.seed(panel, rules, groups, lookback)
+    table.seed(panel, rules, start / rules.width, groups, lookback)
     sizes.push((table.size(), table.room))
   }
 
@@ -37,8 +37,8 @@ test "advancing by leads ends where going a window at a time does" (seed: Int) {
     for window in from..until {
       groups.fill(panel, window * width, width, 2)
       lookback.move_to(panel, window * width)
-      slow.extend(panel, rules, window * width, groups.words, edit expected)
-      slow.seed(panel, rules, groups, lookback)
+      slow.extend(panel, rules, window, groups.words, edit expected)
+      slow.seed(panel, rules, window, groups, lookback)
       if not groups.partners_of(0).is_empty() {
         start = panel.agreement_start(pair, window * width)
         if Lead(panel, rules, pair, start, (window + 1) * width, until) is some(lead) {

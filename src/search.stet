@@ -9,7 +9,8 @@ import ./crowds
 import ./groups { Groups }
 import ./pace { Pace }
 import ./panel { Lookback, Panel, Site }
-import ./runs { Found, Lead, Rules, RunTable, are_in_order, are_sound, are_sound_leads }
+import ./rules { Rules }
+import ./runs { Found, Lead, RunTable, are_in_order, are_sound, are_sound_leads }
 import ./sieve { Batch, Obstacle, Sieve }
 
 // The windows that are grouped side by side, when each one is.
@@ -57,10 +58,13 @@ type Search {
   is_fresh: Bool = false,
 }
 
+spec fn Shard.is_sound(self, panel: Panel, rules: Rules, next: Int) -> Bool {
+  @table.is_sound(panel, rules, next) and are_sound(@found, panel, rules)
+}
+
 spec fn Search.is_sound(self, panel: Panel) -> Bool {
-  (if @sieve is some(sieve) { sieve.rules == @rules }) and every shard in @shards {
-    shard.table.has_exact_starts(panel) and are_sound(shard.found, panel, @rules)
-  }
+  (if @sieve is some(sieve) { sieve.rules == @rules })
+    and every shard in @shards { shard.is_sound(panel, @rules, @from) }
 }
 
 // Passes the segments to `report` soon after they have ended, so that they needn't be kept.
@@ -85,9 +89,10 @@ pub fn find_segments<E>(
   }
 
   // Sites after the last whole window are too few to be evidence, and only affect endpoints.
-  window_count = if panel.sample_count() < 2 { 0 } else { panel.site_count / rules.width }
+  window_count = panel.site_count / rules.width
+  if panel.sample_count() < 2 { search.from = window_count }
   while search.from < window_count {
-    invariant search.is_sound(panel) and search.rules == rules
+    invariant search.is_sound(panel) and search.rules == rules and search.from <= window_count
 
     found = search.take_found(panel)
     if found.sum(list => list.size) < min_segments_per_thread {
@@ -102,7 +107,7 @@ pub fn find_segments<E>(
   }
 
   search.shards.parallel_each((_, edit shard) => {
-    shard.table.finish(panel, rules, window_count * rules.width, edit shard.found)
+    shard.table.finish(panel, rules, window_count, edit shard.found)
   })
 
   pass_on(in_order(search.take_found(panel)), panel, rules, report)
@@ -111,8 +116,8 @@ pub fn find_segments<E>(
 
 // Takes the tables through the next batch of windows.
 fn Search.step(edit self, panel: Panel, window_count: Site) {
-  proved require @is_sound(panel)
-  claim @is_sound(panel) and @rules == old @rules
+  proved require @is_sound(panel), @from <= window_count
+  claim @is_sound(panel) and @rules == old @rules and @from <= window_count
 
   while @sieve is some(sieve) and @from >= @sift_from {
     until = min(@from + @pace.windows, window_count)
@@ -126,8 +131,9 @@ fn Search.step(edit self, panel: Panel, window_count: Site) {
 // Goes on to the window `until` with runs for just the sieve's leads. If something gets in the way,
 // it returns that, and stays where it is.
 fn Search.sift(edit self, panel: Panel, sieve: Sieve, until: Site) -> Obstacle? {
-  proved require @is_sound(panel), sieve.rules == @rules
+  proved require @is_sound(panel), sieve.rules == @rules, @from <= until
   claim @is_sound(panel) and @rules == old @rules
+  claim @from == if result is none { until } else { old @from }
 
   (rules, from, shard_count) = (@rules, @from, @shards.size)
   room = @spare_leads + @shards.sum(shard => shard.table.size())
@@ -232,36 +238,20 @@ inline fn second_then_start(lead: Lead) -> u64 {
 // Goes on to the window `until`, a window at a time, with a run for every match.
 fn Search.seed_all(edit self, panel: Panel, until: Site) {
   proved require @is_sound(panel)
-  claim @is_sound(panel) and @rules == old @rules
+  claim @is_sound(panel) and @rules == old @rules and @from == until
 
   (rules, from) = (@rules, @from)
   edit batch = @batch[..until - from]
   batch.parallel_chunks(min_words_per_thread.ceil_div(panel.sample_count()), (first, edit part) => {
     for i, edit window in part {
-      invariant every done in part[..i] { done.is_ready(panel) }
+      invariant every done in 0..i { part[done].is_ready(panel, rules, from + first + done) }
 
-      window.fill(panel, rules, (from + first + i) * rules.width)
+      window.fill(panel, rules, from + first + i)
     }
   })
 
-  prove every window in batch { window.is_ready(panel) }
-  @shards.parallel_each((_, edit shard) => {
-    for i, window in batch {
-      shard.table.extend(
-        panel,
-        rules,
-        (from + i) * rules.width,
-        window.groups.words,
-        edit shard.found,
-      )
-      if window.groups.has_pairs {
-        shard.table.seed(panel, rules, window.groups, window.lookback)
-      }
-
-      shard.sizes[i] = shard.table.size()
-    }
-  })
-
+  prove every i, window in batch { window.is_ready(panel, rules, from + i) }
+  @shards.parallel_each((_, edit shard) => shard.seed_all(panel, rules, from, batch))
   for i in 0..until - from {
     @peak_runs = max(@peak_runs, @shards.sum(shard => shard.sizes[i]))
   }
@@ -269,15 +259,37 @@ fn Search.seed_all(edit self, panel: Panel, until: Site) {
   (@from, @is_fresh) = (until, true)
 }
 
-fn Window.fill(edit self, panel: Panel, rules: Rules, start: Site) {
-  claim @is_ready(panel)
+fn Shard.seed_all(edit self, panel: Panel, rules: Rules, from: Site, batch: [Window]) {
+  proved require @is_sound(panel, rules, from),
+    every i, window in batch { window.is_ready(panel, rules, from + i) }
+  claim @is_sound(panel, rules, from + batch.size)
 
+  for i, window in batch {
+    invariant @is_sound(panel, rules, from + i)
+
+    @table.extend(panel, rules, from + i, window.groups.words, edit @found)
+    if window.groups.has_pairs {
+      @table.seed(panel, rules, from + i, window.groups, window.lookback)
+    }
+
+    @sizes[i] = @table.size()
+  }
+}
+
+fn Window.fill(edit self, panel: Panel, rules: Rules, number: Site) {
+  claim @is_ready(panel, rules, number)
+
+  start = number * rules.width
   @groups.fill(panel, start, rules.width, rules.max_group)
   if @groups.has_pairs { @lookback.move_to(panel, start) }
 }
 
-spec fn Window.is_ready(self, panel: Panel) -> Bool {
-  not @groups.has_pairs or @lookback.is_of(panel)
+spec fn Window.is_ready(self, panel: Panel, rules: Rules, number: Int) -> Bool {
+  opaque
+
+  @groups.is_of(panel, number * rules.width, (number + 1) * rules.width, rules.max_group)
+    and (not @groups.has_pairs
+      or (@lookback.is_of(panel) and @lookback.from == number * rules.width))
 }
 
 fn new_shards(samples: Size) -> List<Shard> {
@@ -289,7 +301,7 @@ fn new_shards(samples: Size) -> List<Shard> {
 
 fn Search.take_found(edit self, panel: Panel) -> List<List<Found>> {
   proved require @is_sound(panel)
-  claim @is_sound(panel) and @rules == old @rules
+  claim @is_sound(panel) and @rules == old @rules and @from == old @from
   claim every list in result { are_sound(list, panel, @rules) }
 
   var lists = List<List<Found>>()

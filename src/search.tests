@@ -3,7 +3,7 @@ import ./blocks { Blocks }
 import ./examples { panel_of, related_chromosomes, sparse_chromosomes }
 import ./model
 import ./panel { Pair }
-import ./runs { Segment }
+import ./rules { Segment }
 
 fn segments_of(chromosomes: [Text], rules: Rules) -> List<Segment> {
   var found = List<Segment>()

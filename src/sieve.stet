@@ -6,11 +6,13 @@
 import masks
 import parallel
 import cpu/simd512
+import ./bits { has_bit }
 import ./blocks { Blocks, Hashes, Sharers }
 import ./groups { hash_factor }
 import ./pace { Pace }
-import ./panel { Pair, Panel, Site }
-import ./runs { Lead, Rules, all_sound_leads, are_sound_leads }
+import ./panel { Pair, Panel, Site, same_words_agree }
+import ./rules { Rules }
+import ./runs { Lead, all_sound_leads, are_sound_leads }
 
 const sketch_words = 64
 type Sketch = [u8; sketch_words]
@@ -170,12 +172,12 @@ simd fn Sieve.leads_in(
 
       for first in alike[..count] {
         // A pair that's the same from the last block to this one got its leads there.
+        pair = Pair { first, second }
         same = same_words(panel.row(first)[from..], row)
         if not is_first and same & since_last_block == since_last_block { continue }
 
-        left = 64 * (word - (~(same <<% (63 - offset) <<% 1)).leading_zeros())
-        right = min(64 * (word + (~(same >> offset)).trailing_zeros()), panel.site_count)
-        @add_leads(panel, batch, block, Pair { first, second }, left, right, edit leads)
+        (left, right) = agreement_around(panel, pair, from, offset, same)
+        @add_leads(panel, batch, block, pair, left, right, edit leads)
         if leads.size > room { fail Obstacle.too_many_leads }
       }
     }
@@ -184,6 +186,41 @@ simd fn Sieve.leads_in(
   }
 
   leads
+}
+
+// Returns sites on both sides of the word `from + offset` between which the pair agrees. `same` has
+// a bit for each of its words from `from`.
+inline fn agreement_around(
+  panel: Panel,
+  pair: Pair,
+  from: Size,
+  offset: Size,
+  same: u64,
+) -> (Site, Site) {
+  require offset < 64, panel.has(pair)
+  proved require every bit in 0..64 {
+    if has_bit(same, bit) { panel.has_same_word(pair, from + bit) }
+  }
+
+  claim panel.agrees_from(pair, result.0, result.1)
+
+  (low, high) = set_bits_around(same, offset)
+  prove every word in from + low..from + high { panel.has_same_word(pair, word) } by {
+    prove has_bit(same, word - from)
+  }
+
+  proof same_words_agree(panel, pair, from + low, from + high)
+  (64 * (from + low), min(64 * (from + high), panel.site_count))
+}
+
+inline fn set_bits_around(bits: u64, at: Int) -> (Int, Int) {
+  require 0 <= at < 64
+  claim 0 <= result.0 <= at <= result.1 <= 64 by bits
+  claim every bit in 0..64 {
+    if result.0 <= bit < result.1 { has_bit(bits, bit) }
+  } by bits
+
+  (at - (~(bits <<% (63 - at) <<% 1)).leading_zeros(), at + (~(bits >> at)).trailing_zeros())
 }
 
 // Adds the matches from which a segment could reach this block. Around the block, the pair agrees
@@ -198,7 +235,9 @@ inline fn Sieve.add_leads(
   right: Site,
   edit leads: List<Lead>,
 ) {
-  proved require are_sound_leads(leads, panel, @rules, batch.until)
+  require pair.first < pair.second
+  proved require are_sound_leads(leads, panel, @rules, batch.until),
+    panel.agrees_from(pair, left, right)
   claim are_sound_leads(leads, panel, @rules, batch.until)
 
   // A match that's over by this site is an earlier batch's or an earlier block's to find.
@@ -206,14 +245,21 @@ inline fn Sieve.add_leads(
   too_early = max(batch.from * width, (block - @rules.max_mismatches - 1) * @blocks.stride())
   var start = panel.agreement_start(pair, left), matched = right
   for passed in 0..=@rules.max_mismatches {
+    invariant are_sound_leads(leads, panel, @rules, batch.until)
+      and panel.agrees_from(pair, start, matched)
+    invariant start == 0 or not panel.agrees(pair, start - 1)
+
     first = start.ceil_div(width)
     if first < batch.until and (first >= batch.from or batch.is_fresh) {
       // It needs a whole window in the batch.
       end = (max(first, batch.from) + 1) * width
-      if (matched >= end or panel.agreement_end_before(pair, matched, end) == end)
-          and Lead(panel, @rules, pair, start, max(matched, end), batch.until) is some(lead)
-          and not lead.falls_short(panel, @rules, batch.until) {
-        leads.push(lead)
+      if matched >= end or panel.agreement_end_before(pair, matched, end) == end {
+        prove start < (first + 1) * width <= end
+          and panel.agrees_from(pair, start, max(matched, end))
+        if Lead(panel, @rules, pair, start, max(matched, end), batch.until) is some(lead)
+            and not lead.falls_short(panel, @rules, batch.until) {
+          leads.push(lead)
+        }
       }
     }
 
@@ -257,9 +303,28 @@ inline fn sketch_of(words: [u64]) -> Sketch {
 // Returns a bit for each of the first 64 words, which is set if they're the same.
 inline fn same_words(a: [u64], b: [u64]) -> u64 {
   require a.size == b.size
+  claim every bit in 0..64 {
+    if has_bit(result, bit) { bit < a.size and a[bit] == b[bit] }
+  }
 
   if a.size >= 64 { return masks.bitmask_x64(k => a[k] == b[k]) }
   var same: u64 = 0
-  for k, word in a { same |= u64(word == b[k]) <<% k }
+  for k, word in a {
+    invariant every bit in 0..64 {
+      if has_bit(same, bit) { bit < a.size and a[bit] == b[bit] }
+    }
+
+    same = with_bit(same, k, word == b[k])
+  }
+
   same
+}
+
+inline fn with_bit(bits: u64, at: Int, is_set: Bool) -> u64 {
+  require 0 <= at < 64
+  claim every bit in 0..64 {
+    has_bit(result, bit) == (has_bit(bits, bit) or (is_set and bit == at))
+  } by bits
+
+  bits | (u64(is_set) << at)
 }

@@ -64,3 +64,36 @@ pub proof fn sharers_by_word(panel: Panel, words: [u64], from: Int, to: Int, sam
       == words[..n].count_of(words[sample])
   }
 }
+
+proof fn same_above(a: u64, b: u64) {
+  claim every bit in 0..64 {
+    if bit >= (a ^ b).bit_width() { has_bit(a, bit) == has_bit(b, bit) }
+  } by bits
+}
+
+proof fn last_difference(panel: Panel, pair: Pair, start: Site, width: Width, x: u64, y: u64) {
+  require panel.has(pair), start + width <= panel.site_count
+  require x == window_of(panel.row(pair.first), start, width),
+    y == window_of(panel.row(pair.second), start, width)
+  claim (x ^ y).bit_width() <= width
+    and panel.agrees_from(pair, start + (x ^ y).bit_width(), start + width)
+  claim x ^ y == 0 or not panel.agrees(pair, start + (x ^ y).bit_width() - 1)
+
+  window_bits(panel, pair.first, start, width)
+  window_bits(panel, pair.second, start, width)
+  same_above(x, y)
+  if x ^ y != 0 { top_difference(x, y) }
+  prove every site in start..start + width {
+    panel.is_set(pair.first, site) == has_bit(x, site - start)
+      and panel.is_set(pair.second, site) == has_bit(y, site - start)
+  }
+}
+
+pub proof fn same_words_agree(panel: Panel, pair: Pair, from: Int, to: Int) {
+  require every word in from..to { panel.has_same_word(pair, word) }
+  claim panel.agrees_from(pair, 64 * from, min(64 * to, panel.site_count))
+
+  prove every site in 64 * from..min(64 * to, panel.site_count) { panel.agrees(pair, site) } by {
+    prove panel.has_same_word(pair, site / 64)
+  }
+}

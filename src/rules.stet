@@ -1,0 +1,52 @@
+// The rules for a segment, a site at a time. They're what is proved of every one that's reported.
+import ./panel { Pair, Panel, Site, Width }
+
+pub data Rules {
+  width: Width,
+  min_length: Int,       // in sites
+  max_mismatches: Size,  // windows, in the whole segment
+  max_group: Int,        // a word that more samples share can't start a run
+}
+
+// The fewest whole words of a row that a segment can have.
+pub fn Rules.whole_words(self) -> Int { max(@min_length - 63, 0) / 64 }
+
+// Says whether a window can lie in two words.
+pub fn Rules.can_straddle(self) -> Bool { 64 % @width != 0 }
+
+// The pair shares the sites from `start` up to `end`, apart from some in `mismatches` windows.
+pub data Segment { pair: Pair, start: Site, end: Site, mismatches: Size }
+
+pub spec fn Segment.is_sound(self, panel: Panel, rules: Rules) -> Bool {
+  opaque
+
+  is_pair(panel, @pair)
+    and @start < @end
+    and @end - @start >= rules.min_length
+    and is_exact_start(panel, @pair, @start)
+    and is_exact_end(panel, @pair, @end)
+    and @mismatches == @mismatching_windows(panel, rules.width)
+    and @mismatches <= rules.max_mismatches
+}
+
+// It has two different samples, and the earlier is first.
+pub spec fn is_pair(panel: Panel, pair: Pair) -> Bool {
+  pair.first < pair.second < panel.sample_count()
+}
+
+pub spec fn is_exact_start(panel: Panel, pair: Pair, start: Int) -> Bool {
+  panel.agrees(pair, start) and (start == 0 or not panel.agrees(pair, start - 1))
+}
+
+pub spec fn is_exact_end(panel: Panel, pair: Pair, end: Int) -> Bool {
+  end <= panel.site_count
+    and panel.agrees(pair, end - 1)
+    and (end == panel.site_count or not panel.agrees(pair, end))
+}
+
+// The number of windows in which the pair differs at one of the segment's sites.
+pub spec fn Segment.mismatching_windows(self, panel: Panel, width: Width) -> Int {
+  range_list(0, @end / width + 1).count(window => {
+    not panel.agrees_from(@pair, max(@start, window * width), min(@end, (window + 1) * width))
+  })
+}
