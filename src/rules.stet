@@ -18,6 +18,11 @@ pub fn Rules.can_straddle(self) -> Bool { 64 % @width != 0 }
 pub data Segment { pair: Pair, start: Site, end: Site, mismatches: Size }
 
 pub spec fn Segment.is_sound(self, panel: Panel, rules: Rules) -> Bool {
+  @is_exact(panel, rules) and has_seed(panel, rules, @pair, @start)
+}
+
+// It keeps every rule but the one on crowds.
+pub spec fn Segment.is_exact(self, panel: Panel, rules: Rules) -> Bool {
   opaque
 
   is_pair(panel, @pair)
@@ -49,4 +54,19 @@ pub spec fn Segment.mismatching_windows(self, panel: Panel, width: Width) -> Int
   range_list(0, @end / width + 1).count(window => {
     not panel.agrees_from(@pair, max(@start, window * width), min(@end, (window + 1) * width))
   })
+}
+
+// A window that isn't crowded started the match: the pair agrees from `start` to that window's end.
+pub spec fn has_seed(panel: Panel, rules: Rules, pair: Pair, start: Int) -> Bool {
+  opaque
+
+  any window in 0..panel.site_count / rules.width {
+    start <= window * rules.width
+      and panel.agrees_from(pair, start, (window + 1) * rules.width)
+      and not is_crowded(panel, rules, pair.first, window)
+  }
+}
+
+pub spec fn is_crowded(panel: Panel, rules: Rules, sample: Int, window: Int) -> Bool {
+  panel.sharers(sample, window * rules.width, (window + 1) * rules.width) > rules.max_group
 }

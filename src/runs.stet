@@ -7,7 +7,7 @@ part proofs/runs
 
 import ./groups { Groups, what_groups_say }
 import ./panel { Lookback, Pair, Panel, SampleCount, Site, Width }
-import ./rules { Rules, Segment, is_exact_end, is_exact_start, is_pair }
+import ./rules { Rules, Segment, has_seed, is_crowded, is_exact_end, is_exact_start, is_pair }
 
 const min_room_to_trim = 1024
 
@@ -62,17 +62,22 @@ pub spec fn are_sound_leads(leads: [Lead], panel: Panel, rules: Rules, until: Si
   every lead in leads { lead.is_sound(panel, rules, until) }
 }
 
-// It's a sound run if it's alive at the window `until`, and otherwise it has a sound segment.
+pub spec fn are_seeded(leads: [Lead], panel: Panel, rules: Rules) -> Bool {
+  every lead in leads { has_seed(panel, rules, lead.pair, lead.start) }
+}
+
+// But for crowds, it's a sound run if it's alive at the window `until`, and otherwise it has a
+// sound segment.
 pub spec fn Lead.is_sound(self, panel: Panel, rules: Rules, until: Site) -> Bool {
   opaque
 
   is_match(panel, rules.width, @pair, @start, @first_mismatch)
-    and @first_mismatch <= @lapse <= until
+    and @first_mismatch <= @lapse <= until <= panel.site_count / rules.width
     and panel.agrees_from(@pair, @start, @first_mismatch * rules.width)
     and if @lapse == until {
-      @run().is_sound(panel, rules, until)
+      @run().is_alive(panel, rules, until)
     } else {
-      @found().segment().is_sound(panel, rules)
+      @found().segment().is_exact(panel, rules)
     }
 }
 
@@ -148,8 +153,8 @@ pub inline fn Lead.new(
     mismatches: u32(if window < until { mismatches } else { passed }),
   }
 
-  prove window == until or lead.found().segment().is_sound(panel, rules) by {
-    if window < until { sound_segment(panel, rules, lead.found().segment()) }
+  prove window == until or lead.found().segment().is_exact(panel, rules) by {
+    if window < until { exact_segment(panel, rules, lead.found().segment()) }
   }
 
   lead
@@ -176,6 +181,10 @@ spec fn Run.is_counted(self, panel: Panel, width: Width, next: Int) -> Bool {
 }
 
 spec fn Run.is_sound(self, panel: Panel, rules: Rules, next: Int) -> Bool {
+  @is_alive(panel, rules, next) and has_seed(panel, rules, @pair, @start)
+}
+
+spec fn Run.is_alive(self, panel: Panel, rules: Rules, next: Int) -> Bool {
   opaque
 
   @is_counted(panel, rules.width, next) and @mismatches <= rules.max_mismatches
@@ -259,7 +268,7 @@ pub fn RunTable.seed(
   groups: Groups,
   lookback: Lookback,
 ) {
-  require @high <= panel.sample_count()
+  require @high <= panel.sample_count(), window < panel.site_count / rules.width
   proved require @is_sound(panel, rules, window + 1)
   proved require groups.is_of(
     panel,
@@ -308,7 +317,9 @@ pub fn RunTable.advance(
   leads: [Lead],
   edit found: List<Found>,
 ) {
-  proved require are_sound_leads(leads, panel, rules, until), from <= until
+  proved require are_sound_leads(leads, panel, rules, until),
+    are_seeded(leads, panel, rules),
+    from <= until
   proved require @is_sound(panel, rules, from), are_sound(found, panel, rules)
   claim @is_sound(panel, rules, until) and are_sound(found, panel, rules)
 
@@ -396,6 +407,8 @@ pub fn RunTable.finish(
 inline fn Run.new(panel: Panel, rules: Rules, pair: Pair, window: Site, lookback: Lookback) -> Run {
   proved require is_pair(panel, pair), is_same_window(panel, rules.width, pair, window)
   proved require lookback.is_of(panel), lookback.from == window * rules.width
+  proved require window < panel.site_count / rules.width,
+    not is_crowded(panel, rules, pair.first, window)
   claim result.pair == pair and result.is_sound(panel, rules, window + 1)
 
   start = lookback.agreement_start(panel, pair)
@@ -407,10 +420,10 @@ inline fn Run.new(panel: Panel, rules: Rules, pair: Pair, window: Site, lookback
 
 // Takes the run through a window, where the samples have these words.
 inline fn Run.extend(edit self, panel: Panel, rules: Rules, window: Site, words: [u64]) {
-  proved require @is_sound(panel, rules, window)
+  proved require @is_alive(panel, rules, window)
   proved require panel.has_words(words, window * rules.width, (window + 1) * rules.width)
   claim @pair == old @pair and @start == old @start
-  claim @is_sound(panel, rules, window + 1) or @has_lapsed(panel, rules, window)
+  claim @is_alive(panel, rules, window + 1) or @has_lapsed(panel, rules, window)
 
   proof one_missed(panel, rules.width, @pair, @start, window)
   @mismatches += u32(words[@pair.first] != words[@pair.second])
@@ -426,12 +439,12 @@ spec fn Run.has_lapsed(self, panel: Panel, rules: Rules, window: Int) -> Bool {
 // Counts the run's mismatches from the window `from`. Returns the window in which it lapses, or
 // else `until`.
 inline fn Run.follow(edit self, panel: Panel, rules: Rules, from: Site, until: Site) -> Site {
-  proved require @is_sound(panel, rules, from)
+  proved require @is_alive(panel, rules, from)
   claim @pair == old @pair and @start == old @start
   claim if from <= until {
     from <= result <= until
       and if result == until {
-        @is_sound(panel, rules, until)
+        @is_alive(panel, rules, until)
       } else {
         @has_lapsed(panel, rules, result)
       }
@@ -468,8 +481,10 @@ inline fn Run.covers(self, pair: Pair, rules: Rules, end: Site) -> Bool {
 // enough. It stops at the first difference after its last matching window.
 fn Run.segment(self, panel: Panel, rules: Rules, next: Site) -> Segment? {
   proved require @has_lapsed(panel, rules, next - 1)
-    or (@is_sound(panel, rules, next) and next == panel.site_count / rules.width)
-  claim if result is some(segment) { segment.is_sound(panel, rules) }
+    or (@is_alive(panel, rules, next) and next == panel.site_count / rules.width)
+  claim if result is some(segment) {
+    segment.is_exact(panel, rules) and segment.pair == @pair and segment.start == @start
+  }
 
   width = rules.width
   var window = next, mismatches = Int(@mismatches)
@@ -488,7 +503,7 @@ fn Run.segment(self, panel: Panel, rules: Rules, next: Site) -> Segment? {
       segment = Segment { pair: @pair, start: @start, end, mismatches }
       prove end < (window + 2) * width
       prove end / width == window + 1
-      proof sound_segment(panel, rules, segment)
+      proof exact_segment(panel, rules, segment)
       return segment
     }
 

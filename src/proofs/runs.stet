@@ -110,7 +110,7 @@ proof fn misses_are_counted(panel: Panel, width: Width, segment: Segment, until:
   if until > 0 { misses_are_counted(panel, width, segment, until - 1) }
 }
 
-proof fn sound_segment(panel: Panel, rules: Rules, segment: Segment) {
+proof fn exact_segment(panel: Panel, rules: Rules, segment: Segment) {
   require is_pair(panel, segment.pair), is_exact_start(panel, segment.pair, segment.start)
   require is_last_match(
     panel, rules.width, segment.pair, segment.start, segment.end, segment.mismatches,
@@ -118,8 +118,26 @@ proof fn sound_segment(panel: Panel, rules: Rules, segment: Segment) {
   require segment.end == panel.site_count or not panel.agrees(segment.pair, segment.end)
   require segment.end - segment.start >= rules.min_length,
     segment.mismatches <= rules.max_mismatches
-  claim segment.is_sound(panel, rules)
+  claim segment.is_exact(panel, rules)
 
   misses_are_counted(panel, rules.width, segment, segment.end / rules.width)
   prove segment.mismatches == segment.mismatching_windows(panel, rules.width)
+}
+
+// Any window of a lead's first match is a seed, unless it's crowded.
+pub proof fn seed_at(lead: Lead, panel: Panel, rules: Rules, until: Site, window: Int) {
+  require lead.is_sound(panel, rules, until),
+    lead.start <= window * rules.width,
+    window < lead.first_mismatch
+  require not is_crowded(panel, rules, lead.pair.first, window)
+  claim has_seed(panel, rules, lead.pair, lead.start)
+
+  prove 0 <= window and (window + 1) * rules.width <= lead.first_mismatch * rules.width
+  prove panel.agrees_from(lead.pair, lead.start, (window + 1) * rules.width)
+}
+
+pub proof fn has_a_window(lead: Lead, panel: Panel, rules: Rules, until: Site) {
+  require lead.is_sound(panel, rules, until)
+  claim lead.start <= (lead.first_mismatch - 1) * rules.width
+    and lead.pair.first < panel.sample_count()
 }
