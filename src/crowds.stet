@@ -53,20 +53,20 @@ pub fn drop_crowded(
   from: Site,
   until: Site,
 ) -> Bool? {
-  proved require all_sound_leads(lists, panel, rules, until)
-  claim all_sound_leads(lists, panel, rules, until)
+  proved require all_sound_leads(lists, panel, rules, from, until)
+  claim all_sound_leads(lists, panel, rules, from, until)
   claim result is none or all_seeded(lists, panel, rules)
 
   if rules.max_group >= panel.sample_count() {
-    proof no_crowds(lists, panel, rules, until)
+    proof no_crowds(lists, panel, rules, from, until)
     return false
   }
 
   windows = Windows { rules, from, until }
   var doubtful = lists.take()
   for factor in hash_factors {
-    invariant all_sound_leads(lists, panel, rules, until) and all_seeded(lists, panel, rules)
-    invariant all_sound_leads(doubtful, panel, rules, until)
+    invariant all_sound_leads(lists, panel, rules, from, until) and all_seeded(lists, panel, rules)
+    invariant all_sound_leads(doubtful, panel, rules, from, until)
 
     hash = Hash { factor, bits: max(panel.sample_count().bit_width(), 6) }
     unclear = windows.take_unclear(panel, hash, edit doubtful)
@@ -77,7 +77,7 @@ pub fn drop_crowded(
   crowded = try windows.group_windows(panel, doubtful)
   var goes_on = false
   for at, edit leads in doubtful {
-    invariant all_sound_leads(doubtful, panel, rules, until)
+    invariant all_sound_leads(doubtful, panel, rules, from, until)
       and all_seeded(doubtful[..at], panel, rules)
     invariant windows.has_crowds_of(panel, crowded, doubtful[at..])
 
@@ -121,9 +121,9 @@ fn Windows.take_unclear(
   hash: Hash,
   edit lists: [List<Lead>],
 ) -> List<List<Lead>> {
-  proved require all_sound_leads(lists, panel, @rules, @until)
-  claim all_sound_leads(lists, panel, @rules, @until)
-    and all_sound_leads(result, panel, @rules, @until)
+  proved require all_sound_leads(lists, panel, @rules, @from, @until)
+  claim all_sound_leads(lists, panel, @rules, @from, @until)
+    and all_sound_leads(result, panel, @rules, @from, @until)
   claim all_seeded(lists, panel, @rules)
 
   chosen = @choose_windows(panel, lists)
@@ -136,7 +136,7 @@ fn Windows.take_unclear(
   unclear =
     parallel.map(lists, leads => leads.filter(it => not @is_clear(panel, hash, tallies, it)))
   lists.parallel_each((i, edit leads) => {
-    invariant all_sound_leads(lists, panel, @rules, @until)
+    invariant all_sound_leads(lists, panel, @rules, @from, @until)
       and all_seeded(lists[..i], panel, @rules)
     invariant every left in i..lists.size { lists[left] == (old lists)[left] }
 
@@ -148,7 +148,7 @@ fn Windows.take_unclear(
 
 // Returns the fewest windows that include one of each lead's.
 fn Windows.choose_windows(self, panel: Panel, lists: [List<Lead>]) -> List<Site> {
-  proved require all_sound_leads(lists, panel, @rules, @until)
+  proved require all_sound_leads(lists, panel, @rules, @from, @until)
   claim is_rising(result)
   claim every leads in lists {
     every lead in leads {

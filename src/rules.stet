@@ -34,6 +34,11 @@ pub spec fn Segment.is_exact(self, panel: Panel, rules: Rules) -> Bool {
     and @mismatches <= rules.max_mismatches
 }
 
+// No site of a pair is in both.
+pub spec fn Segment.is_apart_from(self, other: Segment) -> Bool {
+  @pair != other.pair or @end <= other.start or other.end <= @start
+}
+
 // It has two different samples, and the earlier is first.
 pub spec fn is_pair(panel: Panel, pair: Pair) -> Bool {
   pair.first < pair.second < panel.sample_count()

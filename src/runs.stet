@@ -3,7 +3,7 @@
 // It's one flat list, sorted by pair. Every run is visited at each step, and the new ones come in
 // the same order, so deleting and inserting are passes from left to right, with no lookups. A step
 // is one window, with `extend` and `seed`, or a batch of them that has been sifted, with `advance`.
-part proofs/runs
+part proofs/runs, proofs/table
 
 import ./groups { Groups, what_groups_say }
 import ./panel { Lookback, Pair, Panel, SampleCount, Site, Width }
@@ -19,6 +19,12 @@ pub spec fn are_sound(found: [Found], panel: Panel, rules: Rules) -> Bool {
   every it in found { it.segment().is_sound(panel, rules) }
 }
 
+pub spec fn are_apart(found: [Found]) -> Bool {
+  every later in 0..found.size {
+    every at in 0..later { found[at].segment().is_apart_from(found[later].segment()) }
+  }
+}
+
 // The pair's match begins exactly at `start`, and has a whole window before the one numbered
 // `until`.
 pub spec fn is_match(panel: Panel, width: Width, pair: Pair, start: Int, until: Int) -> Bool {
@@ -30,7 +36,13 @@ pub spec fn is_match(panel: Panel, width: Width, pair: Pair, start: Int, until: 
 }
 
 // A segment in little space, and the window in which its run lapsed, or else the number of windows.
-pub type Found { pair: Pair, start: u32, end: u32, mismatches: u32, pub readonly lapse: u32 }
+pub type Found {
+  pub readonly pair: Pair,
+  start: u32,
+  end: u32,
+  mismatches: u32,
+  pub readonly lapse: u32,
+}
 
 pub Found is Equal
 
@@ -58,8 +70,16 @@ pub type Lead {
 
 pub Lead is Equal
 
-pub spec fn are_sound_leads(leads: [Lead], panel: Panel, rules: Rules, until: Site) -> Bool {
-  every lead in leads { lead.is_sound(panel, rules, until) }
+pub spec fn are_sound_leads(
+  leads: [Lead],
+  panel: Panel,
+  rules: Rules,
+  from: Site,
+  until: Site,
+) -> Bool {
+  every lead in leads {
+    from <= lead.first_mismatch and lead.is_sound(panel, rules, until)
+  }
 }
 
 pub spec fn are_seeded(leads: [Lead], panel: Panel, rules: Rules) -> Bool {
@@ -78,6 +98,8 @@ pub spec fn Lead.is_sound(self, panel: Panel, rules: Rules, until: Site) -> Bool
       @run().is_alive(panel, rules, until)
     } else {
       @found().segment().is_exact(panel, rules)
+        and is_over(@found(), panel, rules.width, until)
+        and misses(panel, rules.width, @pair, @start, until) > rules.max_mismatches
     }
 }
 
@@ -87,8 +109,14 @@ inline fn Lead.found(self) -> Found {
   Found { pair: @pair, start: @start, end: @end, mismatches: @mismatches, lapse: @lapse }
 }
 
-pub spec fn all_sound_leads(lists: [List<Lead>], panel: Panel, rules: Rules, until: Site) -> Bool {
-  every leads in lists { are_sound_leads(leads, panel, rules, until) }
+pub spec fn all_sound_leads(
+  lists: [List<Lead>],
+  panel: Panel,
+  rules: Rules,
+  from: Site,
+  until: Site,
+) -> Bool {
+  every leads in lists { are_sound_leads(leads, panel, rules, from, until) }
 }
 
 // They're in order of pair, and then of start.
@@ -115,7 +143,9 @@ pub inline fn Lead.new(
   proved require is_match(panel, rules.width, pair, start, until),
     panel.agrees_from(pair, start, matched)
   proved require (start.ceil_div(rules.width) + 1) * rules.width <= matched
-  claim if result is some(lead) { lead.is_sound(panel, rules, until) }
+  claim if result is some(lead) {
+    lead.is_sound(panel, rules, until) and min(matched / rules.width, until) <= lead.first_mismatch
+  }
 
   (width, limit) = (rules.width, until * rules.width)
   var end = panel.agreement_end_before(pair, min(matched, limit), limit)
@@ -157,6 +187,13 @@ pub inline fn Lead.new(
     if window < until { exact_segment(panel, rules, lead.found().segment()) }
   }
 
+  prove window == until or misses(panel, width, pair, start, until) > rules.max_mismatches by {
+    one_missed(panel, width, pair, start, window)
+    if window < until {
+      more_missed(panel, width, pair, start, start, window + 1, until)
+    }
+  }
+
   lead
 }
 
@@ -194,48 +231,85 @@ spec fn Run.is_alive(self, panel: Panel, rules: Rules, next: Int) -> Bool {
 // had just one, a chance match could use up the allowance that a real segment just after it needs.
 pub type RunTable {
   // It has the pairs whose first sample is from `low` up to `high`.
-  low: SampleCount,
-  high: SampleCount,
+  pub readonly low: SampleCount,
+  pub readonly high: SampleCount,
   runs: List<Run>,
   spare: List<Run>,  // scratch space for inserting
   room: Size = 0,    // the most runs that the lists have held since they were last trimmed
+
+  // The segments of its runs. Those that have been taken are remembered only by the proof.
+  found: List<Found> = [],
+  pub readonly taken: ProofOnly<List<Found>> = proof_only([]),
 }
 
 pub fn RunTable.new(low: SampleCount, high: SampleCount) -> RunTable {
-  claim result.size() == 0
+  claim result.low == low and result.high == high and result.is_unused()
 
   RunTable { low, high, runs: [], spare: [] }
 }
 
-// Its runs are sound, and have been extended up to the window `next`.
+pub spec fn RunTable.is_unused(self) -> Bool {
+  @runs.size == 0 and @found.size == 0 and @taken.size == 0
+}
+
+// Its runs are sound and in order, and have been extended up to the window `next`. Its segments
+// ended before there, and before any run of their pair began.
 pub spec fn RunTable.is_sound(self, panel: Panel, rules: Rules, next: Int) -> Bool {
-  every run in @runs { run.is_sound(panel, rules, next) }
+  opaque
+
+  @has_sound_segments(panel, rules)
+    and are_over(@taken + @found, panel, rules.width, next)
+    and are_live(@runs, panel, rules, next, @low, @high)
+    and are_clear(@runs, @taken + @found)
+}
+
+// All that it has ever found are sound, are of its own pairs, and share no site.
+pub spec fn RunTable.has_sound_segments(self, panel: Panel, rules: Rules) -> Bool {
+  is_history(@taken + @found, panel, rules, @low, @high)
+}
+
+// It has the same pairs as `before`, and no more has been taken from it.
+pub spec fn RunTable.follows(self, before: RunTable) -> Bool {
+  @low == before.low and @high == before.high and identical(@taken, before.taken)
+}
+
+// Returns the segments that have ended since the last call.
+pub fn RunTable.take_found(edit self, panel: Panel, rules: Rules, next: Site) -> List<Found> {
+  proved require @has_sound_segments(panel, rules)
+  claim @low == old @low and @high == old @high and identical(@taken, old @taken + result)
+  claim @has_sound_segments(panel, rules) and is_history(@taken, panel, rules, @low, @high)
+  claim if (old self).is_sound(panel, rules, next) { @is_sound(panel, rules, next) }
+
+  @taken = proof_only(@taken + @found)
+  @found.take()
 }
 
 pub fn RunTable.size(self) -> Size { @runs.size }
 
 // Takes the runs through a window, where the samples have these words. Deletes those that lapse,
-// and adds any that were long enough to `found`.
-pub fn RunTable.extend(
-  edit self,
-  panel: Panel,
-  rules: Rules,
-  window: Site,
-  words: [u64],
-  edit found: List<Found>,
-) {
-  proved require @is_sound(panel, rules, window), are_sound(found, panel, rules)
+// and keeps the segments of any that were long enough.
+pub fn RunTable.extend(edit self, panel: Panel, rules: Rules, window: Site, words: [u64]) {
+  proved require @is_sound(panel, rules, window)
   proved require panel.has_words(words, window * rules.width, (window + 1) * rules.width)
-  claim @is_sound(panel, rules, window + 1) and are_sound(found, panel, rules)
+  claim @is_sound(panel, rules, window + 1) and @follows(old self)
 
   end = (window + 1) * rules.width
+  spec before = @runs
+  proof still_over(@taken + @found, panel, rules.width, window, window + 1)
+  prove are_live(before, panel, rules, window, @low, @high)
   var at = 0, kept = 0
   while at < @runs.size {
-    invariant 0 <= kept <= at <= @runs.size and are_sound(found, panel, rules)
-    invariant every done in 0..kept { @runs[done].is_sound(panel, rules, window + 1) }
-    invariant every left in at..@runs.size { @runs[left].is_sound(panel, rules, window) }
+    invariant 0 <= kept <= at <= @runs.size and @runs.size == before.size
+    invariant every left in at..@runs.size { @runs[left] == before[left] }
+    invariant are_live(@runs[..kept], panel, rules, window + 1, @low, @high)
+    invariant at == before.size or every run in @runs[..kept] { run.is_before(before[at]) }
+    invariant are_clear(@runs[..kept], @taken + @found) and are_clear(before[at..], @taken + @found)
+    invariant @has_sound_segments(panel, rules)
+      and are_over(@taken + @found, panel, rules.width, window + 1)
 
     var run = @runs[at]
+    spec (live, history, own) = (@runs[..kept], @taken + @found, at)
+    prove run == before[at..][0] and is_clear(run.pair, run.start, history)
     at += 1
     run.extend(panel, rules, window, words)
     has_lapsed = run.mismatches > rules.max_mismatches
@@ -243,13 +317,30 @@ pub fn RunTable.extend(
     // Whether a run lapses is hard to predict, so it's stored either way, and then overwritten.
     @runs[kept] = run
     kept += Int(not has_lapsed)
+    prove @runs[..kept] == if has_lapsed { live } else { live + [run] }
+    prove are_live(@runs[..kept], panel, rules, window + 1, @low, @high)
+      and are_clear(@runs[..kept], history)
+    prove are_clear(before[at..], history)
 
     if has_lapsed & (end - run.start >= rules.min_length) {
       if run.segment(panel, rules, window + 1) is some(segment) {
-        found.push(Found(segment, window))
+        @found.push(Found(segment, window))
+        spec it = @found[@found.size - 1]
+        prove identical(@taken + @found, history + [it])
+        proof one_more_found(history, it, panel, rules, @low, @high)
+        proof older_ones_lapsed(live, panel, rules, run.pair, run.start, window + 1)
 
         // The pair's younger runs lie inside that segment.
-        while at < @runs.size and @runs[at].pair == run.pair { at += 1 }
+        while at < @runs.size and @runs[at].pair == run.pair {
+          invariant own < at <= @runs.size
+
+          at += 1
+        }
+
+        prove every left in at..before.size { before[left].pair.rank() > run.pair.rank() }
+        prove are_clear(before[at..], history)
+        proof still_clear(live, history, it)
+        proof still_clear(before[at..], history, it)
       }
     }
   }
@@ -277,37 +368,53 @@ pub fn RunTable.seed(
     rules.max_group,
   )
   proved require lookback.is_of(panel), lookback.from == window * rules.width
-  claim @is_sound(panel, rules, window + 1)
+  claim @is_sound(panel, rules, window + 1) and @follows(old self)
 
   end = (window + 1) * rules.width
+  spec history = @taken + @found
+  prove are_live(@runs, panel, rules, window + 1, @low, @high) and are_clear(@runs, history)
+  prove are_over(history, panel, rules.width, window + 1)
   @spare.clear()
   var at = 0
   for first in @low..@high {
-    invariant every run in @spare { run.is_sound(panel, rules, window + 1) }
+    invariant is_merged(@spare, @runs, at, history, panel, rules, window + 1, @low, @high)
+    invariant every run in @spare { run.pair.first < first }
 
+    partners = groups.partners_of(first)
     proof what_groups_say(groups, panel, window * rules.width, end, rules.max_group, first)
-    for second in groups.partners_of(first) {
-      invariant every run in @spare { run.is_sound(panel, rules, window + 1) }
+    for k, second in partners {
+      invariant is_merged(@spare, @runs, at, history, panel, rules, window + 1, @low, @high)
+      invariant every run in @spare {
+        run.pair.first < first
+          or (k > 0 and run.pair.first == first and run.pair.second <= partners[k - 1])
+      }
 
       pair = Pair { first: u32(first), second }
       while at < @runs.size and order(@runs[at].pair) <= order(pair) {
+        invariant is_merged(@spare, @runs, at, history, panel, rules, window + 1, @low, @high)
+        invariant every run in @spare { run.pair.rank() <= pair.rank() }
+
+        proof merge_old(@spare, @runs, at, history, panel, rules, window + 1, @low, @high)
         @spare.push(@runs[at])
         at += 1
       }
 
       if not (@spare.last() is some(youngest) and youngest.covers(pair, rules, end)) {
-        @spare.push(Run(panel, rules, pair, window, lookback))
+        run = Run(panel, rules, pair, window, lookback)
+        proof merge_new(@spare, @runs, at, run, history, panel, rules, window + 1, @low, @high)
+        @spare.push(run)
       }
     }
   }
 
+  proof merge_rest(@spare, @runs, at, history, panel, rules, window + 1, @low, @high)
   @spare.extend(@runs[at..])
   swap(edit @runs, edit @spare)
   @trim()
 }
 
 // Takes the runs through all the windows from `from` up to `until`, as `extend` and `seed` would,
-// but starts runs only for these leads. They're in order of pair, and then of start.
+// but starts runs only for these leads.
 pub fn RunTable.advance(
   edit self,
   panel: Panel,
@@ -315,23 +422,38 @@ pub fn RunTable.advance(
   from: Site,
   until: Site,
   leads: [Lead],
-  edit found: List<Found>,
 ) {
-  proved require are_sound_leads(leads, panel, rules, until),
-    are_seeded(leads, panel, rules),
-    from <= until
-  proved require @is_sound(panel, rules, from), are_sound(found, panel, rules)
-  claim @is_sound(panel, rules, until) and are_sound(found, panel, rules)
+  proved require @is_sound(panel, rules, from), from <= until
+  proved require are_sound_leads(leads, panel, rules, from, until), are_seeded(leads, panel, rules)
+  proved require are_in_order(leads), every lead in leads { @low <= lead.pair.first < @high }
+  claim @is_sound(panel, rules, until) and @follows(old self)
 
+  spec earlier = @taken + @found
+  prove are_live(@runs, panel, rules, from, @low, @high) and are_clear(@runs, earlier)
+  proof still_over(earlier, panel, rules.width, from, until)
   @spare.clear()
   var next_run = 0, next_lead = 0
 
   // The last pair, and the earliest start that's neither a repeat nor inside a segment of its own.
   var pair = Pair { first: 0, second: 0 }, open_from = 0
   while next_run < @runs.size or next_lead < leads.size {
-    invariant are_sound(found, panel, rules)
-      and every run in @spare { run.is_sound(panel, rules, until) }
+    invariant 0 <= next_run <= @runs.size and 0 <= next_lead <= leads.size
+    invariant next_run == @runs.size or pair.rank() <= @runs[next_run].pair.rank()
+    invariant next_lead == leads.size or pair.rank() <= leads[next_lead].pair.rank()
+    invariant is_advanced(
+      @spare,
+      earlier,
+      @taken + @found,
+      pair,
+      open_from,
+      panel,
+      rules,
+      until,
+      @low,
+      @high,
+    )
 
+    spec (history, last_pair, last_from) = (@taken + @found, pair, open_from)
     if next_lead == leads.size
         or (next_run < @runs.size and order(@runs[next_run].pair) <= order(leads[next_lead].pair)) {
       var run = @runs[next_run]
@@ -345,21 +467,64 @@ pub fn RunTable.advance(
       (pair, open_from) = (run.pair, run.start + 1)
       lapse = run.follow(panel, rules, from, until)
       if lapse == until {
+        proof advance_run(
+          @spare, earlier, history, last_pair, last_from, run, panel, rules, until, @low, @high,
+        )
         @spare.push(run)
       } else if run.segment(panel, rules, lapse + 1) is some(segment) {
-        found.push(Found(segment, lapse))
+        it = Found(segment, lapse)
+        proof more_missed(panel, rules.width, run.pair, run.start, run.start, lapse + 1, until)
+        prove (lapse + 1) * rules.width <= until * rules.width
+        proof advance_found(
+          @spare, earlier, history, last_pair, last_from, it, panel, rules, until, @low, @high,
+        )
+        @found.push(it)
+        prove identical(@taken + @found, history + [it])
         open_from = segment.end
+      } else {
+        proof advance_past(
+          @spare, earlier, history, last_pair, last_from, pair, open_from, panel, rules, until,
+          @low, @high,
+        )
       }
     } else {
       lead = leads[next_lead]
       next_lead += 1
       if lead.pair == pair and lead.start < open_from { continue }
       pair = lead.pair
+      proof lead_is_clear(lead, earlier, panel, rules, from, until)
       if lead.lapse == until {
+        proof advance_run(
+          @spare,
+          earlier,
+          history,
+          last_pair,
+          last_from,
+          lead.run(),
+          panel,
+          rules,
+          until,
+          @low,
+          @high,
+        )
         @spare.push(lead.run())
         open_from = lead.start + 1
       } else {
-        found.push(lead.found())
+        proof advance_found(
+          @spare,
+          earlier,
+          history,
+          last_pair,
+          last_from,
+          lead.found(),
+          panel,
+          rules,
+          until,
+          @low,
+          @high,
+        )
+        @found.push(lead.found())
+        prove identical(@taken + @found, history + [lead.found()])
         open_from = lead.end
       }
     }
@@ -381,22 +546,27 @@ fn RunTable.trim(edit self) {
 }
 
 // Ends every run, after the last of the chromosome's windows.
-pub fn RunTable.finish(
-  edit self,
-  panel: Panel,
-  rules: Rules,
-  window_count: Site,
-  edit found: List<Found>,
-) {
-  proved require @is_sound(panel, rules, window_count), are_sound(found, panel, rules)
-  proved require window_count == panel.site_count / rules.width
-  claim @size() == 0 and are_sound(found, panel, rules)
+pub fn RunTable.finish(edit self, panel: Panel, rules: Rules, window_count: Site) {
+  proved require @is_sound(panel, rules, window_count),
+    window_count == panel.site_count / rules.width
+  claim @has_sound_segments(panel, rules) and @follows(old self)
 
+  prove are_live(@runs, panel, rules, window_count, @low, @high)
   for at, run in @runs {
+    invariant @has_sound_segments(panel, rules)
+    invariant every left in at..@runs.size {
+      (at > 0 and @runs[at - 1].pair == @runs[left].pair)
+        or is_clear(@runs[left].pair, @runs[left].start, @taken + @found)
+    }
+
     // A pair's runs all end together, so its oldest is its longest.
     if at > 0 and @runs[at - 1].pair == run.pair { continue }
     if run.segment(panel, rules, window_count) is some(segment) {
-      found.push(Found(segment, window_count))
+      spec history = @taken + @found
+      it = Found(segment, window_count)
+      proof one_more_found(history, it, panel, rules, @low, @high)
+      @found.push(it)
+      prove identical(@taken + @found, history + [it])
     }
   }
 
@@ -410,6 +580,7 @@ inline fn Run.new(panel: Panel, rules: Rules, pair: Pair, window: Site, lookback
   proved require window < panel.site_count / rules.width,
     not is_crowded(panel, rules, pair.first, window)
   claim result.pair == pair and result.is_sound(panel, rules, window + 1)
+  claim panel.agrees_from(pair, result.start, (window + 1) * rules.width)
 
   start = lookback.agreement_start(panel, pair)
   prove panel.agrees_from(pair, start, (window + 1) * rules.width)
@@ -484,6 +655,10 @@ fn Run.segment(self, panel: Panel, rules: Rules, next: Site) -> Segment? {
     or (@is_alive(panel, rules, next) and next == panel.site_count / rules.width)
   claim if result is some(segment) {
     segment.is_exact(panel, rules) and segment.pair == @pair and segment.start == @start
+  }
+
+  claim if result is some(segment) and @has_lapsed(panel, rules, next - 1) {
+    segment.end < next * rules.width and not panel.agrees(@pair, segment.end)
   }
 
   width = rules.width

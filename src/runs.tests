@@ -5,10 +5,10 @@ import ./examples { panel_of, sparse_chromosomes }
 fn history(chromosomes: [Text], rules: Rules) -> List<(Size, Size)> {
   panel = panel_of(chromosomes)
   var groups = Groups.new(), table = RunTable.new(0, panel.sample_count())
-  var found = List<Found>(), lookback = Lookback.new(), sizes = List<(Size, Size)>()
+  var lookback = Lookback.new(), sizes = List<(Size, Size)>()
   for start in 0..panel.site_count by rules.width {
     groups.fill(panel, start, rules.width, rules.max_group)
-    table.extend(panel, rules, start / rules.width, groups.words, edit found)
+    table.extend(panel, rules, start / rules.width, groups.words)
     lookback.move_to(panel, start)
     table.seed(panel, rules, start / rules.width, groups, lookback)
     sizes.push((table.size(), table.room))
@@ -29,15 +29,14 @@ test "advancing by leads ends where going a window at a time does" (seed: Int) {
   }
 
   var groups = Groups.new(), lookback = Lookback.new()
-  var slow = RunTable.new(0, 2), expected = List<Found>()
-  var fast = RunTable.new(0, 2), found = List<Found>()
+  var slow = RunTable.new(0, 2), fast = RunTable.new(0, 2)
   for from in 0..120 / width by stride {
     until = min(from + stride, 120 / width)
     var leads = List<Lead>()
     for window in from..until {
       groups.fill(panel, window * width, width, 2)
       lookback.move_to(panel, window * width)
-      slow.extend(panel, rules, window, groups.words, edit expected)
+      slow.extend(panel, rules, window, groups.words)
       slow.seed(panel, rules, window, groups, lookback)
       if not groups.partners_of(0).is_empty() {
         start = panel.agreement_start(pair, window * width)
@@ -47,8 +46,8 @@ test "advancing by leads ends where going a window at a time does" (seed: Int) {
       }
     }
 
-    fast.advance(panel, rules, from, until, leads, edit found)
-    expect found == expected and fast.runs.first() == slow.runs.first()
+    fast.advance(panel, rules, from, until, leads)
+    expect fast.found == slow.found and fast.runs.first() == slow.runs.first()
   }
 }
 

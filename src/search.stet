@@ -10,7 +10,10 @@ import ./groups { Groups }
 import ./pace { Pace }
 import ./panel { Lookback, Panel, Site }
 import ./rules { Rules }
-import ./runs { Found, Lead, RunTable, are_in_order, are_sound, are_sound_leads }
+import ./runs {
+  Found, Lead, RunTable, are_in_order, are_seeded, are_sound, are_sound_leads, has_a_window,
+  unused_is_sound,
+}
 import ./sieve { Batch, Obstacle, Sieve }
 
 // The windows that are grouped side by side, when each one is.
@@ -37,7 +40,6 @@ type Window { groups: Groups = Groups.new(), lookback: Lookback = Lookback.new()
 
 type Shard {
   table: RunTable,
-  found: List<Found> = [],
   sizes: [Size; batch_windows] = [0; batch_windows],  // the table's, after each window of a batch
 }
 
@@ -58,13 +60,16 @@ type Search {
   is_fresh: Bool = false,
 }
 
-spec fn Shard.is_sound(self, panel: Panel, rules: Rules, next: Int) -> Bool {
-  @table.is_sound(panel, rules, next) and are_sound(@found, panel, rules)
+// It has the pairs whose first sample is in the part with this number.
+spec fn Shard.is_number(self, panel: Panel, index: Int) -> Bool {
+  @table.low == index * shard_samples
+    and @table.high == min((index + 1) * shard_samples, panel.sample_count())
 }
 
 spec fn Search.is_sound(self, panel: Panel) -> Bool {
-  (if @sieve is some(sieve) { sieve.rules == @rules })
-    and every shard in @shards { shard.is_sound(panel, @rules, @from) }
+  (if @sieve is some(sieve) { sieve.rules == @rules }) and every index, shard in @shards {
+    shard.is_number(panel, index) and shard.table.is_sound(panel, @rules, @from)
+  }
 }
 
 // Passes the segments to `report` soon after they have ended, so that they needn't be kept.
@@ -94,7 +99,7 @@ pub fn find_segments<E>(
   while search.from < window_count {
     invariant search.is_sound(panel) and search.rules == rules and search.from <= window_count
 
-    found = search.take_found(panel)
+    found = take_found(edit search.shards, panel, rules, search.from)
     if found.sum(list => list.size) < min_segments_per_thread {
       pass_on(in_order(found), panel, rules, report)
       search.step(panel, window_count)
@@ -106,11 +111,14 @@ pub fn find_segments<E>(
     }
   }
 
-  search.shards.parallel_each((_, edit shard) => {
-    shard.table.finish(panel, rules, window_count, edit shard.found)
-  })
+  search.shards.parallel_each((_, edit shard) => { shard.table.finish(panel, rules, window_count) })
 
-  pass_on(in_order(search.take_found(panel)), panel, rules, report)
+  pass_on(
+    in_order(take_found(edit search.shards, panel, rules, window_count)),
+    panel,
+    rules,
+    report,
+  )
   if count_runs { search.peak_runs } else { none }
 }
 
@@ -151,7 +159,12 @@ fn Search.sift(edit self, panel: Panel, sieve: Sieve, until: Site) -> Obstacle? 
   by_shard = share_out(lists, shard_count)
   @shards.parallel_each((index, edit shard) => {
     leads = leads_for(by_shard, index)
-    shard.table.advance(panel, rules, from, until, leads, edit shard.found)
+    prove are_sound_leads(leads, panel, rules, from, until) and are_seeded(leads, panel, rules)
+    prove every lead in leads { lead.pair.first < panel.sample_count() } by {
+      has_a_window(lead, panel, rules, until)
+    }
+
+    shard.table.advance(panel, rules, from, until, leads)
   })
 
   @from = until
@@ -260,14 +273,14 @@ fn Search.seed_all(edit self, panel: Panel, until: Site) {
 }
 
 fn Shard.seed_all(edit self, panel: Panel, rules: Rules, from: Site, batch: [Window]) {
-  proved require @is_sound(panel, rules, from),
+  proved require @table.is_sound(panel, rules, from),
     every i, window in batch { window.is_ready(panel, rules, from + i) }
-  claim @is_sound(panel, rules, from + batch.size)
+  claim @table.is_sound(panel, rules, from + batch.size) and @table.follows(old @table)
 
   for i, window in batch {
-    invariant @is_sound(panel, rules, from + i)
+    invariant @table.is_sound(panel, rules, from + i) and @table.follows(old @table)
 
-    @table.extend(panel, rules, from + i, window.groups.words, edit @found)
+    @table.extend(panel, rules, from + i, window.groups.words)
     if window.groups.has_pairs {
       @table.seed(panel, rules, from + i, window.groups, window.lookback)
     }
@@ -299,14 +312,22 @@ fn new_shards(samples: Size) -> List<Shard> {
   })
 }
 
-fn Search.take_found(edit self, panel: Panel) -> List<List<Found>> {
-  proved require @is_sound(panel)
-  claim @is_sound(panel) and @rules == old @rules and @from == old @from
-  claim every list in result { are_sound(list, panel, @rules) }
+fn take_found(edit shards: [Shard], panel: Panel, rules: Rules, next: Site) -> List<List<Found>> {
+  proved require every shard in shards { shard.table.has_sound_segments(panel, rules) }
+  claim every index, shard in shards {
+    shard.table.low == (old shards)[index].table.low
+      and shard.table.high == (old shards)[index].table.high
+      and if (old shards)[index].table.is_sound(panel, rules, next) {
+        shard.table.is_sound(panel, rules, next)
+      }
+  }
+
+  claim every list in result { are_sound(list, panel, rules) }
 
   var lists = List<List<Found>>()
-  for edit shard in @shards {
-    if not shard.found.is_empty() { lists.push(shard.found.take()) }
+  for edit shard in shards {
+    found = shard.table.take_found(panel, rules, next)
+    if not found.is_empty() { lists.push(found) }
   }
 
   lists

@@ -69,7 +69,10 @@ pub fn Sieve.pace(self, panel: Panel, blocks: Size?) -> Pace {
 // Returns lists of leads, which have each match that can begin a segment and whose first window is
 // in the batch. If it's fresh, they have those that go on into it too.
 pub fn Sieve.find_leads(self, panel: Panel, batch: Batch) -> List<List<Lead>> {
-  claim if succeeds { all_sound_leads(result, panel, @rules, batch.until) }
+  claim if succeeds {
+    all_sound_leads(result, panel, @rules, batch.from, batch.until)
+  }
+
   claim if succeeds { result.sum(leads => leads.size) <= 2 * batch.room }
 
   (width, stride) = (@rules.width, @blocks.stride())
@@ -88,7 +91,8 @@ pub fn Sieve.find_leads(self, panel: Panel, batch: Batch) -> List<List<Lead>> {
   hashes = @blocks.hash(panel, first, count)
   lists = parallel.filled_by(count, i => @block_leads(panel, batch, hashes, first, i, count))
   prove every i, leads in lists {
-    are_sound_leads(leads, panel, @rules, batch.until) and leads.size <= batch.share(i, count)
+    are_sound_leads(leads, panel, @rules, batch.from, batch.until)
+      and leads.size <= batch.share(i, count)
   }
 
   proof within_room(lists, batch.room)
@@ -111,7 +115,8 @@ fn Sieve.block_leads(
   count: Size,
 ) -> List<Lead> {
   claim if succeeds {
-    are_sound_leads(result, panel, @rules, batch.until) and result.size <= batch.share(index, count)
+    are_sound_leads(result, panel, @rules, batch.from, batch.until)
+      and result.size <= batch.share(index, count)
   }
 
   sharers = hashes.sharers(index, @rules.max_group) else fail Obstacle.crowds
@@ -141,7 +146,7 @@ simd fn Sieve.leads_in(
   room: Size,
 ) -> List<Lead> {
   claim if succeeds {
-    are_sound_leads(result, panel, @rules, batch.until) and result.size <= room
+    are_sound_leads(result, panel, @rules, batch.from, batch.until) and result.size <= room
   }
 
   simd512.enable()
@@ -235,17 +240,17 @@ inline fn Sieve.add_leads(
   right: Site,
   edit leads: List<Lead>,
 ) {
-  require pair.first < pair.second
-  proved require are_sound_leads(leads, panel, @rules, batch.until),
+  require pair.first < pair.second, batch.from <= batch.until
+  proved require are_sound_leads(leads, panel, @rules, batch.from, batch.until),
     panel.agrees_from(pair, left, right)
-  claim are_sound_leads(leads, panel, @rules, batch.until)
+  claim are_sound_leads(leads, panel, @rules, batch.from, batch.until)
 
   // A match that's over by this site is an earlier batch's or an earlier block's to find.
   width = @rules.width
   too_early = max(batch.from * width, (block - @rules.max_mismatches - 1) * @blocks.stride())
   var start = panel.agreement_start(pair, left), matched = right
   for passed in 0..=@rules.max_mismatches {
-    invariant are_sound_leads(leads, panel, @rules, batch.until)
+    invariant are_sound_leads(leads, panel, @rules, batch.from, batch.until)
       and panel.agrees_from(pair, start, matched)
     invariant start == 0 or not panel.agrees(pair, start - 1)
 

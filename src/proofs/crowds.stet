@@ -118,8 +118,8 @@ spec fn Windows.has_crowds_of(self, panel: Panel, crowded: [BitSet], lists: [Lis
   }
 }
 
-proof fn no_crowds(lists: [List<Lead>], panel: Panel, rules: Rules, until: Site) {
-  require all_sound_leads(lists, panel, rules, until), rules.max_group >= panel.sample_count()
+proof fn no_crowds(lists: [List<Lead>], panel: Panel, rules: Rules, from: Site, until: Site) {
+  require all_sound_leads(lists, panel, rules, from, until), rules.max_group >= panel.sample_count()
   claim all_seeded(lists, panel, rules)
 
   prove every leads in lists {
@@ -138,7 +138,7 @@ proof fn no_busy_slots(
   chosen: [Site],
   tallies: [Tally],
 ) {
-  require all_sound_leads(lists, panel, windows.rules, windows.until)
+  require all_sound_leads(lists, panel, windows.rules, windows.from, windows.until)
   require are_tallies(tallies, panel, windows.rules, hash, chosen),
     every it in tallies { it.busy_slots is none }
   require every leads in lists {

@@ -94,6 +94,25 @@ proof fn agreed_up_to(
   none_missed_since(panel, width, pair, start, window, reached / width)
 }
 
+// An earlier start and a later end can only add mismatches.
+proof fn more_missed(
+  panel: Panel,
+  width: Width,
+  pair: Pair,
+  older: Int,
+  start: Int,
+  until: Int,
+  later: Int,
+) {
+  require older <= start, until <= later
+  claim misses(panel, width, pair, start, until) <= misses(panel, width, pair, older, later)
+  decreases max(later, 0)
+
+  if later > 0 {
+    more_missed(panel, width, pair, older, start, min(until, later - 1), later - 1)
+  }
+}
+
 proof fn misses_are_counted(panel: Panel, width: Width, segment: Segment, until: Int) {
   require 0 <= until, until * width <= segment.end
   claim misses(panel, width, segment.pair, segment.start, until)

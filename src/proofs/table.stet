@@ -1,0 +1,304 @@
+// Why a table never finds a site of a pair twice.
+//
+// Its history is every segment that it has found. Each of those ends at a difference in a window
+// that's past, and a pair has no run that began before there.
+part of runs
+
+spec fn Run.is_before(self, other: Run) -> Bool {
+  @pair.rank() < other.pair.rank() or (@pair == other.pair and @start <= other.start)
+}
+
+spec fn are_live(runs: [Run], panel: Panel, rules: Rules, next: Int, low: Int, high: Int) -> Bool {
+  (every run in runs {
+    run.is_sound(panel, rules, next) and low <= run.pair.first < high
+  })
+    and every later in 0..runs.size {
+      every at in 0..later { runs[at].is_before(runs[later]) }
+    }
+}
+
+pub spec fn is_history(history: [Found], panel: Panel, rules: Rules, low: Int, high: Int) -> Bool {
+  opaque
+
+  are_sound(history, panel, rules)
+    and are_apart(history)
+    and every it in history { low <= it.pair.first < high }
+}
+
+spec fn is_over(it: Found, panel: Panel, width: Int, next: Int) -> Bool {
+  it.end < next * width and not panel.agrees(it.pair, it.end)
+}
+
+spec fn are_over(history: [Found], panel: Panel, width: Int, next: Int) -> Bool {
+  every it in history { is_over(it, panel, width, next) }
+}
+
+// A segment of this pair that began at `start` would be after all those that it has had.
+spec fn is_clear(pair: Pair, start: Int, history: [Found]) -> Bool {
+  every it in history { it.pair != pair or it.end <= start }
+}
+
+spec fn are_clear(runs: [Run], history: [Found]) -> Bool {
+  every run in runs { is_clear(run.pair, run.start, history) }
+}
+
+pub proof fn unused_is_sound(table: RunTable, panel: Panel, rules: Rules, next: Int) {
+  require table.is_unused()
+  claim table.is_sound(panel, rules, next)
+}
+
+proof fn still_over(history: [Found], panel: Panel, width: Width, from: Int, until: Int) {
+  require are_over(history, panel, width, from), from <= until
+  claim are_over(history, panel, width, until)
+
+  prove from * width <= until * width
+}
+
+proof fn still_clear(runs: [Run], history: [Found], it: Found) {
+  require are_clear(runs, history), every run in runs { run.pair != it.pair }
+  claim are_clear(runs, history + [it])
+}
+
+proof fn one_more_found(
+  history: [Found],
+  it: Found,
+  panel: Panel,
+  rules: Rules,
+  low: Int,
+  high: Int,
+) {
+  require is_history(history, panel, rules, low, high), is_clear(it.pair, it.start, history)
+  require it.segment().is_sound(panel, rules), low <= it.pair.first < high
+  claim is_history(history + [it], panel, rules, low, high)
+}
+
+// A run has all the mismatches of a younger one, so it can't outlive it.
+proof fn older_ones_lapsed(
+  runs: [Run],
+  panel: Panel,
+  rules: Rules,
+  pair: Pair,
+  start: Int,
+  next: Int,
+) {
+  require every run in runs {
+    run.is_sound(panel, rules, next) and (run.pair != pair or run.start <= start)
+  }
+
+  require misses(panel, rules.width, pair, start, next) > rules.max_mismatches
+  claim every run in runs { run.pair != pair } by {
+    if run.pair == pair {
+      more_missed(panel, rules.width, pair, run.start, start, next, next)
+    }
+  }
+}
+
+proof fn lead_is_clear(
+  lead: Lead,
+  history: [Found],
+  panel: Panel,
+  rules: Rules,
+  from: Site,
+  until: Site,
+) {
+  require lead.is_sound(panel, rules, until),
+    from <= lead.first_mismatch,
+    are_over(history, panel, rules.width, from)
+  claim is_clear(lead.pair, lead.start, history)
+
+  prove from * rules.width <= lead.first_mismatch * rules.width
+  prove panel.agrees_from(lead.pair, lead.start, from * rules.width)
+}
+
+// While it seeds, `merged` has the runs before runs[at], and the new ones among them.
+spec fn is_merged(
+  merged: [Run],
+  runs: [Run],
+  at: Int,
+  history: [Found],
+  panel: Panel,
+  rules: Rules,
+  next: Int,
+  low: Int,
+  high: Int,
+) -> Bool {
+  0 <= at <= runs.size
+    and are_live(merged, panel, rules, next, low, high)
+    and are_clear(merged, history)
+    and (at == runs.size or every run in merged { run.is_before(runs[at]) })
+}
+
+proof fn merge_old(
+  merged: [Run],
+  runs: [Run],
+  at: Int,
+  history: [Found],
+  panel: Panel,
+  rules: Rules,
+  next: Int,
+  low: Int,
+  high: Int,
+) {
+  require is_merged(merged, runs, at, history, panel, rules, next, low, high), at < runs.size
+  require are_live(runs, panel, rules, next, low, high), are_clear(runs, history)
+  claim is_merged(merged + [runs[at]], runs, at + 1, history, panel, rules, next, low, high)
+}
+
+proof fn merge_new(
+  merged: [Run],
+  runs: [Run],
+  at: Int,
+  new: Run,
+  history: [Found],
+  panel: Panel,
+  rules: Rules,
+  next: Int,
+  low: Int,
+  high: Int,
+) {
+  require is_merged(merged, runs, at, history, panel, rules, next, low, high),
+    are_over(history, panel, rules.width, next)
+  require new.is_sound(panel, rules, next),
+    low <= new.pair.first < high,
+    panel.agrees_from(new.pair, new.start, next * rules.width)
+  require every run in merged { run.pair.rank() <= new.pair.rank() }
+  require at == runs.size or new.pair.rank() < runs[at].pair.rank()
+  claim is_merged(merged + [new], runs, at, history, panel, rules, next, low, high)
+
+  prove is_clear(new.pair, new.start, history)
+  prove every run in merged { run.is_before(new) } by {
+    prove is_match(panel, rules.width, run.pair, run.start, next)
+    prove run.start < next * rules.width
+  }
+}
+
+proof fn merge_rest(
+  merged: [Run],
+  runs: [Run],
+  at: Int,
+  history: [Found],
+  panel: Panel,
+  rules: Rules,
+  next: Int,
+  low: Int,
+  high: Int,
+) {
+  require is_merged(merged, runs, at, history, panel, rules, next, low, high)
+  require are_live(runs, panel, rules, next, low, high), are_clear(runs, history)
+  claim are_live(merged + runs[at..], panel, rules, next, low, high)
+    and are_clear(merged + runs[at..], history)
+}
+
+// While it advances, the runs that are kept and the segments since `earlier` are all of pairs
+// before this one, or else are its own and before the site `open_from`.
+spec fn is_advanced(
+  kept: [Run],
+  earlier: [Found],
+  history: [Found],
+  pair: Pair,
+  open_from: Int,
+  panel: Panel,
+  rules: Rules,
+  until: Int,
+  low: Int,
+  high: Int,
+) -> Bool {
+  are_live(kept, panel, rules, until, low, high)
+    and are_clear(kept, history)
+    and is_history(history, panel, rules, low, high)
+    and are_over(history, panel, rules.width, until)
+    and (every run in kept {
+      run.pair.rank() < pair.rank() or (run.pair == pair and run.start < open_from)
+    })
+    and every at, it in history {
+      (at < earlier.size and it == earlier[at])
+        or it.pair.rank() < pair.rank()
+        or (it.pair == pair and it.end <= open_from)
+    }
+}
+
+spec fn is_open(pair: Pair, open_from: Int, next_pair: Pair, start: Int) -> Bool {
+  pair.rank() < next_pair.rank() or (pair == next_pair and open_from <= start)
+}
+
+proof fn advance_past(
+  kept: [Run],
+  earlier: [Found],
+  history: [Found],
+  pair: Pair,
+  open_from: Int,
+  next_pair: Pair,
+  next_from: Int,
+  panel: Panel,
+  rules: Rules,
+  until: Int,
+  low: Int,
+  high: Int,
+) {
+  require is_advanced(kept, earlier, history, pair, open_from, panel, rules, until, low, high),
+    is_open(pair, open_from, next_pair, next_from)
+  claim is_advanced(kept, earlier, history, next_pair, next_from, panel, rules, until, low, high)
+}
+
+proof fn advance_run(
+  kept: [Run],
+  earlier: [Found],
+  history: [Found],
+  pair: Pair,
+  open_from: Int,
+  run: Run,
+  panel: Panel,
+  rules: Rules,
+  until: Int,
+  low: Int,
+  high: Int,
+) {
+  require is_advanced(kept, earlier, history, pair, open_from, panel, rules, until, low, high),
+    is_open(pair, open_from, run.pair, run.start)
+  require run.is_sound(panel, rules, until),
+    low <= run.pair.first < high,
+    is_clear(run.pair, run.start, earlier)
+  claim is_advanced(
+    kept + [run],
+    earlier,
+    history,
+    run.pair,
+    run.start + 1,
+    panel,
+    rules,
+    until,
+    low,
+    high,
+  )
+
+  prove is_clear(run.pair, run.start, history)
+}
+
+proof fn advance_found(
+  kept: [Run],
+  earlier: [Found],
+  history: [Found],
+  pair: Pair,
+  open_from: Int,
+  it: Found,
+  panel: Panel,
+  rules: Rules,
+  until: Int,
+  low: Int,
+  high: Int,
+) {
+  require is_advanced(kept, earlier, history, pair, open_from, panel, rules, until, low, high),
+    is_open(pair, open_from, it.pair, it.start)
+  require it.segment().is_sound(panel, rules),
+    low <= it.pair.first < high,
+    is_clear(it.pair, it.start, earlier)
+  require is_over(it, panel, rules.width, until),
+    misses(panel, rules.width, it.pair, it.start, until) > rules.max_mismatches
+  claim is_advanced(kept, earlier, history + [it], it.pair, it.end, panel, rules, until, low, high)
+
+  prove is_clear(it.pair, it.start, history) and it.start < it.end
+
+  one_more_found(history, it, panel, rules, low, high)
+  older_ones_lapsed(kept, panel, rules, it.pair, it.start, until)
+  still_clear(kept, history, it)
+}
