@@ -1,7 +1,7 @@
 // Prints the segments, a row for each.
+import ./ledger { Report }
 import ./names { Names }
 import ./rules { Segment }
-import ./runs { Found }
 
 // These rows stay in a core's cache until they're written.
 const rows_per_write = 4096
@@ -13,7 +13,8 @@ pub type Listing { pub readonly row_count: Int, text: List<u8> }
 pub fn Listing.new() -> Listing { Listing { row_count: 0, text: [] } }
 
 // It doesn't wait as a task would, so it can run beside the search.
-pub fn Listing.print(edit self, names: Names, found: [Found]) {
+pub fn Listing.print(edit self, names: Names, take report: Report) {
+  found = report.into_rows()
   for batch in found.chunks(rows_per_write) {
     @text.clear()
     for it in batch { write_row(edit @text, names, it.segment()) }

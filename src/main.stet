@@ -66,6 +66,14 @@ fn main() -> u8 {
 }
 
 fn find(path: Path?, options: Find) -> u8 {
+  claim search.find_segments.calls.size <= 1
+  claim before search.find_segments(_, given, _, _, _) {
+    given.width == options.window
+      and given.min_length == options.min_length
+      and given.max_mismatches == options.mismatches
+      and given.max_group == options.max_group
+  }
+
   samples = input.read_samples(path) catch e {
     return match e {
       BadLine(bad) => io.report(1, "segments: {bad}")
@@ -85,8 +93,8 @@ fn find(path: Path?, options: Find) -> u8 {
     add(segment_header)
 
     // If the listing stops the search, with_stdout goes on to say why the output was lost.
-    peak_runs = search.find_segments(samples.panel, rules, options.stats, segments => {
-      listing.print(samples.names, segments)
+    peak_runs = search.find_segments(samples.panel, rules, options.stats, (take report) => {
+      listing.print(samples.names, report)
     }) catch _ {
       none
     }

@@ -273,10 +273,13 @@ pub spec fn RunTable.follows(self, before: RunTable) -> Bool {
   @low == before.low and @high == before.high and identical(@taken, before.taken)
 }
 
+pub spec fn RunTable.untaken(self) -> [Found] { @found }
+
 // Returns the segments that have ended since the last call.
 pub fn RunTable.take_found(edit self, panel: Panel, rules: Rules, next: Site) -> List<Found> {
   proved require @has_sound_segments(panel, rules)
   claim @low == old @low and @high == old @high and identical(@taken, old @taken + result)
+  claim identical(result, old @untaken())
   claim @has_sound_segments(panel, rules) and is_history(@taken, panel, rules, @low, @high)
   claim if (old self).is_sound(panel, rules, next) { @is_sound(panel, rules, next) }
 

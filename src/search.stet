@@ -3,16 +3,19 @@
 // Where it can, it sifts a batch for the few matches that are worth a run. Elsewhere it groups
 // every window, and every match gets one. Either way the pairs are shared out by their first
 // sample. A thread only edits its own item, so the result is the same on every run.
+part proofs/search
+
 import parallel
 import ./buckets { Buckets, begin_of, is_bucketed, joined }
 import ./crowds
 import ./groups { Groups }
+import ./ledger { Ledger, Report, all_of }
 import ./pace { Pace }
 import ./panel { Lookback, Panel, Site }
 import ./rules { Rules }
 import ./runs {
-  Found, Lead, RunTable, are_in_order, are_seeded, are_sound, are_sound_leads, has_a_window,
-  unused_is_sound,
+  Found, Lead, RunTable, are_apart, are_in_order, are_seeded, are_sound, are_sound_leads,
+  has_a_window, is_history, unused_is_sound,
 }
 import ./sieve { Batch, Obstacle, Sieve }
 
@@ -66,13 +69,27 @@ spec fn Shard.is_number(self, panel: Panel, index: Int) -> Bool {
     and @table.high == min((index + 1) * shard_samples, panel.sample_count())
 }
 
+// They have the same pairs as before, and no more has been taken from them.
+spec fn follow(shards: [Shard], before: [Shard]) -> Bool {
+  shards.size == before.size
+    and every index, shard in shards { shard.table.follows(before[index].table) }
+}
+
+// No two entries share a site, and each was taken from the shard that has its pair.
+spec fn is_ledger_of(entries: [Found], shards: [Shard]) -> Bool {
+  are_apart(entries) and every it in entries {
+    it.pair.first / shard_samples < shards.size
+      and shards[it.pair.first / shard_samples].table.taken.has(it)
+  }
+}
+
 spec fn Search.is_sound(self, panel: Panel) -> Bool {
   (if @sieve is some(sieve) { sieve.rules == @rules }) and every index, shard in @shards {
     shard.is_number(panel, index) and shard.table.is_sound(panel, @rules, @from)
   }
 }
 
-// Passes the segments to `report` soon after they have ended, so that they needn't be kept.
+// Passes the segments on soon after they have ended, so that they needn't be kept.
 //
 // With `count_runs`, every match gets a run, and it returns the most that were alive at once.
 // Otherwise it leaves out those that it can see will be too short, which is far quicker.
@@ -80,9 +97,13 @@ pub fn find_segments<E>(
   panel: Panel,
   rules: Rules,
   count_runs: Bool,
-  report: nonblocking fn([Found]) fails E,
+  pass_on: nonblocking fn(take Report) fails E,
   limits: Limits = Limits {},
 ) -> Size? {
+  claim Ledger.new.calls.size <= 1
+  claim before Ledger.enter(_, _, of, under) { identical(of, panel) and under == rules }
+
+  var ledger = Ledger.new()
   sieve = if count_runs { none } else { Sieve.for_rules(rules) }
   var search = Search {
     rules,
@@ -98,33 +119,30 @@ pub fn find_segments<E>(
   if panel.sample_count() < 2 { search.from = window_count }
   while search.from < window_count {
     invariant search.is_sound(panel) and search.rules == rules and search.from <= window_count
+    invariant is_ledger_of(ledger.entries, search.shards)
 
-    found = take_found(edit search.shards, panel, rules, search.from)
-    if found.sum(list => list.size) < min_segments_per_thread {
-      pass_on(in_order(found), panel, rules, report)
+    report = take_report(edit search.shards, edit ledger, panel, rules, search.from)
+    if report.size() < min_segments_per_thread {
+      pass_on(report)
       search.step(panel, window_count)
     } else {
+      var waiting: Report? = report
       _ = parallel.both_complete(
-        () => pass_on(in_order(found), panel, rules, report),
+        () => pass_on(waiting.take() else panic("this runs once")),
         () => search.step(panel, window_count),
       )
     }
   }
 
-  search.shards.parallel_each((_, edit shard) => { shard.table.finish(panel, rules, window_count) })
-
-  pass_on(
-    in_order(take_found(edit search.shards, panel, rules, window_count)),
-    panel,
-    rules,
-    report,
-  )
+  finish(edit search.shards, panel, rules, window_count)
+  pass_on(take_report(edit search.shards, edit ledger, panel, rules, window_count))
   if count_runs { search.peak_runs } else { none }
 }
 
 // Takes the tables through the next batch of windows.
 fn Search.step(edit self, panel: Panel, window_count: Site) {
   proved require @is_sound(panel), @from <= window_count
+  claim follow(@shards, old @shards)
   claim @is_sound(panel) and @rules == old @rules and @from <= window_count
 
   while @sieve is some(sieve) and @from >= @sift_from {
@@ -140,6 +158,7 @@ fn Search.step(edit self, panel: Panel, window_count: Site) {
 // it returns that, and stays where it is.
 fn Search.sift(edit self, panel: Panel, sieve: Sieve, until: Site) -> Obstacle? {
   proved require @is_sound(panel), sieve.rules == @rules, @from <= until
+  claim follow(@shards, old @shards)
   claim @is_sound(panel) and @rules == old @rules
   claim @from == if result is none { until } else { old @from }
 
@@ -251,6 +270,7 @@ inline fn second_then_start(lead: Lead) -> u64 {
 // Goes on to the window `until`, a window at a time, with a run for every match.
 fn Search.seed_all(edit self, panel: Panel, until: Site) {
   proved require @is_sound(panel)
+  claim follow(@shards, old @shards)
   claim @is_sound(panel) and @rules == old @rules and @from == until
 
   (rules, from) = (@rules, @from)
@@ -312,46 +332,62 @@ fn new_shards(samples: Size) -> List<Shard> {
   })
 }
 
-fn take_found(edit shards: [Shard], panel: Panel, rules: Rules, next: Site) -> List<List<Found>> {
-  proved require every shard in shards { shard.table.has_sound_segments(panel, rules) }
+fn finish(edit shards: [Shard], panel: Panel, rules: Rules, window_count: Site) {
+  proved require window_count == panel.site_count / rules.width
+  proved require every shard in shards { shard.table.is_sound(panel, rules, window_count) }
+  claim follow(shards, old shards)
+    and every shard in shards { shard.table.has_sound_segments(panel, rules) }
+
+  shards.parallel_each((_, edit shard) => shard.table.finish(panel, rules, window_count))
+}
+
+// Takes the segments that the tables have found since the last report.
+fn take_report(
+  edit shards: [Shard],
+  edit ledger: Ledger,
+  panel: Panel,
+  rules: Rules,
+  next: Site,
+) -> Report {
+  proved require is_ledger_of(ledger.entries, shards)
+  proved require every index, shard in shards {
+    shard.is_number(panel, index) and shard.table.has_sound_segments(panel, rules)
+  }
+
+  claim is_ledger_of(ledger.entries, shards)
   claim every index, shard in shards {
-    shard.table.low == (old shards)[index].table.low
-      and shard.table.high == (old shards)[index].table.high
+    shard.is_number(panel, index)
       and if (old shards)[index].table.is_sound(panel, rules, next) {
         shard.table.is_sound(panel, rules, next)
       }
   }
 
-  claim every list in result { are_sound(list, panel, rules) }
+  claim identical(
+    ledger.entries,
+    old ledger.entries + (old shards).flat_map(shard => shard.table.untaken()),
+  )
 
   var lists = List<List<Found>>()
-  for edit shard in shards {
+  for index, edit shard in shards {
+    invariant is_ledger_of(ledger.entries + all_of(lists), shards)
+      and are_sound(all_of(lists), panel, rules)
+    invariant identical(all_of(lists), (old shards)[..index].flat_map(it => it.table.untaken()))
+    invariant every left in index..shards.size { identical(shards[left], (old shards)[left]) }
+    invariant every done in 0..index {
+      shards[done].is_number(panel, done)
+        and if (old shards)[done].table.is_sound(panel, rules, next) {
+          shards[done].table.is_sound(panel, rules, next)
+        }
+    }
+
+    spec (before, so_far) = (shards, all_of(lists))
     found = shard.table.take_found(panel, rules, next)
+    proof one_more_shard(ledger.entries + so_far, found, before, shards, index, panel, rules)
+    prove identical(ledger.entries + so_far + found, ledger.entries + (so_far + found))
+    spec added = found
     if not found.is_empty() { lists.push(found) }
+    prove identical(all_of(lists), so_far + added)
   }
 
-  lists
-}
-
-// Returns the segments in the order that their runs lapsed, and then by pair.
-fn in_order(take lists: List<List<Found>>) -> List<Found> {
-  claim is_permutation(result, (old lists).flat_map(list => list))
-  claim every at in 1..result.size { result[at - 1].lapse <= result[at].lapse }
-
-  if lists.is_empty() { return [] }
-  var first = Int.max_value(), last = 0
-  for list in lists {
-    for it in list { (first, last) = (min(first, it.lapse), max(last, it.lapse)) }
-  }
-
-  var sorted =
-    buckets.sort_into(lists.map(list => list[..]), last - first + 1, it => it.lapse - first)
-  take sorted.items
-}
-
-// Always call `report` through this, since it's what has the segments proved sound.
-fn pass_on<E>(found: [Found], panel: Panel, rules: Rules, report: nonblocking fn([Found]) fails E) {
-  proved require are_sound(found, panel, rules)
-
-  report(found)
+  ledger.enter(lists, panel, rules)
 }

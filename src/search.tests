@@ -11,7 +11,7 @@ fn segments_of(chromosomes: [Text], rules: Rules) -> List<Segment> {
     panel_of(chromosomes),
     rules,
     false,
-    more => found.extend(more.map(it => it.segment())),
+    (take more) => found.extend(more.into_rows().map(it => it.segment())),
   )
   found
 }
@@ -110,7 +110,7 @@ fn check_answer(chromosomes: [Text], rules: Rules) {
     panel_of(chromosomes),
     rules,
     true,
-    more => segments.extend(more.map(it => it.segment())),
+    (take more) => segments.extend(more.into_rows().map(it => it.segment())),
   ) else -1
   expect model.Answer { segments, peak_runs } == model.plain_answer(chromosomes, rules)
 }
@@ -195,7 +195,7 @@ fn sifted_segments(
     panel,
     rules,
     false,
-    more => found.extend(more.map(it => it.segment())),
+    (take more) => found.extend(more.into_rows().map(it => it.segment())),
     Limits { batch_blocks, spare_leads },
   ) is none
   found
@@ -216,7 +216,12 @@ test "sifting finds what a run for every match does, across batches and shards" 
   count = if rng.chance(0.03) { shard_samples + 9 } else { rng.between(2, 12) }
   sites = rng.between(rules.min_length, 4 * rules.min_length)
   panel = panel_of(related_chromosomes(edit rng, count, sites, rules))
-  _ = find_segments(panel, rules, true, more => expected.extend(more.map(it => it.segment())))
+  _ = find_segments(
+    panel,
+    rules,
+    true,
+    (take more) => expected.extend(more.into_rows().map(it => it.segment())),
+  )
   for batch_blocks in [1, 3, 16] {
     expect sifted_segments(panel, rules, batch_blocks) == expected
   }
@@ -292,7 +297,12 @@ test "at any allowance and length, sifting finds what a run for every match does
   rules = any_wide_rules(edit rng)
   sites = rng.between(rules.min_length, min(3 * rules.min_length, rules.min_length + 20_000))
   panel = panel_of(related_chromosomes(edit rng, rng.between(2, 5), sites, rules))
-  _ = find_segments(panel, rules, true, more => expected.extend(more.map(it => it.segment())))
+  _ = find_segments(
+    panel,
+    rules,
+    true,
+    (take more) => expected.extend(more.into_rows().map(it => it.segment())),
+  )
   for batch_blocks in [rng.between(1, 9), rng.between(10, 200)] {
     expect sifted_segments(panel, rules, batch_blocks) == expected
   }
@@ -308,7 +318,13 @@ test "the segments that are held at once follow the active pairs, and not the ba
   for (spare_leads, most_held) in [(10_000, 1680), (100, 2 * (100 + 28) + 28), (0, 3 * 28)] {
     var sizes = List<Size>()
     limits = Limits { batch_blocks: 1000, spare_leads }
-    _ = find_segments(panel_of(chromosomes), rules, false, more => sizes.push(more.size), limits)
+    _ = find_segments(
+      panel_of(chromosomes),
+      rules,
+      false,
+      (take more) => sizes.push(more.into_rows().size),
+      limits,
+    )
     expect sizes.sum() == 28 * 60 and sizes.all(size => size <= most_held)
   }
 }
