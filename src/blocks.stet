@@ -2,6 +2,7 @@
 //
 // A block is small enough that any segment has one more than its allowance of mismatches. So the
 // pair has the same words throughout one of them, and is grouped there.
+import ./buckets { begin_of }
 import ./groups { Groups, hash_factor }
 import ./panel { Panel }
 import ./rules { Rules }
@@ -26,6 +27,19 @@ pub type Hashes { values: List<u32>, count: Size }
 
 // The samples that share a block's hash, a group after another. Each group is in order.
 pub data Sharers { samples: List<u32>, ends: List<Size>, largest: Size }
+
+pub spec fn is_rising(samples: [u32]) -> Bool {
+  every later in 0..samples.size {
+    every at in 0..later { samples[at] < samples[later] }
+  }
+}
+
+pub spec fn Sharers.is_in_order(self) -> Bool {
+  every index, end in @ends {
+    begin_of(@ends, index) <= end <= @samples.size
+      and is_rising(@samples[begin_of(@ends, index)..end])
+  }
+}
 
 // Returns none if a segment can be too short to have enough blocks.
 pub fn Blocks.for_rules(rules: Rules) -> Blocks? {
@@ -78,21 +92,54 @@ inline fn hash_of(words: [u64]) -> u32 {
 
 // Groups the samples by one of the hashed blocks. Returns none if a group is crowded.
 pub fn Hashes.sharers(self, index: Size, max_group: Int) -> Sharers? {
+  claim if result is some(sharers) { sharers.is_in_order() }
+
   (suspects, hashes) = @maybe_shared(index)
   groups = Groups.of(hashes, max_group)
   var result = Sharers { samples: [], ends: [], largest: groups.largest_size() }
   if result.largest > max_group { return none }
-  groups.each_shared(group => {
-    for at in group { result.samples.push(suspects[at]) }
-    result.ends.push(result.samples.size)
-  })
+  for number in 0..groups.group_count() {
+    invariant result.is_in_order()
+      and result.samples.size == begin_of(result.ends, result.ends.size)
+
+    group = groups.shared(number, max_group)
+    if not group.is_empty() { result.add(suspects, group) }
+  }
 
   result
+}
+
+// Adds a group of the suspects at these positions.
+inline fn Sharers.add(edit self, suspects: [u32], group: [u32]) {
+  proved require @is_in_order(), @samples.size == begin_of(@ends, @ends.size)
+  proved require is_rising(suspects), every at in 1..group.size { group[at - 1] < group[at] }
+  claim @is_in_order() and @samples.size == begin_of(@ends, @ends.size)
+
+  spec before = @samples
+  for done, at in group {
+    invariant before.is_prefix_of(@samples) and @samples.size == before.size + done
+    invariant every i in 0..done {
+      group[i] < suspects.size and @samples[before.size + i] == suspects[group[i]]
+    }
+
+    invariant is_rising(@samples[before.size..])
+
+    prove every i in 0..done { group[i] < at }
+    @samples.push(suspects[at])
+  }
+
+  prove every index, end in @ends {
+    @samples[begin_of(@ends, index)..end] == before[begin_of(@ends, index)..end]
+  }
+
+  @ends.push(@samples.size)
 }
 
 // Returns the samples that may share the block's hash with another, and their hashes. Most are
 // alone, which two sets of bits show more quickly than a table of groups could.
 fn Hashes.maybe_shared(self, index: Size) -> (List<u32>, List<u64>) {
+  claim is_rising(result.0)
+
   // Each has 64 bits for hashes that were seen, and 64 for those that were seen again.
   var marks = List.filled(1 << max((@values.size / @count).bit_width() - 2, 0), [u64(0); 2])
   mask = marks.size - 1
@@ -107,9 +154,17 @@ fn Hashes.maybe_shared(self, index: Size) -> (List<u32>, List<u64>) {
 
   var samples = List<u32>(), hashes = List<u64>(), sample = 0, kept = 0
   for band in @values.chunks(band_samples * @count) {
+    invariant 0 <= kept <= samples.size
+      and is_rising(samples[..kept])
+      and every at in 0..kept { samples[at] < sample }
+
     samples.grow_to(kept + band_samples, 0)
     hashes.grow_to(kept + band_samples, 0)
     for hash in band.chunk(index, band.size / @count) {
+      invariant 0 <= kept <= samples.size
+        and is_rising(samples[..kept])
+        and every at in 0..kept { samples[at] < sample }
+
       // Whether one is kept is hard to predict, so it's stored either way, and then overwritten.
       (samples[kept], hashes[kept]) = (u32(sample), hash)
       kept += Int((marks[Int(hash >> 6) & mask][1] >> Int(hash & 63)) & 1)

@@ -103,8 +103,19 @@ pub proof fn what_groups_say(
   sharers_by_word(panel, groups.words, from, to, sample)
 }
 
+// Each group's samples are in order, unless the only groups with a pair are crowded.
+pub spec fn Groups.has_members(self, max_group: Int) -> Bool {
+  @words.size <= @group_of.size and every index, group in @groups {
+    if 1 < group.size <= max_group {
+      is_filled(@group_of[..@words.size], @members, index, group.end - group.size, group.end, 0)
+    }
+  }
+}
+
 // Groups these words, as if each were a sample's.
 pub fn Groups.of(take words: List<u64>, max_group: Int) -> Groups {
+  claim result.words == old words and result.has_members(max_group)
+
   var result = Groups { ..Groups.new(), words }
   result.count()
   result.list_members(max_group)
@@ -116,16 +127,21 @@ pub fn Groups.size_of(self, sample: Size) -> Int { @groups[@group_of[sample]].si
 
 pub fn Groups.largest_size(self) -> Int { @groups.max_by(group => group.size)?.size else 0 }
 
-// Calls `visit` with the samples of each group that has a pair. None may be crowded.
-pub inline fn Groups.each_shared(self, visit: fn([u32])) {
-  for group in @groups {
-    if group.size > 1 { visit(@members[group.end - group.size..group.end]) }
-  }
+pub fn Groups.group_count(self) -> Size { @groups.size }
+
+// Returns a group's samples, or none of them if it has no pair or is crowded.
+pub inline fn Groups.shared(self, index: Size, max_group: Int) -> [u32] {
+  proved require @has_members(max_group)
+  claim every sample in result { sample < @words.size }
+  claim every at in 1..result.size { result[at - 1] < result[at] }
+
+  group = @groups[index]
+  if 1 < group.size <= max_group { @members[group.end - group.size..group.end] } else { [] }
 }
 
 fn Groups.list_members(edit self, max_group: Int) {
   proved require is_grouped(@words, @group_of, @groups)
-  claim @words == old @words and is_grouped(@words, @group_of, @groups)
+  claim @words == old @words and is_grouped(@words, @group_of, @groups) and @has_members(max_group)
   claim not @has_pairs
     or are_listed(@group_of[..@words.size], @groups, @members, @partners, 0, max_group)
 
@@ -169,6 +185,9 @@ inline fn place(
   proved require are_laid_out(groups), group_of.size <= partners.size
   proved require every index, group in groups { group.size == group_of.count(it => it == index) }
   claim are_listed(group_of, groups, members, partners, 0, max_group)
+  claim every index, group in groups {
+    is_filled(group_of, members, index, group.end - group.size, group.end, 0)
+  }
 
   // Each group is filled from its end, so `placed` counts a sample's partners.
   var placed = List.filled(groups.size, u32(0))

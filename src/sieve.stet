@@ -7,7 +7,8 @@ import masks
 import parallel
 import cpu/simd512
 import ./bits { has_bit }
-import ./blocks { Blocks, Hashes, Sharers }
+import ./blocks { Blocks, Hashes, Sharers, is_rising }
+import ./buckets { begin_of }
 import ./groups { hash_factor }
 import ./pace { Pace }
 import ./panel { Pair, Panel, Site, same_words_agree }
@@ -145,6 +146,7 @@ simd fn Sieve.leads_in(
   sharers: Sharers,
   room: Size,
 ) -> List<Lead> {
+  proved require sharers.is_in_order()
   claim if succeeds {
     are_sound_leads(result, panel, @rules, batch.from, batch.until) and result.size <= room
   }
@@ -161,8 +163,11 @@ simd fn Sieve.leads_in(
 
   var sketches = List.filled(sharers.largest, [u8(0); sketch_words])
   var alike = List.filled(sharers.largest, u32(0)), leads = List<Lead>(), begin = 0
-  for end in sharers.ends {
+  for index, end in sharers.ends {
+    invariant begin == begin_of(sharers.ends, index)
+
     group = sharers.samples[begin..end]
+    prove is_rising(group)
     for at, second in group {
       prefetch_rows(panel, sharers.samples, begin + at, from)
       row = panel.row(second)[from..]
@@ -170,6 +175,9 @@ simd fn Sieve.leads_in(
       sketches[at] = sketch
       var count = 0
       for i, earlier in sketches[..at] {
+        invariant 0 <= count <= i
+          and every done in 0..count { done < alike.size and alike[done] < second }
+
         same = masks.bitmask_x64(k => earlier[k] == sketch[k]) & in_reach
         alike[count] = group[i]
         count += Int(same.count_ones() >= @min_same)
@@ -240,7 +248,8 @@ inline fn Sieve.add_leads(
   right: Site,
   edit leads: List<Lead>,
 ) {
-  require pair.first < pair.second, batch.from <= batch.until
+  require batch.from <= batch.until
+  proved require pair.first < pair.second
   proved require are_sound_leads(leads, panel, @rules, batch.from, batch.until),
     panel.agrees_from(pair, left, right)
   claim are_sound_leads(leads, panel, @rules, batch.from, batch.until)
