@@ -41,8 +41,17 @@ pub spec fn Sharers.is_in_order(self) -> Bool {
   }
 }
 
+// A segment has room for enough blocks, and no window can spoil two of them.
+pub spec fn Blocks.suit(self, rules: Rules) -> Bool {
+  @size <= @period
+    and (rules.max_mismatches + 1) * @period + @size - 1 <= rules.whole_words()
+    and (@size < @period or rules.max_mismatches == 0 or not rules.can_straddle())
+}
+
 // Returns none if a segment can be too short to have enough blocks.
 pub fn Blocks.for_rules(rules: Rules) -> Blocks? {
+  claim if result is some(blocks) { blocks.suit(rules) }
+
   // If a window can lie in two words, a gap keeps it from spoiling two blocks.
   gap = Int(rules.can_straddle() and rules.max_mismatches > 0)
 

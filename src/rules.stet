@@ -9,7 +9,7 @@ pub data Rules {
 }
 
 // The fewest whole words of a row that a segment can have.
-pub fn Rules.whole_words(self) -> Int { max(@min_length - 63, 0) / 64 }
+pub fn Rules.whole_words(self) -> Int { (max(@min_length, 63) - 63) / 64 }
 
 // Says whether a window can lie in two words.
 pub fn Rules.can_straddle(self) -> Bool { 64 % @width != 0 }

@@ -3,6 +3,8 @@
 // Only the pairs that share a block are looked at, and most of those are ruled out by their
 // sketches. A sketch has a hash of one byte for each word around the block, so one instruction
 // compares two.
+part proofs/sieve
+
 import masks
 import parallel
 import cpu/simd512
@@ -12,7 +14,7 @@ import ./buckets { begin_of }
 import ./groups { hash_factor }
 import ./pace { Pace }
 import ./panel { Pair, Panel, Site, same_words_agree }
-import ./rules { Rules }
+import ./rules { Rules, Segment }
 import ./runs { Lead, all_sound_leads, are_sound_leads }
 
 const sketch_words = 64
@@ -31,6 +33,9 @@ pub type Sieve {
   reach: Size,
   min_same: Int,
 }
+  claim @blocks.suit(@rules) and @blocks.size + @reach <= @rules.whole_words()
+  claim @min_same
+    <= @blocks.size + @reach - @rules.max_mismatches * (1 + Int(@rules.can_straddle()))
 
 // The windows from `from` up to `until`. If it's fresh, the matches that began before it may be
 // without the runs that they need. Its blocks share room for `room` leads, and the first has as
@@ -55,6 +60,55 @@ pub fn Sieve.for_rules(rules: Rules) -> Sieve? {
   // it's quicker to give every match a run.
   if min_same <= blocks.size and 64 * blocks.size <= 2 * rules.width { return none }
   Sieve { rules, blocks, reach, min_same }
+}
+
+// Every segment has one of its first few blocks whole, with no difference in it.
+pub proof fn some_block_is_shared(sieve: Sieve, panel: Panel, segment: Segment) {
+  require segment.is_exact(panel, sieve.rules)
+  claim any block in first_block(sieve.blocks, segment)
+      ..=first_block(sieve.blocks, segment) + sieve.rules.max_mismatches {
+    is_inside(sieve.blocks, segment, block) and is_shared(sieve.blocks, panel, segment.pair, block)
+  }
+
+  not_all_spoiled(sieve.blocks, panel, sieve.rules, segment)
+}
+
+// Around any block of a segment, the pair has as many of the same words as a sketch asks for.
+pub proof fn enough_words_are_shared(sieve: Sieve, panel: Panel, segment: Segment, block: Int) {
+  require segment.is_exact(panel, sieve.rules), is_inside(sieve.blocks, segment, block)
+  claim shared_words(
+    panel,
+    segment.pair,
+    block * sieve.blocks.period - sieve.reach,
+    block * sieve.blocks.period + sieve.blocks.size + sieve.reach,
+  ) >= sieve.min_same
+
+  word = block * sieve.blocks.period
+  (low, high) = (word - sieve.reach, word + sieve.blocks.size + sieve.reach)
+  (from, to) = (max(low, segment.start.ceil_div(64)), min(high, segment.end / 64))
+  prove to - from >= sieve.blocks.size + sieve.reach
+  few_are_spoiled(panel, sieve.rules, segment, from, to)
+  prove range_list(low, high) == range_list(low, from) + range_list(from, to) + range_list(to, high)
+}
+
+spec fn first_block(blocks: Blocks, segment: Segment) -> Int {
+  segment.start.ceil_div(64 * blocks.period)
+}
+
+spec fn is_inside(blocks: Blocks, segment: Segment, block: Int) -> Bool {
+  segment.start <= 64 * (block * blocks.period)
+    and 64 * (block * blocks.period + blocks.size) <= segment.end
+}
+
+spec fn is_shared(blocks: Blocks, panel: Panel, pair: Pair, block: Int) -> Bool {
+  panel.agrees_from(pair, 64 * (block * blocks.period), 64 * (block * blocks.period + blocks.size))
+}
+
+// The number of whole words from `from` up to `to` in which the pair has no difference.
+spec fn shared_words(panel: Panel, pair: Pair, from: Int, to: Int) -> Int {
+  range_list(from, to).count(
+    word => 0 <= word < panel.site_count / 64 and panel.agrees_from(pair, 64 * word, 64 * word + 64)
+  )
 }
 
 // Returns how to size the batches. Unless `blocks` says otherwise, the largest have enough to keep
@@ -123,16 +177,6 @@ fn Sieve.block_leads(
   sharers = hashes.sharers(index, @rules.max_group) else fail Obstacle.crowds
   is_first = first + index == 0 or (batch.is_fresh and index == 0)
   @leads_in(panel, batch, first + index, is_first, sharers, batch.share(index, count))
-}
-
-proof fn within_room(lists: [List<Lead>], room: Int) {
-  require lists.size > 0, room >= 0, lists[0].size <= room
-  require every i in 1..lists.size { lists[i].size <= room / lists.size }
-  claim lists.sum(leads => leads.size) <= 2 * room
-
-  prove lists[1..].sum(leads => leads.size) <= (lists.size - 1) * (room / lists.size)
-  prove (lists.size - 1) * (room / lists.size) <= room
-  prove identical(lists, [lists[0]] + lists[1..])
 }
 
 // Returns the leads of the pairs that share this block. Each group's rows are fetched once, and
