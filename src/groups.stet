@@ -54,6 +54,7 @@ pub spec fn Groups.is_of(self, panel: Panel, from: Int, to: Int, max_group: Int)
     and is_grouped(@words, @group_of, @groups)
     and (not @has_pairs
       or are_listed(@group_of[..@words.size], @groups, @members, @partners, 0, max_group))
+    and @has_members(max_group)
 }
 
 pub spec fn are_partners(
@@ -68,7 +69,13 @@ pub spec fn are_partners(
     and (every other in partners {
       sample < other < panel.sample_count() and panel.are_same(sample, other, from, to)
     })
-    and every at in 1..partners.size { partners[at - 1] < partners[at] }
+    and (every at in 1..partners.size { partners[at - 1] < partners[at] })
+    and (panel.sharers(sample, from, to) > max_group
+      or every other in sample + 1..panel.sample_count() {
+        if panel.are_same(sample, other, from, to) {
+          any it in partners { it == other }
+        }
+      })
 }
 
 // Returns the samples that this one may start a match with.
@@ -101,15 +108,26 @@ pub proof fn what_groups_say(
   claim are_partners(panel, from, to, max_group, sample, groups.partners_of(sample))
 
   sharers_by_word(panel, groups.words, from, to, sample)
-}
-
-// Each group's samples are in order, unless the only groups with a pair are crowded.
-pub spec fn Groups.has_members(self, max_group: Int) -> Bool {
-  @words.size <= @group_of.size and every index, group in @groups {
-    if 1 < group.size <= max_group {
-      is_filled(@group_of[..@words.size], @members, index, group.end - group.size, group.end, 0)
+  if panel.sharers(sample, from, to) <= max_group {
+    prove every other in sample + 1..panel.sample_count() {
+      if panel.are_same(sample, other, from, to) {
+        any it in groups.partners_of(sample) { it == other }
+      }
+    } by {
+      groups.pair_is_placed(max_group, sample, other)
+      prove groups.partners_of(sample)[
+        groups.partners[other].from - 1 - groups.partners[sample].from
+      ] == other
     }
   }
+}
+
+// Each group that has a pair and isn't crowded has all of its samples, in order.
+pub spec fn Groups.has_members(self, max_group: Int) -> Bool {
+  is_grouped(@words, @group_of, @groups)
+    and @has_pairs == @groups.any(group => 1 < group.size <= max_group)
+    and (not @has_pairs
+      or are_placed(@group_of[..@words.size], @groups, @members, @partners, max_group))
 }
 
 // Groups these words, as if each were a sample's.
@@ -127,6 +145,12 @@ pub fn Groups.size_of(self, sample: Size) -> Int { @groups[@group_of[sample]].si
 
 pub fn Groups.largest_size(self) -> Int { @groups.max_by(group => group.size)?.size else 0 }
 
+pub spec fn Groups.number_of(self, sample: Int) -> Int { @group_of.get(sample) else 0 }
+
+pub spec fn has_both(samples: [u32], a: Int, b: Int) -> Bool {
+  (any it in samples { it == a }) and any it in samples { it == b }
+}
+
 pub fn Groups.group_count(self) -> Size { @groups.size }
 
 // Returns a group's samples, or none of them if it has no pair or is crowded.
@@ -134,6 +158,15 @@ pub inline fn Groups.shared(self, index: Size, max_group: Int) -> [u32] {
   proved require @has_members(max_group)
   claim every sample in result { sample < @words.size }
   claim every at in 1..result.size { result[at - 1] < result[at] }
+  claim every a in 0..@words.size {
+    every b in a + 1..@words.size {
+      if @words[a] == @words[b] and @number_of(a) == index and @size_of(a) <= max_group {
+        has_both(result, a, b)
+      }
+    }
+  } by {
+    @pair_is_shared(max_group, a, b)
+  }
 
   group = @groups[index]
   if 1 < group.size <= max_group { @members[group.end - group.size..group.end] } else { [] }
@@ -185,9 +218,7 @@ inline fn place(
   proved require are_laid_out(groups), group_of.size <= partners.size
   proved require every index, group in groups { group.size == group_of.count(it => it == index) }
   claim are_listed(group_of, groups, members, partners, 0, max_group)
-  claim every index, group in groups {
-    is_filled(group_of, members, index, group.end - group.size, group.end, 0)
-  }
+  claim are_placed(group_of, groups, members, partners, max_group)
 
   // Each group is filled from its end, so `placed` counts a sample's partners.
   var placed = List.filled(groups.size, u32(0))
@@ -204,6 +235,10 @@ inline fn place(
     }
 
     invariant are_listed(group_of, groups, members, partners, sample, max_group)
+    invariant every done in sample..group_of.size {
+      is_at_place(group_of, groups, members, partners, done, max_group)
+        and partners[done].from > groups[group_of[done]].end - placed[group_of[done]]
+    }
 
     index = group_of[sample]
     group = groups[index]

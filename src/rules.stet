@@ -34,6 +34,18 @@ pub spec fn Segment.is_exact(self, panel: Panel, rules: Rules) -> Bool {
     and @mismatches <= rules.max_mismatches
 }
 
+// The search mustn't miss it: it's sound, and its last whole window matches.
+pub spec fn Segment.qualifies(self, panel: Panel, rules: Rules) -> Bool {
+  opaque
+
+  last = (@end / rules.width - 1) * rules.width
+  @is_sound(panel, rules) and @start <= last and panel.agrees_from(@pair, last, @end)
+}
+
+pub spec fn Segment.has_site(self, pair: Pair, site: Int) -> Bool {
+  @pair == pair and @start <= site < @end
+}
+
 // No site of a pair is in both.
 pub spec fn Segment.is_apart_from(self, other: Segment) -> Bool {
   @pair != other.pair or @end <= other.start or other.end <= @start
@@ -61,15 +73,18 @@ pub spec fn Segment.mismatching_windows(self, panel: Panel, width: Width) -> Int
   })
 }
 
-// A window that isn't crowded started the match: the pair agrees from `start` to that window's end.
+// A window that isn't crowded started the match.
 pub spec fn has_seed(panel: Panel, rules: Rules, pair: Pair, start: Int) -> Bool {
   opaque
 
-  any window in 0..panel.site_count / rules.width {
-    start <= window * rules.width
-      and panel.agrees_from(pair, start, (window + 1) * rules.width)
-      and not is_crowded(panel, rules, pair.first, window)
-  }
+  any window in 0..panel.site_count / rules.width { is_seed(panel, rules, pair, start, window) }
+}
+
+// The window isn't crowded, and the pair agrees from `start` to its end.
+pub spec fn is_seed(panel: Panel, rules: Rules, pair: Pair, start: Int, window: Int) -> Bool {
+  start <= window * rules.width
+    and panel.agrees_from(pair, start, (window + 1) * rules.width)
+    and not is_crowded(panel, rules, pair.first, window)
 }
 
 pub spec fn is_crowded(panel: Panel, rules: Rules, sample: Int, window: Int) -> Bool {

@@ -3,11 +3,13 @@
 // It's one flat list, sorted by pair. Every run is visited at each step, and the new ones come in
 // the same order, so deleting and inserting are passes from left to right, with no lookups. A step
 // is one window, with `extend` and `seed`, or a batch of them that has been sifted, with `advance`.
-part proofs/runs, proofs/table
+part proofs/runs, proofs/table, proofs/promises
 
-import ./groups { Groups, what_groups_say }
+import ./groups { Groups, are_partners, what_groups_say }
 import ./panel { Lookback, Pair, Panel, SampleCount, Site, Width }
-import ./rules { Rules, Segment, has_seed, is_crowded, is_exact_end, is_exact_start, is_pair }
+import ./rules {
+  Rules, Segment, has_seed, is_crowded, is_exact_end, is_exact_start, is_pair, is_seed,
+}
 
 const min_room_to_trim = 1024
 
@@ -23,6 +25,14 @@ pub spec fn are_apart(found: [Found]) -> Bool {
   every later in 0..found.size {
     every at in 0..later { found[at].segment().is_apart_from(found[later].segment()) }
   }
+}
+
+pub spec fn is_hit(found: [Found], wanted: Segment) -> Bool {
+  any it in found { it.segment().has_site(wanted.pair, wanted.start) }
+}
+
+pub spec fn has_lead(leads: [Lead], wanted: Segment) -> Bool {
+  any lead in leads { lead.pair == wanted.pair and lead.start == wanted.start }
 }
 
 // The pair's match begins exactly at `start`, and has a whole window before the one numbered
@@ -94,11 +104,13 @@ pub spec fn Lead.is_sound(self, panel: Panel, rules: Rules, until: Site) -> Bool
   is_match(panel, rules.width, @pair, @start, @first_mismatch)
     and @first_mismatch <= @lapse <= until <= panel.site_count / rules.width
     and panel.agrees_from(@pair, @start, @first_mismatch * rules.width)
+    and (@first_mismatch == until or not is_same_window(panel, rules.width, @pair, @first_mismatch))
     and if @lapse == until {
       @run().is_alive(panel, rules, until)
     } else {
       @found().segment().is_exact(panel, rules)
         and is_over(@found(), panel, rules.width, until)
+        and @first_mismatch * rules.width <= @end
         and misses(panel, rules.width, @pair, @start, until) > rules.max_mismatches
     }
 }
@@ -273,13 +285,48 @@ pub spec fn RunTable.follows(self, before: RunTable) -> Bool {
   @low == before.low and @high == before.high and identical(@taken, before.taken)
 }
 
+// It has a segment with the first site of `wanted`, or a run that's sure to give one.
+pub spec fn RunTable.holds(self, wanted: Segment, panel: Panel, rules: Rules, next: Int) -> Bool {
+  opaque
+
+  wanted.qualifies(panel, rules)
+    and wanted.start.ceil_div(rules.width) < next
+    and (is_hit(@taken + @found, wanted) or is_promised(@runs, wanted, panel, rules))
+}
+
+// It holds at the window `until` all that `before` did at `from`.
+pub spec fn RunTable.keeps(
+  self,
+  before: RunTable,
+  panel: Panel,
+  rules: Rules,
+  from: Int,
+  until: Int,
+) -> Bool {
+  every wanted: Segment {
+    if before.holds(wanted, panel, rules, from) { @holds(wanted, panel, rules, until) }
+  }
+}
+
+// It holds all of its own that this window can start.
+pub spec fn RunTable.has_seeded(self, panel: Panel, rules: Rules, window: Int) -> Bool {
+  every wanted: Segment {
+    if wanted.qualifies(panel, rules)
+        and @low <= wanted.pair.first < @high
+        and is_seed(panel, rules, wanted.pair, wanted.start, window) {
+      @holds(wanted, panel, rules, window + 1)
+    }
+  }
+}
+
 pub spec fn RunTable.untaken(self) -> [Found] { @found }
 
 // Returns the segments that have ended since the last call.
 pub fn RunTable.take_found(edit self, panel: Panel, rules: Rules, next: Site) -> List<Found> {
   proved require @has_sound_segments(panel, rules)
   claim @low == old @low and @high == old @high and identical(@taken, old @taken + result)
-  claim identical(result, old @untaken())
+  claim identical(result, old @untaken()) and @untaken().size == 0
+  claim @keeps(old self, panel, rules, next, next)
   claim @has_sound_segments(panel, rules) and is_history(@taken, panel, rules, @low, @high)
   claim if (old self).is_sound(panel, rules, next) { @is_sound(panel, rules, next) }
 
@@ -295,6 +342,9 @@ pub fn RunTable.extend(edit self, panel: Panel, rules: Rules, window: Site, word
   proved require @is_sound(panel, rules, window)
   proved require panel.has_words(words, window * rules.width, (window + 1) * rules.width)
   claim @is_sound(panel, rules, window + 1) and @follows(old self)
+  claim @keeps(old self, panel, rules, window, window + 1) by {
+    carried_are_kept(old self, self, panel, rules, window, window + 1)
+  }
 
   end = (window + 1) * rules.width
   spec before = @runs
@@ -309,6 +359,8 @@ pub fn RunTable.extend(edit self, panel: Panel, rules: Rules, window: Site, word
     invariant are_clear(@runs[..kept], @taken + @found) and are_clear(before[at..], @taken + @found)
     invariant @has_sound_segments(panel, rules)
       and are_over(@taken + @found, panel, rules.width, window + 1)
+    invariant (old @taken + old @found).is_prefix_of(@taken + @found)
+    invariant are_carried(before, at, @runs[..kept], @taken + @found, panel, rules, window)
 
     var run = @runs[at]
     spec (live, history, own) = (@runs[..kept], @taken + @found, at)
@@ -325,6 +377,7 @@ pub fn RunTable.extend(edit self, panel: Panel, rules: Rules, window: Site, word
       and are_clear(@runs[..kept], history)
     prove are_clear(before[at..], history)
 
+    proof too_short_to_last(run, panel, rules, window)
     if has_lapsed & (end - run.start >= rules.min_length) {
       if run.segment(panel, rules, window + 1) is some(segment) {
         @found.push(Found(segment, window))
@@ -336,6 +389,7 @@ pub fn RunTable.extend(edit self, panel: Panel, rules: Rules, window: Site, word
         // The pair's younger runs lie inside that segment.
         while at < @runs.size and @runs[at].pair == run.pair {
           invariant own < at <= @runs.size
+            and every inside in own..at { before[inside].pair == run.pair }
 
           at += 1
         }
@@ -344,7 +398,22 @@ pub fn RunTable.extend(edit self, panel: Panel, rules: Rules, window: Site, word
         prove are_clear(before[at..], history)
         proof still_clear(live, history, it)
         proof still_clear(before[at..], history, it)
+        proof inside_are_carried(before, own, at, @runs[..kept], history, it, panel, rules, window)
       }
+    }
+
+    proof still_carried(live, history, @runs[..kept], @taken + @found, panel, rules, window)
+    prove has_lapsed or @runs[..kept][kept - 1] == run
+    prove every done in own..at {
+      is_carried(
+        before[done].pair,
+        before[done].start,
+        @runs[..kept],
+        @taken + @found,
+        panel,
+        rules,
+        window,
+      )
     }
   }
 
@@ -372,6 +441,11 @@ pub fn RunTable.seed(
   )
   proved require lookback.is_of(panel), lookback.from == window * rules.width
   claim @is_sound(panel, rules, window + 1) and @follows(old self)
+  claim @keeps(old self, panel, rules, window + 1, window + 1) by {
+    more_runs_keep(old self, self, panel, rules, window + 1)
+  }
+
+  claim @has_seeded(panel, rules, window) by { started_are_held(self, panel, rules, window) }
 
   end = (window + 1) * rules.width
   spec history = @taken + @found
@@ -382,6 +456,8 @@ pub fn RunTable.seed(
   for first in @low..@high {
     invariant is_merged(@spare, @runs, at, history, panel, rules, window + 1, @low, @high)
     invariant every run in @spare { run.pair.first < first }
+    invariant are_started(@spare, panel, rules, window, @low, first * (1 << 32))
+      and has_first(@spare, @runs, at)
 
     partners = groups.partners_of(first)
     proof what_groups_say(groups, panel, window * rules.width, end, rules.max_group, first)
@@ -392,10 +468,19 @@ pub fn RunTable.seed(
           or (k > 0 and run.pair.first == first and run.pair.second <= partners[k - 1])
       }
 
+      invariant are_started(@spare, panel, rules, window, @low, first * (1 << 32))
+        and has_first(@spare, @runs, at)
+      invariant every done in 0..k {
+        is_started(@spare, Pair { first: u32(first), second: partners[done] }, panel, rules, window)
+      }
+
+      spec so_far = @spare
+
       pair = Pair { first: u32(first), second }
       while at < @runs.size and order(@runs[at].pair) <= order(pair) {
         invariant is_merged(@spare, @runs, at, history, panel, rules, window + 1, @low, @high)
         invariant every run in @spare { run.pair.rank() <= pair.rank() }
+        invariant so_far.is_prefix_of(@spare) and has_first(@spare, @runs, at)
 
         proof merge_old(@spare, @runs, at, history, panel, rules, window + 1, @low, @high)
         @spare.push(@runs[at])
@@ -407,9 +492,16 @@ pub fn RunTable.seed(
         proof merge_new(@spare, @runs, at, run, history, panel, rules, window + 1, @low, @high)
         @spare.push(run)
       }
+
+      proof youngest_will_do(@spare, pair, panel, rules, window)
+      proof still_started(so_far, @spare, panel, rules, window)
     }
+
+    proof all_partners_started(@spare, partners, panel, rules, window, @low, first)
   }
 
+  proof still_started(@spare, @spare + @runs[at..], panel, rules, window)
+  proof all_runs_merged(@spare, @runs, at)
   proof merge_rest(@spare, @runs, at, history, panel, rules, window + 1, @low, @high)
   @spare.extend(@runs[at..])
   swap(edit @runs, edit @spare)
@@ -430,6 +522,17 @@ pub fn RunTable.advance(
   proved require are_sound_leads(leads, panel, rules, from, until), are_seeded(leads, panel, rules)
   proved require are_in_order(leads), every lead in leads { @low <= lead.pair.first < @high }
   claim @is_sound(panel, rules, until) and @follows(old self)
+  claim @keeps(old self, panel, rules, from, until) by {
+    carried_are_kept(old self, self, panel, rules, from, until)
+  }
+
+  claim every wanted: Segment {
+    if wanted.qualifies(panel, rules) and has_lead(leads, wanted) {
+      @holds(wanted, panel, rules, until)
+    }
+  } by {
+    carried_lead_is_held(self, leads, wanted, panel, rules, from, until)
+  }
 
   spec earlier = @taken + @found
   prove are_live(@runs, panel, rules, from, @low, @high) and are_clear(@runs, earlier)
@@ -439,6 +542,7 @@ pub fn RunTable.advance(
 
   // The last pair, and the earliest start that's neither a repeat nor inside a segment of its own.
   var pair = Pair { first: 0, second: 0 }, open_from = 0
+  spec var last_start = 0
   while next_run < @runs.size or next_lead < leads.size {
     invariant 0 <= next_run <= @runs.size and 0 <= next_lead <= leads.size
     invariant next_run == @runs.size or pair.rank() <= @runs[next_run].pair.rank()
@@ -456,7 +560,25 @@ pub fn RunTable.advance(
       @high,
     )
 
-    spec (history, last_pair, last_from) = (@taken + @found, pair, open_from)
+    invariant earlier.is_prefix_of(@taken + @found)
+    invariant are_carried(@runs, next_run, @spare, @taken + @found, panel, rules, from)
+    invariant every done in 0..next_lead {
+      is_carried(leads[done].pair, leads[done].start, @spare, @taken + @found, panel, rules, from)
+    }
+
+    invariant every start in last_start..open_from {
+      is_carried(pair, start, @spare, @taken + @found, panel, rules, from)
+    }
+
+    invariant every left in next_run..@runs.size {
+      @runs[left].pair != pair or last_start <= @runs[left].start
+    }
+
+    invariant every left in next_lead..leads.size {
+      leads[left].pair != pair or last_start <= leads[left].start
+    }
+
+    spec (kept, history, last_pair, last_from) = (@spare, @taken + @found, pair, open_from)
     if next_lead == leads.size
         or (next_run < @runs.size and order(@runs[next_run].pair) <= order(leads[next_lead].pair)) {
       var run = @runs[next_run]
@@ -467,6 +589,8 @@ pub fn RunTable.advance(
       }
 
       if run.pair == pair and run.start < open_from { continue }
+      proof leads_are_younger(run, leads, panel, rules, from, until)
+      spec last_start = run.start
       (pair, open_from) = (run.pair, run.start + 1)
       lapse = run.follow(panel, rules, from, until)
       if lapse == until {
@@ -483,6 +607,7 @@ pub fn RunTable.advance(
         )
         @found.push(it)
         prove identical(@taken + @found, history + [it])
+        proof segment_carries(@spare, history, it, panel, rules, from, lapse + 1)
         open_from = segment.end
       } else {
         proof advance_past(
@@ -495,6 +620,7 @@ pub fn RunTable.advance(
       next_lead += 1
       if lead.pair == pair and lead.start < open_from { continue }
       pair = lead.pair
+      spec last_start = lead.start
       proof lead_is_clear(lead, earlier, panel, rules, from, until)
       if lead.lapse == until {
         proof advance_run(
@@ -528,8 +654,15 @@ pub fn RunTable.advance(
         )
         @found.push(lead.found())
         prove identical(@taken + @found, history + [lead.found()])
+        proof lead_carries(@spare, history, lead, panel, rules, from, until)
         open_from = lead.end
       }
+    }
+
+    proof still_carried(kept, history, @spare, @taken + @found, panel, rules, from)
+    proof last_is_carried(@spare, @taken + @found, panel, rules, from)
+    prove last_start < open_from and every start in last_start..open_from {
+      is_carried(pair, start, @spare, @taken + @found, panel, rules, from)
     }
   }
 
@@ -553,6 +686,9 @@ pub fn RunTable.finish(edit self, panel: Panel, rules: Rules, window_count: Site
   proved require @is_sound(panel, rules, window_count),
     window_count == panel.site_count / rules.width
   claim @has_sound_segments(panel, rules) and @follows(old self)
+  claim every wanted: Segment {
+    if (old self).holds(wanted, panel, rules, window_count) { is_hit(@taken + @untaken(), wanted) }
+  }
 
   prove are_live(@runs, panel, rules, window_count, @low, @high)
   for at, run in @runs {
@@ -560,6 +696,13 @@ pub fn RunTable.finish(edit self, panel: Panel, rules: Rules, window_count: Site
     invariant every left in at..@runs.size {
       (at > 0 and @runs[at - 1].pair == @runs[left].pair)
         or is_clear(@runs[left].pair, @runs[left].start, @taken + @found)
+    }
+
+    invariant (old @taken + old @found).is_prefix_of(@taken + @found)
+    invariant every done, it in @runs {
+      if done < at or (at > 0 and @runs[at - 1].pair == it.pair) {
+        is_carried(it.pair, it.start, [], @taken + @found, panel, rules, window_count)
+      }
     }
 
     // A pair's runs all end together, so its oldest is its longest.
@@ -570,9 +713,14 @@ pub fn RunTable.finish(edit self, panel: Panel, rules: Rules, window_count: Site
       proof one_more_found(history, it, panel, rules, @low, @high)
       @found.push(it)
       prove identical(@taken + @found, history + [it])
+      proof still_carried([], history, [], @taken + @found, panel, rules, window_count)
+      proof younger_are_carried(@runs, at, history, it, panel, rules, window_count)
+    } else {
+      proof younger_fall_short(@runs, at, @taken + @found, panel, rules, window_count)
     }
   }
 
+  proof carried_are_hit(old self, @taken + @found, panel, rules, window_count)
   @runs.clear()
 }
 
@@ -582,7 +730,7 @@ inline fn Run.new(panel: Panel, rules: Rules, pair: Pair, window: Site, lookback
   proved require lookback.is_of(panel), lookback.from == window * rules.width
   proved require window < panel.site_count / rules.width,
     not is_crowded(panel, rules, pair.first, window)
-  claim result.pair == pair and result.is_sound(panel, rules, window + 1)
+  claim result.pair == pair and result.is_sound(panel, rules, window + 1) and result.mismatches == 0
   claim panel.agrees_from(pair, result.start, (window + 1) * rules.width)
 
   start = lookback.agreement_start(panel, pair)
@@ -664,6 +812,12 @@ fn Run.segment(self, panel: Panel, rules: Rules, next: Site) -> Segment? {
     segment.end < next * rules.width and not panel.agrees(@pair, segment.end)
   }
 
+  claim if result is some(segment) { spans(panel, rules.width, @pair, segment.end, next) }
+  claim result is not none or not will_last(panel, rules, @pair, @start)
+  claim result is not none
+    or @has_lapsed(panel, rules, next - 1)
+    or every younger in @start..panel.site_count { not will_last(panel, rules, @pair, younger) }
+
   width = rules.width
   var window = next, mismatches = Int(@mismatches)
   loop {
@@ -673,14 +827,17 @@ fn Run.segment(self, panel: Panel, rules: Rules, next: Site) -> Segment? {
     invariant window == next
       or (not is_same_window(panel, width, @pair, window) and mismatches <= rules.max_mismatches)
 
+    invariant every later in window..next { not is_same_window(panel, width, @pair, later) }
+
     window -= 1
     end = panel.agreement_end(@pair, window * width)
     proof one_missed(panel, width, @pair, @start, window)
     if end >= (window + 1) * width {
-      if end - @start < rules.min_length { return none }
-      segment = Segment { pair: @pair, start: @start, end, mismatches }
       prove end < (window + 2) * width
       prove end / width == window + 1
+      proof ends_for_good(panel, rules, @pair, @start, end, next)
+      if end - @start < rules.min_length { return none }
+      segment = Segment { pair: @pair, start: @start, end, mismatches }
       proof exact_segment(panel, rules, segment)
       return segment
     }

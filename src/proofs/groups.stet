@@ -112,3 +112,91 @@ proof fn sizes_by_number(words: [u64], group_of: [u32], groups: [Group]) {
     size_by_number(words, group_of, groups, index)
   }
 }
+
+// The sample is just before its partners, which go on to its group's end unless that's crowded.
+spec fn is_at_place(
+  group_of: [u32],
+  groups: [Group],
+  members: [u32],
+  partners: [Partners],
+  sample: Int,
+  max_group: Int,
+) -> Bool {
+  0 <= sample < group_of.size <= partners.size
+    and group_of[sample] < groups.size
+    and 0 < partners[sample].from <= min(members.size, groups[group_of[sample]].end)
+    and members[partners[sample].from - 1] == sample
+    and (groups[group_of[sample]].size > max_group
+      or partners[sample].to == groups[group_of[sample]].end)
+}
+
+spec fn are_placed(
+  group_of: [u32],
+  groups: [Group],
+  members: [u32],
+  partners: [Partners],
+  max_group: Int,
+) -> Bool {
+  (every index, group in groups {
+    is_filled(group_of, members, index, group.end - group.size, group.end, 0)
+  })
+    and every sample in 0..group_of.size {
+      is_at_place(group_of, groups, members, partners, sample, max_group)
+        and partners[sample].from > groups[group_of[sample]].end - groups[group_of[sample]].size
+    }
+}
+
+proof fn two_are_counted(words: [u64], a: Int, b: Int) {
+  require 0 <= a < b < words.size, words[a] == words[b]
+  claim words.count_of(words[a]) >= 2
+
+  prove words == words[..b] + words[b..]
+  prove words[..b][a] == words[a] and words[b..][0] == words[a]
+  prove words[..b].count_of(words[a]) >= 1 and words[b..].count_of(words[a]) >= 1
+}
+
+proof fn Groups.pair_is_placed(self, max_group: Int, a: Int, b: Int) {
+  require @has_members(max_group),
+    0 <= a < b < @words.size,
+    @words[a] == @words[b],
+    @groups[@group_of[a]].size <= max_group
+  claim @has_pairs and @group_of[a] == @group_of[b] and 1 < @groups[@group_of[a]].size
+  claim @partners[a].from < @partners[b].from <= @partners[a].to
+    and @members[@partners[b].from - 1] == b
+
+  two_are_counted(@words, a, b)
+  prove @group_of[a] == @group_of[b] and @has_pairs
+  group = @groups[@group_of[a]]
+  prove is_at_place(@group_of[..@words.size], @groups, @members, @partners, a, max_group)
+  prove is_at_place(@group_of[..@words.size], @groups, @members, @partners, b, max_group)
+  prove is_filled(
+    @group_of[..@words.size],
+    @members,
+    @group_of[a],
+    group.end - group.size,
+    group.end,
+    0,
+  )
+  prove every at in @partners[b].from - 1..group.end { @members[at] >= b }
+}
+
+proof fn Groups.pair_is_shared(self, max_group: Int, a: Int, b: Int) {
+  require @has_members(max_group), 0 <= a < b < @words.size
+  claim if @words[a] == @words[b] and @groups[@group_of[a]].size <= max_group {
+    1 < @groups[@group_of[a]].size
+      and has_both(
+        @members[@groups[@group_of[a]].end - @groups[@group_of[a]].size..@groups[@group_of[a]].end],
+        a,
+        b,
+      )
+  }
+
+  group = @groups[@group_of[a]]
+  if @words[a] == @words[b] and group.size <= max_group {
+    @pair_is_placed(max_group, a, b)
+    begin = group.end - group.size
+    prove is_at_place(@group_of[..@words.size], @groups, @members, @partners, a, max_group)
+    prove @members[begin..group.end][@partners[a].from - 1 - begin] == a
+    prove @members[begin..group.end][@partners[b].from - 1 - begin] == b
+  }
+}

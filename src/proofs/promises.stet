@@ -1,0 +1,642 @@
+// Why a table loses no segment that it has a run for.
+//
+// A run that will be long enough is carried from each step to the next, either as a run or inside a
+// segment that the table has found.
+part of runs
+
+// A run from `start` could have its last matching window just before `end`, and be long enough.
+spec fn reaches(panel: Panel, rules: Rules, pair: Pair, start: Int, end: Int) -> Bool {
+  end - start >= rules.min_length
+    and start <= (end / rules.width - 1) * rules.width
+    and panel.agrees_from(pair, (end / rules.width - 1) * rules.width, end)
+    and misses(panel, rules.width, pair, start, end / rules.width) <= rules.max_mismatches
+}
+
+pub spec fn will_last(panel: Panel, rules: Rules, pair: Pair, start: Int) -> Bool {
+  opaque
+
+  any end in 0..=panel.site_count { reaches(panel, rules, pair, start, end) }
+}
+
+spec fn is_promised(runs: [Run], wanted: Segment, panel: Panel, rules: Rules) -> Bool {
+  any run in runs {
+    run.pair == wanted.pair
+      and run.start <= wanted.start
+      and will_last(panel, rules, run.pair, run.start)
+  }
+}
+
+// All of the pair's matching windows before `next` are before the site `end`.
+spec fn spans(panel: Panel, width: Width, pair: Pair, end: Int, next: Int) -> Bool {
+  every window in 0..next {
+    if is_same_window(panel, width, pair, window) { (window + 1) * width <= end }
+  }
+}
+
+spec fn is_carried(
+  pair: Pair,
+  start: Int,
+  runs: [Run],
+  history: [Found],
+  panel: Panel,
+  rules: Rules,
+  next: Int,
+) -> Bool {
+  opaque
+
+  not will_last(panel, rules, pair, start)
+    or (any run in runs { run.pair == pair and run.start == start })
+    or any it in history {
+      it.segment().has_site(pair, start) and spans(panel, rules.width, pair, it.end, next)
+    }
+}
+
+// The first `count` of `before` are.
+spec fn are_carried(
+  before: [Run],
+  count: Int,
+  runs: [Run],
+  history: [Found],
+  panel: Panel,
+  rules: Rules,
+  next: Int,
+) -> Bool {
+  count <= before.size and every at in 0..count {
+    is_carried(before[at].pair, before[at].start, runs, history, panel, rules, next)
+  }
+}
+
+pub proof fn what_qualifies(wanted: Segment, panel: Panel, rules: Rules) {
+  require wanted.qualifies(panel, rules)
+  claim wanted.is_exact(panel, rules) and has_seed(panel, rules, wanted.pair, wanted.start)
+  claim will_last(panel, rules, wanted.pair, wanted.start)
+  claim is_match(
+    panel,
+    rules.width,
+    wanted.pair,
+    wanted.start,
+    wanted.start.ceil_div(rules.width) + 1,
+  )
+  claim is_same_window(panel, rules.width, wanted.pair, wanted.start.ceil_div(rules.width))
+  claim misses(panel, rules.width, wanted.pair, wanted.start, wanted.end / rules.width)
+    <= rules.max_mismatches
+
+  (width, first) = (rules.width, wanted.start.ceil_div(rules.width))
+  misses_are_counted(panel, width, wanted, wanted.end / width)
+  prove wanted.mismatches == wanted.mismatching_windows(panel, width)
+  prove reaches(panel, rules, wanted.pair, wanted.start, wanted.end)
+  prove every window in 0..panel.site_count / width {
+    if is_seed(panel, rules, wanted.pair, wanted.start, window) {
+      panel.agrees_from(wanted.pair, wanted.start, (first + 1) * width)
+    }
+  } by {
+    prove first <= window and (first + 1) * width <= (window + 1) * width
+  }
+
+  prove panel.agrees_from(wanted.pair, wanted.start, (first + 1) * width)
+}
+
+// A run that's over the allowance by the window `next` can't reach into that window.
+proof fn stops_before(panel: Panel, rules: Rules, pair: Pair, start: Int, end: Int, next: Int) {
+  require reaches(panel, rules, pair, start, end),
+    misses(panel, rules.width, pair, start, next) > rules.max_mismatches
+  claim end / rules.width < next and end < next * rules.width
+
+  if next <= end / rules.width {
+    more_missed(panel, rules.width, pair, start, start, next, end / rules.width)
+  }
+}
+
+proof fn too_short_to_last(run: Run, panel: Panel, rules: Rules, window: Int) {
+  claim if run.has_lapsed(panel, rules, window)
+      and (window + 1) * rules.width - run.start < rules.min_length {
+    not will_last(panel, rules, run.pair, run.start)
+  }
+
+  if run.has_lapsed(panel, rules, window) {
+    prove every end in 0..=panel.site_count {
+      if reaches(panel, rules, run.pair, run.start, end) { end < (window + 1) * rules.width }
+    } by {
+      stops_before(panel, rules, run.pair, run.start, end, window + 1)
+    }
+  }
+}
+
+proof fn reaches_no_further(
+  panel: Panel,
+  rules: Rules,
+  pair: Pair,
+  start: Int,
+  end: Int,
+  other: Int,
+  next: Int,
+) {
+  require 0 <= start,
+    0 <= end,
+    0 <= other <= panel.site_count,
+    reaches(panel, rules, pair, start, other),
+    other / rules.width <= next
+  require end == panel.site_count or not panel.agrees(pair, end)
+  require every later in end / rules.width..next {
+    not is_same_window(panel, rules.width, pair, later)
+  }
+
+  claim other <= end
+
+  last = other / rules.width - 1
+  prove 0 <= last and (last + 1) * rules.width <= other
+  prove is_same_window(panel, rules.width, pair, last)
+  prove last * rules.width <= end
+}
+
+// If no window matches from `end` up to `next`, where the run is over, it can get no further.
+proof fn ends_for_good(panel: Panel, rules: Rules, pair: Pair, start: Int, end: Int, next: Int) {
+  require 0 <= start, 0 <= end, end == panel.site_count or not panel.agrees(pair, end)
+  require every later in end / rules.width..next {
+    not is_same_window(panel, rules.width, pair, later)
+  }
+
+  require next == panel.site_count / rules.width
+    or misses(panel, rules.width, pair, start, next) > rules.max_mismatches
+  claim spans(panel, rules.width, pair, end, next)
+  claim end - start >= rules.min_length or not will_last(panel, rules, pair, start)
+  claim end - start >= rules.min_length
+    or next != panel.site_count / rules.width
+    or every younger in start..panel.site_count { not will_last(panel, rules, pair, younger) }
+
+  prove every window in 0..end / rules.width { (window + 1) * rules.width <= end }
+  prove every other in 0..=panel.site_count {
+    if reaches(panel, rules, pair, start, other) { other <= end }
+  } by {
+    if next != panel.site_count / rules.width {
+      stops_before(panel, rules, pair, start, other, next)
+    }
+
+    reaches_no_further(panel, rules, pair, start, end, other, next)
+  }
+
+  if next == panel.site_count / rules.width {
+    prove every younger in start..panel.site_count {
+      every other in 0..=panel.site_count {
+        if reaches(panel, rules, pair, younger, other) { other <= end }
+      }
+    } by {
+      reaches_no_further(panel, rules, pair, younger, end, other, next)
+    }
+  }
+}
+
+proof fn still_carried(
+  runs: [Run],
+  history: [Found],
+  more_runs: [Run],
+  more_history: [Found],
+  panel: Panel,
+  rules: Rules,
+  next: Int,
+) {
+  require runs.is_prefix_of(more_runs), history.is_prefix_of(more_history)
+  claim every pair: Pair {
+    every start in 0..=panel.site_count + (1 << 32) {
+      if is_carried(pair, start, runs, history, panel, rules, next) {
+        is_carried(pair, start, more_runs, more_history, panel, rules, next)
+      }
+    }
+  }
+
+  prove every at, run in runs { more_runs[at] == run }
+  prove every at, it in history { more_history[at] == it }
+}
+
+proof fn last_is_carried(runs: [Run], history: [Found], panel: Panel, rules: Rules, next: Int) {
+  claim if runs.last() is some(run) {
+    is_carried(run.pair, run.start, runs, history, panel, rules, next)
+  }
+}
+
+proof fn segment_carries(
+  runs: [Run],
+  history: [Found],
+  it: Found,
+  panel: Panel,
+  rules: Rules,
+  next: Int,
+  later: Int,
+) {
+  require spans(panel, rules.width, it.pair, it.end, later), next <= later
+  claim every start in it.start..it.end {
+    is_carried(it.pair, start, runs, history + [it], panel, rules, next)
+  }
+
+  prove (history + [it])[history.size] == it and spans(panel, rules.width, it.pair, it.end, next)
+}
+
+proof fn lead_carries(
+  runs: [Run],
+  history: [Found],
+  lead: Lead,
+  panel: Panel,
+  rules: Rules,
+  from: Site,
+  until: Site,
+) {
+  require lead.is_sound(panel, rules, until), lead.lapse != until, from <= lead.first_mismatch
+  claim lead.start < lead.end
+  claim every start in lead.start..lead.end {
+    is_carried(lead.pair, start, runs, history + [lead.found()], panel, rules, from)
+  }
+
+  prove every window in 0..from {
+    (window + 1) * rules.width <= lead.first_mismatch * rules.width
+  }
+
+  segment_carries(runs, history, lead.found(), panel, rules, from, from)
+}
+
+proof fn starts_before(run: Run, panel: Panel, rules: Rules, end: Int, next: Int) {
+  require run.is_sound(panel, rules, next), spans(panel, rules.width, run.pair, end, next)
+  claim run.start < end
+
+  first = Int(run.start).ceil_div(rules.width)
+  prove is_match(panel, rules.width, run.pair, run.start, next) and run.start <= first * rules.width
+  prove is_same_window(panel, rules.width, run.pair, first)
+}
+
+proof fn inside_are_carried(
+  before: [Run],
+  own: Int,
+  at: Int,
+  runs: [Run],
+  history: [Found],
+  it: Found,
+  panel: Panel,
+  rules: Rules,
+  window: Int,
+) {
+  require 0 <= own < at <= before.size, spans(panel, rules.width, it.pair, it.end, window + 1)
+  require every inside in own..at {
+    before[inside].pair == it.pair
+      and it.start <= before[inside].start
+      and before[inside].is_sound(panel, rules, window)
+  }
+
+  claim every inside in own..at {
+    is_carried(
+      before[inside].pair,
+      before[inside].start,
+      runs,
+      history + [it],
+      panel,
+      rules,
+      window,
+    )
+  } by {
+    segment_carries(runs, history, it, panel, rules, window, window + 1)
+    starts_before(before[inside], panel, rules, it.end, window)
+  }
+}
+
+proof fn younger_are_carried(
+  runs: [Run],
+  at: Int,
+  history: [Found],
+  it: Found,
+  panel: Panel,
+  rules: Rules,
+  next: Int,
+) {
+  require 0 <= at < runs.size, spans(panel, rules.width, it.pair, it.end, next)
+  require every run in runs {
+    run.is_sound(panel, rules, next) and (run.pair != it.pair or it.start <= run.start)
+  }
+
+  claim every run in runs {
+    if run.pair == it.pair {
+      is_carried(run.pair, run.start, [], history + [it], panel, rules, next)
+    }
+  } by {
+    segment_carries([], history, it, panel, rules, next, next)
+    starts_before(run, panel, rules, it.end, next)
+  }
+}
+
+proof fn younger_fall_short(
+  runs: [Run],
+  at: Int,
+  history: [Found],
+  panel: Panel,
+  rules: Rules,
+  next: Int,
+) {
+  require 0 <= at < runs.size, next == panel.site_count / rules.width
+  require every run in runs {
+    run.is_sound(panel, rules, next) and (run.pair != runs[at].pair or runs[at].start <= run.start)
+  }
+
+  require every younger in runs[at].start..panel.site_count {
+    not will_last(panel, rules, runs[at].pair, younger)
+  }
+
+  claim every run in runs {
+    if run.pair == runs[at].pair {
+      is_carried(run.pair, run.start, [], history, panel, rules, next)
+    }
+  } by {
+    prove is_match(panel, rules.width, run.pair, run.start, next)
+    prove run.start < panel.site_count
+  }
+}
+
+proof fn carried_is_kept(
+  before: RunTable,
+  runs: [Run],
+  history: [Found],
+  wanted: Segment,
+  panel: Panel,
+  rules: Rules,
+  next: Int,
+) {
+  require before.holds(wanted, panel, rules, next),
+    (before.taken + before.found).is_prefix_of(history)
+  require are_carried(before.runs, before.runs.size, runs, history, panel, rules, next)
+  claim is_hit(history, wanted) or is_promised(runs, wanted, panel, rules)
+
+  what_qualifies(wanted, panel, rules)
+  first = wanted.start.ceil_div(rules.width)
+  prove 0 <= first < next and wanted.start < (first + 1) * rules.width
+  prove every at, it in before.taken + before.found { history[at] == it }
+  prove every it in history {
+    if spans(panel, rules.width, wanted.pair, it.end, next) { wanted.start < it.end }
+  }
+}
+
+proof fn carried_are_kept(
+  before: RunTable,
+  table: RunTable,
+  panel: Panel,
+  rules: Rules,
+  from: Int,
+  until: Int,
+) {
+  require (before.taken + before.found).is_prefix_of(table.taken + table.found), from <= until
+  require are_carried(
+    before.runs,
+    before.runs.size,
+    table.runs,
+    table.taken + table.found,
+    panel,
+    rules,
+    from,
+  )
+  claim table.keeps(before, panel, rules, from, until)
+
+  prove every wanted: Segment {
+    if before.holds(wanted, panel, rules, from) { table.holds(wanted, panel, rules, until) }
+  } by {
+    carried_is_kept(before, table.runs, table.taken + table.found, wanted, panel, rules, from)
+  }
+}
+
+proof fn carried_are_hit(
+  before: RunTable,
+  history: [Found],
+  panel: Panel,
+  rules: Rules,
+  next: Int,
+) {
+  require (before.taken + before.found).is_prefix_of(history),
+    are_carried(before.runs, before.runs.size, [], history, panel, rules, next)
+  claim every wanted: Segment {
+    if before.holds(wanted, panel, rules, next) { is_hit(history, wanted) }
+  } by {
+    carried_is_kept(before, [], history, wanted, panel, rules, next)
+  }
+}
+
+proof fn carried_lead_is_held(
+  table: RunTable,
+  leads: [Lead],
+  wanted: Segment,
+  panel: Panel,
+  rules: Rules,
+  from: Site,
+  until: Site,
+) {
+  require are_sound_leads(leads, panel, rules, from, until),
+    wanted.qualifies(panel, rules),
+    has_lead(leads, wanted)
+  require every lead in leads {
+    is_carried(lead.pair, lead.start, table.runs, table.taken + table.found, panel, rules, from)
+  }
+
+  claim table.holds(wanted, panel, rules, until)
+
+  what_qualifies(wanted, panel, rules)
+  prove is_carried(
+    wanted.pair,
+    wanted.start,
+    table.runs,
+    table.taken + table.found,
+    panel,
+    rules,
+    from,
+  )
+  prove wanted.start.ceil_div(rules.width) < until
+}
+
+// A run begins after a difference, so a match that goes on from there can't have begun earlier.
+proof fn began_no_later(run: Run, start: Int, panel: Panel, rules: Rules, next: Int) {
+  require run.is_sound(panel, rules, next),
+    0 <= start,
+    panel.agrees_from(run.pair, start, next * rules.width)
+  claim run.start <= start
+
+  prove is_match(panel, rules.width, run.pair, run.start, next)
+  prove run.start < next * rules.width
+}
+
+proof fn leads_are_younger(
+  run: Run,
+  leads: [Lead],
+  panel: Panel,
+  rules: Rules,
+  from: Site,
+  until: Site,
+) {
+  require run.is_sound(panel, rules, from), are_sound_leads(leads, panel, rules, from, until)
+  claim every lead in leads {
+    if lead.pair == run.pair { run.start <= lead.start }
+  } by {
+    prove from * rules.width <= lead.first_mismatch * rules.width
+    began_no_later(run, lead.start, panel, rules, from)
+  }
+}
+
+// The pair has a run that began with its match in this window, or one that will be long enough.
+spec fn is_started(runs: [Run], pair: Pair, panel: Panel, rules: Rules, window: Int) -> Bool {
+  opaque
+
+  any run in runs {
+    run.pair == pair
+      and (panel.agrees_from(pair, run.start, (window + 1) * rules.width)
+        or will_last(panel, rules, pair, run.start))
+  }
+}
+
+// That's so of each pair that this window can start, from the sample `low` up to this rank.
+spec fn are_started(
+  runs: [Run],
+  panel: Panel,
+  rules: Rules,
+  window: Int,
+  low: Int,
+  rank: Int,
+) -> Bool {
+  every pair: Pair {
+    if is_pair(panel, pair)
+        and low <= pair.first
+        and pair.rank() < rank
+        and is_same_window(panel, rules.width, pair, window)
+        and not is_crowded(panel, rules, pair.first, window) {
+      is_started(runs, pair, panel, rules, window)
+    }
+  }
+}
+
+spec fn has_first(merged: [Run], runs: [Run], count: Int) -> Bool {
+  count <= runs.size and every at in 0..count { merged.has(runs[at]) }
+}
+
+proof fn all_runs_merged(merged: [Run], runs: [Run], at: Int) {
+  require 0 <= at, has_first(merged, runs, at)
+  claim has_first(merged + runs[at..], runs, runs.size)
+
+  prove every left in at..runs.size { (merged + runs[at..])[merged.size + left - at] == runs[left] }
+}
+
+proof fn still_started(runs: [Run], more: [Run], panel: Panel, rules: Rules, window: Int) {
+  require runs.is_prefix_of(more)
+  claim every pair: Pair {
+    if is_started(runs, pair, panel, rules, window) { is_started(more, pair, panel, rules, window) }
+  }
+
+  prove every at, run in runs { more[at] == run }
+}
+
+proof fn no_misses(panel: Panel, width: Width, pair: Pair, start: Int, until: Int) {
+  require 0 <= start, misses(panel, width, pair, start, until) == 0
+  claim panel.agrees_from(pair, start, until * width)
+  decreases max(until, 0)
+
+  if until > 0 { no_misses(panel, width, pair, start, until - 1) }
+}
+
+proof fn youngest_will_do(runs: [Run], pair: Pair, panel: Panel, rules: Rules, window: Site) {
+  require is_same_window(panel, rules.width, pair, window), window < panel.site_count / rules.width
+  require runs.size > 0,
+    runs[runs.size - 1].pair == pair,
+    runs[runs.size - 1].is_sound(panel, rules, window + 1)
+  require runs[runs.size - 1].mismatches == 0
+    or (window + 1) * rules.width - runs[runs.size - 1].start >= rules.min_length
+  claim is_started(runs, pair, panel, rules, window)
+
+  (run, end) = (runs[runs.size - 1], (window + 1) * rules.width)
+  prove run.is_counted(panel, rules.width, window + 1) and run.mismatches <= rules.max_mismatches
+  if run.mismatches == 0 {
+    no_misses(panel, rules.width, pair, run.start, window + 1)
+  } else {
+    prove end / rules.width == window + 1
+      and 0 <= end <= panel.site_count
+      and run.start <= window * rules.width
+    prove reaches(panel, rules, pair, run.start, end)
+    prove will_last(panel, rules, pair, run.start)
+  }
+}
+
+proof fn all_partners_started(
+  runs: [Run],
+  partners: [u32],
+  panel: Panel,
+  rules: Rules,
+  window: Site,
+  low: Int,
+  first: SampleCount,
+) {
+  require are_started(runs, panel, rules, window, low, first * (1 << 32))
+  require are_partners(
+    panel,
+    window * rules.width,
+    (window + 1) * rules.width,
+    rules.max_group,
+    first,
+    partners,
+  )
+  require every second in partners {
+    is_started(runs, Pair { first: u32(first), second }, panel, rules, window)
+  }
+
+  claim are_started(runs, panel, rules, window, low, (first + 1) * (1 << 32))
+}
+
+proof fn more_runs_keep(before: RunTable, table: RunTable, panel: Panel, rules: Rules, next: Int) {
+  require identical(before.taken + before.found, table.taken + table.found),
+    has_first(table.runs, before.runs, before.runs.size)
+  claim table.keeps(before, panel, rules, next, next)
+}
+
+proof fn started_are_held(table: RunTable, panel: Panel, rules: Rules, window: Site) {
+  require table.is_sound(panel, rules, window + 1),
+    table.high <= table.low
+      or are_started(table.runs, panel, rules, window, table.low, table.high * (1 << 32))
+  claim table.has_seeded(panel, rules, window)
+
+  prove every wanted: Segment {
+    if wanted.qualifies(panel, rules)
+        and table.low <= wanted.pair.first < table.high
+        and is_seed(panel, rules, wanted.pair, wanted.start, window) {
+      table.holds(wanted, panel, rules, window + 1)
+    }
+  } by {
+    what_qualifies(wanted, panel, rules)
+    prove is_same_window(panel, rules.width, wanted.pair, window)
+      and wanted.start.ceil_div(rules.width) <= window
+    prove is_started(table.runs, wanted.pair, panel, rules, window)
+    prove every run in table.runs {
+      if run.pair == wanted.pair { run.start <= wanted.start }
+    } by {
+      began_no_later(run, wanted.start, panel, rules, window + 1)
+    }
+
+    prove is_promised(table.runs, wanted, panel, rules)
+  }
+}
+
+// With no pairs in a window's groups, it has nothing to start.
+pub proof fn nothing_to_seed(
+  table: RunTable,
+  groups: Groups,
+  panel: Panel,
+  rules: Rules,
+  window: Site,
+) {
+  require groups.is_of(panel, window * rules.width, (window + 1) * rules.width, rules.max_group)
+  claim groups.has_pairs or table.has_seeded(panel, rules, window)
+
+  if not groups.has_pairs {
+    prove every wanted: Segment {
+      if wanted.qualifies(panel, rules) {
+        not is_seed(panel, rules, wanted.pair, wanted.start, window)
+      }
+    } by {
+      what_qualifies(wanted, panel, rules)
+      what_groups_say(
+        groups,
+        panel,
+        window * rules.width,
+        (window + 1) * rules.width,
+        rules.max_group,
+        wanted.pair.first,
+      )
+    }
+  }
+}
