@@ -44,6 +44,19 @@ pub spec fn all_seeded(lists: [List<Lead>], panel: Panel, rules: Rules) -> Bool 
   every leads in lists { are_seeded(leads, panel, rules) }
 }
 
+pub spec fn is_among(lead: Lead, lists: [List<Lead>]) -> Bool {
+  any leads in lists { leads.has(lead) }
+}
+
+// Every window of its first match is crowded, from the one numbered `from`.
+pub spec fn is_crowded_out(lead: Lead, panel: Panel, rules: Rules, from: Int) -> Bool {
+  opaque
+
+  every window in max(Int(lead.start).ceil_div(rules.width), from)..lead.first_mismatch {
+    is_crowded(panel, rules, lead.pair.first, window)
+  }
+}
+
 // Deletes the leads that have only crowded windows from `from` up to `until`. Returns whether any
 // of those goes on past there, or none if it would be quicker to seed from every window.
 pub fn drop_crowded(
@@ -56,6 +69,13 @@ pub fn drop_crowded(
   proved require all_sound_leads(lists, panel, rules, from, until)
   claim all_sound_leads(lists, panel, rules, from, until)
   claim result is none or all_seeded(lists, panel, rules)
+  claim if result is some(goes_on) {
+    every lead: Lead {
+      if is_among(lead, old lists) and not is_among(lead, lists) {
+        is_crowded_out(lead, panel, rules, from) and (goes_on or lead.first_mismatch != until)
+      }
+    }
+  }
 
   if rules.max_group >= panel.sample_count() {
     proof no_crowds(lists, panel, rules, from, until)
@@ -67,19 +87,33 @@ pub fn drop_crowded(
   for factor in hash_factors {
     invariant all_sound_leads(lists, panel, rules, from, until) and all_seeded(lists, panel, rules)
     invariant all_sound_leads(doubtful, panel, rules, from, until)
+    invariant every lead: Lead {
+      if is_among(lead, old lists) { is_among(lead, lists) or is_among(lead, doubtful) }
+    }
 
     hash = Hash { factor, bits: max(panel.sample_count().bit_width(), 6) }
     unclear = windows.take_unclear(panel, hash, edit doubtful)
+    proof among_both(lists, doubtful)
     lists.append(replace(edit doubtful, unclear))
     if doubtful.all(leads => leads.is_empty()) { return false }
   }
 
   crowded = try windows.group_windows(panel, doubtful)
+  spec before = doubtful
   var goes_on = false
   for at, edit leads in doubtful {
     invariant all_sound_leads(doubtful, panel, rules, from, until)
       and all_seeded(doubtful[..at], panel, rules)
     invariant windows.has_crowds_of(panel, crowded, doubtful[at..])
+    invariant doubtful.size == before.size
+      and every left in at..before.size { doubtful[left] == before[left] }
+    invariant every done in 0..at {
+      every lead in before[done] {
+        doubtful[done].has(lead)
+          or (is_crowded_out(lead, panel, rules, from)
+            and (goes_on or lead.first_mismatch != until))
+      }
+    }
 
     if leads.any(
       lead => lead.first_mismatch == until and windows.is_all_crowded(panel, crowded, lead)
@@ -90,17 +124,30 @@ pub fn drop_crowded(
     leads.retain(lead => not windows.is_all_crowded(panel, crowded, lead))
   }
 
+  proof among_both(lists, doubtful)
   lists.append(doubtful)
   goes_on
 }
 
 inline fn Windows.is_all_crowded(self, panel: Panel, crowded: [BitSet], lead: Lead) -> Bool {
   claim if lead.is_sound(panel, @rules, @until) and @has_crowds(panel, crowded, lead) {
-    result or has_seed(panel, @rules, lead.pair, lead.start)
+    if result {
+      is_crowded_out(lead, panel, @rules, @from)
+    } else {
+      has_seed(panel, @rules, lead.pair, lead.start)
+    }
   }
 
   (first, end) = @windows_of(lead)
   for window in first..end {
+    invariant if lead.is_sound(panel, @rules, @until) and @has_crowds(panel, crowded, lead) {
+      every done in first..window { is_crowded(panel, @rules, lead.pair.first, done) }
+    }
+
+    prove if @has_crowds(panel, crowded, lead) {
+      are_crowds(crowded[window - @from], panel, @rules, window)
+    }
+
     if not crowded[window - @from].has(lead.pair.first) {
       proof seed_by_groups(self, panel, crowded, lead, window)
       return false
@@ -125,6 +172,9 @@ fn Windows.take_unclear(
   claim all_sound_leads(lists, panel, @rules, @from, @until)
     and all_sound_leads(result, panel, @rules, @from, @until)
   claim all_seeded(lists, panel, @rules)
+  claim every lead: Lead {
+    if is_among(lead, old lists) { is_among(lead, lists) or is_among(lead, result) }
+  }
 
   chosen = @choose_windows(panel, lists)
   tallies = tally_all(panel, @rules, hash, chosen)
@@ -139,6 +189,9 @@ fn Windows.take_unclear(
     invariant all_sound_leads(lists, panel, @rules, @from, @until)
       and all_seeded(lists[..i], panel, @rules)
     invariant every left in i..lists.size { lists[left] == (old lists)[left] }
+    invariant every done in 0..i {
+      every lead in (old lists)[done] { lists[done].has(lead) or unclear[done].has(lead) }
+    }
 
     if not unclear[i].is_empty() { leads.retain(it => @is_clear(panel, hash, tallies, it)) }
   })

@@ -226,3 +226,12 @@ proof fn crowd_fills_slot(panel: Panel, rules: Rules, hash: Hash, spot: Spot, sa
     same_masked(panel, sample, other, from, to, spot.high, spot.high_mask)
   }
 }
+
+proof fn among_both(a: [List<Lead>], b: [List<Lead>]) {
+  claim every lead: Lead {
+    if is_among(lead, a) or is_among(lead, b) { is_among(lead, a + b) }
+  }
+
+  prove every at, leads in a { (a + b)[at] == leads }
+  prove every at, leads in b { (a + b)[a.size + at] == leads }
+}
