@@ -97,3 +97,16 @@ pub proof fn same_words_agree(panel: Panel, pair: Pair, from: Int, to: Int) {
     prove panel.has_same_word(pair, site / 64)
   }
 }
+
+pub proof fn agreeing_word(panel: Panel, pair: Pair, word: Int) {
+  require panel.has(pair),
+    0 <= word < panel.site_count / 64,
+    panel.agrees_from(pair, 64 * word, 64 * word + 64)
+  claim panel.has_same_word(pair, word)
+
+  (x, y) = (panel.row(pair.first)[word], panel.row(pair.second)[word])
+  if x != y {
+    top_difference(x, y)
+    prove not panel.agrees(pair, 64 * word + (x ^ y).bit_width() - 1)
+  }
+}
