@@ -159,6 +159,12 @@ pub inline fn Lead.new(
     lead.is_sound(panel, rules, until) and min(matched / rules.width, until) <= lead.first_mismatch
   }
 
+  claim if result is some(lead) {
+    lead.pair == pair and lead.start == start
+  } else {
+    not will_last(panel, rules, pair, start)
+  }
+
   (width, limit) = (rules.width, until * rules.width)
   var end = panel.agreement_end_before(pair, min(matched, limit), limit)
   first_mismatch = end / width
@@ -174,6 +180,7 @@ pub inline fn Lead.new(
     invariant window == until or not is_same_window(panel, width, pair, window)
     invariant is_last_match(panel, width, pair, start, end, mismatches)
     invariant window == until or not panel.agrees(pair, end)
+    invariant every later in end / width..window { not is_same_window(panel, width, pair, later) }
 
     proof one_missed(panel, width, pair, start, window)
     window += 1
@@ -185,7 +192,12 @@ pub inline fn Lead.new(
     }
   }
 
-  if window < until and end - start < rules.min_length { return none }
+  if window < until and end - start < rules.min_length {
+    proof one_missed(panel, width, pair, start, window)
+    proof ends_for_good(panel, rules, pair, start, end, window + 1)
+    return none
+  }
+
   lead = Lead {
     pair,
     start: u32(start),
@@ -212,12 +224,15 @@ pub inline fn Lead.new(
 // Says whether a lead that's alive at the window `until` is sure to lapse before it's long enough.
 pub inline fn Lead.falls_short(self, panel: Panel, rules: Rules, until: Site) -> Bool {
   proved require @is_sound(panel, rules, until)
+  claim not (result and will_last(panel, rules, @pair, @start))
 
   if @lapse < until { return false }
   if rules.min_length > panel.site_count - @start { return true }
   needed = (@start + rules.min_length) / rules.width
   var run = @run()
-  run.follow(panel, rules, until, needed) < needed
+  lapse = run.follow(panel, rules, until, needed)
+  proof too_short_to_last(run, panel, rules, lapse)
+  lapse < needed
 }
 
 // `start` is exact from the outset. `mismatches` includes any since the last matching window.
@@ -763,6 +778,7 @@ spec fn Run.has_lapsed(self, panel: Panel, rules: Rules, window: Int) -> Bool {
 inline fn Run.follow(edit self, panel: Panel, rules: Rules, from: Site, until: Site) -> Site {
   proved require @is_alive(panel, rules, from)
   claim @pair == old @pair and @start == old @start
+  claim from <= until or result == until
   claim if from <= until {
     from <= result <= until
       and if result == until {

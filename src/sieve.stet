@@ -3,19 +3,22 @@
 // Only the pairs that share a block are looked at, and most of those are ruled out by their
 // sketches. A sketch has a hash of one byte for each word around the block, so one instruction
 // compares two.
-part proofs/sieve
+part proofs/sieve, proofs/leads
 
 import masks
 import parallel
 import cpu/simd512
 import ./bits { has_bit }
-import ./blocks { Blocks, Hashes, Sharers, is_rising }
+import ./blocks { Blocks, Hashes, Sharers, is_rising, same_hash }
 import ./buckets { begin_of }
-import ./groups { hash_factor }
+import ./groups { has_both, hash_factor }
 import ./pace { Pace }
-import ./panel { Pair, Panel, Site, same_words_agree }
+import ./panel { Pair, Panel, Site, agreeing_word, same_words_agree }
 import ./rules { Rules, Segment }
-import ./runs { Lead, all_sound_leads, are_sound_leads }
+import ./runs {
+  Lead, all_sound_leads, are_sound_leads, has_lead, is_same_window, misses, more_missed, one_missed,
+  what_qualifies, will_last,
+}
 
 const sketch_words = 64
 type Sketch = [u8; sketch_words]
@@ -41,6 +44,29 @@ pub type Sieve {
 // without the runs that they need. Its blocks share room for `room` leads, and the first has as
 // much again to itself, since it has the matches that are already under way.
 pub data Batch { from: Site, until: Site, is_fresh: Bool, room: Size }
+
+// The batch has to have a lead for it: its first match has a whole window in the batch, and didn't
+// have one earlier unless the batch is fresh.
+pub spec fn Batch.needs(self, wanted: Segment, panel: Panel, rules: Rules) -> Bool {
+  opaque
+
+  first = wanted.start.ceil_div(rules.width)
+  wanted.qualifies(panel, rules)
+    and max(first, @from) < @until <= panel.site_count / rules.width
+    and (first >= @from or @is_fresh)
+    and panel.agrees_from(wanted.pair, wanted.start, (max(first, @from) + 1) * rules.width)
+}
+
+// Where a block's sketches lie. The masks have a bit for each word of a sketch, which begins at the
+// word `from`. A batch's first block is the one that can't leave a pair to the block before.
+type Frame {
+  block: Size,
+  is_first: Bool,
+  from: Size,
+  offset: Size,
+  in_reach: u64,
+  since_last_block: u64,
+}
 
 // Why a batch can't be sifted. A crowded block could have far too many pairs.
 pub type Obstacle = crowds | too_many_leads
@@ -129,6 +155,13 @@ pub fn Sieve.find_leads(self, panel: Panel, batch: Batch) -> List<List<Lead>> {
   }
 
   claim if succeeds { result.sum(leads => leads.size) <= 2 * batch.room }
+  claim if succeeds {
+    every wanted: Segment {
+      if batch.needs(wanted, panel, @rules) {
+        any leads in result { has_lead(leads, wanted) }
+      }
+    }
+  }
 
   (width, stride) = (@rules.width, @blocks.stride())
 
@@ -141,6 +174,7 @@ pub fn Sieve.find_leads(self, panel: Panel, batch: Batch) -> List<List<Lead>> {
 
   last = ((batch.until - 1) * width).ceil_div(stride) + @rules.max_mismatches
   count = min(last + 1, @blocks.count_in(panel)) - first
+  proof each_has_an_entry(self, panel, batch, first, count)
   if count <= 0 { return [] }
 
   hashes = @blocks.hash(panel, first, count)
@@ -148,7 +182,10 @@ pub fn Sieve.find_leads(self, panel: Panel, batch: Batch) -> List<List<Lead>> {
   prove every i, leads in lists {
     are_sound_leads(leads, panel, @rules, batch.from, batch.until)
       and leads.size <= batch.share(i, count)
+      and has_entries(leads, self, panel, batch, first + i, is_first_block(batch, first, i))
   }
+
+  proof all_entered(lists, self, panel, batch, first)
 
   proof within_room(lists, batch.room)
   lists
@@ -174,75 +211,195 @@ fn Sieve.block_leads(
       and result.size <= batch.share(index, count)
   }
 
+  claim if succeeds and are_hashes_of(hashes, index, @blocks, panel, first + index) {
+    has_entries(result, self, panel, batch, first + index, is_first_block(batch, first, index))
+  }
+
   sharers = hashes.sharers(index, @rules.max_group) else fail Obstacle.crowds
-  is_first = first + index == 0 or (batch.is_fresh and index == 0)
-  @leads_in(panel, batch, first + index, is_first, sharers, batch.share(index, count))
+  frame = @frame(panel, first + index, first + index == 0 or (batch.is_fresh and index == 0))
+  leads = @leads_in(panel, batch, frame, sharers, batch.share(index, count))
+  proof sharers_suffice(leads, self, panel, batch, frame, hashes, index, sharers)
+  leads
 }
 
-// Returns the leads of the pairs that share this block. Each group's rows are fetched once, and
-// then stay in the cache for all of its pairs.
+fn Sieve.frame(self, panel: Panel, block: Size, is_first: Bool) -> Frame {
+  proved require is_first or block > 0
+  claim result.block == block and result.is_first == is_first and result.is_of(self, panel)
+
+  word = block * @blocks.period
+  from = max(word - max(@reach, @blocks.period), 0)
+  offset = word - from
+  reach_end = min(offset + @blocks.size + @reach, panel.row_size() - from)
+  Frame {
+    block,
+    is_first,
+    from,
+    offset,
+    in_reach: bit_range(max(offset - @reach, 0), reach_end),
+    since_last_block: bit_range(max(offset - @blocks.period, 0), offset),
+  }
+}
+
+// Returns the leads of the pairs that share a block. Each group's rows are fetched once, and then
+// stay in the cache for all of its pairs.
 simd fn Sieve.leads_in(
   self,
   panel: Panel,
   batch: Batch,
-  block: Size,
-  is_first: Bool,
+  frame: Frame,
   sharers: Sharers,
   room: Size,
 ) -> List<Lead> {
-  proved require sharers.is_in_order()
+  proved require sharers.is_in_order(), frame.is_of(self, panel)
   claim if succeeds {
     are_sound_leads(result, panel, @rules, batch.from, batch.until) and result.size <= room
   }
 
+  claim if succeeds {
+    are_groups_done(result, self, panel, batch, frame, sharers, sharers.ends.size)
+  }
+
   simd512.enable()
-
-  // Masks have a bit for each word of a sketch, which begins at the word `from`.
-  word = block * @blocks.period
-  from = max(word - max(@reach, @blocks.period), 0)
-  offset = word - from
-  in_reach = bit_range(max(offset - @reach, 0), offset + @blocks.size + @reach)
-    & bit_range(0, min(panel.row_size() - from, sketch_words))
-  since_last_block = bit_range(max(offset - @blocks.period, 0), offset)
-
   var sketches = List.filled(sharers.largest, [u8(0); sketch_words])
   var alike = List.filled(sharers.largest, u32(0)), leads = List<Lead>(), begin = 0
   for index, end in sharers.ends {
     invariant begin == begin_of(sharers.ends, index)
+    invariant are_sound_leads(leads, panel, @rules, batch.from, batch.until) and leads.size <= room
+    invariant are_groups_done(leads, self, panel, batch, frame, sharers, index)
 
     group = sharers.samples[begin..end]
+    spec earlier = leads
     prove is_rising(group)
     for at, second in group {
-      prefetch_rows(panel, sharers.samples, begin + at, from)
-      row = panel.row(second)[from..]
-      sketch = sketch_of(row)
+      invariant are_sound_leads(leads, panel, @rules, batch.from, batch.until)
+        and leads.size <= room
+      invariant earlier.is_prefix_of(leads)
+        and is_group_done(leads, self, panel, batch, frame, group, at)
+      invariant at <= sketches.size
+        and every i in 0..at { is_sketch(sketches[i], panel, group[i], frame.from) }
+
+      prefetch_rows(panel, sharers.samples, begin + at, frame.from)
+      sketch = sketch_of(panel, second, frame.from)
       sketches[at] = sketch
-      var count = 0
-      for i, earlier in sketches[..at] {
-        invariant 0 <= count <= i
-          and every done in 0..count { done < alike.size and alike[done] < second }
-
-        same = masks.bitmask_x64(k => earlier[k] == sketch[k]) & in_reach
-        alike[count] = group[i]
-        count += Int(same.count_ones() >= @min_same)
-      }
-
-      for first in alike[..count] {
-        // A pair that's the same from the last block to this one got its leads there.
-        pair = Pair { first, second }
-        same = same_words(panel.row(first)[from..], row)
-        if not is_first and same & since_last_block == since_last_block { continue }
-
-        (left, right) = agreement_around(panel, pair, from, offset, same)
-        @add_leads(panel, batch, block, pair, left, right, edit leads)
-        if leads.size > room { fail Obstacle.too_many_leads }
-      }
+      count = @find_alike(frame, sketches[..at], group, sketch, edit alike)
+      spec before = leads
+      @add_pairs(panel, batch, frame, alike[..count], second, room, edit leads)
+      proof one_more_sample(
+        before,
+        leads,
+        self,
+        panel,
+        batch,
+        frame,
+        group,
+        at,
+        sketches,
+        alike[..count],
+      )
     }
 
+    proof still_done(earlier, leads, self, panel, batch, frame)
     begin = end
   }
 
   leads
+}
+
+// Begins `alike` with the samples whose sketches are enough like this one, and returns how many.
+inline fn Sieve.find_alike(
+  self,
+  frame: Frame,
+  sketches: [Sketch],
+  samples: [u32],
+  sketch: Sketch,
+  edit alike: [u32],
+) -> Size {
+  claim result <= alike.size and sketches.size <= samples.size
+  claim every at in 0..result {
+    any i in 0..sketches.size { alike[at] == samples[i] }
+  }
+
+  claim every i, it in sketches {
+    if @are_alike(frame, it, sketch) {
+      any at in 0..result { alike[at] == samples[i] }
+    }
+  }
+
+  var count = 0
+  for i, earlier in sketches {
+    invariant 0 <= count <= min(i, alike.size) and i <= samples.size
+    invariant every at in 0..count {
+      any done in 0..i { alike[at] == samples[done] }
+    }
+
+    invariant every done in 0..i {
+      if @are_alike(frame, sketches[done], sketch) {
+        any at in 0..count { alike[at] == samples[done] }
+      }
+    }
+
+    alike[count] = samples[i]
+    count += Int(@are_alike(frame, earlier, sketch))
+  }
+
+  count
+}
+
+inline fn Sieve.are_alike(self, frame: Frame, a: Sketch, b: Sketch) -> Bool {
+  (same_bytes(a, b) & frame.in_reach).count_ones() >= @min_same
+}
+
+inline fn same_bytes(a: Sketch, b: Sketch) -> u64 {
+  claim every bit in 0..64 { has_bit(result, bit) == (a[bit] == b[bit]) }
+
+  masks.bitmask_x64(k => a[k] == b[k])
+}
+
+// Adds the leads of each of these samples with `second`.
+inline fn Sieve.add_pairs(
+  self,
+  panel: Panel,
+  batch: Batch,
+  frame: Frame,
+  firsts: [u32],
+  second: u32,
+  room: Size,
+  edit leads: List<Lead>,
+) {
+  proved require frame.is_of(self, panel), every first in firsts { first < second }
+  proved require are_sound_leads(leads, panel, @rules, batch.from, batch.until), leads.size <= room
+  claim if succeeds {
+    are_sound_leads(leads, panel, @rules, batch.from, batch.until)
+      and leads.size <= room
+      and (old leads).is_prefix_of(leads)
+      and every first in firsts { is_done(leads, self, panel, batch, frame, first, second) }
+  }
+
+  row = panel.row(second)[frame.from..]
+  for at, first in firsts {
+    invariant are_sound_leads(leads, panel, @rules, batch.from, batch.until) and leads.size <= room
+    invariant (old leads).is_prefix_of(leads) and every done in 0..at {
+      is_done(leads, self, panel, batch, frame, firsts[done], second)
+    }
+
+    // A pair that's the same from the last block to this one got its leads there.
+    pair = Pair { first, second }
+    same = same_words(panel.row(first)[frame.from..], row)
+    prove every bit in 0..64 {
+      if has_bit(same, bit) { panel.has_same_word(pair, frame.from + bit) }
+    }
+
+    if not frame.is_first and same & frame.since_last_block == frame.since_last_block {
+      proof left_to_last_block(leads, self, panel, batch, frame, pair, same)
+      continue
+    }
+
+    spec before = leads
+    (left, right) = agreement_around(panel, pair, frame.from, frame.offset, same)
+    @add_leads(panel, batch, frame, pair, left, right, edit leads)
+    proof still_done(before, leads, self, panel, batch, frame)
+    if leads.size > room { fail Obstacle.too_many_leads }
+  }
 }
 
 // Returns sites on both sides of the word `from + offset` between which the pair agrees. `same` has
@@ -260,6 +417,7 @@ inline fn agreement_around(
   }
 
   claim panel.agrees_from(pair, result.0, result.1)
+  claim result.0 <= 64 * (from + offset) and min(64 * (from + offset), panel.site_count) <= result.1
 
   (low, high) = set_bits_around(same, offset)
   prove every word in from + low..from + high { panel.has_same_word(pair, word) } by {
@@ -286,45 +444,82 @@ inline fn Sieve.add_leads(
   self,
   panel: Panel,
   batch: Batch,
-  block: Size,
+  frame: Frame,
   pair: Pair,
   left: Site,
   right: Site,
   edit leads: List<Lead>,
 ) {
-  require batch.from <= batch.until
-  proved require pair.first < pair.second
-  proved require are_sound_leads(leads, panel, @rules, batch.from, batch.until),
-    panel.agrees_from(pair, left, right)
+  proved require pair.first < pair.second, panel.agrees_from(pair, left, right)
+  proved require left <= 64 * (frame.block * @blocks.period),
+    min(64 * (frame.block * @blocks.period), panel.site_count) <= right
+  proved require are_sound_leads(leads, panel, @rules, batch.from, batch.until)
   claim are_sound_leads(leads, panel, @rules, batch.from, batch.until)
+    and (old leads).is_prefix_of(leads)
+  claim is_done(leads, self, panel, batch, frame, pair.first, pair.second)
 
   // A match that's over by this site is an earlier batch's or an earlier block's to find.
   width = @rules.width
-  too_early = max(batch.from * width, (block - @rules.max_mismatches - 1) * @blocks.stride())
-  var start = panel.agreement_start(pair, left), matched = right
-  for passed in 0..=@rules.max_mismatches {
+  too_early = max(batch.from * width, (frame.block - @rules.max_mismatches - 1) * @blocks.stride())
+  var start = panel.agreement_start(pair, left), matched = right, passed = 0
+  proof first_step(leads, self, panel, batch, frame, pair, start, right)
+  loop {
     invariant are_sound_leads(leads, panel, @rules, batch.from, batch.until)
+      and (old leads).is_prefix_of(leads)
+    invariant start <= matched
       and panel.agrees_from(pair, start, matched)
-    invariant start == 0 or not panel.agrees(pair, start - 1)
+      and (start == 0 or not panel.agrees(pair, start - 1))
+    invariant 0 <= passed <= @rules.max_mismatches
+      and are_ahead(leads, self, panel, batch, frame, pair, start, passed)
 
-    first = start.ceil_div(width)
-    if first < batch.until and (first >= batch.from or batch.is_fresh) {
-      // It needs a whole window in the batch.
-      end = (max(first, batch.from) + 1) * width
-      if matched >= end or panel.agreement_end_before(pair, matched, end) == end {
-        prove start < (first + 1) * width <= end
-          and panel.agrees_from(pair, start, max(matched, end))
-        if Lead(panel, @rules, pair, start, max(matched, end), batch.until) is some(lead)
-            and not lead.falls_short(panel, @rules, batch.until) {
-          leads.push(lead)
-        }
-      }
-    }
+    spec (before, last_start) = (leads, start)
+    @add_lead(panel, batch, pair, start, matched, edit leads)
 
     // Steps back over the window that has the difference.
-    if passed == @rules.max_mismatches or (first - 1) * width <= too_early { break }
-    matched = (first - 1) * width
+    matched = max(start.ceil_div(width) - 1, 0) * width
+    if passed == @rules.max_mismatches or matched <= too_early {
+      proof last_step(before, leads, self, panel, batch, frame, pair, start, passed)
+      return
+    }
+
     start = panel.agreement_start(pair, matched)
+    proof next_step(before, leads, self, panel, batch, frame, pair, last_start, start, passed)
+    passed += 1
+  }
+}
+
+// Adds the match from `start`, which goes on at least to `matched`, if it's this batch's and may be
+// long enough.
+inline fn Sieve.add_lead(
+  self,
+  panel: Panel,
+  batch: Batch,
+  pair: Pair,
+  start: Site,
+  matched: Site,
+  edit leads: List<Lead>,
+) {
+  require batch.from <= batch.until, panel.has(pair)
+  proved require pair.first < pair.second, start <= matched, panel.agrees_from(pair, start, matched)
+  proved require start == 0 or not panel.agrees(pair, start - 1)
+  proved require are_sound_leads(leads, panel, @rules, batch.from, batch.until)
+  claim are_sound_leads(leads, panel, @rules, batch.from, batch.until)
+    and (old leads).is_prefix_of(leads)
+  claim has_start(leads, panel, @rules, batch, pair, start)
+
+  proof needed_will_last(panel, @rules, batch, pair, start)
+  first = start.ceil_div(@rules.width)
+  if first >= batch.until or (first < batch.from and not batch.is_fresh) { return }
+
+  // It needs a whole window in the batch.
+  end = (max(first, batch.from) + 1) * @rules.width
+  if matched < end and panel.agreement_end_before(pair, matched, end) < end { return }
+  prove start < (first + 1) * @rules.width <= end
+    and panel.agrees_from(pair, start, max(matched, end))
+  lead = Lead(panel, @rules, pair, start, max(matched, end), batch.until) else return
+  if not lead.falls_short(panel, @rules, batch.until) {
+    leads.push(lead)
+    prove leads[leads.size - 1] == lead
   }
 }
 
@@ -344,19 +539,27 @@ inline fn prefetch_rows(panel: Panel, samples: [u32], at: Size, from: Size) {
 }
 
 fn bit_range(from: Size, to: Size) -> u64 {
+  require from <= to <= 64
+  claim every bit in 0..64 { has_bit(result, bit) == (from <= bit < to) } by bits
+
   if from == to { 0 } else { (u64.max_value() >> (64 - to)) & (u64.max_value() <<% from) }
 }
 
-inline fn sketch_of(words: [u64]) -> Sketch {
+inline fn sketch_of(panel: Panel, sample: Size, from: Size) -> Sketch {
+  claim is_sketch(result, panel, sample, from)
+
+  words = panel.row(sample)[from..]
   var sketch = [u8(0); sketch_words]
   if words.size >= sketch_words {
-    for k in 0..sketch_words { sketch[k] = u8((words[k] *% hash_factor) >> 56) }
+    for k in 0..sketch_words { sketch[k] = byte_of(words[k]) }
   } else {
-    for k, word in words { sketch[k] = u8((word *% hash_factor) >> 56) }
+    for k, word in words { sketch[k] = byte_of(word) }
   }
 
   sketch
 }
+
+inline fn byte_of(word: u64) -> u8 { u8((word *% hash_factor) >> 56) }
 
 // Returns a bit for each of the first 64 words, which is set if they're the same.
 inline fn same_words(a: [u64], b: [u64]) -> u64 {

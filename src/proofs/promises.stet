@@ -109,7 +109,7 @@ proof fn stops_before(panel: Panel, rules: Rules, pair: Pair, start: Int, end: I
 
 proof fn too_short_to_last(run: Run, panel: Panel, rules: Rules, window: Int) {
   claim if run.has_lapsed(panel, rules, window)
-      and (window + 1) * rules.width - run.start < rules.min_length {
+      and (window + 1) * rules.width - run.start <= rules.min_length {
     not will_last(panel, rules, run.pair, run.start)
   }
 

@@ -1,12 +1,12 @@
 // Why a run's count of mismatching windows is right.
 part of runs
 
-spec fn is_same_window(panel: Panel, width: Width, pair: Pair, window: Int) -> Bool {
+pub spec fn is_same_window(panel: Panel, width: Width, pair: Pair, window: Int) -> Bool {
   panel.agrees_from(pair, window * width, (window + 1) * width)
 }
 
 // The number of windows before `until` in which the pair differs at some site from `start` on.
-spec fn misses(panel: Panel, width: Width, pair: Pair, start: Int, until: Int) -> Int {
+pub spec fn misses(panel: Panel, width: Width, pair: Pair, start: Int, until: Int) -> Int {
   opaque
 
   claim result >= 0
@@ -32,7 +32,7 @@ spec fn is_last_match(
     and mismatches == misses(panel, width, pair, start, end / width)
 }
 
-proof fn one_missed(panel: Panel, width: Width, pair: Pair, start: Int, window: Int) {
+pub proof fn one_missed(panel: Panel, width: Width, pair: Pair, start: Int, window: Int) {
   require 0 <= start, start.ceil_div(width) <= window
   claim misses(panel, width, pair, start, window + 1)
     == misses(panel, width, pair, start, window)
@@ -95,7 +95,7 @@ proof fn agreed_up_to(
 }
 
 // An earlier start and a later end can only add mismatches.
-proof fn more_missed(
+pub proof fn more_missed(
   panel: Panel,
   width: Width,
   pair: Pair,
