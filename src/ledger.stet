@@ -4,11 +4,11 @@
 // copied, and it's all that can be printed.
 import ./buckets
 import ./panel { Panel }
-import ./rules { Rules }
-import ./runs { Found, are_apart, are_sound }
+import ./rules { Rules, Segment }
+import ./runs { Found, are_apart, are_sound, is_hit }
 
 // All that one search has reported. It exists only in the proof.
-pub type Ledger { pub readonly entries: ProofOnly<List<Found>> }
+pub unique type Ledger { pub readonly entries: ProofOnly<List<Found>> }
 
 // Some segments, in a list for each shard.
 pub unique type Report { lists: List<List<Found>> }
@@ -33,6 +33,13 @@ pub fn Ledger.enter(
 
   @entries = proof_only(@entries + all_of(lists))
   Report { lists }
+}
+
+// Ends the search. Every stretch that qualifies has to have its first site in an entry.
+pub fn Ledger.close(take self, panel: Panel, rules: Rules) {
+  proved require every wanted: Segment {
+    if wanted.qualifies(panel, rules) { is_hit(@entries, wanted) }
+  }
 }
 
 pub fn Report.size(self) -> Int { @lists.sum(list => list.size) }

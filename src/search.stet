@@ -7,15 +7,16 @@ part proofs/search
 
 import parallel
 import ./buckets { Buckets, begin_of, is_bucketed, joined }
-import ./crowds
+import ./crowds { all_seeded, is_among, is_crowded_out }
 import ./groups { Groups }
 import ./ledger { Ledger, Report, all_of }
 import ./pace { Pace }
 import ./panel { Lookback, Panel, Site }
-import ./rules { Rules }
+import ./rules { Rules, Segment, has_seed, is_seed }
 import ./runs {
-  Found, Lead, RunTable, are_apart, are_in_order, are_seeded, are_sound, are_sound_leads,
-  has_a_window, is_history, unused_is_sound,
+  Found, Lead, RunTable, all_sound_leads, are_apart, are_in_order, are_seeded, are_sound,
+  are_sound_leads, has_a_window, has_lead, is_history, is_hit, is_same_window, nothing_to_seed,
+  unused_is_sound, what_qualifies,
 }
 import ./sieve { Batch, Obstacle, Sieve }
 
@@ -75,18 +76,49 @@ spec fn follow(shards: [Shard], before: [Shard]) -> Bool {
     and every index, shard in shards { shard.table.follows(before[index].table) }
 }
 
-// No two entries share a site, and each was taken from the shard that has its pair.
+// The entries are what has been taken from the shards, and no two share a site.
 spec fn is_ledger_of(entries: [Found], shards: [Shard]) -> Bool {
-  are_apart(entries) and every it in entries {
-    it.pair.first / shard_samples < shards.size
-      and shards[it.pair.first / shard_samples].table.taken.has(it)
+  are_apart(entries)
+    and (every shard in shards {
+      every it in shard.table.taken { entries.has(it) }
+    })
+    and every it in entries {
+      it.pair.first / shard_samples < shards.size
+        and shards[it.pair.first / shard_samples].table.taken.has(it)
+    }
+}
+
+// Each of its pairs' stretches that qualifies is held, or has a seed that's still to come. If its
+// match is already under way, only a fresh batch would look for it.
+spec fn is_complete(
+  table: RunTable,
+  panel: Panel,
+  rules: Rules,
+  next: Int,
+  is_fresh: Bool,
+) -> Bool {
+  opaque
+
+  every wanted: Segment {
+    if wanted.qualifies(panel, rules) and table.low <= wanted.pair.first < table.high {
+      table.holds(wanted, panel, rules, next)
+        or (is_ahead(wanted, panel, rules, next)
+          and (is_fresh or wanted.start.ceil_div(rules.width) >= next))
+    }
+  }
+}
+
+spec fn are_ready(shards: [Shard], panel: Panel, rules: Rules, next: Int, is_fresh: Bool) -> Bool {
+  every index, shard in shards {
+    shard.is_number(panel, index)
+      and shard.table.is_sound(panel, rules, next)
+      and is_complete(shard.table, panel, rules, next, is_fresh)
   }
 }
 
 spec fn Search.is_sound(self, panel: Panel) -> Bool {
-  (if @sieve is some(sieve) { sieve.rules == @rules }) and every index, shard in @shards {
-    shard.is_number(panel, index) and shard.table.is_sound(panel, @rules, @from)
-  }
+  (if @sieve is some(sieve) { sieve.rules == @rules })
+    and are_ready(@shards, panel, @rules, @from, @is_fresh)
 }
 
 // Passes the segments on soon after they have ended, so that they needn't be kept.
@@ -102,6 +134,8 @@ pub fn find_segments<E>(
 ) -> Size? {
   claim Ledger.new.calls.size <= 1
   claim before Ledger.enter(_, _, of, under) { identical(of, panel) and under == rules }
+  claim before Ledger.close(_, of, under) { identical(of, panel) and under == rules }
+  claim if succeeds { Ledger.close called }
 
   var ledger = Ledger.new()
   sieve = if count_runs { none } else { Sieve.for_rules(rules) }
@@ -117,11 +151,15 @@ pub fn find_segments<E>(
   // Sites after the last whole window are too few to be evidence, and only affect endpoints.
   window_count = panel.site_count / rules.width
   if panel.sample_count() < 2 { search.from = window_count }
+  proof complete_at_first(search.shards, panel, rules, search.from)
   while search.from < window_count {
     invariant search.is_sound(panel) and search.rules == rules and search.from <= window_count
     invariant is_ledger_of(ledger.entries, search.shards)
+    invariant search.shards.size == panel.sample_count().ceil_div(shard_samples)
 
+    spec before = search.shards
     report = take_report(edit search.shards, edit ledger, panel, rules, search.from)
+    proof still_complete(before, search.shards, panel, rules, search.from, search.is_fresh)
     if report.size() < min_segments_per_thread {
       pass_on(report)
       search.step(panel, window_count)
@@ -134,8 +172,7 @@ pub fn find_segments<E>(
     }
   }
 
-  finish(edit search.shards, panel, rules, window_count)
-  pass_on(take_report(edit search.shards, edit ledger, panel, rules, window_count))
+  pass_on(search.finish(ledger, panel))
   if count_runs { search.peak_runs } else { none }
 }
 
@@ -157,37 +194,50 @@ fn Search.step(edit self, panel: Panel, window_count: Site) {
 // Goes on to the window `until` with runs for just the sieve's leads. If something gets in the way,
 // it returns that, and stays where it is.
 fn Search.sift(edit self, panel: Panel, sieve: Sieve, until: Site) -> Obstacle? {
-  proved require @is_sound(panel), sieve.rules == @rules, @from <= until
+  require @from < until <= panel.site_count / @rules.width
+  proved require @is_sound(panel), sieve.rules == @rules
   claim follow(@shards, old @shards)
   claim @is_sound(panel) and @rules == old @rules
   claim @from == if result is none { until } else { old @from }
 
-  (rules, from, shard_count) = (@rules, @from, @shards.size)
+  (rules, from) = (@rules, @from)
   room = @spare_leads + @shards.sum(shard => shard.table.size())
-  var lists = sieve.find_leads(panel, Batch {
-    from,
-    until,
-    is_fresh: @is_fresh,
-    room,
-  }) catch obstacle {
-    return obstacle
-  }
-
+  batch = Batch { from, until, is_fresh: @is_fresh, room }
+  var lists = sieve.find_leads(panel, batch) catch obstacle { return obstacle }
   @pace.speed_up(lists.sum(leads => leads.size), room)
-  @is_fresh = crowds.drop_crowded(edit lists, panel, rules, from, until) else return :crowds
-  by_shard = share_out(lists, shard_count)
-  @shards.parallel_each((index, edit shard) => {
-    leads = leads_for(by_shard, index)
-    prove are_sound_leads(leads, panel, rules, from, until) and are_seeded(leads, panel, rules)
-    prove every lead in leads { lead.pair.first < panel.sample_count() } by {
-      has_a_window(lead, panel, rules, until)
-    }
-
-    shard.table.advance(panel, rules, from, until, leads)
-  })
-
-  @from = until
+  spec proposed = lists
+  is_fresh = crowds.drop_crowded(edit lists, panel, rules, from, until) else return :crowds
+  proof kept_or_put_off(proposed, lists, panel, rules, batch, is_fresh)
+  advance_all(edit @shards, lists, panel, rules, batch, proof_only(is_fresh))
+  (@from, @is_fresh) = (until, is_fresh)
   none
+}
+
+// Takes each table through the batch with its own share of the leads.
+fn advance_all(
+  edit shards: [Shard],
+  take lists: List<List<Lead>>,
+  panel: Panel,
+  rules: Rules,
+  batch: Batch,
+  is_fresh: ProofOnly<Bool>,
+) {
+  proved require batch.from < batch.until <= panel.site_count / rules.width,
+    are_enough(lists, panel, rules, batch, is_fresh)
+  proved require all_sound_leads(lists, panel, rules, batch.from, batch.until),
+    all_seeded(lists, panel, rules)
+  proved require are_ready(shards, panel, rules, batch.from, batch.is_fresh)
+  claim follow(shards, old shards) and are_ready(shards, panel, rules, batch.until, is_fresh)
+
+  spec given = lists
+  by_shard = share_out(lists, shards.size)
+  shards.parallel_each((index, edit shard) => {
+    leads = leads_for(by_shard, index)
+    proof own_share(given, by_shard, leads, index, panel, rules, batch)
+    spec before = shard.table
+    shard.table.advance(panel, rules, batch.from, batch.until, leads)
+    proof complete_by_leads(before, shard.table, given, leads, panel, rules, batch, is_fresh)
+  })
 }
 
 inline fn shard_of(lead: Lead) -> Int { lead.pair.first / shard_samples }
@@ -234,9 +284,24 @@ fn leads_for(by_shard: [Buckets<Lead>], index: Size) -> List<Lead> {
     shard_of(lead) == index and any sorted in by_shard { sorted.items.has(lead) }
   }
 
+  claim every sorted in by_shard {
+    every lead in sorted.items {
+      if shard_of(lead) == index { result.has(lead) }
+    }
+  }
+
   claim are_in_order(result)
 
-  sorted_leads(by_shard.map(it => it.with_key(index)), index)
+  lists = by_shard.map(it => it.with_key(index))
+  prove every i, sorted in by_shard {
+    every at, lead in sorted.items {
+      if shard_of(lead) == index { lists[i].has(lead) }
+    }
+  } by {
+    prove lists[i][at - begin_of(sorted.ends, index)] == lead
+  }
+
+  sorted_leads(lists, index)
 }
 
 fn sorted_leads(lists: [[Lead]], index: Size) -> List<Lead> {
@@ -284,6 +349,7 @@ fn Search.seed_all(edit self, panel: Panel, until: Site) {
   })
 
   prove every i, window in batch { window.is_ready(panel, rules, from + i) }
+  proof complete_if_fresh(@shards, panel, rules, from, @is_fresh)
   @shards.parallel_each((_, edit shard) => shard.seed_all(panel, rules, from, batch))
   for i in 0..until - from {
     @peak_runs = max(@peak_runs, @shards.sum(shard => shard.sizes[i]))
@@ -295,16 +361,22 @@ fn Search.seed_all(edit self, panel: Panel, until: Site) {
 fn Shard.seed_all(edit self, panel: Panel, rules: Rules, from: Site, batch: [Window]) {
   proved require @table.is_sound(panel, rules, from),
     every i, window in batch { window.is_ready(panel, rules, from + i) }
+  proved require is_complete(@table, panel, rules, from, true)
   claim @table.is_sound(panel, rules, from + batch.size) and @table.follows(old @table)
+  claim is_complete(@table, panel, rules, from + batch.size, true)
 
   for i, window in batch {
     invariant @table.is_sound(panel, rules, from + i) and @table.follows(old @table)
+    invariant is_complete(@table, panel, rules, from + i, true)
 
+    spec before = @table
     @table.extend(panel, rules, from + i, window.groups.words)
+    proof nothing_to_seed(@table, window.groups, panel, rules, from + i)
     if window.groups.has_pairs {
       @table.seed(panel, rules, from + i, window.groups, window.lookback)
     }
 
+    proof complete_by_seeds(before, @table, panel, rules, from + i)
     @sizes[i] = @table.size()
   }
 }
@@ -326,19 +398,52 @@ spec fn Window.is_ready(self, panel: Panel, rules: Rules, number: Int) -> Bool {
 }
 
 fn new_shards(samples: Size) -> List<Shard> {
+  claim result.size == samples.ceil_div(shard_samples)
+  claim every index, shard in result {
+    shard.table.is_unused()
+      and shard.table.low == index * shard_samples
+      and shard.table.high == min((index + 1) * shard_samples, samples)
+  }
+
   List.filled_by(samples.ceil_div(shard_samples), index => {
     low = index * shard_samples
     Shard { table: RunTable.new(low, min(low + shard_samples, samples)) }
   })
 }
 
-fn finish(edit shards: [Shard], panel: Panel, rules: Rules, window_count: Site) {
-  proved require window_count == panel.site_count / rules.width
-  proved require every shard in shards { shard.table.is_sound(panel, rules, window_count) }
-  claim follow(shards, old shards)
-    and every shard in shards { shard.table.has_sound_segments(panel, rules) }
+// Ends every run, after the last window, and returns the last report.
+fn Search.finish(edit self, take ledger: Ledger, panel: Panel) -> Report {
+  proved require @is_sound(panel), is_ledger_of(ledger.entries, @shards)
+  proved require @from == panel.site_count / @rules.width,
+    @shards.size == panel.sample_count().ceil_div(shard_samples)
 
-  shards.parallel_each((_, edit shard) => shard.table.finish(panel, rules, window_count))
+  (rules, window_count) = (@rules, @from)
+  proof complete_if_fresh(@shards, panel, rules, window_count, @is_fresh)
+  finish_tables(edit @shards, panel, rules, window_count)
+  spec finished = @shards
+  report = take_report(edit @shards, edit ledger, panel, rules, window_count)
+  proof none_is_missed(ledger.entries, finished, @shards, panel, rules)
+  ledger.close(panel, rules)
+  report
+}
+
+fn finish_tables(edit shards: [Shard], panel: Panel, rules: Rules, window_count: Site) {
+  proved require window_count == panel.site_count / rules.width
+  proved require every shard in shards {
+    shard.table.is_sound(panel, rules, window_count)
+      and is_complete(shard.table, panel, rules, window_count, true)
+  }
+
+  claim follow(shards, old shards)
+  claim every shard in shards {
+    shard.table.has_sound_segments(panel, rules) and has_found_all(shard.table, panel, rules)
+  }
+
+  shards.parallel_each((_, edit shard) => {
+    spec before = shard.table
+    shard.table.finish(panel, rules, window_count)
+    proof complete_at_last(before, shard.table, panel, rules)
+  })
 }
 
 // Takes the segments that the tables have found since the last report.
@@ -356,28 +461,17 @@ fn take_report(
 
   claim is_ledger_of(ledger.entries, shards)
   claim every index, shard in shards {
-    shard.is_number(panel, index)
-      and if (old shards)[index].table.is_sound(panel, rules, next) {
-        shard.table.is_sound(panel, rules, next)
-      }
+    is_emptied(shard.table, (old shards)[index].table, panel, rules, next)
   }
-
-  claim identical(
-    ledger.entries,
-    old ledger.entries + (old shards).flat_map(shard => shard.table.untaken()),
-  )
 
   var lists = List<List<Found>>()
   for index, edit shard in shards {
     invariant is_ledger_of(ledger.entries + all_of(lists), shards)
       and are_sound(all_of(lists), panel, rules)
-    invariant identical(all_of(lists), (old shards)[..index].flat_map(it => it.table.untaken()))
+
     invariant every left in index..shards.size { identical(shards[left], (old shards)[left]) }
     invariant every done in 0..index {
-      shards[done].is_number(panel, done)
-        and if (old shards)[done].table.is_sound(panel, rules, next) {
-          shards[done].table.is_sound(panel, rules, next)
-        }
+      is_emptied(shards[done].table, (old shards)[done].table, panel, rules, next)
     }
 
     spec (before, so_far) = (shards, all_of(lists))

@@ -1,4 +1,4 @@
-// Why the segments of different shards and batches share no site.
+// Why the segments of different shards and batches share no site, and why none is missed.
 part of search
 
 proof fn one_more_shard(
@@ -41,4 +41,323 @@ proof fn one_more_shard(
   }
 
   prove are_apart(entries + found)
+  prove every at, it in entries { (entries + found)[at] == it }
+  prove every at, it in found { (entries + found)[entries.size + at] == it }
+  prove every it in taken { (entries + found).has(it) }
+}
+
+// It has a seed in the window `next` or a later one.
+spec fn is_ahead(wanted: Segment, panel: Panel, rules: Rules, next: Int) -> Bool {
+  any window in next..panel.site_count / rules.width {
+    is_seed(panel, rules, wanted.pair, wanted.start, window)
+  }
+}
+
+// It's `before`, but with all of its segments taken.
+spec fn is_emptied(
+  table: RunTable,
+  before: RunTable,
+  panel: Panel,
+  rules: Rules,
+  next: Int,
+) -> Bool {
+  table.low == before.low
+    and table.high == before.high
+    and identical(table.taken, before.taken + before.untaken())
+    and table.keeps(before, panel, rules, next, next)
+    and (table.is_sound(panel, rules, next) or not before.is_sound(panel, rules, next))
+}
+
+spec fn has_found_all(table: RunTable, panel: Panel, rules: Rules) -> Bool {
+  opaque
+
+  every wanted: Segment {
+    if wanted.qualifies(panel, rules) and table.low <= wanted.pair.first < table.high {
+      is_hit(table.taken + table.untaken(), wanted)
+    }
+  }
+}
+
+// Each segment that the batch needs has a lead, unless it has no seed in the batch. If it has one
+// later, the next batch is fresh.
+spec fn are_enough(
+  lists: [List<Lead>],
+  panel: Panel,
+  rules: Rules,
+  batch: Batch,
+  is_fresh: Bool,
+) -> Bool {
+  opaque
+
+  every wanted: Segment {
+    if batch.needs(wanted, panel, rules) and is_ahead(wanted, panel, rules, batch.from) {
+      (any leads in lists { has_lead(leads, wanted) })
+        or (is_fresh and is_ahead(wanted, panel, rules, batch.until))
+    }
+  }
+}
+
+proof fn complete_at_first(shards: [Shard], panel: Panel, rules: Rules, next: Int) {
+  require next == 0 or panel.sample_count() < 2
+  claim every shard in shards { is_complete(shard.table, panel, rules, next, false) }
+
+  prove every wanted: Segment {
+    if wanted.qualifies(panel, rules) { next == 0 and is_ahead(wanted, panel, rules, 0) }
+  } by {
+    what_qualifies(wanted, panel, rules)
+  }
+}
+
+proof fn complete_if_fresh(shards: [Shard], panel: Panel, rules: Rules, next: Int, is_fresh: Bool) {
+  require are_ready(shards, panel, rules, next, is_fresh)
+  claim are_ready(shards, panel, rules, next, true)
+}
+
+proof fn still_complete(
+  before: [Shard],
+  shards: [Shard],
+  panel: Panel,
+  rules: Rules,
+  next: Int,
+  is_fresh: Bool,
+) {
+  require are_ready(before, panel, rules, next, is_fresh), shards.size == before.size
+  require every index, shard in shards {
+    is_emptied(shard.table, before[index].table, panel, rules, next)
+  }
+
+  claim are_ready(shards, panel, rules, next, is_fresh)
+
+  prove every index, shard in shards { is_complete(shard.table, panel, rules, next, is_fresh) } by {
+    prove is_complete(before[index].table, panel, rules, next, is_fresh)
+  }
+}
+
+proof fn complete_by_seeds(
+  before: RunTable,
+  table: RunTable,
+  panel: Panel,
+  rules: Rules,
+  window: Int,
+) {
+  require is_complete(before, panel, rules, window, true), table.follows(before)
+  require table.keeps(before, panel, rules, window, window + 1),
+    table.has_seeded(panel, rules, window)
+  claim is_complete(table, panel, rules, window + 1, true)
+}
+
+// A lead that's crowded out has no seed in its first match, and that only ends at a mismatch or at
+// the batch's end.
+proof fn put_off(
+  lead: Lead,
+  wanted: Segment,
+  window: Int,
+  panel: Panel,
+  rules: Rules,
+  from: Site,
+  until: Site,
+) {
+  require lead.is_sound(panel, rules, until), is_crowded_out(lead, panel, rules, from)
+  require lead.pair == wanted.pair,
+    lead.start == wanted.start,
+    from <= window,
+    is_seed(panel, rules, wanted.pair, wanted.start, window)
+  claim lead.first_mismatch == until and until <= window
+
+  has_a_window(lead, panel, rules, until)
+  prove Int(lead.start).ceil_div(rules.width) <= window and lead.first_mismatch <= window
+  prove (lead.first_mismatch + 1) * rules.width <= (window + 1) * rules.width
+  prove is_same_window(panel, rules.width, lead.pair, lead.first_mismatch)
+}
+
+proof fn kept_or_put_off(
+  proposed: [List<Lead>],
+  kept: [List<Lead>],
+  panel: Panel,
+  rules: Rules,
+  batch: Batch,
+  is_fresh: Bool,
+) {
+  require all_sound_leads(proposed, panel, rules, batch.from, batch.until)
+  require every wanted: Segment {
+    if batch.needs(wanted, panel, rules) {
+      any leads in proposed { has_lead(leads, wanted) }
+    }
+  }
+
+  require every lead: Lead {
+    if is_among(lead, proposed) and not is_among(lead, kept) {
+      is_crowded_out(lead, panel, rules, batch.from)
+        and (is_fresh or lead.first_mismatch != batch.until)
+    }
+  }
+
+  claim are_enough(kept, panel, rules, batch, is_fresh)
+
+  prove every wanted: Segment {
+    if batch.needs(wanted, panel, rules) and is_ahead(wanted, panel, rules, batch.from) {
+      (any leads in kept { has_lead(leads, wanted) })
+        or (is_fresh and is_ahead(wanted, panel, rules, batch.until))
+    }
+  } by {
+    if proposed.first_where(leads => has_lead(leads, wanted)) is some(own)
+        and own.first_where(it => it.pair == wanted.pair and it.start == wanted.start)
+          is some(lead) {
+      prove is_among(lead, proposed)
+      if not is_among(lead, kept) {
+        prove every window in batch.from..panel.site_count / rules.width {
+          if is_seed(panel, rules, wanted.pair, wanted.start, window) {
+            lead.first_mismatch == batch.until and batch.until <= window
+          }
+        } by {
+          put_off(lead, wanted, window, panel, rules, batch.from, batch.until)
+        }
+      }
+    }
+  }
+}
+
+proof fn own_share(
+  lists: [List<Lead>],
+  by_shard: [Buckets<Lead>],
+  leads: [Lead],
+  index: Int,
+  panel: Panel,
+  rules: Rules,
+  batch: Batch,
+) {
+  require all_sound_leads(lists, panel, rules, batch.from, batch.until),
+    all_seeded(lists, panel, rules)
+  require by_shard.size == lists.size,
+    every i, sorted in by_shard { is_permutation(sorted.items, lists[i]) }
+  require every lead in leads {
+    any sorted in by_shard { sorted.items.has(lead) }
+  }
+
+  require every sorted in by_shard {
+    every lead in sorted.items {
+      if shard_of(lead) == index { leads.has(lead) }
+    }
+  }
+
+  claim are_sound_leads(leads, panel, rules, batch.from, batch.until)
+    and are_seeded(leads, panel, rules)
+  claim every lead in leads { lead.pair.first < panel.sample_count() }
+  claim every list in lists {
+    every lead in list {
+      if lead.pair.first / shard_samples == index { leads.has(lead) }
+    }
+  }
+
+  prove every lead in leads { is_among(lead, lists) }
+  prove every i, list in lists {
+    every lead in list { by_shard[i].items.has(lead) }
+  }
+
+  prove every lead in leads { lead.pair.first < panel.sample_count() } by {
+    has_a_window(lead, panel, rules, batch.until)
+  }
+}
+
+// A stretch with a seed from the batch on is one that it needs, unless it begins after the batch.
+proof fn needed_or_later(wanted: Segment, panel: Panel, rules: Rules, batch: Batch) {
+  require wanted.qualifies(panel, rules),
+    is_ahead(wanted, panel, rules, batch.from),
+    batch.from < batch.until <= panel.site_count / rules.width
+  require batch.is_fresh or wanted.start.ceil_div(rules.width) >= batch.from
+  claim batch.needs(wanted, panel, rules)
+    or (wanted.start.ceil_div(rules.width) >= batch.until
+      and is_ahead(wanted, panel, rules, batch.until))
+
+  first = max(wanted.start.ceil_div(rules.width), batch.from)
+  prove every window in batch.from..panel.site_count / rules.width {
+    if is_seed(panel, rules, wanted.pair, wanted.start, window) {
+      first <= window and panel.agrees_from(wanted.pair, wanted.start, (first + 1) * rules.width)
+    }
+  } by {
+    prove first <= window and (first + 1) * rules.width <= (window + 1) * rules.width
+  }
+}
+
+proof fn complete_by_leads(
+  before: RunTable,
+  table: RunTable,
+  lists: [List<Lead>],
+  leads: [Lead],
+  panel: Panel,
+  rules: Rules,
+  batch: Batch,
+  is_fresh: Bool,
+) {
+  require is_complete(before, panel, rules, batch.from, batch.is_fresh),
+    are_enough(lists, panel, rules, batch, is_fresh)
+  require table.follows(before),
+    table.keeps(before, panel, rules, batch.from, batch.until),
+    batch.from < batch.until <= panel.site_count / rules.width
+  require every list in lists {
+    every lead in list {
+      if table.low <= lead.pair.first < table.high { leads.has(lead) }
+    }
+  }
+
+  require every wanted: Segment {
+    if wanted.qualifies(panel, rules) and has_lead(leads, wanted) {
+      table.holds(wanted, panel, rules, batch.until)
+    }
+  }
+
+  claim is_complete(table, panel, rules, batch.until, is_fresh)
+
+  prove every wanted: Segment {
+    if wanted.qualifies(panel, rules) and table.low <= wanted.pair.first < table.high {
+      table.holds(wanted, panel, rules, batch.until)
+        or (is_ahead(wanted, panel, rules, batch.until)
+          and (is_fresh or wanted.start.ceil_div(rules.width) >= batch.until))
+    }
+  } by {
+    if not before.holds(wanted, panel, rules, batch.from) {
+      needed_or_later(wanted, panel, rules, batch)
+      prove every list in lists {
+        if has_lead(list, wanted) { has_lead(leads, wanted) }
+      }
+    }
+  }
+}
+
+proof fn complete_at_last(before: RunTable, table: RunTable, panel: Panel, rules: Rules) {
+  require is_complete(before, panel, rules, panel.site_count / rules.width, true),
+    table.follows(before)
+  require every wanted: Segment {
+    if before.holds(wanted, panel, rules, panel.site_count / rules.width) {
+      is_hit(table.taken + table.untaken(), wanted)
+    }
+  }
+
+  claim has_found_all(table, panel, rules)
+}
+
+proof fn none_is_missed(
+  entries: [Found],
+  before: [Shard],
+  shards: [Shard],
+  panel: Panel,
+  rules: Rules,
+) {
+  require is_ledger_of(entries, shards),
+    shards.size == panel.sample_count().ceil_div(shard_samples),
+    before.size == shards.size
+  require every index, shard in before {
+    shard.is_number(panel, index)
+      and has_found_all(shard.table, panel, rules)
+      and identical(shards[index].table.taken, shard.table.taken + shard.table.untaken())
+  }
+
+  claim every wanted: Segment {
+    if wanted.qualifies(panel, rules) { is_hit(entries, wanted) }
+  } by {
+    what_qualifies(wanted, panel, rules)
+    index = wanted.pair.first / shard_samples
+    prove before[index].is_number(panel, index) and has_found_all(before[index].table, panel, rules)
+    prove is_hit(shards[index].table.taken, wanted)
+  }
 }
