@@ -32,11 +32,6 @@ pub simd fn pack(digits: [u8], edit words: List<u64>) {
   words.reserve(digits.size.ceil_div(64))
   whole = digits.size / 64
   for index in 0..whole {
-    invariant words.size == old_size + index and (old words).is_prefix_of(words)
-    invariant every site in 0..64 * index {
-      has_bit(words[old_size + site / 64], site % 64) == (digits[site] == '1')
-    }
-
     words.push(pack_word(digits[64 * index..64 * index + 64], edit seen))
   }
 

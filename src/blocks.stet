@@ -142,22 +142,16 @@ fn Blocks.hash_band(self, panel: Panel, first: Size, count: Size, band: Size) ->
   (from, to) = (first * @period, (first + count - 1) * @period + @size)
   var values = List.filled(count * size, u32(0))
   for i in 0..size {
-    invariant has_hashes(values, self, panel, first, count, band, i, 0)
-
     row = panel.row(low + i)[from..to]
     later = panel.row(min(low + i + rows_ahead, panel.sample_count() - 1))[from..to]
     var fetched = 0
     for index in 0..count {
-      invariant has_hashes(values, self, panel, first, count, band, i, index)
-
       while fetched < (index + 1) * @period + 7 {
         later.prefetch(fetched)
         fetched += 8
       }
 
       words = row[index * @period..index * @period + @size]
-      prove words
-        == panel.row(low + i)[(first + index) * @period..(first + index) * @period + @size]
       hash = hash_of(words)
       proof one_more_hash(values, self, panel, first, count, band, i, index, hash)
       values[index * size + i] = hash
@@ -201,16 +195,12 @@ pub fn Hashes.sharers(self, index: Size, max_group: Int) -> Sharers? {
   var result = Sharers { samples: [], ends: [], largest: groups.largest_size() }
   if result.largest > max_group { return none }
   for number in 0..groups.group_count() {
-    invariant result.is_in_order()
-      and result.samples.size == begin_of(result.ends, result.ends.size)
     invariant has_groups(result, suspects, groups, number)
 
     group = groups.shared(number, max_group)
     if not group.is_empty() { result.add(suspects, group) }
   }
 
-  prove every at in 0..suspects.size { groups.number_of(at) < groups.group_count() }
-  proof all_pairs_added(result, self, index, suspects, groups)
   result
 }
 
@@ -234,26 +224,12 @@ inline fn Sharers.add(edit self, suspects: [u32], group: [u32]) {
   spec before = @samples
   for done, at in group {
     invariant before.is_prefix_of(@samples) and @samples.size == before.size + done
-    invariant every i in 0..done {
-      group[i] < suspects.size and @samples[before.size + i] == suspects[group[i]]
-    }
 
-    invariant is_rising(@samples[before.size..])
-
-    prove every i in 0..done { group[i] < at }
     @samples.push(suspects[at])
-  }
-
-  prove every index, end in @ends {
-    @samples[begin_of(@ends, index)..end] == before[begin_of(@ends, index)..end]
   }
 
   @ends.push(@samples.size)
   prove every i in 0..group.size { @samples[before.size..][i] == suspects[group[i]] }
-  prove every index in 0..@ends.size - 1 {
-    @samples[begin_of(@ends, index)..@ends[index]]
-      == before[begin_of(old @ends, index)..(old @ends)[index]]
-  }
 
   prove @samples[begin_of(@ends, @ends.size - 1)..@ends[@ends.size - 1]] == @samples[before.size..]
 }
@@ -281,7 +257,6 @@ fn Hashes.maybe_shared(self, index: Size) -> (List<u32>, List<u64>) {
     for i, hash in @column(band, index) {
       invariant sample == band * band_samples + i
         and are_suspects(self, index, samples, hashes, kept, sample)
-      invariant has_repeats(self, index, marks, samples, kept, sample)
 
       // Whether one is kept is hard to predict, so it's stored either way, and then overwritten.
       (samples[kept], hashes[kept]) = (u32(sample), hash)
@@ -300,8 +275,6 @@ fn Hashes.marks(self, index: Size) -> List<Mark> {
 
   var marks = List.filled(1 << max(@samples.bit_width() - 2, 0), [u64(0); 2])
   for band in 0..@bands.size {
-    invariant are_marked(self, index, marks, min(band * band_samples, @samples))
-
     for i, hash in @column(band, index) {
       invariant are_marked(self, index, marks, band * band_samples + i)
 

@@ -48,7 +48,6 @@ pub inline fn sort_into<T: Plain + Equal>(
   for k, edit end in ends {
     invariant total == count_below(all, key, k) and ends.size == key_count
     invariant every done in 0..k { ends[done] == count_below(all, key, done) }
-    invariant every left in k..key_count { ends[left] == only(all, key, left).size }
 
     proof next_bucket(all, key, k)
     (end, total) = (total, total + end)

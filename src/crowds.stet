@@ -77,43 +77,26 @@ pub fn drop_crowded(
     }
   }
 
-  if rules.max_group >= panel.sample_count() {
-    proof no_crowds(lists, panel, rules, from, until)
-    return false
-  }
+  if rules.max_group >= panel.sample_count() { return false }
 
   windows = Windows { rules, from, until }
   var doubtful = lists.take()
   for factor in hash_factors {
-    invariant all_sound_leads(lists, panel, rules, from, until) and all_seeded(lists, panel, rules)
-    invariant all_sound_leads(doubtful, panel, rules, from, until)
     invariant every lead: Lead {
       if is_among(lead, old lists) { is_among(lead, lists) or is_among(lead, doubtful) }
     }
 
     hash = Hash { factor, bits: max(panel.sample_count().bit_width(), 6) }
     unclear = windows.take_unclear(panel, hash, edit doubtful)
-    proof among_both(lists, doubtful)
     lists.append(replace(edit doubtful, unclear))
     if doubtful.all(leads => leads.is_empty()) { return false }
   }
 
   crowded = try windows.group_windows(panel, doubtful)
-  spec before = doubtful
   var goes_on = false
   for at, edit leads in doubtful {
     invariant all_sound_leads(doubtful, panel, rules, from, until)
       and all_seeded(doubtful[..at], panel, rules)
-    invariant windows.has_crowds_of(panel, crowded, doubtful[at..])
-    invariant doubtful.size == before.size
-      and every left in at..before.size { doubtful[left] == before[left] }
-    invariant every done in 0..at {
-      every lead in before[done] {
-        doubtful[done].has(lead)
-          or (is_crowded_out(lead, panel, rules, from)
-            and (goes_on or lead.first_mismatch != until))
-      }
-    }
 
     if leads.any(
       lead => lead.first_mismatch == until and windows.is_all_crowded(panel, crowded, lead)
@@ -124,7 +107,6 @@ pub fn drop_crowded(
     leads.retain(lead => not windows.is_all_crowded(panel, crowded, lead))
   }
 
-  proof among_both(lists, doubtful)
   lists.append(doubtful)
   goes_on
 }
@@ -140,18 +122,11 @@ inline fn Windows.is_all_crowded(self, panel: Panel, crowded: [BitSet], lead: Le
 
   (first, end) = @windows_of(lead)
   for window in first..end {
-    invariant if lead.is_sound(panel, @rules, @until) and @has_crowds(panel, crowded, lead) {
-      every done in first..window { is_crowded(panel, @rules, lead.pair.first, done) }
-    }
-
     prove if @has_crowds(panel, crowded, lead) {
       are_crowds(crowded[window - @from], panel, @rules, window)
     }
 
-    if not crowded[window - @from].has(lead.pair.first) {
-      proof seed_by_groups(self, panel, crowded, lead, window)
-      return false
-    }
+    if not crowded[window - @from].has(lead.pair.first) { return false }
   }
 
   true
@@ -216,20 +191,14 @@ fn Windows.choose_windows(self, panel: Panel, lists: [List<Lead>]) -> List<Site>
   for at, leads in lists {
     invariant latest.size == @until - @from
       and every i, start in latest { start < 0 or start <= (@from + i) * @rules.width }
-    invariant every done in lists[..at] {
-      every lead in done { is_noted(latest, @from, lead) }
-    }
 
     for k, lead in leads {
-      invariant latest.size == @until - @from
-        and every i, start in latest { start < 0 or start <= (@from + i) * @rules.width }
       invariant every done in lists[..at] {
         every it in done { is_noted(latest, @from, it) }
       }
 
       invariant every it in leads[..k] { is_noted(latest, @from, it) }
 
-      proof has_a_window(lead, panel, @rules, @until)
       edit start = latest[lead.first_mismatch - 1 - @from]
       start = max(start, lead.start)
     }
@@ -289,14 +258,6 @@ fn tally_all(panel: Panel, rules: Rules, hash: Hash, windows: [Site]) -> List<Ta
   for i, part in parts {
     invariant are_tallies(tallies, panel, rules, hash, windows[..min(i * together, windows.size)])
 
-    prove i * together < windows.size
-    prove are_tallies(
-      part,
-      panel,
-      rules,
-      hash,
-      windows[i * together..min((i + 1) * together, windows.size)],
-    )
     tallies.extend(part)
   }
 
@@ -323,13 +284,9 @@ inline fn count_slots(panel: Panel, hash: Hash, spots: [Spot]) -> List<List<u8>>
   var counts = List.filled_by(spots.size, _ => List.filled(1 << hash.bits, u8(0)))
   var slots = [[u32(0); samples_together]; max_windows_together], from = 0
   while from < samples {
-    invariant 0 <= from <= samples and counts.size == spots.size
-    invariant every i, spot in spots { are_counts(counts[i], panel, hash, spot, from) }
-
     size = min(samples_together, samples - from)
     find_slots(panel, hash, spots, from, size, edit slots)
     for i in 0..spots.size {
-      invariant counts.size == spots.size
       invariant every done in 0..i {
         are_counts(counts[done], panel, hash, spots[done], from + size)
       }
@@ -363,10 +320,6 @@ inline fn find_slots(
 
   last = panel.sample_count() - 1
   for k in 0..size {
-    invariant every i, spot in spots {
-      every done in 0..k { slots[i][done] == hash.slot_at(panel, spot, from + done) }
-    }
-
     (row, later) = (panel.row(from + k), panel.row(min(from + k + rows_ahead, last)))
     for i, spot in spots {
       invariant every j, it in spots {
@@ -425,10 +378,6 @@ simd fn slots_over(counts: [u8], limit: u8) -> BitSet? {
   if most <= limit { return none }
   var words = List<u64>()
   for index in 0..counts.size.ceil_div(64) {
-    invariant words.size == index and every slot in 0..64 * index {
-      slot >= counts.size or counts[slot] <= limit or has_bit(words[slot / 64], slot % 64)
-    }
-
     part = counts[64 * index..64 * index + 64]
     words.push(masks.bitmask_x64(k => part[k] > limit))
   }
@@ -453,7 +402,6 @@ fn Windows.is_clear(self, panel: Panel, hash: Hash, tallies: [Tally], lead: Lead
         has_seed(panel, @rules, lead.pair, lead.start)
       } by {
         prove first <= it.spot.window
-        seed_at(lead, panel, @rules, @until, it.spot.window)
       }
 
       return true
@@ -474,13 +422,7 @@ fn Windows.group_windows(self, panel: Panel, lists: [List<Lead>]) -> List<BitSet
       every lead in done { @are_marked(is_needed, lead) }
     }
 
-    for k, lead in leads {
-      invariant every done in lists[..at] {
-        every it in done { @are_marked(is_needed, it) }
-      }
-
-      invariant every it in leads[..k] { @are_marked(is_needed, it) }
-
+    for lead in leads {
       (first, end) = @windows_of(lead)
       work += end - first
       if work > 2 * panel.sample_count() * (@until - @from) { return none }

@@ -115,9 +115,6 @@ pub proof fn what_groups_say(
       }
     } by {
       groups.pair_is_placed(max_group, sample, other)
-      prove groups.partners_of(sample)[
-        groups.partners[other].from - 1 - groups.partners[sample].from
-      ] == other
     }
   }
 }
@@ -164,8 +161,6 @@ pub inline fn Groups.shared(self, index: Size, max_group: Int) -> [u32] {
         has_both(result, a, b)
       }
     }
-  } by {
-    @pair_is_shared(max_group, a, b)
   }
 
   group = @groups[index]
@@ -183,7 +178,6 @@ fn Groups.list_members(edit self, max_group: Int) {
   @members.grow_to(@words.size, 0)
   @partners.grow_to(@words.size, Partners { from: 0, to: 0 })
   lay_out(edit @groups)
-  proof sizes_by_number(@words, @group_of, @groups)
   place(@group_of[..@words.size], @groups, max_group, edit @members, edit @partners)
 }
 
@@ -196,13 +190,7 @@ inline fn lay_out(edit groups: [Group]) {
   claim are_laid_out(groups)
 
   var end: u32 = 0
-  for at, edit group in groups {
-    invariant every other, it in groups {
-      it.word == (old groups)[other].word and it.size == (old groups)[other].size
-    }
-
-    invariant are_laid_out(groups[..at]) and every done in 0..at { groups[done].end <= end }
-
+  for edit group in groups {
     end += group.size
     group.end = end
   }
@@ -223,15 +211,9 @@ inline fn place(
   // Each group is filled from its end, so `placed` counts a sample's partners.
   var placed = List.filled(groups.size, u32(0))
   for sample in reverse 0..group_of.size {
-    invariant placed.size == groups.size
     invariant every index, count in placed { count == group_of[sample..].count(it => it == index) }
     invariant every index, count in placed {
       is_filled(group_of, members, index, groups[index].end - count, groups[index].end, sample)
-    }
-
-    invariant every done in sample..group_of.size {
-      group_of[done] < groups.size
-        and partners[done].from >= groups[group_of[done]].end - placed[group_of[done]]
     }
 
     invariant are_listed(group_of, groups, members, partners, sample, max_group)
@@ -242,14 +224,8 @@ inline fn place(
 
     index = group_of[sample]
     group = groups[index]
-    prove every other, count in placed { count + Int(other == index) <= groups[other].size } by {
-      fewer_later(group_of, sample, other)
-    }
 
     from = group.end - placed[index]
-    prove every other, count in placed {
-      other == index or from - 1 >= groups[other].end or from - 1 < groups[other].end - count
-    }
 
     placed[index] += 1
     members[from - 1] = u32(sample)
@@ -267,7 +243,6 @@ fn Groups.count(edit self) {
   @groups.clear()
   for sample, word in @words {
     invariant @groups.size <= sample and @group_of.size >= @words.size
-    invariant is_table(@slots, @groups)
     invariant is_grouped(@words[..sample], @group_of, @groups)
 
     index = find_or_add(edit @slots, edit @groups, word)
@@ -288,7 +263,6 @@ inline fn find_or_add(edit slots: [u32], edit groups: List<Group>, word: u64) ->
   spec home = home_slot(word, slots.size)
   var slot = home_slot(word, slots.size)
   while slots[slot] != no_group and groups[slots[slot]].word != word {
-    invariant 0 <= slot < slots.size
     invariant every passed in 0..slots.size {
       if is_on_the_way(home, passed, slot) {
         slots[passed] != no_group and groups[slots[passed]].word != word
@@ -300,10 +274,7 @@ inline fn find_or_add(edit slots: [u32], edit groups: List<Group>, word: u64) ->
 
   if slots[slot] == no_group {
     prove every index in slots { index == no_group or groups[index].word != word }
-    prove every group in groups { group.word != word }
-    spec before = slots
     slots[slot] = u32(groups.size)
-    prove every index in 0..groups.size { is_in(slots, index) } by { prove is_in(before, index) }
     groups.push(Group { word, size: 0 })
   }
 

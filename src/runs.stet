@@ -182,7 +182,6 @@ pub inline fn Lead.new(
     invariant window == until or not panel.agrees(pair, end)
     invariant every later in end / width..window { not is_same_window(panel, width, pair, later) }
 
-    proof one_missed(panel, width, pair, start, window)
     window += 1
     passed += 1
     reached = panel.agreement_end_before(pair, window * width, limit)
@@ -193,7 +192,6 @@ pub inline fn Lead.new(
   }
 
   if window < until and end - start < rules.min_length {
-    proof one_missed(panel, width, pair, start, window)
     proof ends_for_good(panel, rules, pair, start, end, window + 1)
     return none
   }
@@ -212,7 +210,6 @@ pub inline fn Lead.new(
   }
 
   prove window == until or misses(panel, width, pair, start, until) > rules.max_mismatches by {
-    one_missed(panel, width, pair, start, window)
     if window < until {
       more_missed(panel, width, pair, start, start, window + 1, until)
     }
@@ -231,7 +228,6 @@ pub inline fn Lead.falls_short(self, panel: Panel, rules: Rules, until: Site) ->
   needed = (@start + rules.min_length) / rules.width
   var run = @run()
   lapse = run.follow(panel, rules, until, needed)
-  proof too_short_to_last(run, panel, rules, lapse)
   lapse < needed
 }
 
@@ -363,7 +359,6 @@ pub fn RunTable.extend(edit self, panel: Panel, rules: Rules, window: Site, word
 
   end = (window + 1) * rules.width
   spec before = @runs
-  proof still_over(@taken + @found, panel, rules.width, window, window + 1)
   prove are_live(before, panel, rules, window, @low, @high)
   var at = 0, kept = 0
   while at < @runs.size {
@@ -374,7 +369,6 @@ pub fn RunTable.extend(edit self, panel: Panel, rules: Rules, window: Site, word
     invariant are_clear(@runs[..kept], @taken + @found) and are_clear(before[at..], @taken + @found)
     invariant @has_sound_segments(panel, rules)
       and are_over(@taken + @found, panel, rules.width, window + 1)
-    invariant (old @taken + old @found).is_prefix_of(@taken + @found)
     invariant are_carried(before, at, @runs[..kept], @taken + @found, panel, rules, window)
 
     var run = @runs[at]
@@ -387,18 +381,12 @@ pub fn RunTable.extend(edit self, panel: Panel, rules: Rules, window: Site, word
     // Whether a run lapses is hard to predict, so it's stored either way, and then overwritten.
     @runs[kept] = run
     kept += Int(not has_lapsed)
-    prove @runs[..kept] == if has_lapsed { live } else { live + [run] }
-    prove are_live(@runs[..kept], panel, rules, window + 1, @low, @high)
-      and are_clear(@runs[..kept], history)
-    prove are_clear(before[at..], history)
 
     proof too_short_to_last(run, panel, rules, window)
     if has_lapsed & (end - run.start >= rules.min_length) {
       if run.segment(panel, rules, window + 1) is some(segment) {
         @found.push(Found(segment, window))
         spec it = @found[@found.size - 1]
-        prove identical(@taken + @found, history + [it])
-        proof one_more_found(history, it, panel, rules, @low, @high)
         proof older_ones_lapsed(live, panel, rules, run.pair, run.start, window + 1)
 
         // The pair's younger runs lie inside that segment.
@@ -409,26 +397,10 @@ pub fn RunTable.extend(edit self, panel: Panel, rules: Rules, window: Site, word
           at += 1
         }
 
-        prove every left in at..before.size { before[left].pair.rank() > run.pair.rank() }
         prove are_clear(before[at..], history)
         proof still_clear(live, history, it)
-        proof still_clear(before[at..], history, it)
         proof inside_are_carried(before, own, at, @runs[..kept], history, it, panel, rules, window)
       }
-    }
-
-    proof still_carried(live, history, @runs[..kept], @taken + @found, panel, rules, window)
-    prove has_lapsed or @runs[..kept][kept - 1] == run
-    prove every done in own..at {
-      is_carried(
-        before[done].pair,
-        before[done].start,
-        @runs[..kept],
-        @taken + @found,
-        panel,
-        rules,
-        window,
-      )
     }
   }
 
@@ -464,20 +436,16 @@ pub fn RunTable.seed(
 
   end = (window + 1) * rules.width
   spec history = @taken + @found
-  prove are_live(@runs, panel, rules, window + 1, @low, @high) and are_clear(@runs, history)
-  prove are_over(history, panel, rules.width, window + 1)
   @spare.clear()
   var at = 0
   for first in @low..@high {
+    // The lists are merged this far, and each earlier sample's pairs have the runs that they need.
     invariant is_merged(@spare, @runs, at, history, panel, rules, window + 1, @low, @high)
-    invariant every run in @spare { run.pair.first < first }
     invariant are_started(@spare, panel, rules, window, @low, first * (1 << 32))
-      and has_first(@spare, @runs, at)
 
     partners = groups.partners_of(first)
     proof what_groups_say(groups, panel, window * rules.width, end, rules.max_group, first)
     for k, second in partners {
-      invariant is_merged(@spare, @runs, at, history, panel, rules, window + 1, @low, @high)
       invariant every run in @spare {
         run.pair.first < first
           or (k > 0 and run.pair.first == first and run.pair.second <= partners[k - 1])
@@ -493,11 +461,6 @@ pub fn RunTable.seed(
 
       pair = Pair { first: u32(first), second }
       while at < @runs.size and order(@runs[at].pair) <= order(pair) {
-        invariant is_merged(@spare, @runs, at, history, panel, rules, window + 1, @low, @high)
-        invariant every run in @spare { run.pair.rank() <= pair.rank() }
-        invariant so_far.is_prefix_of(@spare) and has_first(@spare, @runs, at)
-
-        proof merge_old(@spare, @runs, at, history, panel, rules, window + 1, @low, @high)
         @spare.push(@runs[at])
         at += 1
       }
@@ -511,13 +474,9 @@ pub fn RunTable.seed(
       proof youngest_will_do(@spare, pair, panel, rules, window)
       proof still_started(so_far, @spare, panel, rules, window)
     }
-
-    proof all_partners_started(@spare, partners, panel, rules, window, @low, first)
   }
 
   proof still_started(@spare, @spare + @runs[at..], panel, rules, window)
-  proof all_runs_merged(@spare, @runs, at)
-  proof merge_rest(@spare, @runs, at, history, panel, rules, window + 1, @low, @high)
   @spare.extend(@runs[at..])
   swap(edit @runs, edit @spare)
   @trim()
@@ -551,7 +510,6 @@ pub fn RunTable.advance(
 
   spec earlier = @taken + @found
   prove are_live(@runs, panel, rules, from, @low, @high) and are_clear(@runs, earlier)
-  proof still_over(earlier, panel, rules.width, from, until)
   @spare.clear()
   var next_run = 0, next_lead = 0
 
@@ -559,7 +517,6 @@ pub fn RunTable.advance(
   var pair = Pair { first: 0, second: 0 }, open_from = 0
   spec var last_start = 0
   while next_run < @runs.size or next_lead < leads.size {
-    invariant 0 <= next_run <= @runs.size and 0 <= next_lead <= leads.size
     invariant next_run == @runs.size or pair.rank() <= @runs[next_run].pair.rank()
     invariant next_lead == leads.size or pair.rank() <= leads[next_lead].pair.rank()
     invariant is_advanced(
@@ -575,7 +532,6 @@ pub fn RunTable.advance(
       @high,
     )
 
-    invariant earlier.is_prefix_of(@taken + @found)
     invariant are_carried(@runs, next_run, @spare, @taken + @found, panel, rules, from)
     invariant every done in 0..next_lead {
       is_carried(leads[done].pair, leads[done].start, @spare, @taken + @found, panel, rules, from)
@@ -616,7 +572,6 @@ pub fn RunTable.advance(
       } else if run.segment(panel, rules, lapse + 1) is some(segment) {
         it = Found(segment, lapse)
         proof more_missed(panel, rules.width, run.pair, run.start, run.start, lapse + 1, until)
-        prove (lapse + 1) * rules.width <= until * rules.width
         proof advance_found(
           @spare, earlier, history, last_pair, last_from, it, panel, rules, until, @low, @high,
         )
@@ -675,7 +630,6 @@ pub fn RunTable.advance(
     }
 
     proof still_carried(kept, history, @spare, @taken + @found, panel, rules, from)
-    proof last_is_carried(@spare, @taken + @found, panel, rules, from)
     prove last_start < open_from and every start in last_start..open_from {
       is_carried(pair, start, @spare, @taken + @found, panel, rules, from)
     }
@@ -707,13 +661,11 @@ pub fn RunTable.finish(edit self, panel: Panel, rules: Rules, window_count: Site
 
   prove are_live(@runs, panel, rules, window_count, @low, @high)
   for at, run in @runs {
-    invariant @has_sound_segments(panel, rules)
     invariant every left in at..@runs.size {
       (at > 0 and @runs[at - 1].pair == @runs[left].pair)
         or is_clear(@runs[left].pair, @runs[left].start, @taken + @found)
     }
 
-    invariant (old @taken + old @found).is_prefix_of(@taken + @found)
     invariant every done, it in @runs {
       if done < at or (at > 0 and @runs[at - 1].pair == it.pair) {
         is_carried(it.pair, it.start, [], @taken + @found, panel, rules, window_count)
@@ -728,10 +680,7 @@ pub fn RunTable.finish(edit self, panel: Panel, rules: Rules, window_count: Site
       proof one_more_found(history, it, panel, rules, @low, @high)
       @found.push(it)
       prove identical(@taken + @found, history + [it])
-      proof still_carried([], history, [], @taken + @found, panel, rules, window_count)
       proof younger_are_carried(@runs, at, history, it, panel, rules, window_count)
-    } else {
-      proof younger_fall_short(@runs, at, @taken + @found, panel, rules, window_count)
     }
   }
 
@@ -749,8 +698,6 @@ inline fn Run.new(panel: Panel, rules: Rules, pair: Pair, window: Site, lookback
   claim panel.agrees_from(pair, result.start, (window + 1) * rules.width)
 
   start = lookback.agreement_start(panel, pair)
-  prove panel.agrees_from(pair, start, (window + 1) * rules.width)
-    and start.ceil_div(rules.width) <= window
   proof none_missed(panel, rules.width, pair, start, window + 1)
   Run { pair, start: u32(start), mismatches: 0 }
 }
@@ -762,7 +709,6 @@ inline fn Run.extend(edit self, panel: Panel, rules: Rules, window: Site, words:
   claim @pair == old @pair and @start == old @start
   claim @is_alive(panel, rules, window + 1) or @has_lapsed(panel, rules, window)
 
-  proof one_missed(panel, rules.width, @pair, @start, window)
   @mismatches += u32(words[@pair.first] != words[@pair.second])
 }
 
@@ -843,14 +789,11 @@ fn Run.segment(self, panel: Panel, rules: Rules, next: Site) -> Segment? {
     invariant window == next
       or (not is_same_window(panel, width, @pair, window) and mismatches <= rules.max_mismatches)
 
-    invariant every later in window..next { not is_same_window(panel, width, @pair, later) }
-
     window -= 1
     end = panel.agreement_end(@pair, window * width)
     proof one_missed(panel, width, @pair, @start, window)
     if end >= (window + 1) * width {
       prove end < (window + 2) * width
-      prove end / width == window + 1
       proof ends_for_good(panel, rules, @pair, @start, end, next)
       if end - @start < rules.min_length { return none }
       segment = Segment { pair: @pair, start: @start, end, mismatches }

@@ -255,12 +255,7 @@ fn share_out(take lists: List<List<Lead>>, shard_count: Size) -> List<Buckets<Le
 
   var by_shard = List.filled(lists.size, Buckets.empty<Lead>())
   parallel.each_index(lists.size, i => {
-    invariant lists.size == (old lists).size and by_shard.size == lists.size
     invariant every left in i..lists.size { lists[left] == (old lists)[left] }
-    invariant every done in 0..i {
-      is_permutation(by_shard[done].items, (old lists)[done])
-        and is_shared_out(by_shard[done], shard_count)
-    }
 
     by_shard[i] = sorted_by_shard(lists[i].take(), shard_count)
   })
@@ -293,13 +288,6 @@ fn leads_for(by_shard: [Buckets<Lead>], index: Size) -> List<Lead> {
   claim are_in_order(result)
 
   lists = by_shard.map(it => it.with_key(index))
-  prove every i, sorted in by_shard {
-    every at, lead in sorted.items {
-      if shard_of(lead) == index { lists[i].has(lead) }
-    }
-  } by {
-    prove lists[i][at - begin_of(sorted.ends, index)] == lead
-  }
 
   sorted_leads(lists, index)
 }
@@ -317,7 +305,6 @@ fn sorted_leads(lists: [[Lead]], index: Size) -> List<Lead> {
   for first in 0..shard_samples {
     invariant sorted.ends.size == shard_samples
       and is_bucketed(sorted.items, sorted.ends, lead => lead.pair.first - low)
-    invariant is_permutation(sorted.items, joined(lists))
     invariant are_in_order(sorted.items[..begin_of(sorted.ends, first)])
 
     sorted.with_key(first).sort_with((a, b) => second_then_start(a) < second_then_start(b))
@@ -366,17 +353,12 @@ fn Shard.seed_all(edit self, panel: Panel, rules: Rules, from: Site, batch: [Win
   claim is_complete(@table, panel, rules, from + batch.size, true)
 
   for i, window in batch {
-    invariant @table.is_sound(panel, rules, from + i) and @table.follows(old @table)
-    invariant is_complete(@table, panel, rules, from + i, true)
-
-    spec before = @table
     @table.extend(panel, rules, from + i, window.groups.words)
     proof nothing_to_seed(@table, window.groups, panel, rules, from + i)
     if window.groups.has_pairs {
       @table.seed(panel, rules, from + i, window.groups, window.lookback)
     }
 
-    proof complete_by_seeds(before, @table, panel, rules, from + i)
     @sizes[i] = @table.size()
   }
 }
@@ -439,11 +421,7 @@ fn finish_tables(edit shards: [Shard], panel: Panel, rules: Rules, window_count:
     shard.table.has_sound_segments(panel, rules) and has_found_all(shard.table, panel, rules)
   }
 
-  shards.parallel_each((_, edit shard) => {
-    spec before = shard.table
-    shard.table.finish(panel, rules, window_count)
-    proof complete_at_last(before, shard.table, panel, rules)
-  })
+  shards.parallel_each((_, edit shard) => shard.table.finish(panel, rules, window_count))
 }
 
 // Takes the segments that the tables have found since the last report.
@@ -477,7 +455,6 @@ fn take_report(
     spec (before, so_far) = (shards, all_of(lists))
     found = shard.table.take_found(panel, rules, next)
     proof one_more_shard(ledger.entries + so_far, found, before, shards, index, panel, rules)
-    prove identical(ledger.entries + so_far + found, ledger.entries + (so_far + found))
     spec added = found
     if not found.is_empty() { lists.push(found) }
     prove identical(all_of(lists), so_far + added)

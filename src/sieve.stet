@@ -112,7 +112,6 @@ pub proof fn enough_words_are_shared(sieve: Sieve, panel: Panel, segment: Segmen
   word = block * sieve.blocks.period
   (low, high) = (word - sieve.reach, word + sieve.blocks.size + sieve.reach)
   (from, to) = (max(low, segment.start.ceil_div(64)), min(high, segment.end / 64))
-  prove to - from >= sieve.blocks.size + sieve.reach
   few_are_spoiled(panel, sieve.rules, segment, from, to)
   prove range_list(low, high) == range_list(low, from) + range_list(from, to) + range_list(to, high)
 }
@@ -264,17 +263,13 @@ simd fn Sieve.leads_in(
   var alike = List.filled(sharers.largest, u32(0)), leads = List<Lead>(), begin = 0
   for index, end in sharers.ends {
     invariant begin == begin_of(sharers.ends, index)
-    invariant are_sound_leads(leads, panel, @rules, batch.from, batch.until) and leads.size <= room
+
+    // Every pair in an earlier group has the leads that it needs from this block.
     invariant are_groups_done(leads, self, panel, batch, frame, sharers, index)
 
     group = sharers.samples[begin..end]
     spec earlier = leads
-    prove is_rising(group)
     for at, second in group {
-      invariant are_sound_leads(leads, panel, @rules, batch.from, batch.until)
-        and leads.size <= room
-      invariant earlier.is_prefix_of(leads)
-        and is_group_done(leads, self, panel, batch, frame, group, at)
       invariant at <= sketches.size
         and every i in 0..at { is_sketch(sketches[i], panel, group[i], frame.from) }
 
@@ -327,17 +322,6 @@ inline fn Sieve.find_alike(
 
   var count = 0
   for i, earlier in sketches {
-    invariant 0 <= count <= min(i, alike.size) and i <= samples.size
-    invariant every at in 0..count {
-      any done in 0..i { alike[at] == samples[done] }
-    }
-
-    invariant every done in 0..i {
-      if @are_alike(frame, sketches[done], sketch) {
-        any at in 0..count { alike[at] == samples[done] }
-      }
-    }
-
     alike[count] = samples[i]
     count += Int(@are_alike(frame, earlier, sketch))
   }
@@ -377,7 +361,6 @@ inline fn Sieve.add_pairs(
 
   row = panel.row(second)[frame.from..]
   for at, first in firsts {
-    invariant are_sound_leads(leads, panel, @rules, batch.from, batch.until) and leads.size <= room
     invariant (old leads).is_prefix_of(leads) and every done in 0..at {
       is_done(leads, self, panel, batch, frame, firsts[done], second)
     }
@@ -385,19 +368,14 @@ inline fn Sieve.add_pairs(
     // A pair that's the same from the last block to this one got its leads there.
     pair = Pair { first, second }
     same = same_words(panel.row(first)[frame.from..], row)
-    prove every bit in 0..64 {
-      if has_bit(same, bit) { panel.has_same_word(pair, frame.from + bit) }
-    }
 
     if not frame.is_first and same & frame.since_last_block == frame.since_last_block {
       proof left_to_last_block(leads, self, panel, batch, frame, pair, same)
       continue
     }
 
-    spec before = leads
     (left, right) = agreement_around(panel, pair, frame.from, frame.offset, same)
     @add_leads(panel, batch, frame, pair, left, right, edit leads)
-    proof still_done(before, leads, self, panel, batch, frame)
     if leads.size > room { fail Obstacle.too_many_leads }
   }
 }
@@ -420,11 +398,7 @@ inline fn agreement_around(
   claim result.0 <= 64 * (from + offset) and min(64 * (from + offset), panel.site_count) <= result.1
 
   (low, high) = set_bits_around(same, offset)
-  prove every word in from + low..from + high { panel.has_same_word(pair, word) } by {
-    prove has_bit(same, word - from)
-  }
 
-  proof same_words_agree(panel, pair, from + low, from + high)
   (64 * (from + low), min(64 * (from + high), panel.site_count))
 }
 
@@ -464,11 +438,6 @@ inline fn Sieve.add_leads(
   var start = panel.agreement_start(pair, left), matched = right, passed = 0
   proof first_step(leads, self, panel, batch, frame, pair, start, right)
   loop {
-    invariant are_sound_leads(leads, panel, @rules, batch.from, batch.until)
-      and (old leads).is_prefix_of(leads)
-    invariant start <= matched
-      and panel.agrees_from(pair, start, matched)
-      and (start == 0 or not panel.agrees(pair, start - 1))
     invariant 0 <= passed <= @rules.max_mismatches
       and are_ahead(leads, self, panel, batch, frame, pair, start, passed)
 
@@ -514,13 +483,8 @@ inline fn Sieve.add_lead(
   // It needs a whole window in the batch.
   end = (max(first, batch.from) + 1) * @rules.width
   if matched < end and panel.agreement_end_before(pair, matched, end) < end { return }
-  prove start < (first + 1) * @rules.width <= end
-    and panel.agrees_from(pair, start, max(matched, end))
   lead = Lead(panel, @rules, pair, start, max(matched, end), batch.until) else return
-  if not lead.falls_short(panel, @rules, batch.until) {
-    leads.push(lead)
-    prove leads[leads.size - 1] == lead
-  }
+  if not lead.falls_short(panel, @rules, batch.until) { leads.push(lead) }
 }
 
 // Prefetches the words that will be sketched for some of the samples after samples[at].
@@ -570,13 +534,7 @@ inline fn same_words(a: [u64], b: [u64]) -> u64 {
 
   if a.size >= 64 { return masks.bitmask_x64(k => a[k] == b[k]) }
   var same: u64 = 0
-  for k, word in a {
-    invariant every bit in 0..64 {
-      if has_bit(same, bit) { bit < a.size and a[bit] == b[bit] }
-    }
-
-    same = with_bit(same, k, word == b[k])
-  }
+  for k, word in a { same = with_bit(same, k, word == b[k]) }
 
   same
 }

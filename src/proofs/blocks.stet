@@ -34,17 +34,6 @@ spec fn is_hashed(
   has_hashes(values, blocks, panel, first, count, band, band_samples, 0)
 }
 
-proof fn places_differ(index: Int, i: Int, other: Int, j: Int, size: Int) {
-  require 0 <= i < size, 0 <= j < size, index != other
-  claim place_of(index, size, i) != place_of(other, size, j)
-
-  if index < other {
-    prove (index + 1) * size <= other * size
-  } else {
-    prove (other + 1) * size <= index * size
-  }
-}
-
 proof fn one_more_hash(
   values: [u32],
   blocks: Blocks,
@@ -70,16 +59,6 @@ proof fn one_more_hash(
     row,
     done + 1,
   )
-
-  size = rows_in(band, panel.sample_count())
-  prove 0 <= done * size and (done + 1) * size <= count * size
-  prove every index in 0..count {
-    every i in 0..size {
-      if index != done { place_of(index, size, i) != place_of(done, size, row) }
-    }
-  } by {
-    places_differ(index, i, done, row, size)
-  }
 }
 
 // The hash has been seen, or with `times` of 1, seen again.
@@ -143,25 +122,6 @@ spec fn has_groups(sharers: Sharers, suspects: [u32], groups: Groups, count: Int
   }
 }
 
-proof fn all_pairs_added(
-  sharers: Sharers,
-  hashes: Hashes,
-  index: Int,
-  suspects: [u32],
-  groups: Groups,
-) {
-  require has_groups(sharers, suspects, groups, groups.group_count()),
-    every at in 0..suspects.size { groups.number_of(at) < groups.group_count() }
-  require are_suspects(hashes, index, suspects, groups.words, suspects.size, hashes.samples)
-  claim every b in 0..hashes.samples {
-    every a in 0..b {
-      if hashes.at(index, a) == hashes.at(index, b) and has_both(suspects, a, b) {
-        sharers.has_pair(a, b)
-      }
-    }
-  }
-}
-
 // A pair that agrees throughout a block has the same hash of it.
 pub proof fn same_hash(blocks: Blocks, panel: Panel, pair: Pair, block: Size) {
   require panel.has(pair), 64 * (block * blocks.period + blocks.size) <= panel.site_count
@@ -176,6 +136,4 @@ pub proof fn same_hash(blocks: Blocks, panel: Panel, pair: Pair, block: Size) {
   prove every word in from..to { panel.has_same_word(pair, word) } by {
     agreeing_word(panel, pair, word)
   }
-
-  prove panel.row(pair.first)[from..to] == panel.row(pair.second)[from..to]
 }

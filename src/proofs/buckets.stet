@@ -42,16 +42,11 @@ proof fn buckets_in_order<T: Exact>(all: [T], key: fn(T) -> Int, low: Int, high:
 proof fn joined_prefix<T: Exact>(lists: [[T]], at: Int, i: Int) {
   require 0 <= at < lists.size, 0 <= i < lists[at].size
   claim (joined(lists[..at]) + lists[at][..i] + [lists[at][i]]).is_prefix_of(joined(lists))
-
-  prove identical(lists, lists[..at] + [lists[at]] + lists[at + 1..])
-  prove identical(joined(lists), joined(lists[..at]) + lists[at] + joined(lists[at + 1..]))
 }
 
 proof fn prefix_has_fewer<T: Exact>(all: [T], done: [T], key: fn(T) -> Int, k: Int) {
   require done.is_prefix_of(all)
   claim only(done, key, k).size <= only(all, key, k).size
-
-  prove identical(all, done + all[done.size..])
 }
 
 proof fn place_one<T: Exact>(
@@ -75,17 +70,11 @@ proof fn place_one<T: Exact>(
   }
 
   own = key(item)
-  prove identical(all[done.size], item)
   prefix_has_fewer(all, done + [item], key, own)
   next_bucket(all, key, own)
-  prove ends[own] < count_below(all, key, own) + only(all, key, own).size
   prove every k in 0..own { ends[k] <= ends[own] } by {
     prefix_has_fewer(all, done, key, k)
     buckets_in_order(all, key, k, own)
-  }
-
-  prove every k in own + 1..ends.size { ends[own] < count_below(all, key, k) } by {
-    buckets_in_order(all, key, own, k)
   }
 }
 
@@ -102,18 +91,7 @@ proof fn first_buckets<T: Exact>(all: [T], sorted: [T], ends: [Size], key: fn(T)
   if k > 0 {
     first_buckets(all, sorted, ends, key, k - 1)
     next_bucket(all, key, k - 1)
-    (from, to) = (count_below(all, key, k - 1), count_below(all, key, k))
-    prove identical(sorted[..to], sorted[..from] + only(all, key, k - 1))
-    one_more_key(all, key, k - 1)
-    prove every at in from..to { identical(sorted[at], only(all, key, k - 1)[at - from]) }
   }
-}
-
-proof fn one_more_key<T: Exact>(all: [T], key: fn(T) -> Int, k: Int) {
-  claim is_permutation(
-    all.filter(item => key(item) < k) + only(all, key, k),
-    all.filter(item => key(item) < k + 1),
-  )
 }
 
 proof fn all_placed<T: Exact>(all: [T], sorted: [T], ends: [Size], key: fn(T) -> Int) {
@@ -121,8 +99,6 @@ proof fn all_placed<T: Exact>(all: [T], sorted: [T], ends: [Size], key: fn(T) ->
   claim is_permutation(sorted, all) and is_bucketed(sorted, ends, key)
 
   first_buckets(all, sorted, ends, key, ends.size)
-  prove count_below(all, key, ends.size) == all.size
-  prove identical(all.filter(item => key(item) < ends.size), all)
   prove every k in 0..ends.size { begin_of(ends, k) == count_below(all, key, k) } by {
     next_bucket(all, key, k - 1)
   }

@@ -118,18 +118,6 @@ spec fn Windows.has_crowds_of(self, panel: Panel, crowded: [BitSet], lists: [Lis
   }
 }
 
-proof fn no_crowds(lists: [List<Lead>], panel: Panel, rules: Rules, from: Site, until: Site) {
-  require all_sound_leads(lists, panel, rules, from, until), rules.max_group >= panel.sample_count()
-  claim all_seeded(lists, panel, rules)
-
-  prove every leads in lists {
-    every lead in leads { has_seed(panel, rules, lead.pair, lead.start) }
-  } by {
-    has_a_window(lead, panel, rules, until)
-    seed_at(lead, panel, rules, until, lead.first_mismatch - 1)
-  }
-}
-
 proof fn no_busy_slots(
   windows: Windows,
   panel: Panel,
@@ -158,31 +146,7 @@ proof fn no_busy_slots(
       window => lead.start <= window * rules.width and window < lead.first_mismatch
     ) is some(at) {
       prove tallies[at].is_sound(panel, rules, hash)
-      seed_at(lead, panel, rules, windows.until, chosen[at])
     }
-  }
-}
-
-proof fn seed_by_groups(
-  windows: Windows,
-  panel: Panel,
-  crowded: [BitSet],
-  lead: Lead,
-  window: Int,
-) {
-  require windows.windows_of(lead).0 <= window < lead.first_mismatch
-  require 0 <= window - windows.from < crowded.size,
-    not crowded[window - windows.from].has(lead.pair.first)
-  claim if lead.is_sound(panel, windows.rules, windows.until)
-      and windows.has_crowds(panel, crowded, lead) {
-    has_seed(panel, windows.rules, lead.pair, lead.start)
-  }
-
-  if lead.is_sound(panel, windows.rules, windows.until)
-      and windows.has_crowds(panel, crowded, lead) {
-    has_a_window(lead, panel, windows.rules, windows.until)
-    prove are_crowds(crowded[window - windows.from], panel, windows.rules, window)
-    seed_at(lead, panel, windows.rules, windows.until, window)
   }
 }
 
@@ -225,13 +189,4 @@ proof fn crowd_fills_slot(panel: Panel, rules: Rules, hash: Hash, spot: Spot, sa
     same_masked(panel, sample, other, from, to, spot.low, spot.low_mask)
     same_masked(panel, sample, other, from, to, spot.high, spot.high_mask)
   }
-}
-
-proof fn among_both(a: [List<Lead>], b: [List<Lead>]) {
-  claim every lead: Lead {
-    if is_among(lead, a) or is_among(lead, b) { is_among(lead, a + b) }
-  }
-
-  prove every at, leads in a { (a + b)[at] == leads }
-  prove every at, leads in b { (a + b)[a.size + at] == leads }
 }

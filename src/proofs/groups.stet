@@ -86,33 +86,6 @@ spec fn are_listed(
   }
 }
 
-proof fn fewer_later(group_of: [u32], sample: Int, index: Int) {
-  require 0 <= sample < group_of.size
-  claim group_of[sample + 1..].count(it => it == index) + Int(group_of[sample] == index)
-    <= group_of.count(it => it == index)
-
-  prove group_of == group_of[..sample] + [group_of[sample]] + group_of[sample + 1..]
-}
-
-proof fn size_by_number(words: [u64], group_of: [u32], groups: [Group], index: Int) {
-  require is_grouped(words, group_of, groups), 0 <= index < groups.size
-  claim groups[index].size == group_of[..words.size].count(it => it == index)
-
-  prove every sample, word in words { (group_of[sample] == index) == (word == groups[index].word) }
-  prove every n in 0..=words.size {
-    words[..n].count_of(groups[index].word) == group_of[..n].count(it => it == index)
-  }
-}
-
-proof fn sizes_by_number(words: [u64], group_of: [u32], groups: [Group]) {
-  require is_grouped(words, group_of, groups)
-  claim every index, group in groups {
-    group.size == group_of[..words.size].count(it => it == index)
-  } by {
-    size_by_number(words, group_of, groups, index)
-  }
-}
-
 // The sample is just before its partners, which go on to its group's end unless that's crowded.
 spec fn is_at_place(
   group_of: [u32],
@@ -146,15 +119,6 @@ spec fn are_placed(
     }
 }
 
-proof fn two_are_counted(words: [u64], a: Int, b: Int) {
-  require 0 <= a < b < words.size, words[a] == words[b]
-  claim words.count_of(words[a]) >= 2
-
-  prove words == words[..b] + words[b..]
-  prove words[..b][a] == words[a] and words[b..][0] == words[a]
-  prove words[..b].count_of(words[a]) >= 1 and words[b..].count_of(words[a]) >= 1
-}
-
 proof fn Groups.pair_is_placed(self, max_group: Int, a: Int, b: Int) {
   require @has_members(max_group),
     0 <= a < b < @words.size,
@@ -163,40 +127,4 @@ proof fn Groups.pair_is_placed(self, max_group: Int, a: Int, b: Int) {
   claim @has_pairs and @group_of[a] == @group_of[b] and 1 < @groups[@group_of[a]].size
   claim @partners[a].from < @partners[b].from <= @partners[a].to
     and @members[@partners[b].from - 1] == b
-
-  two_are_counted(@words, a, b)
-  prove @group_of[a] == @group_of[b] and @has_pairs
-  group = @groups[@group_of[a]]
-  prove is_at_place(@group_of[..@words.size], @groups, @members, @partners, a, max_group)
-  prove is_at_place(@group_of[..@words.size], @groups, @members, @partners, b, max_group)
-  prove is_filled(
-    @group_of[..@words.size],
-    @members,
-    @group_of[a],
-    group.end - group.size,
-    group.end,
-    0,
-  )
-  prove every at in @partners[b].from - 1..group.end { @members[at] >= b }
-}
-
-proof fn Groups.pair_is_shared(self, max_group: Int, a: Int, b: Int) {
-  require @has_members(max_group), 0 <= a < b < @words.size
-  claim if @words[a] == @words[b] and @groups[@group_of[a]].size <= max_group {
-    1 < @groups[@group_of[a]].size
-      and has_both(
-        @members[@groups[@group_of[a]].end - @groups[@group_of[a]].size..@groups[@group_of[a]].end],
-        a,
-        b,
-      )
-  }
-
-  group = @groups[@group_of[a]]
-  if @words[a] == @words[b] and group.size <= max_group {
-    @pair_is_placed(max_group, a, b)
-    begin = group.end - group.size
-    prove is_at_place(@group_of[..@words.size], @groups, @members, @partners, a, max_group)
-    prove @members[begin..group.end][@partners[a].from - 1 - begin] == a
-    prove @members[begin..group.end][@partners[b].from - 1 - begin] == b
-  }
 }

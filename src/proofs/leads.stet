@@ -217,15 +217,6 @@ proof fn needed_will_last(panel: Panel, rules: Rules, batch: Batch, pair: Pair, 
   }
 }
 
-proof fn still_has_leads(leads: [Lead], more: [Lead]) {
-  require leads.is_prefix_of(more)
-  claim every wanted: Segment {
-    if has_lead(leads, wanted) { has_lead(more, wanted) }
-  }
-
-  prove every at, lead in leads { more[at] == lead }
-}
-
 proof fn still_done(
   leads: [Lead],
   more: [Lead],
@@ -242,8 +233,6 @@ proof fn still_done(
       }
     }
   }
-
-  still_has_leads(leads, more)
 }
 
 proof fn first_step(
@@ -269,16 +258,6 @@ proof fn first_step(
   } by {
     what_qualifies(wanted, panel, rules)
     prove start + width <= wanted.end <= panel.site_count and wanted.start <= right
-    prove start.ceil_div(width) <= wanted.end / width
-    more_missed(
-      panel,
-      width,
-      pair,
-      wanted.start,
-      wanted.start,
-      start.ceil_div(width),
-      wanted.end / width,
-    )
   }
 }
 
@@ -304,12 +283,6 @@ proof fn one_step(
     wanted.start,
     start.ceil_div(sieve.rules.width) - 1,
   ) + passed < sieve.rules.max_mismatches
-
-  (width, window) = (sieve.rules.width, start.ceil_div(sieve.rules.width) - 1)
-  own = max(wanted.start.ceil_div(width), batch.from)
-  prove window * width <= start - 1 < (window + 1) * width and (own + 1) * width <= start - 1
-  prove own < window and not is_same_window(panel, width, wanted.pair, window)
-  one_missed(panel, width, wanted.pair, wanted.start, window)
 }
 
 proof fn last_step(
@@ -334,7 +307,6 @@ proof fn last_step(
     )
   claim is_done(leads, sieve, panel, batch, frame, pair.first, pair.second)
 
-  still_has_leads(before, leads)
   prove every wanted: Segment {
     if wanted.pair == pair and is_entry(wanted, sieve, panel, batch, frame.block, frame.is_first) {
       has_lead(leads, wanted)
@@ -342,8 +314,6 @@ proof fn last_step(
   } by {
     if not has_lead(before, wanted) and wanted.start != start {
       one_step(wanted, sieve, panel, batch, frame, start, passed)
-      prove batch.from * sieve.rules.width
-        < (max(wanted.start.ceil_div(sieve.rules.width), batch.from) + 1) * sieve.rules.width
     }
   }
 }
@@ -369,7 +339,6 @@ proof fn next_step(
   claim are_ahead(leads, sieve, panel, batch, frame, pair, next, passed + 1)
 
   (rules, width, window) = (sieve.rules, sieve.rules.width, start.ceil_div(sieve.rules.width) - 1)
-  still_has_leads(before, leads)
   prove every wanted: Segment {
     if wanted.pair == pair and is_entry(wanted, sieve, panel, batch, frame.block, frame.is_first) {
       has_lead(leads, wanted) or is_ahead(wanted, panel, rules, next, passed + 1)
@@ -378,17 +347,9 @@ proof fn next_step(
     if not has_lead(before, wanted) and wanted.start != start {
       what_qualifies(wanted, panel, rules)
       one_step(wanted, sieve, panel, batch, frame, start, passed)
-      prove wanted.start <= (max(wanted.start.ceil_div(width), batch.from) + 1) * width
       prove wanted.start <= next and next.ceil_div(width) <= window
-      more_missed(panel, width, pair, wanted.start, wanted.start, next.ceil_div(width), window)
     }
   }
-}
-
-proof fn masked(bits: u64, mask: u64) {
-  claim every bit in 0..64 {
-    has_bit(bits & mask, bit) == (has_bit(bits, bit) and has_bit(mask, bit))
-  } by bits
 }
 
 proof fn left_to_last_block(
@@ -410,17 +371,7 @@ proof fn left_to_last_block(
   claim is_done(leads, sieve, panel, batch, frame, pair.first, pair.second)
 
   (from, to) = ((frame.block - 1) * sieve.blocks.period, frame.block * sieve.blocks.period)
-  masked(same, frame.since_last_block)
-  prove every word in from..to { panel.has_same_word(pair, word) } by {
-    prove has_bit(frame.since_last_block, word - frame.from)
-  }
-
-  same_words_agree(panel, pair, from, to)
-  prove every wanted: Segment {
-    not (wanted.pair == pair and is_entry(wanted, sieve, panel, batch, frame.block, false))
-  } by {
-    if batch.needs(wanted, panel, sieve.rules) { what_qualifies(wanted, panel, sieve.rules) }
-  }
+  prove every word in from..to { panel.has_same_word(pair, word) }
 }
 
 spec fn ones_below(bits: u64, count: Int) -> Int {
@@ -473,16 +424,13 @@ proof fn entry_is_alike(
   (pair, word) = (wanted.pair, frame.block * sieve.blocks.period)
   (low, high) = (word - sieve.reach, word + sieve.blocks.size + sieve.reach)
   bits = same_bytes(a, b) & frame.in_reach
-  what_qualifies(wanted, panel, sieve.rules)
   enough_words_are_shared(sieve, panel, wanted, frame.block)
-  masked(same_bytes(a, b), frame.in_reach)
   prove every it in low..high {
     if 0 <= it < panel.site_count / 64 and panel.agrees_from(pair, 64 * it, 64 * it + 64) {
       has_bit(bits, it - frame.from)
     }
   } by {
     agreeing_word(panel, pair, it)
-    prove 0 <= it - frame.from < 64 and a[it - frame.from] == b[it - frame.from]
   }
 
   a_bit_for_each(bits, panel, pair, frame.from, low, high)
@@ -571,17 +519,6 @@ proof fn pair_is_done(
     are_groups_done(leads, sieve, panel, batch, frame, sharers, sharers.ends.size)
   require sharers.has_pair(a, b), a < b
   claim is_done(leads, sieve, panel, batch, frame, a, b)
-
-  prove every index in 0..sharers.ends.size {
-    if has_both(members_of(sharers, index), a, b) {
-      is_done(leads, sieve, panel, batch, frame, a, b)
-    }
-  } by {
-    group = members_of(sharers, index)
-    prove is_rising(group) and is_group_done(leads, sieve, panel, batch, frame, group, group.size)
-  }
-
-  prove any index in 0..sharers.ends.size { has_both(members_of(sharers, index), a, b) }
 }
 
 proof fn sharers_suffice(
@@ -614,7 +551,6 @@ proof fn sharers_suffice(
     } by {
       what_qualifies(wanted, panel, sieve.rules)
       same_hash(sieve.blocks, panel, wanted.pair, frame.block)
-      prove hashes.at(index, wanted.pair.first) == hashes.at(index, wanted.pair.second)
       pair_is_done(
         leads, sieve, panel, batch, frame, sharers, wanted.pair.first, wanted.pair.second,
       )
@@ -641,7 +577,6 @@ proof fn back_to_entry(
 
   decreases block - first
 
-  period = sieve.blocks.period
   if not is_entry(
     wanted,
     sieve,
@@ -651,11 +586,6 @@ proof fn back_to_entry(
     is_first_block(batch, first, block - first),
   ) {
     what_qualifies(wanted, panel, sieve.rules)
-    prove block > 0
-      and 0 <= (block - 1) * period
-      and panel.agrees_from(wanted.pair, 64 * ((block - 1) * period), 64 * (block * period))
-    prove wanted.start <= 64 * ((block - 1) * period) and first < block
-    prove is_near(wanted, sieve, panel, batch, block - 1)
     back_to_entry(wanted, sieve, panel, batch, first, block - 1)
   }
 }
@@ -698,11 +628,6 @@ proof fn near_is_enough(wanted: Segment, sieve: Sieve, panel: Panel, batch: Batc
   (width, period, first) = (sieve.rules.width, sieve.blocks.period, first_of(sieve, batch))
   what_qualifies(wanted, panel, sieve.rules)
   prove (block + 1) * period <= panel.site_count / 64 + period - sieve.blocks.size
-  prove block < end_of(sieve, panel, batch)
-  if not batch.is_fresh {
-    prove (batch.from - 1) * width < wanted.start
-    prove (first - 1) * (64 * period) < max((batch.from - 1) * width + 1, 0)
-  }
 
   back_to_entry(wanted, sieve, panel, batch, first, block)
 }
@@ -722,14 +647,11 @@ proof fn has_an_entry(wanted: Segment, sieve: Sieve, panel: Panel, batch: Batch)
 
   (blocks, width, stride) = (sieve.blocks, sieve.rules.width, 64 * sieve.blocks.period)
   (first, own) = (first_of(sieve, batch), first_block(blocks, wanted))
-  matched = (max(wanted.start.ceil_div(width), batch.from) + 1) * width
   what_qualifies(wanted, panel, sieve.rules)
   prove wanted.start <= (batch.until - 1) * width
     and batch.from * width <= (batch.until - 1) * width
-  prove wanted.start < matched and batch.from * width < matched
   if first <= own {
     some_block_is_shared(sieve, panel, wanted)
-    prove own <= ((batch.until - 1) * width).ceil_div(stride)
     if range_list(own, own + sieve.rules.max_mismatches + 1).first_where(
       block => is_inside(blocks, wanted, block) and is_shared(blocks, panel, wanted.pair, block)
     ) is some(block) {
@@ -747,12 +669,7 @@ proof fn has_an_entry(wanted: Segment, sieve: Sieve, panel: Panel, batch: Batch)
 
     prove wanted.start <= own * stride <= first * stride
       and (first + 1) * stride <= batch.from * width
-    prove batch.from * width <= wanted.end by {
-      prove wanted.end == panel.site_count or matched <= wanted.end
-    }
 
-    prove (first - sieve.rules.max_mismatches - 1) * stride <= first * stride
-    prove first <= ((batch.until - 1) * width).ceil_div(stride)
     near_is_enough(wanted, sieve, panel, batch, first)
   }
 }

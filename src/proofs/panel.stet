@@ -13,25 +13,9 @@ spec fn is_window(panel: Panel, sample: Int, start: Int, width: Int, word: u64) 
   }
 }
 
-proof fn window_bits(panel: Panel, sample: Size, start: Site, width: Width) {
-  require sample < panel.sample_count(), start + width <= panel.site_count
-  claim is_window(panel, sample, start, width, window_of(panel.row(sample), start, width))
-}
-
 proof fn same_window(panel: Panel, a: Int, b: Int, start: Int, width: Width, x: u64, y: u64) {
   require is_window(panel, a, start, width, x), is_window(panel, b, start, width, y)
   claim (x == y) == panel.are_same(a, b, start, start + width)
-
-  if x == y {
-    prove every site in start..start + width {
-      panel.is_set(a, site) == has_bit(x, site - start)
-        and panel.is_set(b, site) == has_bit(x, site - start)
-    }
-  } else {
-    top_difference(x, y)
-    bit = (x ^ y).bit_width() - 1
-    prove 0 <= bit < width and panel.is_set(a, start + bit) != panel.is_set(b, start + bit)
-  }
 }
 
 proof fn same_windows(panel: Panel, words: [u64], start: Site, width: Width) {
@@ -41,10 +25,6 @@ proof fn same_windows(panel: Panel, words: [u64], start: Site, width: Width) {
   }
 
   claim panel.has_words(words, start, start + width)
-
-  prove every sample, word in words { is_window(panel, sample, start, width, word) } by {
-    window_bits(panel, sample, start, width)
-  }
 
   prove every a in 0..words.size {
     every b in 0..words.size {
@@ -79,23 +59,13 @@ proof fn last_difference(panel: Panel, pair: Pair, start: Site, width: Width, x:
     and panel.agrees_from(pair, start + (x ^ y).bit_width(), start + width)
   claim x ^ y == 0 or not panel.agrees(pair, start + (x ^ y).bit_width() - 1)
 
-  window_bits(panel, pair.first, start, width)
-  window_bits(panel, pair.second, start, width)
   same_above(x, y)
   if x ^ y != 0 { top_difference(x, y) }
-  prove every site in start..start + width {
-    panel.is_set(pair.first, site) == has_bit(x, site - start)
-      and panel.is_set(pair.second, site) == has_bit(y, site - start)
-  }
 }
 
 pub proof fn same_words_agree(panel: Panel, pair: Pair, from: Int, to: Int) {
   require every word in from..to { panel.has_same_word(pair, word) }
   claim panel.agrees_from(pair, 64 * from, min(64 * to, panel.site_count))
-
-  prove every site in 64 * from..min(64 * to, panel.site_count) { panel.agrees(pair, site) } by {
-    prove panel.has_same_word(pair, site / 64)
-  }
 }
 
 pub proof fn agreeing_word(panel: Panel, pair: Pair, word: Int) {

@@ -84,27 +84,6 @@ pub proof fn what_qualifies(wanted: Segment, panel: Panel, rules: Rules) {
   (width, first) = (rules.width, wanted.start.ceil_div(rules.width))
   misses_are_counted(panel, width, wanted, wanted.end / width)
   prove wanted.mismatches == wanted.mismatching_windows(panel, width)
-  prove reaches(panel, rules, wanted.pair, wanted.start, wanted.end)
-  prove every window in 0..panel.site_count / width {
-    if is_seed(panel, rules, wanted.pair, wanted.start, window) {
-      panel.agrees_from(wanted.pair, wanted.start, (first + 1) * width)
-    }
-  } by {
-    prove first <= window and (first + 1) * width <= (window + 1) * width
-  }
-
-  prove panel.agrees_from(wanted.pair, wanted.start, (first + 1) * width)
-}
-
-// A run that's over the allowance by the window `next` can't reach into that window.
-proof fn stops_before(panel: Panel, rules: Rules, pair: Pair, start: Int, end: Int, next: Int) {
-  require reaches(panel, rules, pair, start, end),
-    misses(panel, rules.width, pair, start, next) > rules.max_mismatches
-  claim end / rules.width < next and end < next * rules.width
-
-  if next <= end / rules.width {
-    more_missed(panel, rules.width, pair, start, start, next, end / rules.width)
-  }
 }
 
 proof fn too_short_to_last(run: Run, panel: Panel, rules: Rules, window: Int) {
@@ -112,41 +91,6 @@ proof fn too_short_to_last(run: Run, panel: Panel, rules: Rules, window: Int) {
       and (window + 1) * rules.width - run.start <= rules.min_length {
     not will_last(panel, rules, run.pair, run.start)
   }
-
-  if run.has_lapsed(panel, rules, window) {
-    prove every end in 0..=panel.site_count {
-      if reaches(panel, rules, run.pair, run.start, end) { end < (window + 1) * rules.width }
-    } by {
-      stops_before(panel, rules, run.pair, run.start, end, window + 1)
-    }
-  }
-}
-
-proof fn reaches_no_further(
-  panel: Panel,
-  rules: Rules,
-  pair: Pair,
-  start: Int,
-  end: Int,
-  other: Int,
-  next: Int,
-) {
-  require 0 <= start,
-    0 <= end,
-    0 <= other <= panel.site_count,
-    reaches(panel, rules, pair, start, other),
-    other / rules.width <= next
-  require end == panel.site_count or not panel.agrees(pair, end)
-  require every later in end / rules.width..next {
-    not is_same_window(panel, rules.width, pair, later)
-  }
-
-  claim other <= end
-
-  last = other / rules.width - 1
-  prove 0 <= last and (last + 1) * rules.width <= other
-  prove is_same_window(panel, rules.width, pair, last)
-  prove last * rules.width <= end
 }
 
 // If no window matches from `end` up to `next`, where the run is over, it can get no further.
@@ -164,25 +108,8 @@ proof fn ends_for_good(panel: Panel, rules: Rules, pair: Pair, start: Int, end: 
     or next != panel.site_count / rules.width
     or every younger in start..panel.site_count { not will_last(panel, rules, pair, younger) }
 
-  prove every window in 0..end / rules.width { (window + 1) * rules.width <= end }
   prove every other in 0..=panel.site_count {
     if reaches(panel, rules, pair, start, other) { other <= end }
-  } by {
-    if next != panel.site_count / rules.width {
-      stops_before(panel, rules, pair, start, other, next)
-    }
-
-    reaches_no_further(panel, rules, pair, start, end, other, next)
-  }
-
-  if next == panel.site_count / rules.width {
-    prove every younger in start..panel.site_count {
-      every other in 0..=panel.site_count {
-        if reaches(panel, rules, pair, younger, other) { other <= end }
-      }
-    } by {
-      reaches_no_further(panel, rules, pair, younger, end, other, next)
-    }
   }
 }
 
@@ -203,15 +130,6 @@ proof fn still_carried(
       }
     }
   }
-
-  prove every at, run in runs { more_runs[at] == run }
-  prove every at, it in history { more_history[at] == it }
-}
-
-proof fn last_is_carried(runs: [Run], history: [Found], panel: Panel, rules: Rules, next: Int) {
-  claim if runs.last() is some(run) {
-    is_carried(run.pair, run.start, runs, history, panel, rules, next)
-  }
 }
 
 proof fn segment_carries(
@@ -227,8 +145,6 @@ proof fn segment_carries(
   claim every start in it.start..it.end {
     is_carried(it.pair, start, runs, history + [it], panel, rules, next)
   }
-
-  prove (history + [it])[history.size] == it and spans(panel, rules.width, it.pair, it.end, next)
 }
 
 proof fn lead_carries(
@@ -245,21 +161,6 @@ proof fn lead_carries(
   claim every start in lead.start..lead.end {
     is_carried(lead.pair, start, runs, history + [lead.found()], panel, rules, from)
   }
-
-  prove every window in 0..from {
-    (window + 1) * rules.width <= lead.first_mismatch * rules.width
-  }
-
-  segment_carries(runs, history, lead.found(), panel, rules, from, from)
-}
-
-proof fn starts_before(run: Run, panel: Panel, rules: Rules, end: Int, next: Int) {
-  require run.is_sound(panel, rules, next), spans(panel, rules.width, run.pair, end, next)
-  claim run.start < end
-
-  first = Int(run.start).ceil_div(rules.width)
-  prove is_match(panel, rules.width, run.pair, run.start, next) and run.start <= first * rules.width
-  prove is_same_window(panel, rules.width, run.pair, first)
 }
 
 proof fn inside_are_carried(
@@ -290,9 +191,6 @@ proof fn inside_are_carried(
       rules,
       window,
     )
-  } by {
-    segment_carries(runs, history, it, panel, rules, window, window + 1)
-    starts_before(before[inside], panel, rules, it.end, window)
   }
 }
 
@@ -314,36 +212,6 @@ proof fn younger_are_carried(
     if run.pair == it.pair {
       is_carried(run.pair, run.start, [], history + [it], panel, rules, next)
     }
-  } by {
-    segment_carries([], history, it, panel, rules, next, next)
-    starts_before(run, panel, rules, it.end, next)
-  }
-}
-
-proof fn younger_fall_short(
-  runs: [Run],
-  at: Int,
-  history: [Found],
-  panel: Panel,
-  rules: Rules,
-  next: Int,
-) {
-  require 0 <= at < runs.size, next == panel.site_count / rules.width
-  require every run in runs {
-    run.is_sound(panel, rules, next) and (run.pair != runs[at].pair or runs[at].start <= run.start)
-  }
-
-  require every younger in runs[at].start..panel.site_count {
-    not will_last(panel, rules, runs[at].pair, younger)
-  }
-
-  claim every run in runs {
-    if run.pair == runs[at].pair {
-      is_carried(run.pair, run.start, [], history, panel, rules, next)
-    }
-  } by {
-    prove is_match(panel, rules.width, run.pair, run.start, next)
-    prove run.start < panel.site_count
   }
 }
 
@@ -362,12 +230,6 @@ proof fn carried_is_kept(
   claim is_hit(history, wanted) or is_promised(runs, wanted, panel, rules)
 
   what_qualifies(wanted, panel, rules)
-  first = wanted.start.ceil_div(rules.width)
-  prove 0 <= first < next and wanted.start < (first + 1) * rules.width
-  prove every at, it in before.taken + before.found { history[at] == it }
-  prove every it in history {
-    if spans(panel, rules.width, wanted.pair, it.end, next) { wanted.start < it.end }
-  }
 }
 
 proof fn carried_are_kept(
@@ -432,16 +294,6 @@ proof fn carried_lead_is_held(
   claim table.holds(wanted, panel, rules, until)
 
   what_qualifies(wanted, panel, rules)
-  prove is_carried(
-    wanted.pair,
-    wanted.start,
-    table.runs,
-    table.taken + table.found,
-    panel,
-    rules,
-    from,
-  )
-  prove wanted.start.ceil_div(rules.width) < until
 }
 
 // A run begins after a difference, so a match that goes on from there can't have begun earlier.
@@ -450,9 +302,6 @@ proof fn began_no_later(run: Run, start: Int, panel: Panel, rules: Rules, next: 
     0 <= start,
     panel.agrees_from(run.pair, start, next * rules.width)
   claim run.start <= start
-
-  prove is_match(panel, rules.width, run.pair, run.start, next)
-  prove run.start < next * rules.width
 }
 
 proof fn leads_are_younger(
@@ -466,9 +315,6 @@ proof fn leads_are_younger(
   require run.is_sound(panel, rules, from), are_sound_leads(leads, panel, rules, from, until)
   claim every lead in leads {
     if lead.pair == run.pair { run.start <= lead.start }
-  } by {
-    prove from * rules.width <= lead.first_mismatch * rules.width
-    began_no_later(run, lead.start, panel, rules, from)
   }
 }
 
@@ -507,20 +353,11 @@ spec fn has_first(merged: [Run], runs: [Run], count: Int) -> Bool {
   count <= runs.size and every at in 0..count { merged.has(runs[at]) }
 }
 
-proof fn all_runs_merged(merged: [Run], runs: [Run], at: Int) {
-  require 0 <= at, has_first(merged, runs, at)
-  claim has_first(merged + runs[at..], runs, runs.size)
-
-  prove every left in at..runs.size { (merged + runs[at..])[merged.size + left - at] == runs[left] }
-}
-
 proof fn still_started(runs: [Run], more: [Run], panel: Panel, rules: Rules, window: Int) {
   require runs.is_prefix_of(more)
   claim every pair: Pair {
     if is_started(runs, pair, panel, rules, window) { is_started(more, pair, panel, rules, window) }
   }
-
-  prove every at, run in runs { more[at] == run }
 }
 
 proof fn no_misses(panel: Panel, width: Width, pair: Pair, start: Int, until: Int) {
@@ -541,41 +378,7 @@ proof fn youngest_will_do(runs: [Run], pair: Pair, panel: Panel, rules: Rules, w
   claim is_started(runs, pair, panel, rules, window)
 
   (run, end) = (runs[runs.size - 1], (window + 1) * rules.width)
-  prove run.is_counted(panel, rules.width, window + 1) and run.mismatches <= rules.max_mismatches
-  if run.mismatches == 0 {
-    no_misses(panel, rules.width, pair, run.start, window + 1)
-  } else {
-    prove end / rules.width == window + 1
-      and 0 <= end <= panel.site_count
-      and run.start <= window * rules.width
-    prove reaches(panel, rules, pair, run.start, end)
-    prove will_last(panel, rules, pair, run.start)
-  }
-}
-
-proof fn all_partners_started(
-  runs: [Run],
-  partners: [u32],
-  panel: Panel,
-  rules: Rules,
-  window: Site,
-  low: Int,
-  first: SampleCount,
-) {
-  require are_started(runs, panel, rules, window, low, first * (1 << 32))
-  require are_partners(
-    panel,
-    window * rules.width,
-    (window + 1) * rules.width,
-    rules.max_group,
-    first,
-    partners,
-  )
-  require every second in partners {
-    is_started(runs, Pair { first: u32(first), second }, panel, rules, window)
-  }
-
-  claim are_started(runs, panel, rules, window, low, (first + 1) * (1 << 32))
+  if run.mismatches == 0 { no_misses(panel, rules.width, pair, run.start, window + 1) }
 }
 
 proof fn more_runs_keep(before: RunTable, table: RunTable, panel: Panel, rules: Rules, next: Int) {
@@ -598,16 +401,12 @@ proof fn started_are_held(table: RunTable, panel: Panel, rules: Rules, window: S
     }
   } by {
     what_qualifies(wanted, panel, rules)
-    prove is_same_window(panel, rules.width, wanted.pair, window)
-      and wanted.start.ceil_div(rules.width) <= window
     prove is_started(table.runs, wanted.pair, panel, rules, window)
     prove every run in table.runs {
       if run.pair == wanted.pair { run.start <= wanted.start }
     } by {
       began_no_later(run, wanted.start, panel, rules, window + 1)
     }
-
-    prove is_promised(table.runs, wanted, panel, rules)
   }
 }
 
@@ -628,7 +427,6 @@ pub proof fn nothing_to_seed(
         not is_seed(panel, rules, wanted.pair, wanted.start, window)
       }
     } by {
-      what_qualifies(wanted, panel, rules)
       what_groups_say(
         groups,
         panel,

@@ -37,33 +37,11 @@ pub proof fn one_missed(panel: Panel, width: Width, pair: Pair, start: Int, wind
   claim misses(panel, width, pair, start, window + 1)
     == misses(panel, width, pair, start, window)
       + Int(not is_same_window(panel, width, pair, window))
-
-  prove start <= window * width
-}
-
-proof fn none_missed_since(
-  panel: Panel,
-  width: Width,
-  pair: Pair,
-  start: Int,
-  from: Int,
-  until: Int,
-) {
-  require 0 <= from <= until, panel.agrees_from(pair, max(start, from * width), until * width)
-  claim misses(panel, width, pair, start, until) == misses(panel, width, pair, start, from)
-  decreases until
-
-  if from < until {
-    prove from * width <= (until - 1) * width < until * width
-    none_missed_since(panel, width, pair, start, from, until - 1)
-  }
 }
 
 proof fn none_missed(panel: Panel, width: Width, pair: Pair, start: Int, until: Int) {
   require 0 <= until, panel.agrees_from(pair, start, until * width)
   claim misses(panel, width, pair, start, until) == 0
-
-  none_missed_since(panel, width, pair, start, 0, until)
 }
 
 // What's known after walking from a window to the pair's next difference, or to the window `until`.
@@ -87,11 +65,6 @@ proof fn agreed_up_to(
   claim panel.agrees_from(pair, reached / width * width, reached)
   claim reached / width == until
     or not (panel.agrees(pair, reached) or is_same_window(panel, width, pair, reached / width))
-
-  prove window <= reached / width <= until
-  prove window * width <= reached / width * width <= reached < (reached / width + 1) * width
-
-  none_missed_since(panel, width, pair, start, window, reached / width)
 }
 
 // An earlier start and a later end can only add mismatches.
@@ -140,7 +113,6 @@ proof fn exact_segment(panel: Panel, rules: Rules, segment: Segment) {
   claim segment.is_exact(panel, rules)
 
   misses_are_counted(panel, rules.width, segment, segment.end / rules.width)
-  prove segment.mismatches == segment.mismatching_windows(panel, rules.width)
 }
 
 // Any window of a lead's first match is a seed, unless it's crowded.
@@ -150,9 +122,6 @@ pub proof fn seed_at(lead: Lead, panel: Panel, rules: Rules, until: Site, window
     window < lead.first_mismatch
   require not is_crowded(panel, rules, lead.pair.first, window)
   claim has_seed(panel, rules, lead.pair, lead.start)
-
-  prove 0 <= window and (window + 1) * rules.width <= lead.first_mismatch * rules.width
-  prove panel.agrees_from(lead.pair, lead.start, (window + 1) * rules.width)
 }
 
 pub proof fn has_a_window(lead: Lead, panel: Panel, rules: Rules, until: Site) {

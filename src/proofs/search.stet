@@ -25,25 +25,6 @@ proof fn one_more_shard(
     shards[index].table.high,
   )
   claim is_ledger_of(entries + found, shards) and are_sound(found, panel, rules)
-
-  (earlier, taken) = (before[index].table.taken, shards[index].table.taken)
-  prove every at, it in found {
-    taken[earlier.size + at] == it and it.pair.first / shard_samples == index
-  }
-
-  prove are_apart(found)
-  prove every entry in entries {
-    every at, it in found { entry.segment().is_apart_from(it.segment()) }
-  } by {
-    if entry.pair == it.pair and earlier.find(entry) is some(own) {
-      prove taken[own].segment().is_apart_from(taken[earlier.size + at].segment())
-    }
-  }
-
-  prove are_apart(entries + found)
-  prove every at, it in entries { (entries + found)[at] == it }
-  prove every at, it in found { (entries + found)[entries.size + at] == it }
-  prove every it in taken { (entries + found).has(it) }
 }
 
 // It has a seed in the window `next` or a later one.
@@ -100,12 +81,6 @@ spec fn are_enough(
 proof fn complete_at_first(shards: [Shard], panel: Panel, rules: Rules, next: Int) {
   require next == 0 or panel.sample_count() < 2
   claim every shard in shards { is_complete(shard.table, panel, rules, next, false) }
-
-  prove every wanted: Segment {
-    if wanted.qualifies(panel, rules) { next == 0 and is_ahead(wanted, panel, rules, 0) }
-  } by {
-    what_qualifies(wanted, panel, rules)
-  }
 }
 
 proof fn complete_if_fresh(shards: [Shard], panel: Panel, rules: Rules, next: Int, is_fresh: Bool) {
@@ -127,23 +102,6 @@ proof fn still_complete(
   }
 
   claim are_ready(shards, panel, rules, next, is_fresh)
-
-  prove every index, shard in shards { is_complete(shard.table, panel, rules, next, is_fresh) } by {
-    prove is_complete(before[index].table, panel, rules, next, is_fresh)
-  }
-}
-
-proof fn complete_by_seeds(
-  before: RunTable,
-  table: RunTable,
-  panel: Panel,
-  rules: Rules,
-  window: Int,
-) {
-  require is_complete(before, panel, rules, window, true), table.follows(before)
-  require table.keeps(before, panel, rules, window, window + 1),
-    table.has_seeded(panel, rules, window)
-  claim is_complete(table, panel, rules, window + 1, true)
 }
 
 // A lead that's crowded out has no seed in its first match, and that only ends at a mismatch or at
@@ -163,11 +121,6 @@ proof fn put_off(
     from <= window,
     is_seed(panel, rules, wanted.pair, wanted.start, window)
   claim lead.first_mismatch == until and until <= window
-
-  has_a_window(lead, panel, rules, until)
-  prove Int(lead.start).ceil_div(rules.width) <= window and lead.first_mismatch <= window
-  prove (lead.first_mismatch + 1) * rules.width <= (window + 1) * rules.width
-  prove is_same_window(panel, rules.width, lead.pair, lead.first_mismatch)
 }
 
 proof fn kept_or_put_off(
@@ -248,35 +201,6 @@ proof fn own_share(
       if lead.pair.first / shard_samples == index { leads.has(lead) }
     }
   }
-
-  prove every lead in leads { is_among(lead, lists) }
-  prove every i, list in lists {
-    every lead in list { by_shard[i].items.has(lead) }
-  }
-
-  prove every lead in leads { lead.pair.first < panel.sample_count() } by {
-    has_a_window(lead, panel, rules, batch.until)
-  }
-}
-
-// A stretch with a seed from the batch on is one that it needs, unless it begins after the batch.
-proof fn needed_or_later(wanted: Segment, panel: Panel, rules: Rules, batch: Batch) {
-  require wanted.qualifies(panel, rules),
-    is_ahead(wanted, panel, rules, batch.from),
-    batch.from < batch.until <= panel.site_count / rules.width
-  require batch.is_fresh or wanted.start.ceil_div(rules.width) >= batch.from
-  claim batch.needs(wanted, panel, rules)
-    or (wanted.start.ceil_div(rules.width) >= batch.until
-      and is_ahead(wanted, panel, rules, batch.until))
-
-  first = max(wanted.start.ceil_div(rules.width), batch.from)
-  prove every window in batch.from..panel.site_count / rules.width {
-    if is_seed(panel, rules, wanted.pair, wanted.start, window) {
-      first <= window and panel.agrees_from(wanted.pair, wanted.start, (first + 1) * rules.width)
-    }
-  } by {
-    prove first <= window and (first + 1) * rules.width <= (window + 1) * rules.width
-  }
 }
 
 proof fn complete_by_leads(
@@ -307,33 +231,6 @@ proof fn complete_by_leads(
   }
 
   claim is_complete(table, panel, rules, batch.until, is_fresh)
-
-  prove every wanted: Segment {
-    if wanted.qualifies(panel, rules) and table.low <= wanted.pair.first < table.high {
-      table.holds(wanted, panel, rules, batch.until)
-        or (is_ahead(wanted, panel, rules, batch.until)
-          and (is_fresh or wanted.start.ceil_div(rules.width) >= batch.until))
-    }
-  } by {
-    if not before.holds(wanted, panel, rules, batch.from) {
-      needed_or_later(wanted, panel, rules, batch)
-      prove every list in lists {
-        if has_lead(list, wanted) { has_lead(leads, wanted) }
-      }
-    }
-  }
-}
-
-proof fn complete_at_last(before: RunTable, table: RunTable, panel: Panel, rules: Rules) {
-  require is_complete(before, panel, rules, panel.site_count / rules.width, true),
-    table.follows(before)
-  require every wanted: Segment {
-    if before.holds(wanted, panel, rules, panel.site_count / rules.width) {
-      is_hit(table.taken + table.untaken(), wanted)
-    }
-  }
-
-  claim has_found_all(table, panel, rules)
 }
 
 proof fn none_is_missed(
@@ -355,9 +252,7 @@ proof fn none_is_missed(
   claim every wanted: Segment {
     if wanted.qualifies(panel, rules) { is_hit(entries, wanted) }
   } by {
-    what_qualifies(wanted, panel, rules)
     index = wanted.pair.first / shard_samples
     prove before[index].is_number(panel, index) and has_found_all(before[index].table, panel, rules)
-    prove is_hit(shards[index].table.taken, wanted)
   }
 }

@@ -19,15 +19,11 @@ proof fn within_allowance(panel: Panel, rules: Rules, segment: Segment, until: I
   claim spoiled(panel, rules.width, segment, until) <= rules.max_mismatches
 
   prove segment.mismatches == spoiled(panel, rules.width, segment, segment.end / rules.width + 1)
-
-  no_fewer_later(panel, rules.width, segment, until, segment.end / rules.width + 1)
 }
 
 proof fn no_fewer_later(panel: Panel, width: Int, segment: Segment, from: Int, until: Int) {
   require 0 <= from <= until
   claim spoiled(panel, width, segment, from) <= spoiled(panel, width, segment, until)
-
-  prove range_list(0, until) == range_list(0, from) + range_list(from, until)
 }
 
 // A difference from the site `from` up to `to` adds a mismatching window among theirs.
@@ -42,10 +38,7 @@ proof fn one_more_spoiled(panel: Panel, width: panel.Width, segment: Segment, fr
         < spoiled(panel, width, segment, to.ceil_div(width))
   } by {
     window = site / width
-    prove from / width <= window < to.ceil_div(width)
-      and window * width <= site < (window + 1) * width
     no_fewer_later(panel, width, segment, from / width, window)
-    no_fewer_later(panel, width, segment, window + 1, to.ceil_div(width))
     prove panel.agrees(segment.pair, site) or is_spoiled(panel, width, segment, window)
   }
 }
@@ -54,11 +47,6 @@ proof fn one_more_spoiled(panel: Panel, width: panel.Width, segment: Segment, fr
 proof fn windows_are_apart(width: panel.Width, end: Int, next: Int) {
   require 0 <= end <= next, end < next or 64 % width == 0
   claim (64 * end).ceil_div(width) <= 64 * next / width
-
-  if 64 % width == 0 {
-    prove 64 * end == 64 / width * end * width
-    prove (64 * end).ceil_div(width) == 64 / width * end
-  }
 }
 
 // If none of the segment's first `count` + 1 blocks is shared, each has its own mismatching window.
@@ -86,19 +74,11 @@ proof fn each_block_spoiled(
 
   block = first_block(blocks, segment) + count
   word = block * blocks.period
-  prove is_inside(blocks, segment, block) and not is_shared(blocks, panel, segment.pair, block)
   one_more_spoiled(panel, rules.width, segment, 64 * word, 64 * (word + blocks.size))
   if count > 0 {
     end = (block - 1) * blocks.period + blocks.size
     each_block_spoiled(blocks, panel, rules, segment, count - 1)
     windows_are_apart(rules.width, end, word)
-    no_fewer_later(
-      panel,
-      rules.width,
-      segment,
-      (64 * end).ceil_div(rules.width),
-      64 * word / rules.width,
-    )
   }
 }
 
@@ -111,11 +91,6 @@ proof fn not_all_spoiled(blocks: Blocks, panel: Panel, rules: Rules, segment: Se
 
   first = first_block(blocks, segment)
   last = first + rules.max_mismatches
-  prove segment.start <= 64 * (first * blocks.period) < segment.start + 64 * blocks.period
-  prove 64 * (last * blocks.period + blocks.size) <= segment.end
-  prove every block in first..=last { is_inside(blocks, segment, block) } by {
-    prove first * blocks.period <= block * blocks.period <= last * blocks.period
-  }
 
   if every block in first..=last { not is_shared(blocks, panel, segment.pair, block) } {
     each_block_spoiled(blocks, panel, rules, segment, rules.max_mismatches)
@@ -140,20 +115,14 @@ proof fn each_word_spoiled(panel: Panel, rules: Rules, segment: Segment, from: I
   if from < to {
     (width, word) = (rules.width, to - 1)
     is_same = panel.agrees_from(segment.pair, 64 * word, 64 * to)
-    prove shared_words(panel, segment.pair, from, to)
-      == shared_words(panel, segment.pair, from, word) + Int(is_same)
     if is_same {
       each_word_spoiled(panel, rules, segment, from, word)
-      no_fewer_later(panel, width, segment, (64 * word).ceil_div(width), (64 * to).ceil_div(width))
     } else {
       one_more_spoiled(panel, width, segment, 64 * word, 64 * to)
       end = word - Int(rules.can_straddle())
       if from <= end {
         each_word_spoiled(panel, rules, segment, from, end)
         windows_are_apart(width, end, word)
-        no_fewer_later(panel, width, segment, (64 * end).ceil_div(width), 64 * word / width)
-        prove shared_words(panel, segment.pair, from, end)
-          <= shared_words(panel, segment.pair, from, word)
       }
     }
   }

@@ -47,13 +47,6 @@ pub proof fn unused_is_sound(table: RunTable, panel: Panel, rules: Rules, next: 
   claim table.is_sound(panel, rules, next)
 }
 
-proof fn still_over(history: [Found], panel: Panel, width: Width, from: Int, until: Int) {
-  require are_over(history, panel, width, from), from <= until
-  claim are_over(history, panel, width, until)
-
-  prove from * width <= until * width
-}
-
 proof fn still_clear(runs: [Run], history: [Found], it: Found) {
   require are_clear(runs, history), every run in runs { run.pair != it.pair }
   claim are_clear(runs, history + [it])
@@ -86,11 +79,7 @@ proof fn older_ones_lapsed(
   }
 
   require misses(panel, rules.width, pair, start, next) > rules.max_mismatches
-  claim every run in runs { run.pair != pair } by {
-    if run.pair == pair {
-      more_missed(panel, rules.width, pair, run.start, start, next, next)
-    }
-  }
+  claim every run in runs { run.pair != pair }
 }
 
 proof fn lead_is_clear(
@@ -105,9 +94,6 @@ proof fn lead_is_clear(
     from <= lead.first_mismatch,
     are_over(history, panel, rules.width, from)
   claim is_clear(lead.pair, lead.start, history)
-
-  prove from * rules.width <= lead.first_mismatch * rules.width
-  prove panel.agrees_from(lead.pair, lead.start, from * rules.width)
 }
 
 // While it seeds, `merged` has the runs before runs[at], and the new ones among them.
@@ -126,22 +112,6 @@ spec fn is_merged(
     and are_live(merged, panel, rules, next, low, high)
     and are_clear(merged, history)
     and (at == runs.size or every run in merged { run.is_before(runs[at]) })
-}
-
-proof fn merge_old(
-  merged: [Run],
-  runs: [Run],
-  at: Int,
-  history: [Found],
-  panel: Panel,
-  rules: Rules,
-  next: Int,
-  low: Int,
-  high: Int,
-) {
-  require is_merged(merged, runs, at, history, panel, rules, next, low, high), at < runs.size
-  require are_live(runs, panel, rules, next, low, high), are_clear(runs, history)
-  claim is_merged(merged + [runs[at]], runs, at + 1, history, panel, rules, next, low, high)
 }
 
 proof fn merge_new(
@@ -165,28 +135,7 @@ proof fn merge_new(
   require at == runs.size or new.pair.rank() < runs[at].pair.rank()
   claim is_merged(merged + [new], runs, at, history, panel, rules, next, low, high)
 
-  prove is_clear(new.pair, new.start, history)
-  prove every run in merged { run.is_before(new) } by {
-    prove is_match(panel, rules.width, run.pair, run.start, next)
-    prove run.start < next * rules.width
-  }
-}
-
-proof fn merge_rest(
-  merged: [Run],
-  runs: [Run],
-  at: Int,
-  history: [Found],
-  panel: Panel,
-  rules: Rules,
-  next: Int,
-  low: Int,
-  high: Int,
-) {
-  require is_merged(merged, runs, at, history, panel, rules, next, low, high)
-  require are_live(runs, panel, rules, next, low, high), are_clear(runs, history)
-  claim are_live(merged + runs[at..], panel, rules, next, low, high)
-    and are_clear(merged + runs[at..], history)
+  prove every run in merged { run.is_before(new) }
 }
 
 // While it advances, the runs that are kept and the segments since `earlier` are all of pairs
@@ -270,8 +219,6 @@ proof fn advance_run(
     low,
     high,
   )
-
-  prove is_clear(run.pair, run.start, history)
 }
 
 proof fn advance_found(
@@ -296,9 +243,5 @@ proof fn advance_found(
     misses(panel, rules.width, it.pair, it.start, until) > rules.max_mismatches
   claim is_advanced(kept, earlier, history + [it], it.pair, it.end, panel, rules, until, low, high)
 
-  prove is_clear(it.pair, it.start, history) and it.start < it.end
-
-  one_more_found(history, it, panel, rules, low, high)
   older_ones_lapsed(kept, panel, rules, it.pair, it.start, until)
-  still_clear(kept, history, it)
 }
