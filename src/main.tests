@@ -1,5 +1,8 @@
 // These tests run the real main on a simulated machine.
+import random
 import server/scenarios { CommandResult, read_file, run_command, start_command }
+import ./examples { related_chromosomes }
+import ./model
 
 const family = """
   ann 101100111000101011110000
@@ -37,6 +40,56 @@ test "each option changes its rule" with scenarios {
       == listing(["1 2 0 2 2 0", "1 3 0 2 2 0", "2 3 0 2 2 0"])
     expect run_command("find in -w 4 -l 10 --stats").stderr
       == "samples=3 sites=24 segments=1 peak_runs=1\n"
+  })
+}
+
+// The proofs begin at the packed chromosomes and end at a Report, so this covers what's outside
+// them.
+test "from text to rows, it gives the plain version's answer" (seed: Int) with scenarios {
+  var rng = random.new(seed)
+  rules = Rules {
+    width: rng.between(4, 64),
+    min_length: rng.between(20, 700),
+    max_mismatches: rng.below(4),
+    max_group: rng.between(2, 5),
+  }
+
+  chromosomes =
+    related_chromosomes(edit rng, rng.between(2, 6), rules.min_length + rng.below(900), rules)
+  names = List.filled_by(chromosomes.size, i => "n".repeat(rng.below(20)) + "{i}")
+  input = List.filled_by(names.size, i => "{names[i]} {chromosomes[i]}\n").join("")
+  rows = model.plain_answer(chromosomes, rules).segments.map(it => {
+    "{names[it.pair.first]} {names[it.pair.second]} {it.start} {it.end} {it.end - it.start} {it.mismatches}"
+  })
+
+  options = "-w {rules.width} -l {rules.min_length} -m {rules.max_mismatches} -g {rules.max_group}"
+  with_tool(() => {
+    expect run_command("find {options}", input: input) == listing(rows.map(row => row[..]))
+  })
+}
+
+test "each row is printed once, when there are enough to print them beside the search"
+    with scenarios {
+  // All 100 share two stretches, each followed by a window of each one's own.
+  lines = List.filled_by(
+    100,
+    i => ("0".repeat(24) + (128 + i).to_radix(2, 8).bytes.reversed().utf8_lossy()).repeat(2),
+  )
+  var rows = List<Text>()
+  for start in [0, 32] {
+    for first in 0..100 {
+      for second in first + 1..100 {
+        differences = u8(first ^ second)
+        from = if start == 0 { 0 } else { 24 + differences.bit_width() }
+        end = start + 24 + differences.trailing_zeros()
+        rows.push("{first + 1} {second + 1} {from} {end} {end - from} 0")
+      }
+    }
+  }
+
+  with_tool(() => {
+    expect run_command("find -w 8 -l 24 -m 0", input: lines.join("\n"))
+      == listing(rows.map(row => row[..]))
   })
 }
 

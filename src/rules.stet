@@ -90,3 +90,15 @@ pub spec fn is_seed(panel: Panel, rules: Rules, pair: Pair, start: Int, window: 
 pub spec fn is_crowded(panel: Panel, rules: Rules, sample: Int, window: Int) -> Bool {
   panel.sharers(sample, window * rules.width, (window + 1) * rules.width) > rules.max_group
 }
+
+// These rules don't ask so much that twins could be missed. Two long enough chromosomes that are
+// the same throughout qualify whole, if they have one window that isn't crowded.
+pub proof fn twins_qualify(twins: Segment, panel: Panel, rules: Rules, window: Int) {
+  require is_pair(panel, twins.pair), panel.agrees_from(twins.pair, 0, panel.site_count)
+  require twins.start == 0, twins.end == panel.site_count, twins.mismatches == 0
+  require panel.site_count >= rules.min_length, 0 <= window < panel.site_count / rules.width
+  require not is_crowded(panel, rules, twins.pair.first, window)
+  claim twins.qualifies(panel, rules)
+
+  prove is_seed(panel, rules, twins.pair, 0, window)
+}
