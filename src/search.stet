@@ -34,8 +34,8 @@ const min_segments_per_thread = 4096
 
 // A batch has room for a lead for each live run, and for `spare_leads` more. By default those are
 // this many for each sample, as if there were at least `min_samples_for_room`.
-const spare_leads_per_sample = 24
-const min_samples_for_room = 2048
+const spare_leads_per_sample = 48
+const min_samples_for_room = 1024
 
 // These change the time and memory that sifting takes, and never its answers.
 pub data Limits { batch_blocks: Size? = none, spare_leads: Size? = none }
