@@ -8,12 +8,12 @@
 
 ## Rules that must always hold
 1. No reported segment is shorter than the minimum length.
-2. No reported segment has more mismatching windows than I allowed.
-3. A segment is reported once: no site of a pair is in two segments.
+2. No reported segment has more mismatching windows than I allowed, and its count of them is right.
+3. A segment is reported once: it is of two different samples, the earlier first, and no site of a pair is in two segments.
 4. Endpoints are exact: the pair agrees at a segment's first and last sites, and differs at the sites just outside, unless the chromosome ends there.
 5. A window that too many samples share can extend a match, but never starts one.
-6. No relative is missed: every stretch that starts at an uncrowded matching window, is long enough and keeps within the allowance overlaps a reported segment.
-7. Beyond the chromosomes themselves, memory follows the pairs that are active now, and not all pairs, or all that have ever matched. Sifting looks ahead only as far as fits in room for a few dozen matches a sample, and two for each live run.
+6. No relative is missed: every stretch that starts at an uncrowded matching window, ends at a matching one, is long enough and keeps within the allowance has its first site in a reported segment.
+7. Beyond the chromosomes themselves, memory follows the pairs that are active now, and not all pairs, or all that have ever matched. Sifting looks ahead only as far as fits in a fixed room for each sample and each live run.
 
 ## Other rules
 - Windows lie end to end from site 0. Sites after the last whole window can lengthen a segment, but can't start one or carry it over a mismatch.

@@ -47,34 +47,56 @@ A file is read on all cores, and a pipe on one.
 That speed comes from sifting out the short matches. Without it, these take from 1 to 9 s, and the rows are the same. The search can't sift:
 - with `--stats`
 - with 64 or more mismatches, or a minimum length under about 64 × (mismatches + 2) sites, or twice that if the window doesn't divide 64
+- with an allowance so large for the length that a block is at most two windows and rules out no more than they do, as with `-m 40 -l 5000`
 - where more than `--max-group` samples are the same for a whole block, which is 640 sites by default
+- where even its smallest batch has more matches than it has room for
 
-The chromosomes are held in memory at a bit a site, plus about 150 bytes a sample, and a line of text on each core while they're read. Each live run takes 32 bytes, half of it scratch space, and a pair has at most one run more than the mismatches allowed. Sifting also holds the segments that begin or end in a batch of windows, which is about 10,000 sites by default, and more if there are few samples. Segments are printed after each batch.
+The chromosomes are held in memory at a bit a site, plus about 150 bytes a sample, and a line of text on each core while they're read. Each live run takes 32 bytes, half of it scratch space, and a pair has at most one run more than the mismatches allowed. Sifting also holds the matches that could become segments in a batch of windows, at up to about 100 bytes each. It has room for at most two for each live run and 96 for each sample, counting at least 1,024 samples, and 4 bytes for each sample's hash of each block. A batch is about 10,000 sites by default, and is halved until its matches fit. That costs time where most pairs are related: with `-g 100000`, 3,000 mosaics of 3 founders take 157 MB and about twice as long as they would in 410 MB. Segments are printed after each batch.
 
 | File in src/ | What it has |
 |-|-|
+| rules.stet | The rules for a segment, as they're proved |
+| ledger.stet | The one way from the search to the output, which asks for those proofs |
 | bits.stet, panel.stet | Packed chromosomes, their windows, and a pair's nearest differences |
 | groups.stet | The first table, which hashes one window's words |
-| runs.stet | The second table, of active pairs, and the rules for a segment |
+| runs.stet | The second table, of active pairs |
 | blocks.stet, sieve.stet | Sifting: the pairs that share a block, and which of their matches are worth a run |
+| pace.stet | How many windows to sift at once |
 | crowds.stet | Which of those have a window that isn't crowded |
 | search.stet, buckets.stet | The loop over windows, on all cores, and its sorts |
 | input.stet, samples.stet, names.stet | Reading chromosomes |
 | listing.stet | Printing segments |
 | population.stet | Making chromosomes up |
+| proofs/ | The lemmas behind each module's claims |
+
+To read a file without its proofs, run `stet doc src/runs.stet --code`.
 
 ## What's proved
-Of every segment that the search reports, whether or not it sifts:
-- It has at least the minimum length. The search tests that for each one, and drops those that are shorter.
-- The pair differs at the site just before it and the site just after it, unless the chromosome ends there, and agrees at its last site. For a match that the sieve proposes, that last part rests on a check that's made on every call.
+These hold for any chromosomes and options, whether or not the search sifts. Of every segment that it reports:
+- It's of two different samples, and the earlier is first.
+- It has at least the minimum length.
+- Its count of mismatching windows is right, and within the allowance.
+- The pair agrees at its first and last sites, and differs at the sites just outside, unless the chromosome ends there.
+- A window that isn't crowded started it: the pair agrees from the segment's first site to the end of a window that at most `--max-group` samples share.
+- It shares no site with another segment of its pair, so nothing is reported twice.
 
-Both are about the packed chromosomes and the search's results. Reading the text and options, and printing the rows, are only tested.
+And no relative is missed. If a stretch keeps the first five of those rules and its last whole window matches, a reported segment of that pair has its first site. So sifting loses no such stretch, and crowded windows do extend a match.
+
+Around the search:
+- Packing puts each site in its place, and the panel keeps the rows that are added to it.
+- `find` searches once, by the options as they were parsed. The code that prints rows accepts only segments that came with these proofs, and sorting them for it neither drops nor repeats one.
+- The matches that the sieve holds for a batch keep within the room that it's given.
+
+The proofs begin at the packed chromosomes, and end where the segments are handed over to be printed. They don't say that the search finishes, or that it never panics.
+
+## What's checked at run time
+Most indexes and sums in the tables and the sieve, and a few conditions on their arguments. One that failed would stop the command, and the rows printed until then would still keep the rules.
 
 ## What's only tested
-- The pair agrees at a segment's first site, and the count of mismatching windows is right and within the allowance.
-- No site of a pair is reported twice.
-- Crowded windows extend matches, and never start one.
-- Every stretch that qualifies overlaps a reported segment, so sifting loses none.
-- The rows are in order, and `--stats` counts the runs rightly.
+- **Reading and printing:** parsing the text and options, putting each line's chromosome and name under the right sample, and that each batch of segments is handed over and printed, with the right names and numbers.
+- **Which segment is reported** where several would keep the rules: that it goes as far as it can, and that sifting gives exactly the rows that `--stats` does.
+- **The order of the rows,** and the counts of `--stats`.
+- **Memory.** A script measures the built program's peak against the number of live runs, sifted and not, on loads with very many segments and with large allowances. Other tests check that lapsed runs are deleted and their memory is given back.
+- **`generate`.**
 
-These are checked one by one on generated chromosomes and on every pattern of seven windows, and the whole answer is compared with a plain version that looks at every pair. Sifting is compared with both that and the search that gives every match a run, and reading in pieces with a plain reader. Other tests check that lapsed runs are deleted and their memory is given back, and that the built program recovers what was planted in up to 20,000 chromosomes. Most indexes in the tables and the sieve are checked at run time.
+The whole answer is compared with a plain version that looks at every pair, on generated chromosomes and on every pattern of seven windows, and so is the whole command from text to rows. Sifting is also compared with the search that gives every match a run, with up to 63 mismatches and minimum lengths past 70,000, with batches of any size, and on segments whose errors fall where the sieve can least afford them. Reading in pieces is compared with a plain reader. The built program has to recover what was planted in up to 20,000 chromosomes.
