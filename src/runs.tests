@@ -68,3 +68,9 @@ test "a pair gets no more runs once one is sure to be reported" {
   rules = Rules { width: 1, min_length: 3, max_mismatches: 99, max_group: 2 }
   expect history(["0000000000", "0101010101"], rules).all(it => it.0 == 1)
 }
+
+test "a pair keeps only its oldest run once that is sure to be reported" {
+  rules = Rules { width: 1, min_length: 6, max_mismatches: 99, max_group: 2 }
+  expect history(["000000000000", "010101010101"], rules).map(it => it.0)
+    == [1, 1, 2, 2, 3, 3, 1, 1, 1, 1, 1, 1]
+}

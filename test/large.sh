@@ -36,6 +36,13 @@ grep -qx 'samples=100000 sites=1000 segments=0 peak_runs=0' stats || fail "a cro
 rows truth > expected
 rows found | diff expected -
 
+# Twins with an error in every 100 sites, and an allowance for them all, are one segment. Only the
+# matches in its first 2,000 sites need runs, and 16 is as many as fit there.
+"$PROGRAM" generate -n 2 --sites 16000000 --planted 1 --planted-length 16000000 --errors 160000 |
+  "$PROGRAM" find --mismatches 1000000 --stats > found 2> stats
+[ "$(rows found | cut -f 3-)" = "$(printf '26\t16000000\t15999974\t118630')" ] || fail "$(cat found)"
+[ "$(peak_runs)" -le 16 ] || fail "runs piled up for one pair: $(cat stats)"
+
 # A file of several pieces, with many relatives. Sifting finds just what a run for every match does,
 # which is how --stats searches, whether or not crowds get in its way.
 "$PROGRAM" generate -n 4000 --sites 20000 --founders 100 --stretch 1500 > in
