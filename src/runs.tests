@@ -69,6 +69,22 @@ test "a pair gets no more runs once one is sure to be reported" {
   expect history(["0000000000", "0101010101"], rules).all(it => it.0 == 1)
 }
 
+test "a match that's already long enough costs one run, whatever came before" (seed: Int) {
+  var rng = random.new(seed)
+  width = rng.between(1, 8)
+  rules = Rules { width, min_length: rng.between(1, 40 * width), max_mismatches: 99, max_group: 2 }
+  chromosomes = sparse_chromosomes(edit rng, 2, 99 * width, rng.between(2, 8 * width))
+  sizes = history(chromosomes, rules).map(it => it.0)
+  var first_match: Int? = none
+  for window, size in sizes {
+    (from, to) = (window * width, (window + 1) * width)
+    if chromosomes[0][from..to] != chromosomes[1][from..to] { continue }
+    start = first_match else from
+    first_match = start
+    if to - start >= rules.min_length { expect size == 1 }
+  }
+}
+
 test "a pair keeps only its oldest run once that is sure to be reported" {
   rules = Rules { width: 1, min_length: 6, max_mismatches: 99, max_group: 2 }
   expect history(["000000000000", "010101010101"], rules).map(it => it.0)

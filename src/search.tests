@@ -149,6 +149,26 @@ test "it keeps the rules, and agrees with the plain version" (seed: Int) {
   check(chromosomes, rules)
 }
 
+// Each run needs a matching window of its own and a mismatch before the next, and those that begin
+// a whole minimum length after a live one can't change a row. This doesn't use the plain version.
+test "the runs follow the active pairs, however long the chromosomes and large the allowance" (
+  seed: Int,
+) {
+  var rng = random.new(seed)
+  (width, count) = (rng.between(1, 8), rng.between(2, 4))
+  rules = Rules {
+    width,
+    min_length: rng.between(1, 20 * width),
+    max_mismatches: [rng.below(8), rng.below(200), 1 << 40][rng.below(3)],
+    max_group: rng.between(2, count),
+  }
+
+  panel = panel_of(sparse_chromosomes(edit rng, count, 300 * width, rng.between(2, 8 * width)))
+  peak_runs = find_segments(panel, rules, true, (take _report) => {}) else panic("it counts them")
+  most_for_a_pair = min(rules.max_mismatches + 1, rules.min_length.ceil_div(2 * width))
+  expect peak_runs <= count * (count - 1) / 2 * most_for_a_pair
+}
+
 // With windows of one site, each is a seed, a crowded match or a mismatch for the first pair.
 test "every pattern of seven windows" {
   for pattern in 0..3.pow(7) {
