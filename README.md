@@ -51,7 +51,7 @@ That speed comes from sifting out the short matches. Without it, these take from
 - where more than `--max-group` samples are the same for a whole block, which is 640 sites by default
 - where even its smallest batch has more matches than it has room for
 
-The chromosomes are held in memory at a bit a site, plus about 150 bytes a sample, and a line of text on each core while they're read. Each live run takes 32 bytes, half of it scratch space, and a pair has at most one run more than the mismatches allowed. Sifting also holds the matches that could become segments in a batch of windows, at up to about 100 bytes each. It has room for at most two for each live run and 96 for each sample, counting at least 1,024 samples, and 4 bytes for each sample's hash of each block. A batch is about 10,000 sites by default, and is halved until its matches fit. That costs time where most pairs are related: with `-g 100000`, 3,000 mosaics of 3 founders take 157 MB and about twice as long as they would in 410 MB. Segments are printed after each batch.
+The chromosomes are held in memory at a bit a site, plus about 150 bytes a sample, and a line of text on each core while they're read. Each live run takes 32 bytes, half of it scratch space, and a pair has at most one run more than the mismatches allowed. It also has at most one for every two windows of the minimum length. Without sifting, every window visits every live run, so it's slow to make both of those very large. Sifting also holds the matches that could become segments in a batch of windows, at up to about 100 bytes each. It has room for at most two for each live run and 96 for each sample, counting at least 1,024 samples, and 4 bytes for each sample's hash of each block. A batch is about 10,000 sites by default, and is halved until its matches fit. That costs time where most pairs are related: with `-g 100000`, 3,000 mosaics of 3 founders take 157 MB and about twice as long as they would in 410 MB. Segments are printed after each batch.
 
 | File in src/ | What it has |
 |-|-|

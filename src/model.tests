@@ -95,10 +95,15 @@ pub fn plain_answer(chromosomes: [Text], rules: Rules) -> Answer {
       }
 
       if window == window_count { break }
-      if comparison.is_seed[window] and not is_covered(runs, window, rules) {
+      if comparison.is_seed[window] {
         var start = window * rules.width
         while start > 0 and comparison.agrees[start - 1] { start -= 1 }
-        runs.push(PlainRun { seed: window, start, mismatches: 0 })
+        if not runs.any(run => run.start == start) {
+          runs.push(PlainRun { seed: window, start, mismatches: 0 })
+        }
+
+        // If the oldest is sure to be reported, the rest lie inside its segment.
+        if (window + 1) * rules.width - runs[0].start >= rules.min_length { runs.truncate(1) }
       }
 
       alive[window] += runs.size
@@ -106,11 +111,4 @@ pub fn plain_answer(chromosomes: [Text], rules: Rules) -> Answer {
   }
 
   Answer { segments: lapsed.flatten(), peak_runs: alive.max() else 0 }
-}
-
-// No run starts if it would be the same as the youngest, or if that one is sure to be reported.
-fn is_covered(runs: [PlainRun], window: Int, rules: Rules) -> Bool {
-  runs.last() is some(youngest)
-    and (youngest.mismatches == 0
-      or (window + 1) * rules.width - youngest.start >= rules.min_length)
 }

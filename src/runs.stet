@@ -408,8 +408,8 @@ pub fn RunTable.extend(edit self, panel: Panel, rules: Rules, window: Site, word
   @trim()
 }
 
-// Starts a run for each pair that's grouped in this window, unless it has one that will do. The
-// runs must have been extended through it.
+// Starts a run for each pair that's grouped in this window, unless it has one that will do, in
+// which case any younger ones are deleted. The runs must have been extended through it.
 pub fn RunTable.seed(
   edit self,
   panel: Panel,
@@ -442,6 +442,7 @@ pub fn RunTable.seed(
     // The lists are merged this far, and each earlier sample's pairs have the runs that they need.
     invariant is_merged(@spare, @runs, at, history, panel, rules, window + 1, @low, @high)
     invariant are_started(@spare, panel, rules, window, @low, first * (1 << 32))
+    invariant has_first(@spare, @runs, at, panel, rules)
 
     partners = groups.partners_of(first)
     proof what_groups_say(groups, panel, window * rules.width, end, rules.max_group, first)
@@ -452,7 +453,7 @@ pub fn RunTable.seed(
       }
 
       invariant are_started(@spare, panel, rules, window, @low, first * (1 << 32))
-        and has_first(@spare, @runs, at)
+        and has_first(@spare, @runs, at, panel, rules)
       invariant every done in 0..k {
         is_started(@spare, Pair { first: u32(first), second: partners[done] }, panel, rules, window)
       }
@@ -461,13 +462,22 @@ pub fn RunTable.seed(
 
       pair = Pair { first: u32(first), second }
       while at < @runs.size and order(@runs[at].pair) <= order(pair) {
-        @spare.push(@runs[at])
+        invariant is_merged(@spare, @runs, at, history, panel, rules, window + 1, @low, @high)
+        invariant so_far.is_prefix_of(@spare) and has_first(@spare, @runs, at, panel, rules)
+        invariant every run in @spare { run.pair.rank() <= pair.rank() }
+
+        proof has_next(@spare, @runs, at, pair, panel, rules, window)
+        if not (@spare.last() is some(older) and older.covers(pair, rules, end)) {
+          @spare.push(@runs[at])
+        }
+
         at += 1
       }
 
       if not (@spare.last() is some(youngest) and youngest.covers(pair, rules, end)) {
         run = Run(panel, rules, pair, window, lookback)
         proof merge_new(@spare, @runs, at, run, history, panel, rules, window + 1, @low, @high)
+        proof still_has_first(@spare, @spare + [run], @runs, at, panel, rules)
         @spare.push(run)
       }
 
@@ -477,6 +487,7 @@ pub fn RunTable.seed(
   }
 
   proof still_started(@spare, @spare + @runs[at..], panel, rules, window)
+  proof has_rest(@spare, @runs, at, panel, rules)
   @spare.extend(@runs[at..])
   swap(edit @runs, edit @spare)
   @trim()
@@ -755,7 +766,7 @@ inline fn Run.follow(edit self, panel: Panel, rules: Rules, from: Site, until: S
   until
 }
 
-// Says whether this run makes a new one pointless for a pair that matches in the window up to
+// Says whether this run makes a younger one pointless for a pair that matches in the window up to
 // `end`. Either the two would be the same, or this one is sure to be reported.
 inline fn Run.covers(self, pair: Pair, rules: Rules, end: Site) -> Bool {
   @pair == pair and (@mismatches == 0 or end - @start >= rules.min_length)

@@ -349,8 +349,79 @@ spec fn are_started(
   }
 }
 
-spec fn has_first(merged: [Run], runs: [Run], count: Int) -> Bool {
-  count <= runs.size and every at in 0..count { merged.has(runs[at]) }
+// If the run will be long enough, so will one of these that's at least as old.
+spec fn stands_for(merged: [Run], run: Run, panel: Panel, rules: Rules) -> Bool {
+  not will_last(panel, rules, run.pair, run.start) or any older in merged {
+    older.pair == run.pair
+      and older.start <= run.start
+      and will_last(panel, rules, older.pair, older.start)
+  }
+}
+
+// That's so of the first `count` of `runs`.
+spec fn has_first(merged: [Run], runs: [Run], count: Int, panel: Panel, rules: Rules) -> Bool {
+  opaque
+
+  count <= runs.size and every at in 0..count { stands_for(merged, runs[at], panel, rules) }
+}
+
+proof fn still_has_first(
+  merged: [Run],
+  more: [Run],
+  runs: [Run],
+  count: Int,
+  panel: Panel,
+  rules: Rules,
+) {
+  require has_first(merged, runs, count, panel, rules), merged.is_prefix_of(more)
+  claim has_first(more, runs, count, panel, rules)
+}
+
+proof fn has_rest(merged: [Run], runs: [Run], count: Int, panel: Panel, rules: Rules) {
+  require has_first(merged, runs, count, panel, rules), 0 <= count
+  claim has_first(merged + runs[count..], runs, runs.size, panel, rules)
+
+  still_has_first(merged, merged + runs[count..], runs, count, panel, rules)
+  prove every at in count..runs.size {
+    (merged + runs[count..])[merged.size + at - count] == runs[at]
+  }
+}
+
+// The next run is either kept, or covered by the last that was.
+proof fn has_next(
+  merged: [Run],
+  runs: [Run],
+  at: Int,
+  pair: Pair,
+  panel: Panel,
+  rules: Rules,
+  window: Site,
+) {
+  require has_first(merged, runs, at, panel, rules), 0 <= at < runs.size
+  require is_same_window(panel, rules.width, pair, window), window < panel.site_count / rules.width
+  require runs[at].is_sound(panel, rules, window + 1), runs[at].pair.rank() <= pair.rank()
+  require every run in merged {
+    run.is_sound(panel, rules, window + 1) and run.is_before(runs[at])
+  }
+
+  claim has_first(merged + [runs[at]], runs, at + 1, panel, rules)
+  claim if merged.last() is some(older) and older.covers(pair, rules, (window + 1) * rules.width) {
+    has_first(merged, runs, at + 1, panel, rules)
+  }
+
+  still_has_first(merged, merged + [runs[at]], runs, at, panel, rules)
+  prove (merged + [runs[at]])[merged.size] == runs[at]
+  if merged.last() is some(older) and older.covers(pair, rules, (window + 1) * rules.width) {
+    if older.mismatches == 0 {
+      no_misses(panel, rules.width, pair, older.start, window + 1)
+      began_no_later(runs[at], older.start, panel, rules, window + 1)
+    } else {
+      prove reaches(panel, rules, pair, older.start, (window + 1) * rules.width)
+      prove will_last(panel, rules, pair, older.start)
+    }
+
+    prove stands_for(merged, runs[at], panel, rules)
+  }
 }
 
 proof fn still_started(runs: [Run], more: [Run], panel: Panel, rules: Rules, window: Int) {
@@ -383,7 +454,7 @@ proof fn youngest_will_do(runs: [Run], pair: Pair, panel: Panel, rules: Rules, w
 
 proof fn more_runs_keep(before: RunTable, table: RunTable, panel: Panel, rules: Rules, next: Int) {
   require identical(before.taken + before.found, table.taken + table.found),
-    has_first(table.runs, before.runs, before.runs.size)
+    has_first(table.runs, before.runs, before.runs.size, panel, rules)
   claim table.keeps(before, panel, rules, next, next)
 }
 
