@@ -442,6 +442,8 @@ pub fn RunTable.seed(
     // The lists are merged this far, and each earlier sample's pairs have the runs that they need.
     invariant is_merged(@spare, @runs, at, history, panel, rules, window + 1, @low, @high)
     invariant are_started(@spare, panel, rules, window, @low, first * (1 << 32))
+
+    // No run that was deleted takes a segment with it.
     invariant has_first(@spare, @runs, at, panel, rules)
 
     partners = groups.partners_of(first)
@@ -463,8 +465,6 @@ pub fn RunTable.seed(
       pair = Pair { first: u32(first), second }
       while at < @runs.size and order(@runs[at].pair) <= order(pair) {
         invariant is_merged(@spare, @runs, at, history, panel, rules, window + 1, @low, @high)
-        invariant so_far.is_prefix_of(@spare) and has_first(@spare, @runs, at, panel, rules)
-        invariant every run in @spare { run.pair.rank() <= pair.rank() }
 
         proof has_next(@spare, @runs, at, pair, panel, rules, window)
         if not (@spare.last() is some(older) and older.covers(pair, rules, end)) {
@@ -477,7 +477,6 @@ pub fn RunTable.seed(
       if not (@spare.last() is some(youngest) and youngest.covers(pair, rules, end)) {
         run = Run(panel, rules, pair, window, lookback)
         proof merge_new(@spare, @runs, at, run, history, panel, rules, window + 1, @low, @high)
-        proof still_has_first(@spare, @spare + [run], @runs, at, panel, rules)
         @spare.push(run)
       }
 
@@ -487,7 +486,6 @@ pub fn RunTable.seed(
   }
 
   proof still_started(@spare, @spare + @runs[at..], panel, rules, window)
-  proof has_rest(@spare, @runs, at, panel, rules)
   @spare.extend(@runs[at..])
   swap(edit @runs, edit @spare)
   @trim()

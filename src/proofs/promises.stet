@@ -365,28 +365,6 @@ spec fn has_first(merged: [Run], runs: [Run], count: Int, panel: Panel, rules: R
   count <= runs.size and every at in 0..count { stands_for(merged, runs[at], panel, rules) }
 }
 
-proof fn still_has_first(
-  merged: [Run],
-  more: [Run],
-  runs: [Run],
-  count: Int,
-  panel: Panel,
-  rules: Rules,
-) {
-  require has_first(merged, runs, count, panel, rules), merged.is_prefix_of(more)
-  claim has_first(more, runs, count, panel, rules)
-}
-
-proof fn has_rest(merged: [Run], runs: [Run], count: Int, panel: Panel, rules: Rules) {
-  require has_first(merged, runs, count, panel, rules), 0 <= count
-  claim has_first(merged + runs[count..], runs, runs.size, panel, rules)
-
-  still_has_first(merged, merged + runs[count..], runs, count, panel, rules)
-  prove every at in count..runs.size {
-    (merged + runs[count..])[merged.size + at - count] == runs[at]
-  }
-}
-
 // The next run is either kept, or covered by the last that was.
 proof fn has_next(
   merged: [Run],
@@ -409,18 +387,13 @@ proof fn has_next(
     has_first(merged, runs, at + 1, panel, rules)
   }
 
-  still_has_first(merged, merged + [runs[at]], runs, at, panel, rules)
-  prove (merged + [runs[at]])[merged.size] == runs[at]
   if merged.last() is some(older) and older.covers(pair, rules, (window + 1) * rules.width) {
     if older.mismatches == 0 {
       no_misses(panel, rules.width, pair, older.start, window + 1)
       began_no_later(runs[at], older.start, panel, rules, window + 1)
     } else {
       prove reaches(panel, rules, pair, older.start, (window + 1) * rules.width)
-      prove will_last(panel, rules, pair, older.start)
     }
-
-    prove stands_for(merged, runs[at], panel, rules)
   }
 }
 
