@@ -67,6 +67,7 @@ fn main() -> u8 {
 
 fn find(path: Path?, options: Find) -> u8 {
   claim search.find_segments.calls.size <= 1
+  claim if result == 0 { search.find_segments called }
   claim before search.find_segments(_, given, _, _, _) {
     given.width == options.window
       and given.min_length == options.min_length
