@@ -13,8 +13,14 @@ pub data NotABit { site: Int }
 
 pub spec fn has_bit(word: u64, bit: Int) -> Bool { 0 <= bit < 64 and (word >> bit) & 1 == 1 }
 
+// The first `count` are each a 0 or a 1.
+pub spec fn are_bits(digits: [u8], count: Int) -> Bool {
+  every site, digit in digits { site >= count or digit is '0' | '1' }
+}
+
 // Appends the sites in `digits` to `words`, or else leaves it as it was.
 pub simd fn pack(digits: [u8], edit words: List<u64>) {
+  claim succeeds == are_bits(digits, digits.size)
   claim if fails { words == old words }
   claim if succeeds {
     words.size == (old words).size + digits.size.ceil_div(64) and (old words).is_prefix_of(words)
@@ -32,6 +38,8 @@ pub simd fn pack(digits: [u8], edit words: List<u64>) {
   words.reserve(digits.size.ceil_div(64))
   whole = digits.size / 64
   for index in 0..whole {
+    invariant is_clean(seen) == are_bits(digits, 64 * index)
+
     words.push(pack_word(digits[64 * index..64 * index + 64], edit seen))
   }
 
@@ -86,12 +94,31 @@ pub fn make_differ(from: [u64], edit to: [u64], site: Size) {
   to[site / 64] = (to[site / 64] & ~mask) | (~from[site / 64] & mask)
 }
 
+spec fn is_clean(seen: [u8; 64]) -> Bool {
+  every k in 0..64 { seen[k] <= 1 }
+}
+
+inline fn note(seen: u8, digit: u8) -> u8 {
+  claim (result <= 1) == (seen <= 1 and digit is '0' | '1') by bits
+
+  seen | (digit ^ '0')
+}
+
 // Adds to `seen` the bits in which each byte differs from '0'.
 inline fn pack_word(digits: [u8], edit seen: [u8; 64]) -> u64 {
   require digits.size == 64
   claim every bit in 0..64 { has_bit(result, bit) == (digits[bit] == '1') }
+  claim is_clean(seen) == (is_clean(old seen) and are_bits(digits, 64))
 
-  for k in 0..64 { seen[k] |= digits[k] ^ '0' }
+  for k in 0..64 {
+    invariant every left in k..64 { seen[left] == (old seen)[left] }
+    invariant every done in 0..k {
+      (seen[done] <= 1) == ((old seen)[done] <= 1 and digits[done] is '0' | '1')
+    }
+
+    seen[k] = note(seen[k], digits[k])
+  }
+
   masks.bitmask_x64(k => digits[k] == '1')
 }
 
