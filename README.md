@@ -51,7 +51,7 @@ That speed comes from sifting out the short matches. Without it, these take from
 - where more than `--max-group` samples are the same for a whole block, which is 640 sites by default
 - where even its smallest batch has more matches than it has room for
 
-The chromosomes are held in memory at a bit a site, plus about 150 bytes a sample, and a line of text on each core while they're read. Each live run takes 32 bytes, half of it scratch space, and a pair has at most one run more than the mismatches allowed. It also has at most one for every two windows of the minimum length. Without sifting, every window visits every live run, so it's slow to make both of those very large. Sifting also holds the matches that could become segments in a batch of windows, at up to about 100 bytes each. It has room for at most two for each live run and 96 for each sample, counting at least 1,024 samples, and 4 bytes for each sample's hash of each block. A batch is about 10,000 sites by default, and is halved until its matches fit. That costs time where most pairs are related: with `-g 100000`, 3,000 mosaics of 3 founders take 157 MB and about twice as long as they would in 410 MB. Segments are printed after each batch.
+The chromosomes are held in memory at a bit a site, plus about 150 bytes a sample, or 400 without sifting, and a line of text on each core while they're read. Each live run takes 32 bytes, half of it scratch space, and a pair has at most one run more than the mismatches allowed. It also has at most one for every two windows of the minimum length. Without sifting, every window visits every live run, so it's slow to make both of those very large. Sifting also holds the matches that could become segments in a batch of windows, at up to about 100 bytes each. It has room for at most two for each live run and 96 for each sample, counting at least 1,024 samples, and 4 bytes for each sample's hash of each block. A batch is about 10,000 sites by default, and is halved until its matches fit. That costs time where most pairs are related: with `-g 100000`, 3,000 mosaics of 3 founders take 157 MB and about twice as long as they would in 410 MB. Segments are printed after each batch.
 
 | File in src/ | What it has |
 |-|-|
@@ -80,12 +80,14 @@ These hold for any chromosomes and options, whether or not the search sifts. Of 
 - A window that isn't crowded started it: the pair agrees from the segment's first site to the end of a window that at most `--max-group` samples share.
 - It shares no site with another segment of its pair, so nothing is reported twice.
 
-And no relative is missed. If a stretch keeps the first five of those rules and its last whole window matches, a reported segment of that pair has its first site. So sifting loses no such stretch, and crowded windows do extend a match.
+And if a stretch keeps the first five of those rules, and the pair agrees from its last whole window to its end, then a reported segment of that pair has the stretch's first site. That segment may be an earlier one that ends partway through the stretch.
+
+So a relative can still be missed, or cut short, by an error near either end of a stretch, or by one that has only crowded windows before it. Of 1,000 planted stretches with one error each, the default options miss 84 if they have just the minimum length, and none if they have 3,000 sites, though 50 of those lose up to 125 sites.
 
 Around the search:
-- Packing puts each site in its place, and the panel keeps the rows that are added to it.
-- `find` searches once, by the options as they were parsed. The code that prints rows accepts only segments that came with these proofs, and sorting them for it neither drops nor repeats one.
-- The matches that the sieve holds for a batch keep within the room that it's given.
+- Packing accepts a chromosome just if every site is 0 or 1, and puts each in its place. The panel keeps the rows that are added to it.
+- If `find` succeeds, it has searched once, by the options as they were parsed. The code that prints rows accepts only segments that came with these proofs, and sorting them for it neither drops nor repeats one.
+- The matches that the sieve passes on for a batch take at most twice the room that it's given. Sizing that room is only tested.
 
 The proofs begin at the packed chromosomes, and end where the segments are handed over to be printed. They don't say that the search finishes, or that it never panics.
 
@@ -96,7 +98,7 @@ Most indexes and sums in the tables and the sieve, and a few conditions on their
 - **Reading and printing:** parsing the text and options, putting each line's chromosome and name under the right sample, and that each batch of segments is handed over and printed, with the right names and numbers.
 - **Which segment is reported** where several would keep the rules: that it goes as far as it can, and that sifting gives exactly the rows that `--stats` does.
 - **The order of the rows,** and the counts of `--stats`.
-- **Memory.** A script measures the built program's peak against the number of live runs, sifted and not, on loads with very many segments and with large allowances. Other tests check that lapsed runs are deleted and their memory is given back.
+- **Memory.** A script measures the built program's peak against the number of live runs, sifted and not, on loads with very many segments and with large allowances. Other tests check how many runs a pair can have, and that lapsed runs are deleted and their memory is given back.
 - **`generate`.**
 
 The whole answer is compared with a plain version that looks at every pair, on generated chromosomes and on every pattern of seven windows, and so is the whole command from text to rows. Sifting is also compared with the search that gives every match a run, with up to 63 mismatches and minimum lengths past 70,000, with batches of any size, and on segments whose errors fall where the sieve can least afford them. Reading in pieces is compared with a plain reader. The built program has to recover what was planted in up to 20,000 chromosomes.

@@ -40,6 +40,11 @@ test against_zeros {
   "0000 0000 01", 1, 0                        => "0&1 0..9 ~0"
   "0000 1111 00", 1, 1                        => "0&1 0..4 ~0"
 
+  // An error past the outermost matching window ends it, even with allowance to spare.
+  "0000 0000 0101 1111", 9, 1                 => "0&1 0..9 ~0"
+  "0000 0000 0101 1111", 11, 1                => ""
+  "1111 1010 0000 0000", 11, 1                => ""
+
   // It takes a whole window to start a match.
   "1000 0001", 1, 9                           => ""
   "000", 1, 9                                 => ""
@@ -66,6 +71,12 @@ test "crowded windows never start a match" {
 test "crowded windows extend a match both ways, and aren't mismatches" {
   drawings = ["0000 0000 0000 0000", "0000 0000 0000 0000", "0000 1111 0000 0000"]
   expect search(drawings, 1, 0) == "0&1 0..16 ~0"
+}
+
+test "crowded windows extend a match over a mismatch only to the right" {
+  (zeros, one_error) = ("0000 0000 0000 0000 0000", "0000 0000 0100 0000 0000")
+  expect search([zeros, one_error, "1111 1111 1111 0000 0000"], 20, 1) == "0&1 0..20 ~1"
+  expect search([zeros, one_error, "0000 0000 1111 1111 1111"], 20, 1) == ""
 }
 
 test "a crowded window doesn't start the next segment after a lapse" {
