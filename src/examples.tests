@@ -1,6 +1,8 @@
 // Helpers that make chromosomes for the tests.
 import random
 import ./bits
+import ./genetic_map { Draft, GeneticMap }
+import ./model { PlainPoint, decimal_text }
 import ./names { Names }
 import ./panel { Panel }
 import ./rules { Rules }
@@ -79,5 +81,27 @@ pub fn name_list(names: Names) -> List<Text> {
     var text = copy "before ".bytes
     names.write(sample, edit text)
     text[7..].utf8_lossy()
+  })
+}
+
+pub fn map_of(text: Str) -> GeneticMap {
+  var draft = Draft.new()
+  for line in text.lines() { draft.add_line(line) }
+  draft.finish()
+}
+
+pub fn map_text(points: [PlainPoint]) -> Text {
+  points.map(it => "{it.site} {decimal_text(it.millionths, 6)}\n").join("")
+}
+
+// Two or more points up to the site `last`, with lines between them that are flat, gentle or steep.
+pub fn random_points(edit rng: random.Rng, last: Int) -> List<PlainPoint> {
+  var sites = Set<Int>(), millionths = 0
+  count = rng.between(2, 7)
+  while sites.size < count { sites.add(rng.between(0, last)) }
+  sites.keys().sorted().map(site => {
+    room = 100_000_000_000 - millionths
+    millionths += rng.between(0, min([0, 3000, 1_000_000, room][rng.below(4)], room))
+    PlainPoint { site, millionths }
   })
 }

@@ -112,3 +112,24 @@ pub fn plain_answer(chromosomes: [Text], rules: Rules) -> Answer {
 
   Answer { segments: lapsed.flatten(), peak_runs: alive.max() else 0 }
 }
+
+pub data PlainPoint { site: Int, millionths: Int }
+
+// Returns thousandths of a centimorgan. With no points, there's no map.
+pub fn plain_position(points: [PlainPoint], site: Int) -> Int {
+  if points.is_empty() { return site }
+  if site <= points[0].site { return points[0].millionths / 1000 }
+  for at in 1..points.size {
+    (a, b) = (points[at - 1], points[at])
+    if site <= b.site {
+      weighted = i128(a.millionths) * (b.site - site) + i128(b.millionths) * (site - a.site)
+      return Int(weighted / (1000 * (b.site - a.site)))
+    }
+  }
+
+  points[points.size - 1].millionths / 1000
+}
+
+pub fn decimal_text(units: Int, places: Int) -> Text {
+  "{units / 10.pow(places)}.{(units % 10.pow(places)).zero_pad(places)}"
+}

@@ -3,7 +3,7 @@ import ./bits
 import ./names { Names }
 import ./panel { Panel, max_samples, max_sites }
 
-const blanks = ascii_set(" \t")
+pub const blanks = ascii_set(" \t")
 const separators = ascii_set(" \t\n")
 
 // A line with a longer name is only slower to read.
@@ -92,11 +92,16 @@ pub fn Piece.new() -> Piece { Piece {} }
 
 pub fn Piece.add_line(edit self, line: [u8]) {
   @line_count += 1
-  content = line.trim()
-  if content.is_empty() or content[0] == '#' { return }
+  content = content_of(line) else return
   var chromosome = Chromosome { line: @line_count, name: none, site_count: 0, problem: none }
   chromosome.parse(content, edit @words) catch problem { chromosome.problem = problem }
   @chromosomes.push(chromosome)
+}
+
+// Returns the line without the blanks around it, or none if it's blank or a comment.
+pub fn content_of(line: [u8]) -> [u8]? {
+  content = line.trim()
+  if content.is_empty() or content[0] == '#' { none } else { content }
 }
 
 fn Chromosome.parse(edit self, content: [u8], edit words: List<u64>) {

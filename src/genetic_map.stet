@@ -1,0 +1,87 @@
+// Where each site lies, in centimorgans. A map's text has a point on each line, as `SITE CM`.
+import ./centimorgans { Millionths, Thousandths }
+import ./panel { Site, max_sites }
+import ./samples { blanks, content_of }
+
+pub table Problem | message: LogLine {
+  not_a_point     | "expected SITE CM"
+  bad_site        | "SITE must be a whole number from 0 to 4294967295"
+  bad_position    | "CM must be a number from 0 to 100000, with at most six decimals"
+  site_not_rising | "SITE must be greater than the one before"
+  position_falls  | "CM can't be less than the one before"
+}
+
+pub type BadMap = line(number: Int, problem: Problem) | too_few_points
+
+BadMap is Shown {
+  fn text(self) -> LogLine {
+    match self {
+      :line(number, problem) => "map: line {number}: {problem.message}"
+      :too_few_points => "map: it needs at least two points"
+    }
+  }
+}
+
+data Point { site: Site, position: Millionths }
+
+// It has no points if no map was given.
+pub type GeneticMap { points: List<Point> }
+
+// A map that's being read.
+pub type Draft { points: List<Point>, line_count: Int }
+
+pub fn Draft.new() -> Draft { Draft { points: [], line_count: 0 } }
+
+pub fn Draft.add_line(edit self, line: [u8]) {
+  @line_count += 1
+  content = content_of(line) else return
+  @add(parse_point(content)) catch problem { fail BadMap.line(@line_count, problem) }
+}
+
+fn Draft.add(edit self, point: Point) {
+  if @points.last() is some(last) {
+    if point.site <= last.site { fail Problem.site_not_rising }
+    if point.position < last.position { fail Problem.position_falls }
+  }
+
+  @points.push(point)
+}
+
+pub fn Draft.finish(take self) -> GeneticMap {
+  if @points.size < 2 { fail BadMap.too_few_points }
+  GeneticMap { points: take @points }
+}
+
+fn parse_point(content: [u8]) -> Point {
+  (digits, some(rest)) = content.cut_in(blanks) else fail Problem.not_a_point
+  site = digits.parse_digits_max(10, max_sites) else fail Problem.bad_site
+  position = centimorgans.parse(rest.trim_start()) else fail Problem.bad_position
+  Point { site, position: position.millionths }
+}
+
+// Site k is at k/1000 cM.
+pub fn GeneticMap.uniform() -> GeneticMap { GeneticMap { points: [] } }
+
+pub fn GeneticMap.position(self, site: Site) -> Thousandths {
+  if @points.is_empty() { return u32(site) }
+  next = @points.partition_point(point => point.site <= site)
+  millionths = if next == 0 {
+    @points[0].position
+  } else if next == @points.size {
+    @points[next - 1].position
+  } else {
+    between(@points[next - 1], @points[next], site)
+  }
+
+  u32(millionths / 1000)
+}
+
+// Rounds down to a millionth. The product can need 69 bits.
+fn between(left: Point, right: Point, site: Site) -> Millionths {
+  rise = (right.position - left.position).mul_div(site - left.site, right.site - left.site, :floor)
+  left.position + (rise else panic("the site is between the points"))
+}
+
+pub fn GeneticMap.length(self, start: Site, end: Site) -> Thousandths {
+  @position(end) - @position(start)
+}
