@@ -133,3 +133,25 @@ pub fn plain_position(points: [PlainPoint], site: Int) -> Int {
 pub fn decimal_text(units: Int, places: Int) -> Text {
   "{units / 10.pow(places)}.{(units % 10.pow(places)).zero_pad(places)}"
 }
+
+pub data PlainTract { pair: Pair, start: Int, end: Int, length: Int }
+
+// Has every segment in hand before it joins any. The tracts are in order of pair, and then of
+// start.
+pub fn plain_tracts(segments: [Segment], max_gap: Int, points: [PlainPoint]) -> List<PlainTract> {
+  sorted = segments.sorted_by(it => (it.pair.first, it.pair.second, it.start))
+  var tracts = List<PlainTract>(), start = 0
+  for at, it in sorted {
+    if at == 0 or not are_joined(sorted[at - 1], it, max_gap) { start = it.start }
+    if at + 1 == sorted.size or not are_joined(it, sorted[at + 1], max_gap) {
+      length = plain_position(points, it.end) - plain_position(points, start)
+      tracts.push(PlainTract { pair: it.pair, start, end: it.end, length })
+    }
+  }
+
+  tracts
+}
+
+fn are_joined(earlier: Segment, later: Segment, max_gap: Int) -> Bool {
+  earlier.pair == later.pair and later.start - earlier.end <= max_gap
+}

@@ -1,0 +1,117 @@
+// Joins each pair's neighboring segments into tracts, as the search reports them.
+//
+// Most tracts are too short to keep, but one can only be dropped once no later segment could join
+// it. The search's progress says how late those segments must end, and the chromosomes say whether
+// one could get that far from just after the tract.
+import ./centimorgans { Centimorgans, Thousandths }
+import ./genetic_map { GeneticMap }
+import ./ledger { Report }
+import ./panel { Pair, Panel, Site }
+import ./rules { Rules, Segment }
+
+pub data Tract { pair: Pair, start: u32, end: u32, length: Thousandths }
+
+pub data Joining {
+  max_gap: Gap,
+  min_tract: Centimorgans,
+
+  // The fewest new tracts between sweeps. It changes the time and memory, and never the answer.
+  sweep_interval: Size = 4096,
+}
+
+pub type Gap = Int where it >= 0
+
+// A pair's last tract so far. It isn't worth looking at until the horizon has passed `due`.
+type Open { start: u32, end: u32, due: u32 }
+
+// The tracts that can't grow. Only those that are long enough are kept.
+type Closed { map: read GeneticMap, min_tract: Centimorgans, kept: List<Tract> = [] }
+
+pub type Joiner {
+  panel: read Panel,
+  rules: Rules,
+  joining: Joining,
+  open: Map<Pair, Open> = Map(),
+  closed: Closed,
+  horizon: Int = 0,   // no segment that's still to come ends before this site
+  sweep_at: Int = 0,  // a number of open tracts
+}
+
+pub fn Joiner.new(panel: Panel, rules: Rules, map: GeneticMap, joining: Joining) -> Joiner {
+  Joiner { panel, rules, joining, closed: Closed { map, min_tract: joining.min_tract } }
+}
+
+pub fn Joiner.add_report(edit self, take report: Report) {
+  for it in report.into_rows() {
+    @add(it.segment())
+
+    // Later runs lapse no sooner, and a run outlives its segment by at most its allowance.
+    if @open.size >= @sweep_at {
+      @sweep(max(it.lapse - @rules.max_mismatches, 0) * @rules.width)
+    }
+  }
+}
+
+fn Joiner.add(edit self, segment: Segment) {
+  require segment.end >= @horizon
+  require @open.get(segment.pair) is not some(last) or last.end <= segment.start
+
+  var start = u32(segment.start)
+  if @open.get(segment.pair) is some(last) {
+    if segment.start - last.end <= @joining.max_gap {
+      start = last.start
+    } else {
+      @closed.add(segment.pair, last)
+    }
+  }
+
+  due = last_start(@panel, segment.end, @joining.max_gap)
+  @open[segment.pair] = Open { start, end: u32(segment.end), due: u32(due) }
+}
+
+// Closes the tracts that no segment can join if it ends at the horizon or beyond.
+fn Joiner.sweep(edit self, horizon: Int) {
+  require horizon >= @horizon
+
+  @horizon = horizon
+  for pair, edit last in @open {
+    if last.due >= horizon { continue }
+    start = last_start(@panel, last.end, @joining.max_gap)
+    last.due = u32(furthest_end(@panel, @rules, pair, start))
+    if last.due < horizon { @closed.add(pair, last) }
+  }
+
+  @open.retain((_, last) => last.due >= horizon)
+  @sweep_at = @open.size + @open.size / 2 + @joining.sweep_interval
+}
+
+// Returns the tracts that are long enough. Each pair's are in order from left to right.
+pub fn Joiner.finish(take self) -> List<Tract> {
+  for pair, last in @open { @closed.add(pair, last) }
+  take @closed.kept
+}
+
+fn Closed.add(edit self, pair: Pair, last: Open) {
+  length = @map.length(last.start, last.end)
+  if @min_tract.is_reached_by(length) {
+    @kept.push(Tract { pair, start: last.start, end: last.end, length })
+  }
+}
+
+// The last site at which a segment could start, and still join a tract with this end.
+fn last_start(panel: Panel, end: Site, max_gap: Gap) -> Site {
+  end + min(max_gap, panel.site_count - end)
+}
+
+// No segment of the pair that starts at or before `start` can end after the site that's returned,
+// where it would have a mismatching window too many.
+fn furthest_end(panel: Panel, rules: Rules, pair: Pair, start: Site) -> Site {
+  var end = panel.agreement_end(pair, start)
+  for _ in 0..rules.max_mismatches {
+    next_window = (end / rules.width + 1) * rules.width
+    if next_window >= panel.site_count { return panel.site_count }
+    end = panel.agreement_end(pair, next_window)
+  }
+
+  end
+}
