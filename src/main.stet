@@ -12,15 +12,19 @@ import ./search
 
 // Finds long stretches that made-up chromosomes share.
 type Command =
-  | find(file: cli.FileOrDash?, Find)  // list the shared segments in FILE or standard input
-  | generate(Generate)                 // print made-up chromosomes
+  // list the shared segments in FILE or standard input
+  | find(file: cli.FileOrDash?, Matching, Find)
+  | generate(Generate)  // print made-up chromosomes
 
-data Find {
+data Matching {
   window: Width = 64,          // sites in each window
   min_length: Length = 2000,   // sites in the shortest segment to report
   mismatches: Size = 1,        // mismatching windows that a segment may have in all
   max_group: GroupSize = 100,  // a window that more samples share can't start a match
-  stats: Bool,                 // print counts on standard error
+}
+
+data Find {
+  stats: Bool,  // print counts on standard error
 }
 
 data Generate {
@@ -41,7 +45,9 @@ type GroupSize = Int where it >= 2
 
 Command is cli.Cli
 
-Find is cli.Cli {
+Find is cli.Cli
+
+Matching is cli.Cli {
   window as "-w --window SITES",
   min_length as "-l --min-length SITES",
   mismatches as "-m --mismatches N",
@@ -60,20 +66,31 @@ const truth_header = "first\tsecond\tstart\tend\tlength\terrors\n"
 fn main() -> u8 {
   command = cli.read<Command>("segments") catch e { return cli.report(e) }
   match command {
-    :find(file, options) => find(file?.path(), options)
+    :find(file, matching, options) => find(file?.path(), matching, options)
     :generate(options) => generate(options.truth?.path(), options)
   }
 }
 
-fn find(path: Path?, options: Find) -> u8 {
+fn Matching.rules(self) -> Rules {
+  Rules {
+    width: @window,
+    min_length: @min_length,
+    max_mismatches: @mismatches,
+    max_group: @max_group,
+  }
+}
+
+spec fn Matching.is_kept_by(self, rules: Rules) -> Bool {
+  rules.width == @window
+    and rules.min_length == @min_length
+    and rules.max_mismatches == @mismatches
+    and rules.max_group == @max_group
+}
+
+fn find(path: Path?, matching: Matching, options: Find) -> u8 {
   claim search.find_segments.calls.size <= 1
   claim if result == 0 { search.find_segments called }
-  claim before search.find_segments(_, given, _, _, _) {
-    given.width == options.window
-      and given.min_length == options.min_length
-      and given.max_mismatches == options.mismatches
-      and given.max_group == options.max_group
-  }
+  claim before search.find_segments(_, given, _, _, _) { matching.is_kept_by(given) }
 
   samples = input.read_samples(path) catch e {
     return match e {
@@ -82,13 +99,7 @@ fn find(path: Path?, options: Find) -> u8 {
     }
   }
 
-  rules = Rules {
-    width: options.window,
-    min_length: options.min_length,
-    max_mismatches: options.mismatches,
-    max_group: options.max_group,
-  }
-
+  rules = matching.rules()
   var listing = Listing.new(), peak_runs: Size? = none
   io.with_stdout(add => {
     add(segment_header)
