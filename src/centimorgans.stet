@@ -37,3 +37,10 @@ pub fn parse(text: [u8]) -> Centimorgans? {
 }
 
 pub fn Centimorgans.is_reached_by(self, length: Int) -> Bool { length * 1000 >= @millionths }
+
+// Appends the length in centimorgans, with exactly three decimals.
+pub fn write_thousandths(length: Size, edit text: List<u8>) {
+  text.extend_number(length / 1000, 10)
+  text.push('.')
+  for unit in [100, 10, 1] { text.push('0' + u8(length / unit % 10)) }
+}

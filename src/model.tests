@@ -155,3 +155,21 @@ pub fn plain_tracts(segments: [Segment], max_gap: Int, points: [PlainPoint]) -> 
 fn are_joined(earlier: Segment, later: Segment, max_gap: Int) -> Bool {
   earlier.pair == later.pair and later.start - earlier.end <= max_gap
 }
+
+// The rows of `relatives`, with spaces between the columns. The minimum is in millionths.
+pub fn plain_relatives(tracts: [PlainTract], names: [Text], min_total: Int) -> List<Text> {
+  var rows = List<(Int, Int, Int, Text)>()
+  for first, a in names {
+    for second, b in names {
+      own = tracts.filter(it => it.pair.first == first and it.pair.second == second)
+      total = own.sum(it => it.length)
+      longest = own.map(it => it.length).max() else continue
+      if 1000 * total < min_total { continue }
+      lengths = "{decimal_text(total, 3)} {decimal_text(longest, 3)}"
+      sites = own.sorted_by(it => it.start).map(it => "{it.start}-{it.end}").join(",")
+      rows.push((-total, first, second, "{a} {b} {lengths} {own.size} {sites}"))
+    }
+  }
+
+  rows.sorted().map(row => row.3)
+}

@@ -85,11 +85,18 @@ fn Joiner.sweep(edit self, horizon: Int) {
   @sweep_at = @open.size + @open.size / 2 + @joining.sweep_interval
 }
 
-// Returns the tracts that are long enough. Each pair's are in order from left to right.
+// Returns the tracts that are long enough, in order of pair and then of start.
 pub fn Joiner.finish(take self) -> List<Tract> {
   for pair, last in @open { @closed.add(pair, last) }
-  take @closed.kept
+  var tracts = take @closed.kept
+
+  // A pair's tracts were closed from left to right, and the sort is stable.
+  tracts.sort_by_int(tract => order(tract.pair))
+  tracts
 }
+
+// By first sample, and then by second. It starts below 0, to fit in an Int.
+fn order(pair: Pair) -> Int { (Int(pair.first) - (1 << 31)) * (1 << 32) + pair.second }
 
 fn Closed.add(edit self, pair: Pair, last: Open) {
   length = @map.length(last.start, last.end)

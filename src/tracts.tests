@@ -28,7 +28,7 @@ fn join(
     PlainTract { pair: it.pair, start: it.start, end: it.end, length: it.length }
   })
 
-  Outcome { tracts: tracts.sorted_by(it => (it.pair.first, it.pair.second)), segments, most_held }
+  Outcome { tracts, segments, most_held }
 }
 
 // It sweeps as often as it can.
@@ -134,4 +134,8 @@ test "dropped tracts aren't held, even for pairs that never match again" {
     outcome = join(chromosomes, rules, eager(max_gap, 1_000_000))
     expect outcome.tracts.is_empty() and outcome.segments > 250 and outcome.most_held < 25
   }
+}
+
+test "pairs are in order, up to the largest sample numbers" (a: Pair, b: Pair) {
+  expect (order(a) < order(b)) == ((a.first, a.second) < (b.first, b.second))
 }
