@@ -1,6 +1,8 @@
-// Reads the chromosomes from a file, a piece on each core, or else in order from a stream.
+// Reads the chromosomes from a file, a piece on each core, or else in order from a stream. It
+// also reads the genetic map.
 import cores
 import io
+import ./genetic_map { Draft, GeneticMap }
 import ./samples { Piece, Samples }
 
 // A piece has the lines that begin in it, and its shelf is large enough to waste little memory. A
@@ -15,6 +17,13 @@ const byte_order_mark: [u8] = [0xef, 0xbb, 0xbf]
 // `long_line` is where the piece's last line begins, if that was left out for being longer than a
 // piece. Such lines are read one at a time, since each can take gigabytes.
 type Parsed { piece: Piece, long_line: Size? = none }
+
+pub fn read_map(path: Path?) -> GeneticMap {
+  given = path else return GeneticMap.uniform()
+  var draft = Draft.new()
+  io.reader(given).each_line(line => draft.add_line(line))
+  draft.finish()
+}
 
 // Reads standard input if there's no path.
 pub fn read_samples(path: Path?, sizes: Sizes = Sizes {}) -> Samples {

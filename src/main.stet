@@ -2,19 +2,28 @@
 import cli
 import io
 import ./bits
+import ./centimorgans { Centimorgans }
+import ./genetic_map { BadMap, GeneticMap }
 import ./input
 import ./listing { Listing }
 import ./panel { SampleCount, Width, max_sites }
 import ./population { Population, Recipe }
+import ./ranking
 import ./rules { Rules }
 import ./samples { BadLine }
 import ./search
+import ./tracts { Gap, Joiner, Joining }
 
 // Finds long stretches that made-up chromosomes share.
 type Command =
   // list the shared segments in FILE or standard input
   | find(file: cli.FileOrDash?, Matching, Find)
-  | generate(Generate)  // print made-up chromosomes
+
+  // rank the pairs in FILE or standard input by how much they share
+  | relatives(file: cli.FileOrDash?, Matching, Relatives)
+
+  // print made-up chromosomes
+  | generate(Generate)
 
 data Matching {
   window: Width = 64,          // sites in each window
@@ -25,6 +34,13 @@ data Matching {
 
 data Find {
   stats: Bool,  // print counts on standard error
+}
+
+data Relatives {
+  max_gap: Gap = 0,  // join a pair's segments across at most this many sites
+  map: cli.File?,  // lines of SITE CM; without it, site k is at k/1000 cM
+  min_tract: Centimorgans = Centimorgans {},  // drop shorter tracts
+  min_total: Centimorgans = Centimorgans {},  // drop pairs whose remaining tracts total less
 }
 
 data Generate {
@@ -54,6 +70,13 @@ Matching is cli.Cli {
   max_group as "-g --max-group N"
 }
 
+Relatives is cli.Cli {
+  max_gap as "--max-gap SITES",
+  map as "--map PATH",
+  min_tract as "--min-tract CM",
+  min_total as "--min-total CM"
+}
+
 Generate is cli.Cli {
   samples as "-n --samples N",
   stretch as "--stretch SITES",
@@ -61,12 +84,15 @@ Generate is cli.Cli {
 }
 
 const segment_header = "first\tsecond\tstart\tend\tlength\tmismatches\n"
+const relatives_header = "first\tsecond\ttotal\tlongest\tcount\ttracts\n"
 const truth_header = "first\tsecond\tstart\tend\tlength\terrors\n"
 
 fn main() -> u8 {
   command = cli.read<Command>("segments") catch e { return cli.report(e) }
   match command {
     :find(file, matching, options) => find(file?.path(), matching, options)
+    :relatives(file, matching, options) =>
+      relatives(file?.path(), options.map?.path(), matching, options)
     :generate(options) => generate(options.truth?.path(), options)
   }
 }
@@ -117,6 +143,42 @@ fn find(path: Path?, matching: Matching, options: Find) -> u8 {
   if peak_runs is some(peak) {
     sizes = "samples={samples.panel.sample_count()} sites={samples.panel.site_count}"
     io.print_error("{sizes} segments={listing.row_count} peak_runs={peak}")
+  }
+
+  0
+}
+
+fn relatives(path: Path?, map_path: Path?, matching: Matching, options: Relatives) -> u8 {
+  map = input.read_map(map_path) catch e {
+    return match e {
+      BadMap(bad) => io.report(1, "segments: {bad}")
+      io.Error(reason) => io.report(2, "segments: map: {reason}")
+    }
+  }
+
+  samples = input.read_samples(path) catch e {
+    return match e {
+      BadLine(bad) => io.report(1, "segments: {bad}")
+      io.Error(reason) => io.report(2, "segments: {reason}")
+    }
+  }
+
+  rules = matching.rules()
+  joining = Joining { max_gap: options.max_gap, min_tract: options.min_tract }
+  var joiner = Joiner.new(samples.panel, rules, map, joining)
+  _ = search.find_segments(samples.panel, rules, false, (take report) => joiner.add_report(report))
+  kept = joiner.finish()
+
+  var line = List<u8>()
+  io.with_stdout(add => {
+    add(relatives_header)
+    for row in ranking.rank(kept, options.min_total) {
+      line.clear()
+      row.write(samples.names, edit line)
+      add(line)
+    }
+  }) catch e {
+    return report_lost_output(e)
   }
 
   0

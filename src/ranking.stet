@@ -5,11 +5,11 @@ import ./panel { Pair }
 import ./tracts { Tract }
 
 // A row of the match list. The lengths are in thousandths of a centimorgan.
-pub data Relatives { pair: Pair, total: Int, longest: Int, tracts: [Tract] }
+pub data Row { pair: Pair, total: Int, longest: Int, tracts: [Tract] }
 
 // The tracts have to be in order of pair, and then of start.
-pub fn rank(tracts: [Tract], min_total: Centimorgans) -> List<Relatives> {
-  var rows = List<Relatives>(), from = 0
+pub fn rank(tracts: [Tract], min_total: Centimorgans) -> List<Row> {
+  var rows = List<Row>(), from = 0
   while from < tracts.size {
     row = first_row(tracts[from..])
     from += row.tracts.size
@@ -22,7 +22,7 @@ pub fn rank(tracts: [Tract], min_total: Centimorgans) -> List<Relatives> {
 }
 
 // Adds up the tracts of the pair that comes first.
-fn first_row(tracts: [Tract]) -> Relatives {
+fn first_row(tracts: [Tract]) -> Row {
   pair = tracts[0].pair
   var count = 0, total = 0, longest = 0
   while count < tracts.size and tracts[count].pair == pair {
@@ -31,10 +31,10 @@ fn first_row(tracts: [Tract]) -> Relatives {
     count += 1
   }
 
-  Relatives { pair, total, longest, tracts: tracts[..count] }
+  Row { pair, total, longest, tracts: tracts[..count] }
 }
 
-pub fn Relatives.write(self, names: Names, edit text: List<u8>) {
+pub fn Row.write(self, names: Names, edit text: List<u8>) {
   for sample in [@pair.first, @pair.second] {
     names.write(sample, edit text)
     text.push('\t')
