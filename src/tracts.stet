@@ -21,7 +21,8 @@ pub data Joining {
 
 pub type Gap = Int where it >= 0
 
-// A pair's last tract so far. It isn't worth looking at until the horizon has passed `due`.
+// A pair's last tract so far. At first `due` is the last start of a segment that could join it.
+// Once the horizon has passed that, it's the furthest end of one.
 type Open { start: u32, end: u32, due: u32 }
 
 // The tracts that can't grow. Only those that are long enough are kept.
@@ -77,7 +78,7 @@ fn Joiner.sweep(edit self, horizon: Int) {
   for pair, edit last in @open {
     if last.due >= horizon { continue }
     start = last_start(@panel, last.end, @joining.max_gap)
-    last.due = u32(furthest_end(@panel, @rules, pair, start))
+    if last.due == start { last.due = u32(furthest_end(@panel, @rules, pair, start)) }
     if last.due < horizon { @closed.add(pair, last) }
   }
 
