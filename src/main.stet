@@ -149,6 +149,10 @@ fn find(path: Path?, matching: Matching, options: Find) -> u8 {
 }
 
 fn relatives(path: Path?, map_path: Path?, matching: Matching, options: Relatives) -> u8 {
+  claim search.find_segments.calls.size <= 1
+  claim if result == 0 { search.find_segments called }
+  claim before search.find_segments(_, given, _, _, _) { matching.is_kept_by(given) }
+
   map = input.read_map(map_path) catch e {
     return match e {
       BadMap(bad) => io.report(1, "segments: {bad}")

@@ -11,6 +11,12 @@ import ./rules { Rules, Segment }
 
 pub data Tract { pair: Pair, start: u32, end: u32, length: Thousandths }
 
+pub spec fn are_by_pair(tracts: [Tract]) -> Bool {
+  every later in 0..tracts.size {
+    every at in 0..later { tracts[at].pair.rank() <= tracts[later].pair.rank() }
+  }
+}
+
 pub data Joining {
   max_gap: Gap,
   min_tract: Centimorgans,
@@ -88,6 +94,8 @@ fn Joiner.sweep(edit self, horizon: Int) {
 
 // Returns the tracts that are long enough, in order of pair and then of start.
 pub fn Joiner.finish(take self) -> List<Tract> {
+  claim are_by_pair(result)
+
   for pair, last in @open { @closed.add(pair, last) }
   var tracts = take @closed.kept
 
