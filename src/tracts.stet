@@ -3,11 +3,14 @@
 // Most tracts are too short to keep, but one can only be dropped once no later segment could join
 // it. The search's progress says how late those segments must end, and the chromosomes say whether
 // one could get that far from just after the tract.
+part proofs/tracts
+
 import ./centimorgans { Centimorgans, Thousandths }
 import ./genetic_map { GeneticMap }
 import ./ledger { Report }
-import ./panel { Pair, Panel, Site }
+import ./panel { Pair, Panel, Site, Width }
 import ./rules { Rules, Segment }
+import ./runs { misses, misses_are_counted, more_missed }
 
 pub data Tract { pair: Pair, start: u32, end: u32, length: Thousandths }
 
@@ -122,12 +125,22 @@ fn last_start(panel: Panel, end: Site, max_gap: Gap) -> Site {
 // No segment of the pair that starts at or before `start` can end after the site that's returned,
 // where it would have a mismatching window too many.
 fn furthest_end(panel: Panel, rules: Rules, pair: Pair, start: Site) -> Site {
+  claim is_bound(panel, rules, pair, start, result)
+
   var end = panel.agreement_end(pair, start)
-  for _ in 0..rules.max_mismatches {
+  for passed in 0..rules.max_mismatches {
+    invariant start <= end <= panel.site_count
+    invariant end == panel.site_count or not panel.agrees(pair, end)
+    invariant end == panel.site_count
+      or misses(panel, rules.width, pair, start, end / rules.width) >= passed
+
     next_window = (end / rules.width + 1) * rules.width
     if next_window >= panel.site_count { return panel.site_count }
+    spec before = end
     end = panel.agreement_end(pair, next_window)
+    proof one_more_miss(panel, rules.width, pair, start, before, end)
   }
 
+  proof out_of_allowance(panel, rules, pair, start, end)
   end
 }

@@ -86,7 +86,7 @@ pub proof fn more_missed(
   }
 }
 
-proof fn misses_are_counted(panel: Panel, width: Width, segment: Segment, until: Int) {
+pub proof fn misses_are_counted(panel: Panel, width: Width, segment: Segment, until: Int) {
   require 0 <= until, until * width <= segment.end
   claim misses(panel, width, segment.pair, segment.start, until)
     == range_list(0, until).count(window => {
