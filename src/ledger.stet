@@ -42,6 +42,10 @@ pub fn Ledger.close(take self, panel: Panel, rules: Rules) {
   }
 }
 
+pub spec fn Report.has(self, segment: Segment) -> Bool {
+  any it in all_of(@lists) { it.segment() == segment }
+}
+
 pub fn Report.size(self) -> Int { @lists.sum(list => list.size) }
 
 // Returns the segments in the order that their runs lapsed, and then by pair.

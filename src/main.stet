@@ -171,7 +171,7 @@ fn relatives(path: Path?, map_path: Path?, matching: Matching, options: Relative
   joining = Joining { max_gap: options.max_gap, min_tract: options.min_tract }
   var joiner = Joiner.new(samples.panel, rules, map, joining)
   _ = search.find_segments(samples.panel, rules, false, (take report) => joiner.add_report(report))
-  kept = joiner.finish()
+  kept = joiner.finish().kept
 
   var line = List<u8>()
   io.with_stdout(add => {

@@ -8,7 +8,7 @@ part proofs/tracts
 import ./centimorgans { Centimorgans, Thousandths }
 import ./genetic_map { GeneticMap }
 import ./ledger { Report }
-import ./panel { Pair, Panel, Site, Width }
+import ./panel { Pair, Panel, Site, Width, max_sites }
 import ./rules { Rules, Segment }
 import ./runs { misses, misses_are_counted, more_missed }
 
@@ -19,6 +19,56 @@ pub spec fn are_by_pair(tracts: [Tract]) -> Bool {
     every at in 0..later { tracts[at].pair.rank() <= tracts[later].pair.rank() }
   }
 }
+
+// Each segment lies in a tract, and each tract is a chain of segments. A pair's tracts are more
+// than the gap apart, so no segment lies in two.
+pub spec fn are_tracts_of(tracts: [Tract], segments: [Segment], max_gap: Int) -> Bool {
+  (every it in segments {
+    any tract in tracts { tract.has(it) }
+  })
+    and (every it in tracts { is_chain(segments, it.pair, it.start, it.end, max_gap) })
+    and are_spaced(tracts, max_gap)
+}
+
+pub spec fn Tract.has(self, segment: Segment) -> Bool {
+  @pair == segment.pair and @start <= segment.start and segment.end <= @end
+}
+
+// It begins and ends with one of the pair's segments, and has no gap between them that's too wide.
+pub spec fn is_chain(segments: [Segment], pair: Pair, start: Int, end: Int, max_gap: Int) -> Bool {
+  opaque
+
+  (any it in segments { it.pair == pair and it.start == start })
+    and (any it in segments { it.pair == pair and it.end == end })
+    and every site in start..end {
+      any it in segments { it.pair == pair and it.start - max_gap <= site < it.end }
+    }
+}
+
+// Each pair's tracts go from left to right, and are more than the gap apart.
+pub spec fn are_spaced(tracts: [Tract], max_gap: Int) -> Bool {
+  every later in 0..tracts.size {
+    every at in 0..later {
+      tracts[at].pair != tracts[later].pair or tracts[at].end + max_gap < tracts[later].start
+    }
+  }
+}
+
+// The ledger asks this of every segment in a Report.
+pub spec fn are_exact(segments: [Segment], panel: Panel, rules: Rules) -> Bool {
+  every it in segments { it.is_exact(panel, rules) }
+}
+
+spec fn are_measured(tracts: [Tract], map: GeneticMap) -> Bool {
+  every it in tracts { it.length == map.position(it.end) - map.position(it.start) }
+}
+
+spec fn long_enough(tracts: [Tract], minimum: Centimorgans) -> [Tract] {
+  tracts.filter(it => 1000 * it.length >= minimum.millionths)
+}
+
+// Only the proof remembers the tracts that were dropped.
+pub data Joined { kept: List<Tract>, all: ProofOnly<List<Tract>> }
 
 pub data Joining {
   max_gap: Gap,
@@ -35,7 +85,13 @@ pub type Gap = Int where it >= 0
 type Open { start: u32, end: u32, due: u32 }
 
 // The tracts that can't grow. Only those that are long enough are kept.
-type Closed { map: read GeneticMap, min_tract: Centimorgans, kept: List<Tract> = [] }
+type Closed {
+  map: read GeneticMap,
+  min_tract: Centimorgans,
+  kept: List<Tract> = [],
+  all: ProofOnly<List<Tract>> = proof_only([]),
+}
+  claim identical(@kept, long_enough(@all, @min_tract)) and are_measured(@all, @map)
 
 pub type Joiner {
   panel: read Panel,
@@ -45,14 +101,27 @@ pub type Joiner {
   closed: Closed,
   horizon: Int = 0,   // no segment that's still to come ends before this site
   sweep_at: Int = 0,  // a number of open tracts
+  seen: ProofOnly<List<Segment>> = proof_only([]),
 }
+  claim if are_exact(@seen, @panel, @rules) {
+    are_joined(@seen, @open, @closed.all, @joining.max_gap)
+      and are_due(@open, @panel, @rules, @joining.max_gap)
+      and are_out_of_reach(@closed.all, @open, @panel, @rules, @joining.max_gap, @horizon)
+  }
 
 pub fn Joiner.new(panel: Panel, rules: Rules, map: GeneticMap, joining: Joining) -> Joiner {
   Joiner { panel, rules, joining, closed: Closed { map, min_tract: joining.min_tract } }
 }
 
 pub fn Joiner.add_report(edit self, take report: Report) {
-  for it in report.into_rows() {
+  claim every it: Segment {
+    @seen.has(it) == ((old @seen).has(it) or (old report).has(it))
+  }
+
+  rows = report.into_rows()
+  for at, it in rows {
+    invariant identical(@seen, old @seen + rows[..at].map(row => row.segment()))
+
     @add(it.segment())
 
     // Later runs lapse no sooner, and a run outlives its segment by at most its allowance.
@@ -65,7 +134,9 @@ pub fn Joiner.add_report(edit self, take report: Report) {
 fn Joiner.add(edit self, segment: Segment) {
   require segment.end >= @horizon
   require @open.get(segment.pair) is not some(last) or last.end <= segment.start
+  claim identical(@seen, old @seen + [segment])
 
+  spec (open, before) = (@open, @closed.all)
   var start = u32(segment.start)
   if @open.get(segment.pair) is some(last) {
     if segment.start - last.end <= @joining.max_gap {
@@ -77,44 +148,104 @@ fn Joiner.add(edit self, segment: Segment) {
 
   due = last_start(@panel, segment.end, @joining.max_gap)
   @open[segment.pair] = Open { start, end: u32(segment.end), due: u32(due) }
+  proof if are_exact(@seen + [segment], @panel, @rules) {
+    prove are_exact(@seen, @panel, @rules) and segment.is_exact(@panel, @rules)
+    prove has_added(@open, open, @closed.all, before, segment, @joining.max_gap)
+    joins_one_more(@seen, segment, open, @open, before, @closed.all, @joining.max_gap)
+    prove are_out_of_reach(@closed.all, @open, @panel, @rules, @joining.max_gap, @horizon)
+  }
+
+  @seen = proof_only(@seen + [segment])
 }
 
 // Closes the tracts that no segment can join if it ends at the horizon or beyond.
 fn Joiner.sweep(edit self, horizon: Int) {
   require horizon >= @horizon
+  claim identical(@seen, old @seen)
 
-  @horizon = horizon
-  for pair, edit last in @open {
-    if last.due >= horizon { continue }
-    start = last_start(@panel, last.end, @joining.max_gap)
-    if last.due == start { last.due = u32(furthest_end(@panel, @rules, pair, start)) }
-    if last.due < horizon { @closed.add(pair, last) }
+  @look_ahead(horizon)
+  spec (open, before) = (@open, @closed.all)
+  @closed.add_due(@open, horizon)
+  @open.retain((_, last) => last.due >= horizon)
+  proof if are_exact(@seen, @panel, @rules) {
+    still_joined(@seen, open, @open, before, @closed.all, @joining.max_gap, horizon)
+    still_out_of_reach(
+      @seen, open, @open, before, @closed.all, @panel, @rules, @joining.max_gap, @horizon, horizon,
+    )
   }
 
-  @open.retain((_, last) => last.due >= horizon)
+  @horizon = horizon
   @sweep_at = @open.size + @open.size / 2 + @joining.sweep_interval
 }
 
-// Returns the tracts that are long enough, in order of pair and then of start.
-pub fn Joiner.finish(take self) -> List<Tract> {
-  claim are_by_pair(result)
+// Finds the furthest end for each tract whose last start is behind the horizon.
+fn Joiner.look_ahead(edit self, horizon: Int) {
+  claim identical(self, Joiner { ..old self, open: @open })
+  claim if are_exact(@seen, @panel, @rules) {
+    every pair, last in @open {
+      last.due >= horizon or is_bound(@panel, @rules, pair, last.end + @joining.max_gap, last.due)
+    }
+  }
 
-  for pair, last in @open { @closed.add(pair, last) }
-  var tracts = take @closed.kept
+  for pair, edit last in @open {
+    if last.due < horizon and last.due == last_start(@panel, last.end, @joining.max_gap) {
+      last.due = u32(furthest_end(@panel, @rules, pair, last.due))
+    }
+  }
+}
+
+// Returns the tracts that are long enough, in order of pair and then of start.
+pub fn Joiner.finish(take self) -> Joined {
+  claim is_permutation(result.kept, long_enough(result.all, old @closed.min_tract))
+  claim are_by_pair(result.kept) and are_measured(result.all, old @closed.map)
+  claim if are_exact(old @seen, old @panel, old @rules) {
+    are_tracts_of(result.all, old @seen, old @joining.max_gap)
+      and are_spaced(result.kept, old @joining.max_gap)
+  }
+
+  spec before = @closed.all
+  @closed.add_due(@open, max_sites + 1)
+  proof if are_exact(@seen, @panel, @rules) {
+    still_joined(@seen, @open, Map(), before, @closed.all, @joining.max_gap, max_sites + 1)
+  }
+
+  var joined = Joined { all: @closed.all, kept: take @closed.kept }
 
   // A pair's tracts were closed from left to right, and the sort is stable.
-  tracts.sort_by_int(tract => order(tract.pair))
-  tracts
+  joined.kept.sort_by_int(tract => order(tract.pair))
+  joined
 }
 
 // By first sample, and then by second. It starts below 0, to fit in an Int.
 fn order(pair: Pair) -> Int { (Int(pair.first) - (1 << 31)) * (1 << 32) + pair.second }
 
+// Adds the open tracts that are due before the horizon.
+fn Closed.add_due(edit self, open: Map<Pair, Open>, horizon: Int) {
+  claim identical(@map, old @map) and @min_tract == old @min_tract
+  claim has_added_due(@all, old @all, open, horizon)
+
+  for pair, last in open {
+    invariant identical(@map, old @map) and @min_tract == old @min_tract
+    invariant (old @all).is_prefix_of(@all) and are_different_pairs(@all, (old @all).size)
+    invariant every at in (old @all).size..@all.size {
+      is_due(@all[at], open, horizon) and not _rest.has(@all[at].pair)
+    }
+
+    invariant every key, it in open {
+      _rest.has(key)
+        or it.due >= horizon
+        or any at in (old @all).size..@all.size { @all[at].pair == key }
+    }
+
+    if last.due < horizon { @add(pair, last) }
+  }
+}
+
 fn Closed.add(edit self, pair: Pair, last: Open) {
   length = @map.length(last.start, last.end)
-  if @min_tract.is_reached_by(length) {
-    @kept.push(Tract { pair, start: last.start, end: last.end, length })
-  }
+  tract = Tract { pair, start: last.start, end: last.end, length }
+  @all = proof_only(@all + [tract])
+  if @min_tract.is_reached_by(length) { @kept.push(tract) }
 }
 
 // The last site at which a segment could start, and still join a tract with this end.

@@ -24,7 +24,7 @@ fn join(
     most_held = max(most_held, joiner.open.size + joiner.closed.kept.size)
   }, limits)
 
-  tracts = joiner.finish().map(it => {
+  tracts = joiner.finish().kept.map(it => {
     PlainTract { pair: it.pair, start: it.start, end: it.end, length: it.length }
   })
 
