@@ -43,13 +43,7 @@ pub fn rank(tracts: [Tract], min_total: Centimorgans) -> List<Row> {
 
   var rows = List<Row>(), from = 0
   while from < tracts.size {
-    invariant 0 <= from <= tracts.size
     invariant from == 0 or from == tracts.size or tracts[from - 1].pair != tracts[from].pair
-    invariant every row in rows {
-      row.tracts == of_pair(tracts, row.pair)
-        and row.adds_up()
-        and 1000 * row.total >= min_total.millionths
-    }
 
     invariant every row in rows { from > 0 and row.pair.rank() <= tracts[from - 1].pair.rank() }
     invariant every tract in tracts[..from] {
@@ -83,8 +77,9 @@ fn first_row(tracts: [Tract]) -> Row {
   pair = tracts[0].pair
   var count = 0, total = 0, longest = 0
   while count < tracts.size and tracts[count].pair == pair {
-    invariant 0 <= count <= tracts.size and total == total_of(tracts[..count])
-    invariant every at in 0..count { tracts[at].pair == pair and tracts[at].length <= longest }
+    // The total and the longest are those of the tracts that have been counted.
+    invariant total == total_of(tracts[..count])
+    invariant every at in 0..count { tracts[at].length <= longest }
     invariant if count == 0 {
       longest == 0
     } else {

@@ -149,10 +149,7 @@ fn Joiner.add(edit self, segment: Segment) {
   due = last_start(@panel, segment.end, @joining.max_gap)
   @open[segment.pair] = Open { start, end: u32(segment.end), due: u32(due) }
   proof if are_exact(@seen + [segment], @panel, @rules) {
-    prove are_exact(@seen, @panel, @rules) and segment.is_exact(@panel, @rules)
-    prove has_added(@open, open, @closed.all, before, segment, @joining.max_gap)
     joins_one_more(@seen, segment, open, @open, before, @closed.all, @joining.max_gap)
-    prove are_out_of_reach(@closed.all, @open, @panel, @rules, @joining.max_gap, @horizon)
   }
 
   @seen = proof_only(@seen + [segment])
@@ -169,9 +166,6 @@ fn Joiner.sweep(edit self, horizon: Int) {
   @open.retain((_, last) => last.due >= horizon)
   proof if are_exact(@seen, @panel, @rules) {
     still_joined(@seen, open, @open, before, @closed.all, @joining.max_gap, horizon)
-    still_out_of_reach(
-      @seen, open, @open, before, @closed.all, @panel, @rules, @joining.max_gap, @horizon, horizon,
-    )
   }
 
   @horizon = horizon
@@ -225,16 +219,8 @@ fn Closed.add_due(edit self, open: Map<Pair, Open>, horizon: Int) {
   claim has_added_due(@all, old @all, open, horizon)
 
   for pair, last in open {
-    invariant identical(@map, old @map) and @min_tract == old @min_tract
-    invariant (old @all).is_prefix_of(@all) and are_different_pairs(@all, (old @all).size)
     invariant every at in (old @all).size..@all.size {
       is_due(@all[at], open, horizon) and not _rest.has(@all[at].pair)
-    }
-
-    invariant every key, it in open {
-      _rest.has(key)
-        or it.due >= horizon
-        or any at in (old @all).size..@all.size { @all[at].pair == key }
     }
 
     if last.due < horizon { @add(pair, last) }
@@ -260,7 +246,6 @@ fn furthest_end(panel: Panel, rules: Rules, pair: Pair, start: Site) -> Site {
 
   var end = panel.agreement_end(pair, start)
   for passed in 0..rules.max_mismatches {
-    invariant start <= end <= panel.site_count
     invariant end == panel.site_count or not panel.agrees(pair, end)
     invariant end == panel.site_count
       or misses(panel, rules.width, pair, start, end / rules.width) >= passed

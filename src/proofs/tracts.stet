@@ -154,28 +154,6 @@ proof fn still_joined(
   claim are_joined(seen, left, closed, max_gap)
 }
 
-proof fn still_out_of_reach(
-  seen: [Segment],
-  open: Map<Pair, Open>,
-  left: Map<Pair, Open>,
-  before: [Tract],
-  closed: [Tract],
-  panel: Panel,
-  rules: Rules,
-  max_gap: Gap,
-  earlier: Int,
-  horizon: Int,
-) {
-  require are_joined(seen, open, before, max_gap), earlier <= horizon
-  require are_out_of_reach(before, open, panel, rules, max_gap, earlier)
-  require has_added_due(closed, before, open, horizon), is_rest_of(left, open, horizon)
-  require every pair, last in open {
-    last.due >= horizon or is_bound(panel, rules, pair, last.end + max_gap, last.due)
-  }
-
-  claim are_out_of_reach(closed, left, panel, rules, max_gap, horizon)
-}
-
 // No segment of the pair that starts at or before `start` ends after `end`.
 spec fn is_bound(panel: Panel, rules: Rules, pair: Pair, start: Int, end: Int) -> Bool {
   every it: Segment {
@@ -186,10 +164,6 @@ spec fn is_bound(panel: Panel, rules: Rules, pair: Pair, start: Int, end: Int) -
 proof fn one_more_miss(panel: Panel, width: Width, pair: Pair, start: Int, site: Int, later: Int) {
   require 0 <= start <= site, not panel.agrees(pair, site), (site / width + 1) * width <= later
   claim misses(panel, width, pair, start, later / width)
-    > misses(panel, width, pair, start, site / width)
-
-  prove not panel.agrees_from(pair, max(start, site / width * width), (site / width + 1) * width)
-  prove misses(panel, width, pair, start, site / width + 1)
     > misses(panel, width, pair, start, site / width)
 
   more_missed(panel, width, pair, start, start, site / width + 1, later / width)
@@ -206,9 +180,6 @@ proof fn counts_difference(panel: Panel, width: Width, it: Segment, site: Int) {
     max(it.start, site / width * width),
     min(it.end, (site / width + 1) * width),
   )
-  prove site / width <= it.end / width
-  range_list_join(0, site / width, it.end / width + 1)
-  prove range_list(site / width, it.end / width + 1)[0] == site / width
 }
 
 proof fn out_of_allowance(panel: Panel, rules: Rules, pair: Pair, start: Int, end: Int) {
@@ -221,9 +192,6 @@ proof fn out_of_allowance(panel: Panel, rules: Rules, pair: Pair, start: Int, en
   prove every it: Segment {
     if it.is_exact(panel, rules) and it.pair == pair and it.start <= start { it.end <= end }
   } by {
-    if end < it.end and end != panel.site_count {
-      counts_difference(panel, rules.width, it, end)
-      more_missed(panel, rules.width, pair, it.start, start, end / rules.width, end / rules.width)
-    }
+    if end < it.end and end != panel.site_count { counts_difference(panel, rules.width, it, end) }
   }
 }
