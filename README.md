@@ -1,6 +1,6 @@
 # segments
 
-Finds the long stretches that made-up chromosomes share, without comparing every pair. It groups the chromosomes by identical words, one window at a time, and follows only the pairs whose run of matches is still alive. To save time, it first hashes a few windows together, and so passes over the matches that are sure to be too short.
+Finds the long stretches that made-up chromosomes share, without comparing every pair. It groups the chromosomes by identical words, one window at a time, and follows only the pairs whose run of matches is still alive. To save time, it first hashes a few windows together, and so passes over the matches that are sure to be too short. It can also join those stretches, and rank the pairs by how much they share.
 
     stet build    # writes tmp/main
 
@@ -31,7 +31,28 @@ The columns are separated by tabs. Sites count from 0, and `end` is the first si
 
 A match starts at a window where a pair has the same word, and that isn't crowded. It goes on until it would have too many mismatching windows. The segment covers everything from there to the last matching window, and then each end moves outward to the nearest site that differs. NOTES.md has the finer points, and `generate --help` has the generator's options.
 
-The exit code is 1 for a bad line of input, 2 for a bad option or input that can't be read, and 3 if output can't be written.
+The exit code is 1 for a bad line of input or a bad map, 2 for a bad option or a file that can't be read, and 3 if output can't be written.
+
+## Ranking relatives
+`relatives` takes the input of `find` and its `-w`, `-l`, `-m` and `-g`. It joins each pair's neighboring segments into *tracts*, gaps included, and measures them in centimorgans (cM). So a stretch that errors have broken up can come out whole:
+
+    $ tmp/main generate -n 1000 --founders 100 --planted 3 --planted-length 8000 --errors 8 > tmp/people.txt
+    $ tmp/main relatives tmp/people.txt -l 300 --max-gap 300 --min-tract 2
+    first	second	total	longest	count	tracts
+    s29	s540	8.000	8.000	1	1359-9359
+    s343	s383	8.000	8.000	1	1709-9709
+    s851	s852	8.000	8.000	1	1057-9057
+
+Each pair that has a tract left gets a row. `total` and `longest` are in cM, and `tracts` lists them in sites, with commas between. Rows go by total, largest first, and then by the places of `first` and `second` in the input.
+
+| Option of `relatives` | Default | Meaning |
+|-|-|-|
+| `--max-gap` | 0 | Joins two segments if the later one's start minus the earlier one's end is at most this |
+| `--map` | | A file that says where sites lie. Without it, site k is at k/1000 cM |
+| `--min-tract` | 0 | After joining, drops the tracts that are shorter than this many cM |
+| `--min-total` | 0 | Then drops the pairs whose remaining tracts total less |
+
+A map has two or more lines of `SITE CM`, with blanks and comments as in the chromosomes. SITE is from 0 to 4,294,967,295, and always rises. CM never falls. Like the two minimums, it's from 0 to 100,000, and is written as digits, perhaps with a point and one to six more. A site between two points lies on the straight line, and one outside them all is at the nearest. Each position is rounded down to 0.001 cM, and a tract's length is its end's position minus its start's.
 
 ## Speed and memory
 On four cores with AVX-512, for mosaics of 1,000 founders in a file that the system has cached:
@@ -53,6 +74,16 @@ That speed comes from sifting out the short matches. Without it, these take from
 
 The chromosomes are held in memory at a bit a site, plus about 150 bytes a sample, or 400 without sifting, and a line of text on each core while they're read. Each live run takes 32 bytes, half of it scratch space, and a pair has at most one run more than the mismatches allowed. It also has at most one for every two windows of the minimum length. Without sifting, every window visits every live run, so it's slow to make both of those very large. Sifting also holds the matches that could become segments in a batch of windows, at up to about 100 bytes each. It has room for at most two for each live run and 96 for each sample, counting at least 1,024 samples, and 4 bytes for each sample's hash of each block. A batch is about 10,000 sites by default, and is halved until its matches fit. That costs time where most pairs are related: with `-g 100000`, 3,000 mosaics of 3 founders take 157 MB and about twice as long as they would in 410 MB. Segments are printed after each batch.
 
+`relatives` joins segments as they're found, and prints at the end. On `generate -n 10000 --sites 50000 --founders 200 --planted 1000 --planted-length 30000 --errors 30`, with `-l 300`:
+
+| Command | Rows | Time | Memory |
+|-|-|-|-|
+| `find` | 10,654,378 | 3.4 s | 124 MB |
+| `relatives --max-gap 300 --min-tract 2` | 1,000 | 3.5 s | 136 MB |
+| `relatives` | 9,597,264 | 7.5 s | 966 MB |
+
+It takes up to about 100 bytes for each tract that reaches `--min-tract`, and about 50 for each pair whose last tract might still grow. That one is closed at the next sweep after the search has passed the gap, and then about two windows for each mismatch that's allowed. Sweeps come whenever the open tracts have grown by half, plus 4,096. So a gap as long as the chromosomes holds a tract for every pair that has a segment.
+
 | File in src/ | What it has |
 |-|-|
 | rules.stet | The rules for a segment, as they're proved |
@@ -66,6 +97,9 @@ The chromosomes are held in memory at a bit a site, plus about 150 bytes a sampl
 | search.stet, buckets.stet | The loop over windows, on all cores, and its sorts |
 | input.stet, samples.stet, names.stet | Reading chromosomes |
 | listing.stet | Printing segments |
+| centimorgans.stet, genetic_map.stet | Reading a map, and measuring on it |
+| tracts.stet | Joining segments, and dropping short tracts once they can't grow |
+| ranking.stet | The rows of `relatives` |
 | population.stet | Making chromosomes up |
 | proofs/ | The lemmas behind each module's claims |
 
@@ -89,16 +123,26 @@ Around the search:
 - If `find` succeeds, it has searched once, by the options as they were parsed. The code that prints rows accepts only segments that came with these proofs, and sorting them for it neither drops nor repeats one.
 - The matches that the sieve passes on for a batch take at most twice the room that it's given. Sizing that room is only tested.
 
-The proofs begin at the packed chromosomes, and end where the segments are handed over to be printed. They don't say that the search finishes, or that it never panics.
+For `relatives`, given any segments that keep the first four rules:
+- Before filtering, each segment lies in exactly one tract, and a pair's tracts are more than the gap apart. A tract begins and ends with a segment, and bridges no gap that's too wide. So dropping a tract early never changes the answer. This relies on two checks of the segments' order, which are made at run time.
+- The tracts that are kept are just those that reach the minimum.
+- A tract's length is the position of its end minus that of its start. A position is the exact one on the map, rounded down, and a later site's is never less.
+- A row lists all of its pair's kept tracts, from left to right, and its total and longest are theirs. A pair has a row just if it has such a tract and reaches the minimum total, and never has two. The rows are in order.
+- If `relatives` succeeds, it has searched once, by `-w`, `-l`, `-m` and `-g` as they were parsed.
+
+The proofs begin at the packed chromosomes and the map's points, and end where segments or rows are handed over to be printed. They don't say that the search finishes, or that it never panics.
 
 ## What's checked at run time
 Most indexes and sums in the tables and the sieve, and a few conditions on their arguments. One that failed would stop the command, and the rows printed until then would still keep the rules.
 
+`relatives` checks that each segment starts after its pair's open tract, and doesn't end before the point that the last sweep took the search to have passed.
+
 ## What's only tested
 - **Reading and printing:** parsing the text and options, putting each line's chromosome and name under the right sample, and that each batch of segments is handed over and printed, with the right names and numbers.
+- **The steps between the proved parts of `relatives`:** parsing the map and centimorgans, handing every batch of segments and the options to the joining and its tracts to the ranking, and writing each row, with its count.
 - **Which segment is reported** where several would keep the rules: that it goes as far as it can, and that sifting gives exactly the rows that `--stats` does.
-- **The order of the rows,** and the counts of `--stats`.
-- **Memory.** A script measures the built program's peak against the number of live runs, sifted and not, on loads with very many segments and with large allowances. Other tests check how many runs a pair can have, and that lapsed runs are deleted and their memory is given back.
+- **The order of `find`'s rows,** and the counts of `--stats`.
+- **Memory.** A script measures the built program's peak against the number of live runs, sifted and not, on loads with very many segments and with large allowances. Other tests check how many runs a pair can have, and that lapsed runs are deleted and their memory is given back. For `relatives`, a test counts the tracts that are held, and a script checks that the load above takes at most twice the memory of `find`. Its time was only measured.
 - **`generate`.**
 
-The whole answer is compared with a plain version that looks at every pair, on generated chromosomes and on every pattern of seven windows, and so is the whole command from text to rows. Sifting is also compared with the search that gives every match a run, with up to 63 mismatches and minimum lengths past 70,000, with batches of any size, and on segments whose errors fall where the sieve can least afford them. Reading in pieces is compared with a plain reader. The built program has to recover what was planted in up to 20,000 chromosomes.
+The whole answer is compared with a plain version that looks at every pair, on generated chromosomes and on every pattern of seven windows, and so is the whole command from text to rows. Sifting is also compared with the search that gives every match a run, with up to 63 mismatches and minimum lengths past 70,000, with batches of any size, and on segments whose errors fall where the sieve can least afford them. Reading in pieces is compared with a plain reader. The built program has to recover what was planted in up to 20,000 chromosomes. `relatives` is compared with a plain version that has every segment in hand before it joins any, and the built program with `find`'s rows as awk joins them.
