@@ -1,7 +1,7 @@
 # Notes
 
 ## Open questions about the spec
-There are none.
+- Should a row of two samples that are both named by `--for` be printed in both of their groups? Read literally, the ticket puts it in both, and none of its cases has such a row. But rule 9 gives a pair just one row, so it's printed once, in the group of the name that was given first. So a later name's group may not be that sample's whole match list. For the same reason, giving a name again adds nothing.
 
 ## Rules that must always hold
 1. No reported segment is shorter than the minimum length.
@@ -11,9 +11,11 @@ There are none.
 5. A window that too many samples share can extend a match, but never starts one.
 6. Every stretch that starts at an uncrowded matching window, ends at a matching one, is long enough and keeps within the allowance has its first site in a reported segment.
 7. Beyond the chromosomes themselves, `find`'s memory follows the pairs that are active now, and not all pairs, or all that have ever matched. Sifting looks ahead only as far as fits in a fixed room for each sample and each live run.
-8. Before `relatives` filters, each segment that `find` reports lies in exactly one tract, and a pair's tracts are more than the gap apart, so no site is counted twice.
-9. A row's total, longest and count are exactly those of the tracts that it lists. Every pair that passes the filters has exactly one row.
+8. Before `relatives` filters, each segment that `find` reports lies in exactly one tract, and a pair's tracts are more than the gap apart, so no site is counted twice. With `--for`, this is about the pairs that have a named sample.
+9. A row's total, longest and count are exactly those of the tracts that it lists. Every pair that passes the filters, of which `--for` is one, has exactly one row.
 10. Beyond what `find` needs, and the map, the memory of `relatives` follows the tracts that reach `--min-tract` and those that can still grow, never all that have been dropped.
+11. Every row printed with `--for` is one that the same command prints without it, and no match of a named sample is missing. So samples that aren't named still count toward a crowded window.
+12. With `--for`, memory doesn't grow with the tracts of pairs that have no named sample.
 
 ## Other rules
 - Windows lie end to end from site 0. Sites after the last whole window can lengthen a segment, but can't start one or carry it over a mismatch.
@@ -34,3 +36,5 @@ There are none.
 - `--min-tract` and `--min-total` aren't rounded, though positions are. So `--min-tract 0.0161` drops a tract of 0.016 cM. With both at 0, a tract of 0.000 cM is kept.
 - A map's numbers have no sign, and may have leading zeros. Nothing may follow them on their line, not even a comment.
 - The map is read before the chromosomes, so if both are at fault, it's the map that is reported. A map with fewer than two points is bad, and has no line to blame.
+- `--for` takes the next argument as a name, even if it begins with a dash. A number only stands for a chromosome that has no name, and `03` isn't `3`.
+- If several names aren't in the input, each is reported once, on a line of its own.
