@@ -11,6 +11,7 @@ import ./ledger { Report }
 import ./panel { Pair, Panel, Site, Width, max_sites }
 import ./rules { Rules, Segment }
 import ./runs { misses, misses_are_counted, more_missed }
+import ./selection { Selection }
 
 pub data Tract { pair: Pair, start: u32, end: u32, length: Thousandths }
 
@@ -73,6 +74,7 @@ pub data Joined { kept: List<Tract>, all: ProofOnly<List<Tract>> }
 pub data Joining {
   max_gap: Gap,
   min_tract: Centimorgans,
+  selection: Selection = Selection.everyone(),  // other pairs' segments are passed over
 
   // The fewest new tracts between sweeps. It changes the time and memory, and never the answer.
   sweep_interval: Size = 4096,
@@ -115,13 +117,19 @@ pub fn Joiner.new(panel: Panel, rules: Rules, map: GeneticMap, joining: Joining)
 
 pub fn Joiner.add_report(edit self, take report: Report) {
   claim every it: Segment {
-    @seen.has(it) == ((old @seen).has(it) or (old report).has(it))
+    @seen.has(it)
+      == ((old @seen).has(it) or ((old report).has(it) and @joining.selection.has(it.pair)))
   }
 
   rows = report.into_rows()
   for at, it in rows {
-    invariant identical(@seen, old @seen + rows[..at].map(row => row.segment()))
+    invariant identical(
+      @seen,
+      old @seen
+        + rows[..at].filter(row => @joining.selection.has(row.pair)).map(row => row.segment()),
+    )
 
+    if not @joining.selection.has(it.pair) { continue }
     @add(it.segment())
 
     // Later runs lapse no sooner, and a run outlives its segment by at most its allowance.

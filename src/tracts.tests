@@ -94,6 +94,12 @@ fn check(edit rng: random.Rng, chromosomes: [Text], rules: Rules, limits: Limits
   for minimum in [0, min(near, 100_000_000_000)] {
     expect join(chromosomes, rules, eager(max_gap, minimum), points, limits).tracts
       == all.filter(it => 1000 * it.length >= minimum)
+
+    named = List.filled_by(rng.between(1, 3), _ => u32(rng.below(chromosomes.size)))
+    joining = Joining { ..eager(max_gap, minimum), selection: Selection.of(named) }
+    expect join(chromosomes, rules, joining, points, limits).tracts == all.filter(it => {
+      1000 * it.length >= minimum and (named.has(it.pair.first) or named.has(it.pair.second))
+    })
   }
 }
 
@@ -134,6 +140,17 @@ test "dropped tracts aren't held, even for pairs that never match again" {
     outcome = join(chromosomes, rules, eager(max_gap, 1_000_000))
     expect outcome.tracts.is_empty() and outcome.segments > 250 and outcome.most_held < 25
   }
+}
+
+test "no tract is held for a pair that has no named sample, even if all could still grow" {
+  var rng = random.new(1)
+  chromosomes = sparse_chromosomes(edit rng, 200, 16_000, 2)
+  rules = Rules { width: 16, min_length: 16, max_mismatches: 0, max_group: 100 }
+  everyone = join(chromosomes, rules, eager(16_000, 0))
+  own = everyone.tracts.filter(it => it.pair.first == 100 or it.pair.second == 100)
+  outcome = join(chromosomes, rules, Joining { ..eager(16_000, 0), selection: Selection.of([100]) })
+  expect everyone.most_held > 250 and not own.is_empty()
+  expect outcome.tracts == own and outcome.most_held == own.size
 }
 
 test "pairs are in order, up to the largest sample numbers" (a: Pair, b: Pair) {

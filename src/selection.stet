@@ -1,0 +1,20 @@
+// The samples whose match lists are wanted.
+import ./panel { Pair }
+
+// `named` is in the order given, and may have repeats. If it's empty, every pair is wanted.
+pub type Selection { pub readonly named: List<u32>, first_places: Map<u32, Size> }
+
+pub fn Selection.everyone() -> Selection { Selection.of([]) }
+
+pub fn Selection.of(named: [u32]) -> Selection {
+  var first_places = Map<u32, Size>()
+  for at, sample in named {
+    if not first_places.has(sample) { first_places[sample] = at }
+  }
+
+  Selection { named, first_places }
+}
+
+pub fn Selection.has(self, pair: Pair) -> Bool {
+  @named.is_empty() or @first_places.has(pair.first) or @first_places.has(pair.second)
+}
