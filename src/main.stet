@@ -176,7 +176,7 @@ fn relatives(path: Path?, map_path: Path?, matching: Matching, options: Relative
   var line = List<u8>()
   io.with_stdout(add => {
     add(relatives_header)
-    for row in ranking.rank(kept, options.min_total) {
+    for row in ranking.rank(kept, options.min_total, joining.selection) {
       line.clear()
       row.write(samples.names, edit line)
       add(line)

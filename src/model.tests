@@ -173,3 +173,15 @@ pub fn plain_relatives(tracts: [PlainTract], names: [Text], min_total: Int) -> L
 
   rows.sorted().map(row => row.3)
 }
+
+// What `--for` prints, picked from the text of all the rows. No row is printed twice.
+pub fn plain_match_lists(rows: [Text], names: [Text]) -> List<Text> {
+  var picked = List<Text>()
+  for name in names {
+    for row in rows {
+      if row.split(' ').list()[..2].has(name) { picked.push_unique(row) }
+    }
+  }
+
+  picked
+}

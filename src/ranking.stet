@@ -2,6 +2,7 @@
 import ./centimorgans { Centimorgans, write_thousandths }
 import ./names { Names }
 import ./panel { Pair }
+import ./selection { Selection }
 import ./tracts { Tract, are_by_pair }
 
 // A row of the match list. The lengths are in thousandths of a centimorgan.
@@ -17,11 +18,16 @@ spec fn Row.is_above(self, other: Row) -> Bool {
   @total > other.total or (@total == other.total and @pair.rank() < other.pair.rank())
 }
 
+spec fn Row.comes_before(self, other: Row, selection: Selection) -> Bool {
+  (own, others) = (selection.group(@pair), selection.group(other.pair))
+  own < others or (own == others and @is_above(other))
+}
+
 spec fn total_of(tracts: [Tract]) -> Int { tracts.sum(tract => tract.length) }
 
 spec fn of_pair(tracts: [Tract], pair: Pair) -> [Tract] { tracts.filter(it => it.pair == pair) }
 
-pub fn rank(tracts: [Tract], min_total: Centimorgans) -> List<Row> {
+pub fn rank(tracts: [Tract], min_total: Centimorgans, selection: Selection) -> List<Row> {
   proved require are_by_pair(tracts)
   claim every row in result {
     row.tracts == of_pair(tracts, row.pair)
@@ -37,7 +43,7 @@ pub fn rank(tracts: [Tract], min_total: Centimorgans) -> List<Row> {
 
   claim every later in 0..result.size {
     every at in 0..later {
-      result[at].pair != result[later].pair and result[at].is_above(result[later])
+      result[at].pair != result[later].pair and result[at].comes_before(result[later], selection)
     }
   }
 
@@ -62,8 +68,9 @@ pub fn rank(tracts: [Tract], min_total: Centimorgans) -> List<Row> {
     if min_total.is_reached_by(row.total) { rows.push(row) }
   }
 
-  // The sort is stable, so ties stay in order of pair.
+  // The sorts are stable, so ties stay in order of pair, and each group in order of total.
   rows.sort_by_int(row => -row.total)
+  if not selection.named.is_empty() { rows.sort_by_int(row => selection.group(row.pair)) }
   rows
 }
 

@@ -7,11 +7,11 @@ fn tract(first: u32, second: u32, start: u32, length: u32) -> Tract {
   Tract { pair: Pair { first, second }, start, end: start + 1, length }
 }
 
-fn rows_of(tracts: [Tract], min_millionths: Int) -> List<Text> {
+fn rows_of(tracts: [Tract], min_millionths: Int, named: [u32] = []) -> List<Text> {
   var names = Names.new(), text = List<u8>()
   for name in sample_names { names.add(name) }
   by_pair = tracts.sorted_by(it => (it.pair.first, it.pair.second))
-  for row in rank(by_pair, Centimorgans { millionths: min_millionths }) {
+  for row in rank(by_pair, Centimorgans { millionths: min_millionths }, Selection.of(named)) {
     row.write(names, edit text)
   }
 
@@ -41,6 +41,16 @@ test "rows go by total, and then by pair, and the minimum is for the total" {
   }
 }
 
+test "rows are grouped under the first name that they have, and then go by total" {
+  tracts = [tract(0, 1, 0, 4), tract(0, 2, 0, 1), tract(1, 2, 0, 2), tract(1, 3, 0, 5)]
+  expect rows_of(tracts, 0, [2, 4, 1, 2]) == [
+    "bob cy 0.002 0.002 1 0-1",
+    "ann cy 0.001 0.001 1 0-1",
+    "bob di 0.005 0.005 1 0-1",
+    "ann bob 0.004 0.004 1 0-1",
+  ]
+}
+
 test "it agrees with the plain version" (seed: Int) {
   var rng = random.new(seed)
   tracts = List.filled_by(rng.below(60), at => {
@@ -51,5 +61,11 @@ test "it agrees with the plain version" (seed: Int) {
   plain =
     tracts.map(it => PlainTract { pair: it.pair, start: it.start, end: it.end, length: it.length })
   minimum = 500 * rng.below(20)
-  expect rows_of(tracts, minimum) == model.plain_relatives(plain, sample_names, minimum)
+  rows = model.plain_relatives(plain, sample_names, minimum)
+  expect rows_of(tracts, minimum) == rows
+
+  named = List.filled_by(rng.between(1, 6), _ => u32(rng.below(5)))
+  own = tracts.filter(it => named.has(it.pair.first) or named.has(it.pair.second))
+  expect rows_of(own, minimum, named)
+    == model.plain_match_lists(rows, named.map(sample => sample_names[sample]))
 }

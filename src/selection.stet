@@ -18,3 +18,9 @@ pub fn Selection.of(named: [u32]) -> Selection {
 pub fn Selection.has(self, pair: Pair) -> Bool {
   @named.is_empty() or @first_places.has(pair.first) or @first_places.has(pair.second)
 }
+
+// A pair has just one row, so that's listed under the first name that it has.
+pub fn Selection.group(self, pair: Pair) -> Size { min(@place(pair.first), @place(pair.second)) }
+
+// A sample that isn't named comes after all that are.
+fn Selection.place(self, sample: u32) -> Size { @first_places.get(sample) else @named.size }
