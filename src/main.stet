@@ -1,6 +1,7 @@
 // The command line.
 import cli
 import io
+import system
 import ./bits
 import ./centimorgans { Centimorgans }
 import ./genetic_map { BadMap, GeneticMap }
@@ -10,8 +11,9 @@ import ./panel { SampleCount, Width, max_sites }
 import ./population { Population, Recipe }
 import ./ranking
 import ./rules { Rules }
-import ./samples { BadLine }
+import ./samples { BadLine, Samples }
 import ./search
+import ./selection { Selection }
 import ./tracts { Gap, Joiner, Joining }
 
 // Finds long stretches that made-up chromosomes share.
@@ -41,6 +43,7 @@ data Relatives {
   map: cli.File?,  // lines of SITE CM; without it, site k is at k/1000 cM
   min_tract: Centimorgans = Centimorgans {},  // drop shorter tracts
   min_total: Centimorgans = Centimorgans {},  // drop pairs whose remaining tracts total less
+  names: List<cli.AnyText>,  // print just the rows that have this sample
 }
 
 data Generate {
@@ -74,7 +77,8 @@ Relatives is cli.Cli {
   max_gap as "--max-gap SITES",
   map as "--map PATH",
   min_tract as "--min-tract CM",
-  min_total as "--min-total CM"
+  min_total as "--min-total CM",
+  names as "--for NAME"
 }
 
 Generate is cli.Cli {
@@ -167,8 +171,17 @@ fn relatives(path: Path?, map_path: Path?, matching: Matching, options: Relative
     }
   }
 
+  selection = select(samples, options.names.map(name => name.text())) catch unknown {
+    for name in unknown.names {
+      Log.line("segments: --for: no chromosome has this name: {system.unquoted_line(name)}")
+    }
+
+    return 2
+  }
+
+  // Every sample is searched, since those that aren't named can still crowd a window.
   rules = matching.rules()
-  joining = Joining { max_gap: options.max_gap, min_tract: options.min_tract }
+  joining = Joining { max_gap: options.max_gap, min_tract: options.min_tract, selection }
   var joiner = Joiner.new(samples.panel, rules, map, joining)
   _ = search.find_segments(samples.panel, rules, false, (take report) => joiner.add_report(report))
   kept = joiner.finish().kept
@@ -176,7 +189,7 @@ fn relatives(path: Path?, map_path: Path?, matching: Matching, options: Relative
   var line = List<u8>()
   io.with_stdout(add => {
     add(relatives_header)
-    for row in ranking.rank(kept, options.min_total, joining.selection) {
+    for row in ranking.rank(kept, options.min_total, selection) {
       line.clear()
       row.write(samples.names, edit line)
       add(line)
@@ -186,6 +199,21 @@ fn relatives(path: Path?, map_path: Path?, matching: Matching, options: Relative
   }
 
   0
+}
+
+type UnknownNames { names: Set<Text> }
+
+fn select(samples: Samples, names: [Text]) -> Selection {
+  var named = List<u32>(), unknown = Set<Text>()
+  for name in names {
+    match samples.find(system.raw_name_bytes(name)) {
+      some(sample) => named.push(sample)
+      none => unknown.add(name)
+    }
+  }
+
+  if not unknown.is_empty() { fail UnknownNames { names: unknown } }
+  Selection.of(named)
 }
 
 fn generate(truth: Path?, options: Generate) -> u8 {

@@ -55,6 +55,9 @@ pub fn Samples.new() -> Samples {
   Samples { panel: Panel.new(0), names: Names.new(), taken_names: Set(), line_count: 0 }
 }
 
+// Returns the sample that has this name. The Set keeps the names in the order of the input.
+pub fn Samples.find(self, name: [u8]) -> u32? { u32(try @taken_names.position(try name.utf8())) }
+
 pub fn Samples.add_line(edit self, line: [u8]) {
   var piece = Piece.new()
   piece.add_line(line)

@@ -14,6 +14,13 @@ test "a chromosome with no name gets its number, and comments don't count" {
   expect samples.panel.site_count == 4 and words == [0b0110, 0b0001, 0b1100]
 }
 
+test "a sample is found by its exact name, or by its number if it has none" {
+  samples = parse("# made up\nann 0\n\n1\nAnn 0\n7 1")
+  expect ["ann", "2", "Ann", "7"].map(name => samples.find(name)) == [0, 1, 2, 3]
+  expect samples.find(each("", "an", "anna", "ANN", " ann", "1", "02", "4")) is none
+  expect samples.find([0xff]) is none
+}
+
 test "a bad line is refused, with its number" {
   expect parse("#\na 01x") fails BadLine { number: 2, problem: :not_a_bit(2) }
   expect parse("a 01 01") fails BadLine { number: 1, problem: :not_a_bit(2) }
