@@ -25,6 +25,23 @@ measure relatives in -l 300 --max-gap 300 --min-tract 2
 tail -n +2 truth | cut -f 1,2 | sort > expected
 tail -n +2 out | cut -f 1,2 | sort | diff expected -
 
+# One sample's list takes no more memory, with nothing dropped, or with every tract able to grow.
+measure relatives in -l 300 --for s5000
+[ "$kb" -le "$limit" ] || fail "that's over twice the memory of find"
+[ "$(tail -n +2 out | wc -l)" -eq 1743 ] || fail "s5000 should have 1,743 rows"
+measure relatives in -l 300 --for s5000 --max-gap 50000
+[ "$kb" -le "$limit" ] || fail "that's over twice the memory of find"
+
+# The lists are those rows of the whole output. The file is read in pieces, and these three samples
+# are in different ones.
+"$PROGRAM" relatives in -l 300 | LC_ALL=C grep -wE 'first|s5000|s10000|s1' | awk '
+  NR == 1 { print; next }
+  $1 == "s5000" || $2 == "s5000" { print; next }
+  $1 == "s10000" || $2 == "s10000" { print > "second"; next }
+  $1 == "s1" || $2 == "s1" { print > "third" }' > first
+cat first second third > expected
+"$PROGRAM" relatives in -l 300 --for s5000 --for s10000 --for s1 | cmp expected -
+
 # The whole list is what joining find's rows by hand gives. Sample sN is the Nth in the input.
 "$PROGRAM" generate -n 1000 --sites 30000 --founders 50 --stretch 1000 > in
 for options in "-l 300" "-l 600 -w 32 -m 3" "-l 100 -m 0 -g 22"; do
