@@ -156,6 +156,7 @@ fn relatives(path: Path?, map_path: Path?, matching: Matching, options: Relative
   claim search.find_segments.calls.size <= 1
   claim if result == 0 { search.find_segments called }
   claim before search.find_segments(_, given, _, _, _) { matching.is_kept_by(given) }
+  claim before io.with_stdout(_) { select returned _ }
 
   map = input.read_map(map_path) catch e {
     return match e {
@@ -204,6 +205,13 @@ fn relatives(path: Path?, map_path: Path?, matching: Matching, options: Relative
 type UnknownNames { names: Set<Text> }
 
 fn select(samples: Samples, names: [Text]) -> Selection {
+  claim if succeeds { result.named.size == names.size }
+  claim if succeeds {
+    every at, name in names {
+      samples.find(system.raw_name_bytes(name)) == result.named[at]
+    }
+  }
+
   var named = List<u32>(), unknown = Set<Text>()
   for name in names {
     match samples.find(system.raw_name_bytes(name)) {

@@ -3,12 +3,19 @@ import ./panel { Pair }
 
 // `named` is in the order given, and may have repeats. If it's empty, every pair is wanted.
 pub type Selection { pub readonly named: List<u32>, first_places: Map<u32, Size> }
+  claim every sample: u32 { @first_places.get(sample) == @named.find(sample) }
+
+spec fn is_in(pair: Pair, sample: u32) -> Bool { sample == pair.first or sample == pair.second }
 
 pub fn Selection.everyone() -> Selection { Selection.of([]) }
 
 pub fn Selection.of(named: [u32]) -> Selection {
+  claim result.named == named
+
   var first_places = Map<u32, Size>()
   for at, sample in named {
+    invariant every other: u32 { first_places.get(other) == named[..at].find(other) }
+
     if not first_places.has(sample) { first_places[sample] = at }
   }
 
@@ -16,11 +23,18 @@ pub fn Selection.of(named: [u32]) -> Selection {
 }
 
 pub fn Selection.has(self, pair: Pair) -> Bool {
+  claim result == (@named.size == 0 or any sample in @named { is_in(pair, sample) })
+
   @named.is_empty() or @first_places.has(pair.first) or @first_places.has(pair.second)
 }
 
 // A pair has just one row, so that's listed under the first name that it has.
-pub fn Selection.group(self, pair: Pair) -> Size { min(@place(pair.first), @place(pair.second)) }
+pub fn Selection.group(self, pair: Pair) -> Size {
+  claim result == @named.size or (result < @named.size and is_in(pair, @named[result]))
+  claim every at in 0..result { not is_in(pair, @named[at]) }
+
+  min(@place(pair.first), @place(pair.second))
+}
 
 // A sample that isn't named comes after all that are.
 fn Selection.place(self, sample: u32) -> Size { @first_places.get(sample) else @named.size }

@@ -27,7 +27,9 @@ pub spec fn are_tracts_of(tracts: [Tract], segments: [Segment], max_gap: Int) ->
   (every it in segments {
     any tract in tracts { tract.has(it) }
   })
-    and (every it in tracts { is_chain(segments, it.pair, it.start, it.end, max_gap) })
+    and (every it in tracts {
+      it.start < it.end and is_chain(segments, it.pair, it.start, it.end, max_gap)
+    })
     and are_spaced(tracts, max_gap)
 }
 
@@ -53,6 +55,36 @@ pub spec fn are_spaced(tracts: [Tract], max_gap: Int) -> Bool {
       tracts[at].pair != tracts[later].pair or tracts[at].end + max_gap < tracts[later].start
     }
   }
+}
+
+// A tract depends on its own pair's segments alone, so it's the same if others are passed over.
+pub proof fn same_tract(
+  tract: Tract,
+  tracts: [Tract],
+  segments: [Segment],
+  others: [Tract],
+  other_segments: [Segment],
+  max_gap: Gap,
+) {
+  require are_tracts_of(tracts, segments, max_gap), are_tracts_of(others, other_segments, max_gap)
+  require tracts.has(tract), have_same_segments(tract.pair, segments, other_segments)
+  claim any it in others {
+    it.pair == tract.pair and it.start == tract.start and it.end == tract.end
+  }
+
+  // Each list has a tract that covers the other's, and tracts in one list don't overlap.
+  chain_is_covered(tract, segments, others, other_segments, max_gap)
+  if others.first_where(it => it.covers(tract)) is some(other) {
+    chain_is_covered(other, other_segments, tracts, segments, max_gap)
+    if tracts.first_where(it => it.covers(other)) is some(back) {
+      prove back.start == tract.start and back.end == tract.end
+    }
+  }
+}
+
+spec fn have_same_segments(pair: Pair, these: [Segment], those: [Segment]) -> Bool {
+  (every it in these { it.pair != pair or (it.start < it.end and those.has(it)) })
+    and every it in those { it.pair != pair or (it.start < it.end and these.has(it)) }
 }
 
 // The ledger asks this of every segment in a Report.
@@ -111,11 +143,16 @@ pub type Joiner {
       and are_out_of_reach(@closed.all, @open, @panel, @rules, @joining.max_gap, @horizon)
   }
 
+  // Nothing is ever held for a pair that isn't wanted.
+  claim every pair, _ in @open { @joining.selection.has(pair) }
+  claim every it in @closed.all { @joining.selection.has(it.pair) }
+
 pub fn Joiner.new(panel: Panel, rules: Rules, map: GeneticMap, joining: Joining) -> Joiner {
   Joiner { panel, rules, joining, closed: Closed { map, min_tract: joining.min_tract } }
 }
 
 pub fn Joiner.add_report(edit self, take report: Report) {
+  claim identical(@joining, old @joining)
   claim every it: Segment {
     @seen.has(it)
       == ((old @seen).has(it) or ((old report).has(it) and @joining.selection.has(it.pair)))
@@ -140,6 +177,7 @@ pub fn Joiner.add_report(edit self, take report: Report) {
 }
 
 fn Joiner.add(edit self, segment: Segment) {
+  proved require @joining.selection.has(segment.pair)
   require segment.end >= @horizon
   require @open.get(segment.pair) is not some(last) or last.end <= segment.start
   claim identical(@seen, old @seen + [segment])
@@ -199,6 +237,7 @@ fn Joiner.look_ahead(edit self, horizon: Int) {
 // Returns the tracts that are long enough, in order of pair and then of start.
 pub fn Joiner.finish(take self) -> Joined {
   claim is_permutation(result.kept, long_enough(result.all, old @closed.min_tract))
+  claim every it in result.kept { (old @joining).selection.has(it.pair) }
   claim are_by_pair(result.kept) and are_measured(result.all, old @closed.map)
   claim if are_exact(old @seen, old @panel, old @rules) {
     are_tracts_of(result.all, old @seen, old @joining.max_gap)

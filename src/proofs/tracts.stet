@@ -10,7 +10,9 @@ spec fn are_joined(seen: [Segment], open: Map<Pair, Open>, closed: [Tract], max_
     and (every pair, last in open {
       last.start < last.end and is_chain(seen, pair, last.start, last.end, max_gap)
     })
-    and (every it in closed { is_chain(seen, it.pair, it.start, it.end, max_gap) })
+    and (every it in closed {
+      it.start < it.end and is_chain(seen, it.pair, it.start, it.end, max_gap)
+    })
     and (every it in closed {
       open.get(it.pair) is not some(last) or it.end + max_gap < last.start
     })
@@ -193,5 +195,45 @@ proof fn out_of_allowance(panel: Panel, rules: Rules, pair: Pair, start: Int, en
     if it.is_exact(panel, rules) and it.pair == pair and it.start <= start { it.end <= end }
   } by {
     if end < it.end and end != panel.site_count { counts_difference(panel, rules.width, it, end) }
+  }
+}
+
+spec fn Tract.covers(self, other: Tract) -> Bool {
+  @pair == other.pair and @start <= other.start and other.end <= @end
+}
+
+// The tract that has a chain's first segment can't end before the chain does, since the next
+// segment would be too near.
+proof fn chain_is_covered(
+  chain: Tract,
+  links: [Segment],
+  tracts: [Tract],
+  segments: [Segment],
+  max_gap: Gap,
+) {
+  require is_chain(links, chain.pair, chain.start, chain.end, max_gap)
+  require are_tracts_of(tracts, segments, max_gap), have_same_segments(chain.pair, links, segments)
+  claim any it in tracts { it.covers(chain) }
+
+  if links.first_where(it => it.pair == chain.pair and it.start == chain.start) is some(first)
+      and tracts.first_where(it => it.has(first)) is some(tract) {
+    if tract.end < chain.end {
+      has_link(links, chain, tract.end, max_gap)
+      if links.first_where(it => it.pair == chain.pair and it.start - max_gap <= tract.end < it.end)
+          is some(next) {
+        prove segments.has(next)
+        prove any it in tracts { it.has(next) }
+      }
+    }
+
+    prove tract.covers(chain)
+  }
+}
+
+proof fn has_link(links: [Segment], chain: Tract, site: Int, max_gap: Gap) {
+  require is_chain(links, chain.pair, chain.start, chain.end, max_gap),
+    chain.start <= site < chain.end
+  claim any it in links {
+    it.pair == chain.pair and it.start - max_gap <= site < it.end
   }
 }
