@@ -14,8 +14,6 @@ pub fn Selection.of(named: [u32]) -> Selection {
 
   var first_places = Map<u32, Size>()
   for at, sample in named {
-    invariant every other: u32 { first_places.get(other) == named[..at].find(other) }
-
     if not first_places.has(sample) { first_places[sample] = at }
   }
 

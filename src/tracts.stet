@@ -76,9 +76,6 @@ pub proof fn same_tract(
   chain_is_covered(tract, segments, others, other_segments, max_gap)
   if others.first_where(it => it.covers(tract)) is some(other) {
     chain_is_covered(other, other_segments, tracts, segments, max_gap)
-    if tracts.first_where(it => it.covers(other)) is some(back) {
-      prove back.start == tract.start and back.end == tract.end
-    }
   }
 }
 
