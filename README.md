@@ -31,7 +31,7 @@ The columns are separated by tabs. Sites count from 0, and `end` is the first si
 
 A match starts at a window where a pair has the same word, and that isn't crowded. It goes on until it would have too many mismatching windows. The segment covers everything from there to the last matching window, and then each end moves outward to the nearest site that differs. NOTES.md has the finer points, and `generate --help` has the generator's options.
 
-The exit code is 1 for a bad line of input or a bad map, 2 for a bad option or a file that can't be read, and 3 if output can't be written.
+The exit code is 1 for a bad line of input or a bad map, 2 for a bad option, a `--for` name that isn't in the input or a file that can't be read, and 3 if output can't be written.
 
 ## Ranking relatives
 `relatives` takes the input of `find` and its `-w`, `-l`, `-m` and `-g`. It joins each pair's neighboring segments into *tracts*, gaps included, and measures them in centimorgans (cM). So a stretch that errors have broken up can come out whole:
@@ -51,8 +51,18 @@ Each pair that has a tract left gets a row. `total` and `longest` are in cM, and
 | `--map` | | A file that says where sites lie. Without it, site k is at k/1000 cM |
 | `--min-tract` | 0 | After joining, drops the tracts that are shorter than this many cM |
 | `--min-total` | 0 | Then drops the pairs whose remaining tracts total less |
+| `--for` | | Prints just the rows that have this sample. Give it once for each sample |
 
 A map has two or more lines of `SITE CM`, with blanks and comments as in the chromosomes. SITE is from 0 to 4,294,967,295, and always rises. CM never falls. Like the two minimums, it's from 0 to 100,000, and is written as digits, perhaps with a point and one to six more. A site between two points lies on the straight line, and one outside them all is at the nearest. Each position is rounded down to 0.001 cM, and a tract's length is its end's position minus its start's.
+
+With `--for`, the rows that have the first name come first, then those that have the second, and so on. Each row is as it would be without the option, and so is the order within a group:
+
+    $ tmp/main relatives tmp/people.txt -l 300 --max-gap 300 --min-tract 2 --for s852 --for s29
+    first	second	total	longest	count	tracts
+    s851	s852	8.000	8.000	1	1057-9057
+    s29	s540	8.000	8.000	1	1359-9359
+
+A row of two named samples is printed once, under the name that was given first. A name has to match exactly, and a chromosome with no name goes by its number. If one isn't in the input, it's reported, and no rows are printed.
 
 ## Speed and memory
 On four cores with AVX-512, for mosaics of 1,000 founders in a file that the system has cached:
@@ -81,8 +91,9 @@ The chromosomes are held in memory at a bit a site, plus about 150 bytes a sampl
 | `find` | 10,654,378 | 3.4 s | 124 MB |
 | `relatives --max-gap 300 --min-tract 2` | 1,000 | 3.5 s | 136 MB |
 | `relatives` | 9,597,264 | 7.5 s | 966 MB |
+| `relatives --for s5000` | 1,743 | as `find` | 125 MB |
 
-It takes up to about 100 bytes for each tract that reaches `--min-tract`, and about 50 for each pair whose last tract might still grow. That one is closed at the next sweep after the search has passed the gap, and then about two windows for each mismatch that's allowed. Sweeps come whenever the open tracts have grown by half, plus 4,096. So a gap as long as the chromosomes holds a tract for every pair that has a segment.
+It takes up to about 100 bytes for each tract that reaches `--min-tract`, and about 50 for each pair whose last tract might still grow. That one is closed at the next sweep after the search has passed the gap, and then about two windows for each mismatch that's allowed. Sweeps come whenever the open tracts have grown by half, plus 4,096. So a gap as long as the chromosomes holds a tract for every pair that has a segment. With `--for`, all of that is only for the pairs that have a named sample. The whole panel is still searched, since any sample can crowd a window.
 
 | File in src/ | What it has |
 |-|-|
@@ -99,6 +110,7 @@ It takes up to about 100 bytes for each tract that reaches `--min-tract`, and ab
 | listing.stet | Printing segments |
 | centimorgans.stet, genetic_map.stet | Reading a map, and measuring on it |
 | tracts.stet | Joining segments, and dropping short tracts once they can't grow |
+| selection.stet | The pairs that `--for` wants, and the group that each is listed in |
 | ranking.stet | The rows of `relatives` |
 | population.stet | Making chromosomes up |
 | proofs/ | The lemmas behind each module's claims |
@@ -127,7 +139,8 @@ For `relatives`, given any segments that keep the first four rules:
 - Before filtering, each segment lies in exactly one tract, and a pair's tracts are more than the gap apart. A tract begins and ends with a segment, and bridges no gap that's too wide. So dropping a tract early never changes the answer. This relies on two checks of the segments' order, which are made at run time.
 - The tracts that are kept are just those that reach the minimum.
 - A tract's length is the position of its end minus that of its start. A position is the exact one on the map, rounded down, and a later site's is never less.
-- A row lists all of its pair's kept tracts, from left to right, and its total and longest are theirs. A pair has a row just if it has such a tract and reaches the minimum total, and never has two. The rows are in order.
+- A row lists all of its pair's kept tracts, from left to right, and its total and longest are theirs. A pair has a row just if it has such a tract and reaches the minimum total, and never has two. The rows are in order, by group if there's a `--for`.
+- With `--for`, the segments that are joined are just those of pairs that have a named sample, and no tract is ever held for another pair. A pair's tracts depend only on its own segments, so they're the same as without the option. A row's group is that of the first named sample that it has. No rows are printed unless every name was found. Finding the right sample for a name is only tested.
 - If `relatives` succeeds, it has searched once, by `-w`, `-l`, `-m` and `-g` as they were parsed.
 
 The proofs begin at the packed chromosomes and the map's points, and end where segments or rows are handed over to be printed. They don't say that the search finishes, or that it never panics.
@@ -139,10 +152,10 @@ Most indexes and sums in the tables and the sieve, and a few conditions on their
 
 ## What's only tested
 - **Reading and printing:** parsing the text and options, putting each line's chromosome and name under the right sample, and that each batch of segments is handed over and printed, with the right names and numbers.
-- **The steps between the proved parts of `relatives`:** parsing the map and centimorgans, handing every batch of segments and the options to the joining and its tracts to the ranking, and writing each row, with its count.
+- **The steps between the proved parts of `relatives`:** parsing the map and centimorgans, looking up the names of `--for`, handing every batch of segments and the options to the joining and its tracts to the ranking, and writing each row, with its count.
 - **Which segment is reported** where several would keep the rules: that it goes as far as it can, and that sifting gives exactly the rows that `--stats` does.
 - **The order of `find`'s rows,** and the counts of `--stats`.
-- **Memory.** A script measures the built program's peak against the number of live runs, sifted and not, on loads with very many segments and with large allowances. Other tests check how many runs a pair can have, and that lapsed runs are deleted and their memory is given back. For `relatives`, a test counts the tracts that are held, and a script checks that the load above takes at most twice the memory of `find`. Its time was only measured.
+- **Memory.** A script measures the built program's peak against the number of live runs, sifted and not, on loads with very many segments and with large allowances. Other tests check how many runs a pair can have, and that lapsed runs are deleted and their memory is given back. For `relatives`, a test counts the tracts that are held, and a script checks that the load above takes at most twice the memory of `find`, with `--min-tract 2` or with `--for s5000`. Its time was only measured.
 - **`generate`.**
 
-The whole answer is compared with a plain version that looks at every pair, on generated chromosomes and on every pattern of seven windows, and so is the whole command from text to rows. Sifting is also compared with the search that gives every match a run, with up to 63 mismatches and minimum lengths past 70,000, with batches of any size, and on segments whose errors fall where the sieve can least afford them. Reading in pieces is compared with a plain reader. The built program has to recover what was planted in up to 20,000 chromosomes. `relatives` is compared with a plain version that has every segment in hand before it joins any, and the built program with `find`'s rows as awk joins them.
+The whole answer is compared with a plain version that looks at every pair, on generated chromosomes and on every pattern of seven windows, and so is the whole command from text to rows. Sifting is also compared with the search that gives every match a run, with up to 63 mismatches and minimum lengths past 70,000, with batches of any size, and on segments whose errors fall where the sieve can least afford them. Reading in pieces is compared with a plain reader. The built program has to recover what was planted in up to 20,000 chromosomes. `relatives` is compared with a plain version that has every segment in hand before it joins any, and the built program with `find`'s rows as awk joins them. The rows of `--for` are compared with those picked from the whole list, on generated chromosomes and on the load above.
