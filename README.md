@@ -126,22 +126,24 @@ These hold for any chromosomes and options, whether or not the search sifts. Of 
 - A window that isn't crowded started it: the pair agrees from the segment's first site to the end of a window that at most `--max-group` samples share.
 - It shares no site with another segment of its pair, so nothing is reported twice.
 
-And if a stretch keeps the first five of those rules, and the pair agrees from its last whole window to its end, then a reported segment of that pair has the stretch's first site. That segment may be an earlier one that ends partway through the stretch.
+A stretch that keeps the first five of those rules, and has no difference in or after its last whole window, is never missed altogether: a reported segment of that pair has its first site. It isn't proved that the segment has the rest of the stretch.
 
-So a relative can still be missed, or cut short, by an error near either end of a stretch, or by one that has only crowded windows before it. Of 1,000 planted stretches with one error each, the default options miss 84 if they have just the minimum length, and none if they have 3,000 sites, though 50 of those lose up to 125 sites.
+So a relative can still be missed, or cut short, by more errors than are allowed, by an error near either end of a stretch, or by one that has only crowded windows before it. A chance match just before a stretch can also use up its allowance. Of 1,000 planted stretches with one error each, the default options miss 84 if they have just the minimum length, and none if they have 3,000 sites, though 50 of those lose up to 125 sites. Among mosaics of 30 founders, where chance matches are common, one lost 1,138.
 
 Around the search:
-- Packing accepts a chromosome just if every site is 0 or 1, and puts each in its place. The panel keeps the rows that are added to it.
-- If `find` succeeds, it has searched once, by the options as they were parsed. The code that prints rows accepts only segments that came with these proofs, and sorting them for it neither drops nor repeats one.
-- The matches that the sieve passes on for a batch take at most twice the room that it's given. Sizing that room is only tested.
+- A chromosome is packed into bits just if every site is 0 or 1. Packing and storing it change no site.
+- If `find` or `relatives` succeeds, it has searched once, by `-w`, `-l`, `-m` and `-g` as they were parsed. That the search is given every chromosome is only tested.
+- The code that prints `find`'s rows accepts only segments that keep the rules above. Sorting them neither drops nor repeats one.
+- Sifting passes on no more matches for a batch than twice a limit that it's given. Choosing that limit, and the memory that's really used, are only tested.
 
 For `relatives`, given any segments that keep the first four rules:
-- Before filtering, each segment lies in exactly one tract, and a pair's tracts are more than the gap apart. A tract begins and ends with a segment, and bridges no gap that's too wide. So dropping a tract early never changes the answer. This relies on two checks of the segments' order, which are made at run time.
-- The tracts that are kept are just those that reach the minimum.
+- Before filtering, each segment lies in exactly one tract, and a pair's tracts are more than the gap apart. A tract begins and ends with a segment, and bridges no gap that's too wide. So dropping a tract early never changes the answer. This relies on the segments' order, which is checked at run time.
+- The tracts that are kept are just those that reach `--min-tract`.
 - A tract's length is the position of its end minus that of its start. A position is the exact one on the map, rounded down, and a later site's is never less.
-- A row lists all of its pair's kept tracts, from left to right, and its total and longest are theirs. A pair has a row just if it has such a tract and reaches the minimum total, and never has two. The rows are in order, by group if there's a `--for`.
-- With `--for`, the segments that are joined are just those of pairs that have a named sample, and no tract is ever held for another pair. A pair's tracts depend only on its own segments, so they're the same as without the option. A row's group is that of the first named sample that it has. No rows are printed unless every name was found. Finding the right sample for a name is only tested.
-- If `relatives` succeeds, it has searched once, by `-w`, `-l`, `-m` and `-g` as they were parsed.
+- A row lists all of its pair's kept tracts, from left to right, and its total and longest are theirs. A pair has a row just if it has such a tract and reaches `--min-total`, and never has two.
+- Rows go by total, largest first, and then by pair. With `--for`, they're first grouped by name, in the order given. A row of two named samples is in just the earlier group.
+- With `--for`, the segments that are joined are just those of pairs that have a named sample, and no tract is ever held for another pair. Leaving out other pairs' segments doesn't change a pair's tracts. That the whole command gives a named sample the same rows as without `--for` is only tested.
+- No rows are printed if looking up a `--for` name fails. That each name is looked up, and gives the right sample, is only tested.
 
 The proofs begin at the packed chromosomes and the map's points, and end where segments or rows are handed over to be printed. They don't say that the search finishes, or that it never panics.
 
