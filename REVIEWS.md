@@ -42,3 +42,41 @@ These behave as the owner has already settled, and could still hurt:
 - The ticket's load, where `--for s5000` gave just s5000's rows of the whole list, in 121 MB. Two chromosomes of 4,294,967,295 sites, and 3 million short ones.
 - Chromosomes that were cut short before or during the read, replaced during it, reached by a link, given twice over, or on a partly read standard input. `find` piped into itself.
 - Output to a full disk, past a limit on file size, to a closed descriptor, and to slow and nonblocking pipes.
+
+## 2027-01-08, at 48ccfdc
+A second review of the same code. One more bug about time, and again no wrong row.
+
+### Bug: a large `-m` can turn seconds of searching into minutes
+The input is a plain `generate` panel (2.4 GB), with ten planted stretches of 30 errors each:
+
+    tmp/main generate -n 300 --sites 8000000 --founders 2 \
+      --planted 10 --planted-length 50000 --errors 30 > tmp/few.txt
+    time tmp/main find tmp/few.txt -m 60 -l 20000 | cksum
+    time tmp/main find tmp/few.txt -m 60 -l 20000 --stats | cksum
+
+**The right answer** is the ten planted pairs in about 2 s. `--stats` prints the same bytes in that time, though README.md calls it "much slower", and the looser `-m 64` is as quick.
+
+**What it did:** it took 163 s, with all four cores busy. `relatives` took 170 s, against 3.7 s with `-m 64`. Each time is of one run:
+
+| Options | `find` | With `--stats` |
+|-|-|-|
+| `-m 20 -l 10000` | 18 s | 1.3 s |
+| `-m 40 -l 20000` | 50 s | 1.5 s |
+| `-m 60 -l 20000` | 163 s | 1.9 s |
+
+Unlike the bug above, it needs no copies, and the time grows only in step with the sites, so a fix should be tried on both. It depends on the number of samples: `-n 360 --sites 4000000` takes 27 s against 1.2 s.
+
+A milder slowdown needs no founders. On `generate -n 2000 --sites 1000000 --planted 1000 --planted-length 1000000 --errors 1000`, `find -m 60 -l 100000` takes 12 s, and 1.6 s with `--stats`.
+
+### For the owner to decide
+Each exits with 0 and no warning, and none breaks a rule in NOTES.md.
+- **Allowing more mismatches can make relatives look more distant.** On `generate -n 2000 --sites 20000 --planted 1000 --planted-length 10000 --errors 5`, 236 of the 1,000 pairs have a smaller total under `relatives -m 3` than under `-m 2`. s1278 and s1556 share 10 cM, and go from 9.999 to 7.926, since what's left after their first segment is now too short to report. `--max-gap 5000` doesn't bring it back.
+- **A small window can hide every match in a large panel.** `generate -n 40000 --planted 100 | find` prints 100 rows. With `-w 8` the windows are crowded by chance alone, and it prints just the header.
+- **Bits can be taken for a name.** If each line has two chromosomes with a blank between them, the first is read as the second's name, and isn't searched.
+
+### What else was tried, with nothing found
+- 621 larger panels against an all-pairs model in C, which compared every byte of about 100 million rows of `find`. They had 3 to 4,100 samples, including 255 to 257, 528 and 529, with rare variants, scattered errors, long regions where everyone agrees, `-g` around 255 and around a group's size, and one, three or four cores. On 390 of them, `relatives` was compared too, with maps of up to 20,000 points and up to 40 `--for` names. One panel wasn't compared, as it took over a minute: `-w 8 -m 63 -l 15717`, with `-g` above the number of samples. README.md warns that a large allowance and length together are slow.
+- 380 files of 70 MB or more, with comments, blank lines, CR LF and bad lines at the edges of the 32 MiB pieces, and lines about as long as a buffer or a piece. Each gave the clean text's rows or the right line number, from a file and from a pipe.
+- `generate` at the edges of its options, and 43 seeds, which shared no 64-site word. `--truth` to links, FIFOs, folders and the standard streams. `--founders 100000000000` stops with 102, and says that it ran out of memory.
+- Odd file names, process substitution, FIFOs, a closed standard input, and gzip and UTF-16 input.
+- The time and memory of `relatives` with up to `-m 30`, 50 million segments, a burst of open tracts, and a map of 5 million points.
