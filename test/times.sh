@@ -1,0 +1,13 @@
+#!/bin/sh
+# Panels on which sifting is far more work than a run for every match. slow/times.sh has them at
+# full size.
+set -eu
+. "$(dirname "$0")/timing"
+
+# Duplicated samples, and close relatives.
+"$PROGRAM" generate -n 200 --sites 1000000 --founders 20 | with_copies 85 > in
+compare_relatives "-l 300"
+"$PROGRAM" generate -n 520 --sites 500000 --founders 7 --stretch 200000 > in
+compare "-l 300"
+
+exit $late
