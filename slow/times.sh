@@ -15,4 +15,13 @@ compare_relatives "-l 300"
 compare_relatives "-l 300"
 compare ""
 
+# A large allowance.
+"$PROGRAM" generate -n 300 --sites 8000000 --founders 2 --planted 10 --planted-length 50000 \
+  --errors 30 > in
+compare_relatives "-m 60 -l 20000"
+compare_relatives "-m 20 -l 10000"
+"$PROGRAM" generate -n 2000 --sites 1000000 --planted 1000 --planted-length 1000000 \
+  --errors 1000 > in
+compare "-m 60 -l 100000"
+
 exit $late

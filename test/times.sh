@@ -10,4 +10,10 @@ compare_relatives "-l 300"
 "$PROGRAM" generate -n 520 --sites 500000 --founders 7 --stretch 200000 > in
 compare "-l 300"
 
+# A large allowance.
+"$PROGRAM" generate -n 300 --sites 1000000 --founders 2 --planted 10 --planted-length 50000 \
+  --errors 30 > in
+compare_relatives "-m 60 -l 20000"
+compare "-m 20 -l 10000"
+
 exit $late
