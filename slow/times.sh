@@ -1,8 +1,8 @@
 #!/bin/sh
-# The panels of test/times.sh at full size, by the clock on the wall. It needs 4 GB of disk and an
-# idle machine. Run it from the project's top, after `stet build`.
+# The panels of test/times.sh at full size. It needs 4 GB of disk and an idle machine. Run it from
+# the project's top, after `stet build`.
 set -eu
-PROGRAM=$PWD/tmp/main SKIP_FILE=/dev/stderr clock=%e
+PROGRAM=$PWD/tmp/main SKIP_FILE=/dev/stderr is_alone=yes
 . test/timing
 folder=$(mktemp -d)
 trap 'rm -r "$folder"' EXIT

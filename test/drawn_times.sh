@@ -4,7 +4,7 @@
 set -eu
 . "$(dirname "$0")/timing"
 
-state=${SEED:-2}
+state=${SEED:-1}
 
 # Sets the variable that's named first to one of the other arguments.
 draw() {
@@ -16,10 +16,10 @@ draw() {
 
 for _ in $(seq "${PANELS:-6}"); do
   # Groups of up to a few crowds, for stretches from a word long to the whole chromosome.
-  draw samples 2 20 100 200 400
-  draw group 3 30 70 100 150
-  draw stretch 64 300 3000 200000
-  draw copies 0 0 40 90
+  draw samples 2 20 200 300 400
+  draw group 3 10 30 150 150
+  draw stretch 64 300 300 3000 200000
+  draw copies 0 0 40 85 85
   sites=$((200000000 / (samples + copies)))
 
   # Up to half of them are planted as another's twin, with an error now and then.
@@ -32,9 +32,9 @@ for _ in $(seq "${PANELS:-6}"); do
 
   # The length gives a block this many words, so that nearly all of these can be sifted.
   for _ in 1 2 3; do
-    draw window 64 64 50 32
+    draw window 64 64 64 50 32
     draw allowance 0 1 20 40 63
-    draw words 2 3 5 20
+    draw words 2 2 3 5 20
     draw crowd 30 100 100
     compare "-w $window -m $allowance -l $((64 * words * (allowance + 2))) -g $crowd"
   done

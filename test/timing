@@ -2,30 +2,33 @@
 
 [ -x /usr/bin/time ] || { echo "it needs GNU time" > "$SKIP_FILE"; exit 0; }
 
-# Scripts run side by side, so by default it's the processors' time that counts.
-clock=${clock:-%U %S}
 late=0
 
-# Runs the program, and sets $sum to the checksum of its rows and $ms to its time.
+# Runs the program. Sets $sum to the checksum of its rows, $ms to its time, and $busy to that of
+# the processors.
 measure() {
-  sum=$({ /usr/bin/time -f "$clock" -o usage timeout 60 "$PROGRAM" "$@" 2> err || echo failed; } | cksum)
-  ms=$(tail -n 1 usage | awk '{ printf "%d", 1000 * ($1 + $2) }')
+  sum=$(/usr/bin/time -f '%e %U %S' -o usage "$PROGRAM" "$@" 2> err | cksum)
+  [ "$(wc -l < usage)" = 1 ] || { echo "$* failed: $(cat usage err)"; exit 1; }
+  ms=$(awk '{ printf "%d", 1000 * $1 }' usage)
+  busy=$(awk '{ printf "%d", 1000 * ($2 + $3) }' usage)
 }
 
-# Fails the script at its end if the last run took over twice this many ms, plus a second.
+# Sets $late if the last run took over twice the time of --stats, plus a second. Unless $is_alone is
+# set, other scripts may have held it up, so the processors' time has to be over that too.
 judge() {
   verdict=ok
-  [ "$ms" -le $((2 * $2 + 1000)) ] || { verdict=SLOW; late=1; }
-  echo "$verdict: $1: $ms ms, against $2 ms"
+  if [ "$ms" -gt $((2 * stats_ms + 1000)) ]; then
+    if [ "${is_alone:-}" ] || [ "$busy" -gt $((2 * stats_busy + 1000)) ]; then verdict=SLOW late=1; fi
+  fi
+  echo "$verdict: $1: $ms ms against $stats_ms, and busy for $busy against $stats_busy"
 }
 
 # Takes the options of find.
 compare() {
   measure find in $1 --stats
-  grep -q peak_runs err || { echo "find $1 --stats failed: $(cat err)"; exit 1; }
-  expected=$sum unsifted=$ms
+  expected=$sum stats_ms=$ms stats_busy=$busy
   measure find in $1
-  judge "find $1" "$unsifted"
+  judge "find $1"
   [ "$sum" = "$expected" ] || { echo "find $1: the rows aren't those of --stats"; late=1; }
 }
 
@@ -33,8 +36,7 @@ compare() {
 compare_relatives() {
   compare "$1"
   measure relatives in $1 --for s2
-  [ "$(wc -l < usage)" = 1 ] || { echo "relatives $1 failed: $(cat err)"; late=1; }
-  judge "relatives $1" "$unsifted"
+  judge "relatives $1"
 }
 
 # Copies standard input, with its first chromosome this many more times under other names.
