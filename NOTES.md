@@ -16,6 +16,7 @@
 10. Beyond what `find` needs, and the map, the memory of `relatives` follows the tracts that reach `--min-tract` and those that can still grow, never all that have been dropped.
 11. Every row printed with `--for` is one that the same command prints without it, and no match of a named sample is missing. So samples that aren't named still count toward a crowded window.
 12. With `--for`, memory doesn't grow with the tracts of pairs that have no named sample.
+13. Leaving out `--stats` never makes a search much slower: it takes at most twice as long, plus a second. That goes for the search of `relatives` too.
 
 ## Other rules
 - Windows lie end to end from site 0. Sites after the last whole window can lengthen a segment, but can't start one or carry it over a mismatch.

@@ -27,7 +27,7 @@ The columns are separated by tabs. Sites count from 0, and `end` is the first si
 | `-l`, `--min-length` | 2000 | Sites in the shortest segment to report |
 | `-m`, `--mismatches` | 1 | Mismatching windows that a segment may have in all |
 | `-g`, `--max-group` | 100 | A window whose word more samples share is *crowded*, and can't start a match |
-| `--stats` | | Prints counts on standard error, including the most runs alive at once. To count those it gives every match a run, which is much slower |
+| `--stats` | | Prints counts on standard error, including the most runs alive at once. To count those it gives every match a run, which can be much slower |
 
 A match starts at a window where a pair has the same word, and that isn't crowded. It goes on until it would have too many mismatching windows. The segment covers everything from there to the last matching window, and then each end moves outward to the nearest site that differs. NOTES.md has the finer points, and `generate --help` has the generator's options.
 
@@ -81,6 +81,9 @@ That speed comes from sifting out the short matches. Without it, these take from
 - with an allowance so large for the length that a block is at most two windows and rules out no more than they do, as with `-m 40 -l 5000`
 - where more than `--max-group` samples are the same for a whole block, which is 640 sites by default
 - where even its smallest batch has more matches than it has room for
+- where sifting would be more work than it saves, as with duplicated samples, many close relatives, or a large allowance among few founders
+
+For that last, the sieve counts its work, and gives up a batch once it has used more than it has saved. The windows that aren't sifted then earn it an eighth of their own work, to try again with. So a search takes at most about twice as long as with `--stats`, plus a second. It's work that is compared, and sifting spreads better over the cores, so where the two are close the search may not take the quicker way.
 
 The chromosomes are held in memory at a bit a site, plus about 150 bytes a sample, or 400 without sifting, and a line of text on each core while they're read. Each live run takes 32 bytes, half of it scratch space, and a pair has at most one run more than the mismatches allowed. It also has at most one for every two windows of the minimum length. Without sifting, every window visits every live run, so it's slow to make both of those very large. Sifting also holds the matches that could become segments in a batch of windows, at up to about 100 bytes each. It has room for at most two for each live run and 96 for each sample, counting at least 1,024 samples, and 4 bytes for each sample's hash of each block. A batch is about 10,000 sites by default, and is halved until its matches fit. That costs time where most pairs are related: with `-g 100000`, 3,000 mosaics of 3 founders take 157 MB and about twice as long as they would in 410 MB. Segments are printed after each batch.
 
@@ -104,6 +107,7 @@ It takes up to about 100 bytes for each tract that reaches `--min-tract`, and ab
 | runs.stet | The second table, of active pairs |
 | blocks.stet, sieve.stet | Sifting: the pairs that share a block, and which of their matches are worth a run |
 | pace.stet | How many windows to sift at once |
+| budget.stet | How much work sifting may do |
 | crowds.stet | Which of those have a window that isn't crowded |
 | search.stet, buckets.stet | The loop over windows, on all cores, and its sorts |
 | input.stet, samples.stet, names.stet | Reading chromosomes |
@@ -158,6 +162,7 @@ Most indexes and sums in the tables and the sieve, and a few conditions on their
 - **Which segment is reported** where several would keep the rules: that it goes as far as it can, and that sifting gives exactly the rows that `--stats` does.
 - **The order of `find`'s rows,** and the counts of `--stats`.
 - **Memory.** A script measures the built program's peak against the number of live runs, sifted and not, on loads with very many segments and with large allowances. Other tests check how many runs a pair can have, and that lapsed runs are deleted and their memory is given back. For `relatives`, a test counts the tracts that are held, and a script checks that the load above takes at most twice the memory of `find`, with `--min-tract 2` or with `--for s5000`. Its time was only measured.
+- **Time.** Scripts hold the search to twice the time of `--stats`, plus a second, on panels that are costly to sift, and on drawn panels and options. slow/times.sh does so on up to 4 GB.
 - **`generate`.**
 
 The whole answer is compared with a plain version that looks at every pair, on generated chromosomes and on every pattern of seven windows, and so is the whole command from text to rows. Sifting is also compared with the search that gives every match a run, with up to 63 mismatches and minimum lengths past 70,000, with batches of any size, and on segments whose errors fall where the sieve can least afford them. Reading in pieces is compared with a plain reader. The built program has to recover what was planted in up to 20,000 chromosomes. `relatives` is compared with a plain version that has every segment in hand before it joins any, and the built program with `find`'s rows as awk joins them. The rows of `--for` are compared with those picked from the whole list, on generated chromosomes and on the load above.

@@ -9,6 +9,7 @@ import bitset { BitSet }
 import masks
 import parallel
 import ./bits { has_bit }
+import ./budget { Meter }
 import ./groups { Groups, hash_factor, what_groups_say }
 import ./panel { Panel, Site, Width }
 import ./rules { Rules, has_seed, is_crowded }
@@ -27,6 +28,10 @@ const samples_together = 512
 
 // How many rows ahead to prefetch.
 const rows_ahead = 16
+
+// The steps that a sample's word takes, in a window that's tallied and in one that's grouped.
+const tally_steps = 3
+const group_steps = 10
 
 // Those from `from` up to `until`.
 type Windows { rules: Rules, from: Site, until: Site }
@@ -65,6 +70,7 @@ pub fn drop_crowded(
   rules: Rules,
   from: Site,
   until: Site,
+  edit meter: Meter,
 ) -> Bool? {
   proved require all_sound_leads(lists, panel, rules, from, until)
   claim all_sound_leads(lists, panel, rules, from, until)
@@ -87,12 +93,12 @@ pub fn drop_crowded(
     }
 
     hash = Hash { factor, bits: max(panel.sample_count().bit_width(), 6) }
-    unclear = windows.take_unclear(panel, hash, edit doubtful)
+    unclear = windows.take_unclear(panel, hash, edit doubtful, edit meter)
     lists.append(replace(edit doubtful, unclear))
     if doubtful.all(leads => leads.is_empty()) { return false }
   }
 
-  crowded = try windows.group_windows(panel, doubtful)
+  crowded = try windows.group_windows(panel, doubtful, edit meter)
   var goes_on = false
   for at, edit leads in doubtful {
     invariant all_sound_leads(doubtful, panel, rules, from, until)
@@ -142,6 +148,7 @@ fn Windows.take_unclear(
   panel: Panel,
   hash: Hash,
   edit lists: [List<Lead>],
+  edit meter: Meter,
 ) -> List<List<Lead>> {
   proved require all_sound_leads(lists, panel, @rules, @from, @until)
   claim all_sound_leads(lists, panel, @rules, @from, @until)
@@ -153,6 +160,7 @@ fn Windows.take_unclear(
 
   chosen = @choose_windows(panel, lists)
   tallies = tally_all(panel, @rules, hash, chosen)
+  meter.add(tally_steps * chosen.size * panel.sample_count())
   if tallies.all(it => it.busy_slots is none) {
     proof no_busy_slots(self, panel, hash, lists, chosen, tallies)
     return []
@@ -413,7 +421,12 @@ fn Windows.is_clear(self, panel: Panel, hash: Hash, tallies: [Tally], lead: Lead
 
 // Returns for each of the leads' windows the samples that are crowded in it. Returns none if they
 // have so many that checking each would take longer than seeding from every window.
-fn Windows.group_windows(self, panel: Panel, lists: [List<Lead>]) -> List<BitSet>? {
+fn Windows.group_windows(
+  self,
+  panel: Panel,
+  lists: [List<Lead>],
+  edit meter: Meter,
+) -> List<BitSet>? {
   claim if result is some(crowded) { @has_crowds_of(panel, crowded, lists) }
 
   var is_needed = List.filled(@until - @from, false), work = 0
@@ -425,11 +438,13 @@ fn Windows.group_windows(self, panel: Panel, lists: [List<Lead>]) -> List<BitSet
     for lead in leads {
       (first, end) = @windows_of(lead)
       work += end - first
+      meter.add(tally_steps * (end - first))
       if work > 2 * panel.sample_count() * (@until - @from) { return none }
       is_needed[first - @from..end - @from].fill(true)
     }
   }
 
+  meter.add(group_steps * is_needed.count(it => it) * panel.sample_count())
   parallel.filled_by(is_needed.size, i => {
     if is_needed[i] { crowded_samples(panel, @rules, @from + i) } else { BitSet.new() }
   })

@@ -8,14 +8,15 @@ const strict = Rules { width: 1, min_length: 1, max_mismatches: 0, max_group: 2 
 // Returns a lead of the first two, as it would be if they matched only in these windows.
 fn lead(start: Site, end: Site) -> Lead {
   other = ("1".repeat(start) + "0".repeat(end - start)).pad_end(5, '1')
-  Lead(panel_of(["00000", other]), strict, Pair { first: 0, second: 1 }, start, end, 5)
+  var meter = Meter()
+  Lead(panel_of(["00000", other]), strict, Pair { first: 0, second: 1 }, start, end, 5, edit meter)
     else panic("every match is long enough")
 }
 
 // Returns the leads that are kept, and whether a dropped one goes on.
 fn sifted(leads: [Lead], from: Site) -> (List<(Int, Int)>, Bool?) {
-  var lists: List<List<Lead>> = [copy leads]
-  goes_on = drop_crowded(edit lists, panel_of(family), strict, from, 5)
+  var lists: List<List<Lead>> = [copy leads], meter = Meter()
+  goes_on = drop_crowded(edit lists, panel_of(family), strict, from, 5, edit meter)
   (lists.flatten().map(it => (Int(it.start), Int(it.first_mismatch))).sorted(), goes_on)
 }
 
@@ -36,8 +37,8 @@ test "it gives up if the crowded leads have more windows than the samples do" {
 test "a group too large for a tally's counts is still judged exactly" {
   panel = panel_of(List.filled(300, "00000") + ["11111"])
   for (max_group, kept) in [(299, 0), (300, 1)] {
-    var lists: List<List<Lead>> = [[lead(0, 3)]]
-    expect drop_crowded(edit lists, panel, Rules { ..strict, max_group }, 0, 5) == false
+    var lists: List<List<Lead>> = [[lead(0, 3)]], meter = Meter()
+    expect drop_crowded(edit lists, panel, Rules { ..strict, max_group }, 0, 5, edit meter) == false
     expect lists.flatten().size == kept
   }
 }

@@ -5,6 +5,7 @@
 // is one window, with `extend` and `seed`, or a batch of them that has been sifted, with `advance`.
 part proofs/runs, proofs/table, proofs/promises
 
+import ./budget { Meter }
 import ./groups { Groups, are_partners, what_groups_say }
 import ./panel { Lookback, Pair, Panel, SampleCount, Site, Width }
 import ./rules {
@@ -151,6 +152,7 @@ pub inline fn Lead.new(
   start: Site,
   matched: Site,
   until: Site,
+  edit meter: Meter,
 ) -> Lead? {
   proved require is_match(panel, rules.width, pair, start, until),
     panel.agrees_from(pair, start, matched)
@@ -191,6 +193,7 @@ pub inline fn Lead.new(
     }
   }
 
+  meter.add_walk(window * width - min(matched, limit), passed + 1)
   if window < until and end - start < rules.min_length {
     proof ends_for_good(panel, rules, pair, start, end, window + 1)
     return none
@@ -219,7 +222,13 @@ pub inline fn Lead.new(
 }
 
 // Says whether a lead that's alive at the window `until` is sure to lapse before it's long enough.
-pub inline fn Lead.falls_short(self, panel: Panel, rules: Rules, until: Site) -> Bool {
+pub inline fn Lead.falls_short(
+  self,
+  panel: Panel,
+  rules: Rules,
+  until: Site,
+  edit meter: Meter,
+) -> Bool {
   proved require @is_sound(panel, rules, until)
   claim not (result and will_last(panel, rules, @pair, @start))
 
@@ -227,7 +236,7 @@ pub inline fn Lead.falls_short(self, panel: Panel, rules: Rules, until: Site) ->
   if rules.min_length > panel.site_count - @start { return true }
   needed = (@start + rules.min_length) / rules.width
   var run = @run()
-  lapse = run.follow(panel, rules, until, needed)
+  lapse = run.follow(panel, rules, until, needed, edit meter)
   lapse < needed
 }
 
@@ -500,6 +509,7 @@ pub fn RunTable.advance(
   from: Site,
   until: Site,
   leads: [Lead],
+  edit meter: Meter,
 ) {
   proved require @is_sound(panel, rules, from), from <= until
   proved require are_sound_leads(leads, panel, rules, from, until), are_seeded(leads, panel, rules)
@@ -572,7 +582,7 @@ pub fn RunTable.advance(
       proof leads_are_younger(run, leads, panel, rules, from, until)
       spec last_start = run.start
       (pair, open_from) = (run.pair, run.start + 1)
-      lapse = run.follow(panel, rules, from, until)
+      lapse = run.follow(panel, rules, from, until, edit meter)
       if lapse == until {
         proof advance_run(
           @spare, earlier, history, last_pair, last_from, run, panel, rules, until, @low, @high,
@@ -730,7 +740,14 @@ spec fn Run.has_lapsed(self, panel: Panel, rules: Rules, window: Int) -> Bool {
 
 // Counts the run's mismatches from the window `from`. Returns the window in which it lapses, or
 // else `until`.
-inline fn Run.follow(edit self, panel: Panel, rules: Rules, from: Site, until: Site) -> Site {
+inline fn Run.follow(
+  edit self,
+  panel: Panel,
+  rules: Rules,
+  from: Site,
+  until: Site,
+  edit meter: Meter,
+) -> Site {
   proved require @is_alive(panel, rules, from)
   claim @pair == old @pair and @start == old @start
   claim from <= until or result == until
@@ -753,6 +770,7 @@ inline fn Run.follow(edit self, panel: Panel, rules: Rules, from: Site, until: S
 
     reached = panel.agreement_end_before(@pair, window * rules.width, until * rules.width)
     proof agreed_up_to(panel, rules.width, @pair, @start, window, reached, until)
+    meter.add_walk(reached - window * rules.width, 1)
     window = reached / rules.width
     if window == until { break }
     proof one_missed(panel, rules.width, @pair, @start, window)

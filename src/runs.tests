@@ -29,7 +29,7 @@ test "advancing by leads ends where going a window at a time does" (seed: Int) {
   }
 
   var groups = Groups.new(), lookback = Lookback.new()
-  var slow = RunTable.new(0, 2), fast = RunTable.new(0, 2)
+  var slow = RunTable.new(0, 2), fast = RunTable.new(0, 2), meter = Meter()
   for from in 0..120 / width by stride {
     until = min(from + stride, 120 / width)
     var leads = List<Lead>()
@@ -40,13 +40,13 @@ test "advancing by leads ends where going a window at a time does" (seed: Int) {
       slow.seed(panel, rules, window, groups, lookback)
       if not groups.partners_of(0).is_empty() {
         start = panel.agreement_start(pair, window * width)
-        if Lead(panel, rules, pair, start, (window + 1) * width, until) is some(lead) {
+        if Lead(panel, rules, pair, start, (window + 1) * width, until, edit meter) is some(lead) {
           leads.push(lead)
         }
       }
     }
 
-    fast.advance(panel, rules, from, until, leads)
+    fast.advance(panel, rules, from, until, leads, edit meter)
     expect fast.found == slow.found and fast.runs.first() == slow.runs.first()
   }
 }

@@ -1,12 +1,13 @@
 // Finds the shared segments of a panel, a batch of windows at a time, on all cores.
 //
-// Where it can, it sifts a batch for the few matches that are worth a run. Elsewhere it groups
-// every window, and every match gets one. Either way the pairs are shared out by their first
+// Where that saves work, it sifts a batch for the few matches that are worth a run. Elsewhere it
+// groups every window, and every match gets one. Either way the pairs are shared out by their first
 // sample. A thread only edits its own item, so the result is the same on every run.
 part proofs/search
 
 import parallel
 import ./buckets { Buckets, begin_of, is_bucketed, joined }
+import ./budget { Budget, Meter, estimate_unsifted, unsifted_steps }
 import ./crowds { all_seeded, is_among, is_crowded_out }
 import ./groups { Groups }
 import ./ledger { Ledger, Report, all_of }
@@ -37,14 +38,18 @@ const min_segments_per_thread = 4096
 const spare_leads_per_sample = 48
 const min_samples_for_room = 1024
 
+// Sifting begins with this many steps in hand, so a small search never has to give it up.
+const usual_spare_steps = 400_000_000
+
 // These change the time and memory that sifting takes, and never its answers.
-pub data Limits { batch_blocks: Size? = none, spare_leads: Size? = none }
+pub data Limits { batch_blocks: Size? = none, spare_leads: Size? = none, spare_steps: Size? = none }
 
 type Window { groups: Groups = Groups.new(), lookback: Lookback = Lookback.new() }
 
 type Shard {
   table: RunTable,
   sizes: [Size; batch_windows] = [0; batch_windows],  // the table's, after each window of a batch
+  steps: Int = 0,  // those that it took in the last batch that was sifted
 }
 
 type Search {
@@ -52,6 +57,7 @@ type Search {
   sieve: Sieve?,
   pace: Pace,
   spare_leads: Size,
+  budget: Budget,
   shards: List<Shard>,
   batch: List<Window> = List.filled(batch_windows, Window {}),
   peak_runs: Size = 0,
@@ -124,7 +130,7 @@ spec fn Search.is_sound(self, panel: Panel) -> Bool {
 // Passes the segments on soon after they have ended, so that they needn't be kept.
 //
 // With `count_runs`, every match gets a run, and it returns the most that were alive at once.
-// Otherwise it leaves out those that it can see will be too short, which is far quicker.
+// Otherwise it leaves out those that it can see will be too short, wherever that's quicker.
 pub fn find_segments<E>(
   panel: Panel,
   rules: Rules,
@@ -145,6 +151,7 @@ pub fn find_segments<E>(
     pace: sieve?.pace(panel, limits.batch_blocks) else Pace(0, 0),
     spare_leads: limits.spare_leads
       else (spare_leads_per_sample * max(panel.sample_count(), min_samples_for_room)),
+    budget: Budget(limits.spare_steps else usual_spare_steps),
     shards: new_shards(panel.sample_count()),
   }
 
@@ -182,9 +189,16 @@ fn Search.step(edit self, panel: Panel, window_count: Site) {
   claim follow(@shards, old @shards)
   claim @is_sound(panel) and @rules == old @rules and @from <= window_count
 
-  while @sieve is some(sieve) and @from >= @sift_from {
+  while @sieve is some(sieve) and @from >= @sift_from and @budget.can_sift() {
     until = min(@from + @pace.windows, window_count)
-    obstacle = @sift(panel, sieve, until) else return
+    worth = estimate_unsifted(panel, @rules, @from, until)
+    var meter = @budget.meter(worth)
+    obstacle = @sift(panel, sieve, until, edit meter) else {
+      @budget.note_sifted(worth, meter)
+      return
+    }
+
+    @budget.note_given_up(meter, obstacle is :too_much_work)
     if not (obstacle is :too_many_leads and @pace.slow_down()) { @sift_from = until }
   }
 
@@ -193,7 +207,7 @@ fn Search.step(edit self, panel: Panel, window_count: Site) {
 
 // Goes on to the window `until` with runs for just the sieve's leads. If something gets in the way,
 // it returns that, and stays where it is.
-fn Search.sift(edit self, panel: Panel, sieve: Sieve, until: Site) -> Obstacle? {
+fn Search.sift(edit self, panel: Panel, sieve: Sieve, until: Site, edit meter: Meter) -> Obstacle? {
   require @from < until <= panel.site_count / @rules.width
   proved require @is_sound(panel), sieve.rules == @rules
   claim follow(@shards, old @shards)
@@ -203,12 +217,14 @@ fn Search.sift(edit self, panel: Panel, sieve: Sieve, until: Site) -> Obstacle? 
   (rules, from) = (@rules, @from)
   room = @spare_leads + @shards.sum(shard => shard.table.size())
   batch = Batch { from, until, is_fresh: @is_fresh, room }
-  var lists = sieve.find_leads(panel, batch) catch obstacle { return obstacle }
+  var lists = sieve.find_leads(panel, batch, edit meter) catch obstacle { return obstacle }
   @pace.speed_up(lists.sum(leads => leads.size), room)
   spec proposed = lists
-  is_fresh = crowds.drop_crowded(edit lists, panel, rules, from, until) else return :crowds
+  is_fresh =
+    crowds.drop_crowded(edit lists, panel, rules, from, until, edit meter) else return :crowds
   proof kept_or_put_off(proposed, lists, panel, rules, batch, is_fresh)
   advance_all(edit @shards, lists, panel, rules, batch, proof_only(is_fresh))
+  meter.add(@shards.sum(shard => shard.steps))
   (@from, @is_fresh) = (until, is_fresh)
   none
 }
@@ -235,7 +251,9 @@ fn advance_all(
     leads = leads_for(by_shard, index)
     proof own_share(given, by_shard, leads, index, panel, rules, batch)
     spec before = shard.table
-    shard.table.advance(panel, rules, batch.from, batch.until, leads)
+    var meter = Meter()
+    shard.table.advance(panel, rules, batch.from, batch.until, leads, edit meter)
+    shard.steps = meter.steps
     proof complete_by_leads(before, shard.table, given, leads, panel, rules, batch, is_fresh)
   })
 }
@@ -339,7 +357,9 @@ fn Search.seed_all(edit self, panel: Panel, until: Site) {
   proof complete_if_fresh(@shards, panel, rules, from, @is_fresh)
   @shards.parallel_each((_, edit shard) => shard.seed_all(panel, rules, from, batch))
   for i in 0..until - from {
-    @peak_runs = max(@peak_runs, @shards.sum(shard => shard.sizes[i]))
+    runs = @shards.sum(shard => shard.sizes[i])
+    @peak_runs = max(@peak_runs, runs)
+    @budget.note_unsifted(unsifted_steps(panel.sample_count(), runs))
   }
 
   (@from, @is_fresh) = (until, true)

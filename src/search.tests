@@ -219,6 +219,7 @@ fn sifted_segments(
   rules: Rules,
   batch_blocks: Size,
   spare_leads: Size? = none,
+  spare_steps: Size? = none,
 ) -> List<Segment> {
   var found = List<Segment>()
   expect Sieve.for_rules(rules) is not none
@@ -227,7 +228,7 @@ fn sifted_segments(
     rules,
     false,
     (take more) => found.extend(more.into_rows().map(it => it.segment())),
-    Limits { batch_blocks, spare_leads },
+    Limits { batch_blocks, spare_leads, spare_steps },
   ) is none
   found
 }
@@ -259,6 +260,9 @@ test "sifting finds what a run for every match does, across batches and shards" 
 
   // With little room, batches shrink and grow, and some aren't sifted at all.
   expect sifted_segments(panel, rules, 16, rng.below(8 * count)) == expected
+
+  // With few steps in hand, sifting is given up and tried again, anywhere in a segment.
+  expect sifted_segments(panel, rules, rng.between(1, 4), spare_steps: rng.below(9000)) == expected
 }
 
 // Rules from the whole range that's sifted: any allowance up to 63, and from the shortest blocks to
@@ -339,6 +343,7 @@ test "at any allowance and length, sifting finds what a run for every match does
   }
 
   expect sifted_segments(panel, rules, 200, rng.below(300)) == expected
+  expect sifted_segments(panel, rules, 9, spare_steps: rng.below(50_000)) == expected
 }
 
 test "the segments that are held at once follow the active pairs, and not the batch" {

@@ -11,6 +11,7 @@ import cpu/simd512
 import ./bits { has_bit }
 import ./blocks { Blocks, Hashes, Sharers, is_rising, same_hash }
 import ./buckets { begin_of }
+import ./budget { Meter }
 import ./groups { has_both, hash_factor }
 import ./pace { Pace }
 import ./panel { Pair, Panel, Site, agreeing_word, same_words_agree }
@@ -27,6 +28,14 @@ type Sketch = [u8; sketch_words]
 // that the processor looks up their pages side by side.
 const rows_ahead = 12
 const pages_together = 16
+
+// The steps that it takes:
+const block_steps = 400  // to begin a block
+const hash_steps = 4     // to hash and mark a sample there, besides one for each word
+const crowd_steps = 10   // to group it, in a block that turns out to be crowded
+const sketch_steps = 50  // to group and sketch it, besides one for each comparison
+const pair_steps = 15    // to compare the words of a pair whose sketches are alike
+const lead_steps = 30    // to sort a lead, and enter it in its table
 
 pub type Sieve {
   pub readonly rules: Rules,
@@ -69,7 +78,10 @@ type Frame {
 }
 
 // Why a batch can't be sifted. A crowded block could have far too many pairs.
-pub type Obstacle = crowds | too_many_leads
+pub type Obstacle = crowds | too_many_leads | too_much_work
+
+// What came of one block. Its steps count even if something got in the way.
+type Attempt { leads: List<Lead> = [], obstacle: Obstacle? = none, steps: Int }
 
 // Returns none if these rules allow segments that are too short or too unlike to be sifted out.
 pub fn Sieve.for_rules(rules: Rules) -> Sieve? {
@@ -148,7 +160,7 @@ pub fn Sieve.pace(self, panel: Panel, blocks: Size?) -> Pace {
 
 // Returns lists of leads, which have each match that can begin a segment and whose first window is
 // in the batch. If it's fresh, they have those that go on into it too.
-pub fn Sieve.find_leads(self, panel: Panel, batch: Batch) -> List<List<Lead>> {
+pub fn Sieve.find_leads(self, panel: Panel, batch: Batch, edit meter: Meter) -> List<List<Lead>> {
   claim if succeeds {
     all_sound_leads(result, panel, @rules, batch.from, batch.until)
   }
@@ -177,7 +189,16 @@ pub fn Sieve.find_leads(self, panel: Panel, batch: Batch) -> List<List<Lead>> {
   if count <= 0 { return [] }
 
   hashes = @blocks.hash(panel, first, count)
-  lists = parallel.filled_by(count, i => @block_leads(panel, batch, hashes, first, i, count))
+  meter.add(count * (block_steps + panel.sample_count() * (hash_steps + @blocks.size)))
+  attempts = parallel.filled_by(count, i => @attempt(panel, batch, hashes, first, i, count, meter))
+  prove every i, it in attempts {
+    if it.obstacle is none {
+      it.leads.size <= batch.share(i, count)
+        and has_entries(it.leads, self, panel, batch, first + i, is_first_block(batch, first, i))
+    }
+  }
+
+  lists = collect(attempts, edit meter)
   prove every i, leads in lists {
     are_sound_leads(leads, panel, @rules, batch.from, batch.until)
       and leads.size <= batch.share(i, count)
@@ -190,13 +211,30 @@ pub fn Sieve.find_leads(self, panel: Panel, batch: Batch) -> List<List<Lead>> {
   lists
 }
 
+// Returns each block's leads, or fails with the first obstacle.
+fn collect(take attempts: List<Attempt>, edit meter: Meter) -> List<List<Lead>> {
+  claim if succeeds {
+    result.size == (old attempts).size
+      and every i, it in old attempts { it.obstacle is none and identical(result[i], it.leads) }
+  }
+
+  meter.add_parts(attempts.map(it => it.steps))
+  var lists = List<List<Lead>>()
+  for it in take attempts {
+    if it.obstacle is some(obstacle) { fail obstacle }
+    lists.push(take it.leads)
+  }
+
+  lists
+}
+
 // The room for the leads of one of the batch's `count` blocks.
 fn Batch.share(self, index: Size, count: Size) -> Size {
   if index == 0 { @room } else { @room / count }
 }
 
-// Returns the leads of one of the `count` blocks that were hashed, from the one numbered `first`.
-fn Sieve.block_leads(
+// Looks for the leads of one of the `count` blocks that were hashed, from the one numbered `first`.
+fn Sieve.attempt(
   self,
   panel: Panel,
   batch: Batch,
@@ -204,21 +242,40 @@ fn Sieve.block_leads(
   first: Size,
   index: Size,
   count: Size,
-) -> List<Lead> {
-  claim if succeeds {
-    are_sound_leads(result, panel, @rules, batch.from, batch.until)
-      and result.size <= batch.share(index, count)
+  batch_meter: Meter,
+) -> Attempt {
+  require index < count
+  claim are_sound_leads(result.leads, panel, @rules, batch.from, batch.until)
+    and result.leads.size <= batch.share(index, count)
+
+  claim if result.obstacle is none and are_hashes_of(hashes, index, @blocks, panel, first + index) {
+    has_entries(
+      result.leads,
+      self,
+      panel,
+      batch,
+      first + index,
+      is_first_block(batch, first, index),
+    )
   }
 
-  claim if succeeds and are_hashes_of(hashes, index, @blocks, panel, first + index) {
-    has_entries(result, self, panel, batch, first + index, is_first_block(batch, first, index))
-  }
-
-  sharers = hashes.sharers(index, @rules.max_group) else fail Obstacle.crowds
+  sharers = hashes.sharers(index, @rules.max_group)
+    else return Attempt { obstacle: :crowds, steps: crowd_steps * panel.sample_count() }
   frame = @frame(panel, first + index, first + index == 0 or (batch.is_fresh and index == 0))
-  leads = @leads_in(panel, batch, frame, sharers, batch.share(index, count))
+  var meter = batch_meter.for_block(index, count)
+  leads = @leads_in(
+    panel,
+    batch,
+    frame,
+    sharers,
+    batch.share(index, count),
+    edit meter,
+  ) catch obstacle {
+    return Attempt { obstacle, steps: meter.steps }
+  }
+
   proof sharers_suffice(leads, self, panel, batch, frame, hashes, index, sharers)
-  leads
+  Attempt { leads, steps: meter.steps }
 }
 
 fn Sieve.frame(self, panel: Panel, block: Size, is_first: Bool) -> Frame {
@@ -248,6 +305,7 @@ simd fn Sieve.leads_in(
   frame: Frame,
   sharers: Sharers,
   room: Size,
+  edit meter: Meter,
 ) -> List<Lead> {
   proved require sharers.is_in_order(), frame.is_of(self, panel)
   claim if succeeds {
@@ -277,8 +335,10 @@ simd fn Sieve.leads_in(
       sketch = sketch_of(panel, second, frame.from)
       sketches[at] = sketch
       count = @find_alike(frame, sketches[..at], group, sketch, edit alike)
+      meter.add(sketch_steps + at + pair_steps * count)
+      if meter.is_over() { fail Obstacle.too_much_work }
       spec before = leads
-      @add_pairs(panel, batch, frame, alike[..count], second, room, edit leads)
+      @add_pairs(panel, batch, frame, alike[..count], second, room, edit leads, edit meter)
       proof one_more_sample(
         before,
         leads,
@@ -349,6 +409,7 @@ inline fn Sieve.add_pairs(
   second: u32,
   room: Size,
   edit leads: List<Lead>,
+  edit meter: Meter,
 ) {
   proved require frame.is_of(self, panel), every first in firsts { first < second }
   proved require are_sound_leads(leads, panel, @rules, batch.from, batch.until), leads.size <= room
@@ -375,8 +436,9 @@ inline fn Sieve.add_pairs(
     }
 
     (left, right) = agreement_around(panel, pair, frame.from, frame.offset, same)
-    @add_leads(panel, batch, frame, pair, left, right, edit leads)
+    @add_leads(panel, batch, frame, pair, left, right, edit leads, edit meter)
     if leads.size > room { fail Obstacle.too_many_leads }
+    if meter.is_over() { fail Obstacle.too_much_work }
   }
 }
 
@@ -423,6 +485,7 @@ inline fn Sieve.add_leads(
   left: Site,
   right: Site,
   edit leads: List<Lead>,
+  edit meter: Meter,
 ) {
   proved require pair.first < pair.second, panel.agrees_from(pair, left, right)
   proved require left <= 64 * (frame.block * @blocks.period),
@@ -442,11 +505,12 @@ inline fn Sieve.add_leads(
       and are_ahead(leads, self, panel, batch, frame, pair, start, passed)
 
     spec (before, last_start) = (leads, start)
-    @add_lead(panel, batch, pair, start, matched, edit leads)
+    @add_lead(panel, batch, pair, start, matched, edit leads, edit meter)
 
     // Steps back over the window that has the difference.
     matched = max(start.ceil_div(width) - 1, 0) * width
     if passed == @rules.max_mismatches or matched <= too_early {
+      meter.add_walk(left - start, passed + 1)
       proof last_step(before, leads, self, panel, batch, frame, pair, start, passed)
       return
     }
@@ -467,6 +531,7 @@ inline fn Sieve.add_lead(
   start: Site,
   matched: Site,
   edit leads: List<Lead>,
+  edit meter: Meter,
 ) {
   require batch.from <= batch.until, panel.has(pair)
   proved require pair.first < pair.second, start <= matched, panel.agrees_from(pair, start, matched)
@@ -483,8 +548,10 @@ inline fn Sieve.add_lead(
   // It needs a whole window in the batch.
   end = (max(first, batch.from) + 1) * @rules.width
   if matched < end and panel.agreement_end_before(pair, matched, end) < end { return }
-  lead = Lead(panel, @rules, pair, start, max(matched, end), batch.until) else return
-  if not lead.falls_short(panel, @rules, batch.until) { leads.push(lead) }
+  lead = Lead(panel, @rules, pair, start, max(matched, end), batch.until, edit meter) else return
+  if lead.falls_short(panel, @rules, batch.until, edit meter) { return }
+  leads.push(lead)
+  meter.add(lead_steps)
 }
 
 // Prefetches the words that will be sketched for some of the samples after samples[at].

@@ -6,11 +6,13 @@ fn leads_of(
   from: Site,
   is_fresh: Bool,
   room: Size = 1000,
+  steps: Int = Int.max_value(),
 ) -> List<Lead> {
   panel = panel_of(chromosomes)
   sieve = Sieve.for_rules(rules) else panic("these rules can't be sifted")
   until = panel.site_count / rules.width
-  sieve.find_leads(panel, Batch { from, until, is_fresh, room }).flatten()
+  var meter = Meter(steps)
+  sieve.find_leads(panel, Batch { from, until, is_fresh, room }, edit meter).flatten()
 }
 
 const usual = Rules { width: 64, min_length: 2000, max_mismatches: 1, max_group: 2 }
@@ -35,7 +37,8 @@ test "a match that's alive at the batch's end has no lead if it's going to fall 
   for (length, count) in [(1800, 0), (2000, 1)] {
     other = ("1".repeat(640) + "0".repeat(length)).pad_end(6400, '1')
     batch = Batch { from: 0, until: 20, is_fresh: false, room: 99 }
-    leads = sieve.find_leads(panel_of(["0".repeat(6400), other]), batch).flatten()
+    var meter = Meter()
+    leads = sieve.find_leads(panel_of(["0".repeat(6400), other]), batch, edit meter).flatten()
     expect leads.size == count
   }
 }
@@ -70,4 +73,16 @@ test "it gives up on more leads than there's room for" {
   (same, rules) = (List.filled(5, "0".repeat(6400)), Rules { ..usual, max_group: 5 })
   expect leads_of(same, rules, 0, false, room: 10).size == 10
   expect leads_of(same, rules, 0, false, room: 9) fails :too_many_leads
+}
+
+test "it gives up on more work than it has steps for" {
+  (same, rules) = (List.filled(5, "0".repeat(6400)), Rules { ..usual, max_group: 5 })
+  expect leads_of(same, rules, 0, false, steps: 100_000).size == 10
+  expect leads_of(same, rules, 0, false, steps: 1000) fails :too_much_work
+}
+
+test "going back to where a match began is work too" {
+  twins = List.filled(2, "0".repeat(640_000))
+  expect leads_of(twins, usual, 9990, false, steps: 10_000) == []
+  expect leads_of(twins, usual, 9990, true, steps: 10_000) fails :too_much_work
 }
