@@ -35,7 +35,8 @@ test "each option changes its rule" with scenarios {
     expect run_command("find in --window 16 --min-length 1") == listing([])
     expect run_command("find in -w 4 -l 8 --mismatches 0")
       == listing(["ann bob 2 13 11 0", "ann bob 14 22 8 0"])
-    expect run_command("find -w 2 -l 1 --max-group 2", input: "01\n01\n01") == listing([])
+    expect run_command("find -w 2 -l 1 --max-group 2", input: "01\n01\n01")
+      == warned(listing([]), 3, "1")
     expect run_command("find -w 2 -l 1 --max-group 3", input: "01\n01\n01")
       == listing(["1 2 0 2 2 0", "1 3 0 2 2 0", "2 3 0 2 2 0"])
     expect run_command("find in -w 4 -l 10 --stats").stderr
@@ -400,7 +401,7 @@ test "a pair has one row, though both are named or a name is repeated" with scen
 test "samples that aren't named still crowd a window" with scenarios {
   people = "a 00000000\nb 00000000\nc 00000000\n"
   with_tool(() => {
-    expect run_relatives("-g 2 --for a", people) == match_list([])
+    expect run_relatives("-g 2 --for a", people) == warned(match_list([]), 1, "a")
     expect run_relatives("-g 3 --for a", people)
       == match_list(["a b 0.008 0.008 1 0-8", "a c 0.008 0.008 1 0-8"])
   })
@@ -453,5 +454,58 @@ test "find and generate don't take --for" with scenarios {
       result = run_command(command)
       expect result.exit_code == 2 and result.stdout == "" and result.stderr.contains("--for")
     }
+  })
+}
+
+fn warned(result: CommandResult, count: Int, first: Str) -> CommandResult {
+  stderr =
+    "segments: warning: every window is crowded in {count} of the chromosomes, first {first}\n"
+  CommandResult { ..result, stderr }
+}
+
+const triplets = """
+  ann 111111111111
+  cy 000000000000
+  bob 111111111111
+  di 000000000000
+  eve 000000000110
+  kit 000000000000
+  """
+
+test "it warns of the chromosomes whose windows are all crowded, before any counts" with scenarios {
+  with_tool(() => {
+    expected = warned(listing(["ann bob 0 12 12 0"]), 3, "cy")
+    expect run_command("find -w 4 -l 8 -g 2", input: triplets) == expected
+    expect run_command("find -w 4 -l 8 -g 2 --stats", input: triplets).stderr
+      == "{expected.stderr}samples=6 sites=12 segments=1 peak_runs=1\n"
+
+    twins = run_command("generate -n 101 --founders 1").stdout
+    expect run_command("relatives", input: twins) == warned(match_list([]), 101, "s1")
+    expect run_command("relatives --for s1", input: twins) == warned(match_list([]), 1, "s1")
+    expect run_command("relatives --for x", input: twins) == unknown_names(["x"])
+  })
+}
+
+test "with --for, the warning counts each named sample once" with scenarios {
+  with_tool(() => {
+    (command, rows) = ("relatives -w 4 -l 8 -g 2", match_list(["ann bob 0.012 0.012 1 0-12"]))
+    expect run_command("{command} --for kit --for bob --for di --for kit", input: triplets)
+      == warned(rows, 2, "di")
+    expect run_command("{command} --for bob --for eve", input: triplets) == rows
+  })
+}
+
+test "only whole windows can hide a chromosome" with scenarios {
+  with_tool(() => {
+    expect run_command("find -w 4 -g 2", input: "000\n000\n000") == listing([])
+    expect run_command("find -w 4 -g 2", input: "00001\n00000\n00000")
+      == warned(listing([]), 3, "1")
+  })
+}
+
+test "the warning gives a name as it's written" with scenarios {
+  name = each("zoë", "o\"b\\", "n".repeat(20_000))
+  with_tool(() => {
+    expect run_command("find -w 1 -g 2", input: "{name} 0\n0\n0") == warned(listing([]), 3, name)
   })
 }

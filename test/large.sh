@@ -30,6 +30,11 @@ rows found | paste expected - | awk '
 "$PROGRAM" generate -n 100000 --sites 1000 --founders 1 | "$PROGRAM" find -l 1 --stats > found 2> stats
 grep -qx 'samples=100000 sites=1000 segments=0 peak_runs=0' stats || fail "a crowd: $(cat stats)"
 
+# Short windows are crowded by chance alone, which hides every planted pair.
+"$PROGRAM" generate -n 40000 --planted 100 | "$PROGRAM" find -w 8 > found 2> err
+[ -z "$(rows found)" ] || fail "a crowd started a match"
+echo 'segments: warning: every window is crowded in 40000 of the chromosomes, first s1' | diff - err
+
 # Two chromosomes as long as the longest human one.
 "$PROGRAM" generate -n 2 --sites 250000000 --planted 1 --planted-length 100000000 --truth truth |
   "$PROGRAM" find > found
