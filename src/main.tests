@@ -1,7 +1,7 @@
 // These tests run the real main on a simulated machine.
 import random
 import server/scenarios { CommandResult, read_file, run_command, start_command, write_file }
-import ./examples { map_text, random_points, related_chromosomes }
+import ./examples { map_text, random_points, related_chromosomes, sparse_chromosomes }
 import ./model { decimal_text }
 
 const family = """
@@ -63,9 +63,11 @@ test "from text to rows, it gives the plain version's answer" (seed: Int) with s
     "{names[it.pair.first]} {names[it.pair.second]} {it.start} {it.end} {it.end - it.start} {it.mismatches}"
   })
 
+  hidden = model.plain_hidden(chromosomes, rules).map(sample => names[sample])
   options = "-w {rules.width} -l {rules.min_length} -m {rules.max_mismatches} -g {rules.max_group}"
   with_tool(() => {
-    expect run_command("find {options}", input: input) == listing(rows.map(row => row[..]))
+    expect run_command("find {options}", input: input)
+      == plainly_warned(listing(rows.map(row => row[..])), hidden)
   })
 }
 
@@ -336,11 +338,14 @@ test "from text to rows, relatives gives the plain version's answer" (seed: Int)
   map = if points.is_empty() { "" } else { " --map map" }
   command = "relatives {options} --max-gap {max_gap} {filters}{map}"
   chosen = List.filled_by(rng.between(1, 4), _ => names[rng.below(names.size)])
+  hidden = model.plain_hidden(chromosomes, rules).map(sample => names[sample])
+  lists = match_list(model.plain_match_lists(rows, chosen).map(row => row[..]))
   with_tool(() => {
     write_file("map", map_text(points))
-    expect run_command(command, input: input) == match_list(rows.map(row => row[..]))
+    expect run_command(command, input: input)
+      == plainly_warned(match_list(rows.map(row => row[..])), hidden)
     expect run_command("{command} --for {chosen.join(" --for ")}", input: input)
-      == match_list(model.plain_match_lists(rows, chosen).map(row => row[..]))
+      == plainly_warned(lists, hidden.filter(name => chosen.has(name)))
   })
 }
 
@@ -507,5 +512,40 @@ test "the warning gives a name as it's written" with scenarios {
   name = each("zoë", "o\"b\\", "n".repeat(20_000))
   with_tool(() => {
     expect run_command("find -w 1 -g 2", input: "{name} 0\n0\n0") == warned(listing([]), 3, name)
+  })
+}
+
+// `hidden` has the names of those that count, in the order of the input.
+fn plainly_warned(take result: CommandResult, hidden: [Text]) -> CommandResult {
+  if hidden.first() is some(first) { warned(result, hidden.size, first) } else { result }
+}
+
+// The chromosomes differ in about two sites each, so many are one window short of being hidden.
+test "it warns just if a chromosome that counts is hidden, and of how many" (seed: Int)
+    with scenarios {
+  var rng = random.new(seed)
+  rules = Rules {
+    width: [rng.between(1, 8), rng.between(1, 64)][rng.below(2)],
+    min_length: rng.between(1, 400),
+    max_mismatches: rng.below(3),
+    max_group: rng.between(2, 5),
+  }
+
+  sites = rng.between(1, [3, 30][rng.below(2)] * rules.width)
+  chromosomes = sparse_chromosomes(edit rng, rng.between(1, 9), sites, rng.between(1, 2 * sites))
+  names = List.filled_by(chromosomes.size, i => "n{9 - i}")
+  input = List.filled_by(names.size, i => "{names[i]} {chromosomes[i]}\n").join("")
+  chosen = List.filled_by(rng.between(1, 5), _ => names[rng.below(names.size)])
+  hidden = model.plain_hidden(chromosomes, rules).map(sample => names[sample])
+  options = "-w {rules.width} -l {rules.min_length} -m {rules.max_mismatches} -g {rules.max_group}"
+  with_tool(() => {
+    for (command, counted) in [
+      ("find {options}", hidden),
+      ("relatives {options}", hidden),
+      ("relatives {options} --for {chosen.join(" --for ")}", hidden.filter(it => chosen.has(it))),
+    ] {
+      result = run_command(command, input: input)
+      expect result == plainly_warned(CommandResult { stdout: result.stdout }, counted)
+    }
   })
 }

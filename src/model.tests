@@ -113,6 +113,21 @@ pub fn plain_answer(chromosomes: [Text], rules: Rules) -> Answer {
   Answer { segments: lapsed.flatten(), peak_runs: alive.max() else 0 }
 }
 
+// Returns the samples that have a whole window, and are crowded in each one.
+pub fn plain_hidden(chromosomes: [Text], rules: Rules) -> List<Int> {
+  var hidden = List<Int>()
+  for sample, own in chromosomes {
+    sharers = List.filled_by(own.size / rules.width, window => {
+      (from, to) = (window * rules.width, (window + 1) * rules.width)
+      chromosomes.count(other => other[from..to] == own[from..to])
+    })
+
+    if sharers.min() is some(fewest) and fewest > rules.max_group { hidden.push(sample) }
+  }
+
+  hidden
+}
+
 pub data PlainPoint { site: Int, millionths: Int }
 
 // Returns thousandths of a centimorgan. With no points, there's no map.
