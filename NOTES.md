@@ -17,6 +17,7 @@
 11. Every row printed with `--for` is one that the same command prints without it, and no match of a named sample is missing. So samples that aren't named still count toward a crowded window.
 12. With `--for`, memory doesn't grow with the tracts of pairs that have no named sample.
 13. Leaving out `--stats` never makes a search much slower: it takes at most twice as long, plus a second. That goes for the search of `relatives` too.
+14. The warning appears just when a chromosome that counts is hidden, and its count is right. It changes no row and no exit code.
 
 ## Other rules
 - Windows lie end to end from site 0. Sites after the last whole window can lengthen a segment, but can't start one or carry it over a mismatch.
@@ -38,4 +39,5 @@
 - A map's numbers have no sign, and may have leading zeros. Nothing may follow them on their line, not even a comment.
 - The map is read before the chromosomes, so if both are at fault, it's the map that is reported. A map with fewer than two points is bad, and has no line to blame.
 - `--for` takes the next argument as a name, even if it begins with a dash. A number only stands for a chromosome that has no name, and `03` isn't `3`.
+- The warning about hidden chromosomes comes before the search, and only once the input and the names of `--for` have been accepted. It doesn't depend on `-l`, or on whether a hidden chromosome would have had a row.
 - If several names aren't in the input, each is reported once, on a line of its own.

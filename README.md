@@ -31,6 +31,14 @@ The columns are separated by tabs. Sites count from 0, and `end` is the first si
 
 A match starts at a window where a pair has the same word, and that isn't crowded. It goes on until it would have too many mismatching windows. The segment covers everything from there to the last matching window, and then each end moves outward to the nearest site that differs. NOTES.md has the finer points, and `generate --help` has the generator's options.
 
+A chromosome is *hidden* if it has at least one whole window, and all of those are crowded. It can't have a match, so `find` and `relatives` say on standard error how many there are, and which is first in the input:
+
+    $ tmp/main generate -n 101 --founders 1 | tmp/main find
+    segments: warning: every window is crowded in 101 of the chromosomes, first s1
+    first	second	start	end	length	mismatches
+
+A larger `-g` or `-w` may bring them out. With `--for`, only the named samples count. **A sample that's only partly crowded can still lose matches, with no warning.**
+
 The exit code is 1 for a bad line of input or a bad map, 2 for a bad option, a `--for` name that isn't in the input or a file that can't be read, and 3 if output can't be written.
 
 ## Ranking relatives
@@ -85,6 +93,8 @@ That speed comes from sifting out the short matches. Without it, these take from
 
 For that last, the sieve counts its work, and gives up a batch once it has used more than it has saved. The windows that aren't sifted then earn it an eighth of their own work, to try again with. So a search takes at most about twice as long as with `--stats`, plus a second. It's work that is compared, and sifting spreads better over the cores, so where the two are close the search may not take the quicker way.
 
+Looking for hidden chromosomes usually takes one window. If there is one, every window is grouped, which adds 0.1 s for `generate -n 40000 | find -w 8`.
+
 The chromosomes are held in memory at a bit a site, plus about 150 bytes a sample, or 400 without sifting, and a line of text on each core while they're read. Each live run takes 32 bytes, half of it scratch space, and a pair has at most one run more than the mismatches allowed. It also has at most one for every two windows of the minimum length. Without sifting, every window visits every live run, so it's slow to make both of those very large. Sifting also holds the matches that could become segments in a batch of windows, at up to about 100 bytes each. It has room for at most two for each live run and 96 for each sample, counting at least 1,024 samples, and 4 bytes for each sample's hash of each block. A batch is about 10,000 sites by default, and is halved until its matches fit. That costs time where most pairs are related: with `-g 100000`, 3,000 mosaics of 3 founders take 157 MB and about twice as long as they would in 410 MB. Segments are printed after each batch.
 
 `relatives` joins segments as they're found, and prints at the end. On `generate -n 10000 --sites 50000 --founders 200 --planted 1000 --planted-length 30000 --errors 30`, with `-l 300`:
@@ -109,6 +119,7 @@ It takes up to about 100 bytes for each tract that reaches `--min-tract`, and ab
 | pace.stet | How many windows to sift at once |
 | budget.stet | How much work sifting may do |
 | crowds.stet | Which of those have a window that isn't crowded |
+| hidden.stet | The chromosomes whose windows are all crowded |
 | search.stet, buckets.stet | The loop over windows, on all cores, and its sorts |
 | input.stet, samples.stet, names.stet | Reading chromosomes |
 | listing.stet | Printing segments |
@@ -137,6 +148,7 @@ So a relative can still be missed, or cut short, by more errors than are allowed
 Around the search:
 - A chromosome is packed into bits just if every site is 0 or 1. Packing and storing it change no site.
 - If `find` or `relatives` succeeds, it has searched once, by `-w`, `-l`, `-m` and `-g` as they were parsed. That the search is given every chromosome is only tested.
+- Before each search, the warning is printed, once, just if a selected chromosome is hidden, and the set that it counts has just those. That `--for` selects the right samples for it, and the line's number and name, are only tested.
 - The code that prints `find`'s rows accepts only segments that keep the rules above. Sorting them neither drops nor repeats one.
 - Sifting passes on no more matches for a batch than twice a limit that it's given. Choosing that limit, and the memory that's really used, are only tested.
 

@@ -450,7 +450,7 @@ fn Windows.group_windows(
   })
 }
 
-fn crowded_samples(panel: Panel, rules: Rules, window: Site) -> BitSet {
+pub fn crowded_samples(panel: Panel, rules: Rules, window: Site) -> BitSet {
   claim are_crowds(result, panel, rules, window)
 
   var groups = Groups.new(), crowded = BitSet.new()

@@ -5,6 +5,7 @@ import system
 import ./bits
 import ./centimorgans { Centimorgans }
 import ./genetic_map { BadMap, GeneticMap }
+import ./hidden { find_hidden, is_hidden }
 import ./input
 import ./listing { Listing }
 import ./panel { SampleCount, Width, max_sites }
@@ -91,6 +92,13 @@ const segment_header = "first\tsecond\tstart\tend\tlength\tmismatches\n"
 const relatives_header = "first\tsecond\ttotal\tlongest\tcount\ttracts\n"
 const truth_header = "first\tsecond\tstart\tend\tlength\terrors\n"
 
+// No search goes without the warning, if it needs one.
+claim before search.find_segments(searched, given, _, _, _) {
+  any warn_of_hidden(samples, rules, _) returned _ {
+    identical(samples.panel, searched) and rules == given
+  }
+}
+
 fn main() -> u8 {
   command = cli.read<Command>("segments") catch e { return cli.report(e) }
   match command {
@@ -130,6 +138,7 @@ fn find(path: Path?, matching: Matching, options: Find) -> u8 {
   }
 
   rules = matching.rules()
+  warn_of_hidden(samples, rules, Selection.everyone())
   var listing = Listing.new(), peak_runs: Size? = none
   io.with_stdout(add => {
     add(segment_header)
@@ -182,6 +191,7 @@ fn relatives(path: Path?, map_path: Path?, matching: Matching, options: Relative
 
   // Every sample is searched, since those that aren't named can still crowd a window.
   rules = matching.rules()
+  warn_of_hidden(samples, rules, selection)
   joining = Joining { max_gap: options.max_gap, min_tract: options.min_tract, selection }
   var joiner = Joiner.new(samples.panel, rules, map, joining)
   _ = search.find_segments(samples.panel, rules, false, (take report) => joiner.add_report(report))
@@ -200,6 +210,21 @@ fn relatives(path: Path?, map_path: Path?, matching: Matching, options: Relative
   }
 
   0
+}
+
+// Without this, a chromosome in a crowd would look as if it had no relatives.
+fn warn_of_hidden(samples: Samples, rules: Rules, selection: Selection) {
+  claim io.print_error.calls.size <= 1
+  claim (io.print_error called) == any sample in 0..samples.panel.sample_count() {
+    selection.has_sample(sample) and is_hidden(samples.panel, rules, sample)
+  }
+
+  hidden = find_hidden(samples.panel, rules, selection)
+  first = hidden.first_from(0) else return
+  var name = List<u8>()
+  samples.names.write(first, edit name)
+  which = "in {hidden.count()} of the chromosomes, first {name.utf8_lossy()}"
+  io.print_error("segments: warning: every window is crowded {which}")
 }
 
 type UnknownNames { names: Set<Text> }

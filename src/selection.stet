@@ -26,6 +26,12 @@ pub fn Selection.has(self, pair: Pair) -> Bool {
   @named.is_empty() or @first_places.has(pair.first) or @first_places.has(pair.second)
 }
 
+pub fn Selection.has_sample(self, sample: Int) -> Bool {
+  claim result == (@named.size == 0 or any it in @named { it == sample })
+
+  @named.is_empty() or (u32.of(sample) is some(it) and @first_places.has(it))
+}
+
 // A pair has just one row, so that's listed under the first name that it has.
 pub fn Selection.group(self, pair: Pair) -> Size {
   claim result == @named.size or (result < @named.size and is_in(pair, @named[result]))

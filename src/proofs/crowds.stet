@@ -91,7 +91,7 @@ spec fn are_usable(tallies: [Tally], panel: Panel, rules: Rules, hash: Hash) -> 
   }
 }
 
-spec fn are_crowds(crowded: BitSet, panel: Panel, rules: Rules, window: Int) -> Bool {
+pub spec fn are_crowds(crowded: BitSet, panel: Panel, rules: Rules, window: Int) -> Bool {
   opaque
 
   every sample in 0..panel.sample_count() {
