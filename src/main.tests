@@ -25,7 +25,6 @@ test "it finds segments in a file or in standard input" with scenarios {
     expect run_command("find in -w 4 -l 10") == expected
     expect run_command("find -w 4 -l 10", input: family) == expected
     expect run_command("find - -w 4 -l 10", input: family.replace("\n", "\r\n")) == expected
-    expect run_command("find", input: "") == listing([])
   })
 }
 
@@ -251,10 +250,7 @@ test "a map's positions are exact at its limits" with scenarios {
 }
 
 test "with no relatives, there's just the header" with scenarios {
-  with_tool(() => {
-    expect run_command("relatives in") == match_list([])
-    expect run_command("relatives -", input: "") == match_list([])
-  })
+  with_tool(() => { expect run_command("relatives in") == match_list([]) })
 }
 
 test "a map may have a byte-order mark, and no end to its last line" with scenarios {
@@ -439,7 +435,6 @@ test "a name that isn't in the input prints no rows" with scenarios {
   with_tool(() => {
     expect run_relatives("--for max --for Bob") == unknown_names(["Bob"])
     expect run_relatives("--for 3 --for max --for '' --for 3") == unknown_names(["3", ""])
-    expect run_relatives("--for max", "") == unknown_names(["max"])
   })
 }
 
@@ -547,5 +542,31 @@ test "it warns just if a chromosome that counts is hidden, and of how many" (see
       result = run_command(command, input: input)
       expect result == plainly_warned(CommandResult { stdout: result.stdout }, counted)
     }
+  })
+}
+
+const no_chromosomes = CommandResult {
+  exit_code: 1,
+  stderr: "segments: the input has no chromosomes\n",
+}
+
+test "input with no chromosomes is refused, after the map and before the names" with scenarios {
+  with_tool(() => {
+    for input in ["", "\n", "# nothing came\n\n", "\u{feff} \r\n", "# 01\r01\r01\r"] {
+      write_file("lost", input)
+      for command in ["find", "find --stats", "find lost", "relatives -", "relatives --for ann"] {
+        expect run_command(command, input: input) == no_chromosomes
+      }
+    }
+
+    expect run_command("relatives --map lost", input: "").stderr
+      == "segments: map: it needs at least two points\n"
+  })
+}
+
+test "one chromosome is enough" with scenarios {
+  with_tool(() => {
+    expect run_command("find", input: "0") == listing([])
+    expect run_command("relatives --for ann", input: "ann 0") == match_list([])
   })
 }

@@ -15,3 +15,9 @@ diff expected out
 code=0
 "$PROGRAM" find family.txt > /dev/full 2> err || code=$?
 [ "$code" = 3 ] || { echo "a full disk gave exit code $code: $(cat err)"; exit 1; }
+
+# A map that uses up the pipe leaves no chromosomes.
+code=0
+printf '0 0\n10 1\n' | "$PROGRAM" relatives --map /dev/stdin > out 2> err || code=$?
+[ "$code" = 1 ] && [ ! -s out ] && grep -q 'no chromosomes' err ||
+  { echo "lost input gave exit code $code: $(cat out err)"; exit 1; }
