@@ -92,6 +92,9 @@ const segment_header = "first\tsecond\tstart\tend\tlength\tmismatches\n"
 const relatives_header = "first\tsecond\ttotal\tlongest\tcount\ttracts\n"
 const truth_header = "first\tsecond\tstart\tend\tlength\terrors\n"
 
+// Lost input can't pass for a panel with no matches.
+claim before search.find_segments(searched, _, _, _, _) { searched.sample_count() > 0 }
+
 // No search goes without the warning, if it needs one.
 claim before search.find_segments(searched, given, _, _, _) {
   any warn_of_hidden(samples, rules, _) returned _ {
