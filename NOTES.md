@@ -18,6 +18,7 @@
 12. With `--for`, memory doesn't grow with the tracts of pairs that have no named sample.
 13. Leaving out `--stats` never makes a search much slower: it takes at most twice as long, plus a second. That goes for the search of `relatives` too.
 14. The warning appears just when a chromosome that counts is hidden, and its count is right. It changes no row and no exit code.
+15. Input with no chromosomes is never searched, even if it has comments or blank lines. One chromosome is enough.
 
 ## Other rules
 - Windows lie end to end from site 0. Sites after the last whole window can lengthen a segment, but can't start one or carry it over a mismatch.
@@ -28,7 +29,7 @@
 - The search needn't group every window, or give every match a run, where that can't change a row. `--stats` does both, so that `peak_runs` counts a run for every match.
 - In `peak_runs`, a pair has a run for each of its live matches, until an uncrowded window finds the oldest long enough to be reported. From then on it has just that one.
 - The rows of `find` come in the order that their runs lapse, and then by pair. `first` is the chromosome that's earlier in the input.
-- Blank lines and lines that begin with `#` are skipped. That includes a chromosome whose name begins with `#`, and a whole file that begins with a comment and ends its lines with CR alone. Input with no chromosomes is valid, and has no segments.
+- Blank lines and lines that begin with `#` are skipped. That includes a chromosome whose name begins with `#`, and a whole file that begins with a comment and ends its lines with CR alone.
 - A chromosome with no name is called by its number, from 1. Names are UTF-8 without blanks or control characters, and no two may be the same.
 - All chromosomes must have the same length. A bad line stops the command before it prints anything.
 - There can be at most 4,294,967,295 chromosomes, of as many sites, since both are stored in 32 bits.
@@ -37,7 +38,7 @@
 - `generate --truth f > f` isn't refused, and leaves only the truth in f.
 - `--min-tract` and `--min-total` aren't rounded, though positions are. So `--min-tract 0.0161` drops a tract of 0.016 cM. With both at 0, a tract of 0.000 cM is kept.
 - A map's numbers have no sign, and may have leading zeros. Nothing may follow them on their line, not even a comment.
-- The map is read before the chromosomes, so if both are at fault, it's the map that is reported. A map with fewer than two points is bad, and has no line to blame.
+- The map is read before the chromosomes, so if both are at fault, it's the map that is reported. The names of `--for` are checked last. A map with fewer than two points is bad, and has no line to blame.
 - `--for` takes the next argument as a name, even if it begins with a dash. A number only stands for a chromosome that has no name, and `03` isn't `3`.
 - The warning about hidden chromosomes comes before the search, and only once the input and the names of `--for` have been accepted. It doesn't depend on `-l`, or on whether a hidden chromosome would have had a row.
 - If several names aren't in the input, each is reported once, on a line of its own.

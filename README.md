@@ -39,7 +39,7 @@ A chromosome is *hidden* if it has at least one whole window, and all of those a
 
 A larger `-g` or `-w` may bring them out. With `--for`, only the named samples count. **A sample that's only partly crowded can still lose matches, with no warning.**
 
-The exit code is 1 for a bad line of input or a bad map, 2 for a bad option, a `--for` name that isn't in the input or a file that can't be read, and 3 if output can't be written.
+The exit code is 1 for a bad line of input, input with no chromosomes or a bad map, 2 for a bad option, a `--for` name that isn't in the input or a file that can't be read, and 3 if output can't be written.
 
 ## Ranking relatives
 `relatives` takes the input of `find` and its `-w`, `-l`, `-m` and `-g`. It joins each pair's neighboring segments into *tracts*, gaps included, and measures them in centimorgans (cM). So a stretch that errors have broken up can come out whole:
@@ -148,6 +148,7 @@ So a relative can still be missed, or cut short, by more errors than are allowed
 Around the search:
 - A chromosome is packed into bits just if every site is 0 or 1. Packing and storing it change no site.
 - If `find` or `relatives` succeeds, it has searched once, by `-w`, `-l`, `-m` and `-g` as they were parsed. That the search is given every chromosome is only tested.
+- Nothing is searched unless it has a chromosome.
 - Before each search, the warning is printed, once, just if a selected chromosome is hidden, and the set that it counts has just those. That `--for` selects the right samples for it, and the line's number and name, are only tested.
 - The code that prints `find`'s rows accepts only segments that keep the rules above. Sorting them neither drops nor repeats one.
 - Sifting passes on no more matches for a batch than twice a limit that it's given. Choosing that limit, and the memory that's really used, are only tested.

@@ -18,6 +18,13 @@ const byte_order_mark: [u8] = [0xef, 0xbb, 0xbf]
 // piece. Such lines are read one at a time, since each can take gigabytes.
 type Parsed { piece: Piece, long_line: Size? = none }
 
+// The input was probably lost on its way.
+pub data NoChromosomes {}
+
+NoChromosomes is Shown {
+  fn text(self) -> LogLine { "the input has no chromosomes" }
+}
+
 pub fn read_map(path: Path?) -> GeneticMap {
   given = path else return GeneticMap.uniform()
   var draft = Draft.new()
@@ -27,8 +34,10 @@ pub fn read_map(path: Path?) -> GeneticMap {
 
 // Reads standard input if there's no path.
 pub fn read_samples(path: Path?, sizes: Sizes = Sizes {}) -> Samples {
+  claim if succeeds { result.panel.sample_count() > 0 }
+
   file = if path is some(given) { io.open(given) } else { io.open_stdin() }
-  match take file {
+  samples = match take file {
     some(opened) => {
       stat = opened.stat()
       if stat.kind is :file and stat.size > sizes.buffer {
@@ -40,6 +49,9 @@ pub fn read_samples(path: Path?, sizes: Sizes = Sizes {}) -> Samples {
 
     none => read_stream(io.stdin())
   }
+
+  if samples.panel.sample_count() == 0 { fail NoChromosomes {} }
+  samples
 }
 
 fn read_stream(take reader: io.Reader) -> Samples {

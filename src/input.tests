@@ -6,12 +6,19 @@ import ./samples { BadLine, Problem }
 
 with Fs, Disk, FileInfo, FileControl = FakeDisk.new()
 
-// Each chromosome's name and digits, or else the first bad line.
-type Outcome = read(List<(Text, List<u8>)>) | bad(BadLine)
+// Each chromosome's name and digits, or else the first bad line, or that there are none.
+type Outcome = read(List<(Text, List<u8>)>) | bad(BadLine) | empty
 
 fn read_in_pieces(text: [u8], sizes: Sizes) -> Outcome {
   Fs.files["in"] = copy text
-  samples = read_samples("in", sizes) catch BadLine(bad) { return :bad(bad) }
+  samples = read_samples("in", sizes) catch e {
+    return match e {
+      BadLine(bad) => :bad(bad)
+      NoChromosomes(_) => :empty
+      io.Error(reason) => fail reason
+    }
+  }
+
   :read(List.filled_by(samples.names.count(), sample => {
     var digits = List<u8>()
     bits.unpack(samples.panel.row(sample), samples.panel.site_count, edit digits)
@@ -30,7 +37,7 @@ fn plain_read(text: [u8]) -> Outcome {
     })
   }
 
-  :read(found)
+  if found.is_empty() { :empty } else { :read(found) }
 }
 
 fn plain_line(content: [u8], earlier: [(Text, List<u8>)]) -> (Text, List<u8>) {

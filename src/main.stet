@@ -6,7 +6,7 @@ import ./bits
 import ./centimorgans { Centimorgans }
 import ./genetic_map { BadMap, GeneticMap }
 import ./hidden { find_hidden, is_hidden }
-import ./input
+import ./input { NoChromosomes }
 import ./listing { Listing }
 import ./panel { SampleCount, Width, max_sites }
 import ./population { Population, Recipe }
@@ -136,6 +136,7 @@ fn find(path: Path?, matching: Matching, options: Find) -> u8 {
   samples = input.read_samples(path) catch e {
     return match e {
       BadLine(bad) => io.report(1, "segments: {bad}")
+      NoChromosomes(lost) => io.report(1, "segments: {lost}")
       io.Error(reason) => io.report(2, "segments: {reason}")
     }
   }
@@ -180,6 +181,7 @@ fn relatives(path: Path?, map_path: Path?, matching: Matching, options: Relative
   samples = input.read_samples(path) catch e {
     return match e {
       BadLine(bad) => io.report(1, "segments: {bad}")
+      NoChromosomes(lost) => io.report(1, "segments: {lost}")
       io.Error(reason) => io.report(2, "segments: {reason}")
     }
   }
