@@ -570,3 +570,31 @@ test "one chromosome is enough" with scenarios {
     expect run_command("relatives --for ann", input: "ann 0") == match_list([])
   })
 }
+
+fn two_chromosomes(line: Int) -> CommandResult {
+  reason = "it looks like two chromosomes, since the name is 0s and 1s, and as long as the sites"
+  CommandResult { exit_code: 1, stderr: "segments: line {line}: {reason}\n" }
+}
+
+test "a chromosome isn't taken for a name" with scenarios {
+  with_tool(() => {
+    for command in ["find -w 4 -l 4", "relatives -w 4 -l 4 --for x"] {
+      expect run_command(command, input: "# two to a line\n00000000 11111111\n00000001 11111111\n")
+        == two_chromosomes(2)
+    }
+
+    // That's what is said, even if the length is wrong or the name is taken.
+    expect run_command("find", input: "a 000\n01 \t 11 \r\n") == two_chromosomes(2)
+    expect run_command("find", input: "0\n1 0\n") == two_chromosomes(2)
+  })
+}
+
+test "a name may be 0s and 1s at any other length, and a number needn't be written" with scenarios {
+  with_tool(() => {
+    expect run_command(
+      "find -w 4 -l 8",
+      input: "10 11110000\n0000000 11110000\n000000000 00001111\n",
+    ) == listing(["10 0000000 0 8 8 0"])
+    expect run_command("find -w 1 -l 1", input: "1\n2 1\n") == listing(["1 2 0 1 1 0"])
+  })
+}
