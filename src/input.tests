@@ -46,6 +46,9 @@ fn plain_line(content: [u8], earlier: [(Text, List<u8>)]) -> (Text, List<u8>) {
     name = content[..at].utf8() else fail Problem.bad_name
     if name.chars.any(c => c.is_unsafe_to_print()) { fail Problem.bad_name }
     digits = content[at..].trim_start()
+    if name.size == digits.size and concat([name, digits]).all(byte => byte is '0' | '1') {
+      fail Problem.two_chromosomes
+    }
   }
 
   if earlier.any(it => it.0 == name) { fail Problem.repeated_name }
@@ -63,7 +66,14 @@ fn any_text(edit rng: random.Rng) -> List<u8> {
   for number in 0..rng.below(12) {
     text.extend(["", "", "", "", "# 01\n", "\n", " ", "\r\n"][rng.below(8)])
     if rng.chance(0.7) {
-      text.extend("s{number}{[" ", " ", "\t", "  "][rng.below(4)]}")
+      // Some names are bits, and about as long as a chromosome.
+      name = if rng.chance(0.1) {
+        number.to_radix(2, sites + rng.between(-1, 1))
+      } else {
+        "s{number}"
+      }
+
+      text.extend("{name}{[" ", " ", "\t", "  "][rng.below(4)]}")
     }
 
     for _ in 0..sites {

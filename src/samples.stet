@@ -12,6 +12,7 @@ const longest_likely_name = 256
 pub type Problem =
   | bad_name
   | repeated_name
+  | two_chromosomes
   | not_a_bit(site: Int)
   | wrong_length(sites: Size, expected: Size)
   | too_many_sites
@@ -24,6 +25,8 @@ BadLine is Shown {
     reason: LogLine = match @problem {
       :bad_name => "a name must be UTF-8, with no control characters"
       :repeated_name => "an earlier chromosome has the same name"
+      :two_chromosomes =>
+        "it looks like two chromosomes, since the name is 0s and 1s, and as long as the sites"
       :not_a_bit(site) => "site {site} is neither 0 nor 1"
       :wrong_length(sites, expected) => "the length is {sites}, but the first one's is {expected}"
       :too_many_sites => "a chromosome can have at most {max_sites} sites"
