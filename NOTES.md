@@ -31,6 +31,7 @@
 - The rows of `find` come in the order that their runs lapse, and then by pair. `first` is the chromosome that's earlier in the input.
 - Blank lines and lines that begin with `#` are skipped. That includes a chromosome whose name begins with `#`, and a whole file that begins with a comment and ends its lines with CR alone.
 - A chromosome with no name is called by its number, from 1. Names are UTF-8 without blanks or control characters, and no two may be the same.
+- A line that looks like two chromosomes is reported as that, even if its length is wrong too, or its name is taken. Only a written name counts, so the tenth chromosome needs none, though it has two sites.
 - All chromosomes must have the same length. A bad line stops the command before it prints anything.
 - There can be at most 4,294,967,295 chromosomes, of as many sites, since both are stored in 32 bits.
 - `generate` names its samples s1, s2 and so on, and puts each in at most one planted pair. The pair differs at the sites just outside its segment, and errors never fall on the segment's first or last site.

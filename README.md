@@ -19,6 +19,8 @@ Or bring your own, one to a line, as `NAME BITS` or just `BITS`:
     first	second	start	end	length	mismatches
     ann	bob	2	22	20	1
 
+A name can't be all 0s and 1s and exactly as long as its chromosome, since that line looks like two chromosomes. A name such as `10` is fine at any other length.
+
 The columns are separated by tabs. Sites count from 0, and `end` is the first site after the segment.
 
 | Option of `find` | Default | Meaning |

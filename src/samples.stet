@@ -81,7 +81,10 @@ pub fn Samples.add_piece(edit self, take piece: Piece) {
 
 // Checks a chromosome against the earlier ones, and notes its name.
 fn Samples.admit(edit self, take chromosome: Chromosome) {
-  if chromosome.problem == :bad_name { fail Problem.bad_name }
+  if chromosome.problem is some(problem) and problem is :bad_name | :two_chromosomes {
+    fail problem
+  }
+
   name = (take chromosome.name) else "{@names.count() + 1}"
   if @taken_names.has(name) { fail Problem.repeated_name }
   if @names.count() == max_samples { fail Problem.too_many_samples }
@@ -120,6 +123,11 @@ fn Chromosome.parse(edit self, content: [u8], edit words: List<u64>) {
   if digits.size > max_sites { fail Problem.too_many_sites }
   bits.pack(digits, edit words) catch mistake { fail Problem.not_a_bit(mistake.site) }
   @site_count = digits.size
+  if @name is some(name)
+      and name.size == digits.size
+      and name.bytes.all(byte => byte is '0' | '1') {
+    fail Problem.two_chromosomes
+  }
 }
 
 // Adds the line that `text` begins with, and returns its size with its LF. Returns none if the line
