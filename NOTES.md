@@ -1,7 +1,7 @@
 # Notes
 
 ## Open questions about the spec
-- Should a row of two samples that are both named by `--for` be printed in both of their groups? Read literally, the ticket puts it in both, and none of its cases has such a row. But rule 9 gives a pair just one row, so it's printed once, in the group of the name that was given first. So a later name's group may not be that sample's whole match list. For the same reason, giving a name again adds nothing.
+None.
 
 ## Rules that must always hold
 1. No reported segment is shorter than the minimum length.
@@ -42,4 +42,5 @@
 - The map is read before the chromosomes, so if both are at fault, it's the map that is reported. The names of `--for` are checked last. A map with fewer than two points is bad, and has no line to blame.
 - `--for` takes the next argument as a name, even if it begins with a dash. A number only stands for a chromosome that has no name, and `03` isn't `3`.
 - The warning about hidden chromosomes comes before the search, and only once the input and the names of `--for` have been accepted. It doesn't depend on `-l`, or on whether a hidden chromosome would have had a row.
+- A row of two samples that `--for` both names is printed once, under the name given first, so a later name's group may not be its whole match list. Giving a name again adds nothing.
 - If several names aren't in the input, each is reported once, on a line of its own.
