@@ -110,14 +110,7 @@ inline fn pack_word(digits: [u8], edit seen: [u8; 64]) -> u64 {
   claim every bit in 0..64 { has_bit(result, bit) == (digits[bit] == '1') }
   claim is_clean(seen) == (is_clean(old seen) and are_bits(digits, 64))
 
-  for k in 0..64 {
-    invariant every left in k..64 { seen[left] == (old seen)[left] }
-    invariant every done in 0..k {
-      (seen[done] <= 1) == ((old seen)[done] <= 1 and digits[done] is '0' | '1')
-    }
-
-    seen[k] = note(seen[k], digits[k])
-  }
+  for k in 0..64 { seen[k] = note(seen[k], digits[k]) }
 
   masks.bitmask_x64(k => digits[k] == '1')
 }

@@ -71,11 +71,6 @@ fn crowded_in(panel: Panel, rules: Rules, samples: BitSet, from: Site, until: Si
 
   var left = copy samples
   for window in from..until {
-    invariant every sample: Size {
-      left.has(sample)
-        == (samples.has(sample) and is_crowded_in(panel, rules, sample, from, window))
-    }
-
     if left.is_empty() { break }
     left.retain_all(crowded_samples(panel, rules, window))
   }

@@ -52,6 +52,8 @@ pub fn rank(tracts: [Tract], min_total: Centimorgans, selection: Selection) -> L
     invariant from == 0 or from == tracts.size or tracts[from - 1].pair != tracts[from].pair
 
     invariant every row in rows { from > 0 and row.pair.rank() <= tracts[from - 1].pair.rank() }
+
+    // No pair that has been passed is without the row that it should have.
     invariant every tract in tracts[..from] {
       if 1000 * total_of(of_pair(tracts, tract.pair)) >= min_total.millionths {
         any row in rows { row.pair == tract.pair }

@@ -99,6 +99,4 @@ pub proof fn twins_qualify(twins: Segment, panel: Panel, rules: Rules, window: I
   require panel.site_count >= rules.min_length, 0 <= window < panel.site_count / rules.width
   require not is_crowded(panel, rules, twins.pair.first, window)
   claim twins.qualifies(panel, rules)
-
-  prove is_seed(panel, rules, twins.pair, 0, window)
 }

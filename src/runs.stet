@@ -378,6 +378,8 @@ pub fn RunTable.extend(edit self, panel: Panel, rules: Rules, window: Site, word
     invariant are_clear(@runs[..kept], @taken + @found) and are_clear(before[at..], @taken + @found)
     invariant @has_sound_segments(panel, rules)
       and are_over(@taken + @found, panel, rules.width, window + 1)
+
+    // No run that has been passed has lost its segment.
     invariant are_carried(before, at, @runs[..kept], @taken + @found, panel, rules, window)
 
     var run = @runs[at]
@@ -406,8 +408,6 @@ pub fn RunTable.extend(edit self, panel: Panel, rules: Rules, window: Site, word
           at += 1
         }
 
-        prove are_clear(before[at..], history)
-        proof still_clear(live, history, it)
         proof inside_are_carried(before, own, at, @runs[..kept], history, it, panel, rules, window)
       }
     }
@@ -642,7 +642,6 @@ pub fn RunTable.advance(
           @high,
         )
         @found.push(lead.found())
-        prove identical(@taken + @found, history + [lead.found()])
         proof lead_carries(@spare, history, lead, panel, rules, from, until)
         open_from = lead.end
       }

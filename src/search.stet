@@ -273,8 +273,6 @@ fn share_out(take lists: List<List<Lead>>, shard_count: Size) -> List<Buckets<Le
 
   var by_shard = List.filled(lists.size, Buckets.empty<Lead>())
   parallel.each_index(lists.size, i => {
-    invariant every left in i..lists.size { lists[left] == (old lists)[left] }
-
     by_shard[i] = sorted_by_shard(lists[i].take(), shard_count)
   })
 

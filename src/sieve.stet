@@ -199,14 +199,6 @@ pub fn Sieve.find_leads(self, panel: Panel, batch: Batch, edit meter: Meter) -> 
   }
 
   lists = collect(attempts, edit meter)
-  prove every i, leads in lists {
-    are_sound_leads(leads, panel, @rules, batch.from, batch.until)
-      and leads.size <= batch.share(i, count)
-      and has_entries(leads, self, panel, batch, first + i, is_first_block(batch, first, i))
-  }
-
-  proof all_entered(lists, self, panel, batch, first)
-
   proof within_room(lists, batch.room)
   lists
 }
@@ -328,6 +320,7 @@ simd fn Sieve.leads_in(
     group = sharers.samples[begin..end]
     spec earlier = leads
     for at, second in group {
+      // The group's earlier samples have been sketched.
       invariant at <= sketches.size
         and every i in 0..at { is_sketch(sketches[i], panel, group[i], frame.from) }
 

@@ -688,16 +688,3 @@ proof fn each_has_an_entry(sieve: Sieve, panel: Panel, batch: Batch, first: Int,
     has_an_entry(wanted, sieve, panel, batch)
   }
 }
-
-proof fn all_entered(lists: [List<Lead>], sieve: Sieve, panel: Panel, batch: Batch, first: Int) {
-  require are_entered(sieve, panel, batch, first, lists.size)
-  require every index, leads in lists {
-    has_entries(leads, sieve, panel, batch, first + index, is_first_block(batch, first, index))
-  }
-
-  claim every wanted: Segment {
-    if batch.needs(wanted, panel, sieve.rules) {
-      any leads in lists { has_lead(leads, wanted) }
-    }
-  }
-}

@@ -388,12 +388,7 @@ proof fn has_next(
   }
 
   if merged.last() is some(older) and older.covers(pair, rules, (window + 1) * rules.width) {
-    if older.mismatches == 0 {
-      no_misses(panel, rules.width, pair, older.start, window + 1)
-      began_no_later(runs[at], older.start, panel, rules, window + 1)
-    } else {
-      prove reaches(panel, rules, pair, older.start, (window + 1) * rules.width)
-    }
+    if older.mismatches == 0 { no_misses(panel, rules.width, pair, older.start, window + 1) }
   }
 }
 

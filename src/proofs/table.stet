@@ -47,11 +47,6 @@ pub proof fn unused_is_sound(table: RunTable, panel: Panel, rules: Rules, next: 
   claim table.is_sound(panel, rules, next)
 }
 
-proof fn still_clear(runs: [Run], history: [Found], it: Found) {
-  require are_clear(runs, history), every run in runs { run.pair != it.pair }
-  claim are_clear(runs, history + [it])
-}
-
 proof fn one_more_found(
   history: [Found],
   it: Found,

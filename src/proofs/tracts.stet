@@ -167,8 +167,6 @@ proof fn one_more_miss(panel: Panel, width: Width, pair: Pair, start: Int, site:
   require 0 <= start <= site, not panel.agrees(pair, site), (site / width + 1) * width <= later
   claim misses(panel, width, pair, start, later / width)
     > misses(panel, width, pair, start, site / width)
-
-  more_missed(panel, width, pair, start, start, site / width + 1, later / width)
 }
 
 // A difference inside a segment is in a mismatching window, as well as all those before it.
