@@ -85,7 +85,7 @@ On four cores with AVX-512, for mosaics of 1,000 founders in a file that the sys
 
 A file is read on all cores, and a pipe on one.
 
-That speed comes from sifting out the short matches. Without it, these take from 1 to 9 s, and the rows are the same. The search can't sift:
+That speed comes from sifting out the short matches. Without it, these take from 1 to 9 s, and the rows are the same. The search doesn't sift:
 - with `--stats`
 - with 64 or more mismatches, or a minimum length under about 64 × (mismatches + 2) sites, or twice that if the window doesn't divide 64
 - with an allowance so large for the length that a block is at most two windows and rules out no more than they do, as with `-m 40 -l 5000`
@@ -103,10 +103,10 @@ The chromosomes are held in memory at a bit a site, plus about 150 bytes a sampl
 
 | Command | Rows | Time | Memory |
 |-|-|-|-|
-| `find` | 10,654,378 | 3.4 s | 124 MB |
-| `relatives --max-gap 300 --min-tract 2` | 1,000 | 3.5 s | 136 MB |
-| `relatives` | 9,597,264 | 7.5 s | 966 MB |
-| `relatives --for s5000` | 1,743 | as `find` | 125 MB |
+| `find` | 10,654,378 | 0.9 s | 105 MB |
+| `relatives --max-gap 300 --min-tract 2` | 1,000 | 1.0 s | 110 MB |
+| `relatives` | 9,597,264 | 4.0 s | 966 MB |
+| `relatives --for s5000` | 1,743 | as `find` | 105 MB |
 
 It takes up to about 100 bytes for each tract that reaches `--min-tract`, and about 50 for each pair whose last tract might still grow. That one is closed at the next sweep after the search has passed the gap, and then about two windows for each mismatch that's allowed. Sweeps come whenever the open tracts have grown by half, plus 4,096. So a gap as long as the chromosomes holds a tract for every pair that has a segment. With `--for`, all of that is only for the pairs that have a named sample. The whole panel is still searched, since any sample can crowd a window.
 
