@@ -151,7 +151,7 @@ Around the search:
 - A chromosome is packed into bits just if every site is 0 or 1. Packing and storing it change no site.
 - If `find` or `relatives` succeeds, it has searched once, by `-w`, `-l`, `-m` and `-g` as they were parsed. That the search is given every chromosome is only tested.
 - Nothing is searched unless it has a chromosome.
-- Before each search, the warning is printed, once, just if a selected chromosome is hidden, and the set that it counts has just those. That `--for` selects the right samples for it, and the line's number and name, are only tested.
+- Before each search, the warning is printed, once, just if a selected chromosome is hidden, and the set that it counts has just those. Which samples are selected, with `--for` or without, and the count and the name in the line, are only tested.
 - The code that prints `find`'s rows accepts only segments that keep the rules above. Sorting them neither drops nor repeats one.
 - Sifting passes on no more matches for a batch than twice a limit that it's given. Choosing that limit, and the memory that's really used, are only tested.
 
