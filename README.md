@@ -97,7 +97,7 @@ For that last, the sieve counts its work, and gives up a batch once it has used 
 
 Looking for hidden chromosomes usually takes one window. If there is one, every window is grouped, which adds 0.1 s for `generate -n 40000 | find -w 8`.
 
-The chromosomes are held in memory at a bit a site, plus about 150 bytes a sample, or 400 without sifting, and a line of text on each core while they're read. Each live run takes 32 bytes, half of it scratch space, and a pair has at most one run more than the mismatches allowed. It also has at most one for every two windows of the minimum length. Without sifting, every window visits every live run, so it's slow to make both of those very large. Sifting also holds the matches that could become segments in a batch of windows, at up to about 100 bytes each. It has room for at most two for each live run and 96 for each sample, counting at least 1,024 samples, and 4 bytes for each sample's hash of each block. A batch is about 10,000 sites by default, and is halved until its matches fit. That costs time where most pairs are related: with `-g 100000`, 3,000 mosaics of 3 founders take 157 MB and about twice as long as they would in 410 MB. Segments are printed after each batch.
+The chromosomes are held in memory at a bit a site, plus about 150 bytes a sample, or 400 without sifting, and a line of text on each core while they're read. Each live run takes 32 bytes, half of it scratch space, and a pair has at most one run more than the mismatches allowed. It also has at most one for every two windows of the minimum length. Without sifting, every window visits every live run, so it's slow to make both of those very large. Sifting also holds the matches that could become segments in a batch of windows, at up to about 100 bytes each. It has room for at most two for each live run and 96 for each sample, counting at least 1,024 samples, and 4 bytes for each sample's hash of each block. A batch is about 10,000 sites by default, and is halved until its matches fit. That costs time where most pairs are related: with `-g 100000`, 3,000 mosaics of 3 founders take 157 MB and about twice as long as they would in 410 MB. Segments are printed after each batch. Each core also keeps some of the memory that it has freed, so the peak can differ by 20 MB from one run to the next.
 
 `relatives` joins segments as they're found, and prints at the end. On `generate -n 10000 --sites 50000 --founders 200 --planted 1000 --planted-length 30000 --errors 30`, with `-l 300`:
 
@@ -176,7 +176,7 @@ Most indexes and sums in the tables and the sieve, and a few conditions on their
 - **The steps between the proved parts of `relatives`:** parsing the map and centimorgans, looking up the names of `--for`, handing every batch of segments and the options to the joining and its tracts to the ranking, and writing each row, with its count.
 - **Which segment is reported** where several would keep the rules: that it goes as far as it can, and that sifting gives exactly the rows that `--stats` does.
 - **The order of `find`'s rows,** and the counts of `--stats`.
-- **Memory.** A script measures the built program's peak against the number of live runs, sifted and not, on loads with very many segments and with large allowances. Other tests check how many runs a pair can have, and that lapsed runs are deleted and their memory is given back. For `relatives`, a test counts the tracts that are held, and a script checks that the load above takes at most twice the memory of `find`, with `--min-tract 2` or with `--for s5000`. Its time was only measured.
+- **Memory.** A script measures the built program's peak against the number of live runs, sifted and not, on one core and on four, on loads with very many segments and with large allowances. Other tests check how many runs a pair can have, and that lapsed runs are deleted and their memory is given back. For `relatives`, a test counts the tracts that are held, and a script checks that the load above takes at most twice the memory of `find`, with `--min-tract 2` or with `--for s5000`. Its time was only measured.
 - **Time.** Scripts hold the search to twice the time of `--stats`, plus a second, on panels that are costly to sift, and on drawn panels and options. slow/times.sh does so on up to 4 GB.
 - **`generate`.**
 

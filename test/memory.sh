@@ -6,7 +6,7 @@ set -eu
 
 # Finds the segments with these options, and sets $sum to their checksum and $kb to the peak memory.
 measure() {
-  sum=$(/usr/bin/time -f %M -o peak "$PROGRAM" find in $1 2> stats | cksum)
+  sum=$(STET_CORES=$cores /usr/bin/time -f %M -o peak "$PROGRAM" find in $1 2> stats | cksum)
   kb=$(cat peak)
 }
 
@@ -14,18 +14,22 @@ measure() {
 check() {
   "$PROGRAM" generate $1 > in
 
-  # The same input with nothing to search shows what reading it takes on this machine.
-  measure "-l 4000000000"
-  floor=$kb
-  measure "$2 --stats"
-  expected=$sum unsifted=$kb runs=$(sed 's/.*peak_runs=//' stats)
-  measure "$2"
-  [ "$sum" = "$expected" ] || { echo "$2: sifting changed the rows"; exit 1; }
+  for cores in 1 4; do
+    # The same input with nothing to search shows what reading it takes on this machine.
+    measure "-l 4000000000"
+    floor=$kb
+    measure "$2 --stats"
+    expected=$sum unsifted=$kb runs=$(sed 's/.*peak_runs=//' stats)
+    measure "$2"
+    [ "$sum" = "$expected" ] || { echo "$2: sifting changed the rows"; exit 1; }
 
-  # Half of the 32 MB is for the threads' heaps, and half for a batch's spare room for leads.
-  limit=$((floor + 32000 + runs * $3 / 1024))
-  echo "$*: $unsifted KB with --stats and $kb KB without, for $runs runs, of at most $limit KB"
-  [ "$unsifted" -le "$limit" ] && [ "$kb" -le "$limit" ]
+    # 16 MB is for a batch's spare room for leads. Each further core has a heap that keeps some of
+    # what's freed, more or less by which jobs it happens to get. Only one core's peak is steady.
+    limit=$((floor + 16000 + runs * $3 / 1024 + 12000 * (cores - 1)))
+    echo "$*, cores=$cores: $unsifted KB with --stats and $kb KB without, for $runs runs," \
+      "of at most $limit KB"
+    [ "$unsifted" -le "$limit" ] && [ "$kb" -le "$limit" ] || exit 1
+  done
 }
 
 # Many times more segments end in a usual batch than there are pairs active at once.
