@@ -4,21 +4,17 @@
 None.
 
 ## Rules that must always hold
-1. No reported segment is shorter than the minimum length.
-2. No reported segment has more mismatching windows than I allowed, and its count of them is right.
-3. A segment is reported once: it is of two different samples, the earlier first, and no site of a pair is in two segments.
-4. Endpoints are exact: the pair agrees at a segment's first and last sites, and differs at the sites just outside, unless the chromosome ends there.
-5. A window that too many samples share can extend a match, but never starts one.
-6. Every stretch that starts at an uncrowded matching window, ends at a matching one, is long enough and keeps within the allowance has its first site in a reported segment.
-7. Beyond the chromosomes themselves, `find`'s memory follows the pairs that are active now, and not all pairs, or all that have ever matched. Sifting looks ahead only as far as fits in a fixed room for each sample and each live run.
-8. Before `relatives` filters, each segment that `find` reports lies in exactly one tract, and a pair's tracts are more than the gap apart, so no site is counted twice. With `--for`, this is about the pairs that have a named sample.
-9. A row's total, longest and count are exactly those of the tracts that it lists. Every pair that passes the filters, of which `--for` is one, has exactly one row.
-10. Beyond what `find` needs, and the map, the memory of `relatives` follows the tracts that reach `--min-tract` and those that can still grow, never all that have been dropped.
-11. Every row printed with `--for` is one that the same command prints without it, and no match of a named sample is missing. So samples that aren't named still count toward a crowded window.
-12. With `--for`, memory doesn't grow with the tracts of pairs that have no named sample.
-13. Leaving out `--stats` never makes a search much slower: it takes at most twice as long, plus a second. That goes for the search of `relatives` too.
-14. The warning appears just when a chromosome that counts is hidden, and its count is right. It changes no row and no exit code.
-15. Input with no chromosomes is never searched, even if it has comments or blank lines. One chromosome is enough.
+1. A reported segment has at least the minimum length, and no more mismatching windows than are allowed. Its count of them is right.
+2. A segment is reported once: it is of two different samples, the earlier first, and no site of a pair is in two segments.
+3. Endpoints are exact: the pair agrees at a segment's first and last sites, and differs at the sites just outside, unless the chromosome ends there.
+4. A window that too many samples share can extend a match, but never starts one. Every sample counts toward that, whether or not `--for` names it.
+5. Every stretch that starts at an uncrowded matching window, ends at a matching one, is long enough and keeps within the allowance has its first site in a reported segment.
+6. Before `relatives` filters, each segment that `find` reports lies in exactly one tract, and a pair's tracts are more than the gap apart, so no site is counted twice.
+7. Every pair that passes the filters has exactly one row, whose total, longest and count are those of the tracts that it lists. With `--for`, the rows are just those of the whole list that have a named sample.
+8. Beyond the chromosomes and the map, memory follows the pairs that are active now, and never all pairs, or all that have ever matched. Sifting looks ahead only as far as fits in a fixed room for each sample and each live run. `relatives` also holds the tracts that reach `--min-tract` or can still grow, and with `--for`, only those that have a named sample.
+9. The search of `find` or `relatives` takes at most twice as long as it does with `find --stats`, plus a second.
+10. The warning appears just when a chromosome that counts is hidden, and its count is right.
+11. Input with no chromosomes is never searched, even if it has comments or blank lines. One chromosome is enough.
 
 ## Other rules
 - Windows lie end to end from site 0. Sites after the last whole window can lengthen a segment, but can't start one or carry it over a mismatch.
@@ -41,6 +37,6 @@ None.
 - A map's numbers have no sign, and may have leading zeros. Nothing may follow them on their line, not even a comment.
 - The map is read before the chromosomes, so if both are at fault, it's the map that is reported. The names of `--for` are checked last. A map with fewer than two points is bad, and has no line to blame.
 - `--for` takes the next argument as a name, even if it begins with a dash. A number only stands for a chromosome that has no name, and `03` isn't `3`.
-- The warning about hidden chromosomes comes before the search, and only once the input and the names of `--for` have been accepted. It doesn't depend on `-l`, or on whether a hidden chromosome would have had a row.
+- The warning about hidden chromosomes comes before the search, and only once the input and the names of `--for` have been accepted. It changes no row and no exit code. It doesn't depend on `-l`, or on whether a hidden chromosome would have had a row.
 - A row of two samples that `--for` both names is printed once, under the name given first, so a later name's group may not be its whole match list. Giving a name again adds nothing.
 - If several names aren't in the input, each is reported once, on a line of its own.
