@@ -43,6 +43,42 @@ test "each option changes its rule" with scenarios {
   })
 }
 
+test "lines may have comments, tabs, CR LF and no name, and rows come as their runs lapse"
+    with scenarios {
+  lines = [
+    "# three",
+    "ann\t00000000000000000000000000",
+    "",
+    "bob  11000000010000000000000001 ",
+    "00000000001111111111111111",
+  ]
+
+  with_tool(() => {
+    expect run_command("find -w 4 -l 8", input: lines.join("\r\n"))
+      == listing(["ann 3 0 10 10 0", "ann bob 2 25 23 1"])
+  })
+}
+
+test "--stats counts a run for each of a pair's live matches" with scenarios {
+  with_tool(() => {
+    write_file("people.txt", "a 0000000000000000000000000000\nb 0000111100000000010000000000\n")
+    expect run_command("find people.txt -w 4 -l 20 --stats") == CommandResult {
+      ..listing(["a b 8 28 20 1"]),
+      stderr: "samples=2 sites=28 segments=1 peak_runs=2\n",
+    }
+  })
+}
+
+test "at the default length, a segment that begins in a crowd is found whole" with scenarios {
+  ann = "0".repeat(2688)
+  bob = "1".repeat(101) + "0".repeat(1199) + "1" + "0".repeat(1199) + "1".repeat(188)
+  cy = "01".repeat(32) + bob[64..1000] + "10".repeat(844)
+  with_tool(() => {
+    expect run_command("find -g 2", input: "ann {ann}\nbob {bob}\ncy {cy}\n")
+      == listing(["ann bob 101 2500 2399 1"])
+  })
+}
+
 // The proofs begin at the packed chromosomes and end at a Report, so this covers what's outside
 // them.
 test "from text to rows, it gives the plain version's answer" (seed: Int) with scenarios {
@@ -108,6 +144,16 @@ test "bad input prints no segments" with scenarios {
   })
 }
 
+test "a name that's taken is reported ahead of a bad site" with scenarios {
+  with_tool(() => {
+    expect run_command("relatives", input: "2 0000\n# the next is number 2\n00x0\n")
+      == CommandResult {
+        exit_code: 1,
+        stderr: "segments: line 3: an earlier chromosome has the same name\n",
+      }
+  })
+}
+
 test "an option that's out of range is refused" with scenarios {
   with_tool(() => {
     for option in ["-w 0", "-w 65", "-l 0", "-m -1", "-g 1"] {
@@ -144,6 +190,8 @@ test "generate refuses what it can't make, and a truth file that it can't write"
       expect result.exit_code == 2 and result.stdout == ""
     }
 
+    expect run_command("generate -n 3 --planted 2").stderr
+      == "segments: each planted segment needs two samples of its own (see --help)\n"
     result = run_command("generate --truth nowhere/t")
     expect result.exit_code == 3 and result.stdout == ""
   })
@@ -202,6 +250,20 @@ test "short tracts are dropped after joining, and then small totals" with scenar
         "bob di 0.023 0.023 1 17-40",
         "ann bob 0.017 0.017 1 0-17",
       ])
+  })
+}
+
+test "a larger allowance can lower a total, if what's left is too short" with scenarios {
+  people = """
+    ann 00000000000000000000000000000000000000000000
+    bob 00000000000001000000000001000000010000000000
+    """
+
+  with_tool(() => {
+    expect run_command("relatives -w 4 -l 16 -m 1", input: people)
+      == match_list(["ann bob 0.043 0.025 2 0-25,26-44"])
+    expect run_command("relatives -w 4 -l 16 -m 2", input: people)
+      == match_list(["ann bob 0.033 0.033 1 0-33"])
   })
 }
 
@@ -586,6 +648,7 @@ test "a chromosome isn't taken for a name" with scenarios {
     // That's what is said, even if the length is wrong or the name is taken.
     expect run_command("find", input: "a 000\n01 \t 11 \r\n") == two_chromosomes(2)
     expect run_command("find", input: "0\n1 0\n") == two_chromosomes(2)
+    expect run_command("find", input: "10 0000\n10 11\n") == two_chromosomes(2)
   })
 }
 
