@@ -8,6 +8,28 @@ import ./groups { Groups }
 import ./panel { Pair, Panel, Site }
 import ./rules { Rules }
 
+// The steps that it takes in the sieve:
+pub const block_steps = 400  // to begin a block
+pub const hash_steps = 4     // to hash and mark a sample there, besides one for each word
+pub const crowd_steps = 10   // to group it, in a block that turns out to be crowded
+pub const sketch_steps = 50  // to group and sketch it, besides one for each comparison
+pub const pair_steps = 15    // to compare the words of a pair whose sketches are alike
+pub const lead_steps = 30    // to sort a lead, and enter it in its table
+
+// In checking the leads for crowds:
+pub const tally_steps = 3   // for a sample's word, in a window that's tallied
+pub const group_steps = 10  // and in one that's grouped
+
+// In following a pair along the chromosome:
+const sites_per_step = 48  // where it agrees, this many sites take one step
+const stop_steps = 6       // to stop at a difference
+
+// In a window that isn't sifted:
+const window_steps = 50  // to begin it
+const word_steps = 6     // to group a sample's word
+const member_steps = 6   // to list the sample in its group, which is only done if there are pairs
+const run_steps = 5      // to extend a run
+
 // Work that's spread unevenly takes as long as its largest part would on each of this many cores.
 const cores = 4
 
@@ -26,7 +48,9 @@ pub fn Meter.new(limit: i128 = Int.max_value()) -> Meter { Meter { limit } }
 pub inline fn Meter.add(edit self, steps: Int) { @steps += steps }
 
 // Counts following a pair along this many sites, and stopping this many times on the way.
-pub inline fn Meter.add_walk(edit self, sites: Int, stops: Int) { @steps += sites / 48 + 6 * stops }
+pub inline fn Meter.add_walk(edit self, sites: Int, stops: Int) {
+  @steps += sites / sites_per_step + stop_steps * stops
+}
 
 pub inline fn Meter.is_over(self) -> Bool { @steps > @limit }
 
@@ -41,9 +65,10 @@ pub fn Meter.add_parts(edit self, parts: [Int]) {
   @steps += max(parts.sum(), cores * (parts.max() else 0))
 }
 
-// The steps that a window takes if it isn't sifted. Its groups are only listed if they have pairs.
+// The steps that a window takes if it isn't sifted.
 pub fn unsifted_steps(samples: Size, runs: i128) -> i128 {
-  50 + samples * (if runs > 0 { 12 } else { 6 }) + 5 * runs
+  sample_steps = if runs > 0 { word_steps + member_steps } else { word_steps }
+  window_steps + samples * sample_steps + run_steps * runs
 }
 
 // Returns the steps that the windows from `from` up to `until` would take if they weren't sifted,

@@ -9,7 +9,7 @@ import bitset { BitSet }
 import masks
 import parallel
 import ./bits { has_bit }
-import ./budget { Meter }
+import ./budget { Meter, group_steps, tally_steps }
 import ./groups { Groups, hash_factor, what_groups_say }
 import ./panel { Panel, Site, Width }
 import ./rules { Rules, has_seed, is_crowded }
@@ -28,10 +28,6 @@ const samples_together = 512
 
 // How many rows ahead to prefetch.
 const rows_ahead = 16
-
-// The steps that a sample's word takes, in a window that's tallied and in one that's grouped.
-const tally_steps = 3
-const group_steps = 10
 
 // Those from `from` up to `until`.
 type Windows { rules: Rules, from: Site, until: Site }

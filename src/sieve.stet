@@ -11,7 +11,9 @@ import cpu/simd512
 import ./bits { has_bit }
 import ./blocks { Blocks, Hashes, Sharers, is_rising, same_hash }
 import ./buckets { begin_of }
-import ./budget { Meter }
+import ./budget {
+  Meter, block_steps, crowd_steps, hash_steps, lead_steps, pair_steps, sketch_steps,
+}
 import ./groups { has_both, hash_factor }
 import ./pace { Pace }
 import ./panel { Pair, Panel, Site, agreeing_word, same_words_agree }
@@ -28,14 +30,6 @@ type Sketch = [u8; sketch_words]
 // that the processor looks up their pages side by side.
 const rows_ahead = 12
 const pages_together = 16
-
-// The steps that it takes:
-const block_steps = 400  // to begin a block
-const hash_steps = 4     // to hash and mark a sample there, besides one for each word
-const crowd_steps = 10   // to group it, in a block that turns out to be crowded
-const sketch_steps = 50  // to group and sketch it, besides one for each comparison
-const pair_steps = 15    // to compare the words of a pair whose sketches are alike
-const lead_steps = 30    // to sort a lead, and enter it in its table
 
 pub type Sieve {
   pub readonly rules: Rules,
