@@ -14,6 +14,7 @@ import ./groups { Groups, hash_factor, what_groups_say }
 import ./panel { Panel, Site, Width }
 import ./rules { Rules, has_seed, is_crowded }
 import ./runs { Lead, all_sound_leads, are_seeded, are_sound_leads, has_a_window, seed_at }
+import ./sieve { Obstacle }
 
 // Two groups that share a slot can pass for a crowd, but they'll hardly do so with both hashes.
 const hash_factors: [u64; 2] = [hash_factor, 0xd6e8_feb8_6659_fd93]
@@ -58,8 +59,11 @@ pub spec fn is_crowded_out(lead: Lead, panel: Panel, rules: Rules, from: Int) ->
   }
 }
 
-// Deletes the leads that have only crowded windows from `from` up to `until`. Returns whether any
-// of those goes on past there, or none if it would be quicker to seed from every window.
+// Whether any of the matches that were dropped goes on past the last window.
+pub type Dropped = all_end | some_go_on
+
+// Deletes the leads that have only crowded windows from `from` up to `until`. It fails if it would
+// be quicker to seed from every window.
 pub fn drop_crowded(
   edit lists: List<List<Lead>>,
   panel: Panel,
@@ -67,19 +71,20 @@ pub fn drop_crowded(
   from: Site,
   until: Site,
   edit meter: Meter,
-) -> Bool? {
+) -> Dropped {
   proved require all_sound_leads(lists, panel, rules, from, until)
   claim all_sound_leads(lists, panel, rules, from, until)
-  claim result is none or all_seeded(lists, panel, rules)
-  claim if result is some(goes_on) {
+  claim if succeeds { all_seeded(lists, panel, rules) }
+  claim if succeeds {
     every lead: Lead {
       if is_among(lead, old lists) and not is_among(lead, lists) {
-        is_crowded_out(lead, panel, rules, from) and (goes_on or lead.first_mismatch != until)
+        is_crowded_out(lead, panel, rules, from)
+          and (result is :some_go_on or lead.first_mismatch != until)
       }
     }
   }
 
-  if rules.max_group >= panel.sample_count() { return false }
+  if rules.max_group >= panel.sample_count() { return :all_end }
 
   windows = Windows { rules, from, until }
   var doubtful = lists.take()
@@ -91,11 +96,11 @@ pub fn drop_crowded(
     hash = Hash { factor, bits: max(panel.sample_count().bit_width(), 6) }
     unclear = windows.take_unclear(panel, hash, edit doubtful, edit meter)
     lists.append(replace(edit doubtful, unclear))
-    if doubtful.all(leads => leads.is_empty()) { return false }
+    if doubtful.all(leads => leads.is_empty()) { return :all_end }
   }
 
-  crowded = try windows.group_windows(panel, doubtful, edit meter)
-  var goes_on = false
+  crowded = windows.group_windows(panel, doubtful, edit meter) else fail Obstacle.crowds
+  var dropped = Dropped.all_end
   for at, edit leads in doubtful {
     invariant all_sound_leads(doubtful, panel, rules, from, until)
       and all_seeded(doubtful[..at], panel, rules)
@@ -103,14 +108,14 @@ pub fn drop_crowded(
     if leads.any(
       lead => lead.first_mismatch == until and windows.is_all_crowded(panel, crowded, lead)
     ) {
-      goes_on = true
+      dropped = :some_go_on
     }
 
     leads.retain(lead => not windows.is_all_crowded(panel, crowded, lead))
   }
 
   lists.append(doubtful)
-  goes_on
+  dropped
 }
 
 inline fn Windows.is_all_crowded(self, panel: Panel, crowded: [BitSet], lead: Lead) -> Bool {

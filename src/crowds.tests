@@ -14,31 +14,32 @@ fn lead(start: Site, end: Site) -> Lead {
 }
 
 // Returns the leads that are kept, and whether a dropped one goes on.
-fn sifted(leads: [Lead], from: Site) -> (List<(Int, Int)>, Bool?) {
+fn sifted(leads: [Lead], from: Site) -> (List<(Int, Int)>, Dropped) {
   var lists: List<List<Lead>> = [copy leads], meter = Meter()
-  goes_on = drop_crowded(edit lists, panel_of(family), strict, from, 5, edit meter)
-  (lists.flatten().map(it => (Int(it.start), Int(it.first_mismatch))).sorted(), goes_on)
+  dropped = drop_crowded(edit lists, panel_of(family), strict, from, 5, edit meter)
+  (lists.flatten().map(it => (Int(it.start), Int(it.first_mismatch))).sorted(), dropped)
 }
 
 test "a lead is kept if any of its windows isn't crowded" {
   expect sifted([lead(0, 3), lead(1, 3), lead(1, 5), lead(3, 4)], 0)
-    == ([(0, 3), (1, 5), (3, 4)], false)
+    == ([(0, 3), (1, 5), (3, 4)], :all_end)
 }
 
 test "only the windows of the batch count, and a crowded lead at its end may start later" {
-  expect sifted([lead(0, 3)], 1) == ([], false)
-  expect sifted([lead(0, 5)], 4) == ([], true)
+  expect sifted([lead(0, 3)], 1) == ([], :all_end)
+  expect sifted([lead(0, 5)], 4) == ([], :some_go_on)
 }
 
 test "it gives up if the crowded leads have more windows than the samples do" {
-  expect sifted(List.filled(16, lead(1, 3)), 0).1 is none
+  expect sifted(List.filled(16, lead(1, 3)), 0) fails :crowds
 }
 
 test "a group too large for a tally's counts is still judged exactly" {
   panel = panel_of(List.filled(300, "00000") + ["11111"])
   for (max_group, kept) in [(299, 0), (300, 1)] {
     var lists: List<List<Lead>> = [[lead(0, 3)]], meter = Meter()
-    expect drop_crowded(edit lists, panel, Rules { ..strict, max_group }, 0, 5, edit meter) == false
+    expect drop_crowded(edit lists, panel, Rules { ..strict, max_group }, 0, 5, edit meter)
+      == :all_end
     expect lists.flatten().size == kept
   }
 }

@@ -220,8 +220,11 @@ fn Search.sift(edit self, panel: Panel, sieve: Sieve, until: Site, edit meter: M
   var lists = sieve.find_leads(panel, batch, edit meter) catch obstacle { return obstacle }
   @pace.speed_up(lists.sum(leads => leads.size), room)
   spec proposed = lists
-  is_fresh =
-    crowds.drop_crowded(edit lists, panel, rules, from, until, edit meter) else return :crowds
+  dropped = crowds.drop_crowded(edit lists, panel, rules, from, until, edit meter) catch obstacle {
+    return obstacle
+  }
+
+  is_fresh = dropped is :some_go_on
   proof kept_or_put_off(proposed, lists, panel, rules, batch, is_fresh)
   advance_all(edit @shards, lists, panel, rules, batch, proof_only(is_fresh))
   meter.add(@shards.sum(shard => shard.steps))
