@@ -116,6 +116,8 @@ pub fn Budget.note_sifted(edit self, worth: i128, meter: Meter) {
   @goal = 0
 }
 
+pub fn Budget.spend(edit self, steps: Int) { @savings -= steps }
+
 // If the attempt ran out, the next one has to have more, or a costly start might never be passed.
 pub fn Budget.note_given_up(edit self, meter: Meter, ran_out: Bool) {
   @goal = if ran_out { @savings + meter.steps } else { 0 }

@@ -1,17 +1,16 @@
-// Finds the shared segments of a panel, a batch of windows at a time, on all cores.
+// Finds the shared segments of a panel, from left to right, on all cores.
 //
-// Where that saves work, it sifts a batch for the few matches that are worth a run. Elsewhere it
-// groups every window, and every match gets one. Either way the pairs are shared out by their first
-// sample. A thread only edits its own item, so the result is the same on every run.
+// Each step either takes a batch of windows that has been sifted for the few matches that are worth
+// a run, or groups a few windows, and gives every match one. Either way the pairs are shared out by
+// their first sample. A thread only edits its own item, so the result is the same on every run.
 part proofs/search
 
 import parallel
 import ./buckets { Buckets, begin_of, is_bucketed, joined }
-import ./budget { Budget, Meter, estimate_unsifted, unsifted_steps }
-import ./crowds { all_seeded, is_among, is_crowded_out }
+import ./budget { Meter }
+import ./crowds { all_seeded }
 import ./groups { Groups }
 import ./ledger { Ledger, Report, all_of }
-import ./pace { Pace }
 import ./panel { Lookback, Panel, Site }
 import ./rules { Rules, Segment, has_seed, is_seed }
 import ./runs {
@@ -19,10 +18,11 @@ import ./runs {
   are_sound_leads, has_a_window, has_lead, is_history, is_hit, is_same_window, nothing_to_seed,
   unused_is_sound, what_qualifies,
 }
-import ./sieve { Batch, Obstacle, Sieve }
+import ./sieve { Batch }
+import ./sifter { Limits, Sifted, Sifter, are_enough, is_ahead }
 
-// The windows that are grouped side by side, when each one is.
-const batch_windows = 4
+// This many windows are grouped side by side, where they aren't sifted.
+const windows_together = 4
 
 // Low samples are first in more pairs, so it takes many shards to keep the cores evenly busy.
 const shard_samples = 256
@@ -33,38 +33,25 @@ const min_words_per_thread = 4096
 // Nor is reporting fewer segments than this.
 const min_segments_per_thread = 4096
 
-// A batch has room for a lead for each live run, and for `spare_leads` more. By default those are
-// this many for each sample, as if there were at least `min_samples_for_room`.
-const spare_leads_per_sample = 48
-const min_samples_for_room = 1024
-
-// Sifting begins with this many steps in hand, so a small search never has to give it up.
-const usual_spare_steps = 400_000_000
-
-// These change the time and memory that sifting takes, and never its answers.
-pub data Limits { batch_blocks: Size? = none, spare_leads: Size? = none, spare_steps: Size? = none }
-
 type Window { groups: Groups = Groups.new(), lookback: Lookback = Lookback.new() }
 
 type Shard {
   table: RunTable,
-  sizes: [Size; batch_windows] = [0; batch_windows],  // the table's, after each window of a batch
-  steps: Int = 0,  // those that it took in the last batch that was sifted
+
+  // The table's size after each window of the last step that wasn't sifted.
+  sizes: [Size; windows_together] = [0; windows_together],
+
+  // The work that it did in the last batch that was sifted.
+  steps: Int = 0,
 }
 
 type Search {
   rules: Rules,
-  sieve: Sieve?,
-  pace: Pace,
-  spare_leads: Size,
-  budget: Budget,
+  sifter: Sifter?,  // with none, every match gets a run
   shards: List<Shard>,
-  batch: List<Window> = List.filled(batch_windows, Window {}),
+  windows: List<Window> = List.filled(windows_together, Window {}),
   peak_runs: Size = 0,
-
-  // The next window, and the next from which to try the sieve.
-  from: Site = 0,
-  sift_from: Size = 0,
+  from: Site = 0,  // the next window
 
   // Whether a match that began before `from` may still be without a run that it needs.
   is_fresh: Bool = false,
@@ -123,7 +110,7 @@ spec fn are_ready(shards: [Shard], panel: Panel, rules: Rules, next: Int, is_fre
 }
 
 spec fn Search.is_sound(self, panel: Panel) -> Bool {
-  (if @sieve is some(sieve) { sieve.rules == @rules })
+  (if @sifter is some(sifter) { sifter.rules() == @rules })
     and are_ready(@shards, panel, @rules, @from, @is_fresh)
 }
 
@@ -144,14 +131,9 @@ pub fn find_segments<E>(
   claim if succeeds { Ledger.close called }
 
   var ledger = Ledger.new()
-  sieve = if count_runs { none } else { Sieve.for_rules(rules) }
   var search = Search {
     rules,
-    sieve,
-    pace: sieve?.pace(panel, limits.batch_blocks) else Pace(0, 0),
-    spare_leads: limits.spare_leads
-      else (spare_leads_per_sample * max(panel.sample_count(), min_samples_for_room)),
-    budget: Budget(limits.spare_steps else usual_spare_steps),
+    sifter: if count_runs { none } else { Sifter(panel, rules, limits) },
     shards: new_shards(panel.sample_count()),
   }
 
@@ -183,71 +165,33 @@ pub fn find_segments<E>(
   if count_runs { search.peak_runs } else { none }
 }
 
-// Takes the tables through the next batch of windows.
+// Takes the tables through the next windows, which are sifted if they can be.
 fn Search.step(edit self, panel: Panel, window_count: Site) {
   proved require @is_sound(panel), @from <= window_count
+  proved require window_count == panel.site_count / @rules.width
   claim follow(@shards, old @shards)
   claim @is_sound(panel) and @rules == old @rules and @from <= window_count
 
-  while @sieve is some(sieve) and @from >= @sift_from and @budget.can_sift() {
-    until = min(@from + @pace.windows, window_count)
-    worth = estimate_unsifted(panel, @rules, @from, until)
-    var meter = @budget.meter(worth)
-    obstacle = @sift(panel, sieve, until, edit meter) else {
-      @budget.note_sifted(worth, meter)
-      return
-    }
-
-    @budget.note_given_up(meter, obstacle is :too_much_work)
-    if not (obstacle is :too_many_leads and @pace.slow_down()) { @sift_from = until }
+  if edit @sifter is some(sifter)
+      and sifter.sift(panel, @from, @is_fresh, live_runs(@shards)) is some(sifted) {
+    (@from, @is_fresh) = (sifted.batch.until, sifted.is_next_fresh)
+    advance_all(edit @shards, sifted, panel, @rules)
+    sifter.note_advanced(@shards.sum(shard => shard.steps))
+  } else {
+    @seed_all(panel, min(@from + windows_together, window_count))
   }
-
-  @seed_all(panel, min(@from + batch_windows, window_count))
 }
 
-// Goes on to the window `until` with runs for just the sieve's leads. If something gets in the way,
-// it returns that, and stays where it is.
-fn Search.sift(edit self, panel: Panel, sieve: Sieve, until: Site, edit meter: Meter) -> Obstacle? {
-  require @from < until <= panel.site_count / @rules.width
-  proved require @is_sound(panel), sieve.rules == @rules
-  claim follow(@shards, old @shards)
-  claim @is_sound(panel) and @rules == old @rules
-  claim @from == if result is none { until } else { old @from }
-
-  (rules, from) = (@rules, @from)
-  room = @spare_leads + @shards.sum(shard => shard.table.size())
-  batch = Batch { from, until, is_fresh: @is_fresh, room }
-  var lists = sieve.find_leads(panel, batch, edit meter) catch obstacle { return obstacle }
-  @pace.speed_up(lists.sum(leads => leads.size), room)
-  spec proposed = lists
-  dropped = crowds.drop_crowded(edit lists, panel, rules, from, until, edit meter) catch obstacle {
-    return obstacle
-  }
-
-  is_fresh = dropped is :some_go_on
-  proof kept_or_put_off(proposed, lists, panel, rules, batch, is_fresh)
-  advance_all(edit @shards, lists, panel, rules, batch, proof_only(is_fresh))
-  meter.add(@shards.sum(shard => shard.steps))
-  (@from, @is_fresh) = (until, is_fresh)
-  none
-}
+fn live_runs(shards: [Shard]) -> Size { shards.sum(shard => shard.table.size()) }
 
 // Takes each table through the batch with its own share of the leads.
-fn advance_all(
-  edit shards: [Shard],
-  take lists: List<List<Lead>>,
-  panel: Panel,
-  rules: Rules,
-  batch: Batch,
-  is_fresh: ProofOnly<Bool>,
-) {
-  proved require batch.from < batch.until <= panel.site_count / rules.width,
-    are_enough(lists, panel, rules, batch, is_fresh)
-  proved require all_sound_leads(lists, panel, rules, batch.from, batch.until),
-    all_seeded(lists, panel, rules)
-  proved require are_ready(shards, panel, rules, batch.from, batch.is_fresh)
-  claim follow(shards, old shards) and are_ready(shards, panel, rules, batch.until, is_fresh)
+fn advance_all(edit shards: [Shard], take sifted: Sifted, panel: Panel, rules: Rules) {
+  proved require sifted.is_sound(panel, rules)
+  proved require are_ready(shards, panel, rules, sifted.batch.from, sifted.batch.is_fresh)
+  claim follow(shards, old shards)
+  claim are_ready(shards, panel, rules, (old sifted).batch.until, (old sifted).is_next_fresh)
 
+  Sifted { batch, lists, is_next_fresh } = take sifted
   spec given = lists
   by_shard = share_out(lists, shards.size)
   shards.parallel_each((index, edit shard) => {
@@ -257,7 +201,7 @@ fn advance_all(
     var meter = Meter()
     shard.table.advance(panel, rules, batch.from, batch.until, leads, edit meter)
     shard.steps = meter.steps
-    proof complete_by_leads(before, shard.table, given, leads, panel, rules, batch, is_fresh)
+    proof complete_by_leads(before, shard.table, given, leads, panel, rules, batch, is_next_fresh)
   })
 }
 
@@ -345,8 +289,9 @@ fn Search.seed_all(edit self, panel: Panel, until: Site) {
   claim @is_sound(panel) and @rules == old @rules and @from == until
 
   (rules, from) = (@rules, @from)
-  edit batch = @batch[..until - from]
-  batch.parallel_chunks(min_words_per_thread.ceil_div(panel.sample_count()), (first, edit part) => {
+  edit windows = @windows[..until - from]
+  per_thread = min_words_per_thread.ceil_div(panel.sample_count())
+  windows.parallel_chunks(per_thread, (first, edit part) => {
     for i, edit window in part {
       invariant every done in 0..i { part[done].is_ready(panel, rules, from + first + done) }
 
@@ -354,26 +299,26 @@ fn Search.seed_all(edit self, panel: Panel, until: Site) {
     }
   })
 
-  prove every i, window in batch { window.is_ready(panel, rules, from + i) }
+  prove every i, window in windows { window.is_ready(panel, rules, from + i) }
   proof complete_if_fresh(@shards, panel, rules, from, @is_fresh)
-  @shards.parallel_each((_, edit shard) => shard.seed_all(panel, rules, from, batch))
+  @shards.parallel_each((_, edit shard) => shard.seed_all(panel, rules, from, windows))
   for i in 0..until - from {
     runs = @shards.sum(shard => shard.sizes[i])
     @peak_runs = max(@peak_runs, runs)
-    @budget.note_unsifted(unsifted_steps(panel.sample_count(), runs))
+    if edit @sifter is some(sifter) { sifter.note_unsifted(panel.sample_count(), runs) }
   }
 
   (@from, @is_fresh) = (until, true)
 }
 
-fn Shard.seed_all(edit self, panel: Panel, rules: Rules, from: Site, batch: [Window]) {
+fn Shard.seed_all(edit self, panel: Panel, rules: Rules, from: Site, windows: [Window]) {
   proved require @table.is_sound(panel, rules, from),
-    every i, window in batch { window.is_ready(panel, rules, from + i) }
+    every i, window in windows { window.is_ready(panel, rules, from + i) }
   proved require is_complete(@table, panel, rules, from, true)
-  claim @table.is_sound(panel, rules, from + batch.size) and @table.follows(old @table)
-  claim is_complete(@table, panel, rules, from + batch.size, true)
+  claim @table.is_sound(panel, rules, from + windows.size) and @table.follows(old @table)
+  claim is_complete(@table, panel, rules, from + windows.size, true)
 
-  for i, window in batch {
+  for i, window in windows {
     @table.extend(panel, rules, from + i, window.groups.words)
     proof nothing_to_seed(@table, window.groups, panel, rules, from + i)
     if window.groups.has_pairs {

@@ -4,6 +4,7 @@ import ./examples { panel_of, related_chromosomes, sparse_chromosomes }
 import ./model
 import ./panel { Pair }
 import ./rules { Segment }
+import ./sieve { Sieve }
 
 fn segments_of(chromosomes: [Text], rules: Rules) -> List<Segment> {
   var found = List<Segment>()

@@ -3,7 +3,8 @@ import ./examples {
   map_of, map_text, panel_of, random_points, related_chromosomes, sparse_chromosomes,
 }
 import ./model { PlainPoint, PlainTract }
-import ./search { Limits }
+import ./search
+import ./sifter { Limits }
 
 // The tracts by pair, the segments that they came from, and the most that were held after a report.
 data Outcome { tracts: List<PlainTract>, segments: Int, most_held: Int }
