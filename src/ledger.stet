@@ -3,9 +3,9 @@
 // Only this module can make a Report, and it takes a proof of the rules. A Report can't be
 // copied, and it's all that can be printed.
 import ./buckets
+import ./found { Found, are_apart, are_sound, is_hit }
 import ./panel { Panel }
 import ./rules { Rules, Segment }
-import ./runs { Found, are_apart, are_sound, is_hit }
 
 // All that one search has reported. It exists only in the proof.
 pub unique type Ledger { pub readonly entries: ProofOnly<List<Found>> }

@@ -9,15 +9,13 @@ import parallel
 import ./buckets { Buckets, begin_of, is_bucketed, joined }
 import ./budget { Meter }
 import ./crowds { all_seeded }
+import ./found { Found, are_apart, are_sound, is_hit }
 import ./groups { Groups }
+import ./leads { Lead, all_sound_leads, are_in_order, are_seeded, are_sound_leads, has_lead }
 import ./ledger { Ledger, Report, all_of }
 import ./panel { Lookback, Panel, Site }
-import ./rules { Rules, Segment, has_seed, is_seed }
-import ./runs {
-  Found, Lead, RunTable, all_sound_leads, are_apart, are_in_order, are_seeded, are_sound,
-  are_sound_leads, has_a_window, has_lead, is_history, is_hit, is_same_window, nothing_to_seed,
-  unused_is_sound, what_qualifies,
-}
+import ./rules { Rules, Segment }
+import ./run_table { RunTable, is_history, nothing_to_seed }
 import ./sieve { Batch }
 import ./sifter { Limits, Sifted, Sifter, are_enough, is_ahead }
 

@@ -3,7 +3,7 @@
 // Only the pairs that share a block are looked at, and most of those are ruled out by their
 // sketches. A sketch has a hash of one byte for each word around the block, so one instruction
 // compares two.
-part proofs/sieve, proofs/leads
+part proofs/sieve, proofs/entries
 
 import masks
 import parallel
@@ -15,13 +15,11 @@ import ./budget {
   Meter, block_steps, crowd_steps, hash_steps, lead_steps, pair_steps, sketch_steps,
 }
 import ./groups { has_both, hash_factor }
+import ./leads { Lead, all_sound_leads, are_sound_leads, has_lead }
 import ./pace { Pace }
 import ./panel { Pair, Panel, Site, agreeing_word, same_words_agree }
 import ./rules { Rules, Segment }
-import ./runs {
-  Lead, all_sound_leads, are_sound_leads, has_lead, is_same_window, misses, more_missed, one_missed,
-  what_qualifies, will_last,
-}
+import ./runs { is_same_window, misses, more_missed, one_missed, what_qualifies, will_last }
 
 const sketch_words = 64
 type Sketch = [u8; sketch_words]

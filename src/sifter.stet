@@ -6,10 +6,10 @@ part proofs/sifter
 
 import ./budget { Budget, Meter, estimate_unsifted, unsifted_steps }
 import ./crowds { all_seeded, drop_crowded, is_among, is_crowded_out }
+import ./leads { Lead, all_sound_leads, has_lead }
 import ./pace { Pace }
 import ./panel { Panel, Site }
 import ./rules { Rules, Segment, is_seed }
-import ./runs { Lead, all_sound_leads, has_lead }
 import ./sieve { Batch, Obstacle, Sieve }
 
 // A batch has room for a lead for each live run, and for `spare_leads` more. By default those are

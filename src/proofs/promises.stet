@@ -2,34 +2,13 @@
 //
 // A run that will be long enough is carried from each step to the next, either as a run or inside a
 // segment that the table has found.
-part of runs
-
-// A run from `start` could have its last matching window just before `end`, and be long enough.
-spec fn reaches(panel: Panel, rules: Rules, pair: Pair, start: Int, end: Int) -> Bool {
-  end - start >= rules.min_length
-    and start <= (end / rules.width - 1) * rules.width
-    and panel.agrees_from(pair, (end / rules.width - 1) * rules.width, end)
-    and misses(panel, rules.width, pair, start, end / rules.width) <= rules.max_mismatches
-}
-
-pub spec fn will_last(panel: Panel, rules: Rules, pair: Pair, start: Int) -> Bool {
-  opaque
-
-  any end in 0..=panel.site_count { reaches(panel, rules, pair, start, end) }
-}
+part of run_table
 
 spec fn is_promised(runs: [Run], wanted: Segment, panel: Panel, rules: Rules) -> Bool {
   any run in runs {
     run.pair == wanted.pair
       and run.start <= wanted.start
       and will_last(panel, rules, run.pair, run.start)
-  }
-}
-
-// All of the pair's matching windows before `next` are before the site `end`.
-spec fn spans(panel: Panel, width: Width, pair: Pair, end: Int, next: Int) -> Bool {
-  every window in 0..next {
-    if is_same_window(panel, width, pair, window) { (window + 1) * width <= end }
   }
 }
 
@@ -63,53 +42,6 @@ spec fn are_carried(
 ) -> Bool {
   count <= before.size and every at in 0..count {
     is_carried(before[at].pair, before[at].start, runs, history, panel, rules, next)
-  }
-}
-
-pub proof fn what_qualifies(wanted: Segment, panel: Panel, rules: Rules) {
-  require wanted.qualifies(panel, rules)
-  claim wanted.is_exact(panel, rules) and has_seed(panel, rules, wanted.pair, wanted.start)
-  claim will_last(panel, rules, wanted.pair, wanted.start)
-  claim is_match(
-    panel,
-    rules.width,
-    wanted.pair,
-    wanted.start,
-    wanted.start.ceil_div(rules.width) + 1,
-  )
-  claim is_same_window(panel, rules.width, wanted.pair, wanted.start.ceil_div(rules.width))
-  claim misses(panel, rules.width, wanted.pair, wanted.start, wanted.end / rules.width)
-    <= rules.max_mismatches
-
-  (width, first) = (rules.width, wanted.start.ceil_div(rules.width))
-  misses_are_counted(panel, width, wanted, wanted.end / width)
-  prove wanted.mismatches == wanted.mismatching_windows(panel, width)
-}
-
-proof fn too_short_to_last(run: Run, panel: Panel, rules: Rules, window: Int) {
-  claim if run.has_lapsed(panel, rules, window)
-      and (window + 1) * rules.width - run.start <= rules.min_length {
-    not will_last(panel, rules, run.pair, run.start)
-  }
-}
-
-// If no window matches from `end` up to `next`, where the run is over, it can get no further.
-proof fn ends_for_good(panel: Panel, rules: Rules, pair: Pair, start: Int, end: Int, next: Int) {
-  require 0 <= start, 0 <= end, end == panel.site_count or not panel.agrees(pair, end)
-  require every later in end / rules.width..next {
-    not is_same_window(panel, rules.width, pair, later)
-  }
-
-  require next == panel.site_count / rules.width
-    or misses(panel, rules.width, pair, start, next) > rules.max_mismatches
-  claim spans(panel, rules.width, pair, end, next)
-  claim end - start >= rules.min_length or not will_last(panel, rules, pair, start)
-  claim end - start >= rules.min_length
-    or next != panel.site_count / rules.width
-    or every younger in start..panel.site_count { not will_last(panel, rules, pair, younger) }
-
-  prove every other in 0..=panel.site_count {
-    if reaches(panel, rules, pair, start, other) { other <= end }
   }
 }
 

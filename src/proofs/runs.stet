@@ -18,7 +18,7 @@ pub spec fn misses(panel: Panel, width: Width, pair: Pair, start: Int, until: In
 
 // The pair agrees from the last window that's wholly before `end` up to `end`, and has this many
 // mismatching windows before that.
-spec fn is_last_match(
+pub spec fn is_last_match(
   panel: Panel,
   width: Width,
   pair: Pair,
@@ -39,13 +39,13 @@ pub proof fn one_missed(panel: Panel, width: Width, pair: Pair, start: Int, wind
       + Int(not is_same_window(panel, width, pair, window))
 }
 
-proof fn none_missed(panel: Panel, width: Width, pair: Pair, start: Int, until: Int) {
+pub proof fn none_missed(panel: Panel, width: Width, pair: Pair, start: Int, until: Int) {
   require 0 <= until, panel.agrees_from(pair, start, until * width)
   claim misses(panel, width, pair, start, until) == 0
 }
 
 // What's known after walking from a window to the pair's next difference, or to the window `until`.
-proof fn agreed_up_to(
+pub proof fn agreed_up_to(
   panel: Panel,
   width: Width,
   pair: Pair,
@@ -102,7 +102,7 @@ pub proof fn misses_are_counted(panel: Panel, width: Width, segment: Segment, un
   if until > 0 { misses_are_counted(panel, width, segment, until - 1) }
 }
 
-proof fn exact_segment(panel: Panel, rules: Rules, segment: Segment) {
+pub proof fn exact_segment(panel: Panel, rules: Rules, segment: Segment) {
   require is_pair(panel, segment.pair), is_exact_start(panel, segment.pair, segment.start)
   require is_last_match(
     panel, rules.width, segment.pair, segment.start, segment.end, segment.mismatches,
@@ -113,19 +113,4 @@ proof fn exact_segment(panel: Panel, rules: Rules, segment: Segment) {
   claim segment.is_exact(panel, rules)
 
   misses_are_counted(panel, rules.width, segment, segment.end / rules.width)
-}
-
-// Any window of a lead's first match is a seed, unless it's crowded.
-pub proof fn seed_at(lead: Lead, panel: Panel, rules: Rules, until: Site, window: Int) {
-  require lead.is_sound(panel, rules, until),
-    lead.start <= window * rules.width,
-    window < lead.first_mismatch
-  require not is_crowded(panel, rules, lead.pair.first, window)
-  claim has_seed(panel, rules, lead.pair, lead.start)
-}
-
-pub proof fn has_a_window(lead: Lead, panel: Panel, rules: Rules, until: Site) {
-  require lead.is_sound(panel, rules, until)
-  claim lead.start <= (lead.first_mismatch - 1) * rules.width
-    and lead.pair.first < panel.sample_count()
 }

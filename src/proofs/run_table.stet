@@ -2,11 +2,7 @@
 //
 // Its history is every segment that it has found. Each of those ends at a difference in a window
 // that's past, and a pair has no run that began before there.
-part of runs
-
-spec fn Run.is_before(self, other: Run) -> Bool {
-  @pair.rank() < other.pair.rank() or (@pair == other.pair and @start <= other.start)
-}
+part of run_table
 
 spec fn are_live(runs: [Run], panel: Panel, rules: Rules, next: Int, low: Int, high: Int) -> Bool {
   (every run in runs {
@@ -23,10 +19,6 @@ pub spec fn is_history(history: [Found], panel: Panel, rules: Rules, low: Int, h
   are_sound(history, panel, rules)
     and are_apart(history)
     and every it in history { low <= it.pair.first < high }
-}
-
-spec fn is_over(it: Found, panel: Panel, width: Int, next: Int) -> Bool {
-  it.end < next * width and not panel.agrees(it.pair, it.end)
 }
 
 spec fn are_over(history: [Found], panel: Panel, width: Int, next: Int) -> Bool {
