@@ -3,23 +3,19 @@
 // It's one flat list, sorted by pair. Every run is visited at each step, and the new ones come in
 // the same order, so deleting and inserting are passes from left to right, with no lookups. A step
 // is one window, with `extend` and `seed`, or a batch of them that has been sifted, with `advance`.
-part proofs/run_table, proofs/promises
+part advance, proofs/run_table, proofs/promises, proofs/advance
 
 import ./budget { Meter }
 import ./found { Found, are_apart, are_sound, is_hit, is_over }
 import ./groups { Groups, what_groups_say }
 import ./leads { Lead, are_in_order, are_seeded, are_sound_leads, has_lead }
 import ./panel { Lookback, Pair, Panel, SampleCount, Site, Width }
-import ./rules { Rules, Segment, is_crowded, is_pair, is_seed }
+import ./rules { Rules, Segment, has_seed, is_crowded, is_pair, is_seed }
 import ./runs {
   Run, is_same_window, misses, more_missed, spans, too_short_to_last, what_qualifies, will_last,
 }
 
 const min_room_to_trim = 1024
-
-// How many runs ahead to prefetch a pair's rows, and how much of them.
-const runs_ahead = 4
-const words_ahead = 32
 
 // A pair can have several runs, oldest first, with a mismatch between the starts of any two. If it
 // had just one, a chance match could use up the allowance that a real segment just after it needs.
@@ -259,164 +255,6 @@ pub fn RunTable.seed(
   proof still_started(@spare, @spare + @runs[at..], panel, rules, window)
   @spare.extend(@runs[at..])
   swap(edit @runs, edit @spare)
-  @trim()
-}
-
-// Takes the runs through all the windows from `from` up to `until`, as `extend` and `seed` would,
-// but starts runs only for these leads.
-pub fn RunTable.advance(
-  edit self,
-  panel: Panel,
-  rules: Rules,
-  from: Site,
-  until: Site,
-  leads: [Lead],
-  edit meter: Meter,
-) {
-  proved require @is_sound(panel, rules, from), from <= until
-  proved require are_sound_leads(leads, panel, rules, from, until), are_seeded(leads, panel, rules)
-  proved require are_in_order(leads), every lead in leads { @low <= lead.pair.first < @high }
-  claim @is_sound(panel, rules, until) and @follows(old self)
-  claim @keeps(old self, panel, rules, from, until) by {
-    carried_are_kept(old self, self, panel, rules, from, until)
-  }
-
-  claim every wanted: Segment {
-    if wanted.qualifies(panel, rules) and has_lead(leads, wanted) {
-      @holds(wanted, panel, rules, until)
-    }
-  } by {
-    carried_lead_is_held(self, leads, wanted, panel, rules, from, until)
-  }
-
-  spec earlier = @taken + @found
-  prove are_live(@runs, panel, rules, from, @low, @high) and are_clear(@runs, earlier)
-  @spare.clear()
-  var next_run = 0, next_lead = 0
-
-  // The last pair, and the earliest start that's neither a repeat nor inside a segment of its own.
-  var pair = Pair { first: 0, second: 0 }, open_from = 0
-  spec var last_start = 0
-  while next_run < @runs.size or next_lead < leads.size {
-    invariant next_run == @runs.size or pair.rank() <= @runs[next_run].pair.rank()
-    invariant next_lead == leads.size or pair.rank() <= leads[next_lead].pair.rank()
-    invariant is_advanced(
-      @spare,
-      earlier,
-      @taken + @found,
-      pair,
-      open_from,
-      panel,
-      rules,
-      until,
-      @low,
-      @high,
-    )
-
-    invariant are_carried(@runs, next_run, @spare, @taken + @found, panel, rules, from)
-    invariant every done in 0..next_lead {
-      is_carried(leads[done].pair, leads[done].start, @spare, @taken + @found, panel, rules, from)
-    }
-
-    invariant every start in last_start..open_from {
-      is_carried(pair, start, @spare, @taken + @found, panel, rules, from)
-    }
-
-    invariant every left in next_run..@runs.size {
-      @runs[left].pair != pair or last_start <= @runs[left].start
-    }
-
-    invariant every left in next_lead..leads.size {
-      leads[left].pair != pair or last_start <= leads[left].start
-    }
-
-    spec (kept, history, last_pair, last_from) = (@spare, @taken + @found, pair, open_from)
-    if next_lead == leads.size
-        or (next_run < @runs.size and order(@runs[next_run].pair) <= order(leads[next_lead].pair)) {
-      var run = @runs[next_run]
-      next_run += 1
-      if @runs.get(next_run + runs_ahead) is some(later) {
-        panel.prefetch_words(later.pair.first, from * rules.width / 64, words_ahead)
-        panel.prefetch_words(later.pair.second, from * rules.width / 64, words_ahead)
-      }
-
-      if run.pair == pair and run.start < open_from { continue }
-      proof leads_are_younger(run, leads, panel, rules, from, until)
-      spec last_start = run.start
-      (pair, open_from) = (run.pair, run.start + 1)
-      lapse = run.follow(panel, rules, from, until, edit meter)
-      if lapse == until {
-        proof advance_run(
-          @spare, earlier, history, last_pair, last_from, run, panel, rules, until, @low, @high,
-        )
-        @spare.push(run)
-      } else if run.segment(panel, rules, lapse + 1) is some(segment) {
-        it = Found(segment, lapse)
-        proof more_missed(panel, rules.width, run.pair, run.start, run.start, lapse + 1, until)
-        proof advance_found(
-          @spare, earlier, history, last_pair, last_from, it, panel, rules, until, @low, @high,
-        )
-        @found.push(it)
-        prove identical(@taken + @found, history + [it])
-        proof segment_carries(@spare, history, it, panel, rules, from, lapse + 1)
-        open_from = segment.end
-      } else {
-        proof advance_past(
-          @spare, earlier, history, last_pair, last_from, pair, open_from, panel, rules, until,
-          @low, @high,
-        )
-      }
-    } else {
-      lead = leads[next_lead]
-      next_lead += 1
-      if lead.pair == pair and lead.start < open_from { continue }
-      pair = lead.pair
-      spec last_start = lead.start
-      proof lead_is_clear(lead, earlier, panel, rules, from, until)
-      if lead.lapse == until {
-        proof advance_run(
-          @spare,
-          earlier,
-          history,
-          last_pair,
-          last_from,
-          lead.run(),
-          panel,
-          rules,
-          until,
-          @low,
-          @high,
-        )
-        @spare.push(lead.run())
-        open_from = lead.start + 1
-      } else {
-        proof advance_found(
-          @spare,
-          earlier,
-          history,
-          last_pair,
-          last_from,
-          lead.found(),
-          panel,
-          rules,
-          until,
-          @low,
-          @high,
-        )
-        @found.push(lead.found())
-        proof lead_carries(@spare, history, lead, panel, rules, from, until)
-        open_from = lead.end
-      }
-    }
-
-    proof still_carried(kept, history, @spare, @taken + @found, panel, rules, from)
-    prove last_start < open_from and every start in last_start..open_from {
-      is_carried(pair, start, @spare, @taken + @found, panel, rules, from)
-    }
-  }
-
-  // The old list isn't kept as scratch space, since the next batch's leads need the memory.
-  @runs = @spare.take()
   @trim()
 }
 

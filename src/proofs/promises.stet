@@ -64,37 +64,6 @@ proof fn still_carried(
   }
 }
 
-proof fn segment_carries(
-  runs: [Run],
-  history: [Found],
-  it: Found,
-  panel: Panel,
-  rules: Rules,
-  next: Int,
-  later: Int,
-) {
-  require spans(panel, rules.width, it.pair, it.end, later), next <= later
-  claim every start in it.start..it.end {
-    is_carried(it.pair, start, runs, history + [it], panel, rules, next)
-  }
-}
-
-proof fn lead_carries(
-  runs: [Run],
-  history: [Found],
-  lead: Lead,
-  panel: Panel,
-  rules: Rules,
-  from: Site,
-  until: Site,
-) {
-  require lead.is_sound(panel, rules, until), lead.lapse != until, from <= lead.first_mismatch
-  claim lead.start < lead.end
-  claim every start in lead.start..lead.end {
-    is_carried(lead.pair, start, runs, history + [lead.found()], panel, rules, from)
-  }
-}
-
 proof fn inside_are_carried(
   before: [Run],
   own: Int,

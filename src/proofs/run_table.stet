@@ -69,20 +69,6 @@ proof fn older_ones_lapsed(
   claim every run in runs { run.pair != pair }
 }
 
-proof fn lead_is_clear(
-  lead: Lead,
-  history: [Found],
-  panel: Panel,
-  rules: Rules,
-  from: Site,
-  until: Site,
-) {
-  require lead.is_sound(panel, rules, until),
-    from <= lead.first_mismatch,
-    are_over(history, panel, rules.width, from)
-  claim is_clear(lead.pair, lead.start, history)
-}
-
 // While it seeds, `merged` has the runs before runs[at], and the new ones among them.
 spec fn is_merged(
   merged: [Run],
@@ -123,112 +109,4 @@ proof fn merge_new(
   claim is_merged(merged + [new], runs, at, history, panel, rules, next, low, high)
 
   prove every run in merged { run.is_before(new) }
-}
-
-// While it advances, the runs that are kept and the segments since `earlier` are all of pairs
-// before this one, or else are its own and before the site `open_from`.
-spec fn is_advanced(
-  kept: [Run],
-  earlier: [Found],
-  history: [Found],
-  pair: Pair,
-  open_from: Int,
-  panel: Panel,
-  rules: Rules,
-  until: Int,
-  low: Int,
-  high: Int,
-) -> Bool {
-  are_live(kept, panel, rules, until, low, high)
-    and are_clear(kept, history)
-    and is_history(history, panel, rules, low, high)
-    and are_over(history, panel, rules.width, until)
-    and (every run in kept {
-      run.pair.rank() < pair.rank() or (run.pair == pair and run.start < open_from)
-    })
-    and every at, it in history {
-      (at < earlier.size and it == earlier[at])
-        or it.pair.rank() < pair.rank()
-        or (it.pair == pair and it.end <= open_from)
-    }
-}
-
-spec fn is_open(pair: Pair, open_from: Int, next_pair: Pair, start: Int) -> Bool {
-  pair.rank() < next_pair.rank() or (pair == next_pair and open_from <= start)
-}
-
-proof fn advance_past(
-  kept: [Run],
-  earlier: [Found],
-  history: [Found],
-  pair: Pair,
-  open_from: Int,
-  next_pair: Pair,
-  next_from: Int,
-  panel: Panel,
-  rules: Rules,
-  until: Int,
-  low: Int,
-  high: Int,
-) {
-  require is_advanced(kept, earlier, history, pair, open_from, panel, rules, until, low, high),
-    is_open(pair, open_from, next_pair, next_from)
-  claim is_advanced(kept, earlier, history, next_pair, next_from, panel, rules, until, low, high)
-}
-
-proof fn advance_run(
-  kept: [Run],
-  earlier: [Found],
-  history: [Found],
-  pair: Pair,
-  open_from: Int,
-  run: Run,
-  panel: Panel,
-  rules: Rules,
-  until: Int,
-  low: Int,
-  high: Int,
-) {
-  require is_advanced(kept, earlier, history, pair, open_from, panel, rules, until, low, high),
-    is_open(pair, open_from, run.pair, run.start)
-  require run.is_sound(panel, rules, until),
-    low <= run.pair.first < high,
-    is_clear(run.pair, run.start, earlier)
-  claim is_advanced(
-    kept + [run],
-    earlier,
-    history,
-    run.pair,
-    run.start + 1,
-    panel,
-    rules,
-    until,
-    low,
-    high,
-  )
-}
-
-proof fn advance_found(
-  kept: [Run],
-  earlier: [Found],
-  history: [Found],
-  pair: Pair,
-  open_from: Int,
-  it: Found,
-  panel: Panel,
-  rules: Rules,
-  until: Int,
-  low: Int,
-  high: Int,
-) {
-  require is_advanced(kept, earlier, history, pair, open_from, panel, rules, until, low, high),
-    is_open(pair, open_from, it.pair, it.start)
-  require it.segment().is_sound(panel, rules),
-    low <= it.pair.first < high,
-    is_clear(it.pair, it.start, earlier)
-  require is_over(it, panel, rules.width, until),
-    misses(panel, rules.width, it.pair, it.start, until) > rules.max_mismatches
-  claim is_advanced(kept, earlier, history + [it], it.pair, it.end, panel, rules, until, low, high)
-
-  older_ones_lapsed(kept, panel, rules, it.pair, it.start, until)
 }
