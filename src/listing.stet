@@ -3,6 +3,8 @@ import ./ledger { Report }
 import ./names { Names }
 import ./rules { Segment }
 
+pub const header = "first\tsecond\tstart\tend\tlength\tmismatches\n"
+
 // These rows stay in a core's cache until they're written.
 const rows_per_write = 4096
 

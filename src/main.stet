@@ -2,7 +2,6 @@
 import cli
 import io
 import system
-import ./bits
 import ./centimorgans { Centimorgans }
 import ./genetic_map { BadMap, GeneticMap }
 import ./hidden { find_hidden, is_hidden }
@@ -88,10 +87,6 @@ Generate is cli.Cli {
   planted_length as "--planted-length SITES"
 }
 
-const segment_header = "first\tsecond\tstart\tend\tlength\tmismatches\n"
-const relatives_header = "first\tsecond\ttotal\tlongest\tcount\ttracts\n"
-const truth_header = "first\tsecond\tstart\tend\tlength\terrors\n"
-
 // Lost input can't pass for a panel with no matches.
 claim before search.find_segments(searched, _, _, _, _) { searched.sample_count() > 0 }
 
@@ -143,13 +138,13 @@ fn find(path: Path?, matching: Matching, options: Find) -> u8 {
 
   rules = matching.rules()
   warn_of_hidden(samples, rules, Selection.everyone())
-  var listing = Listing.new(), peak_runs: Size? = none
+  var printed = Listing.new(), peak_runs: Size? = none
   io.with_stdout(add => {
-    add(segment_header)
+    add(listing.header)
 
     // If the listing stops the search, with_stdout goes on to say why the output was lost.
     peak_runs = search.find_segments(samples.panel, rules, options.stats, (take report) => {
-      listing.print(samples.names, report)
+      printed.print(samples.names, report)
     }) catch _ {
       none
     }
@@ -159,7 +154,7 @@ fn find(path: Path?, matching: Matching, options: Find) -> u8 {
 
   if peak_runs is some(peak) {
     sizes = "samples={samples.panel.sample_count()} sites={samples.panel.site_count}"
-    io.print_error("{sizes} segments={listing.row_count} peak_runs={peak}")
+    io.print_error("{sizes} segments={printed.row_count} peak_runs={peak}")
   }
 
   0
@@ -169,7 +164,7 @@ fn relatives(path: Path?, map_path: Path?, matching: Matching, options: Relative
   claim search.find_segments.calls.size <= 1
   claim if result == 0 { search.find_segments called }
   claim before search.find_segments(_, given, _, _, _) { matching.is_kept_by(given) }
-  claim before io.with_stdout(_) { select returned _ }
+  claim before io.with_stdout(_) { Selection.by_name returned _ }
 
   map = input.read_map(map_path) catch e {
     return match e {
@@ -186,7 +181,7 @@ fn relatives(path: Path?, map_path: Path?, matching: Matching, options: Relative
     }
   }
 
-  selection = select(samples, options.names.map(name => name.text())) catch unknown {
+  selection = Selection.by_name(samples, options.names.map(name => name.text())) catch unknown {
     for name in unknown.names {
       Log.line("segments: --for: no chromosome has this name: {system.unquoted_line(name)}")
     }
@@ -202,15 +197,8 @@ fn relatives(path: Path?, map_path: Path?, matching: Matching, options: Relative
   _ = search.find_segments(samples.panel, rules, false, (take report) => joiner.add_report(report))
   kept = joiner.finish().kept
 
-  var line = List<u8>()
-  io.with_stdout(add => {
-    add(relatives_header)
-    for row in ranking.rank(kept, options.min_total, selection) {
-      line.clear()
-      row.write(samples.names, edit line)
-      add(line)
-    }
-  }) catch e {
+  rows = ranking.rank(kept, options.min_total, selection)
+  io.with_stdout(add => ranking.write_table(rows, samples.names, add)) catch e {
     return report_lost_output(e)
   }
 
@@ -232,28 +220,6 @@ fn warn_of_hidden(samples: Samples, rules: Rules, selection: Selection) {
   io.print_error("segments: warning: every window is crowded {which}")
 }
 
-type UnknownNames { names: Set<Text> }
-
-fn select(samples: Samples, names: [Text]) -> Selection {
-  claim if succeeds { result.named.size == names.size }
-  claim if succeeds {
-    every at, name in names {
-      samples.find(system.raw_name_bytes(name)) == result.named[at]
-    }
-  }
-
-  var named = List<u32>(), unknown = Set<Text>()
-  for name in names {
-    match samples.find(system.raw_name_bytes(name)) {
-      some(sample) => named.push(sample)
-      none => unknown.add(name)
-    }
-  }
-
-  if not unknown.is_empty() { fail UnknownNames { names: unknown } }
-  Selection.of(named)
-}
-
 fn generate(truth: Path?, options: Generate) -> u8 {
   recipe = Recipe {
     samples: options.samples,
@@ -271,36 +237,13 @@ fn generate(truth: Path?, options: Generate) -> u8 {
   }
 
   if truth is some(path) {
-    io.save_or_print(path, add => add(truth_table(made))) catch e { return report_lost_output(e) }
+    io.save_or_print(path, add => add(made.truth_table())) catch e { return report_lost_output(e) }
   }
 
-  var line = List<u8>()
-  io.with_stdout(add => {
-    for sample in 0..recipe.samples {
-      line.clear()
-      line.extend("{generated_name(sample)} ")
-      bits.unpack(made.chromosome(sample), recipe.sites, edit line)
-      line.push('\n')
-      add(line)
-    }
-  }) catch e {
-    return report_lost_output(e)
-  }
+  io.with_stdout(add => made.write_chromosomes(add)) catch e { return report_lost_output(e) }
 
   0
 }
-
-fn truth_table(made: Population) -> Text {
-  var text: Text = truth_header
-  for plant in made.plants.values().sorted_by(plant => plant.donor) {
-    text.add("{generated_name(plant.donor)}\t{generated_name(plant.recipient)}\t")
-    text.add("{plant.start}\t{plant.end}\t{plant.end - plant.start}\t{plant.errors.size}\n")
-  }
-
-  text
-}
-
-fn generated_name(sample: Size) -> Text { "s{sample + 1}" }
 
 fn report_lost_output(error: io.Error) -> u8 {
   io.report(3, "segments: the output is incomplete: {error}")

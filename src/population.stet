@@ -18,7 +18,7 @@ pub data Recipe {
 
 // The recipient has the donor's sites from `start` up to `end`, except at `errors`. The two differ
 // at the sites just outside.
-pub data Plant { donor: Size, recipient: Size, start: Site, end: Site, errors: List<Int> }
+data Plant { donor: Size, recipient: Size, start: Site, end: Site, errors: List<Int> }
 
 pub table Problem | message: LogLine {
   too_many_plants | "each planted segment needs two samples of its own"
@@ -29,7 +29,7 @@ pub table Problem | message: LogLine {
 pub type Population {
   recipe: Recipe,
   founders: List<List<u64>>,
-  pub readonly plants: Map<Size, Plant>,  // by recipient
+  plants: Map<Size, Plant>,  // by recipient
 }
 
 pub fn Population.new(recipe: Recipe) -> Population {
@@ -63,7 +63,7 @@ pub fn Population.new(recipe: Recipe) -> Population {
 }
 
 // Returns a sample's packed sites.
-pub fn Population.chromosome(self, sample: Size) -> List<u64> {
+fn Population.chromosome(self, sample: Size) -> List<u64> {
   var words = @inherited(sample)
   if @plants.get(sample) is some(plant) {
     donor = @inherited(plant.donor)
@@ -75,6 +75,31 @@ pub fn Population.chromosome(self, sample: Size) -> List<u64> {
 
   words
 }
+
+// Passes on a line of `NAME BITS` for each sample.
+pub fn Population.write_chromosomes<E>(self, add: fn([u8]) fails E) {
+  var line = List<u8>()
+  for sample in 0..@recipe.samples {
+    line.clear()
+    line.extend("{name_of(sample)} ")
+    bits.unpack(@chromosome(sample), @recipe.sites, edit line)
+    line.push('\n')
+    add(line)
+  }
+}
+
+// Lists the planted segments, in the order of their first samples.
+pub fn Population.truth_table(self) -> Text {
+  var text = "first\tsecond\tstart\tend\tlength\terrors\n"
+  for plant in @plants.values().sorted_by(plant => plant.donor) {
+    text.add("{name_of(plant.donor)}\t{name_of(plant.recipient)}\t")
+    text.add("{plant.start}\t{plant.end}\t{plant.end - plant.start}\t{plant.errors.size}\n")
+  }
+
+  text
+}
+
+fn name_of(sample: Size) -> Text { "s{sample + 1}" }
 
 // Returns a chromosome as it is before planting. A mosaic of founders has the short matches and
 // crowded windows that a real population does.

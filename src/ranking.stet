@@ -109,7 +109,17 @@ proof fn run_is_all(tracts: [Tract], from: Int, to: Int, pair: Pair) {
   claim of_pair(tracts, pair) == tracts[from..to]
 }
 
-pub fn Row.write(self, names: Names, edit text: List<u8>) {
+pub fn write_table<E>(rows: [Row], names: Names, add: fn([u8]) fails E) {
+  add("first\tsecond\ttotal\tlongest\tcount\ttracts\n")
+  var line = List<u8>()
+  for row in rows {
+    line.clear()
+    row.write(names, edit line)
+    add(line)
+  }
+}
+
+fn Row.write(self, names: Names, edit text: List<u8>) {
   for sample in [@pair.first, @pair.second] {
     names.write(sample, edit text)
     text.push('\t')

@@ -1,9 +1,13 @@
 // The samples whose match lists are wanted.
+import system
 import ./panel { Pair }
+import ./samples { Samples }
 
 // `named` is in the order given, and may have repeats. If it's empty, every pair is wanted.
 pub type Selection { pub readonly named: List<u32>, first_places: Map<u32, Size> }
   claim every sample: u32 { @first_places.get(sample) == @named.find(sample) }
+
+pub data UnknownNames { names: Set<Text> }
 
 spec fn is_in(pair: Pair, sample: u32) -> Bool { sample == pair.first or sample == pair.second }
 
@@ -18,6 +22,27 @@ pub fn Selection.of(named: [u32]) -> Selection {
   }
 
   Selection { named, first_places }
+}
+
+// Fails with every name that no sample has.
+pub fn Selection.by_name(samples: Samples, names: [Text]) -> Selection {
+  claim if succeeds { result.named.size == names.size }
+  claim if succeeds {
+    every at, name in names {
+      samples.find(system.raw_name_bytes(name)) == result.named[at]
+    }
+  }
+
+  var named = List<u32>(), unknown = Set<Text>()
+  for name in names {
+    match samples.find(system.raw_name_bytes(name)) {
+      some(sample) => named.push(sample)
+      none => unknown.add(name)
+    }
+  }
+
+  if not unknown.is_empty() { fail UnknownNames { names: unknown } }
+  Selection.of(named)
 }
 
 pub fn Selection.has(self, pair: Pair) -> Bool {
