@@ -13,7 +13,7 @@ import ./ranking
 import ./rules { Rules }
 import ./samples { BadLine, Samples }
 import ./search
-import ./selection { Selection }
+import ./selection { Selection, UnknownNames }
 import ./tracts { Gap, Joiner, Joining }
 
 // Finds long stretches that made-up chromosomes share.
@@ -99,11 +99,28 @@ claim before search.find_segments(searched, given, _, _, _) {
 
 fn main() -> u8 {
   command = cli.read<Command>("segments") catch e { return cli.report(e) }
+  run(command)
+}
+
+// Returns the exit code. A command that can't use its input fails, and this says why.
+fn run(command: Command) -> u8 {
+  claim search.find_segments.calls.size <= 1
+  claim if result == 0 and command is not :generate(_) { search.find_segments called }
+  claim before search.find_segments(_, given, _, _, _) { command.asks_for(given) }
+
   match command {
     :find(file, matching, options) => find(file?.path(), matching, options)
     :relatives(file, matching, options) =>
       relatives(file?.path(), options.map?.path(), matching, options)
     :generate(options) => generate(options.truth?.path(), options)
+  } catch e {
+    match e {
+      BadLine(bad) => io.report(1, "segments: {bad}")
+      BadMap(bad) => io.report(1, "segments: {bad}")
+      NoChromosomes(lost) => io.report(1, "segments: {lost}")
+      io.Error(reason) => io.report(2, "segments: {reason}")
+      UnknownNames(unknown) => report_unknown_names(unknown)
+    }
   }
 }
 
@@ -116,26 +133,18 @@ fn Matching.rules(self) -> Rules {
   }
 }
 
-spec fn Matching.is_kept_by(self, rules: Rules) -> Bool {
-  rules.width == @window
-    and rules.min_length == @min_length
-    and rules.max_mismatches == @mismatches
-    and rules.max_group == @max_group
+spec fn Command.asks_for(self, rules: Rules) -> Bool {
+  match self {
+    :find(_, matching, _) | :relatives(_, matching, _) => rules.width == matching.window
+      and rules.min_length == matching.min_length
+      and rules.max_mismatches == matching.mismatches
+      and rules.max_group == matching.max_group
+    :generate(_) => false
+  }
 }
 
 fn find(path: Path?, matching: Matching, options: Find) -> u8 {
-  claim search.find_segments.calls.size <= 1
-  claim if result == 0 { search.find_segments called }
-  claim before search.find_segments(_, given, _, _, _) { matching.is_kept_by(given) }
-
-  samples = input.read_samples(path) catch e {
-    return match e {
-      BadLine(bad) => io.report(1, "segments: {bad}")
-      NoChromosomes(lost) => io.report(1, "segments: {lost}")
-      io.Error(reason) => io.report(2, "segments: {reason}")
-    }
-  }
-
+  samples = input.read_samples(path)
   rules = matching.rules()
   warn_of_hidden(samples, rules, Selection.everyone())
   var printed = Listing.new(), peak_runs: Size? = none
@@ -161,33 +170,14 @@ fn find(path: Path?, matching: Matching, options: Find) -> u8 {
 }
 
 fn relatives(path: Path?, map_path: Path?, matching: Matching, options: Relatives) -> u8 {
-  claim search.find_segments.calls.size <= 1
-  claim if result == 0 { search.find_segments called }
-  claim before search.find_segments(_, given, _, _, _) { matching.is_kept_by(given) }
   claim before io.with_stdout(_) { Selection.by_name returned _ }
 
-  map = input.read_map(map_path) catch e {
-    return match e {
-      BadMap(bad) => io.report(1, "segments: {bad}")
-      io.Error(reason) => io.report(2, "segments: map: {reason}")
-    }
+  map = input.read_map(map_path) catch io.Error(reason) {
+    return io.report(2, "segments: map: {reason}")
   }
 
-  samples = input.read_samples(path) catch e {
-    return match e {
-      BadLine(bad) => io.report(1, "segments: {bad}")
-      NoChromosomes(lost) => io.report(1, "segments: {lost}")
-      io.Error(reason) => io.report(2, "segments: {reason}")
-    }
-  }
-
-  selection = Selection.by_name(samples, options.names.map(name => name.text())) catch unknown {
-    for name in unknown.names {
-      Log.line("segments: --for: no chromosome has this name: {system.unquoted_line(name)}")
-    }
-
-    return 2
-  }
+  samples = input.read_samples(path)
+  selection = Selection.by_name(samples, options.names.map(name => name.text()))
 
   // Every sample is searched, since those that aren't named can still crowd a window.
   rules = matching.rules()
@@ -243,6 +233,14 @@ fn generate(truth: Path?, options: Generate) -> u8 {
   io.with_stdout(add => made.write_chromosomes(add)) catch e { return report_lost_output(e) }
 
   0
+}
+
+fn report_unknown_names(unknown: UnknownNames) -> u8 {
+  for name in unknown.names {
+    Log.line("segments: --for: no chromosome has this name: {system.unquoted_line(name)}")
+  }
+
+  2
 }
 
 fn report_lost_output(error: io.Error) -> u8 {
