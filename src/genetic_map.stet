@@ -1,7 +1,7 @@
 // Where each site lies, in centimorgans. A map's text has a point on each line, as `SITE CM`.
 import ./centimorgans { Millionths, Thousandths }
+import ./lines { blanks, content_of }
 import ./panel { Site, max_sites }
-import ./samples { blanks, content_of }
 
 pub table Problem | message: LogLine {
   not_a_point     | "expected SITE CM"

@@ -1,9 +1,9 @@
 // Reads chromosomes from text. Each line is `NAME BITS`, or just `BITS`.
 import ./bits
+import ./lines { blanks, content_of }
 import ./names { Names }
 import ./panel { Panel, max_samples, max_sites }
 
-pub const blanks = ascii_set(" \t")
 const separators = ascii_set(" \t\n")
 
 // A line with a longer name is only slower to read.
@@ -38,7 +38,10 @@ BadLine is Shown {
 }
 
 // What one line says, before it's checked against the others. `line` counts within its piece.
-type Chromosome { line: Int, name: Text?, site_count: Size, problem: Problem? }
+type Chromosome { line: Int, name: Name, sites: Sites }
+
+type Name = missing | written(Text) | unprintable | like_the_sites
+type Sites = counted(Size) | too_many | not_a_bit(site: Int)
 
 // The chromosomes in some lines that follow one another, which can be parsed apart from the rest.
 pub type Piece {
@@ -79,17 +82,25 @@ pub fn Samples.add_piece(edit self, take piece: Piece) {
   @line_count += line_count
 }
 
-// Checks a chromosome against the earlier ones, and notes its name.
+// Checks a chromosome against the earlier ones, and notes its name. Only the first of a line's
+// faults is reported, and this has them all in that order: its name's, and then its sites'.
 fn Samples.admit(edit self, take chromosome: Chromosome) {
-  if chromosome.problem is some(problem) and problem is :bad_name | :two_chromosomes {
-    fail problem
+  name = match take chromosome.name {
+    :unprintable => fail Problem.bad_name
+    :like_the_sites => fail Problem.two_chromosomes
+    :written(text) => text
+    :missing => "{@names.count() + 1}"
   }
 
-  name = (take chromosome.name) else "{@names.count() + 1}"
   if @taken_names.has(name) { fail Problem.repeated_name }
   if @names.count() == max_samples { fail Problem.too_many_samples }
-  if chromosome.problem is some(problem) { fail problem }
-  site_count = chromosome.site_count
+
+  site_count = match chromosome.sites {
+    :too_many => fail Problem.too_many_sites
+    :not_a_bit(site) => fail Problem.not_a_bit(site)
+    :counted(count) => count
+  }
+
   if @names.count() == 0 { @panel = Panel.new(site_count) }
   if site_count != @panel.site_count { fail Problem.wrong_length(site_count, @panel.site_count) }
 
@@ -102,32 +113,8 @@ pub fn Piece.new() -> Piece { Piece {} }
 pub fn Piece.add_line(edit self, line: [u8]) {
   @line_count += 1
   content = content_of(line) else return
-  var chromosome = Chromosome { line: @line_count, name: none, site_count: 0, problem: none }
-  chromosome.parse(content, edit @words) catch problem { chromosome.problem = problem }
-  @chromosomes.push(chromosome)
-}
-
-// Returns the line without the blanks around it, or none if it's blank or a comment.
-pub fn content_of(line: [u8]) -> [u8]? {
-  content = line.trim()
-  if content.is_empty() or content[0] == '#' { none } else { content }
-}
-
-fn Chromosome.parse(edit self, content: [u8], edit words: List<u64>) {
-  var digits = content
-  if content.cut_in(blanks) is (name, some(rest)) {
-    @name = parse_name(name)
-    digits = rest.trim_start()
-  }
-
-  if digits.size > max_sites { fail Problem.too_many_sites }
-  bits.pack(digits, edit words) catch mistake { fail Problem.not_a_bit(mistake.site) }
-  @site_count = digits.size
-  if @name is some(name)
-      and name.size == digits.size
-      and name.bytes.all(byte => byte is '0' | '1') {
-    fail Problem.two_chromosomes
-  }
+  (name, sites) = parse_fields(content, edit @words)
+  @chromosomes.push(Chromosome { line: @line_count, name, sites })
 }
 
 // Adds the line that `text` begins with, and returns its size with its LF. Returns none if the line
@@ -143,15 +130,11 @@ pub fn Piece.add_first_line(edit self, text: [u8], is_end_of_input: Bool) -> Siz
 // Tries the line as one with as many sites as the last. If they're all bits, there's no LF among
 // them, which saves a search.
 fn Piece.add_like_last(edit self, text: [u8]) -> Size? {
-  site_count = try @chromosomes.last()?.site_count
+  site_count = try @chromosomes.last()?.site_count()
   end = try likely_end(text, site_count)
   (count, word_count) = (@chromosomes.size, @words.size)
   @add_line(text[..end])
-  if @chromosomes.get(count) is some(added)
-      and added.problem is none
-      and added.site_count == site_count {
-    return end + 1
-  }
+  if @chromosomes.get(count)?.site_count() == site_count { return end + 1 }
 
   @line_count -= 1
   @chromosomes.truncate(count)
@@ -161,7 +144,7 @@ fn Piece.add_like_last(edit self, text: [u8]) -> Size? {
 
 // Makes room for this many more chromosomes like the last.
 pub fn Piece.reserve(edit self, count: Size) {
-  @words.reserve_exact(count * (@chromosomes.last()?.site_count else 0).ceil_div(64))
+  @words.reserve_exact(count * (@chromosomes.last()?.site_count() else 0).ceil_div(64))
 }
 
 pub fn Piece.is_empty(self) -> Bool { @chromosomes.is_empty() }
@@ -169,7 +152,7 @@ pub fn Piece.is_empty(self) -> Bool { @chromosomes.is_empty() }
 // Nothing after a bad line matters.
 pub fn Piece.has_bad_line(self) -> Bool {
   @chromosomes.last() is some(last)
-    and (last.problem is not none or last.site_count != @chromosomes[0].site_count)
+    and (last.site_count() is none or last.site_count() != @chromosomes[0].site_count())
 }
 
 // Returns where there's an LF, if `text` could begin with a line of this many sites. There's no
@@ -182,9 +165,31 @@ fn likely_end(text: [u8], site_count: Size) -> Size? {
   if text.get(end) == '\n' { end } else { none }
 }
 
-// Names are printed as they are, so one mustn't be able to break a row of the output.
-fn parse_name(bytes: [u8]) -> Text {
-  name = bytes.utf8() else fail Problem.bad_name
-  if name.chars.any(c => c.is_unsafe_to_print()) { fail Problem.bad_name }
-  name
+// Adds the line's sites to `words`.
+fn parse_fields(content: [u8], edit words: List<u64>) -> (Name, Sites) {
+  (name, some(rest)) =
+    content.cut_in(blanks) else return (:missing, parse_sites(content, edit words))
+  sites = parse_sites(rest.trim_start(), edit words)
+  (parse_name(name, sites), sites)
+}
+
+fn parse_sites(digits: [u8], edit words: List<u64>) -> Sites {
+  if digits.size > max_sites { return :too_many }
+  bits.pack(digits, edit words) catch mistake { return :not_a_bit(mistake.site) }
+  :counted(digits.size)
+}
+
+fn parse_name(bytes: [u8], sites: Sites) -> Name {
+  if sites == :counted(bytes.size) and bytes.all(byte => byte is '0' | '1') {
+    return :like_the_sites
+  }
+
+  // Names are printed as they are, so one mustn't be able to break a row of the output.
+  name = bytes.utf8() else return :unprintable
+  if name.chars.any(c => c.is_unsafe_to_print()) { :unprintable } else { :written(name) }
+}
+
+// Returns none if the line is bad whatever the others say.
+fn Chromosome.site_count(self) -> Size? {
+  if @name is :missing | :written(_) and @sites is :counted(count) { count } else { none }
 }

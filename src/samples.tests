@@ -21,6 +21,14 @@ test "a sample is found by its exact name, or by its number if it has none" {
   expect samples.find([0xff]) is none
 }
 
+test "of a line's faults, its name's is reported first, and its length's last" {
+  expect parse(concat(["0\n", [0x1b], " 0x"])) fails BadLine { number: 2, problem: :bad_name }
+  expect parse("01 0\n01 11") fails BadLine { number: 2, problem: :two_chromosomes }
+  expect parse("01 0\n01 1x") fails BadLine { number: 2, problem: :repeated_name }
+  expect parse("a 0\na 11") fails BadLine { number: 2, problem: :repeated_name }
+  expect parse("0\n01 1x") fails BadLine { number: 2, problem: :not_a_bit(1) }
+}
+
 test "a bad line is refused, with its number" {
   expect parse("#\na 01x") fails BadLine { number: 2, problem: :not_a_bit(2) }
   expect parse("a 01 01") fails BadLine { number: 1, problem: :not_a_bit(2) }
