@@ -177,7 +177,7 @@ fn relatives(path: Path?, map_path: Path?, matching: Matching, options: Relative
   }
 
   samples = input.read_samples(path)
-  selection = Selection.by_name(samples, options.names.map(name => name.text()))
+  selection = Selection.by_name(samples.names, options.names.map(name => name.text()))
 
   // Every sample is searched, since those that aren't named can still crowd a window.
   rules = matching.rules()

@@ -9,7 +9,7 @@ fn tract(first: u32, second: u32, start: u32, length: u32) -> Tract {
 
 fn rows_of(tracts: [Tract], min_millionths: Int, named: [u32] = []) -> List<Text> {
   var names = Names.new(), text = List<u8>()
-  for name in sample_names { names.add(name) }
+  for name in sample_names { expect names.add(name) }
   by_pair = tracts.sorted_by(it => (it.pair.first, it.pair.second))
   for row in rank(by_pair, Centimorgans { millionths: min_millionths }, Selection.of(named)) {
     row.write(names, edit text)

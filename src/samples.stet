@@ -50,19 +50,11 @@ pub type Piece {
   line_count: Int = 0,
 }
 
-pub type Samples {
-  pub readonly panel: Panel,
-  pub readonly names: Names,
-  taken_names: Set<Text>,
-  line_count: Int,
-}
+pub type Samples { pub readonly panel: Panel, pub readonly names: Names, line_count: Int }
 
 pub fn Samples.new() -> Samples {
-  Samples { panel: Panel.new(0), names: Names.new(), taken_names: Set(), line_count: 0 }
+  Samples { panel: Panel.new(0), names: Names.new(), line_count: 0 }
 }
-
-// Returns the sample that has this name. The Set keeps the names in the order of the input.
-pub fn Samples.find(self, name: [u8]) -> u32? { u32(try @taken_names.position(try name.utf8())) }
 
 pub fn Samples.add_line(edit self, line: [u8]) {
   var piece = Piece.new()
@@ -85,15 +77,16 @@ pub fn Samples.add_piece(edit self, take piece: Piece) {
 // Checks a chromosome against the earlier ones, and notes its name. Only the first of a line's
 // faults is reported, and this has them all in that order: its name's, and then its sites'.
 fn Samples.admit(edit self, take chromosome: Chromosome) {
+  sample = @names.count()
   name = match take chromosome.name {
     :unprintable => fail Problem.bad_name
     :like_the_sites => fail Problem.two_chromosomes
     :written(text) => text
-    :missing => "{@names.count() + 1}"
+    :missing => "{sample + 1}"
   }
 
-  if @taken_names.has(name) { fail Problem.repeated_name }
-  if @names.count() == max_samples { fail Problem.too_many_samples }
+  if not @names.add(name) { fail Problem.repeated_name }
+  if sample == max_samples { fail Problem.too_many_samples }
 
   site_count = match chromosome.sites {
     :too_many => fail Problem.too_many_sites
@@ -101,11 +94,8 @@ fn Samples.admit(edit self, take chromosome: Chromosome) {
     :counted(count) => count
   }
 
-  if @names.count() == 0 { @panel = Panel.new(site_count) }
+  if sample == 0 { @panel = Panel.new(site_count) }
   if site_count != @panel.site_count { fail Problem.wrong_length(site_count, @panel.site_count) }
-
-  @names.add(name)
-  @taken_names.add(name)
 }
 
 pub fn Piece.new() -> Piece { Piece {} }

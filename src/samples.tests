@@ -16,9 +16,9 @@ test "a chromosome with no name gets its number, and comments don't count" {
 
 test "a sample is found by its exact name, or by its number if it has none" {
   samples = parse("# made up\nann 0\n\n1\nAnn 0\n7 1")
-  expect ["ann", "2", "Ann", "7"].map(name => samples.find(name)) == [0, 1, 2, 3]
-  expect samples.find(each("", "an", "anna", "ANN", " ann", "1", "02", "4")) is none
-  expect samples.find([0xff]) is none
+  expect ["ann", "2", "Ann", "7"].map(name => samples.names.find(name)) == [0, 1, 2, 3]
+  expect samples.names.find(each("", "an", "anna", "ANN", " ann", "1", "02", "4")) is none
+  expect samples.names.find([0xff]) is none
 }
 
 test "of a line's faults, its name's is reported first, and its length's last" {

@@ -1,7 +1,7 @@
 // The samples whose match lists are wanted.
 import system
+import ./names { Names }
 import ./panel { Pair }
-import ./samples { Samples }
 
 // `named` is in the order given, and may have repeats. If it's empty, every pair is wanted.
 pub type Selection { pub readonly named: List<u32>, first_places: Map<u32, Size> }
@@ -25,17 +25,15 @@ pub fn Selection.of(named: [u32]) -> Selection {
 }
 
 // Fails with every name that no sample has.
-pub fn Selection.by_name(samples: Samples, names: [Text]) -> Selection {
-  claim if succeeds { result.named.size == names.size }
+pub fn Selection.by_name(names: Names, wanted: [Text]) -> Selection {
+  claim if succeeds { result.named.size == wanted.size }
   claim if succeeds {
-    every at, name in names {
-      samples.find(system.raw_name_bytes(name)) == result.named[at]
-    }
+    every at, name in wanted { names.find(system.raw_name_bytes(name)) == result.named[at] }
   }
 
   var named = List<u32>(), unknown = Set<Text>()
-  for name in names {
-    match samples.find(system.raw_name_bytes(name)) {
+  for name in wanted {
+    match names.find(system.raw_name_bytes(name)) {
       some(sample) => named.push(sample)
       none => unknown.add(name)
     }
