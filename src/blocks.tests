@@ -1,4 +1,4 @@
-import ./examples { panel_of }
+import ./helpers { panel_of }
 
 test "any stretch of the minimum length has one more whole block than the allowance" (
   width: u8,

@@ -1,4 +1,4 @@
-import ./examples { panel_of }
+import ./helpers { panel_of }
 
 // Goes through batches that take `worth` steps each if they aren't sifted, and these costs if they
 // are. Returns the steps that were taken in all.

@@ -1,4 +1,4 @@
-import ./examples { panel_of }
+import ./helpers { panel_of }
 import ./panel { Pair }
 
 // The first two are the same throughout, and the third joins them in windows 1, 2 and 4.

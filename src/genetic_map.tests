@@ -1,5 +1,5 @@
 import random
-import ./examples { map_of, map_text, random_points }
+import ./helpers { map_of, map_text, random_points }
 import ./model
 
 fn positions(text: Str, sites: [Site]) -> List<Int> {

@@ -1,5 +1,5 @@
 import random
-import ./examples { panel_of, sparse_chromosomes }
+import ./helpers { panel_of, sparse_chromosomes }
 
 fn Groups.later(self, sample: Int) -> List<Int> { @partners_of(sample).map(it => Int(it)) }
 

@@ -1,7 +1,7 @@
 import random
 import system { FakeDisk }
 import ./bits
-import ./examples { name_list }
+import ./helpers { name_list }
 import ./samples { BadLine, Problem }
 
 with Fs, Disk, FileInfo, FileControl = FakeDisk.new()

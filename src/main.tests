@@ -1,7 +1,7 @@
 // These tests run the real main on a simulated machine.
 import random
 import server/scenarios { CommandResult, read_file, run_command, start_command, write_file }
-import ./examples { map_text, random_points, related_chromosomes, sparse_chromosomes }
+import ./helpers { map_text, random_points, related_chromosomes, sparse_chromosomes }
 import ./model { decimal_text }
 
 const family = """

@@ -1,4 +1,4 @@
-import ./examples { name_list }
+import ./helpers { name_list }
 
 test "names of any size are written as they were added, and none is added twice" (
   given: List<Text>,

@@ -1,5 +1,5 @@
 import random
-import ./examples { panel_of, sparse_chromosomes }
+import ./helpers { panel_of, sparse_chromosomes }
 
 test "a window has the right sites, at any place and width" (width: Width, seed: Int) {
   var rng = random.new(seed), words = List.filled(5, u64(0))

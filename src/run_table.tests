@@ -1,5 +1,5 @@
 import random
-import ./examples { panel_of, sparse_chromosomes }
+import ./helpers { panel_of, sparse_chromosomes }
 
 // Returns the table's size and room after each window.
 fn history(chromosomes: [Text], rules: Rules) -> List<(Size, Size)> {

@@ -1,4 +1,4 @@
-import ./examples { name_list }
+import ./helpers { name_list }
 
 fn parse(text: [u8]) -> Samples {
   var samples = Samples.new()

@@ -1,20 +1,31 @@
 import random
 import ./blocks { Blocks }
-import ./examples { panel_of, related_chromosomes, sparse_chromosomes }
+import ./helpers { panel_of, related_chromosomes, sparse_chromosomes }
 import ./model
 import ./panel { Pair }
 import ./rules { Segment }
 import ./sieve { Sieve }
 
-fn segments_of(chromosomes: [Text], rules: Rules) -> List<Segment> {
+// Returns all that a search reports, in order, and the most runs alive at once if it counts them.
+fn collect(
+  panel: Panel,
+  rules: Rules,
+  count_runs: Bool,
+  limits: Limits = Limits {},
+) -> (List<Segment>, Size?) {
   var found = List<Segment>()
-  _ = find_segments(
-    panel_of(chromosomes),
+  peak_runs = find_segments(
+    panel,
     rules,
-    false,
+    count_runs,
     (take more) => found.extend(more.into_rows().map(it => it.segment())),
+    limits,
   )
-  found
+  (found, peak_runs)
+}
+
+fn segments_of(chromosomes: [Text], rules: Rules) -> List<Segment> {
+  collect(panel_of(chromosomes), rules, count_runs: false).0
 }
 
 // Searches chromosomes that are drawn with a space after each window of four sites.
@@ -117,13 +128,8 @@ fn check(chromosomes: [Text], rules: Rules) {
 
 // Checks the order of the segments too, and the count that --stats prints.
 fn check_answer(chromosomes: [Text], rules: Rules) {
-  var segments = List<Segment>()
-  peak_runs = find_segments(
-    panel_of(chromosomes),
-    rules,
-    true,
-    (take more) => segments.extend(more.into_rows().map(it => it.segment())),
-  ) else -1
+  (segments, some(peak_runs)) =
+    collect(panel_of(chromosomes), rules, count_runs: true) else panic("it counts them")
   expect model.Answer { segments, peak_runs } == model.plain_answer(chromosomes, rules)
 }
 
@@ -222,15 +228,10 @@ fn sifted_segments(
   spare_leads: Size? = none,
   spare_steps: Size? = none,
 ) -> List<Segment> {
-  var found = List<Segment>()
   expect Sieve.for_rules(rules) is not none
-  expect find_segments(
-    panel,
-    rules,
-    false,
-    (take more) => found.extend(more.into_rows().map(it => it.segment())),
-    Limits { batch_blocks, spare_leads, spare_steps },
-  ) is none
+  (found, peak_runs) =
+    collect(panel, rules, false, Limits { batch_blocks, spare_leads, spare_steps })
+  expect peak_runs is none
   found
 }
 
@@ -244,17 +245,12 @@ test "with segments long enough to sift, it agrees with the plain version" (seed
 }
 
 test "sifting finds what a run for every match does, across batches and shards" (seed: Int) {
-  var rng = random.new(seed), expected = List<Segment>()
+  var rng = random.new(seed)
   rules = any_sifted_rules(edit rng)
   count = if rng.chance(0.03) { shard_samples + 9 } else { rng.between(2, 12) }
   sites = rng.between(rules.min_length, 4 * rules.min_length)
   panel = panel_of(related_chromosomes(edit rng, count, sites, rules))
-  _ = find_segments(
-    panel,
-    rules,
-    true,
-    (take more) => expected.extend(more.into_rows().map(it => it.segment())),
-  )
+  (expected, _) = collect(panel, rules, count_runs: true)
   for batch_blocks in [1, 3, 16] {
     expect sifted_segments(panel, rules, batch_blocks) == expected
   }
@@ -329,16 +325,11 @@ test "at any allowance and length, sifting finds the segments that are hardest t
 
 test "at any allowance and length, sifting finds what a run for every match does" (seed: Int) {
   set_time_limit(120s)
-  var rng = random.new(seed), expected = List<Segment>()
+  var rng = random.new(seed)
   rules = any_wide_rules(edit rng)
   sites = rng.between(rules.min_length, min(3 * rules.min_length, rules.min_length + 20_000))
   panel = panel_of(related_chromosomes(edit rng, rng.between(2, 5), sites, rules))
-  _ = find_segments(
-    panel,
-    rules,
-    true,
-    (take more) => expected.extend(more.into_rows().map(it => it.segment())),
-  )
+  (expected, _) = collect(panel, rules, count_runs: true)
   for batch_blocks in [rng.between(1, 9), rng.between(10, 200)] {
     expect sifted_segments(panel, rules, batch_blocks) == expected
   }

@@ -1,4 +1,4 @@
-import ./examples { panel_of }
+import ./helpers { panel_of }
 
 fn leads_of(
   chromosomes: [Text],

@@ -1,5 +1,5 @@
 import random
-import ./examples {
+import ./helpers {
   map_of, map_text, panel_of, random_points, related_chromosomes, sparse_chromosomes,
 }
 import ./model { PlainPoint, PlainTract }

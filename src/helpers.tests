@@ -1,4 +1,4 @@
-// Helpers that make chromosomes for the tests.
+// Helpers that make chromosomes and maps for the tests.
 import random
 import ./bits
 import ./genetic_map { Draft, GeneticMap }
