@@ -2,6 +2,7 @@
 # Leaving out --stats never makes a search much slower, whatever the panel and the options. Set SEED
 # and PANELS to draw others.
 set -eu
+. "$(dirname "$0")/helpers"
 . "$(dirname "$0")/timing"
 
 state=${SEED:-1}
@@ -36,7 +37,7 @@ for _ in $(seq "${PANELS:-6}"); do
     draw allowance 0 1 20 40 63
     draw words 2 2 3 5 20
     draw crowd 30 100 100
-    compare "-w $window -m $allowance -l $((64 * words * (allowance + 2))) -g $crowd"
+    time_find "-w $window -m $allowance -l $((64 * words * (allowance + 2))) -g $crowd"
   done
 done
 

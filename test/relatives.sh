@@ -1,36 +1,31 @@
 #!/bin/sh
 # Runs large populations through `relatives`, and compares its answers and its memory with `find`'s.
 set -eu
+. "$(dirname "$0")/helpers"
+need_gnu_time
 
-[ -x /usr/bin/time ] || { echo "it needs GNU time, to measure memory" > "$SKIP_FILE"; exit 0; }
-
-fail() { echo "$1"; exit 1; }
-
-# Runs the program with its rows going to `out`, and sets $kb and $seconds.
-measure() {
-  /usr/bin/time -f '%M %e' -o usage "$PROGRAM" "$@" > out
-  read -r kb seconds < usage
-  echo "$*: $kb KB, $seconds s"
+# Runs `relatives` with these options, and its rows going to `out`. Other scripts run beside this
+# one, so its time is only printed.
+check_memory() {
+  measure cat relatives in "$@"
+  echo "relatives $*: $kb KB and $ms ms, against $find_kb KB and $find_ms ms for find"
+  [ "$kb" -le $((2 * find_kb)) ] || fail "that's over twice the memory of find"
 }
 
-# Of over ten million segments, nearly all are dropped, and only the planted pairs are left. Other
-# scripts run beside this one, so the times are only printed.
+# Of over ten million segments, nearly all are dropped, and only the planted pairs are left.
 "$PROGRAM" generate -n 10000 --sites 50000 --founders 200 --planted 1000 --planted-length 30000 \
   --errors 30 --truth truth > in
-measure find in -l 300
-limit=$((2 * kb))
+measure cat find in -l 300
+find_kb=$kb find_ms=$ms
 [ "$(wc -l < out)" -gt 10000000 ] || fail "too few segments"
-measure relatives in -l 300 --max-gap 300 --min-tract 2
-[ "$kb" -le "$limit" ] || fail "that's over twice the memory of find"
+check_memory -l 300 --max-gap 300 --min-tract 2
 tail -n +2 truth | cut -f 1,2 | sort > expected
 tail -n +2 out | cut -f 1,2 | sort | diff expected -
 
 # One sample's list takes no more memory, with nothing dropped, or with every tract able to grow.
-measure relatives in -l 300 --for s5000
-[ "$kb" -le "$limit" ] || fail "that's over twice the memory of find"
+check_memory -l 300 --for s5000
 [ "$(tail -n +2 out | wc -l)" -eq 1743 ] || fail "s5000 should have 1,743 rows"
-measure relatives in -l 300 --for s5000 --max-gap 50000
-[ "$kb" -le "$limit" ] || fail "that's over twice the memory of find"
+check_memory -l 300 --for s5000 --max-gap 50000
 
 # The lists are those rows of the whole output. The file is read in pieces, and these three samples
 # are in different ones.
@@ -68,6 +63,4 @@ for options in "-l 300" "-l 600 -w 32 -m 3" "-l 100 -m 0 -g 22"; do
 done
 
 # Output that can't be written is an error.
-code=0
-"$PROGRAM" relatives in > /dev/full 2> err || code=$?
-[ "$code" = 3 ] || fail "a full disk gave exit code $code: $(cat err)"
+expect_exit 3 relatives in > /dev/full

@@ -1,6 +1,7 @@
 #!/bin/sh
 # Tests the output and exit codes of the built program, $PROGRAM. It runs in an empty folder.
 set -eu
+. "$(dirname "$0")/helpers"
 
 cat > family.txt <<END
 ann 101100111000101011110000
@@ -12,12 +13,8 @@ printf 'first\tsecond\tstart\tend\tlength\tmismatches\nann\tbob\t2\t22\t20\t1\n'
 diff expected out
 
 # Output that can't be written is an error.
-code=0
-"$PROGRAM" find family.txt > /dev/full 2> err || code=$?
-[ "$code" = 3 ] || { echo "a full disk gave exit code $code: $(cat err)"; exit 1; }
+expect_exit 3 find family.txt > /dev/full
 
 # A map that uses up the pipe leaves no chromosomes.
-code=0
-printf '0 0\n10 1\n' | "$PROGRAM" relatives --map /dev/stdin > out 2> err || code=$?
-[ "$code" = 1 ] && [ ! -s out ] && grep -q 'no chromosomes' err ||
-  { echo "lost input gave exit code $code: $(cat out err)"; exit 1; }
+printf '0 0\n10 1\n' | expect_exit 1 relatives --map /dev/stdin > out
+[ ! -s out ] && grep -q 'no chromosomes' err || fail "lost input: $(cat out err)"

@@ -1,17 +1,8 @@
-# Shared by the scripts that time a search against the same one with --stats, on the file `in`.
+# Shared by the scripts that time a search against the same one with --stats. It comes after
+# `helpers`.
 
-[ -x /usr/bin/time ] || { echo "it needs GNU time" > "$SKIP_FILE"; exit 0; }
-
+need_gnu_time
 late=0
-
-# Runs the program. Sets $sum to the checksum of its rows, $ms to its time, and $busy to that of
-# the processors.
-measure() {
-  sum=$(/usr/bin/time -f '%e %U %S' -o usage "$PROGRAM" "$@" 2> err | cksum)
-  [ "$(wc -l < usage)" = 1 ] || { echo "$* failed: $(cat usage err)"; exit 1; }
-  ms=$(awk '{ printf "%d", 1000 * $1 }' usage)
-  busy=$(awk '{ printf "%d", 1000 * ($2 + $3) }' usage)
-}
 
 # Sets $late if the last run took over twice the time of --stats, plus a second. Unless $is_alone is
 # set, other scripts may have held it up, so the processors' time has to be over that too.
@@ -24,18 +15,15 @@ judge() {
 }
 
 # Takes the options of find.
-compare() {
-  measure find in $1 --stats
-  expected=$sum stats_ms=$ms stats_busy=$busy
-  measure find in $1
+time_find() {
+  measure_both_ways "$1"
   judge "find $1"
-  [ "$sum" = "$expected" ] || { echo "find $1: the rows aren't those of --stats"; late=1; }
 }
 
 # It has no --stats, so this goes by find's, and asks for one sample's rows to keep the rest cheap.
-compare_relatives() {
-  compare "$1"
-  measure relatives in $1 --for s2
+time_relatives() {
+  time_find "$1"
+  measure cksum relatives in $1 --for s2
   judge "relatives $1"
 }
 
