@@ -7,22 +7,32 @@ need_gnu_time
 # Takes the options of generate, those of find, and the bytes that each live run may cost.
 check() {
   "$PROGRAM" generate $1 > in
+  options=$2 run_bytes=$3
 
-  for cores in 1 4; do
-    export STET_CORES=$cores
+  # 16 MB is for a batch's spare room for leads. One core's peak is steady.
+  check_on_cores 1 16000 1
 
-    # The same input with nothing to search shows what reading it takes on this machine.
-    measure cksum find in -l 4000000000
-    floor=$kb
-    measure_both_ways "$2"
+  # As much again is for the other cores' heaps. Each keeps some of what's freed, more or less by
+  # which jobs it happens to get, so the lowest of a few tries counts.
+  check_on_cores 4 32000 4
+}
 
-    # 16 MB is for a batch's spare room for leads. Each further core has a heap that keeps some of
-    # what's freed, more or less by which jobs it happens to get. Only one core's peak is steady.
-    limit=$((floor + 16000 + runs * $3 / 1024 + 12000 * (cores - 1)))
-    echo "$*, cores=$cores: $stats_kb KB with --stats and $kb KB without, for $runs runs," \
+# Takes the number of cores, the KB that a search may take besides its runs, and the most tries.
+check_on_cores() {
+  export STET_CORES=$1
+
+  # The same input with nothing to search shows what reading it takes on this machine.
+  measure cksum find in -l 4000000000
+  floor=$kb
+  for _ in $(seq "$3"); do
+    measure_both_ways "$options"
+    limit=$((floor + $2 + runs * run_bytes / 1024))
+    echo "$options, cores=$1: $stats_kb KB with --stats and $kb KB without, for $runs runs," \
       "of at most $limit KB"
-    [ "$stats_kb" -le "$limit" ] && [ "$kb" -le "$limit" ] || fail "that's too much"
+    if [ "$stats_kb" -le "$limit" ] && [ "$kb" -le "$limit" ]; then return; fi
   done
+
+  fail "that's too much memory"
 }
 
 # Many times more segments end in a usual batch than there are pairs active at once.
