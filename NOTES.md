@@ -17,26 +17,27 @@ None.
 11. Input with no chromosomes is never searched, even if it has comments or blank lines. One chromosome is enough.
 
 ## Other rules
+Segments:
 - Windows lie end to end from site 0. Sites after the last whole window can lengthen a segment, but can't start one or carry it over a mismatch.
-- The allowance of mismatching windows is a total for the whole segment. So a long stretch with more errors than that is reported in pieces, and a piece that's too short is left out.
-- A window that a segment only partly covers, at either end, isn't one of its mismatches. So an error in or beyond a stretch's outermost whole window ends the segment there, even with allowance left, and may leave it too short.
-- Once an uncrowded window has started a match, its left end goes back over every site that agrees, crowded or not, and never over a difference. So a stretch with one error is found whole if all its windows after the error are crowded, but loses its first part, and may be missed, if all those before it are.
-- Of two overlapping stretches of a pair that both qualify, the one that starts first is reported, as far as it goes. The search for that pair then resumes after its end. So a chance match just before a real segment can spend the allowance, and cut the real one at its next error.
-- The search needn't group every window, or give every match a run, where that can't change a row. `--stats` does both, so that `peak_runs` counts a run for every match.
+- A long stretch with more mismatching windows than are allowed is reported in pieces, and a piece that's too short is left out.
+- A window that a segment only partly covers, at either end, isn't one of its mismatches. So an error in or beyond a stretch's outermost whole window ends the segment there, even with allowance left.
+- A match's left end goes back over every site that agrees, crowded or not, and never over a difference. So a stretch with one error is found whole if all its windows after the error are crowded, but loses its first part if all those before it are.
+- Of two overlapping stretches of a pair that both qualify, the one that starts first is reported, as far as it goes. The search for that pair then resumes after its end.
+- The rows of `find` come in the order that their runs lapse, and then by pair.
 - In `peak_runs`, a pair has a run for each of its live matches, until an uncrowded window finds the oldest long enough to be reported. From then on it has just that one.
-- The rows of `find` come in the order that their runs lapse, and then by pair. `first` is the chromosome that's earlier in the input.
-- Blank lines and lines that begin with `#` are skipped. That includes a chromosome whose name begins with `#`, and a whole file that begins with a comment and ends its lines with CR alone.
-- A chromosome with no name is called by its number, from 1. Names are UTF-8 without blanks or control characters, and no two may be the same.
-- A line that looks like two chromosomes is reported as that, even if its length is wrong too, or its name is taken. Only a written name counts, so the tenth chromosome needs none, though it has two sites.
-- All chromosomes must have the same length. A bad line stops the command before it prints anything.
-- There can be at most 4,294,967,295 chromosomes, of as many sites, since both are stored in 32 bits.
-- `generate` names its samples s1, s2 and so on, and puts each in at most one planted pair. The pair differs at the sites just outside its segment, and errors never fall on the segment's first or last site.
-- The truth file has the columns of `find`, except that the last counts differing sites and not windows. It lists only what was planted, and not what mosaics share by chance.
-- `generate --truth f > f` isn't refused, and leaves only the truth in f.
+
+Input and messages:
+- Lines end with LF or CR LF, so a file that begins with a comment and has only CRs is all one comment.
+- Only the first of a line's faults is reported. They go in this order: a name that can't be printed, a line that looks like two chromosomes, a name that's taken, too many chromosomes, too many sites, a site that isn't 0 or 1, and a wrong length.
+- Only a written name can make a line look like two chromosomes. So the tenth chromosome needs no name, even if it has two sites.
+- A map's numbers may have leading zeros. Nothing may follow them on their line, not even a comment.
+- The map is checked first, then the chromosomes, and then the names of `--for`. Each unknown name is reported once, on a line of its own.
+- The warning about hidden chromosomes comes after those checks, and before the search. It changes no row. It doesn't depend on `-l`, or on whether a hidden chromosome would have had a row.
+
+`relatives`:
 - `--min-tract` and `--min-total` aren't rounded, though positions are. So `--min-tract 0.0161` drops a tract of 0.016 cM. With both at 0, a tract of 0.000 cM is kept.
-- A map's numbers have no sign, and may have leading zeros. Nothing may follow them on their line, not even a comment.
-- The map is read before the chromosomes, so if both are at fault, it's the map that is reported. The names of `--for` are checked last. A map with fewer than two points is bad, and has no line to blame.
-- `--for` takes the next argument as a name, even if it begins with a dash. A number only stands for a chromosome that has no name, and `03` isn't `3`.
-- The warning about hidden chromosomes comes before the search, and only once the input and the names of `--for` have been accepted. It changes no row and no exit code. It doesn't depend on `-l`, or on whether a hidden chromosome would have had a row.
-- A row of two samples that `--for` both names is printed once, under the name given first, so a later name's group may not be its whole match list. Giving a name again adds nothing.
-- If several names aren't in the input, each is reported once, on a line of its own.
+- `--for` takes the next argument as a name, even if it begins with a dash. A number only stands for a chromosome that has no name, and `03` isn't `3`. Giving a name again adds nothing.
+
+`generate`:
+- It names its samples s1, s2 and so on, and puts each in at most one planted pair. The pair differs at the sites just outside its segment, and errors never fall on the segment's first or last site.
+- The truth file has the columns of `find`, except that the last counts differing sites and not windows. It doesn't list what mosaics share by chance.
