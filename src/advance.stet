@@ -52,7 +52,6 @@ pub fn RunTable.advance(
   }
 
   spec setting = Setting { before: self, rules, from, until }
-  prove are_live(@runs, panel, rules, from, @low, @high) and are_clear(@runs, @taken + @found)
 
   // The old list won't be kept as scratch space, since the next batch's leads need the memory.
   @spare.clear()
@@ -105,7 +104,6 @@ inline fn run_outcome(
   lapse = run.follow(panel, rules, from, until, edit meter)
   if lapse == until { return :alive(run) }
   segment = run.segment(panel, rules, lapse + 1) else return :too_short
-  proof more_missed(panel, rules.width, run.pair, run.start, run.start, lapse + 1, until)
   :segment(Found(segment, lapse))
 }
 

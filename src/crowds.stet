@@ -11,7 +11,7 @@ import parallel
 import ./bits { has_bit }
 import ./budget { Meter, group_steps, tally_steps }
 import ./groups { Groups, hash_factor, what_groups_say }
-import ./leads { Lead, all_sound_leads, are_seeded, are_sound_leads, has_a_window, seed_at }
+import ./leads { Lead, all_sound_leads, are_seeded, has_a_window }
 import ./panel { Panel, Site, Width }
 import ./rules { Rules, has_seed, is_crowded }
 import ./sieve { Obstacle }

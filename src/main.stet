@@ -3,7 +3,7 @@ import cli
 import io
 import system
 import ./centimorgans { Centimorgans }
-import ./genetic_map { BadMap, GeneticMap }
+import ./genetic_map { BadMap }
 import ./hidden { find_hidden, is_hidden }
 import ./input { NoChromosomes }
 import ./listing { Listing }

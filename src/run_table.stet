@@ -11,9 +11,7 @@ import ./groups { Groups, what_groups_say }
 import ./leads { Lead, are_in_order, are_seeded, are_sound_leads, has_lead }
 import ./panel { Lookback, Pair, Panel, SampleCount, Site, Width }
 import ./rules { Rules, Segment, has_seed, is_crowded, is_pair, is_seed }
-import ./runs {
-  Run, is_same_window, misses, more_missed, spans, too_short_to_last, what_qualifies, will_last,
-}
+import ./runs { Run, is_same_window, misses, spans, too_short_to_last, what_qualifies, will_last }
 
 const min_room_to_trim = 1024
 

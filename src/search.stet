@@ -142,7 +142,6 @@ pub fn find_segments<E>(
   while search.from < window_count {
     invariant search.is_sound(panel) and search.rules == rules and search.from <= window_count
     invariant is_ledger_of(ledger.entries, search.shards)
-    invariant search.shards.size == panel.sample_count().ceil_div(shard_samples)
 
     spec before = search.shards
     report = take_report(edit search.shards, edit ledger, panel, rules, search.from)

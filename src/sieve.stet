@@ -9,17 +9,17 @@ import masks
 import parallel
 import cpu/simd512
 import ./bits { has_bit }
-import ./blocks { Blocks, Hashes, Sharers, is_rising, same_hash }
+import ./blocks { Blocks, Hashes, Sharers, same_hash }
 import ./buckets { begin_of }
 import ./budget {
   Meter, block_steps, crowd_steps, hash_steps, lead_steps, pair_steps, sketch_steps,
 }
-import ./groups { has_both, hash_factor }
+import ./groups { hash_factor }
 import ./leads { Lead, all_sound_leads, are_sound_leads, has_lead }
 import ./pace { Pace }
-import ./panel { Pair, Panel, Site, agreeing_word, same_words_agree }
+import ./panel { Pair, Panel, Site, agreeing_word }
 import ./rules { Rules, Segment }
-import ./runs { is_same_window, misses, more_missed, one_missed, what_qualifies, will_last }
+import ./runs { misses, what_qualifies, will_last }
 
 const sketch_words = 64
 type Sketch = [u8; sketch_words]

@@ -10,7 +10,7 @@ import ./genetic_map { GeneticMap }
 import ./ledger { Report }
 import ./panel { Pair, Panel, Site, Width, max_sites }
 import ./rules { Rules, Segment }
-import ./runs { misses, misses_are_counted, more_missed }
+import ./runs { misses, misses_are_counted }
 import ./selection { Selection }
 
 pub data Tract { pair: Pair, start: u32, end: u32, length: Thousandths }

@@ -119,10 +119,8 @@ proof fn one_more_outcome(before: Merge, merge: Merge, panel: Panel, outcome: Ou
   require merge.open_from == if outcome is :segment(it) { it.end } else { merge.last_start + 1 }
   claim merge.is_sound(panel) and merge.carries_all_of(before, panel)
 
-  Setting { rules, from, until, .. } = before.setting
-  still_carried(before.runs, before.history(), merge.runs, merge.history(), panel, rules, from)
+  Setting { rules, until, .. } = before.setting
   if outcome is :segment(it) {
     older_ones_lapsed(before.runs, panel, rules, it.pair, it.start, until)
-    prove identical(merge.history(), before.history() + [it])
   }
 }

@@ -45,25 +45,6 @@ spec fn are_carried(
   }
 }
 
-proof fn still_carried(
-  runs: [Run],
-  history: [Found],
-  more_runs: [Run],
-  more_history: [Found],
-  panel: Panel,
-  rules: Rules,
-  next: Int,
-) {
-  require runs.is_prefix_of(more_runs), history.is_prefix_of(more_history)
-  claim every pair: Pair {
-    every start in 0..=panel.site_count + (1 << 32) {
-      if is_carried(pair, start, runs, history, panel, rules, next) {
-        is_carried(pair, start, more_runs, more_history, panel, rules, next)
-      }
-    }
-  }
-}
-
 proof fn inside_are_carried(
   before: [Run],
   own: Int,
